@@ -1,0 +1,56 @@
+# Notes
+
+## Open questions
+SPEC.md is silent on these. Each has the answer that the app gives today.
+
+1. **Can one dispute outweigh two confirmations?** Yes. The one house that's still unconnected
+   shouldn't be outvoted, and a false "kept" is the worse mistake. A dispute ends that report, and the
+   liaison has to report again. So one stubborn resident can hold a promise open, under their own name.
+2. **Does the liaison's report stop the clock?** Only once residents confirm it. Until then the promise
+   still goes overdue. After that, its lateness runs to the day of that report, so the project isn't
+   blamed for the time that residents took to answer.
+3. **Who says that someone lives in a lane?** An organizer, who should be from the residents'
+   association and not from the project. The app can't tell that two accounts are one person, so
+   "two different residents" is only as true as the organizers are careful.
+4. **Can a promise be canceled, or a slip in it corrected?** No, since either would be a way to hide a
+   broken one. The form shows the promise and asks before it's made.
+5. **Does a confirmation still count if its author later moves away, is disabled or is hired?** Yes.
+   They were a resident of the lane when they gave it.
+
+## Rules that must always hold
+
+### Who may see and do what
+| | Sees | Does |
+|-|-|-|
+| A visitor | The public board: each lane's promises, their dates, and what liaisons wrote on them | Joins |
+| A newcomer, who has joined | The same, and their own request | Asks to be let in to a lane |
+| A resident | Also every lane's threads, with names | Starts threads in their own lane, replies anywhere, and confirms or disputes work in their own lane |
+| A liaison | The same as a resident | Replies, makes promises, moves their dates and reports them done |
+| An organizer | Also email addresses, and where newcomers say that they live | Adds lanes, lets residents in, gives roles, and replies |
+
+Liaisons and organizers are both *staff*.
+
+### Promises
+- A promise counts as kept only after two different residents of its lane confirm it.
+- Staff can never confirm or dispute a promise. Nor can anyone who has ever been staff.
+- Lateness is always measured from the first date promised, however often the date has been moved.
+- Moving a date takes a reason, and leaves the old date showing.
+- Nothing that's been promised, moved, reported, confirmed or disputed is ever changed or erased.
+- Only a liaison makes a promise, moves its date or reports it done.
+- Nothing that staff do can take a promise off the overdue list.
+
+### People
+- Nobody writes or answers in someone else's name.
+- Only an organizer says who lives in which lane, and nobody lives in two.
+- The public board never shows a resident's name, or anything that a resident wrote.
+- Where a newcomer lives is shown only to them and to organizers.
+
+## Other rules
+- A day is a day in Brasília time (UTC−3). "By Friday" is on time until Friday's midnight.
+- A date that's promised, or moved to, is from today to 730 days ahead, which catches a mistyped year.
+- A date can't be moved while the lane is checking a report, or once the promise is kept.
+- A promise counts as moved for good, so it can be both moved and kept, or both moved and overdue.
+- A dispute takes a reason. Confirmations of a disputed report don't carry over to the next one.
+- A kept promise can be disputed through the seventh day after its second confirmation, even by someone
+  who confirmed it. Then it's final, and a problem that comes back takes a new thread.
+- Any liaison may move or report on another's promise, since it's the project that made it.
