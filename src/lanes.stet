@@ -2,7 +2,7 @@
 import calls
 import unicode
 import server/backend { Staff, Tx, User }
-import ./roles
+import ./access
 import ./state { State }
 
 pub type LaneName = state.LaneName
@@ -15,7 +15,7 @@ export query list(_user: User?, db: State) -> List<Lane> by anyone {
 }
 
 export mutation add(staff: Staff, edit db: State, edit tx: Tx, name: LaneName) -> Text {
-  roles.check_at_least(staff.role, :admin)
+  access.check_organizer(staff)
   if db.lanes.find(it => it.name, unicode.name_key(name)) is not none {
     fail calls.invalid("There's already a lane with that name.", field: "name")
   }

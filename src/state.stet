@@ -1,9 +1,12 @@
-// What the server saves, and the rules that it follows. Rows are held in memory, and each change is
-// synced to a log on disk before the reply is sent.
+// What the server saves. Rows are held in memory, and each change is synced to a log on disk before
+// the reply is sent. rules.stet has the rules that every change has to follow.
+part rules
+
 import unicode
 import server/members
 import server/saved_state
 import server/store
+import ./roles
 import ./roles { Role }
 
 // A form shows the message that follows each `where`.
@@ -22,8 +25,12 @@ pub LaneIndexes is store.Indexes<Text, Lane> {
 }
 
 pub type State {
-  // By user id. Show these to others, and not email addresses.
+  // By user id. Others are shown these, and not email addresses.
   pub names: store.Table<Text, UserName> = store.Table(),
+
+  // When each person who is or has been staff first became so, by user id.
+  pub ever_staff: store.Table<Text, Moment> = store.Table(),
+
   pub lanes: store.Table<Text, Lane, store.InMemory, LaneIndexes> = store.Table(),
 }
 
@@ -36,33 +43,7 @@ pub const store_options: saved_state.Options = saved_state.Options {
   members: members.Options {
     token_transport: :cookie,
     names: :confirmed_emails,
-    // So that an admin who leaves can be removed by another. Any admin can then demote or disable
-    // the rest, so say that in your README.
-    top_role: Role.admin.rank(),
+    // An organizer who leaves can then be removed by another.
+    top_role: Role.organizer.rank(),
   },
-}
-
-pub State is saved_state.Stored {
-  keeps_members = true
-  keeps_jobs = true
-  staff_role = Role.staff.rank()  // The lowest rank for an export that takes `Staff`.
-
-  // This runs after every change, whichever mutation, job or sign-up made it. If a rule is broken,
-  // nothing is saved. To add a rule, copy one of these, and test it in state.tests.
-  fn rules(before: State, after: State, edit tx: saved_state.Tx) {
-    // A new table won't compile until it's listed here. Give it a rule, or write `name: _`.
-    State { names, lanes } = after
-
-    only_own_name = names.all_changes(before.names, (member_id, _, _) => member_id == tx.user_id)
-    tx.guard_rule(
-      "only staff can set someone else's name",
-      only_own_name or tx.role >= Role.staff.rank(),
-    )
-
-    lanes_in_order = lanes.all_changes(before.lanes, (_, _, lane) => {
-      lane is not none and tx.role >= Role.admin.rank()
-    })
-
-    tx.guard_rule("only an admin names a lane, and none is removed", lanes_in_order)
-  }
 }

@@ -1,4 +1,4 @@
-// The list of lanes, where an admin adds one.
+// The list of lanes, where an organizer adds one.
 import messages
 import ../../src/account
 import ../../src/lanes
@@ -15,7 +15,7 @@ Say is translated
 
 view LanesScreen() at "/" in Layout {
   live all_lanes = await Server.lanes.list()
-  live is_admin = await Server.account.is_admin()
+  live is_organizer = await Server.account.is_organizer()
 
   <header>
     <h1>{say(:title)}</h1>
@@ -24,7 +24,7 @@ view LanesScreen() at "/" in Layout {
   <ul class="list">
     for lane in @all_lanes { <li>{lane.name}</li> }
   </ul>
-  if @is_admin {
+  if @is_organizer {
     <form
       on.submit={
         _ = await Server.lanes.add(form)

@@ -1,0 +1,26 @@
+// The rules that run after every change, whichever mutation, job or sign-up made it. If one is
+// broken, nothing is saved. state.tests breaks each of them on purpose.
+part of state
+
+pub State is saved_state.Stored {
+  keeps_members = true
+  keeps_jobs = true
+  staff_role = Role.liaison.rank()
+
+  fn rules(before: State, after: State, edit tx: saved_state.Tx) {
+    // A new table won't compile until it's listed here.
+    State { names, ever_staff, lanes } = after
+    is_organizer = roles.with_rank(tx.role) is :organizer
+
+    only_own_name = names.all_changes(before.names, (id, _, _) => id == tx.user_id or is_organizer)
+    tx.guard_rule("only an organizer can set someone else's name", only_own_name)
+
+    staff_are_known = ever_staff.all_old_rows(before.ever_staff, _ => false)
+      and tx.members.new_roles().all(given => given.role == 0 or ever_staff.has(given.id))
+    tx.guard_rule("whoever becomes staff is remembered for good", staff_are_known)
+
+    lanes_in_order =
+      lanes.all_changes(before.lanes, (_, _, lane) => lane is not none and is_organizer)
+    tx.guard_rule("only an organizer names a lane, and none is removed", lanes_in_order)
+  }
+}
