@@ -1,9 +1,12 @@
+import calls { Edit }
 import server/access_test { Customer }
 import server/scenarios { anonymous }
 import server/two_worlds
 import ./account { joined, signed_in }
+import ./lanes { add_lane }
 import ./main { play }
-import ./people { invited }
+import ./people { id_of, invited }
+import ./residents { request_from, resident_of }
 
 // This fails if a user can see or change what's another's, or use what's only for staff. It finds
 // each export by itself, so keep it when you replace the example. If the app is meant to share
@@ -14,6 +17,7 @@ test "each route keeps users apart" with scenarios {
     :shared("/_calls/account/join"),
     :shared("/_calls/reset/*"),
     :shared("/_calls/lanes/list"),
+    :shared_input("/_calls/residents/ask", "lane_id"),
   ])
 }
 
@@ -33,7 +37,23 @@ test "only organizers can tell what a member's email address is" with scenarios 
   })
 }
 
-const only_for_organizers = "/_calls/people/* /_calls/lanes/* except /_calls/lanes/list"
+test "only organizers can tell where a newcomer lives" with scenarios {
+  set_time_limit(5m)
+  two_worlds.run(play, worlds => {
+    (sol, ana) = (add_lane("Beco do Sol"), joined("ana"))
+    _ = worlds.secretly_either(
+      owner: ana,
+      outsiders: [resident_of(sol, "bia"), invited("lia", :liaison).0, anonymous()],
+      () => ana.post_call(Server.residents.ask(sol, "House 12")),
+      () => ana.post_call(Server.residents.ask(sol, "House 97")),
+    )
+  })
+}
+
+const only_for_organizers = """
+  /_calls/people/* /_calls/lanes/* /_calls/residents/*
+  except /_calls/lanes/list /_calls/residents/my_request /_calls/residents/ask
+  """
 
 // This is called for each of two users, on one server. If the test can't make an export work, it
 // prints a line to add here, and a release waits for that.
@@ -42,10 +62,17 @@ fn set_up_users(name: Str) -> Customer {
   expect signed_out.post("/_calls/sign_out", "").status() == 204
   ((liaison, _), (leaver, leaver_id)) =
     (invited("liaison-{name}", :liaison), invited("left-{name}", :liaison))
+  lane_id = add_lane("Beco {name}")
+  _ = admin.send(Server.lanes.rename(lane_id, Edit.of("Beco {name}", "Rua {name}")))
+  user.send(Server.residents.ask(lane_id, "House of {name}"))
+  admin.send(Server.residents.decline(request_from(admin, name)))
+  user.send(Server.residents.ask(lane_id, "House of {name}"))
+  admin.send(Server.residents.let_in(request_from(admin, name)))
+  admin.send(Server.residents.place(id_of(admin, name), lane_id))
   Customer {
     people: [user],
     staff: [copy admin, copy liaison],  // They may see every user's data.
-    staff_only: ["/_calls/people/*", "/_calls/lanes/add"],
+    staff_only: [only_for_organizers],
     refused: [(signed_out, "/_calls/account/my_name"), (liaison, only_for_organizers)],
     leavers: [(leaver, admin.new_call(Server.people.set_disabled(leaver_id, true)))],
   }

@@ -3,12 +3,28 @@ import calls
 import server/backend { Password, Session, User }
 import ../share/joining { anyone_may_join }
 import ./account_mail
+import ./lanes { Lane }
+import ./residents
+import ./roles
 import ./roles { Role }
 import ./state { database, State }
 
 pub type UserName = state.UserName
 
 pub fn name_of(db: State, user_id: Str) -> Text { db.names.get(user_id) else "" }
+
+// A resident who has no `lane` is a newcomer.
+pub data Me { name: Text, role: Role, lane: Lane? }
+
+// This is none for a visitor.
+export query me(user: User?, db: State) -> Me? by anyone {
+  caller = try user
+  Me {
+    name: name_of(db, caller.id),
+    role: roles.with_rank(caller.role),
+    lane: residents.lane_of(db, caller.id),
+  }
+}
 
 export query my_name(user: User, db: State) -> Text { name_of(db, user.id) }
 

@@ -1,5 +1,5 @@
 // The neighborhood's lanes. Their names are public.
-import calls
+import calls { Edit }
 import unicode
 import server/backend { Staff, Tx, User }
 import ./access
@@ -9,18 +9,43 @@ pub type LaneName = state.LaneName
 
 pub data Lane { key id: Text, name: LaneName }
 
+// For an id that a caller has sent.
+pub fn find(db: State, id: Str) -> Lane {
+  saved = db.lanes.get(id) else fail calls.not_found("There's no such lane.")
+  Lane { id, name: saved.name }
+}
+
+// For an id from a saved row.
+pub fn known(db: State, id: Str) -> Lane {
+  Lane { id, name: db.lanes.get(id)?.name else panic("a lane is never removed") }
+}
+
 // They're in the order of their names.
-export query list(_user: User?, db: State) -> List<Lane> by anyone {
+pub fn all(db: State) -> List<Lane> {
   db.lanes.all_by(it => it.name).map(row => Lane { id: row.key(), name: row.value().name })
 }
 
+export query list(_user: User?, db: State) -> List<Lane> by anyone { all(db) }
+
 export mutation add(staff: Staff, edit db: State, edit tx: Tx, name: LaneName) -> Text {
   access.check_organizer(staff)
-  if db.lanes.find(it => it.name, unicode.name_key(name)) is not none {
-    fail calls.invalid("There's already a lane with that name.", field: "name")
+  id = tx.new_id()
+  save(edit db, id, name)
+  id
+}
+
+export mutation rename(staff: Staff, edit db: State, id: Text, name: Edit<LaneName>) -> LaneName {
+  access.check_organizer(staff)
+  new_name = name.over(find(db, id).name)
+  save(edit db, id, new_name)
+  new_name
+}
+
+fn save(edit db: State, id: Str, name: LaneName) {
+  if db.lanes.find(it => it.name, unicode.name_key(name)) is some((other_id, _))
+      and other_id != id {
+    fail calls.invalid("There's already a lane with that name.")
   }
 
-  id = tx.new_id()
-  db.lanes.insert(id, state.Lane { name })
-  id
+  db.lanes.put(id, state.Lane { name })
 }

@@ -5,6 +5,8 @@ import ./main { play }
 
 with scenarios
 
+pub fn add_lane(name: LaneName) -> Text { signed_in("admin").send(Server.lanes.add(name)) }
+
 test "lanes are listed by name, and no two have the same one" with test_tabs {
   play(() => {
     tab = signed_in("admin").open_tab("/")

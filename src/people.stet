@@ -10,6 +10,8 @@ import ./access
 import ./account
 import ./account { UserName }
 import ./account_mail
+import ./lanes { Lane }
+import ./residents
 import ./roles
 import ./roles { Role }
 import ./state { database, State }
@@ -34,6 +36,7 @@ pub data Person {
   name: Text,
   email: Text,
   role: Role,
+  lane: Lane?,
   is_invited: Bool,
   is_disabled: Bool,
   may_change: Bool,
@@ -47,6 +50,7 @@ export query list(staff: Staff) -> List<Person> {
     name: account.name_of(db, member.id),
     email: member.name,
     role: roles.with_rank(member.role),
+    lane: residents.lane_of(db, member.id),
     is_invited: member.invited,
     is_disabled: member.disabled,
     may_change: member.id != staff.id,
@@ -77,6 +81,7 @@ export mutation withdraw(staff: Staff, edit db: State, edit tx: Tx, id: Text) {
   access.check_organizer(staff)
   members.withdraw_invitation(edit tx, id, members.as_staff(staff), database)
   db.names.remove(id)
+  residents.forget_home(edit db, id)
 }
 
 export mutation set_role(staff: Staff, edit db: State, edit tx: Tx, id: Text, role: Role) {
@@ -86,7 +91,10 @@ export mutation set_role(staff: Staff, edit db: State, edit tx: Tx, id: Text, ro
 
 fn give_role(staff: Staff, edit db: State, edit tx: Tx, id: Str, role: Role) {
   members.set_role(edit tx, id, role.rank(), members.as_staff(staff), database)
-  if role is not :resident { remember_as_staff(edit db, id, tx.now) }
+  if role is not :resident {
+    remember_as_staff(edit db, id, tx.now)
+    residents.forget_home(edit db, id)
+  }
 }
 
 // Without this, a liaison could step down for an afternoon and confirm their own work.

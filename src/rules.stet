@@ -9,7 +9,7 @@ pub State is saved_state.Stored {
 
   fn rules(before: State, after: State, edit tx: saved_state.Tx) {
     // A new table won't compile until it's listed here.
-    State { names, ever_staff, lanes } = after
+    State { names, ever_staff, lanes, requests, residents } = after
     is_organizer = roles.with_rank(tx.role) is :organizer
 
     only_own_name = names.all_changes(before.names, (id, _, _) => id == tx.user_id or is_organizer)
@@ -22,5 +22,16 @@ pub State is saved_state.Stored {
     lanes_in_order =
       lanes.all_changes(before.lanes, (_, _, lane) => lane is not none and is_organizer)
     tx.guard_rule("only an organizer names a lane, and none is removed", lanes_in_order)
+
+    only_own_request = requests.all_changes(before.requests, (id, _, request) => {
+      (id == tx.user_id or is_organizer) and (request is none or request?.owner == id)
+    })
+
+    tx.guard_rule("only its owner or an organizer changes a request", only_own_request)
+
+    placed_by_organizer = residents.all_changes(before.residents, (_, _, _) => is_organizer)
+    kept_placing =
+      tx.keeps_rule("only an organizer says who lives in which lane", placed_by_organizer)
+    proved require kept_placing
   }
 }

@@ -4,6 +4,7 @@ part rules
 
 import unicode
 import server/members
+import server/private_rows { Private }
 import server/saved_state
 import server/store
 import ./roles
@@ -24,6 +25,14 @@ pub LaneIndexes is store.Indexes<Text, Lane> {
   fn add_keys(edit self, _id: Text, lane: Lane) { @name.add_unique(unicode.name_key(lane.name)) }
 }
 
+pub type Address = Text
+  where not it.is_blank() and it.char_count() <= 200, "Say where you live, in up to 200 characters."
+
+// Someone's request to be let in to a lane.
+pub type Request = waiting(lane_id: Text, address: Address) | declined
+
+pub data Resident { lane_id: Text }
+
 pub type State {
   // By user id. Others are shown these, and not email addresses.
   pub names: store.Table<Text, UserName> = store.Table(),
@@ -32,6 +41,8 @@ pub type State {
   pub ever_staff: store.Table<Text, Moment> = store.Table(),
 
   pub lanes: store.Table<Text, Lane, store.InMemory, LaneIndexes> = store.Table(),
+  pub requests: store.Table<Text, Private<Request>> = store.Table(),  // by user id
+  pub residents: store.Table<Text, Resident> = store.Table(),         // by user id
 }
 
 pub State is store.Tables

@@ -3,11 +3,15 @@
 
 const now = Moment.epoch() + 12h
 
-// Lia is a liaison, Olga is an organizer, and Edu used to be a liaison.
+// Lia is a liaison and Olga is an organizer. Ana lives in Beco do Sol, and so does Edu, who used to
+// be a liaison. Bia lives in another lane, and Rui hasn't been let in.
 fn sample_state() -> State {
   var sample = State {}
   sample.lanes.insert("sol", Lane { name: "Beco do Sol" })
   for id in ["lia", "olga", "edu"] { sample.ever_staff.insert(id, now) }
+  sample.lanes.insert("paz", Lane { name: "Travessa da Paz" })
+  for id in ["ana", "edu"] { sample.residents.insert(id, Resident { lane_id: "sol" }) }
+  sample.residents.insert("bia", Resident { lane_id: "paz" })
   sample
 }
 
@@ -41,4 +45,20 @@ test "only an organizer names a lane, and none is removed" {
   expect is_allowed("olga", db => db.lanes.put(id, lane))
   expect not is_allowed(each("ana", "lia"), db => db.lanes.put(id, lane))
   expect not is_allowed("olga", db => db.lanes.remove("sol"))
+}
+
+test "only its owner or an organizer changes a request" {
+  request = Private("rui", Request.waiting("sol", "House 3"))
+  expect is_allowed(each("rui", "olga"), db => db.requests.put("rui", request))
+  expect not is_allowed(each("ana", "lia"), db => db.requests.put("rui", request))
+  expect not is_allowed("ana", db => db.requests.put("ana", request))
+}
+
+test "only an organizer says who lives in which lane" {
+  expect is_allowed("olga", db => db.residents.put("rui", Resident { lane_id: "sol" }))
+  expect not is_allowed(each("rui", "ana", "lia"), db => db.residents.put("rui", Resident {
+    lane_id: "sol",
+  }))
+
+  expect not is_allowed("lia", db => db.residents.remove("ana"))
 }

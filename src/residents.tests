@@ -1,0 +1,95 @@
+import server/scenarios { TestClient }
+import ./account { joined, signed_in }
+import ./lanes { add_lane }
+import ./main { play }
+import ./people { id_of, invited }
+
+with scenarios
+
+// Has someone join and ask for a lane, and lets them in.
+pub fn resident_of(lane_id: Str, name: Str) -> TestClient {
+  (resident, organizer) = (joined(name), signed_in("admin"))
+  resident.send(Server.residents.ask(lane_id, "House 1"))
+  organizer.send(Server.residents.let_in(request_from(organizer, name)))
+  resident
+}
+
+pub fn request_from(organizer: TestClient, name: Str) -> Seen<Newcomer> {
+  waiting = organizer.send(Server.residents.newcomers())
+  Seen.of(waiting.first_where(it => it.name == name) else panic("they haven't asked"))
+}
+
+fn lane_name(client: TestClient) -> Text? { Text(try client.send(Server.account.me())?.lane?.name) }
+
+test "a newcomer has no lane until an organizer lets them in, which erases their address" {
+  play(() => {
+    (sol, ana, olga) = (add_lane("Beco do Sol"), joined("ana"), signed_in("admin"))
+    ana.send(Server.residents.ask(sol, "House 12, blue door"))
+    expect lane_name(ana) is none
+    expect request_from(olga, "ana").value.address == "House 12, blue door"
+
+    olga.send(Server.residents.let_in(request_from(olga, "ana")))
+    expect lane_name(ana) == "Beco do Sol"
+    expect ana.send(Server.residents.my_request()) is :not_asked
+    expect olga.send(Server.residents.newcomers()).is_empty()
+  })
+}
+
+test "nobody but an organizer can see or decide a request" {
+  play(() => {
+    (sol, ana) = (add_lane("Beco do Sol"), joined("ana"))
+    others = [copy ana, resident_of(sol, "bia"), invited("lia", :liaison).0]
+    ana.send(Server.residents.ask(sol, "House 12"))
+    request = request_from(signed_in("admin"), "ana")
+    for other in others {
+      expect other.send(Server.residents.newcomers()) fails e and e.kind is :forbidden
+      expect other.send(Server.residents.let_in(request)) fails e and e.kind is :forbidden
+      expect other.send(Server.residents.decline(request)) fails e and e.kind is :forbidden
+      expect other.send(Server.residents.place(request.value.id, sol)) fails e
+        and e.kind is :forbidden
+    }
+  })
+}
+
+test "a request that has changed, or been decided, since the organizer saw it isn't approved" {
+  play(() => {
+    (sol, paz) = (add_lane("Beco do Sol"), add_lane("Travessa da Paz"))
+    (ana, olga) = (joined("ana"), signed_in("admin"))
+    ana.send(Server.residents.ask(sol, "House 12"))
+    first = request_from(olga, "ana")
+    ana.send(Server.residents.ask(paz, "House 12"))
+    expect olga.send(Server.residents.let_in(first)) fails e and e.code == "changed_elsewhere"
+
+    second = request_from(olga, "ana")
+    olga.send(Server.residents.decline(second))
+    expect olga.send(Server.residents.let_in(second)) fails e
+      and e.message == "That request has already been decided."
+    expect ana.send(Server.residents.my_request()) is :declined and lane_name(ana) is none
+  })
+}
+
+test "a resident who asks to move stays in their old lane until that's approved" {
+  play(() => {
+    (sol, paz) = (add_lane("Beco do Sol"), add_lane("Travessa da Paz"))
+    (ana, olga) = (resident_of(sol, "ana"), signed_in("admin"))
+    ana.send(Server.residents.ask(paz, "House 3"))
+    expect lane_name(ana) == "Beco do Sol"
+    olga.send(Server.residents.let_in(request_from(olga, "ana")))
+    expect lane_name(ana) == "Travessa da Paz"
+    olga.send(Server.residents.place(id_of(olga, "ana"), none))
+    expect lane_name(ana) is none
+  })
+}
+
+test "a resident who becomes staff leaves their lane, and can't be put in one" {
+  play(() => {
+    sol = add_lane("Beco do Sol")
+    (ana, olga) = (resident_of(sol, "ana"), signed_in("admin"))
+    olga.send(Server.people.set_role(id_of(olga, "ana"), :liaison))
+    expect lane_name(ana) is none
+    refusal = "Staff can't be residents of a lane."
+    expect ana.send(Server.residents.ask(sol, "House 1")) fails e and e.message == refusal
+    expect olga.send(Server.residents.place(id_of(olga, "ana"), sol)) fails e
+      and e.message == refusal
+  })
+}
