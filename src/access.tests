@@ -73,7 +73,7 @@ fn set_up_users(name: Str) -> Customer {
     people: [user],
     staff: [copy admin, copy liaison],  // They may see every user's data.
     staff_only: [only_for_organizers],
-    refused: [(signed_out, "/_calls/account/my_name"), (liaison, only_for_organizers)],
+    refused: [(signed_out, "/_calls/residents/my_request"), (liaison, only_for_organizers)],
     leavers: [(leaver, admin.new_call(Server.people.set_disabled(leaver_id, true)))],
   }
 }

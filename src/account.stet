@@ -26,10 +26,6 @@ export query me(user: User?, db: State) -> Me? by anyone {
   }
 }
 
-export query my_name(user: User, db: State) -> Text { name_of(db, user.id) }
-
-export query is_organizer(user: User) -> Bool { user.role >= Role.organizer.rank() }
-
 // The page calls this twice: the first call mails a code, and the second brings it. Without that, a
 // stranger could take someone's address, and be given their records by staff who go by it. The
 // function that's passed last runs in the transaction that adds the user. It can refuse them or

@@ -1,5 +1,6 @@
-import server/scenarios { TestClient }
-import ./account { joined, signed_in }
+import test_tabs { css, open_tab }
+import server/scenarios { TestClient, becomes_true }
+import ./account { join_by_form, joined, signed_in }
 import ./lanes { add_lane }
 import ./main { play }
 import ./people { id_of, invited }
@@ -91,5 +92,29 @@ test "a resident who becomes staff leaves their lane, and can't be put in one" {
     expect ana.send(Server.residents.ask(sol, "House 1")) fails e and e.message == refusal
     expect olga.send(Server.residents.place(id_of(olga, "ana"), sol)) fails e
       and e.message == refusal
+  })
+}
+
+test "a visitor joins, is declined, asks again and is let in, all on the page" with test_tabs {
+  play(() => {
+    _ = add_lane("Beco do Sol")
+    (tab, office) = (open_tab("/"), signed_in("admin").open_tab("/for-you", browser: "office"))
+    expect office.is_visible("Nobody is waiting.")
+    tab.click("Sign in")
+    join_by_form(tab, "ana")
+    for (house, decision) in [("Up top", "Decline ana"), ("House 12", "Let ana in")] {
+      tab.type("Your lane", "Beco do Sol")
+      tab.type("Which house is yours?", house)
+      tab.click("Ask to join")
+      expect tab.has_text(css(".alert"), "You asked to join Beco do Sol, at “{house}”.")
+      expect becomes_true(
+        15s,
+        () => office.texts(css(".newcomers small")) == ["Beco do Sol · {house}"],
+      )
+      office.click(decision)
+      expect becomes_true(15s, () => not tab.is_visible("Change my request"))
+    }
+
+    expect tab.is_visible("Resident of Beco do Sol") and not tab.is_visible("Where do you live?")
   })
 }

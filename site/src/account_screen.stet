@@ -1,19 +1,47 @@
-// A user's own account.
+// A user's own account: their lane, their password, and signing out.
+import messages
 import ../../src/account
+import ../../src/residents
+import ./lane_request { LaneRequest }
 import ./layout { Field, Layout }
+import ./words
+
+table Say          | text: Literal? {
+  title            | `Your account`
+  sign_out         | `Sign out`
+  moved_house      | `Moved to another lane?`
+  password         | `Password`
+  current_password | `Current password`
+  new_password     | `New password`
+  change_password  | `Change password`
+  password_changed | `Your password has been changed.`
+}
+
+Say is translated
 
 view AccountScreen() at "/account" in Layout {
-  live is_organizer = await Server.account.is_organizer()
+  live request = await Server.residents.my_request()
+  live signed_in = await Server.account.me()
+
+  me = @signed_in else return
+
+  <title>{say(:title)}</title>
+  <header>
+    <hgroup><h1>{me.name}</h1><p>{words.standing(me.role, me.lane?.name)}</p></hgroup>
+    <button on.click={Server.sign_out("/")}>{say(:sign_out)}</button>
+  </header>
+  <div class="columns">
+    if me.lane is not none {
+      <div class="card stack"><h2>{say(:moved_house)}</h2><LaneRequest request={@request}/></div>
+    }
+    <div class="card stack narrow"><h2>{say(:password)}</h2><PasswordForm/></div>
+  </div>
+}
+
+view PasswordForm() {
   var is_changed = false
 
-  <title>"Your account"</title>
-  <nav class="row">
-    <a href="/">"Back"</a>
-    if @is_organizer { <a href="/people">"People"</a> }
-  </nav>
-  <h1>"Your account"</h1>
   <form
-    class="card"
     on.submit={
       @is_changed = false
       await Server.account.change_password(form)
@@ -22,22 +50,22 @@ view AccountScreen() at "/account" in Layout {
     }
   >
     <Field
-      label="Current password"
+      label={say(:current_password)}
       name="old_password"
       type="password"
       required
       autocomplete="current-password"
     />
     <Field
-      label="New password"
+      label={say(:new_password)}
       name="new_password"
       type="password"
       required
       autocomplete="new-password"
     />
-    <button class="primary">"Change password"</button>
+    <footer><button>{say(:change_password)}</button></footer>
     <p role="status">
-      if @is_changed { "Your password has been changed." }
+      if @is_changed { {say(:password_changed)} }
     </p>
   </form>
 }

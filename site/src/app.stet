@@ -1,16 +1,22 @@
-// The page. Each screen is a view with an address. To add one, write it in a file of its own and
-// import that file here.
+// The page. Each screen is a view with an address, in one of the files that's imported here.
 import calls { CallError }
+import messages
 import site
 import ./layout { Layout }
 import ./account_screen
+import ./for_you_screen
 import ./lanes_screen
 import ./people_screen
 import ./reset_screens
 import ./sign_in { SignInForm }
 
-// The page's settings, which an ordinary app leaves as they are.
 const config = site.Config {}
+
+table Say | text: Literal? {
+  way_out | `See what you can do`
+}
+
+Say is translated
 
 // This takes a screen's place if there's no such address, or if a query that the screen awaits is
 // refused.
@@ -19,7 +25,9 @@ view ErrorPage(error: CallError) at else in Layout {
   if error.kind is :signed_out and not Server.session_ended {
     <SignInForm/>
   } else {
-    <h1>{error.message}</h1>
-    <a href="/">"Go to the lanes"</a>
+    <div class="card stack narrow">
+      <h1>{error.message}</h1>
+      <a href="/for-you">{say(:way_out)}</a>
+    </div>
   }
 }

@@ -8,23 +8,19 @@ table Say   | text: Literal? {
   title     | `Lanes`
   lane_name | `Name of the lane`
   add       | `Add lane`
-  sign_out  | `Sign out`
 }
 
 Say is translated
 
 view LanesScreen() at "/" in Layout {
   live all_lanes = await Server.lanes.list()
-  live is_organizer = await Server.account.is_organizer()
+  live me = await Server.account.me()
 
-  <header>
-    <h1>{say(:title)}</h1>
-    <button on.click={Server.sign_out("/")}>{say(:sign_out)}</button>
-  </header>
+  <h1>{say(:title)}</h1>
   <ul class="list">
     for lane in @all_lanes { <li>{lane.name}</li> }
   </ul>
-  if @is_organizer {
+  if @me?.role == :organizer {
     <form
       on.submit={
         _ = await Server.lanes.add(form)

@@ -1,20 +1,83 @@
-// What the screens share.
+// The frame around every screen, and the small parts that screens share.
+import avatar { Avatar }
+import icons { Icon }
+import messages
+import router
+import widgets/dialog
+import widgets/toasts
+import ../../src/account { Me }
 import ./sign_in { SignInAgain }
 
-// Goes around every screen.
+table Say       | text: Literal? {
+  app_name      | `You Said by Friday`
+  for_you       | `For you`
+  lanes         | `Lanes`
+  people        | `People`
+  sign_in       | `Sign in`
+  sign_in_again | `Sign in again`
+  your_account  | `Your account`
+}
+
+Say is translated
+
 pub view Layout(children: view()) {
-  <title>"You Said by Friday"</title>
+  live me = await Server.account.me()
+
+  task live { await Server.follow_changes() }
+
+  <title>{say(:app_name)}</title>
   if Server.session_ended { <SignInAgain/> }
 
-  // Put any header in here too. An invisible screen keeps its typing and its scroll position.
-  <div class.signed-out={Server.session_ended}>
-    <main class="flow narrow">children()</main>
+  // An invisible screen keeps its typing and its scroll position.
+  <div class="shell" class.signed-out={Server.session_ended}>
+    <header>
+      <a class="brand" href="/"><Icon name={icons.calendar_check}/>{say(:app_name)}</a>
+      <Navigation me={@me}/>
+      <div class="row">
+        if @me is some(me) {
+          <a href="/account" aria-label={say(:your_account)}><Avatar name={me.name}/></a>
+        } else {
+          // That screen refuses a visitor, who gets the sign-in form in its place.
+          <a class="button primary small" href="/for-you">{say(:sign_in)}</a>
+        }
+      </div>
+    </header>
+    <main class="flow">children()</main>
   </div>
+  <dialog.ConfirmDialog/>
+  <toasts.ToastList/>
 
   // The last title wins, and the screen's may be private.
-  if Server.session_ended { <title>"Sign in again"</title> }
+  if Server.session_ended { <title>{say(:sign_in_again)}</title> }
+}
+
+view Navigation(me: Me?) {
+  <nav>
+    <a href="/" aria-current={current_if_in([""])}><Icon name={icons.map}/>{say(:lanes)}</a>
+    if me is not none {
+      <a href="/for-you" aria-current={current_if_in(["for-you"])}>
+        <Icon name={icons.inbox}/>{say(:for_you)}
+      </a>
+    }
+    if me?.role == :organizer {
+      <a href="/people" aria-current={current_if_in(["people"])}>
+        <Icon name={icons.users}/>{say(:people)}
+      </a>
+    }
+  </nav>
+}
+
+// A link's `aria-current`, given the first parts of the paths that it stands for.
+fn current_if_in(sections: [Str]) -> Literal? {
+  segments = router.segments()
+  if sections.has(segments.first() else "") { "page" } else { none }
 }
 
 // An input and its label. If what's typed is refused, Stet puts the reason after the label, inside
 // the div.
-pub view Field(label: Str, ...input) {<div><label>{label} <input .../></label></div>}
+pub view Field(label: Str, hint: Str = "", ...input) {
+  <div>
+    <label>{label} <input .../></label>
+    if not hint.is_empty() { <small class="muted">{hint}</small> }
+  </div>
+}

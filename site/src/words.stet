@@ -1,0 +1,27 @@
+// The words that several screens use.
+import messages
+import ../../src/roles { Role }
+
+table Say                 | text: Literal? {
+  newcomer                | `Newcomer`
+  resident                | `Resident`
+  resident_of(lane: Text) | `Resident of {lane}`
+  liaison                 | `Project liaison`
+  organizer               | `Organizer`
+}
+
+Say is translated
+
+pub fn role(of_person: Role) -> Text {
+  say(match of_person {
+    :resident => :resident
+    :liaison => :liaison
+    :organizer => :organizer
+  })
+}
+
+// Like `role`, but it says which lane a resident lives in.
+pub fn standing(of_person: Role, lane: Str?) -> Text {
+  if of_person is not :resident { return role(of_person) }
+  if lane is some(name) { say(:resident_of(name)) } else { say(:newcomer) }
+}
