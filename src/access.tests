@@ -7,6 +7,7 @@ import ./lanes { add_lane }
 import ./main { play }
 import ./people { id_of, invited }
 import ./residents { request_from, resident_of }
+import ./threads
 
 // This fails if a user can see or change what's another's, or use what's only for staff. It finds
 // each export by itself, so keep it when you replace the example. If the app is meant to share
@@ -17,6 +18,8 @@ test "each route keeps users apart" with scenarios {
     :shared("/_calls/account/join"),
     :shared("/_calls/reset/*"),
     :shared("/_calls/lanes/list"),
+    :shared("/_calls/forum/list /_calls/threads/one /_calls/threads/reply"),
+    :shared_input("/_calls/account/change_password", "new_password"),  // Any text will do.
     :shared_input("/_calls/residents/ask", "lane_id"),
   ])
 }
@@ -69,6 +72,7 @@ fn set_up_users(name: Str) -> Customer {
   user.send(Server.residents.ask(lane_id, "House of {name}"))
   admin.send(Server.residents.let_in(request_from(admin, name)))
   admin.send(Server.residents.place(id_of(admin, name), lane_id))
+  _ = user.send(Server.threads.start(:trench, "Trench of {name}", "Written by {name}"))
   Customer {
     people: [user],
     staff: [copy admin, copy liaison],  // They may see every user's data.

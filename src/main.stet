@@ -17,9 +17,9 @@ import ./people
 import ./routes
 import ./state { database }
 
-// Only these functions can look inside a private row, and each has a claim about whom it does so
-// for.
-claim never uses private_rows.read_as except [access.request]
+// Only these two can look inside a private row. One has a claim about whom it does so for, and the
+// other takes an `access.Member`.
+claim never uses private_rows.read_as except [access.request, access.post]
 
 fn main() {
   system.private_file_modes()  // so that this machine's other users can't read what it saves

@@ -9,7 +9,7 @@ pub State is saved_state.Stored {
 
   fn rules(before: State, after: State, edit tx: saved_state.Tx) {
     // A new table won't compile until it's listed here.
-    State { names, ever_staff, lanes, requests, residents } = after
+    State { names, ever_staff, lanes, requests, residents, threads, posts } = after
     is_organizer = roles.with_rank(tx.role) is :organizer
 
     only_own_name = names.all_changes(before.names, (id, _, _) => id == tx.user_id or is_organizer)
@@ -33,5 +33,21 @@ pub State is saved_state.Stored {
     kept_placing =
       tx.keeps_rule("only an organizer says who lives in which lane", placed_by_organizer)
     proved require kept_placing
+
+    in_own_lane = threads.all_changes(before.threads, (_, old_thread, new_thread) => {
+      thread = new_thread else return false
+      if old_thread is some(was) {
+        return was.lane_id == thread.lane_id and was.author_id == thread.author_id
+      }
+
+      thread.author_id == tx.user_id and before.residents.get(tx.user_id)?.lane_id == thread.lane_id
+    })
+
+    tx.guard_rule("a resident starts a thread in their own lane, where it stays", in_own_lane)
+
+    posts_are_own = posts.all_old_rows(before.posts, _ => false)
+      and posts.all_new_values(before.posts, post => post.owner, id => id == tx.user_id)
+    kept_posts = tx.keeps_rule("nobody posts in someone else's name", posts_are_own)
+    proved require kept_posts
   }
 }

@@ -33,6 +33,34 @@ pub type Request = waiting(lane_id: Text, address: Address) | declined
 
 pub data Resident { lane_id: Text }
 
+pub type Topic = trench | steps | connection | leak | other
+
+pub type Title = Text
+  where not it.is_blank() and it.char_count() <= 120, "Sum it up in 120 characters or fewer."
+
+pub type Message = Text
+  where not it.is_blank() and it.char_count() <= 4_000, "Write a message of up to 4,000 characters."
+
+// `active_at` is the time of its latest post, and `is_answered` says that a liaison has replied.
+pub data Thread {
+  lane_id: Text,
+  author_id: Text,
+  topic: Topic,
+  title: Title,
+  started_at: Moment,
+  active_at: Moment,
+  is_answered: Bool = false,
+}
+
+pub data ThreadIndexes { activity: store.Index<Moment> }
+
+pub ThreadIndexes is store.Indexes<Text, Thread> {
+  fn add_keys(edit self, _id: Text, thread: Thread) { @activity.add(thread.active_at) }
+}
+
+// Its author is the owner of its row, and `role` is the one that they had when they wrote it.
+pub data Post { role: Role, at: Moment, text: Message }
+
 pub type State {
   // By user id. Others are shown these, and not email addresses.
   pub names: store.Table<Text, UserName> = store.Table(),
@@ -43,6 +71,10 @@ pub type State {
   pub lanes: store.Table<Text, Lane, store.InMemory, LaneIndexes> = store.Table(),
   pub requests: store.Table<Text, Private<Request>> = store.Table(),  // by user id
   pub residents: store.Table<Text, Resident> = store.Table(),         // by user id
+  pub threads: store.Table<Text, Thread, store.InMemory, ThreadIndexes> = store.Table(),
+
+  // By the thread's id and then the post's, which puts a thread's posts in order.
+  pub posts: store.Table<(Text, Text), Private<Post>> = store.Table(),
 }
 
 pub State is store.Tables

@@ -12,6 +12,8 @@ fn sample_state() -> State {
   sample.lanes.insert("paz", Lane { name: "Travessa da Paz" })
   for id in ["ana", "edu"] { sample.residents.insert(id, Resident { lane_id: "sol" }) }
   sample.residents.insert("bia", Resident { lane_id: "paz" })
+  sample.threads.insert("trench", thread_by("ana", "sol"))
+  sample.posts.insert(("trench", "1"), post_by("ana"))
   sample
 }
 
@@ -61,4 +63,30 @@ test "only an organizer says who lives in which lane" {
   }))
 
   expect not is_allowed("lia", db => db.residents.remove("ana"))
+}
+
+fn thread_by(author_id: Str, lane_id: Str) -> Thread {
+  Thread { lane_id, author_id, topic: :trench, title: "A trench", started_at: now, active_at: now }
+}
+
+test "a resident starts a thread in their own lane, where it stays" {
+  expect is_allowed("bia", db => db.threads.put("new", thread_by("bia", "paz")))
+  expect not is_allowed("bia", db => db.threads.put("new", thread_by("bia", "sol")))
+  expect not is_allowed("edu", db => db.threads.put("new", thread_by("ana", "sol")))
+  expect not is_allowed("lia", db => db.threads.put("new", thread_by("lia", "sol")))
+  expect not is_allowed("olga", db => db.threads.put("trench", thread_by("ana", "paz")))
+  expect not is_allowed(each("ana", "lia", "olga"), db => db.threads.remove("trench"))
+}
+
+fn post_by(author_id: Str, text: Message = "Hello") -> Private<Post> {
+  Private(author_id, Post { role: :resident, at: now, text })
+}
+
+test "nobody posts in someone else's name" {
+  expect is_allowed("bia", db => db.posts.put(("trench", "2"), post_by("bia")))
+  expect not is_allowed(each("lia", "olga"), db => db.posts.put(("trench", "2"), post_by("bia")))
+  expect not is_allowed(
+    each("lia", "olga"),
+    db => db.posts.put(("trench", "1"), post_by("ana", "All fine")),
+  )
 }

@@ -1,0 +1,43 @@
+// The people and places that most scenes begin with.
+import server/scenarios { TestClient }
+import ./account { signed_in }
+import ./lanes { add_lane }
+import ./main { play }
+import ./people { invited }
+import ./residents { resident_of }
+import ./threads
+
+// Ana, Bia and Caio live in Beco do Sol, and Davi in Travessa da Paz. Lia is the project's liaison,
+// and Olga the first organizer. Ana has started the thread `trench`.
+pub data Neighborhood {
+  sol: Text,
+  paz: Text,
+  ana: TestClient,
+  bia: TestClient,
+  caio: TestClient,
+  davi: TestClient,
+  lia: TestClient,
+  olga: TestClient,
+  trench: Text,
+}
+
+// A scene starts on Monday, March 1, 2027, at six in the morning in Brazil.
+pub fn visit(scene: fn(Neighborhood)) {
+  play(() => {
+    (sol, paz) = (add_lane("Beco do Sol"), add_lane("Travessa da Paz"))
+    ana = resident_of(sol, "Ana")
+    scene(Neighborhood {
+      trench: ana.send(
+        Server.threads.start(:trench, "Trench by the bakery", "It's been open for weeks.")
+      ),
+      ana,
+      bia: resident_of(sol, "Bia"),
+      caio: resident_of(sol, "Caio"),
+      davi: resident_of(paz, "Davi"),
+      lia: invited("Lia", :liaison).0,
+      olga: signed_in("admin"),
+      sol,
+      paz,
+    })
+  })
+}
