@@ -5,9 +5,11 @@ import site
 import ./layout { Layout }
 import ./account_screen
 import ./for_you_screen
+import ./forum_screens
 import ./lanes_screen
 import ./people_screen
 import ./reset_screens
+import ./thread_screen
 import ./sign_in { SignInForm }
 
 const config = site.Config {}

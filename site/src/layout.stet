@@ -11,6 +11,7 @@ import ./sign_in { SignInAgain }
 table Say       | text: Literal? {
   app_name      | `You Said by Friday`
   for_you       | `For you`
+  forum         | `Forum`
   lanes         | `Lanes`
   people        | `People`
   sign_in       | `Sign in`
@@ -54,6 +55,11 @@ pub view Layout(children: view()) {
 view Navigation(me: Me?) {
   <nav>
     <a href="/" aria-current={current_if_in([""])}><Icon name={icons.map}/>{say(:lanes)}</a>
+    if me is some(person) and (person.lane is not none or person.role is not :resident) {
+      <a href="/forum" aria-current={current_if_in(["forum", "threads"])}>
+        <Icon name={icons.messages_square}/>{say(:forum)}
+      </a>
+    }
     if me is not none {
       <a href="/for-you" aria-current={current_if_in(["for-you"])}>
         <Icon name={icons.inbox}/>{say(:for_you)}

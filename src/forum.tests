@@ -1,0 +1,62 @@
+import test_tabs { css }
+import server/scenarios { becomes_true, wait }
+import ./neighborhood { visit }
+import ./threads
+
+with scenarios, test_tabs
+
+test "a resident reports a problem, and sees the liaison's reply arrive" {
+  visit(here => {
+    tab = here.davi.open_tab("/forum")
+    tab.click("Report a problem")
+    tab.click("Blocked steps")
+    tab.type("In a few words", " ")
+    tab.type("Where is it, and since when?", "At the top, since Saturday.")
+    tab.click("Post")
+    expect tab.is_visible("Sum it up in 120 characters or fewer.")
+    tab.type("In a few words", "Pipes on the steps")
+    tab.click("Post")
+    expect tab.texts(css("hgroup > *")) == ["Pipes on the steps", "Travessa da Paz · Blocked steps"]
+
+    desk = here.lia.open_tab("/forum", browser: "desk")
+    expect not desk.is_visible("Report a problem")
+    desk.click("Pipes on the steps")
+    desk.type("Your reply", "I'll call the crew.")
+    desk.click("Send reply")
+    expect desk.value("Your reply") == ""
+    expect becomes_true(15s, () => {
+      tab.texts(css(".post .written")) == ["At the top, since Saturday.", "I'll call the crew."]
+    })
+
+    expect tab.texts(css(".post .badge")) == ["Project liaison"]
+  })
+}
+
+test "the forum lists the latest activity first, and narrows by lane and by words" {
+  visit(here => {
+    wait(1h)
+    steps = here.davi.send(Server.threads.start(:steps, "Escadão is blocked", "Since Saturday."))
+    wait(1h)
+    _ = here.bia.send(Server.threads.start(:leak, "Leak at number 4", "It smells."))
+    wait(1h)
+    here.olga.send(Server.threads.reply(here.trench, "We've seen it too."))
+    wait(1m)
+    for _ in 0..2 { here.lia.send(Server.threads.reply(steps, "On my way.")) }
+
+    tab = here.ana.open_tab("/forum")
+    expect tab.texts(css(".threads a"))
+      == ["Escadão is blocked", "Trench by the bakery", "Leak at number 4"]
+    expect tab.texts(css(".threads small")) == [
+      "Travessa da Paz · Davi · 2 hours ago · 2 replies",
+      "Beco do Sol · Ana · 3 hours ago · 1 reply",
+      "Beco do Sol · Bia · 1 hour ago",
+    ]
+    expect tab.texts(css(".threads .badge"))
+      == ["Answered", "Waiting for the project", "Waiting for the project"]
+
+    tab.type("Search titles", "escadao")
+    expect becomes_true(5s, () => tab.texts(css(".threads a")) == ["Escadão is blocked"])
+    tab.type("Lane", "Beco do Sol")
+    expect becomes_true(5s, () => tab.is_visible("There are no threads here."))
+  })
+}
