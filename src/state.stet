@@ -2,6 +2,7 @@
 // the reply is sent. rules.stet has the rules that every change has to follow.
 part rules
 
+import time { Date }
 import unicode
 import server/members
 import server/private_rows { Private }
@@ -60,6 +61,30 @@ pub ThreadIndexes is store.Indexes<Text, Thread> {
 
 // Its author is the owner of its row, and `role` is the one that they had when they wrote it.
 pub data Post { role: Role, at: Moment, text: Message }
+
+// What a liaison writes on a promise, all of which is public.
+pub type Commitment = Text
+  where not it.is_blank() and it.char_count() <= 160, "Say what will be done, in up to 160 characters."
+
+pub type Reason = Text
+  where not unicode.trim(it).is_empty() and it.char_count() <= 500, "Give a reason, in up to 500 characters."
+
+pub type Note = Text where it.char_count() <= 500, "Keep the note to 500 characters."
+
+// A promise as it was first made. Whatever happens to it afterward is a Step.
+pub data Promise {
+  thread_id: Text,
+  lane_id: Text,
+  liaison_id: Text,
+  made_at: Moment,
+  what: Commitment,
+  first_date: Date,
+}
+
+// A dispute's reason is a post in the thread, since a resident's words aren't public.
+pub type Act = moved(date: Date, reason: Reason) | reported(note: Note) | confirmed | disputed
+
+pub data Step { author_id: Text, at: Moment, act: Act }
 
 pub type State {
   // By user id. Others are shown these, and not email addresses.

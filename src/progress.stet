@@ -1,0 +1,101 @@
+// Where a promise stands. None of this is saved. It's worked out from the promise's steps each
+// time, so there's no status that a mutation could set.
+import time { Date }
+import ./days { day_of, days_between }
+import ./state { Promise, Step }
+
+// A promise, and all that has happened to it since, oldest first.
+pub data History { promise: Promise, steps: List<Step> }
+
+// A promise that's `reported` is waiting for its lane to answer.
+pub type Stage = open | reported | disputed | kept
+
+pub fn History.stage(self) -> Stage {
+  // It's kept just when two different people have confirmed the latest report, and nobody has
+  // disputed it.
+  claim (result is :kept) == any report in 0..@steps.size {
+    is_undisputed_latest_report(@steps, report) and two_confirm_after(@steps, report)
+  }
+
+  if @latest_report() is none { return :open }
+  if @answers().any(step => step.act is :disputed) { return :disputed }
+  if @second_confirmation() is none { :reported } else { :kept }
+}
+
+spec fn is_undisputed_latest_report(steps: [Step], report: Int) -> Bool {
+  0 <= report < steps.size
+    and steps[report].act is :reported(_)
+    and every later in report + 1..steps.size { steps[later].act is :moved(_, _) | :confirmed }
+}
+
+spec fn two_confirm_after(steps: [Step], report: Int) -> Bool {
+  any i in 0..steps.size {
+    any j in 0..steps.size {
+      i > report
+        and j > report
+        and steps[i].act is :confirmed
+        and steps[j].act is :confirmed
+        and steps[i].author_id != steps[j].author_id
+    }
+  }
+}
+
+fn History.latest_report(self) -> Size? { @steps.find_last_where(step => step.act is :reported(_)) }
+
+// The steps since the latest report. Answers to an earlier one were about different work.
+pub fn History.answers(self) -> [Step] {
+  from self
+
+  report = @latest_report() else return []
+  @steps[report + 1..]
+}
+
+// The confirmation that settles it, which is the first by a second person.
+pub fn History.second_confirmation(self) -> Step? {
+  first = try @answers().first_where(step => step.act is :confirmed)
+  @answers().first_where(step => step.act is :confirmed and step.author_id != first.author_id)
+}
+
+// The day on which the work was reported done, if the lane has agreed that it was.
+pub fn History.finished_on(self) -> Date? {
+  if @stage() is not :kept { return none }
+  day_of(@steps[try @latest_report()].at)
+}
+
+// ## Lateness
+
+// A promise goes on getting later until its lane confirms it, whatever the project has reported.
+pub fn History.days_late(self, today: Date) -> Int {
+  claim result
+    == max(0, (@finished_on() else today).day_number() - @promise.first_date.day_number())
+
+  max(0, days_between(@promise.first_date, @finished_on() else today))
+}
+
+pub fn History.is_overdue(self, today: Date) -> Bool {
+  claim result == (@stage() is not :kept and today.day_number() > @promise.first_date.day_number())
+
+  @stage() is not :kept and @days_late(today) > 0
+}
+
+// Every date that has been promised, from the first to the one that stands now.
+pub fn History.dates(self) -> List<Date> {
+  var promised: List<Date> = [@promise.first_date]
+  for step in @steps {
+    if step.act is :moved(date, _) { promised.push(date) }
+  }
+
+  promised
+}
+
+pub fn History.current_date(self) -> Date { @dates().last() else panic("there's a first date") }
+
+// The harm that the app exists to prevent is a project that improves its own record. All that
+// staff can add is a move or a report, and neither makes an overdue promise one day less late.
+pub proof fn staff_cant_shorten_a_delay(before: History, after: History, step: Step, today: Date) {
+  require step.act is :moved(_, _) | :reported(_)
+  require after.promise == before.promise and after.steps == before.steps + [step]
+  claim if before.is_overdue(today) {
+    after.is_overdue(today) and after.days_late(today) == before.days_late(today)
+  }
+}
