@@ -1,9 +1,12 @@
 // Who may see and do what. Queries and mutations ask these functions, and don't test the user
 // themselves.
 import calls
+import time { Date }
 import server/backend { Staff, User }
 import server/private_rows { Private }
 import server/store
+import ./days { day_of, days_between }
+import ./progress { History }
 import ./roles
 import ./roles { Role }
 import ./state { Post, Request, State, Thread }
@@ -79,4 +82,86 @@ pub fn post(_member: Member, stored: Private<Post>) -> read Post {
 // The lane in which a member may start threads.
 pub fn own_lane(member: Member) -> Text {
   member.lane_id else fail calls.forbidden("Only residents start threads.")
+}
+
+// ## Promises
+
+pub type Action = move | report | confirm | dispute
+
+// A trench that has been filled badly may not sink until it rains.
+const days_to_dispute = 7
+
+pub fn check_liaison(member: Member) {
+  if member.role is not :liaison { fail calls.forbidden("Only a project liaison can do that.") }
+}
+
+// The page asks this, so it offers only what the server would allow.
+pub fn may(db: State, member: Member, history: History, action: Action, today: Date) -> Bool {
+  check_action(db, member, history, action, today) catch _ { return false }
+  true
+}
+
+pub fn check_action(db: State, member: Member, history: History, action: Action, today: Date) {
+  // The rules would all hold if every answer were refused, so this claims that a resident can
+  // always dispute work that's waiting for their lane, and confirm it unless they already have.
+  claim if history.stage() is :reported
+      and member.role is :resident
+      and member.lane_id == history.promise.lane_id
+      and not db.ever_staff.has(member.id) {
+    if action is :dispute
+        or (action is :confirm and not history.has_answered(member.id, :confirmed)) {
+      succeeds
+    }
+  }
+
+  if action is :move | :report {
+    check_liaison(member)
+    check_with_project(history)
+  } else {
+    check_resident_of(db, member, history.promise.lane_id)
+    check_open_to_answer(history, member.id, action, today)
+  }
+}
+
+fn check_with_project(history: History) {
+  match history.stage() {
+    :open | :disputed => {}
+    :reported => fail calls.invalid("This has been reported done, and the lane is checking it.")
+    :kept => fail calls.invalid("This promise has already been kept.")
+  }
+}
+
+fn check_resident_of(db: State, member: Member, lane_id: Str) {
+  if member.role is not :resident or db.ever_staff.has(member.id) {
+    fail calls.forbidden("Nobody who is or has been staff can confirm or dispute a promise.")
+  }
+
+  if member.lane_id != lane_id {
+    fail calls.forbidden("Only residents of that lane can confirm or dispute this.")
+  }
+}
+
+fn check_open_to_answer(history: History, resident_id: Str, action: Action, today: Date) {
+  match history.stage() {
+    :open => fail calls.invalid("The project hasn't reported this done yet.")
+    :disputed if action is :confirm =>
+      fail calls.invalid("This has been disputed, so the project has to report it done again.")
+    :kept if is_final(history, today) => fail calls.invalid(
+      "This was settled over a week ago. If the problem is back, start a new thread."
+    )
+    else => {}
+  }
+
+  if action is :confirm and history.has_answered(resident_id, :confirmed) {
+    fail calls.invalid("You've already confirmed this. It takes two different residents.")
+  }
+
+  if history.has_answered(resident_id, :disputed) {
+    fail calls.invalid("You've already disputed this.")
+  }
+}
+
+fn is_final(history: History, today: Date) -> Bool {
+  history.second_confirmation() is some(step)
+    and days_between(day_of(step.at), today) > days_to_dispute
 }

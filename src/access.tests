@@ -1,4 +1,4 @@
-import calls { Edit }
+import calls { Edit, Seen }
 import server/access_test { Customer }
 import server/scenarios { anonymous }
 import server/two_worlds
@@ -6,6 +6,9 @@ import ./account { joined, signed_in }
 import ./lanes { add_lane }
 import ./main { play }
 import ./people { id_of, invited }
+import ./progress { march }
+import ./promises
+import ./records { Version }
 import ./residents { request_from, resident_of }
 import ./threads
 
@@ -58,6 +61,9 @@ const only_for_organizers = """
   except /_calls/lanes/list /_calls/residents/my_request /_calls/residents/ask
   """
 
+const only_for_liaisons =
+  "/_calls/promises/* except /_calls/promises/confirm /_calls/promises/dispute"
+
 // This is called for each of two users, on one server. If the test can't make an export work, it
 // prints a line to add here, and a release waits for that.
 fn set_up_users(name: Str) -> Customer {
@@ -72,12 +78,21 @@ fn set_up_users(name: Str) -> Customer {
   user.send(Server.residents.ask(lane_id, "House of {name}"))
   admin.send(Server.residents.let_in(request_from(admin, name)))
   admin.send(Server.residents.place(id_of(admin, name), lane_id))
-  _ = user.send(Server.threads.start(:trench, "Trench of {name}", "Written by {name}"))
+  thread_id = user.send(Server.threads.start(:trench, "Trench of {name}", "Written by {name}"))
+  id = liaison.send(Server.promises.make(thread_id, "Reply to {name}", "Fill it", march(5)))
+  liaison.send(Server.promises.move_date(Seen.of(Version { id, revision: 0 }), march(12), "Rain"))
+  liaison.send(Server.promises.report_done(Seen.of(Version { id, revision: 1 }), ""))
+  user.send(Server.promises.confirm(Seen.of(Version { id, revision: 2 })))
+  user.send(Server.promises.dispute(Seen.of(Version { id, revision: 2 }), "Says {name}"))
   Customer {
     people: [user],
     staff: [copy admin, copy liaison],  // They may see every user's data.
-    staff_only: [only_for_organizers],
-    refused: [(signed_out, "/_calls/residents/my_request"), (liaison, only_for_organizers)],
+    staff_only: [only_for_organizers, only_for_liaisons],
+    refused: [
+      (signed_out, "/_calls/residents/my_request"),
+      (liaison, only_for_organizers),
+      (copy admin, "/_calls/promises/*"),
+    ],
     leavers: [(leaver, admin.new_call(Server.people.set_disabled(leaver_id, true)))],
   }
 }

@@ -1,9 +1,13 @@
 // The people and places that most scenes begin with.
+import calls { Seen }
 import server/scenarios { TestClient }
 import ./account { signed_in }
 import ./lanes { add_lane }
 import ./main { play }
 import ./people { invited }
+import ./progress { march }
+import ./promises
+import ./records { Record, Version }
 import ./residents { resident_of }
 import ./threads
 
@@ -40,4 +44,21 @@ pub fn visit(scene: fn(Neighborhood)) {
       paz,
     })
   })
+}
+
+// Lia promises to close the trench by Friday, March 5.
+pub fn Neighborhood.promise_friday(self) {
+  _ = @lia.send(Server.promises.make(@trench, "We're on it.", "Close the trench", march(5)))
+}
+
+pub fn Neighborhood.record(self) -> Record {
+  copy @ana.send(Server.threads.one(@trench)).promises[0].record
+}
+
+pub fn Neighborhood.seen(self) -> Seen<Version> { Seen.of(@record().version) }
+
+pub fn Neighborhood.report(self) { @lia.send(Server.promises.report_done(@seen(), "Paved.")) }
+
+pub fn Neighborhood.confirm(self, resident: TestClient) {
+  resident.send(Server.promises.confirm(@seen()))
 }

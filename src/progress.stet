@@ -2,7 +2,7 @@
 // time, so there's no status that a mutation could set.
 import time { Date }
 import ./days { day_of, days_between }
-import ./state { Promise, Step }
+import ./state { Act, Promise, Step }
 
 // A promise, and all that has happened to it since, oldest first.
 pub data History { promise: Promise, steps: List<Step> }
@@ -48,6 +48,10 @@ pub fn History.answers(self) -> [Step] {
 
   report = @latest_report() else return []
   @steps[report + 1..]
+}
+
+pub fn History.has_answered(self, resident_id: Str, answer: Act) -> Bool {
+  @answers().any(step => step.author_id == resident_id and step.act == answer)
 }
 
 // The confirmation that settles it, which is the first by a second person.

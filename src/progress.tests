@@ -1,7 +1,7 @@
 pub fn march(day: Int) -> Date { Date.of(2027, 3, day) else panic("March has no such day") }
 
 // It's made at noon on that day of March.
-fn step(author_id: Str, day: Int, act: state.Act) -> Step {
+fn step(author_id: Str, day: Int, act: Act) -> Step {
   Step { author_id, at: march(day).start_of_day() + 15h, act }
 }
 

@@ -6,6 +6,7 @@ import ./account_mail
 import ./forum
 import ./lanes
 import ./people
+import ./promises
 import ./reset
 import ./residents
 import ./state { database }
@@ -24,6 +25,7 @@ pub fn add(edit router: backend.Router) {
   forum.add_routes(edit router)
   lanes.add_routes(edit router)
   people.add_routes(edit router)
+  promises.add_routes(edit router)
   reset.add_routes(edit router)
   residents.add_routes(edit router)
   threads.add_routes(edit router)

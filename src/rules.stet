@@ -9,8 +9,10 @@ pub State is saved_state.Stored {
 
   fn rules(before: State, after: State, edit tx: saved_state.Tx) {
     // A new table won't compile until it's listed here.
-    State { names, ever_staff, lanes, requests, residents, threads, posts } = after
+    State { names, ever_staff, lanes, requests, residents, threads, posts, promises, steps } = after
     is_organizer = roles.with_rank(tx.role) is :organizer
+
+    // ## People and lanes
 
     only_own_name = names.all_changes(before.names, (id, _, _) => id == tx.user_id or is_organizer)
     tx.guard_rule("only an organizer can set someone else's name", only_own_name)
@@ -34,6 +36,8 @@ pub State is saved_state.Stored {
       tx.keeps_rule("only an organizer says who lives in which lane", placed_by_organizer)
     proved require kept_placing
 
+    // ## The forum
+
     in_own_lane = threads.all_changes(before.threads, (_, old_thread, new_thread) => {
       thread = new_thread else return false
       if old_thread is some(was) {
@@ -49,5 +53,50 @@ pub State is saved_state.Stored {
       and posts.all_new_values(before.posts, post => post.owner, id => id == tx.user_id)
     kept_posts = tx.keeps_rule("nobody posts in someone else's name", posts_are_own)
     proved require kept_posts
+
+    // ## Promises
+
+    record_is_fixed = promises.all_old_rows(before.promises, _ => false)
+      and steps.all_old_rows(before.steps, _ => false)
+    kept_record = tx.keeps_rule("a promise's record is never changed or erased", record_is_fixed)
+    proved require kept_record
+
+    is_liaison = roles.with_rank(tx.role) is :liaison
+    made_by_liaison = promises.all_changes(before.promises, (_, _, promise) => {
+      made = promise else return false
+      is_liaison
+        and made.liaison_id == tx.user_id
+        and threads.get(made.thread_id)?.lane_id == made.lane_id
+    })
+
+    kept_making =
+      tx.keeps_rule("only a liaison makes a promise, to a thread's own lane", made_by_liaison)
+    proved require kept_making
+
+    steps_are_signed = steps.all_changes(before.steps, (_, _, step) => {
+      step is some(taken) and taken.author_id == tx.user_id and taken.at == tx.now
+    })
+
+    kept_signing = tx.keeps_rule("a step has its real author and time", steps_are_signed)
+    proved require kept_signing
+
+    updated_by_liaison = steps.all_changes(before.steps, (_, _, step) => {
+      is_liaison or step?.act is not some(:moved(_, _) | :reported(_))
+    })
+
+    kept_updating =
+      tx.keeps_rule("only a liaison moves a date or reports work done", updated_by_liaison)
+    proved require kept_updating
+
+    answered_by_lane = steps.all_changes(before.steps, (key, _, step) => {
+      if step?.act is not some(:confirmed | :disputed) { return true }
+      (some(promise), some(resident)) =
+        (promises.get(key.0), before.residents.get(tx.user_id)) else return false
+      resident.lane_id == promise.lane_id and tx.role <= 0 and not before.ever_staff.has(tx.user_id)
+    })
+
+    kept_answering =
+      tx.keeps_rule("only its lane's residents answer a promise, and never staff", answered_by_lane)
+    proved require kept_answering
   }
 }

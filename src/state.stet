@@ -59,15 +59,20 @@ pub ThreadIndexes is store.Indexes<Text, Thread> {
   fn add_keys(edit self, _id: Text, thread: Thread) { @activity.add(thread.active_at) }
 }
 
+// A post that makes or disputes a promise has that promise's id.
+pub type About = nothing | promising(Text) | disputing(Text)
+
 // Its author is the owner of its row, and `role` is the one that they had when they wrote it.
-pub data Post { role: Role, at: Moment, text: Message }
+pub data Post { role: Role, at: Moment, text: Message, about: About = :nothing }
 
 // What a liaison writes on a promise, all of which is public.
 pub type Commitment = Text
-  where not it.is_blank() and it.char_count() <= 160, "Say what will be done, in up to 160 characters."
+  where not it.is_blank() and it.char_count() <= 160,
+    "Say what will be done, in up to 160 characters."
 
 pub type Reason = Text
-  where not unicode.trim(it).is_empty() and it.char_count() <= 500, "Give a reason, in up to 500 characters."
+  where not unicode.trim(it).is_empty() and it.char_count() <= 500,
+    "Give a reason, in up to 500 characters."
 
 pub type Note = Text where it.char_count() <= 500, "Keep the note to 500 characters."
 
@@ -81,8 +86,20 @@ pub data Promise {
   first_date: Date,
 }
 
+pub data PromiseIndexes { lane: store.Index<Text>, thread: store.Index<Text> }
+
+pub PromiseIndexes is store.Indexes<Text, Promise> {
+  fn add_keys(edit self, _id: Text, promise: Promise) {
+    @lane.add(promise.lane_id)
+    @thread.add(promise.thread_id)
+  }
+}
+
 // A dispute's reason is a post in the thread, since a resident's words aren't public.
 pub type Act = moved(date: Date, reason: Reason) | reported(note: Note) | confirmed | disputed
+
+// Whether it's a resident's say, and not a liaison's.
+pub fn Act.is_answer(self) -> Bool { self is :confirmed | :disputed }
 
 pub data Step { author_id: Text, at: Moment, act: Act }
 
@@ -100,6 +117,11 @@ pub type State {
 
   // By the thread's id and then the post's, which puts a thread's posts in order.
   pub posts: store.Table<(Text, Text), Private<Post>> = store.Table(),
+
+  pub promises: store.Table<Text, Promise, store.InMemory, PromiseIndexes> = store.Table(),
+
+  // By the promise's id and then the step's, which puts a promise's steps in order.
+  pub steps: store.Table<(Text, Text), Step> = store.Table(),
 }
 
 pub State is store.Tables

@@ -14,6 +14,8 @@ fn sample_state() -> State {
   sample.residents.insert("bia", Resident { lane_id: "paz" })
   sample.threads.insert("trench", thread_by("ana", "sol"))
   sample.posts.insert(("trench", "1"), post_by("ana"))
+  sample.promises.insert("fill", promise_by("lia"))
+  sample.steps.insert(("fill", "1"), step_by("lia", :moved(time.date(now), "Rain")))
   sample
 }
 
@@ -89,4 +91,53 @@ test "nobody posts in someone else's name" {
     each("lia", "olga"),
     db => db.posts.put(("trench", "1"), post_by("ana", "All fine")),
   )
+}
+
+fn promise_by(liaison_id: Str, lane_id: Str = "sol") -> Promise {
+  Promise {
+    thread_id: "trench",
+    lane_id,
+    liaison_id,
+    made_at: now,
+    what: "Fill it",
+    first_date: time.date(now),
+  }
+}
+
+fn step_by(author_id: Str, act: Act) -> Step { Step { author_id, at: now, act } }
+
+fn may_add(user_id: Str, step: Step) -> Bool {
+  is_allowed(user_id, db => db.steps.put(("fill", "2"), step))
+}
+
+test "a promise's record is never changed or erased" {
+  postponed = Promise { ..promise_by("lia"), first_date: time.date(now + 240h) }
+  expect not is_allowed("lia", db => db.promises.put("fill", postponed))
+  expect not is_allowed("lia", db => db.steps.put(("fill", "1"), step_by("lia", :reported(""))))
+  expect not is_allowed(each("lia", "olga"), db => db.promises.remove("fill"))
+  expect not is_allowed(each("lia", "olga"), db => db.steps.remove(("fill", "1")))
+}
+
+test "only a liaison makes a promise, to a thread's own lane" {
+  expect is_allowed("lia", db => db.promises.put("new", promise_by("lia")))
+  expect not is_allowed("lia", db => db.promises.put("new", promise_by("lia", lane_id: "paz")))
+  expect not is_allowed("lia", db => db.promises.put("new", promise_by("edu")))
+  other = each("ana", "olga")
+  expect not is_allowed(other, db => db.promises.put("new", promise_by(other)))
+}
+
+test "a step has its real author and time" {
+  expect not may_add("ana", step_by("bia", :confirmed))
+  expect not may_add("lia", Step { ..step_by("lia", :reported("")), at: now - 1h })
+}
+
+test "only a liaison moves a date or reports work done" {
+  (act, user) =
+    (each(Act.reported(""), Act.moved(time.date(now), "Rain")), each("lia", "ana", "olga"))
+  expect may_add(user, step_by(user, act)) == (user == "lia")
+}
+
+test "only its lane's residents answer a promise, and never staff" {
+  (act, user) = (each(Act.confirmed, Act.disputed), each("ana", "bia", "rui", "edu", "lia", "olga"))
+  expect may_add(user, step_by(user, act)) == (user == "ana")
 }

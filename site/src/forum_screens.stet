@@ -84,6 +84,7 @@ view NewThreadScreen() at "/forum/new" in Layout {
 }
 
 view NewThreadForm() {
+  // allow(unchecked-edit): The radio buttons' values are fixed choices, and not saved ones.
   <form
     class="new-thread"
     on.submit={

@@ -1,0 +1,28 @@
+// A promise as members see it, which adds who did what, and what they can do next.
+import time { Date }
+import ./access
+import ./access { Action, Member }
+import ./account
+import ./records
+import ./records { Record }
+import ./state { State }
+
+// `authors` has a name for each of the record's events.
+pub data Card {
+  key id: Text,
+  record: Record,
+  liaison: Text,
+  authors: List<Text>,
+  actions: List<Action>,
+}
+
+pub fn card(db: State, member: Member, id: Str, today: Date) -> Card {
+  history = records.history(db, id) else panic("a promise is never removed")
+  Card {
+    id,
+    record: records.of(db, id, history, today),
+    liaison: account.name_of(db, history.promise.liaison_id),
+    authors: history.steps.map(step => account.name_of(db, step.author_id)),
+    actions: Action.all.filter(action => access.may(db, member, history, action, today)),
+  }
+}
