@@ -1,6 +1,11 @@
-import server/scenarios
+import calls { ExportCall }
+import tasks
+import server/scenarios { TestClient, anonymous, wait }
+import ./account { joined }
 import ./neighborhood { visit }
-import ./progress { march }
+import ./people { id_of, invited }
+import ./progress { Stage, march }
+import ./residents
 
 with scenarios
 
@@ -14,5 +19,223 @@ test "a promise is made, moved, reported, and kept once two residents confirm it
     here.confirm(here.bia)
     record = here.record()
     expect record.stage is :kept and record.first_date == march(5) and record.moves == [march(12)]
+  })
+}
+
+// Why the server refused, or none if it didn't.
+fn refusal(client: TestClient, call: ExportCall<()>) -> Text? {
+  client.send(call) catch error { return error.message }
+  none
+}
+
+fn call_for(action: Action, seen: Seen<Version>) -> ExportCall<()> {
+  match action {
+    :move => Server.promises.move_date(seen, march(30), "It rained.")
+    :report => Server.promises.report_done(seen, "")
+    :confirm => Server.promises.confirm(seen)
+    :dispute => Server.promises.dispute(seen, "It's still open.")
+  }
+}
+
+// ## Who may
+
+test "each person is offered, and allowed, just what's theirs to do at each stage" {
+  visit(here => {
+    (stage, action) =
+      (each(Stage.open, Stage.reported, Stage.disputed, Stage.kept), each(Action.all))
+    here.promise_friday()
+    if stage is not :open { here.report() }
+    if stage is :disputed { here.bia.send(call_for(:dispute, here.seen())) }
+    if stage is :kept {
+      here.confirm(here.bia)
+      here.confirm(here.caio)
+    }
+
+    (for_lia, for_ana): (List<Action>, List<Action>) = match stage {
+      :open => ([:move, :report], [])
+      :disputed => ([:move, :report], [:dispute])
+      :reported | :kept => ([], [:confirm, :dispute])
+    }
+
+    people: List<(TestClient, List<Action>)> = [
+      (copy here.olga, []),
+      (copy here.davi, []),
+      (copy here.lia, for_lia),
+      (copy here.ana, for_ana),
+    ]
+    for (person, expected) in people {
+      expect person.send(Server.threads.one(here.trench)).promises[0].actions == expected
+    }
+
+    // Whoever should succeed goes last, so that the others try it at this stage too.
+    for (person, expected) in people.sorted_by(it => it.1.has(action)) {
+      expect (refusal(person, call_for(action, here.seen())) is none) == expected.has(action)
+    }
+  })
+}
+
+test "only a liaison can make a promise" {
+  visit(here => {
+    making = Server.promises.make(here.trench, "Soon.", "Close it", march(5))
+    for other in [copy here.ana, copy here.olga] {
+      expect other.send(making) fails e and e.message == "Only a project liaison can do that."
+    }
+  })
+}
+
+test "a visitor, or a newcomer who only says that they live there, can't answer" {
+  visit(here => {
+    here.promise_friday()
+    here.report()
+    newcomer = joined("Rui")
+    newcomer.send(Server.residents.ask(here.sol, "House 9"))
+    for action in Action.all {
+      expect newcomer.send(call_for(action, here.seen())) fails e and e.kind is :forbidden
+      expect anonymous().send(call_for(action, here.seen())) fails e and e.kind is :signed_out
+    }
+  })
+}
+
+test "a liaison who steps down and moves into the lane still can't confirm" {
+  visit(here => {
+    here.promise_friday()
+    here.report()
+    lia_id = id_of(here.olga, "Lia")
+    here.olga.send(Server.people.set_role(lia_id, :resident))
+    here.olga.send(Server.residents.place(lia_id, here.sol))
+    expect refusal(here.lia, call_for(:confirm, here.seen()))
+      == "Nobody who is or has been staff can confirm or dispute a promise."
+  })
+}
+
+// ## Mistakes and dates
+
+test "one resident can't confirm twice, or dispute twice" {
+  visit(here => {
+    here.promise_friday()
+    here.report()
+    here.confirm(here.ana)
+    expect refusal(here.ana, call_for(:confirm, here.seen()))
+      == "You've already confirmed this. It takes two different residents."
+    here.ana.send(call_for(:dispute, here.seen()))
+    expect refusal(here.ana, call_for(:dispute, here.seen())) == "You've already disputed this."
+  })
+}
+
+test "a move needs a reason, and a new date from today to two years ahead" {
+  visit(here => {
+    here.promise_friday()
+    wait(68h)  // It's two in the morning of March 4 in Brazil.
+    for (date, message) in [
+      (march(3), "That day has already passed."),
+      (march(5), "That's already the promised date."),
+      (Date.of(2207, 3, 5) else never, "That's more than two years away. Check the year."),
+    ] {
+      expect refusal(here.lia, Server.promises.move_date(here.seen(), date, "Rain")) == message
+    }
+
+    unexplained = `{"seen":{"id":"ID","revision":0},"date":"2027-03-04","reason":"WHY"}`.replace(
+      "ID",
+      here.record().version.id,
+    )
+    expect here.lia.post("/_calls/promises/move_date", unexplained.replace("WHY", " "))
+      .contains("Give a reason")
+    expect here.lia.post("/_calls/promises/move_date", unexplained).status() == 200
+    expect here.lia.send(Server.promises.make(here.trench, "Soon.", "Close it", march(3))) fails e
+      and e.message == "That day has already passed."
+  })
+}
+
+test "Friday lasts until midnight in Brazil, and moving the date doesn't stop it from passing" {
+  visit(here => {
+    here.promise_friday()
+    here.lia.send(call_for(:move, here.seen()))
+    wait(113h + 50m)
+    expect not here.record().is_overdue
+    wait(20m)
+    expect here.record().is_overdue and here.record().days_late == 1
+  })
+}
+
+test "a kept promise can be disputed for seven days from its second confirmation" {
+  visit(here => {
+    here.promise_friday()
+    here.report()
+    here.confirm(here.ana)
+    wait(48h)
+    here.confirm(here.bia)
+    days = each(7, 8)
+    wait(24h * days)
+    expect (refusal(here.caio, call_for(:dispute, here.seen())) is none) == (days == 7)
+    expect here.record().stage == if days == 7 { Stage.disputed } else { Stage.kept }
+  })
+}
+
+// ## Between people
+
+test "a confirmation of one report isn't counted for a later one" {
+  visit(here => {
+    here.promise_friday()
+    here.report()
+    first_report = here.seen()
+    here.bia.send(call_for(:dispute, first_report))
+    here.report()
+    expect here.ana.send(call_for(:confirm, first_report)) fails e and e.code == "changed_elsewhere"
+    expect here.record().confirmations == 0
+  })
+}
+
+test "neighbors who answer at once all count, and one who presses twice counts once" {
+  visit(here => {
+    here.promise_friday()
+    here.report()
+    (confirming, senders) =
+      (call_for(:confirm, here.seen()), [copy here.ana, copy here.ana, copy here.bia])
+    simulate(only: [], () => {
+      replies = tasks.map_index(senders.size, i => senders[i].post_call(confirming))
+      expect replies.count(reply => reply.status() == 200) == 2
+      expect here.record().stage is :kept and here.record().confirmations == 2
+    })
+  })
+}
+
+test "a dispute that races two confirmations always wins" {
+  visit(here => {
+    here.promise_friday()
+    here.report()
+    (seen, senders) = (here.seen(), [copy here.ana, copy here.bia, copy here.caio])
+    simulate(only: [], () => {
+      _ = tasks.map_index(
+        3,
+        i => senders[i].post_call(call_for(if i == 2 { :dispute } else { :confirm }, seen)),
+      )
+      expect here.record().stage is :disputed
+    })
+  })
+}
+
+test "of two liaisons who move a date at once, only one does" {
+  visit(here => {
+    here.promise_friday()
+    (seen, liaisons) = (here.seen(), [copy here.lia, invited("Leo", :liaison).0])
+    simulate(only: [], () => {
+      _ = tasks.map_index(
+        2,
+        i => liaisons[i].post_call(Server.promises.move_date(seen, march(10 + i), "Rain")),
+      )
+      expect here.record().moves.size == 1
+    })
+  })
+}
+
+test "a confirmation is saved once, even if the server crashes or its disk fails" {
+  visit(here => {
+    here.promise_friday()
+    here.report()
+    (same_call, confirming) =
+      (here.ana.with_header("idempotency-key", "k1"), call_for(:confirm, here.seen()))
+    _ = simulate(() => same_call.post_call(confirming))
+    same_call.send(confirming)
+    expect here.record().stage is :reported and here.record().confirmations == 1
   })
 }
