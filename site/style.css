@@ -3,7 +3,14 @@
 /* The blue of a rooftop water tank, on warm plaster. Green, amber and red are kept for promises. */
 @palette { color: #1b5fa6; gray: warm }
 
-:root { --radius: 0.625rem }
+:root {
+  --radius: 0.625rem;
+  --kept: light-dark(#1c7a45, #4cb87b);
+  --kept-late: light-dark(#8fc7a3, #2c6645);
+  --moved: light-dark(#b86e00, #e0a23c);
+  --overdue: light-dark(#c0352b, #f0756b);
+  --not-due: light-dark(#c9c4bd, #5c5853);
+}
 
 h1 { font-weight: 750; letter-spacing: -0.02em }
 .card.narrow { max-width: 34rem }
@@ -71,3 +78,68 @@ fieldset[name=code] { display: contents }
 .post.from-staff > div { background: color-mix(in oklab, var(--primary) 9%, var(--background)) }
 .post header { display: flex; flex-wrap: wrap; align-items: center; gap: 0.125rem 0.5rem }
 .post time { font-size: 0.85em }
+
+.thread { display: grid; grid-template-columns: minmax(0, 1fr); align-items: start; gap: 1.5rem }
+@media (width >= 56rem) {
+  .thread { grid-template-columns: minmax(0, 1fr) 26rem; gap: 2rem }
+  .thread > aside { order: 1 }
+}
+
+.attachment { display: flex; gap: 0.5rem; font-size: 0.9em; font-weight: 600; overflow-wrap: anywhere }
+.attachment:not(.danger) { color: var(--primary-text) }
+.attachment svg { flex: none; margin-top: 0.15em }
+
+.date-field { display: grid; gap: 0.5rem }
+.date-field input { max-width: 14rem }
+
+/* A promise */
+
+.promise { --tone: var(--primary); display: grid; align-content: start; gap: 1rem }
+.promise.is-kept { --tone: var(--kept) }
+.promise.is-overdue { --tone: var(--overdue) }
+.promise > header { display: grid; grid-template-columns: auto minmax(0, 1fr); align-items: start; gap: 0.875rem }
+.promise h3 { font-size: 1.05rem; line-height: 1.3; overflow-wrap: anywhere }
+
+.leaf {
+  display: grid;
+  width: 3.5rem;
+  overflow: hidden;
+  border: 1px solid var(--tone);
+  border-radius: 0.5rem;
+  font-size: 0.7rem;
+  font-weight: 700;
+  text-align: center;
+  text-transform: uppercase;
+  print-color-adjust: exact;
+}
+.leaf > :first-child { padding: 0.1rem; background: var(--tone); color: var(--background) }
+.leaf > :last-child { padding-bottom: 0.2rem; color: var(--muted-foreground) }
+.leaf strong { font-size: 1.5rem; line-height: 1.2 }
+
+.dates { margin-block: 0.2rem 0.5rem; color: var(--muted-foreground); font-size: 0.9em }
+.dates s { text-decoration-color: var(--overdue); white-space: nowrap }
+.dates b { color: var(--foreground); white-space: nowrap }
+.badges { display: flex; flex-wrap: wrap; gap: 0.375rem }
+
+.story { display: grid; margin: 0; padding: 0; font-size: 0.9em; list-style: none }
+.story li { --dot: var(--primary); display: grid; grid-template-columns: 4.25rem minmax(0, 1fr); margin: 0 }
+.story li > :not(time) {
+  position: relative;
+  grid-column: 2;
+  padding: 0 0 0.4rem 0.875rem;
+  border-inline-start: 2px solid var(--border);
+}
+.story p::before {
+  content: "";
+  position: absolute;
+  inset: 0.4em auto auto -6px;
+  width: 10px;
+  height: 10px;
+  border-radius: 50%;
+  background: var(--dot);
+}
+.story time { font-size: 0.9em; line-height: 1.7; white-space: nowrap }
+.story q { color: var(--muted-foreground); font-style: italic }
+.story .moved { --dot: var(--moved) }
+.story .confirmed { --dot: var(--kept) }
+.story .disputed { --dot: var(--overdue) }

@@ -6,7 +6,7 @@ import ../../src/account
 import ../../src/forum
 import ../../src/lanes
 import ../../src/threads { Topic }
-import ./layout { Field, Layout }
+import ./layout { Field, Layout, TextBox }
 import ./thread_list { ThreadList }
 import ./topics
 import ./topics { TopicIcon }
@@ -109,7 +109,7 @@ view NewThreadForm() {
       required
       autocomplete="off"
     />
-    <div><label>{say(:details)} <textarea name="text" rows="5" required></textarea></label></div>
+    <TextBox label={say(:details)} name="text" required/>
     <footer>
       <button type="button" on.click={router.return_to("/forum")}>{say(:cancel)}</button>
       <button class="primary">{say(:post)}</button>

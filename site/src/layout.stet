@@ -87,3 +87,10 @@ pub view Field(label: Str, hint: Str = "", ...input) {
     if not hint.is_empty() { <small class="muted">{hint}</small> }
   </div>
 }
+
+pub view TextBox(label: Str, hint: Str = "", ...textarea) {
+  <div>
+    <label>{label} <textarea rows="3" ...></textarea></label>
+    if not hint.is_empty() { <small class="muted">{hint}</small> }
+  </div>
+}

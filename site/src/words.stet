@@ -1,5 +1,7 @@
 // The words that several screens use.
+import locale
 import messages
+import time { Date }
 import ../../src/roles { Role }
 
 table Say                 | text: Literal? {
@@ -24,4 +26,9 @@ pub fn role(of_person: Role) -> Text {
 pub fn standing(of_person: Role, lane: Str?) -> Text {
   if of_person is not :resident { return role(of_person) }
   if lane is some(name) { say(:resident_of(name)) } else { say(:newcomer) }
+}
+
+// People remember a promise by its weekday, so that comes first, as in "Fri, Mar 5".
+pub fn day(date: Date) -> Text {
+  "{locale.date(date, :short_weekday)}, {locale.date(date, :month_and_day)}"
 }
