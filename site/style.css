@@ -5,6 +5,7 @@
 
 :root {
   --radius: 0.625rem;
+  --font-size: 1rem;
   --kept: light-dark(#1c7a45, #4cb87b);
   --kept-late: light-dark(#8fc7a3, #2c6645);
   --moved: light-dark(#b86e00, #e0a23c);
@@ -122,10 +123,11 @@ fieldset[name=code] { display: contents }
 .badges { display: flex; flex-wrap: wrap; gap: 0.375rem }
 
 .story { display: grid; margin: 0; padding: 0; font-size: 0.9em; list-style: none }
-.story li { --dot: var(--primary); display: grid; grid-template-columns: 4.25rem minmax(0, 1fr); margin: 0 }
+.story li { --dot: var(--primary); display: grid; grid-template-columns: 4.25rem minmax(0, 1fr); gap: 0; margin: 0 }
 .story li > :not(time) {
   position: relative;
   grid-column: 2;
+  margin: 0;
   padding: 0 0 0.4rem 0.875rem;
   border-inline-start: 2px solid var(--border);
 }
@@ -143,3 +145,13 @@ fieldset[name=code] { display: contents }
 .story .moved { --dot: var(--moved) }
 .story .confirmed { --dot: var(--kept) }
 .story .disputed { --dot: var(--overdue) }
+
+.question {
+  --gap: 0.75rem;
+  padding: 0.875rem;
+  border-radius: var(--radius);
+  background: color-mix(in oklab, var(--primary) 9%, var(--card));
+  font-weight: 600;
+}
+.question button { flex: 1 }
+.question button:not(.primary) { background: var(--card); border: 1px solid var(--border) }

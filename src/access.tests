@@ -5,6 +5,7 @@ import server/two_worlds
 import ./account { joined, signed_in }
 import ./lanes { add_lane }
 import ./main { play }
+import ./neighborhood
 import ./people { id_of, invited }
 import ./progress { march }
 import ./promises
@@ -20,7 +21,7 @@ test "each route keeps users apart" with scenarios {
   access_test.run(play, set_up_users, [
     :shared("/_calls/account/join"),
     :shared("/_calls/reset/*"),
-    :shared("/_calls/lanes/list"),
+    :shared("/_calls/lanes/list /_calls/board/*"),
     :shared("/_calls/forum/list /_calls/threads/one /_calls/threads/reply"),
     :shared_input("/_calls/account/change_password", "new_password"),  // Any text will do.
     :shared_input("/_calls/residents/ask", "lane_id"),
@@ -52,6 +53,29 @@ test "only organizers can tell where a newcomer lives" with scenarios {
       outsiders: [resident_of(sol, "bia"), invited("lia", :liaison).0, anonymous()],
       () => ana.post_call(Server.residents.ask(sol, "House 12")),
       () => ana.post_call(Server.residents.ask(sol, "House 97")),
+    )
+  })
+}
+
+test "nobody outside the forum can tell which resident answered, or what they wrote"
+    with scenarios {
+  set_time_limit(5m)
+  two_worlds.run(play, worlds => {
+    here = neighborhood.settle()
+    here.promise_friday()
+    here.report()
+    (seen, newcomer) = (here.seen(), joined("Rui"))
+    _ = worlds.secretly_either(
+      owner: here.lia,
+      outsiders: [newcomer, anonymous()],
+      () => {
+        _ = here.ana.send(Server.threads.start(:leak, "A leak at my door", "At number 12"))
+        here.ana.post_call(Server.promises.dispute(seen, "It's still open."))
+      },
+      () => {
+        _ = here.bia.send(Server.threads.start(:steps, "I can't get out", "At number 97"))
+        here.bia.post_call(Server.promises.dispute(seen, "The lid is missing."))
+      },
     )
   })
 }

@@ -1,7 +1,7 @@
 // What a promise shows in its thread, and what people can do to it there.
 import test_tabs { BrowserTab, css }
-import server/scenarios { becomes_true, wait }
-import ./neighborhood { visit }
+import server/scenarios { TestClient, becomes_true, wait }
+import ./neighborhood { Neighborhood, visit }
 import ./progress { march }
 import ./promises
 
@@ -51,5 +51,108 @@ test "a moved promise shows every date and reason, and is late from the first" {
       "Lia moved it to Friday, March 19, 2027.",
       "No gravel.",
     ]
+  })
+}
+
+fn Neighborhood.open_thread(self, client: TestClient, browser: Str) -> BrowserTab {
+  client.open_tab("/threads/{@trench}", browser: browser)
+}
+
+fn confirm_on(tab: BrowserTab) {
+  tab.click("Yes, it's done")
+  tab.click("I've seen it")
+}
+
+test "a liaison moves a date, and is told when there's no reason or no change" {
+  visit(here => {
+    here.promise_friday()
+    tab = here.open_thread(here.lia, "lia")
+    tab.click("Move the date")
+    tab.click("Fri, Mar 5")
+    tab.type("Why is it moving?", " ")
+    tab.click("Move it")
+    expect tab.is_visible("Give a reason, in up to 500 characters.")
+    tab.type("Why is it moving?", "It rained.")
+    tab.click("Move it")
+    expect tab.is_visible("That's already the promised date.")
+    tab.click("Fri, Mar 12")
+    tab.click("Move it")
+    expect tab.texts(css(".dates")) == ["Said by Fri, Mar 5 → Fri, Mar 12"]
+    expect badges(tab) == ["Not due yet", "Moved once"]
+  })
+}
+
+test "work is reported, disputed, reported again and confirmed, and is late from the first date" {
+  visit(here => {
+    here.promise_friday()
+    (lia, ana) = (here.open_thread(here.lia, "lia"), here.open_thread(here.ana, "ana"))
+    lia.click("Report it done")
+    lia.click("Ask the lane to check")
+    expect lia.count(css(".promise button")) == 0
+    davi = here.open_thread(here.davi, "davi")
+    expect davi.count(css(".promise")) == 1 and davi.count(css(".promise button")) == 0
+    expect becomes_true(
+      15s,
+      () => ana.is_visible("The project says this was done by Mar 1. Is that true?"),
+    )
+
+    ana.click("No, it isn't")
+    ana.type("What's still wrong?", "Half of it is open.")
+    ana.click("Send the dispute")
+    expect badges(ana) == ["Disputed"]
+    expect ana.texts(css(".attachment.danger")) == ["Disputed: Close the trench"]
+
+    // An open page would ask for news all through the simulated week.
+    for tab in [lia, ana, davi] { tab.close() }
+    wait(24h * 7)
+    here.report()
+    (bia, caio) = (here.open_thread(here.bia, "bia"), here.open_thread(here.caio, "caio"))
+    confirm_on(bia)
+    expect badges(bia) == ["3 days overdue", "Reported done, 1 of 2 confirmed"]
+    expect not bia.is_visible("Yes, it's done")
+    confirm_on(caio)
+    expect badges(caio) == ["Kept, 3 days late"]
+    expect caio.texts(css(".story .confirmed p")) == ["Bia confirmed it.", "Caio confirmed it."]
+  })
+}
+
+test "a confirmation counts once, whatever the network does" {
+  visit(here => {
+    here.promise_friday()
+    here.report()
+    tab = here.open_thread(here.ana, "ana")
+    tab.set_network(
+      each(:lost_request(1), :lost_reply(1), :repeat(5s)),
+      only: "/_calls/promises/confirm",
+    )
+    confirm_on(tab)
+    wait(45s)
+    expect badges(tab) == ["Reported done, 1 of 2 confirmed"]
+    expect not tab.has_text(css("body"), "already confirmed")
+  })
+}
+
+test "a resident isn't taken to confirm a report that came while they were being asked" {
+  visit(here => {
+    here.promise_friday()
+    here.report()
+    tab = here.open_thread(here.ana, "ana")
+    tab.click("Yes, it's done")
+    here.bia.send(Server.promises.dispute(here.seen(), "It's still open."))
+    here.report()
+    wait(10s)
+    tab.click("I've seen it")
+    expect here.record().confirmations == 0 and tab.has_text(css("body"), "has changed since")
+  })
+}
+
+test "a report that arrives while the page is open can be confirmed at the first try" {
+  visit(here => {
+    here.promise_friday()
+    tab = here.open_thread(here.ana, "ana")
+    here.report()
+    expect becomes_true(15s, () => tab.is_visible("Yes, it's done"))
+    confirm_on(tab)
+    expect here.record().confirmations == 1
   })
 }

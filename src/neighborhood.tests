@@ -26,24 +26,24 @@ pub data Neighborhood {
 }
 
 // A scene starts on Monday, March 1, 2027, at six in the morning in Brazil.
-pub fn visit(scene: fn(Neighborhood)) {
-  play(() => {
-    (sol, paz) = (add_lane("Beco do Sol"), add_lane("Travessa da Paz"))
-    ana = resident_of(sol, "Ana")
-    scene(Neighborhood {
-      trench: ana.send(
-        Server.threads.start(:trench, "Trench by the bakery", "It's been open for weeks.")
-      ),
-      ana,
-      bia: resident_of(sol, "Bia"),
-      caio: resident_of(sol, "Caio"),
-      davi: resident_of(paz, "Davi"),
-      lia: invited("Lia", :liaison).0,
-      olga: signed_in("admin"),
-      sol,
-      paz,
-    })
-  })
+pub fn visit(scene: fn(Neighborhood)) { play(() => scene(settle())) }
+
+pub fn settle() -> Neighborhood {
+  (sol, paz) = (add_lane("Beco do Sol"), add_lane("Travessa da Paz"))
+  ana = resident_of(sol, "Ana")
+  Neighborhood {
+    trench: ana.send(
+      Server.threads.start(:trench, "Trench by the bakery", "It's been open for weeks.")
+    ),
+    ana,
+    bia: resident_of(sol, "Bia"),
+    caio: resident_of(sol, "Caio"),
+    davi: resident_of(paz, "Davi"),
+    lia: invited("Lia", :liaison).0,
+    olga: signed_in("admin"),
+    sol,
+    paz,
+  }
 }
 
 // Lia promises to close the trench by Friday, March 5.

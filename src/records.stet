@@ -59,3 +59,16 @@ pub fn of(db: State, id: Str, past: History, today: Date) -> Record {
     events: past.steps.map(step => Event { day: day_of(step.at), act: step.act }),
   }
 }
+
+pub fn in_lane(db: State, lane_id: Str, today: Date) -> List<Record> {
+  ids = db.promises.all_with_key(it => it.lane, lane_id).keys()
+  ids.map(id => of(db, id, history(db, id) else panic("the index has just found it"), today))
+}
+
+// The longest overdue comes first, then what's due soonest, and then what was kept most recently.
+pub fn by_urgency(promises: [Record]) -> List<Record> {
+  promises.sorted_by(record => match record.finished_on {
+    none => (false, Int(record.first_date.day_number()))
+    some(day) => (true, -Int(day.day_number()))
+  })
+}

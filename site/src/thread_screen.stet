@@ -6,6 +6,7 @@ import widgets/relative_time { RelativeTime }
 import ../../src/cards { Card }
 import ../../src/threads { Post }
 import ./layout { Layout }
+import ./promise_actions { PromiseActions }
 import ./promise_view { PromiseView, Story }
 import ./reply_form { ReplyForm }
 import ./topics
@@ -41,6 +42,7 @@ view ThreadScreen(id: Text) at "/threads/{id}" in Layout {
       for card in @thread.promises {
         <PromiseView record={card.record}>
           <Story record={card.record} liaison={card.liaison} authors={card.authors}/>
+          <PromiseActions card={card} today={@thread.today}/>
         </PromiseView>
       }
     </aside>

@@ -1,0 +1,109 @@
+// The buttons under a promise. The server says which of them this person gets.
+import calls
+import icons { Icon }
+import locale
+import messages
+import time { Date }
+import widgets/dialog
+import widgets/toasts
+import ../../src/access { Action }
+import ../../src/cards { Card }
+import ../../src/promises
+import ../../src/records { Record }
+import ./promise_forms { DisputeForm, MoveForm, ReportForm }
+
+table Say                  | text: Literal? {
+  is_it_true(day: Text)    | `The project says this was done by {day}. Is that true?`
+  lane_decides(lane: Text) | `It counts as kept once two residents of {lane} confirm it.`
+  confirm                  | `Yes, it's done`
+  dispute                  | `No, it isn't`
+  dispute_later            | `Dispute it`
+  move                     | `Move the date`
+  report                   | `Report it done`
+  sure(what: Text)         | `Confirm “{what}”?`
+  seen_it                  | `Only confirm what you've seen for yourself. Your neighbors and the project will see your name.`
+  i_saw_it                 | `I've seen it`
+  go_back                  | `Go back`
+  thanks                   | `Thank you. Your word has been counted.`
+}
+
+Say is translated
+
+pub view PromiseActions(card: Card, today: Date) {
+  live decision = calls.deciding_on(card.record.version)
+  var open_form: Action? = none
+
+  fn confirm() {
+    is_sure = await dialog.confirm(
+      say(:sure(card.record.what)),
+      detail: say(:seen_it),
+      accept: say(:i_saw_it),
+      decline: say(:go_back),
+    )
+    if not is_sure { return }
+    await Server.promises.confirm(@decision.seen)
+    toasts.show(say(:thanks), kind: :success)
+  }
+
+  is_asked = card.record.stage is :reported and card.actions.has(:confirm)
+
+  if is_asked {
+    <div class="question stack">
+      <p>{say(:is_it_true(reported_on(card)))}</p>
+      <div class="row">
+        <button class="primary" on.click={await confirm()}>
+          <Icon name={icons.check}/>{say(:confirm)}
+        </button>
+        <button on.click={@open_form = :dispute}><Icon name={icons.x}/>{say(:dispute)}</button>
+      </div>
+    </div>
+  } else if card.record.stage is :reported {
+    <p class="muted">{say(:lane_decides(card.record.lane.name))}</p>
+  }
+
+  // Once a promise is kept, a third confirmation would add nothing, so it isn't offered.
+  others = card.actions.filter(action => action is not :confirm and not is_asked)
+
+  if not others.is_empty() {
+    <div class="row">
+      for action in others key action {
+        <button on.click={@open_form = action}>{label(action)}</button>
+      }
+    </div>
+  }
+
+  if @open_form is some(action) {
+    <ActionDialog action={action} record={card.record} today={today} on.close={@open_form = none}/>
+  }
+}
+
+// This has a decision of its own. The card's would refuse a dispute of a report that had arrived
+// while the page was open, though that report is the very thing that the resident is answering.
+view ActionDialog(action: Action, record: Record, today: Date, on.close) {
+  live decision = calls.deciding_on(record.version)
+
+  <dialog.Dialog class="stack" aria-label={label(action)} on.close={on.close()}>
+    <hgroup><h2>{label(action)}</h2><p>{record.what}</p></hgroup>
+    match action {
+      :move => <MoveForm record={record} today={today} seen={@decision.seen} on.close={on.close()}/>
+      :report => <ReportForm record={record} seen={@decision.seen} on.close={on.close()}/>
+      :dispute => <DisputeForm seen={@decision.seen} on.close={on.close()}/>
+      :confirm => {}
+    }
+  </dialog.Dialog>
+}
+
+fn label(action: Action) -> Text {
+  say(match action {
+    :move => :move
+    :report => :report
+    :confirm => :confirm
+    :dispute => :dispute_later
+  })
+}
+
+fn reported_on(card: Card) -> Text {
+  report = card.record.events.last_where(event => event.act is :reported(_))
+    else panic("it has been reported")
+  locale.date(report.day, :month_and_day)
+}

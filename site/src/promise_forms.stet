@@ -1,0 +1,74 @@
+// The forms for moving a promise's date, reporting it done and disputing that.
+import calls { Seen }
+import locale
+import messages
+import time { Date }
+import ../../src/promises
+import ../../src/records { Record, Version }
+import ./date_field { DateField }
+import ./layout { TextBox }
+
+table Say                 | text: Literal? {
+  still_counts(day: Text) | `The old date stays on show, and lateness still counts from {day}.`
+  new_date                | `New date`
+  why                     | `Why is it moving?`
+  public_hint             | `This goes on the public board.`
+  move                    | `Move it`
+  lane_checks(lane: Text) | `Residents of {lane} will be asked to check. It counts as kept once two of them confirm it, and the date can't be moved meanwhile.`
+  note                    | `What was done? (optional)`
+  report                  | `Ask the lane to check`
+  what_is_wrong           | `What's still wrong?`
+  dispute_hint            | `This is posted in the thread, with your name. The public board only says that a resident disputed it.`
+  dispute                 | `Send the dispute`
+  cancel                  | `Cancel`
+}
+
+Say is translated
+
+pub view MoveForm(record: Record, today: Date, seen: Seen<Version>, on.close) {
+  var date: Date? = none
+
+  <form
+    on.submit={
+      await Server.promises.move_date(seen, form)
+      on.close()
+    }
+  >
+    <p class="alert warning">{say(:still_counts(locale.date(record.first_date, :full)))}</p>
+    <DateField label={say(:new_date)} today={today} date={edit @date}/>
+    <TextBox label={say(:why)} hint={say(:public_hint)} name="reason" required/>
+    <Buttons submit={say(:move)} on.cancel={on.close()}/>
+  </form>
+}
+
+pub view ReportForm(record: Record, seen: Seen<Version>, on.close) {
+  <form
+    on.submit={
+      await Server.promises.report_done(seen, form)
+      on.close()
+    }
+  >
+    <p class="alert">{say(:lane_checks(record.lane.name))}</p>
+    <TextBox label={say(:note)} hint={say(:public_hint)} name="note"/>
+    <Buttons submit={say(:report)} on.cancel={on.close()}/>
+  </form>
+}
+
+pub view DisputeForm(seen: Seen<Version>, on.close) {
+  <form
+    on.submit={
+      await Server.promises.dispute(seen, form)
+      on.close()
+    }
+  >
+    <TextBox label={say(:what_is_wrong)} hint={say(:dispute_hint)} name="text" required/>
+    <Buttons submit={say(:dispute)} on.cancel={on.close()}/>
+  </form>
+}
+
+view Buttons(submit: Str, on.cancel) {
+  <footer>
+    <button type="button" on.click={on.cancel()}>{say(:cancel)}</button>
+    <button class="primary">{submit}</button>
+  </footer>
+}
