@@ -95,10 +95,11 @@ fieldset[name=code] { display: contents }
 
 /* A promise */
 
-.promise { --tone: var(--primary); display: grid; align-content: start; gap: 1rem }
+.promise { --tone: var(--primary); display: grid; align-content: start; gap: 0.875rem }
 .promise.is-kept { --tone: var(--kept) }
 .promise.is-overdue { --tone: var(--overdue) }
 .promise > header { display: grid; grid-template-columns: auto minmax(0, 1fr); align-items: start; gap: 0.875rem }
+.promise > * { margin: 0 }
 .promise h3 { font-size: 1.05rem; line-height: 1.3; overflow-wrap: anywhere }
 
 .leaf {
@@ -117,7 +118,7 @@ fieldset[name=code] { display: contents }
 .leaf > :last-child { padding-bottom: 0.2rem; color: var(--muted-foreground) }
 .leaf strong { font-size: 1.5rem; line-height: 1.2 }
 
-.dates { margin-block: 0.2rem 0.5rem; color: var(--muted-foreground); font-size: 0.9em }
+.dates { margin-top: 0.2rem; color: var(--muted-foreground); font-size: 0.9em }
 .dates s { text-decoration-color: var(--overdue); white-space: nowrap }
 .dates b { color: var(--foreground); white-space: nowrap }
 .badges { display: flex; flex-wrap: wrap; gap: 0.375rem }
@@ -155,3 +156,68 @@ fieldset[name=code] { display: contents }
 }
 .question button { flex: 1 }
 .question button:not(.primary) { background: var(--card); border: 1px solid var(--border) }
+
+.promise-grid {
+  display: grid;
+  grid-template-columns: repeat(auto-fill, minmax(min(21rem, 100%), 1fr));
+  gap: 1rem;
+}
+.promise-grid > .empty { grid-column: 1 / -1 }
+.promise > a { justify-self: start; font-size: 0.9em }
+
+/* The public board */
+
+.kept { --tone: var(--kept) }
+.kept-late { --tone: var(--kept-late) }
+.moved { --tone: var(--moved) }
+.overdue { --tone: var(--overdue) }
+.not-due { --tone: var(--not-due) }
+
+.hero {
+  display: grid;
+  grid-template-columns: minmax(0, 1fr) auto;
+  align-items: end;
+  overflow: hidden;
+  border-radius: calc(2 * var(--radius));
+  background: light-dark(#fbefd9, #2b2620);
+}
+.hero hgroup { align-self: center; padding: 2rem 0 2rem 2.25rem }
+.hero h1 { max-width: 18em; font-size: clamp(1.6rem, 3.4vw, 2.5rem); line-height: 1.12 }
+.hero p { max-width: 32em; margin-top: 0.75rem; color: var(--foreground) }
+.hero img { display: block; width: min(26rem, 38vw); height: auto; border-radius: 0 }
+
+.figures { display: grid; grid-template-columns: repeat(4, minmax(0, 1fr)); gap: 1rem; margin-block: 1.75rem }
+.figures > div { padding-inline-start: 0.875rem; border-inline-start: 4px solid var(--tone, var(--not-due)) }
+.figures dt { color: var(--foreground); font-weight: 600 }
+.figures dd { margin: 0; font-size: 0.85em }
+.figures .count { color: var(--tone, inherit); font-size: 2.4rem; font-weight: 750; line-height: 1.15 }
+
+.bar { display: flex; gap: 2px; width: 100%; height: 0.875rem; overflow: hidden; border-radius: 0.25rem }
+.bar > span, .legend span { background: var(--tone); print-color-adjust: exact }
+.lane-table table { min-width: 0; table-layout: auto }
+.lane-table th:first-child { width: 60% }
+.lane-cell { display: grid; grid-template-columns: 2fr 3fr; align-items: center; gap: 0.25rem 1rem; font-weight: 600 }
+.lane-cell small { font-weight: 400 }
+.summary { --gap: 0.5rem }
+.legend { display: flex; flex-wrap: wrap; gap: 0.25rem 1rem; margin: 0; padding: 0; font-size: 0.85em }
+.legend li { display: flex; align-items: center; gap: 0.375rem; margin: 0 }
+.legend span { width: 0.75rem; height: 0.75rem; border-radius: 0.2rem }
+
+.explanation { --column-width: 16rem }
+.explanation dt { color: var(--tone); font-weight: 700 }
+.explanation dd { margin: 0.25rem 0 0 }
+
+@media (width < 40rem) {
+  .hero { grid-template-columns: minmax(0, 1fr); justify-items: end }
+  .hero hgroup { padding: 1.25rem 1.25rem 0 }
+  .hero img { width: 13rem }
+  .lane-cell { grid-template-columns: 1fr; padding-block: 0.25rem }
+  .lane-table th { font-size: 0.8rem }
+  .lane-table :is(th, td) + :is(th, td) { padding-inline-start: 0.25rem }
+  .figures { grid-template-columns: repeat(2, minmax(0, 1fr)) }
+}
+
+@media print {
+  .screen-only, [role=tablist] { display: none }
+  .promise { break-inside: avoid }
+}

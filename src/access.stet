@@ -57,6 +57,11 @@ pub fn member(db: State, user: User) -> Member {
   Member { id: user.id, role, lane_id: resident.lane_id }
 }
 
+pub fn is_member(db: State, user: User) -> Bool {
+  _ = member(db, user) catch _ { return false }
+  true
+}
+
 // Every member may read every thread, since a blocked stair stops more than its own lane.
 pub fn thread(db: State, _member: Member, id: Str) -> Thread {
   db.threads.get(id) else fail calls.not_found("There's no such thread.")

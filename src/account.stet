@@ -2,6 +2,7 @@
 import calls
 import server/backend { Password, Session, User }
 import ../share/joining { anyone_may_join }
+import ./access
 import ./account_mail
 import ./lanes { Lane }
 import ./residents
@@ -13,8 +14,8 @@ pub type UserName = state.UserName
 
 pub fn name_of(db: State, user_id: Str) -> Text { db.names.get(user_id) else "" }
 
-// A resident who has no `lane` is a newcomer.
-pub data Me { name: Text, role: Role, lane: Lane? }
+// A resident who has no `lane` is a newcomer, and isn't a member of the forum yet.
+pub data Me { name: Text, role: Role, lane: Lane?, is_member: Bool }
 
 // This is none for a visitor.
 export query me(user: User?, db: State) -> Me? by anyone {
@@ -23,6 +24,7 @@ export query me(user: User?, db: State) -> Me? by anyone {
     name: name_of(db, caller.id),
     role: roles.with_rank(caller.role),
     lane: residents.lane_of(db, caller.id),
+    is_member: access.is_member(db, caller),
   }
 }
 

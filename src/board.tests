@@ -1,6 +1,8 @@
 import calls { Seen }
+import test_tabs { css, open_tab, role }
 import server/scenarios { TestClient, anonymous, kill, start, wait }
 import ./lanes { add_lane }
+import ./main { play }
 import ./neighborhood { Neighborhood, visit }
 import ./progress { march }
 import ./promises { Commitment }
@@ -22,7 +24,7 @@ fn after_updates(id: Str, revision: Int) -> Seen<Version> { Seen.of(Version { id
 //   Late             March 3    moved, and kept on March 10
 //   Moved twice      March 5    moved past today, so 5 days overdue
 //   Half confirmed   March 8    reported in time and confirmed by one, so 2 days overdue
-//   Due today        March 10
+//   Due today        March 10   moved
 //
 //   Travessa da Paz
 //   Forgotten        March 4    6 days overdue
@@ -30,7 +32,7 @@ fn after_updates(id: Str, revision: Int) -> Seen<Version> { Seen.of(Version { id
 fn Neighborhood.live_ten_days(self) {
   steps = @davi.send(Server.threads.start(:steps, "Pipes on the steps", "Since Saturday."))
   _ = (add_lane("Rua Vazia"), @promise(steps, "Just missed", 9), @promise(steps, "Forgotten", 4))
-  _ = @promise(@trench, "Due today", 10)
+  due = @promise(@trench, "Due today", 10)
   (on_time, late) = (@promise(@trench, "On time", 2), @promise(@trench, "Late", 3))
   (half, moved) = (@promise(@trench, "Half confirmed", 8), @promise(@trench, "Moved twice", 5))
 
@@ -39,6 +41,7 @@ fn Neighborhood.live_ten_days(self) {
   @lia.send(Server.promises.move_date(after_updates(late, 0), march(12), "It rained."))
   @lia.send(Server.promises.move_date(after_updates(moved, 0), march(12), "It rained."))
   @lia.send(Server.promises.move_date(after_updates(moved, 1), march(26), "No gravel."))
+  @lia.send(Server.promises.move_date(after_updates(due, 0), march(11), "No crew."))
   wait(24h * 9)
   @finish(late, 1, confirmers: [copy @bia, copy @caio])
 }
@@ -55,7 +58,7 @@ test "a visitor gets each lane's counts, and gets the same after a restart" {
     here.live_ten_days()
     shown = anonymous().send(Server.board.overview())
     expect shown.lanes.map(row => row.tally) == [
-      Tally { promised: 5, kept: 2, kept_late: 1, moved: 2, overdue: 2, not_due: 1 },
+      Tally { promised: 5, kept: 2, kept_late: 1, moved: 3, overdue: 2, not_due: 1 },
       Tally { promised: 0, kept: 0, kept_late: 0, moved: 0, overdue: 0, not_due: 0 },
       Tally { promised: 2, kept: 0, kept_late: 0, moved: 0, overdue: 2, not_due: 0 },
     ]
@@ -63,5 +66,68 @@ test "a visitor gets each lane's counts, and gets the same after a restart" {
     kill()
     start([])
     expect anonymous().send(Server.board.overview()) == shown
+  })
+}
+
+test "the board shows the totals, each lane's figures and bar, and what's longest overdue"
+    with test_tabs {
+  visit(here => {
+    here.live_ten_days()
+    tab = open_tab("/")
+    expect tab.texts(css(".figures dt")) == ["Kept", "Moved", "Overdue", "Not due yet"]
+    expect tab.texts(css(".figures dd")) == [
+      "2",
+      "1 of them late",
+      "3",
+      "at least once",
+      "4",
+      "from the first date",
+      "1",
+      "of 7 promises in all",
+    ]
+    expect tab.texts(css("th")) == ["Lane", "Kept", "Moved", "Overdue"]
+    expect tab.texts(css("td a")) == ["Beco do Sol", "Travessa da Paz", "Rua Vazia"]
+    expect tab.texts(css("td + td")).chunks(3).map(row => row.join(" "))
+      == ["2 3 2", "0 0 2", "0 0 0"]
+    expect tab.is_visible(role(:img, "Kept on time: 1, Kept late: 1, Overdue: 2, Not due yet: 1"))
+    widths = tab.bounding_boxes(css(".bar > span")).map(box => box.width)
+    expect widths[..4].map(width => (width / widths[0]).round()) == [1.0, 1.0, 2.0, 1.0]
+    expect tab.texts(css(".promise h3")) == ["Forgotten", "Moved twice", "Half confirmed"]
+    expect tab.texts(css(".promise .danger"))
+      == ["6 days overdue", "5 days overdue", "2 days overdue"]
+  })
+}
+
+test "a lane's page lists its kept, moved and overdue promises, with no names" with test_tabs {
+  visit(here => {
+    here.live_ten_days()
+    tab = open_tab("/lanes/{here.sol}")
+    expect tab.texts(css(".figures .count")) == ["2", "3", "2", "1"]
+    for (filter, expected) in [
+      ("Overdue", "Moved twice, Half confirmed"),
+      ("Moved", "Moved twice, Due today, Late"),
+      ("Kept", "Late, On time"),
+      ("All", "Moved twice, Half confirmed, Due today, Late, On time"),
+    ] {
+      tab.click(css("[role=tab]", text: filter))
+      expect tab.texts(css(".promise h3")).join(", ") == expected
+    }
+
+    expect tab.texts(css(".promise .success")) == ["Kept, 7 days late", "Kept on time"]
+    expect tab.texts(css(".story .moved q"))
+      == ["It rained.", "No gravel.", "No crew.", "It rained."]
+    expect tab.count(css(".story p", text: "A resident confirmed it.")) == 5
+    expect not tab.received_text().contains("Bia") and not tab.is_visible("Open the thread")
+    expect here.davi.open_tab("/lanes/{here.sol}", browser: "davi").count("Open the thread") == 5
+  })
+}
+
+test "a new server's board is empty, and says so" with test_tabs {
+  play(() => {
+    tab = open_tab("/")
+    expect tab.texts(css(".figures .count")) == ["0", "0", "0", "0"]
+    expect tab.is_visible("No lanes have been added yet.")
+    tab.visit("/lanes/nowhere")
+    expect tab.is_visible("There's no such lane.")
   })
 }

@@ -4,8 +4,10 @@ import messages
 import site
 import ./layout { Layout }
 import ./account_screen
+import ./board_screen
 import ./for_you_screen
 import ./forum_screens
+import ./lane_screen
 import ./lanes_screen
 import ./people_screen
 import ./reset_screens

@@ -12,7 +12,7 @@ table Say   | text: Literal? {
 
 Say is translated
 
-view LanesScreen() at "/" in Layout {
+view LanesScreen() at "/organize/lanes" in Layout {
   live all_lanes = await Server.lanes.list()
   live me = await Server.account.me()
 

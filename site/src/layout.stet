@@ -11,6 +11,7 @@ import ./sign_in { SignInAgain }
 table Say       | text: Literal? {
   app_name      | `You Said by Friday`
   for_you       | `For you`
+  promises      | `Promises`
   forum         | `Forum`
   lanes         | `Lanes`
   people        | `People`
@@ -33,7 +34,7 @@ pub view Layout(children: view()) {
   <div class="shell" class.signed-out={Server.session_ended}>
     <header>
       <a class="brand" href="/"><Icon name={icons.calendar_check}/>{say(:app_name)}</a>
-      <Navigation me={@me}/>
+      if @me is some(me) { <Navigation me={me}/> }
       <div class="row">
         if @me is some(me) {
           <a href="/account" aria-label={say(:your_account)}><Avatar name={me.name}/></a>
@@ -52,20 +53,23 @@ pub view Layout(children: view()) {
   if Server.session_ended { <title>{say(:sign_in_again)}</title> }
 }
 
-view Navigation(me: Me?) {
+view Navigation(me: Me) {
   <nav>
-    <a href="/" aria-current={current_if_in([""])}><Icon name={icons.map}/>{say(:lanes)}</a>
-    if me is some(person) and (person.lane is not none or person.role is not :resident) {
+    <a href="/" aria-current={current_if_in(["", "lanes"])}>
+      <Icon name={icons.calendar_days}/>{say(:promises)}
+    </a>
+    if me.is_member {
       <a href="/forum" aria-current={current_if_in(["forum", "threads"])}>
         <Icon name={icons.messages_square}/>{say(:forum)}
       </a>
     }
-    if me is not none {
-      <a href="/for-you" aria-current={current_if_in(["for-you"])}>
-        <Icon name={icons.inbox}/>{say(:for_you)}
+    <a href="/for-you" aria-current={current_if_in(["for-you"])}>
+      <Icon name={icons.inbox}/>{say(:for_you)}
+    </a>
+    if me.role is :organizer {
+      <a href="/organize/lanes" aria-current={current_if_in(["organize"])}>
+        <Icon name={icons.map}/>{say(:lanes)}
       </a>
-    }
-    if me?.role == :organizer {
       <a href="/people" aria-current={current_if_in(["people"])}>
         <Icon name={icons.users}/>{say(:people)}
       </a>

@@ -39,9 +39,9 @@ pub view PromiseView(record: Record, children: view(), ...article) {
       <div>
         <h3>{record.what}</h3>
         <Dates record={record}/>
-        <div class="badges"><Badges record={record}/></div>
       </div>
     </header>
+    <div class="badges"><Badges record={record}/></div>
     children()
   </article>
 }

@@ -1,0 +1,86 @@
+// One lane's promises. It's public, and made to be passed around or printed for a wall.
+import icons { Icon }
+import locale
+import messages
+import widgets/tabs
+import ../../src/account
+import ../../src/board
+import ../../src/records { Record }
+import ./layout { Layout }
+import ./promise_view { PromiseView, Story }
+import ./tally_views { Bar, Figures, Legend }
+
+table Say          | text: Literal? {
+  as_of(day: Text) | `The project's promises, as of {day}`
+  threads          | `This lane's threads`
+  show             | `Show`
+  all              | `All`
+  kept             | `Kept`
+  moved            | `Moved`
+  overdue          | `Overdue`
+  nothing          | `There are no promises to show.`
+  open_thread      | `Open the thread`
+}
+
+Say is translated
+
+type Filter = everything | kept | moved | overdue
+
+view LaneScreen(id: Text, edit show: Filter = :everything) at "/lanes/{id}" in Layout {
+  live page = await Server.board.lane(id)
+  live me = await Server.account.me()
+  live shown = @page.promises.filter(record => passes(@show, record))
+  live is_member = @me?.is_member == true
+
+  <title>{@page.lane.name}</title>
+  <header>
+    <hgroup><h1>{@page.lane.name}</h1><p>{say(:as_of(locale.date(@page.today, :long)))}</p></hgroup>
+    if @is_member {
+      <a class="button screen-only" href="/forum?lane={id}">
+        <Icon name={icons.messages_square}/>{say(:threads)}
+      </a>
+    }
+  </header>
+  <Figures tally={@page.tally}/>
+  if @page.tally.promised > 0 {
+    <div class="stack summary"><Bar tally={@page.tally}/><Legend tally={@page.tally}/></div>
+  }
+  <tabs.Tabs
+    id="show"
+    aria-label={say(:show)}
+    items={Filter.all}
+    selected={@show}
+    on.select={@show = value}
+  >
+    view label(filter) { {label_of(filter)} }
+  </tabs.Tabs>
+  <tabs.Panel id="show" class="promise-grid">
+    if @shown.is_empty() { <p class="empty">{say(:nothing)}</p> }
+    for record in @shown key record.version.id {
+      <PromiseView record={record}>
+        <Story record={record}/>
+        if @is_member {
+          <a class="screen-only" href="/threads/{record.thread_id}">{say(:open_thread)}</a>
+        }
+      </PromiseView>
+    }
+  </tabs.Panel>
+}
+
+fn passes(filter: Filter, record: Record) -> Bool {
+  match filter {
+    :everything => true
+    :kept => record.stage is :kept
+    :moved => not record.moves.is_empty()
+    :overdue => record.is_overdue
+  }
+}
+
+fn label_of(filter: Filter) -> Text {
+  say(match filter {
+    :everything => :all
+    :kept => :kept
+    :moved => :moved
+    :overdue => :overdue
+  })
+}

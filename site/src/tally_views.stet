@@ -1,0 +1,76 @@
+// The figures and the bar that sum up some promises.
+import messages
+import ../../src/board { Tally }
+
+table Say                   | text: Literal? {
+  kept                      | `Kept`
+  moved                     | `Moved`
+  overdue                   | `Overdue`
+  not_due                   | `Not due yet`
+  kept_on_time              | `Kept on time`
+  kept_late                 | `Kept late`
+  about_kept(late: Int)     | `{late, plural, =0 {confirmed by residents} other {# of them late}}`
+  about_moved               | `at least once`
+  about_overdue             | `from the first date`
+  about_not_due(total: Int) | `{total, plural, one {of # promise} other {of # promises}} in all`
+}
+
+Say is translated
+
+pub view Figures(tally: Tally) {
+  <dl class="figures">
+    <Figure
+      class="kept"
+      label={say(:kept)}
+      count={tally.kept}
+      about={say(:about_kept(tally.kept_late))}
+    />
+    <Figure class="moved" label={say(:moved)} count={tally.moved} about={say(:about_moved)}/>
+    <Figure
+      class="overdue"
+      label={say(:overdue)}
+      count={tally.overdue}
+      about={say(:about_overdue)}
+    />
+    <Figure
+      label={say(:not_due)}
+      count={tally.not_due}
+      about={say(:about_not_due(tally.promised))}
+    />
+  </dl>
+}
+
+view Figure(label: Str, count: Int, about: Str, ...div) {
+  <div ...><dt>{label}</dt><dd class="count">"{count}"</dd><dd class="muted">{about}</dd></div>
+}
+
+data Segment { class: Literal, label: Text, count: Int }
+
+// Moved promises have no segment, since each of them is in one of these.
+fn segments(tally: Tally) -> List<Segment> {
+  [
+    Segment { class: "kept", label: say(:kept_on_time), count: tally.kept - tally.kept_late },
+    Segment { class: "kept-late", label: say(:kept_late), count: tally.kept_late },
+    Segment { class: "overdue", label: say(:overdue), count: tally.overdue },
+    Segment { class: "not-due", label: say(:not_due), count: tally.not_due },
+  ]
+}
+
+pub view Bar(tally: Tally) {
+  shown = segments(tally).filter(segment => segment.count > 0)
+  description = shown.map(segment => "{segment.label}: {segment.count}").join(", ")
+
+  <span class="bar" role="img" aria-label={description}>
+    for segment in shown key segment.label {
+      <span class={segment.class} style.flex-grow="{segment.count}"></span>
+    }
+  </span>
+}
+
+pub view Legend(tally: Tally) {
+  <ul class="legend">
+    for segment in segments(tally) key segment.label {
+      <li><span class={segment.class}></span>{segment.label}</li>
+    }
+  </ul>
+}
