@@ -42,9 +42,15 @@ fieldset[name=code] { display: contents }
 .topic-icon svg { width: 1.3rem; height: 1.3rem }
 
 .threads > li { position: relative }
+.threads small { white-space: normal }
 .threads a { color: inherit; font-weight: 600; text-decoration: none; overflow-wrap: anywhere }
 .threads a::after { content: ""; position: absolute; inset: 0 }
 .threads > li:hover a { color: var(--primary-text) }
+
+@media (width < 40rem) {
+  .threads > li { display: grid; grid-template-columns: auto minmax(0, 1fr); row-gap: 0.375rem }
+  .threads .badge { grid-column: 2; justify-self: start }
+}
 
 .new-thread { max-width: 44rem }
 .topics { display: grid; grid-template-columns: repeat(auto-fill, minmax(8rem, 1fr)); gap: 0.5rem }
@@ -80,10 +86,10 @@ fieldset[name=code] { display: contents }
 .post header { display: flex; flex-wrap: wrap; align-items: center; gap: 0.125rem 0.5rem }
 .post time { font-size: 0.85em }
 
-.thread { display: grid; grid-template-columns: minmax(0, 1fr); align-items: start; gap: 1.5rem }
+.thread { display: grid; grid-template-columns: minmax(0, 1fr); align-items: start; gap: 1rem 2rem }
 @media (width >= 56rem) {
-  .thread { grid-template-columns: minmax(0, 1fr) 26rem; gap: 2rem }
-  .thread > aside { order: 1 }
+  .thread { grid-template: auto 1fr / minmax(0, 1fr) 26rem }
+  .thread > aside { grid-area: 1 / 2 / span 2 }
 }
 
 .attachment { display: flex; gap: 0.5rem; font-size: 0.9em; font-weight: 600; overflow-wrap: anywhere }

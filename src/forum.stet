@@ -1,14 +1,19 @@
 // Lists of threads.
 import text_search
-import server/backend { User }
+import time { Date }
+import server/backend { Now, User }
 import ./access
 import ./access { Member }
 import ./account
+import ./days { day_of }
 import ./lanes
 import ./lanes { Lane }
+import ./records
 import ./state { State, Thread, Topic }
 
-// `is_answered` says that a liaison has replied.
+// Where a thread stands. If it has several promises, it goes by the one that most needs attention.
+pub type Status = unanswered | answered | overdue | being_checked | promised | kept
+
 pub data ListedThread {
   key id: Text,
   lane: Lane,
@@ -17,7 +22,7 @@ pub data ListedThread {
   author: Text,
   started_at: Moment,
   replies: Int,
-  is_answered: Bool,
+  status: Status,
 }
 
 // `next` is what to pass as `before` for the following page, if there is one.
@@ -26,12 +31,19 @@ pub data ThreadPage { threads: List<ListedThread>, next: Text? }
 const page_size = 30
 
 // The thread with the latest post comes first. An empty `lane_id` stands for every lane.
-export query list(user: User, db: State, lane_id: Text, search: Text, before: Text?) -> ThreadPage {
+export query list(
+  user: User,
+  db: State,
+  now: Now,
+  lane_id: Text,
+  search: Text,
+  before: Text?,
+) -> ThreadPage {
   member = access.member(db, user)
   page = access.threads(db, member).reversed().page(before else "", page_size, (id, thread) => {
     is_in_lane = lane_id.is_empty() or thread.lane_id == lane_id
     if is_in_lane and text_search.contains(thread.title, search.trim()) {
-      some(listed(db, id, thread))
+      some(listed(db, id, thread, day_of(now)))
     } else {
       none
     }
@@ -40,7 +52,7 @@ export query list(user: User, db: State, lane_id: Text, search: Text, before: Te
   ThreadPage { threads: page.items, next: page.next }
 }
 
-fn listed(db: State, id: Str, thread: Thread) -> ListedThread {
+pub fn listed(db: State, id: Str, thread: Thread, today: Date) -> ListedThread {
   ListedThread {
     id,
     lane: lanes.known(db, thread.lane_id),
@@ -49,6 +61,18 @@ fn listed(db: State, id: Str, thread: Thread) -> ListedThread {
     author: account.name_of(db, thread.author_id),
     started_at: thread.started_at,
     replies: db.posts.count_under(id) - 1,  // The first post isn't a reply.
-    is_answered: thread.is_answered,
+    status: status(db, id, thread, today),
   }
+}
+
+fn status(db: State, id: Str, thread: Thread, today: Date) -> Status {
+  promises =
+    db.promises.all_with_key(it => it.thread, id).keys().filter_map(key => records.history(db, key))
+  if promises.is_empty() {
+    return if thread.is_answered { :answered } else { :unanswered }
+  }
+
+  if promises.any(promise => promise.is_overdue(today)) { return :overdue }
+  if promises.any(promise => promise.stage() is :reported) { return :being_checked }
+  if promises.all(promise => promise.stage() is :kept) { :kept } else { :promised }
 }

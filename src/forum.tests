@@ -1,6 +1,8 @@
-import test_tabs { css }
+import test_tabs { BrowserTab, css }
 import server/scenarios { becomes_true, wait }
 import ./neighborhood { visit }
+import ./progress { march }
+import ./promises
 import ./threads
 
 with scenarios, test_tabs
@@ -59,4 +61,26 @@ test "the forum lists the latest activity first, and narrows by lane and by word
     tab.type("Lane", "Beco do Sol")
     expect becomes_true(5s, () => tab.is_visible("There are no threads here."))
   })
+}
+
+test "a thread's badge goes by the promise that most needs attention" {
+  visit(here => {
+    tab = here.ana.open_tab("/forum")
+    here.promise_friday()
+    expect shows_badge(tab, "Promised")
+    here.report()
+    expect shows_badge(tab, "The lane is checking")
+    here.confirm(here.ana)
+    here.confirm(here.bia)
+    expect shows_badge(tab, "Kept")
+    _ = here.lia.send(Server.promises.make(here.trench, "One more.", "Sweep up", march(1)))
+    expect shows_badge(tab, "Promised")
+    tab.close()
+    wait(24h)
+    expect shows_badge(here.ana.open_tab("/forum"), "Overdue")
+  })
+}
+
+fn shows_badge(tab: BrowserTab, text: Str) -> Bool {
+  becomes_true(15s, () => tab.texts(css(".threads .badge")) == [text])
 }

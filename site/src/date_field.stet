@@ -6,8 +6,12 @@ import ./layout { Field }
 import ./words
 
 pub view DateField(label: Str, today: Date, edit date: Date?) {
+  // Picking a Friday draws the field afresh, which clears any complaint about the last date.
+  var picks = 0
+
   <div class="date-field">
     <Field
+      key={@picks}
       label={label}
       hint={@date.map(day => locale.date(day, :full)) else ""}
       name="date"
@@ -22,7 +26,10 @@ pub view DateField(label: Str, today: Date, edit date: Date?) {
           type="button"
           class="small"
           aria-pressed={@date == friday}
-          on.click={@date = friday}
+          on.click={
+            @date = friday
+            @picks += 1
+          }
         >
           {words.day(friday)}
         </button>

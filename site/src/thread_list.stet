@@ -1,13 +1,17 @@
 // A list of threads, each of which is a link.
 import messages
 import widgets/relative_time { RelativeTime }
-import ../../src/forum { ListedThread }
+import ../../src/forum { ListedThread, Status }
 import ./topics { TopicIcon }
 
 table Say             | text: Literal? {
   replies(count: Int) | `{count, plural, one {# reply} other {# replies}}`
   unanswered          | `Waiting for the project`
   answered            | `Answered`
+  overdue             | `Overdue`
+  being_checked       | `The lane is checking`
+  promised            | `Promised`
+  kept                | `Kept`
 }
 
 Say is translated
@@ -30,10 +34,17 @@ view ThreadRow(thread: ListedThread) {
         if thread.replies > 0 { " · {say(:replies(thread.replies))}" }
       </small>
     </div>
-    if thread.is_answered {
-      <span class="badge">{say(:answered)}</span>
-    } else {
-      <span class="badge warning">{say(:unanswered)}</span>
-    }
+    <StatusBadge status={thread.status}/>
   </li>
+}
+
+view StatusBadge(status: Status) {
+  match status {
+    :unanswered => <span class="badge warning">{say(:unanswered)}</span>
+    :answered => <span class="badge">{say(:answered)}</span>
+    :overdue => <span class="badge danger">{say(:overdue)}</span>
+    :being_checked => <span class="badge primary">{say(:being_checked)}</span>
+    :promised => <span class="badge primary">{say(:promised)}</span>
+    :kept => <span class="badge success">{say(:kept)}</span>
+  }
 }

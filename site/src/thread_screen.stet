@@ -36,7 +36,10 @@ view ThreadScreen(id: Text) at "/threads/{id}" in Layout {
       </p>
     </hgroup>
   </header>
+
+  // On a phone, the promises come between the problem and the replies.
   <div class="thread">
+    for post in @thread.posts[..1] { <PostView post={post} promises={@thread.promises}/> }
     <aside class="stack" aria-label={say(:promises)}>
       if @thread.promises.is_empty() { <p class="empty">{say(:no_promise)}</p> }
       for card in @thread.promises {
@@ -47,7 +50,7 @@ view ThreadScreen(id: Text) at "/threads/{id}" in Layout {
       }
     </aside>
     <div class="stack">
-      for post in @thread.posts { <PostView post={post} promises={@thread.promises}/> }
+      for post in @thread.posts[1..] { <PostView post={post} promises={@thread.promises}/> }
       <ReplyForm thread={@thread}/>
     </div>
   </div>
