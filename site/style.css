@@ -97,6 +97,7 @@ fieldset[name=code] { display: contents }
 .attachment svg { flex: none; margin-top: 0.15em }
 
 .date-field { display: grid; gap: 0.5rem }
+.date-field [aria-pressed=true] { background: var(--primary); color: var(--primary-foreground) }
 .date-field input { max-width: 14rem }
 
 /* A promise */
@@ -105,7 +106,7 @@ fieldset[name=code] { display: contents }
 .promise.is-kept { --tone: var(--kept) }
 .promise.is-overdue { --tone: var(--overdue) }
 .promise > header { display: grid; grid-template-columns: auto minmax(0, 1fr); align-items: start; gap: 0.875rem }
-.promise > * { margin: 0 }
+.promise > :not(dialog) { margin: 0 }
 .promise h3 { font-size: 1.05rem; line-height: 1.3; overflow-wrap: anywhere }
 
 .leaf {

@@ -7,22 +7,26 @@ import ./records
 import ./records { Record }
 import ./state { State }
 
-// `authors` has a name for each of the record's events.
+// `authors` has a name for each of the record's events. `needs_answer` says that the lane is
+// checking the work, and this member has yet to say.
 pub data Card {
   key id: Text,
   record: Record,
   liaison: Text,
   authors: List<Text>,
   actions: List<Action>,
+  needs_answer: Bool,
 }
 
 pub fn card(db: State, member: Member, id: Str, today: Date) -> Card {
   history = records.history(db, id) else panic("a promise is never removed")
+  actions = Action.all.filter(action => access.may(db, member, history, action, today))
   Card {
     id,
     record: records.of(db, id, history, today),
     liaison: account.name_of(db, history.promise.liaison_id),
     authors: history.steps.map(step => account.name_of(db, step.author_id)),
-    actions: Action.all.filter(action => access.may(db, member, history, action, today)),
+    needs_answer: history.stage() is :reported and actions.has(:confirm),
+    actions,
   }
 }

@@ -31,7 +31,11 @@ pub data Newcomer { key id: Text, name: Text, lane: Lane, address: Address }
 
 export query newcomers(staff: Staff, db: State) -> List<Newcomer> {
   access.check_organizer(staff)
-  db.requests.all().keys().filter_map(id => newcomer(db, User.of_staff(staff), id))
+  waiting(db, User.of_staff(staff))
+}
+
+pub fn waiting(db: State, organizer: User) -> List<Newcomer> {
+  db.requests.all().keys().filter_map(id => newcomer(db, organizer, id))
 }
 
 fn newcomer(db: State, organizer: User, id: Str) -> Newcomer? {

@@ -1,34 +1,109 @@
 // Where people land when they sign in. It shows what's waiting for them.
 import messages
+import time { Date }
 import ../../src/account
+import ../../src/agenda
+import ../../src/cards { Card }
 import ../../src/residents
+import ./forum_screens { ReportLink }
 import ./lane_request { LaneRequest }
 import ./layout { Layout }
 import ./newcomers { Newcomers }
+import ./promise_actions { PromiseActions }
+import ./promise_view { PromiseView }
+import ./thread_list { ThreadList }
 import ./words
 
-table Say           | text: Literal? {
-  title             | `For you`
-  hello(name: Text) | `Hello, {name}`
-  where_do_you_live | `Where do you live?`
-  why_we_ask        | `The forum is for people who live here. Once an organizer lets you in, you can report problems in your lane and say whether promises were kept.`
+table Say               | text: Literal? {
+  title                 | `For you`
+  hello(name: Text)     | `Hello, {name}`
+  where_do_you_live     | `Where do you live?`
+  why_we_ask            | `The forum is for people who live here. Once an organizer lets you in, you can report problems in your lane and say whether promises were kept.`
+  to_check              | `Was it really done?`
+  nothing_to_check      | `There's no work for you to check right now.`
+  in_your_lane          | `Still owed to your lane`
+  nothing_owed          | `There are no other open promises.`
+  unanswered            | `Waiting for a reply`
+  all_answered          | `Every thread has a reply from the project.`
+  to_do                 | `Promises to keep`
+  nothing_to_do         | `No work is outstanding.`
+  with_lanes            | `Being checked by residents`
+  none_with_lanes       | `No report is waiting for a lane.`
+  thread_in(lane: Text) | `Open the thread in {lane}`
 }
 
 Say is translated
 
 view ForYouScreen() at "/for-you" in Layout {
+  live page = await Server.agenda.mine()
   live request = await Server.residents.my_request()
   live signed_in = await Server.account.me()
 
   me = @signed_in else return
 
   <title>{say(:title)}</title>
-  <hgroup><h1>{say(:hello(me.name))}</h1><p>{words.standing(me.role, me.lane?.name)}</p></hgroup>
-  if me.role is :resident and me.lane is none {
-    <div class="card stack narrow">
-      <hgroup><h2>{say(:where_do_you_live)}</h2><p>{say(:why_we_ask)}</p></hgroup>
-      <LaneRequest request={@request}/>
-    </div>
+  <header>
+    <hgroup><h1>{say(:hello(me.name))}</h1><p>{words.standing(me.role, me.lane?.name)}</p></hgroup>
+    if me.lane is not none { <ReportLink/> }
+  </header>
+  match @page.agenda {
+    :newcomer => {
+      <div class="card stack narrow">
+        <hgroup><h2>{say(:where_do_you_live)}</h2><p>{say(:why_we_ask)}</p></hgroup>
+        <LaneRequest request={@request}/>
+      </div>
+    }
+    :resident(to_check, others) => {
+      <Promises
+        id="to-check"
+        title={say(:to_check)}
+        empty={say(:nothing_to_check)}
+        cards={to_check}
+        today={@page.today}
+      />
+      <Promises
+        id="owed"
+        title={say(:in_your_lane)}
+        empty={say(:nothing_owed)}
+        cards={others}
+        today={@page.today}
+      />
+    }
+    :liaison(unanswered, to_do, with_lanes) => {
+      <section>
+        <h2>{say(:unanswered)}</h2>
+        <ThreadList threads={unanswered} empty={say(:all_answered)}/>
+      </section>
+      <Promises
+        id="to-do"
+        title={say(:to_do)}
+        empty={say(:nothing_to_do)}
+        cards={to_do}
+        today={@page.today}
+      />
+      <Promises
+        id="with-lanes"
+        title={say(:with_lanes)}
+        empty={say(:none_with_lanes)}
+        cards={with_lanes}
+        today={@page.today}
+      />
+    }
+    :organizer(_) => <Newcomers/>
   }
-  if me.role is :organizer { <Newcomers/> }
+}
+
+view Promises(title: Str, empty: Str, cards: List<Card>, today: Date, ...section) {
+  <section ...>
+    <h2>{title}</h2>
+    <div class="promise-grid">
+      if cards.is_empty() { <p class="empty">{empty}</p> }
+      for card in cards {
+        <PromiseView record={card.record}>
+          <PromiseActions card={card} today={today}/>
+          <a href="/threads/{card.record.thread_id}">{say(:thread_in(card.record.lane.name))}</a>
+        </PromiseView>
+      }
+    </div>
+  </section>
 }

@@ -6,6 +6,7 @@ import router
 import widgets/dialog
 import widgets/toasts
 import ../../src/account { Me }
+import ../../src/agenda
 import ./sign_in { SignInAgain }
 
 table Say       | text: Literal? {
@@ -54,6 +55,8 @@ pub view Layout(children: view()) {
 }
 
 view Navigation(me: Me) {
+  live waiting = Server.agenda.count()
+
   <nav>
     <a href="/" aria-current={current_if_in(["", "lanes"])}>
       <Icon name={icons.calendar_days}/>{say(:promises)}
@@ -65,6 +68,7 @@ view Navigation(me: Me) {
     }
     <a href="/for-you" aria-current={current_if_in(["for-you"])}>
       <Icon name={icons.inbox}/>{say(:for_you)}
+      if @waiting is some(count) and count > 0 { <span class="badge danger">"{count}"</span> }
     </a>
     if me.role is :organizer {
       <a href="/organize/lanes" aria-current={current_if_in(["organize"])}>

@@ -45,9 +45,7 @@ pub view PromiseActions(card: Card, today: Date) {
     toasts.show(say(:thanks), kind: :success)
   }
 
-  is_asked = card.record.stage is :reported and card.actions.has(:confirm)
-
-  if is_asked {
+  if card.needs_answer {
     <div class="question stack">
       <p>{say(:is_it_true(reported_on(card)))}</p>
       <div class="row">
@@ -62,7 +60,7 @@ pub view PromiseActions(card: Card, today: Date) {
   }
 
   // Once a promise is kept, a third confirmation would add nothing, so it isn't offered.
-  others = card.actions.filter(action => action is not :confirm and not is_asked)
+  others = card.actions.filter(action => action is not :confirm and not card.needs_answer)
 
   if not others.is_empty() {
     <div class="row">

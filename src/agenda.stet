@@ -1,0 +1,80 @@
+// What's waiting for each person.
+import time { Date }
+import server/backend { Now, User }
+import ./access
+import ./access { Member }
+import ./cards
+import ./cards { Card }
+import ./days { day_of }
+import ./forum
+import ./forum { ListedThread }
+import ./residents
+import ./state { State }
+
+// The promises are those that aren't kept yet, with the earliest first date first.
+pub type Agenda =
+  | newcomer
+  | resident(to_check: List<Card>, others: List<Card>)
+  | liaison(unanswered: List<ListedThread>, to_do: List<Card>, with_lanes: List<Card>)
+  | organizer(newcomers: Int)
+
+pub data Page { agenda: Agenda, today: Date }
+
+export query mine(user: User, db: State, now: Now) -> Page {
+  Page { agenda: agenda_of(db, user, day_of(now)), today: day_of(now) }
+}
+
+// The number beside the link to this page. Work that isn't due yet doesn't count.
+export query count(user: User, db: State, now: Now) -> Int {
+  match agenda_of(db, user, day_of(now)) {
+    :newcomer => 0
+    :resident(to_check, _) => to_check.size
+    :liaison(unanswered, to_do, _) => unanswered.size
+      + to_do.count(card => card.record.is_overdue or card.record.stage is :disputed)
+    :organizer(newcomers) => newcomers
+  }
+}
+
+fn agenda_of(db: State, user: User, today: Date) -> Agenda {
+  member = access.member(db, user) catch _ { return :newcomer }
+  match member.role {
+    :resident => {
+      in_lane = unkept(
+        db,
+        member,
+        db.promises.all_with_key(it => it.lane, member.lane_id else "").keys(),
+        today,
+      )
+      :resident(
+        in_lane.filter(card => card.needs_answer),
+        in_lane.filter(card => not card.needs_answer),
+      )
+    }
+    :liaison => {
+      promises = unkept(db, member, db.promises.all().keys(), today)
+      :liaison(
+        unanswered(db, member, today),
+        promises.filter(card => card.record.stage is not :reported),
+        promises.filter(card => card.record.stage is :reported),
+      )
+    }
+    :organizer => :organizer(residents.waiting(db, user).size)
+  }
+}
+
+fn unkept(db: State, member: Member, promise_ids: [Text], today: Date) -> List<Card> {
+  all_cards = promise_ids.map(id => cards.card(db, member, id, today))
+  all_cards.filter(card => card.record.stage is not :kept).sorted_by(card => card.record.first_date)
+}
+
+// Whoever has waited longest comes first.
+fn unanswered(db: State, member: Member, today: Date) -> List<ListedThread> {
+  var threads = List<ListedThread>()
+  for row in access.threads(db, member) {
+    if not row.value().is_answered {
+      threads.push(forum.listed(db, row.key(), row.value(), today))
+    }
+  }
+
+  threads.sorted_by(thread => thread.started_at)
+}

@@ -1,0 +1,64 @@
+import test_tabs { BrowserTab, css }
+import server/scenarios { becomes_true, wait }
+import ./account { joined }
+import ./neighborhood { visit }
+import ./progress { march }
+import ./promises
+import ./threads
+
+with scenarios, test_tabs
+
+fn count_on(tab: BrowserTab) -> List<Text> { tab.texts(css("nav .badge")) }
+
+test "a resident is asked about their own lane's work, until they've answered" {
+  visit(here => {
+    here.promise_friday()
+    here.report()
+    _ = here.lia.send(Server.promises.make(here.trench, "And then.", "Sweep up", march(9)))
+
+    tab = here.ana.open_tab("/for-you")
+    expect tab.texts(css("#to-check h3")) == ["Close the trench"] and count_on(tab) == ["1"]
+    expect tab.texts(css("#owed h3")) == ["Sweep up"]
+    tab.click("Yes, it's done")
+    tab.click("I've seen it")
+    expect tab.is_visible("There's no work for you to check right now.")
+      and count_on(tab).is_empty()
+    expect tab.texts(css("#owed h3")) == ["Close the trench", "Sweep up"]
+    expect tab.is_visible("Thank you. Your word has been counted.")
+
+    here.confirm(here.bia)
+    expect becomes_true(15s, () => tab.texts(css("#owed h3")) == ["Sweep up"])
+    elsewhere = here.davi.open_tab("/for-you", browser: "davi")
+    expect elsewhere.count(css(".promise")) == 0 and count_on(elsewhere).is_empty()
+  })
+}
+
+test "a liaison gets the oldest unanswered thread and the longest overdue promise first" {
+  visit(here => {
+    steps = here.davi.send(Server.threads.start(:steps, "Pipes on the steps", "Since Saturday."))
+    wait(1h)
+    _ = here.bia.send(Server.threads.start(:leak, "Leak at number 4", "It smells."))
+    here.ana.send(Server.threads.reply(steps, "Me too."))
+    here.promise_friday()
+    here.report()
+    _ = here.lia.send(Server.promises.make(here.trench, "Later.", "Repave", march(26)))
+    _ = here.lia.send(Server.promises.make(here.trench, "First.", "Fence it off", march(2)))
+    wait(48h)
+
+    tab = here.lia.open_tab("/for-you")
+    expect tab.texts(css(".threads a")) == ["Pipes on the steps", "Leak at number 4"]
+    expect tab.texts(css("#to-do h3")) == ["Fence it off", "Repave"]
+    expect tab.texts(css("#with-lanes h3")) == ["Close the trench"]
+    expect count_on(tab) == ["3"]
+  })
+}
+
+test "an organizer's count is of the newcomers who are waiting" {
+  visit(here => {
+    for name in ["Rui", "Sara"] { joined(name).send(Server.residents.ask(here.sol, "House 9")) }
+    tab = here.olga.open_tab("/for-you")
+    expect count_on(tab) == ["2"]
+    tab.click("Decline Rui")
+    expect count_on(tab) == ["1"]
+  })
+}
