@@ -22,7 +22,9 @@ h1 { font-weight: 750; letter-spacing: -0.02em }
 .sign-in-again[open] { display: grid; gap: 1rem }
 .sign-in-again > .row { order: -1 }
 .sign-in-again::backdrop { background: var(--background) }
-fieldset[name=code] { display: contents }
+fieldset.contents { display: contents }
+.lane-editor { align-items: end }
+.lane-editor label { flex: 1 }
 
 /* The forum */
 

@@ -34,8 +34,8 @@ pub fn request(user: User, stored: Private<Request>) -> read Request? {
   stored.read(private_rows.read_as(stored.owner))
 }
 
-pub fn check_may_ask_to_join_lane(user: User) {
-  if roles.with_rank(user.role) is not :resident {
+pub fn check_may_live_in_a_lane(rank: Int) {
+  if roles.with_rank(rank) is not :resident {
     fail calls.forbidden("Staff can't be residents of a lane.")
   }
 }

@@ -101,7 +101,7 @@ fn set_up_users(name: Str) -> Customer {
   admin.send(Server.residents.decline(request_from(admin, name)))
   user.send(Server.residents.ask(lane_id, "House of {name}"))
   admin.send(Server.residents.let_in(request_from(admin, name)))
-  admin.send(Server.residents.place(id_of(admin, name), lane_id))
+  _ = admin.send(Server.residents.place(id_of(admin, name), Edit.of(lane_id, lane_id)))
   thread_id = user.send(Server.threads.start(:trench, "Trench of {name}", "Written by {name}"))
   id = liaison.send(Server.promises.make(thread_id, "Reply to {name}", "Fill it", march(5)))
   liaison.send(Server.promises.move_date(Seen.of(Version { id, revision: 0 }), march(12), "Rain"))

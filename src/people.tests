@@ -1,6 +1,7 @@
-import test_tabs { open_tab }
+import test_tabs { css }
 import server/scenarios { TestClient, anonymous, checkpoint }
 import ./account { mailed_code, signed_in }
+import ./lanes { add_lane }
 import ./main { play }
 import ./people
 import ./reset
@@ -24,17 +25,20 @@ test "an organizer invites another, demotes them, and disables them" with scenar
   play(() => {
     (office, since) = (signed_in("admin").open_tab("/account"), checkpoint())
     office.click("People")
+    office.click("Invite someone")
     office.type("Their name", "ann")
     office.type("Their email", "ann@example.com")
-    office.type("Their role", "organizer")
+    office.type("Their role", "Organizer")
     office.click("Invite")
     anonymous().send(Server.reset.set_password(mailed_code("ann", since), "a-password"))
 
     ann = signed_in("ann")
     expect ann.send(Server.people.list()).size == 2
-    office.click("Make ann@example.com resident")
+    office.click("Manage ann@example.com")
+    office.click(css(".segmented button", text: "Resident"))
+    office.click("Change the role")
     expect ann.send(Server.people.list()) fails e and e.kind is :forbidden
-    office.click("Disable ann@example.com")
+    office.click("Disable the account")
     expect ann.send(Server.people.list()) fails e and e.kind is :signed_out
   })
 }
@@ -59,5 +63,28 @@ test "an organizer can disable another, even the first, but not themselves" with
     ann.send(Server.people.set_disabled(id_of(ann, "admin"), true))
     expect first.send(Server.people.list()) fails e and e.kind is :signed_out
     expect ann.send(Server.people.set_disabled(ann_id, true)) fails e and e.kind is :forbidden
+  })
+}
+
+test "an organizer invites a resident into a lane, corrects it, and withdraws the invitation"
+    with scenarios, test_tabs {
+  play(() => {
+    _ = (add_lane("Beco do Sol"), add_lane("Travessa da Paz"))
+    office = signed_in("admin").open_tab("/people")
+    office.click("Invite someone")
+    office.type("Their name", "Zélia")
+    office.type("Their email", "zelia@example.com")
+    office.type("Their lane", "Beco do Sol")
+    office.click("Invite")
+    last_row = css("tbody tr:last-of-type td")
+    expect office.texts(last_row)
+      == ["Zélia", "zelia@example.com", "Resident of Beco do Sol", "Invited", "Manage"]
+
+    office.click("Manage zelia@example.com")
+    office.type("Their lane", "Travessa da Paz")
+    office.click("Save the lane")
+    expect office.is_visible("zelia@example.com · Resident of Travessa da Paz")
+    office.click("Withdraw the invitation")
+    expect office.texts(last_row)[0] == "Associação de Moradores"
   })
 }

@@ -1,4 +1,4 @@
-import calls { ExportCall }
+import calls { Edit, ExportCall }
 import tasks
 import server/scenarios { TestClient, anonymous, wait }
 import ./account { joined }
@@ -102,7 +102,7 @@ test "a liaison who steps down and moves into the lane still can't confirm" {
     here.report()
     lia_id = id_of(here.olga, "Lia")
     here.olga.send(Server.people.set_role(lia_id, :resident))
-    here.olga.send(Server.residents.place(lia_id, here.sol))
+    _ = here.olga.send(Server.residents.place(lia_id, Edit.of("", here.sol)))
     expect refusal(here.lia, call_for(:confirm, here.seen()))
       == "Nobody who is or has been staff can confirm or dispute a promise."
   })

@@ -1,5 +1,5 @@
 // Who lives in which lane. A newcomer asks to be let in, and an organizer decides.
-import calls { Seen }
+import calls { Edit, Seen }
 import server/backend { Staff, Tx, User }
 import server/private_rows { Private }
 import ./access
@@ -22,7 +22,7 @@ export query my_request(user: User, db: State) -> MyRequest {
 
 // A resident who has moved asks in the same way, and stays in their old lane until it's decided.
 export mutation ask(user: User, edit db: State, lane_id: Text, address: Address) {
-  access.check_may_ask_to_join_lane(user)
+  access.check_may_live_in_a_lane(user.role)
   lane = lanes.find(db, lane_id)
   db.requests.put(user.id, Private(user.id, Request.waiting(lane.id, address)))
 }
@@ -45,10 +45,9 @@ fn newcomer(db: State, organizer: User, id: Str) -> Newcomer? {
 }
 
 // The address was only needed to decide, so neither decision keeps it.
-export mutation let_in(staff: Staff, edit db: State, seen: Seen<Newcomer>) {
+export mutation let_in(staff: Staff, edit db: State, edit tx: Tx, seen: Seen<Newcomer>) {
   asking = still_waiting(db, staff, seen)
-  db.requests.remove(asking.id)
-  db.residents.put(asking.id, state.Resident { lane_id: asking.lane.id })
+  settle(edit db, tx, asking.id, asking.lane.id)
 }
 
 export mutation decline(staff: Staff, edit db: State, seen: Seen<Newcomer>) {
@@ -64,16 +63,25 @@ fn still_waiting(db: State, staff: Staff, seen: Seen<Newcomer>) -> Newcomer {
   current
 }
 
-// Puts someone in a lane without their asking. With no lane, they go back to being a newcomer.
-export mutation place(staff: Staff, edit db: State, edit tx: Tx, id: Text, lane_id: Text?) {
+// Changes someone's lane without their asking. An empty id takes them back to being a newcomer.
+export mutation place(
+  staff: Staff,
+  edit db: State,
+  edit tx: Tx,
+  id: Text,
+  lane_id: Edit<Text>,
+) -> Text {
   access.check_organizer(staff)
-  account = tx.members.get(id) else fail calls.not_found("That account no longer exists.")
-  if account.role > 0 { fail calls.invalid("Staff can't be residents of a lane.") }
+  chosen = lane_id.over(Text(db.residents.get(id)?.lane_id else ""))
+  if chosen.is_empty() { db.residents.remove(id) } else { settle(edit db, tx, id, chosen) }
+  chosen
+}
 
-  forget_home(edit db, id)
-  if lane_id is some(chosen) {
-    db.residents.put(id, state.Resident { lane_id: lanes.find(db, chosen).id })
-  }
+pub fn settle(edit db: State, tx: Tx, id: Str, lane_id: Str) {
+  member = tx.members.get(id) else fail calls.not_found("That account no longer exists.")
+  access.check_may_live_in_a_lane(member.role)
+  db.requests.remove(id)
+  db.residents.put(id, state.Resident { lane_id: lanes.find(db, lane_id).id })
 }
 
 pub fn forget_home(edit db: State, id: Str) {

@@ -46,7 +46,7 @@ test "nobody but an organizer can see or decide a request" {
       expect other.send(Server.residents.newcomers()) fails e and e.kind is :forbidden
       expect other.send(Server.residents.let_in(request)) fails e and e.kind is :forbidden
       expect other.send(Server.residents.decline(request)) fails e and e.kind is :forbidden
-      expect other.send(Server.residents.place(request.value.id, sol)) fails e
+      expect other.send(Server.residents.place(request.value.id, Edit.of("", sol))) fails e
         and e.kind is :forbidden
     }
   })
@@ -77,7 +77,7 @@ test "a resident who asks to move stays in their old lane until that's approved"
     expect lane_name(ana) == "Beco do Sol"
     olga.send(Server.residents.let_in(request_from(olga, "ana")))
     expect lane_name(ana) == "Travessa da Paz"
-    olga.send(Server.residents.place(id_of(olga, "ana"), none))
+    _ = olga.send(Server.residents.place(id_of(olga, "ana"), Edit.of(paz, "")))
     expect lane_name(ana) is none
   })
 }
@@ -90,7 +90,7 @@ test "a resident who becomes staff leaves their lane, and can't be put in one" {
     expect lane_name(ana) is none
     refusal = "Staff can't be residents of a lane."
     expect ana.send(Server.residents.ask(sol, "House 1")) fails e and e.message == refusal
-    expect olga.send(Server.residents.place(id_of(olga, "ana"), sol)) fails e
+    expect olga.send(Server.residents.place(id_of(olga, "ana"), Edit.of("", sol))) fails e
       and e.message == refusal
   })
 }

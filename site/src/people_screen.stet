@@ -1,74 +1,91 @@
 // The organizers' list of accounts. For anyone else the query is refused, and they get the error
 // page.
+import fields
+import icons { Icon }
+import messages
+import extra/data_table
+import ../../src/lanes
 import ../../src/people { Person }
-import ../../src/roles { Role }
-import ./layout { Field, Layout }
+import ./layout { Layout }
+import ./person_dialogs { InviteDialog, PersonDialog }
+import ./words
+
+table Say                  | text: Literal? {
+  title                    | `People`
+  subtitle                 | `Everyone who has an account, or has been invited to one.`
+  invite                   | `Invite someone`
+  name                     | `Name`
+  email                    | `Email`
+  standing                 | `Role`
+  state                    | `Account`
+  active                   | `Active`
+  invited                  | `Invited`
+  disabled                 | `Disabled`
+  manage                   | `Manage`
+  manage_name(email: Text) | `Manage {email}`
+}
+
+Say is translated
+
+// A person as the table sorts and searches them, in the reader's language.
+data Row { id: Text, name: Text, email: Text, standing: Text, state: Text, may_change: Bool }
+
+Row is fields.Fields
+
+fn row_of(person: Person) -> Row {
+  Row {
+    id: person.id,
+    name: person.name,
+    email: person.email,
+    standing: words.standing(person.role, person.lane?.name),
+    state: say(
+      if person.is_disabled { :disabled } else if person.is_invited { :invited } else { :active }
+    ),
+    may_change: person.may_change,
+  }
+}
 
 view PeopleScreen() at "/people" in Layout {
   live everyone = await Server.people.list()
+  live all_lanes = await Server.lanes.list()
+  var is_inviting = false
+  var open_id: Text? = none
 
-  <title>"People"</title>
-  <nav><a href="/account">"Back"</a></nav>
-  <h1>"People"</h1>
-  <ul class="list">
-    for person in @everyone { <PersonRow person={person}/> }
-  </ul>
-  <h2>"Invite someone"</h2>
-  <form
-    class="card"
-    on.submit={
-      await Server.people.invite(form)
-      form.reset()
-    }
-  >
-    <Field label="Their name" name="name" required autocomplete="off"/>
-    <Field label="Their email" name="email" type="email" required autocomplete="off"/>
-    <label>
-      "Their role"
-      <select name="role">
-        for role in Role.all key role {
-          <option value={role}>{role.name}</option>
-        }
-      </select>
-    </label>
-    <p class="muted">"An organizer can demote or disable any other, including you."</p>
-    <button class="primary">"Invite"</button>
-  </form>
+  <title>{say(:title)}</title>
+  <header>
+    <hgroup><h1>{say(:title)}</h1><p>{say(:subtitle)}</p></hgroup>
+    <button class="primary" on.click={@is_inviting = true}>
+      <Icon name={icons.user_plus}/>{say(:invite)}
+    </button>
+  </header>
+  <PeopleTable rows={@everyone.map(row_of)} on.open={@open_id = value}/>
+  if @is_inviting {
+    <InviteDialog lanes={@all_lanes} on.close={@is_inviting = false}/>
+  }
+  if @everyone.first_where(person => person.id == @open_id) is some(person) {
+    <PersonDialog key={person.id} person={person} lanes={@all_lanes} on.close={@open_id = none}/>
+  }
 }
 
-view PersonRow(person: Person) {
-  <li tabindex="-1">
-    <div>
-      "{person.name} ({person.email})"
-      <small>
-        {person.role.name}
-        if person.is_invited { ", invited" }
-      </small>
-    </div>
-    if person.may_change {
-      for role in Role.all.filter(it => it != person.role) key role {
-        <button
-          aria-label="Make {person.email} {role.name}"
-          on.click={await Server.people.set_role(person.id, role)}
-        >
-          "Make {role.name}"
-        </button>
-      }
-      verb = if person.is_disabled { "Enable" } else { "Disable" }
-      <button
-        aria-label="{verb} {person.email}"
-        on.click={await Server.people.set_disabled(person.id, not person.is_disabled)}
-      >
-        {verb}
-      </button>
-      if person.is_invited {
-        <button
-          aria-label="Delete {person.email}"
-          on.click={await Server.people.withdraw(person.id)}
-        >
-          "Delete"
+view PeopleTable(rows: List<Row>, on.open: Text) {
+  live columns = [
+    data_table.column("name", say(:name)),
+    data_table.column("email", say(:email)),
+    data_table.column("standing", say(:standing), filter: true),
+    data_table.column("state", say(:state)),
+    data_table.actions_column(say(:manage), width: 110),
+  ]
+  live table = data_table.table(rows, row => row.id, @columns, default_sort: "name")
+
+  <data_table.DataTable table={@table} label={say(:title)}>
+    view cell(row, field) {
+      if field != "actions" {
+        "{@table.cell_text(row, field)}"
+      } else if row.may_change {
+        <button class="small" aria-label={say(:manage_name(row.email))} on.click={on.open(row.id)}>
+          {say(:manage)}
         </button>
       }
     }
-  </li>
+  </data_table.DataTable>
 }
