@@ -23,8 +23,8 @@ h1 { font-weight: 750; letter-spacing: -0.02em }
 .sign-in-again > .row { order: -1 }
 .sign-in-again::backdrop { background: var(--background) }
 fieldset.contents { display: contents }
-.lane-editor { align-items: end }
-.lane-editor label { flex: 1 }
+.inline-form { align-items: end; max-width: 34rem }
+.inline-form > :first-child { flex: 1 }
 
 /* The forum */
 

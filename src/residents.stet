@@ -6,7 +6,7 @@ import ./access
 import ./account
 import ./lanes
 import ./lanes { Lane }
-import ./state { Request, State }
+import ./state { database, Request, State }
 
 pub type Address = state.Address
 
@@ -82,6 +82,20 @@ pub fn settle(edit db: State, tx: Tx, id: Str, lane_id: Str) {
   access.check_may_live_in_a_lane(member.role)
   db.requests.remove(id)
   db.residents.put(id, state.Resident { lane_id: lanes.find(db, lane_id).id })
+}
+
+pub data Headcount { lane: Lane, residents: Int }
+
+// This counts only the residents who could confirm a promise.
+export query headcounts(staff: Staff) -> List<Headcount> {
+  access.check_organizer(staff)
+  db = database.state()
+  active = database.members()
+    .list().items
+    .filter(it => not it.disabled and not it.invited and not db.ever_staff.has(it.id))
+  homes = active.filter_map(member => db.residents.get(member.id))
+  lanes.all(db)
+    .map(lane => Headcount { residents: homes.count(home => home.lane_id == lane.id), lane })
 }
 
 pub fn forget_home(edit db: State, id: Str) {

@@ -115,7 +115,7 @@ view LaneEditor(person: Person, lanes: List<Lane>) {
   var draft = Draft.of(Text(person.lane?.id else ""))
 
   <form
-    class="row lane-editor"
+    class="row inline-form"
     edits={edit @draft}
     key={person.id}
     on.submit={await Server.residents.place(person.id, form)}
