@@ -26,7 +26,7 @@ SPEC.md is silent on these. Each has the answer that the app gives today.
 | A newcomer, who has joined | The same, and their own request | Asks to be let in to a lane |
 | A resident | Also every lane's threads, with names | Starts threads in their own lane, replies anywhere, and confirms or disputes work in their own lane |
 | A liaison | The same as a resident | Replies, makes promises, moves their dates and reports them done |
-| An organizer | Also email addresses, and where newcomers say that they live | Adds lanes, lets residents in, gives roles, and replies |
+| An organizer | Also email addresses, and where newcomers say that they live | Adds lanes, lets residents in, gives roles, replies, and removes posts |
 
 Liaisons and organizers are both *staff*.
 
@@ -54,3 +54,5 @@ Liaisons and organizers are both *staff*.
 - A kept promise can be disputed through the seventh day after its second confirmation, even by someone
   who confirmed it. Then it's final, and a problem that comes back takes a new thread.
 - Any liaison may move or report on another's promise, since it's the project that made it.
+- A resident can remove their own post, and an organizer anyone's. That erases its words, and a thread's
+  title goes with its first post. A mark stays, as does any promise or dispute. Liaisons remove nothing.

@@ -84,6 +84,11 @@ pub fn post(_member: Member, stored: Private<Post>) -> read Post {
   stored.read(private_rows.read_as(stored.owner)) else panic("that reader is its owner's")
 }
 
+// A resident may think better of what they wrote, but the project can't unsay anything.
+pub fn may_remove(member: Member, author_id: Str) -> Bool {
+  member.role is :organizer or (member.role is :resident and member.id == author_id)
+}
+
 // The lane in which a member may start threads.
 pub fn own_lane(member: Member) -> Text {
   member.lane_id else fail calls.forbidden("Only residents start threads.")

@@ -67,13 +67,13 @@ fn unkept(db: State, member: Member, promise_ids: [Text], today: Date) -> List<C
   all_cards.filter(card => card.record.stage is not :kept).sorted_by(card => card.record.first_date)
 }
 
-// Whoever has waited longest comes first.
+// Whoever has waited longest comes first. A thread that's been removed needs no reply.
 fn unanswered(db: State, member: Member, today: Date) -> List<ListedThread> {
   var threads = List<ListedThread>()
   for row in access.threads(db, member) {
-    if not row.value().is_answered {
-      threads.push(forum.listed(db, row.key(), row.value(), today))
-    }
+    thread = row.value()
+    if thread.is_answered or thread.title is none { continue }
+    threads.push(forum.listed(db, row.key(), thread, today))
   }
 
   threads.sorted_by(thread => thread.started_at)

@@ -18,7 +18,7 @@ pub data ListedThread {
   key id: Text,
   lane: Lane,
   topic: Topic,
-  title: Text,
+  title: Text?,
   author: Text,
   started_at: Moment,
   replies: Int,
@@ -42,7 +42,7 @@ export query list(
   member = access.member(db, user)
   page = access.threads(db, member).reversed().page(before else "", page_size, (id, thread) => {
     is_in_lane = lane_id.is_empty() or thread.lane_id == lane_id
-    if is_in_lane and text_search.contains(thread.title, search.trim()) {
+    if is_in_lane and text_search.contains(thread.title else "", search.trim()) {
       some(listed(db, id, thread, day_of(now)))
     } else {
       none

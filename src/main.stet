@@ -17,9 +17,9 @@ import ./people
 import ./routes
 import ./state { database }
 
-// Only these two can look inside a private row. One has a claim about whom it does so for, and the
-// other takes an `access.Member`.
-claim never uses private_rows.read_as except [access.request, access.post]
+// Only these can look inside a private row. The first has a claim about whom it does so for, the
+// second takes an `access.Member`, and the rules show nothing to anyone.
+claim never uses private_rows.read_as except [access.request, access.post, state.State.rules]
 
 fn main() {
   system.private_file_modes()  // so that this machine's other users can't read what it saves

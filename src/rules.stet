@@ -49,9 +49,16 @@ pub State is saved_state.Stored {
 
     tx.guard_rule("a resident starts a thread in their own lane, where it stays", in_own_lane)
 
-    posts_are_own = posts.all_old_rows(before.posts, _ => false)
-      and posts.all_new_values(before.posts, post => post.owner, id => id == tx.user_id)
-    kept_posts = tx.keeps_rule("nobody posts in someone else's name", posts_are_own)
+    posts_are_own = posts.all_changes(before.posts, (_, old_post, new_post) => {
+      post = new_post else return false
+      was = old_post else return post.owner == tx.user_id
+      post.owner == was.owner and is_removed(post) and (post.owner == tx.user_id or is_organizer)
+    })
+
+    kept_posts = tx.keeps_rule(
+      "a post is in its author's own words, or removed by them or an organizer",
+      posts_are_own,
+    )
     proved require kept_posts
 
     // ## Promises
@@ -99,4 +106,9 @@ pub State is saved_state.Stored {
       tx.keeps_rule("only its lane's residents answer a promise, and never staff", answered_by_lane)
     proved require kept_answering
   }
+}
+
+fn is_removed(post: Private<Post>) -> Bool {
+  post.read(private_rows.read_as(post.owner))?.body
+    is some(:removed_by_author | :removed_by_organizer)
 }

@@ -42,12 +42,13 @@ pub type Title = Text
 pub type Message = Text
   where not it.is_blank() and it.char_count() <= 4_000, "Write a message of up to 4,000 characters."
 
-// `active_at` is the time of its latest post, and `is_answered` says that a liaison has replied.
+// `active_at` is the time of its latest post, and `is_answered` says that a liaison has replied. It
+// loses its title if its first post is removed.
 pub data Thread {
   lane_id: Text,
   author_id: Text,
   topic: Topic,
-  title: Title,
+  title: Title?,
   started_at: Moment,
   active_at: Moment,
   is_answered: Bool = false,
@@ -59,11 +60,14 @@ pub ThreadIndexes is store.Indexes<Text, Thread> {
   fn add_keys(edit self, _id: Text, thread: Thread) { @activity.add(thread.active_at) }
 }
 
+// A post that's taken down leaves a mark, so that nobody's words can vanish unnoticed.
+pub type Body = written(Message) | removed_by_author | removed_by_organizer
+
 // A post that makes or disputes a promise has that promise's id.
 pub type About = nothing | promising(Text) | disputing(Text)
 
 // Its author is the owner of its row, and `role` is the one that they had when they wrote it.
-pub data Post { role: Role, at: Moment, text: Message, about: About = :nothing }
+pub data Post { role: Role, at: Moment, body: Body, about: About = :nothing }
 
 // What a liaison writes on a promise, all of which is public.
 pub type Commitment = Text

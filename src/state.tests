@@ -80,8 +80,8 @@ test "a resident starts a thread in their own lane, where it stays" {
   expect not is_allowed(each("ana", "lia", "olga"), db => db.threads.remove("trench"))
 }
 
-fn post_by(author_id: Str, text: Message = "Hello") -> Private<Post> {
-  Private(author_id, Post { role: :resident, at: now, text })
+fn post_by(author_id: Str, body: Body = :written("Hello")) -> Private<Post> {
+  Private(author_id, Post { role: :resident, at: now, body })
 }
 
 test "nobody posts in someone else's name" {
@@ -89,8 +89,14 @@ test "nobody posts in someone else's name" {
   expect not is_allowed(each("lia", "olga"), db => db.posts.put(("trench", "2"), post_by("bia")))
   expect not is_allowed(
     each("lia", "olga"),
-    db => db.posts.put(("trench", "1"), post_by("ana", "All fine")),
+    db => db.posts.put(("trench", "1"), post_by("ana", :written("All fine"))),
   )
+}
+
+test "only its author or an organizer removes a post, and that leaves a mark" {
+  (user, removed) = (each("ana", "olga", "bia", "lia"), post_by("ana", :removed_by_organizer))
+  expect is_allowed(user, db => db.posts.put(("trench", "1"), removed)) == (user is "ana" | "olga")
+  expect not is_allowed(user, db => db.posts.remove(("trench", "1")))
 }
 
 fn promise_by(liaison_id: Str, lane_id: Str = "sol") -> Promise {

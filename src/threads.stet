@@ -1,4 +1,5 @@
 // A thread about a problem in a lane, and its replies.
+import calls
 import time { Date }
 import server/backend { Now, Tx, User }
 import server/private_rows { Private }
@@ -16,15 +17,24 @@ import ./state { About, State }
 pub type Topic = state.Topic
 pub type Title = state.Title
 pub type Message = state.Message
+pub type Body = state.Body
 
 // `role` is the one that its author had when they wrote it.
-pub data Post { key id: Text, author: Text, role: Role, at: Moment, text: Text, about: About }
+pub data Post {
+  key id: Text,
+  author: Text,
+  role: Role,
+  at: Moment,
+  body: Body,
+  about: About,
+  may_remove: Bool,
+}
 
 pub data Thread {
   id: Text,
   lane: Lane,
   topic: Topic,
-  title: Text,
+  title: Text?,
   posts: List<Post>,
   promises: List<Card>,
   today: Date,
@@ -54,8 +64,9 @@ fn shown_post(db: State, member: Member, id: Str, stored: Private<state.Post>) -
     author: account.name_of(db, stored.owner),
     role: post.role,
     at: post.at,
-    text: post.text,
+    body: post.body,
     about: post.about,
+    may_remove: post.body is :written(_) and access.may_remove(member, stored.owner),
   }
 }
 
@@ -100,6 +111,25 @@ pub fn add_post(
   if member.role is :liaison { thread.is_answered = true }
   db.threads.put(thread_id, thread)
 
-  post = state.Post { role: member.role, at: tx.now, text, about }
+  post = state.Post { role: member.role, at: tx.now, body: :written(text), about }
   db.posts.insert((thread_id, tx.new_id()), Private(tx.user_id, post))
+}
+
+// This erases the words, and nothing else. A promise that the post made or disputed stays as it is.
+export mutation remove_post(user: User, edit db: State, thread_id: Text, id: Text) {
+  member = access.member(db, user)
+  stored = db.posts.get((thread_id, id)) else fail calls.not_found("There's no such post.")
+  if not access.may_remove(member, stored.owner) {
+    fail calls.forbidden("Only an organizer, or the resident who wrote it, can remove a post.")
+  }
+
+  var post = copy access.post(member, stored)
+  if post.body is not :written(_) { return }
+  post.body = if stored.owner == member.id { :removed_by_author } else { :removed_by_organizer }
+  db.posts.put((thread_id, id), Private(stored.owner, post))
+
+  is_first = db.posts.all().under(thread_id).limit(1).keys() == [(thread_id, id)]
+  if is_first {
+    _ = db.threads.update(thread_id, thread => { thread.title = none })
+  }
 }

@@ -1,11 +1,18 @@
 import calls { CallErrorKind }
+import test_tabs { css }
 import server/scenarios { anonymous, kill, start }
 import ./account { joined }
 import ./forum
 import ./neighborhood { visit }
+import ./promises
 import ./residents
 
 with scenarios
+
+fn summary(post: Post) -> Text {
+  :written(text) = post.body else return "removed"
+  "{post.author}, {post.role.name}: {text}"
+}
 
 test "a thread is in its author's lane, and staff and every lane's residents can reply" {
   visit(here => {
@@ -13,7 +20,7 @@ test "a thread is in its author's lane, and staff and every lane's residents can
     here.lia.send(Server.threads.reply(here.trench, "I'll ask the crew."))
     thread = here.bia.send(Server.threads.one(here.trench))
     expect thread.lane.name == "Beco do Sol"
-    expect thread.posts.map(post => "{post.author}, {post.role.name}: {post.text}") == [
+    expect thread.posts.map(summary) == [
       "Ana, resident: It's been open for weeks.",
       "Davi, resident: I pass it every day.",
       "Lia, liaison: I'll ask the crew.",
@@ -68,6 +75,36 @@ test "a lane's second page of threads starts where its first one ends" {
     first = here.ana.send(Server.forum.list(here.paz, "", none))
     expect first.threads.size == 30 and first.threads[29].title == "Leak 2"
     second = here.ana.send(Server.forum.list(here.paz, "", first.next))
-    expect second.threads.map(thread => copy thread.title) == ["Leak 1"] and second.next is none
+    expect second.threads.map(thread => Text(thread.title else "")) == ["Leak 1"]
+      and second.next is none
+  })
+}
+
+test "a post can be removed by the resident who wrote it or an organizer, and never by the project" {
+  visit(here => {
+    here.promise_friday()
+    (person, position) = (each(0..4), each(0, 1))
+    remover = [copy here.ana, copy here.bia, copy here.lia, copy here.olga][person]
+    post = copy remover.send(Server.threads.one(here.trench)).posts[position]
+    is_allowed = person == 3 or (person, position) == (0, 0)
+    expect post.may_remove == is_allowed
+    expect (remover.send(Server.threads.remove_post(here.trench, post.id)) fails _) != is_allowed
+
+    thread = here.davi.send(Server.threads.one(here.trench))
+    expect (summary(thread.posts[position]) == "removed") == is_allowed
+    expect (thread.title is none) == (is_allowed and position == 0) and thread.promises.size == 1
+  })
+}
+
+test "an organizer removes a dispute's words, and the dispute stands" with test_tabs {
+  visit(here => {
+    here.promise_friday()
+    here.report()
+    here.bia.send(Server.promises.dispute(here.seen(), "Something rude"))
+    tab = here.olga.open_tab("/threads/{here.trench}")
+    tab.click("Remove this post by Bia")
+    tab.click("Remove it")
+    expect tab.texts(css(".post em")) == ["An organizer removed this post."]
+    expect not tab.has_text(css("body"), "Something rude") and tab.is_visible("Disputed")
   })
 }

@@ -3,6 +3,7 @@ import messages
 import widgets/relative_time { RelativeTime }
 import ../../src/forum { ListedThread, Status }
 import ./topics { TopicIcon }
+import ./words
 
 table Say             | text: Literal? {
   replies(count: Int) | `{count, plural, one {# reply} other {# replies}}`
@@ -27,7 +28,7 @@ view ThreadRow(thread: ListedThread) {
   <li>
     <TopicIcon topic={thread.topic}/>
     <div>
-      <a href="/threads/{thread.id}">{thread.title}</a>
+      <a href="/threads/{thread.id}">{words.thread_title(thread.title)}</a>
       <small>
         "{thread.lane.name} · {thread.author} · "
         <RelativeTime at={thread.started_at} is_past={true}/>

@@ -10,6 +10,7 @@ table Say                 | text: Literal? {
   resident_of(lane: Text) | `Resident of {lane}`
   liaison                 | `Project liaison`
   organizer               | `Organizer`
+  removed_thread          | `A removed thread`
 }
 
 Say is translated
@@ -32,3 +33,5 @@ pub fn standing(of_person: Role, lane: Str?) -> Text {
 pub fn day(date: Date) -> Text {
   "{locale.date(date, :short_weekday)}, {locale.date(date, :month_and_day)}"
 }
+
+pub fn thread_title(title: Str?) -> Text { title else say(:removed_thread) }
