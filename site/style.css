@@ -98,6 +98,12 @@ fieldset.contents { display: contents }
 .attachment:not(.danger) { color: var(--primary-text) }
 .attachment svg { flex: none; margin-top: 0.15em }
 
+.photos { display: flex; flex-wrap: wrap; gap: 0.5rem }
+.photos img { display: block; width: 7rem; height: 7rem; border-radius: 0.5rem; object-fit: cover }
+.post .add-photo { justify-self: start; border: 1px solid var(--border); background: var(--card) }
+.photo-viewer { width: 56rem; max-width: calc(100vw - 1rem) }
+.photo-viewer > .zoomable { height: 65dvh }
+
 .date-field { display: grid; gap: 0.5rem }
 .date-field [aria-pressed=true] { background: var(--primary); color: var(--primary-foreground) }
 .date-field input { max-width: 14rem }

@@ -9,7 +9,7 @@ import ./days { day_of, days_between }
 import ./progress { History }
 import ./roles
 import ./roles { Role }
-import ./state { Post, Request, State, Thread }
+import ./state { Photo, Post, Request, State, Thread }
 
 // ## People
 
@@ -82,6 +82,31 @@ pub fn post(_member: Member, stored: Private<Post>) -> read Post {
   from stored
 
   stored.read(private_rows.read_as(stored.owner)) else panic("that reader is its owner's")
+}
+
+pub fn photo(db: State, _member: Member, id: Str) -> Photo {
+  db.photos.get(id) else fail calls.not_found("That photo has been removed.")
+}
+
+const photos_per_post = 4
+
+pub fn may_add_photo(db: State, member: Member, post_id: Str, stored: Private<Post>) -> Bool {
+  check_may_add_photo(db, member, post_id, stored) catch _ { return false }
+  true
+}
+
+pub fn check_may_add_photo(db: State, member: Member, post_id: Str, stored: Private<Post>) {
+  if stored.owner != member.id {
+    fail calls.forbidden("You can only add photos to your own posts.")
+  }
+
+  if post(member, stored).body is not :written(_) {
+    fail calls.invalid("That post has been removed.")
+  }
+
+  if db.photos.count_by(it => it.post, post_id) >= photos_per_post {
+    fail calls.invalid("A post can have up to four photos.")
+  }
 }
 
 // A resident may think better of what they wrote, but the project can't unsay anything.

@@ -7,6 +7,7 @@ import ./lanes { add_lane }
 import ./main { play }
 import ./neighborhood
 import ./people { id_of, invited }
+import ./photos { picture }
 import ./progress { march }
 import ./promises
 import ./records { Version }
@@ -22,7 +23,7 @@ test "each route keeps users apart" with scenarios {
     :shared("/_calls/account/join"),
     :shared("/_calls/reset/*"),
     :shared("/_calls/lanes/list /_calls/board/*"),
-    :shared("/_calls/forum/list /_calls/threads/one /_calls/threads/reply"),
+    :shared("/_calls/forum/list /_calls/threads/one /_calls/threads/reply /photos/:id"),
     :shared_input("/_calls/account/change_password", "new_password"),  // Any text will do.
     :shared_input("/_calls/residents/ask", "lane_id"),
   ])
@@ -103,6 +104,9 @@ fn set_up_users(name: Str) -> Customer {
   admin.send(Server.residents.let_in(request_from(admin, name)))
   _ = admin.send(Server.residents.place(id_of(admin, name), Edit.of(lane_id, lane_id)))
   thread_id = user.send(Server.threads.start(:trench, "Trench of {name}", "Written by {name}"))
+  user.send(
+    Server.photos.add(thread_id, user.send(Server.threads.one(thread_id)).posts[0].id, picture())
+  )
   id = liaison.send(Server.promises.make(thread_id, "Reply to {name}", "Fill it", march(5)))
   liaison.send(Server.promises.move_date(Seen.of(Version { id, revision: 0 }), march(12), "Rain"))
   liaison.send(Server.promises.report_done(Seen.of(Version { id, revision: 1 }), ""))

@@ -1,6 +1,7 @@
 // The server's routes.
 import server/backend
 import server/http
+import server/verbs { Verbs }
 import ./account
 import ./account_mail
 import ./agenda
@@ -8,6 +9,7 @@ import ./board
 import ./forum
 import ./lanes
 import ./people
+import ./photos
 import ./promises
 import ./reset
 import ./residents
@@ -29,10 +31,12 @@ pub fn add(edit router: backend.Router) {
   forum.add_routes(edit router)
   lanes.add_routes(edit router)
   people.add_routes(edit router)
+  photos.add_routes(edit router)
   promises.add_routes(edit router)
   reset.add_routes(edit router)
   residents.add_routes(edit router)
   threads.add_routes(edit router)
+  router.stream("GET /photos/:id", photos.send)
   backend.add_sign_out(edit router, database)
   router.background(() => account_mail.send_codes(database))
   router.background(() => account_mail.send_links(database))

@@ -5,11 +5,24 @@ part of state
 pub State is saved_state.Stored {
   keeps_members = true
   keeps_jobs = true
+  keeps_files = true
   staff_role = Role.liaison.rank()
 
   fn rules(before: State, after: State, edit tx: saved_state.Tx) {
     // A new table won't compile until it's listed here.
-    State { names, ever_staff, lanes, requests, residents, threads, posts, promises, steps } = after
+    State {
+      names,
+      ever_staff,
+      lanes,
+      requests,
+      residents,
+      threads,
+      posts,
+      photos,
+      promises,
+      steps,
+    } = after
+
     is_organizer = roles.with_rank(tx.role) is :organizer
 
     // ## People and lanes
@@ -60,6 +73,16 @@ pub State is saved_state.Stored {
       posts_are_own,
     )
     proved require kept_posts
+
+    photos_are_own = photos.all_new_values(
+      before.photos,
+      photo => photo.author_id,
+      id => id == tx.user_id,
+    ) and photos.all_old_rows(before.photos, photo => photo.author_id == tx.user_id or is_organizer)
+    tx.guard_rule(
+      "only its author adds a photo, and only they or an organizer remove it",
+      photos_are_own,
+    )
 
     // ## Promises
 

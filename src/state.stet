@@ -4,6 +4,8 @@ part rules
 
 import time { Date }
 import unicode
+import server/attachments
+import server/backend_uploads { SavedFile }
 import server/members
 import server/private_rows { Private }
 import server/saved_state
@@ -69,6 +71,14 @@ pub type About = nothing | promising(Text) | disputing(Text)
 // Its author is the owner of its row, and `role` is the one that they had when they wrote it.
 pub data Post { role: Role, at: Moment, body: Body, about: About = :nothing }
 
+pub data Photo { post_id: Text, author_id: Text, file: SavedFile }
+
+pub data PhotoIndexes { post: store.Index<Text> }
+
+pub PhotoIndexes is store.Indexes<Text, Photo> {
+  fn add_keys(edit self, _id: Text, photo: Photo) { @post.add(photo.post_id) }
+}
+
 // What a liaison writes on a promise, all of which is public.
 pub type Commitment = Text
   where not it.is_blank() and it.char_count() <= 160,
@@ -121,6 +131,7 @@ pub type State {
 
   // By the thread's id and then the post's, which puts a thread's posts in order.
   pub posts: store.Table<(Text, Text), Private<Post>> = store.Table(),
+  pub photos: store.Table<Text, Photo, store.InMemory, PhotoIndexes> = store.Table(),
 
   pub promises: store.Table<Text, Promise, store.InMemory, PromiseIndexes> = store.Table(),
 
@@ -140,4 +151,6 @@ pub const store_options: saved_state.Options = saved_state.Options {
     // An organizer who leaves can then be removed by another.
     top_role: Role.organizer.rank(),
   },
+  // This keeps one account from filling the disk. It's room for about a thousand photos.
+  files: attachments.Options { max_bytes_per_owner: 300_000_000, max_files_per_owner: 2_000 },
 }

@@ -11,6 +11,7 @@ import ./cards { Card }
 import ./days { day_of }
 import ./lanes
 import ./lanes { Lane }
+import ./photos
 import ./roles { Role }
 import ./state { About, State }
 
@@ -27,6 +28,8 @@ pub data Post {
   at: Moment,
   body: Body,
   about: About,
+  photos: List<Text>,
+  may_add_photo: Bool,
   may_remove: Bool,
 }
 
@@ -66,6 +69,8 @@ fn shown_post(db: State, member: Member, id: Str, stored: Private<state.Post>) -
     at: post.at,
     body: post.body,
     about: post.about,
+    photos: photos.on_post(db, id),
+    may_add_photo: access.may_add_photo(db, member, id, stored),
     may_remove: post.body is :written(_) and access.may_remove(member, stored.owner),
   }
 }
@@ -115,7 +120,8 @@ pub fn add_post(
   db.posts.insert((thread_id, tx.new_id()), Private(tx.user_id, post))
 }
 
-// This erases the words, and nothing else. A promise that the post made or disputed stays as it is.
+// This erases the words and the photos, and nothing else. A promise that the post made or disputed
+// stays as it is.
 export mutation remove_post(user: User, edit db: State, thread_id: Text, id: Text) {
   member = access.member(db, user)
   stored = db.posts.get((thread_id, id)) else fail calls.not_found("There's no such post.")
@@ -127,6 +133,7 @@ export mutation remove_post(user: User, edit db: State, thread_id: Text, id: Tex
   if post.body is not :written(_) { return }
   post.body = if stored.owner == member.id { :removed_by_author } else { :removed_by_organizer }
   db.posts.put((thread_id, id), Private(stored.owner, post))
+  for photo_id in photos.on_post(db, id) { db.photos.remove(photo_id) }
 
   is_first = db.posts.all().under(thread_id).limit(1).keys() == [(thread_id, id)]
   if is_first {

@@ -27,6 +27,7 @@ table Say               | text: Literal? {
   summary               | `In a few words`
   summary_example       | `Trench left open by the bakery`
   details               | `Where is it, and since when?`
+  photos_later          | `You can add photos once it's posted.`
   post                  | `Post`
   cancel                | `Cancel`
 }
@@ -109,7 +110,7 @@ view NewThreadForm() {
       required
       autocomplete="off"
     />
-    <TextBox label={say(:details)} name="text" required/>
+    <TextBox label={say(:details)} hint={say(:photos_later)} name="text" required/>
     <footer>
       <button type="button" on.click={router.return_to("/forum")}>{say(:cancel)}</button>
       <button class="primary">{say(:post)}</button>

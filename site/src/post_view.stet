@@ -6,6 +6,7 @@ import widgets/dialog
 import widgets/relative_time { RelativeTime }
 import ../../src/cards { Card }
 import ../../src/threads { Post, Thread }
+import ./photo_views { Photos }
 import ./words
 
 table Say                          | text: Literal? {
@@ -15,7 +16,7 @@ table Say                          | text: Literal? {
   removed_by_organizer             | `An organizer removed this post.`
   remove(author: Text)             | `Remove this post by {author}`
   sure                             | `Remove this post?`
-  what_stays                       | `Its words are erased for good. Any promise or dispute that came with it still counts.`
+  what_stays                       | `Its words and photos are erased for good. Any promise or dispute that came with it still counts.`
   remove_it                        | `Remove it`
 }
 
@@ -56,6 +57,7 @@ pub view PostView(post: Post, thread: Thread) {
         :removed_by_organizer => <em class="muted">{say(:removed_by_organizer)}</em>
       }
       for card in thread.promises { <Attachment post={post} card={card}/> }
+      <Photos thread_id={thread.id} post={post}/>
     </div>
   </article>
 }
