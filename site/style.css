@@ -14,6 +14,7 @@
 }
 
 h1 { font-weight: 750; letter-spacing: -0.02em }
+.account-links { --gap: 0.375rem; flex-wrap: nowrap }
 .card.narrow { max-width: 34rem }
 
 .sign-in { width: 100%; max-width: 24rem; margin-inline: auto }

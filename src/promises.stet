@@ -105,10 +105,7 @@ fn ready_for(
 ) -> History {
   history = records.history(db, seen.value.id) else fail calls.not_found("There's no such promise.")
   access.check_action(db, member, history, action, day_of(now))
-  seen.check_unchanged(
-    records.version(seen.value.id, history),
-    message: "The project has updated this promise since you saw it. Look at it again first.",
-  )
+  seen.check_unchanged(records.version(seen.value.id, history))
   history
 }
 

@@ -1,6 +1,7 @@
 // The frame around every screen, and the small parts that screens share.
 import avatar { Avatar }
 import icons { Icon }
+import locale
 import messages
 import router
 import widgets/dialog
@@ -36,7 +37,8 @@ pub view Layout(children: view()) {
     <header>
       <a class="brand" href="/"><Icon name={icons.calendar_check}/>{say(:app_name)}</a>
       if @me is some(me) { <Navigation me={me}/> }
-      <div class="row">
+      <div class="row account-links">
+        <LanguageLink/>
         if @me is some(me) {
           <a href="/account" aria-label={say(:your_account)}><Avatar name={me.name}/></a>
         } else {
@@ -52,6 +54,29 @@ pub view Layout(children: view()) {
 
   // The last title wins, and the screen's may be private.
   if Server.session_ended { <title>{say(:sign_in_again)}</title> }
+}
+
+// This names the other language in that language, so that whoever needs it can read it.
+view LanguageLink() {
+  if locale.language() == "pt-BR" {
+    <a
+      class="button ghost small"
+      href={router.with_current_query("?lang=en")}
+      lang="en"
+      aria-label="English"
+    >
+      "EN"
+    </a>
+  } else {
+    <a
+      class="button ghost small"
+      href={router.with_current_query("?lang=pt-BR")}
+      lang="pt-BR"
+      aria-label="Português"
+    >
+      "PT"
+    </a>
+  }
 }
 
 view Navigation(me: Me) {

@@ -1,34 +1,56 @@
 // Signing in and joining. Either one loads the page afresh, at the same address.
 import calls
+import messages
 import ../../share/joining { anyone_may_join }
 import ../../src/account
 import ./layout { Field }
+
+table Say    | text: Literal? {
+  welcome    | `Welcome`
+  why        | `Sign in to report a problem in your lane, or to say whether a promise was kept.`
+  email      | `Email`
+  password   | `Password`
+  sign_in    | `Sign in`
+  forgot     | `Forgot your password?`
+  back       | `Back`
+  create     | `Create an account`
+  name       | `Name`
+  name_hint  | `The one that your neighbors know you by.`
+  mailed     | `We've emailed you a code.`
+  code       | `Code`
+  join       | `Join`
+  again      | `Sign in again`
+  ended      | `Your session has ended.`
+  as_visitor | `Continue as a visitor`
+}
+
+Say is translated
 
 pub view SignInForm() {
   var is_joining = false
 
   <div class="card stack sign-in">
-    <h1>"Welcome"</h1>
+    <hgroup><h1>{say(:welcome)}</h1><p>{say(:why)}</p></hgroup>
     if @is_joining {
       <JoinForm/>
     } else {
       <form on.submit={await Server.account.sign_in(form)}>
-        <Field label="Email" name="email" type="email" required autocomplete="username"/>
+        <Field label={say(:email)} name="email" type="email" required autocomplete="username"/>
         <Field
-          label="Password"
+          label={say(:password)}
           name="password"
           type="password"
           required
           autocomplete="current-password"
         />
-        <button class="primary">"Sign in"</button>
+        <button class="primary">{say(:sign_in)}</button>
         // This loads a new page, so that SignInAgain doesn't stay over it.
-        <a href="/forgot-password" rel="external">"Forgot your password?"</a>
+        <a href="/forgot-password" rel="external">{say(:forgot)}</a>
       </form>
     }
     if anyone_may_join {
       <button on.click={@is_joining = not @is_joining}>
-        if @is_joining { "Back" } else { "Create an account" }
+        if @is_joining { {say(:back)} } else { {say(:create)} }
       </button>
     }
   </div>
@@ -54,7 +76,7 @@ view JoinForm() {
 
   <form on.submit={join(form)}>
     <Field
-      label="Email"
+      label={say(:email)}
       name="email"
       type="email"
       required
@@ -62,28 +84,34 @@ view JoinForm() {
       autocomplete="username"
       autofocus
     />
-    <Field label="Name" name="name" required autocomplete="name"/>
-    <Field label="Password" name="password" type="password" required autocomplete="new-password"/>
+    <Field label={say(:name)} hint={say(:name_hint)} name="name" required autocomplete="name"/>
+    <Field
+      label={say(:password)}
+      name="password"
+      type="password"
+      required
+      autocomplete="new-password"
+    />
     <fieldset name="code" class="contents">
       if @needs_code {
-        <p role="status">"We've emailed you a code."</p>
-        <Field label="Code" name="code" required autocomplete="one-time-code" autofocus/>
+        <p role="status">{say(:mailed)}</p>
+        <Field label={say(:code)} name="code" required autocomplete="one-time-code" autofocus/>
       }
     </fieldset>
-    <button class="primary">"Join"</button>
+    <button class="primary">{say(:join)}</button>
   </form>
 }
 
 // For a session that ends while a screen is open. The same member signs in with no reload.
 pub view SignInAgain() {
   // Escape does nothing, since there's no screen to go back to.
-  <dialog aria-label="Sign in again" class="sign-in-again" on.cancel={}>
+  <dialog aria-label={say(:again)} class="sign-in-again" on.cancel={}>
     <SignInForm/>
 
     // This follows the form so that it doesn't get the focus, where a typed space would press it.
     <div class="row">
-      <p>"Your session has ended."</p>
-      <button class="end" on.click={Nav.reload()}>"Continue as a visitor"</button>
+      <p>{say(:ended)}</p>
+      <button class="end" on.click={Nav.reload()}>{say(:as_visitor)}</button>
     </div>
   </dialog>
 }

@@ -1,0 +1,33 @@
+import test_tabs { css, open_blank_tab, role }
+import server/scenarios
+import ./neighborhood { visit }
+
+with scenarios, test_tabs
+
+test "a phone that's in Portuguese gets the page and its refusals in Portuguese" {
+  visit(here => {
+    here.promise_friday()
+    tab = open_blank_tab()
+    tab.set_language("pt-BR")
+    tab.visit("/threads/{here.trench}")
+    tab.type("E-mail", "lia@example.com")
+    tab.type("Senha", "a-password")
+    tab.click(role(:button, "Entrar"))
+    expect tab.texts(css(".promise .badge")) == ["No prazo"]
+    tab.click("Mudar a data")
+    tab.type("Nova data", "2027-03-05")
+    tab.type("Por que a data mudou?", "Choveu.")
+    tab.click("Remarcar")
+    expect tab.is_visible("Essa já é a data prometida.")
+  })
+}
+
+test "the language can be switched either way, and the screen stays as it was" {
+  visit(here => {
+    tab = here.ana.open_tab("/forum?search=bakery")
+    tab.click("Português")
+    expect tab.texts(css("h1")) == ["Fórum"] and tab.value("Buscar nos títulos") == "bakery"
+    tab.click("English")
+    expect tab.texts(css("h1")) == ["Forum"]
+  })
+}
