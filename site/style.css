@@ -14,17 +14,24 @@
 }
 
 h1 { font-weight: 750; letter-spacing: -0.02em }
+.list small { white-space: normal }
+nav .badge { padding-inline: 0.45em; border-radius: 1em; background: var(--overdue); color: var(--background); font-weight: 700 }
+.newcomers > li { flex-wrap: wrap; justify-content: end }
+.newcomers > li > div { flex: 1 1 14rem }
+.roles { flex-wrap: wrap; height: auto }
 .account-links { --gap: 0.375rem; flex-wrap: nowrap }
 .card.narrow { max-width: 34rem }
 
 .sign-in { width: 100%; max-width: 24rem; margin-inline: auto }
+.sign-in button { width: 100% }
 .signed-out { visibility: hidden }
 .sign-in-again { width: 26rem; border: 0; background: none; box-shadow: none }
 .sign-in-again[open] { display: grid; gap: 1rem }
 .sign-in-again > .row { order: -1 }
 .sign-in-again::backdrop { background: var(--background) }
 fieldset.contents { display: contents }
-.inline-form { align-items: end; max-width: 34rem }
+.inline-form { max-width: 34rem }
+.inline-form > button { align-self: end }
 .inline-form > :first-child { flex: 1 }
 
 /* The forum */
@@ -45,7 +52,6 @@ fieldset.contents { display: contents }
 .topic-icon svg { width: 1.3rem; height: 1.3rem }
 
 .threads > li { position: relative }
-.threads small { white-space: normal }
 .threads a { color: inherit; font-weight: 600; text-decoration: none; overflow-wrap: anywhere }
 .threads a::after { content: ""; position: absolute; inset: 0 }
 .threads > li:hover a { color: var(--primary-text) }
@@ -101,6 +107,7 @@ fieldset.contents { display: contents }
 
 .photos { display: flex; flex-wrap: wrap; gap: 0.5rem }
 .photos img { display: block; width: 7rem; height: 7rem; border-radius: 0.5rem; object-fit: cover }
+.post .uploads:not(:has(li)) { display: none }
 .post .add-photo { justify-self: start; border: 1px solid var(--border); background: var(--card) }
 .photo-viewer { width: 56rem; max-width: calc(100vw - 1rem) }
 .photo-viewer > .zoomable { height: 65dvh }
@@ -138,9 +145,10 @@ fieldset.contents { display: contents }
 .dates s { text-decoration-color: var(--overdue); white-space: nowrap }
 .dates b { color: var(--foreground); white-space: nowrap }
 .badges { display: flex; flex-wrap: wrap; gap: 0.375rem }
+.badges .badge { font-size: 0.8rem; font-weight: 600 }
 
 .story { display: grid; margin: 0; padding: 0; font-size: 0.9em; list-style: none }
-.story li { --dot: var(--primary); display: grid; grid-template-columns: 4.25rem minmax(0, 1fr); gap: 0; margin: 0 }
+.story li { --dot: var(--primary); display: grid; grid-template-columns: 4.875rem minmax(0, 1fr); gap: 0; margin: 0 }
 .story li > :not(time) {
   position: relative;
   grid-column: 2;
@@ -227,9 +235,16 @@ fieldset.contents { display: contents }
   .hero { grid-template-columns: minmax(0, 1fr); justify-items: end }
   .hero hgroup { padding: 1.25rem 1.25rem 0 }
   .hero img { width: 13rem }
-  .lane-cell { grid-template-columns: 1fr; padding-block: 0.25rem }
-  .lane-table th { font-size: 0.8rem }
-  .lane-table :is(th, td) + :is(th, td) { padding-inline-start: 0.25rem }
+
+  /* Each lane gets a line to itself, with its three figures below. */
+  .lane-table :is(table, thead, tbody) { display: block }
+  .lane-table tr { display: grid; grid-template-columns: repeat(3, minmax(0, 1fr)); height: auto }
+  .lane-table th { min-width: 0; padding-inline: 0; font-size: 0.85rem }
+  .lane-table th:first-child { display: none }
+  .lane-table td { width: auto; min-width: 0; max-width: none; height: auto; padding: 0 0 0.5rem }
+  .lane-table td:first-child { grid-column: 1 / -1; padding-block: 0.625rem 0.25rem; border: 0; box-shadow: none }
+  .lane-cell { grid-template-columns: 1fr 1fr }
+
   .figures { grid-template-columns: repeat(2, minmax(0, 1fr)) }
 }
 

@@ -11,7 +11,8 @@ pub fn add_lane(name: LaneName) -> Text { signed_in("admin").send(Server.lanes.a
 
 test "lanes are listed by name, and no two have the same one" with test_tabs {
   play(() => {
-    tab = signed_in("admin").open_tab("/organize/lanes")
+    tab = signed_in("admin").open_tab("/for-you")
+    tab.click("Add the lanes")
     for name in ["Travessa da Paz", "Beco do Sol", "beco do sol "] {
       tab.type("Name of the lane", name)
       tab.click("Add lane")

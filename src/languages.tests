@@ -31,3 +31,13 @@ test "the language can be switched either way, and the screen stays as it was" {
     expect tab.texts(css("h1")) == ["Forum"]
   })
 }
+
+test "the board's figures all fit a small phone, even with Portuguese's longer words" {
+  visit(here => {
+    here.promise_friday()
+    tab = here.ana.open_tab("/?lang=pt-BR")
+    tab.resize(340, 700)
+    overdue = tab.bounding_box(css("th", text: "Atrasadas"))
+    expect overdue.x + overdue.width <= 340.0 and not tab.overflows_horizontally(css("html"))
+  })
+}

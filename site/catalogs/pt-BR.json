@@ -58,7 +58,9 @@
   "site/src/board_screen.Say.no_lanes: No lanes have been added yet.": "Nenhuma viela foi cadastrada ainda.",
   "site/src/board_screen.Say.none_yet: No promises yet": "Ainda sem promessas",
   "site/src/board_screen.Say.overdue: Overdue": "Atrasadas",
+  "site/src/for_you_screen.Say.add_lanes: Add the lanes": "Cadastrar as vielas",
   "site/src/for_you_screen.Say.all_answered: Every thread has a reply from the project.": "O projeto já respondeu a todas as conversas.",
+  "site/src/for_you_screen.Say.first_steps: Begin by adding the lanes. Then invite the project's liaison from People, and pass this site's address around.": "Comece cadastrando as vielas. Depois convide o agente do projeto em Pessoas e espalhe o endereço deste site.",
   "site/src/for_you_screen.Say.hello: Hello, {name}": "Olá, {name}",
   "site/src/for_you_screen.Say.in_your_lane: Still owed to your lane": "O que ainda devem à sua viela",
   "site/src/for_you_screen.Say.none_with_lanes: No report is waiting for a lane.": "Nenhum serviço esperando conferência.",
@@ -181,7 +183,7 @@
   "site/src/promise_actions.Say.dispute_later: Dispute it": "Contestar",
   "site/src/promise_actions.Say.go_back: Go back": "Voltar",
   "site/src/promise_actions.Say.i_saw_it: I've seen it": "Eu vi",
-  "site/src/promise_actions.Say.is_it_true: The project says this was done by {day}. Is that true?": "O projeto diz que isto ficou pronto até {day}. É verdade?",
+  "site/src/promise_actions.Say.is_it_true: The project says this was done by {day}. Is that true?": "O projeto diz que terminou. Ficou pronto mesmo até {day}?",
   "site/src/promise_actions.Say.lane_decides: It counts as kept once two residents of {lane} confirm it.": "Só conta como cumprida quando dois moradores de {lane} confirmarem.",
   "site/src/promise_actions.Say.move: Move the date": "Mudar a data",
   "site/src/promise_actions.Say.report: Report it done": "Avisar que terminou",
@@ -249,9 +251,11 @@
   "site/src/tally_views.Say.about_moved: at least once": "pelo menos uma vez",
   "site/src/tally_views.Say.about_not_due: {total, plural, one {of # promise} other {of # promises}} in all": "{total, plural, one {de # promessa} other {de # promessas}} ao todo",
   "site/src/tally_views.Say.about_overdue: from the first date": "desde a primeira data",
-  "site/src/tally_views.Say.kept_late: Kept late": "Cumprida com atraso",
+  "site/src/tally_views.Say.kept_late: Kept late": "Cumpridas com atraso",
   "site/src/tally_views.Say.moved: Moved": "Remarcadas",
+  "site/src/tally_views.Say.on_time: Kept on time": "Cumpridas no prazo",
   "site/src/tally_views.Say.overdue: Overdue": "Atrasadas",
+  "site/src/thread_list.Say.all_kept: Kept": "Cumprida",
   "site/src/thread_list.Say.answered: Answered": "Respondida",
   "site/src/thread_list.Say.being_checked: The lane is checking": "A viela está conferindo",
   "site/src/thread_list.Say.overdue: Overdue": "Atrasada",

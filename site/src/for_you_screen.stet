@@ -4,6 +4,7 @@ import time { Date }
 import ../../src/account
 import ../../src/agenda
 import ../../src/cards { Card }
+import ../../src/lanes
 import ../../src/residents
 import ./forum_screens { ReportLink }
 import ./lane_request { LaneRequest }
@@ -29,6 +30,8 @@ table Say               | text: Literal? {
   nothing_to_do         | `No work is outstanding.`
   with_lanes            | `Being checked by residents`
   none_with_lanes       | `No report is waiting for a lane.`
+  first_steps           | `Begin by adding the lanes. Then invite the project's liaison from People, and pass this site's address around.`
+  add_lanes             | `Add the lanes`
   thread_in(lane: Text) | `Open the thread in {lane}`
 }
 
@@ -89,7 +92,22 @@ view ForYouScreen() at "/for-you" in Layout {
         today={@page.today}
       />
     }
-    :organizer(_) => <Newcomers/>
+    :organizer(_) => {
+      <FirstSteps/>
+      <Newcomers/>
+    }
+  }
+}
+
+// This is only drawn on a new server.
+view FirstSteps() {
+  live all_lanes = Server.lanes.list()
+
+  if @all_lanes?.is_empty() == true {
+    <div class="card stack narrow">
+      <p>{say(:first_steps)}</p>
+      <a class="button primary" href="/organize/lanes">{say(:add_lanes)}</a>
+    </div>
   }
 }
 

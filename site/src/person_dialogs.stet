@@ -82,7 +82,7 @@ pub view PersonDialog(person: Person, lanes: List<Lane>, on.close) {
       <h2>{person.name}</h2>
       <p>"{person.email} · {words.standing(person.role, person.lane?.name)}"</p>
     </hgroup>
-    <div class="segmented" role="group" aria-label={say(:their_role)}>
+    <div class="segmented roles" role="group" aria-label={say(:their_role)}>
       for role in Role.all key role {
         <button
           aria-pressed={role == person.role}

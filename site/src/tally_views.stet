@@ -7,7 +7,7 @@ table Say                   | text: Literal? {
   moved                     | `Moved`
   overdue                   | `Overdue`
   not_due                   | `Not due yet`
-  kept_on_time              | `Kept on time`
+  on_time                   | `Kept on time`
   kept_late                 | `Kept late`
   about_kept(late: Int)     | `{late, plural, =0 {confirmed by residents} other {# of them late}}`
   about_moved               | `at least once`
@@ -49,7 +49,7 @@ data Segment { class: Literal, label: Text, count: Int }
 // Moved promises have no segment, since each of them is in one of these.
 fn segments(tally: Tally) -> List<Segment> {
   [
-    Segment { class: "kept", label: say(:kept_on_time), count: tally.kept - tally.kept_late },
+    Segment { class: "kept", label: say(:on_time), count: tally.kept - tally.kept_late },
     Segment { class: "kept-late", label: say(:kept_late), count: tally.kept_late },
     Segment { class: "overdue", label: say(:overdue), count: tally.overdue },
     Segment { class: "not-due", label: say(:not_due), count: tally.not_due },

@@ -12,7 +12,7 @@ table Say             | text: Literal? {
   overdue             | `Overdue`
   being_checked       | `The lane is checking`
   promised            | `Promised`
-  kept                | `Kept`
+  all_kept            | `Kept`
 }
 
 Say is translated
@@ -46,6 +46,6 @@ view StatusBadge(status: Status) {
     :overdue => <span class="badge danger">{say(:overdue)}</span>
     :being_checked => <span class="badge primary">{say(:being_checked)}</span>
     :promised => <span class="badge primary">{say(:promised)}</span>
-    :kept => <span class="badge success">{say(:kept)}</span>
+    :kept => <span class="badge success">{say(:all_kept)}</span>
   }
 }
