@@ -131,3 +131,25 @@ test "a new server's board is empty, and says so" with test_tabs {
     expect tab.is_visible("There's no such lane.")
   })
 }
+
+test "a lane's summary can be copied, with what's overdue and a link back" with test_tabs {
+  visit(here => {
+    here.live_ten_days()
+    for _ in 0..2 {
+      here.finish(here.promise(here.trench, "Quick", 10), 0, confirmers: [
+        copy here.ana,
+        copy here.bia,
+      ])
+    }
+
+    tab = open_tab("/lanes/{here.sol}")
+    tab.click("Copy a summary")
+    lines = (tab.copied() else "").lines().map(line => Text(line))
+    expect lines[..3] == [
+      "Sewer promises in Beco do Sol: 4 kept, 3 moved, 2 overdue.",
+      "• Moved twice: 5 days overdue",
+      "• Half confirmed: 2 days overdue",
+    ]
+    expect lines.size == 4 and lines[3].ends_with("/lanes/{here.sol}")
+  })
+}

@@ -236,6 +236,12 @@
   "site/src/reset_screens.Say.sent: If that address has an account, a link is on its way. We send at most one every ten minutes. If your invitation has expired, ask to be invited again.": "Se esse endereço tiver conta, um link está a caminho. Enviamos no máximo um a cada dez minutos. Se o seu convite venceu, peça um novo.",
   "site/src/reset_screens.Say.set: Set password": "Definir senha",
   "site/src/reset_screens.Say.sign_in: Sign in with it": "Entrar com ela",
+  "site/src/sharing.Say.copied: Copied. Paste it into your lane's group chat.": "Copiado. Cole no grupo da sua viela.",
+  "site/src/sharing.Say.copy_summary: Copy a summary": "Copiar um resumo",
+  "site/src/sharing.Say.late: • {what}: {days, plural, one {# day} other {# days}} overdue": "• {what}: {days, plural, one {# dia} other {# dias}} de atraso",
+  "site/src/sharing.Say.not_copied: This browser wouldn't copy it.": "Este navegador não deixou copiar.",
+  "site/src/sharing.Say.print: Print": "Imprimir",
+  "site/src/sharing.Say.score: Sewer promises in {lane}: {kept} kept, {moved} moved, {overdue} overdue.": "Promessas do esgoto em {lane}. Cumpridas: {kept}. Remarcadas: {moved}. Atrasadas: {overdue}.",
   "site/src/sign_in.Say.again: Sign in again": "Entre de novo",
   "site/src/sign_in.Say.as_visitor: Continue as a visitor": "Continuar como visitante",
   "site/src/sign_in.Say.code: Code": "Código",

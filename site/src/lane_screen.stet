@@ -8,6 +8,7 @@ import ../../src/board
 import ../../src/records { Record }
 import ./layout { Layout }
 import ./promise_view { PromiseView, Story }
+import ./sharing { ShareButtons }
 import ./tally_views { Bar, Figures, Legend }
 
 table Say          | text: Literal? {
@@ -35,11 +36,14 @@ view LaneScreen(id: Text, edit show: Filter = :everything) at "/lanes/{id}" in L
   <title>{@page.lane.name}</title>
   <header>
     <hgroup><h1>{@page.lane.name}</h1><p>{say(:as_of(locale.date(@page.today, :long)))}</p></hgroup>
-    if @is_member {
-      <a class="button screen-only" href="/forum?lane={id}">
-        <Icon name={icons.messages_square}/>{say(:threads)}
-      </a>
-    }
+    <div class="row screen-only">
+      <ShareButtons shown={@page}/>
+      if @is_member {
+        <a class="button" href="/forum?lane={id}">
+          <Icon name={icons.messages_square}/>{say(:threads)}
+        </a>
+      }
+    </div>
   </header>
   <Figures tally={@page.tally}/>
   if @page.tally.promised > 0 {

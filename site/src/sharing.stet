@@ -1,0 +1,39 @@
+// The buttons that take a lane's record out of the app, to a group chat or onto a wall.
+import browser
+import icons { Icon }
+import messages
+import page
+import widgets/toasts
+import ../../src/board { LaneBoard }
+
+table Say                     | text: Literal? {
+  copy_summary                | `Copy a summary`
+  print                       | `Print`
+  score(lane: Text, kept: Int, moved: Int, overdue: Int) | `Sewer promises in {lane}: {kept} kept, {moved} moved, {overdue} overdue.`
+  late(what: Text, days: Int) | `• {what}: {days, plural, one {# day} other {# days}} overdue`
+  copied                      | `Copied. Paste it into your lane's group chat.`
+  not_copied                  | `This browser wouldn't copy it.`
+}
+
+Say is translated
+
+pub view ShareButtons(shown: LaneBoard) {
+  fn copy_summary() {
+    if await page.Clipboard.write("{summary(shown)}\n{window.origin}/lanes/{shown.lane.id}") {
+      toasts.show(say(:copied), kind: :success)
+    } else {
+      toasts.show(say(:not_copied), kind: :error)
+    }
+  }
+
+  <button on.click={await copy_summary()}><Icon name={icons.share_2}/>{say(:copy_summary)}</button>
+  <button class="wide-only" on.click={window.print()}>
+    <Icon name={icons.printer}/>{say(:print)}
+  </button>
+}
+
+fn summary(shown: LaneBoard) -> Text {
+  score = say(:score(shown.lane.name, shown.tally.kept, shown.tally.moved, shown.tally.overdue))
+  overdue = shown.promises.filter(record => record.is_overdue)
+  ([score] + overdue.map(record => say(:late(record.what, record.days_late)))).join("\n")
+}
