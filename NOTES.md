@@ -55,6 +55,7 @@ Liaisons and organizers are both *staff*.
   who confirmed it. Then it's final, and a problem that comes back takes a new thread.
 - Any liaison may move or report on another's promise, since it's the project that made it.
 - A resident can remove their own post, and an organizer anyone's. That erases its words and photos, and a thread's
-  title goes with its first post. A mark stays, as does any promise or dispute. Liaisons remove nothing.
+  title goes with its first post. A mark stays, as does any promise or dispute. Nobody who is or has
+  been a liaison can remove their own.
 - A post can have four photos, added by its author and seen only by members. The page redraws each one
   smaller before sending it, which drops where it was taken. The server keeps whatever picture it's sent.

@@ -109,9 +109,10 @@ pub fn check_may_add_photo(db: State, member: Member, post_id: Str, stored: Priv
   }
 }
 
-// A resident may think better of what they wrote, but the project can't unsay anything.
-pub fn may_remove(member: Member, author_id: Str) -> Bool {
-  member.role is :organizer or (member.role is :resident and member.id == author_id)
+// A resident may think better of what they wrote. The project can't unsay anything, even by way of
+// a liaison who has stepped down.
+pub fn may_remove(db: State, member: Member, author_id: Str) -> Bool {
+  member.role is :organizer or (member.id == author_id and not db.ever_staff.has(member.id))
 }
 
 // The lane in which a member may start threads.

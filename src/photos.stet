@@ -39,7 +39,7 @@ NewPhoto is backend_uploads.Change {
 
 export mutation remove(user: User, edit db: State, id: Text) {
   member = access.member(db, user)
-  if not access.may_remove(member, access.photo(db, member, id).author_id) {
+  if not access.may_remove(db, member, access.photo(db, member, id).author_id) {
     fail calls.forbidden("Only an organizer, or the resident who added it, can remove a photo.")
   }
 

@@ -71,7 +71,7 @@ fn shown_post(db: State, member: Member, id: Str, stored: Private<state.Post>) -
     about: post.about,
     photos: photos.on_post(db, id),
     may_add_photo: access.may_add_photo(db, member, id, stored),
-    may_remove: post.body is :written(_) and access.may_remove(member, stored.owner),
+    may_remove: post.body is :written(_) and access.may_remove(db, member, stored.owner),
   }
 }
 
@@ -125,7 +125,7 @@ pub fn add_post(
 export mutation remove_post(user: User, edit db: State, thread_id: Text, id: Text) {
   member = access.member(db, user)
   stored = db.posts.get((thread_id, id)) else fail calls.not_found("There's no such post.")
-  if not access.may_remove(member, stored.owner) {
+  if not access.may_remove(db, member, stored.owner) {
     fail calls.forbidden("Only an organizer, or the resident who wrote it, can remove a post.")
   }
 

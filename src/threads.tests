@@ -1,9 +1,10 @@
-import calls { CallErrorKind }
+import calls { CallErrorKind, Edit }
 import test_tabs { css }
 import server/scenarios { anonymous, kill, start }
 import ./account { joined }
 import ./forum
 import ./neighborhood { visit }
+import ./people { id_of }
 import ./promises
 import ./residents
 
@@ -106,5 +107,18 @@ test "an organizer removes a dispute's words, and the dispute stands" with test_
     tab.click("Remove it")
     expect tab.texts(css(".post em")) == ["An organizer removed this post."]
     expect not tab.has_text(css("body"), "Something rude") and tab.is_visible("Disputed")
+  })
+}
+
+test "a liaison who steps down still can't remove what they said for the project" {
+  visit(here => {
+    here.promise_friday()
+    lia_id = id_of(here.olga, "Lia")
+    here.olga.send(Server.people.set_role(lia_id, :resident))
+    _ = here.olga.send(Server.residents.place(lia_id, Edit.of("", here.sol)))
+    post = copy here.lia.send(Server.threads.one(here.trench)).posts[1]
+    expect post.role is :liaison
+    expect here.lia.send(Server.threads.remove_post(here.trench, post.id)) fails e
+      and e.kind is :forbidden
   })
 }
