@@ -62,6 +62,13 @@ pub fn History.second_confirmation(self) -> Step? {
 
 // The day on which the work was reported done, if the lane has agreed that it was.
 pub fn History.finished_on(self) -> Date? {
+  claim (result is none) == (@stage() is not :kept)
+  claim every report in 0..@steps.size {
+    if result is some(day) and is_undisputed_latest_report(@steps, report) {
+      day == day_of(@steps[report].at)
+    }
+  }
+
   if @stage() is not :kept { return none }
   day_of(@steps[try @latest_report()].at)
 }
@@ -84,6 +91,11 @@ pub fn History.is_overdue(self, today: Date) -> Bool {
 
 // Every date that has been promised, from the first to the one that stands now.
 pub fn History.dates(self) -> List<Date> {
+  claim result.first() == @promise.first_date
+  claim every step in @steps {
+    if step.act is :moved(date, _) { result.has(date) }
+  }
+
   var promised: List<Date> = [@promise.first_date]
   for step in @steps {
     if step.act is :moved(date, _) { promised.push(date) }

@@ -13,6 +13,10 @@ pub table Role.rank(self) -> Int {
 }
 
 pub fn with_rank(rank: Int) -> Role {
+  // The rules and the code both call this, so only these claims would notice a mistake in it.
+  claim (result is :resident) == (rank <= 0)
+  claim (result is :organizer) == (rank >= 5)
+
   if rank >= Role.organizer.rank() { return :organizer }
   if rank >= Role.liaison.rank() { :liaison } else { :resident }
 }

@@ -1,5 +1,6 @@
 // The rules that run after every change, whichever mutation, job or sign-up made it. If one is
-// broken, nothing is saved. state.tests breaks each of them on purpose.
+// broken, nothing is saved. Those that have a `proved require` are also proved of every mutation,
+// and state.tests breaks the rules on purpose.
 part of state
 
 pub State is saved_state.Stored {
@@ -8,130 +9,131 @@ pub State is saved_state.Stored {
   keeps_files = true
   staff_role = Role.liaison.rank()
 
-  fn rules(before: State, after: State, edit tx: saved_state.Tx) {
-    // A new table won't compile until it's listed here.
-    State {
-      names,
-      ever_staff,
-      lanes,
-      requests,
-      residents,
-      threads,
-      posts,
-      photos,
-      promises,
-      steps,
-    } = after
+  fn rules(before: State, after: State, edit tx: Tx) {
+    fixed = tx.keeps_rule("a promise's record is never changed", record_is_fixed(before, after))
+    proved require fixed
+    made = tx.keeps_rule("only a liaison makes a promise", liaison_promises(before, after, tx))
+    proved require made
+    signed =
+      tx.keeps_rule("a step has its real author and time", steps_are_signed(before, after, tx))
+    proved require signed
+    updated = tx.keeps_rule("only a liaison moves or reports", liaison_updates(before, after, tx))
+    proved require updated
+    answered =
+      tx.keeps_rule("only the lane answers, and never staff", lane_answers(before, after, tx))
+    proved require answered
+    placed =
+      tx.keeps_rule("only an organizer places residents", organizer_places(before, after, tx))
+    proved require placed
+    posted = tx.keeps_rule("a post is in its author's words", posts_are_own(before, after, tx))
+    proved require posted
 
-    is_organizer = roles.with_rank(tx.role) is :organizer
-
-    // ## People and lanes
-
-    only_own_name = names.all_changes(before.names, (id, _, _) => id == tx.user_id or is_organizer)
-    tx.guard_rule("only an organizer can set someone else's name", only_own_name)
-
-    staff_are_known = ever_staff.all_old_rows(before.ever_staff, _ => false)
-      and tx.members.new_roles().all(given => given.role == 0 or ever_staff.has(given.id))
-    tx.guard_rule("whoever becomes staff is remembered for good", staff_are_known)
-
-    lanes_in_order =
-      lanes.all_changes(before.lanes, (_, _, lane) => lane is not none and is_organizer)
-    tx.guard_rule("only an organizer names a lane, and none is removed", lanes_in_order)
-
-    only_own_request = requests.all_changes(before.requests, (id, _, request) => {
-      (id == tx.user_id or is_organizer) and (request is none or request?.owner == id)
-    })
-
-    tx.guard_rule("only its owner or an organizer changes a request", only_own_request)
-
-    placed_by_organizer = residents.all_changes(before.residents, (_, _, _) => is_organizer)
-    kept_placing =
-      tx.keeps_rule("only an organizer says who lives in which lane", placed_by_organizer)
-    proved require kept_placing
-
-    // ## The forum
-
-    in_own_lane = threads.all_changes(before.threads, (_, old_thread, new_thread) => {
-      thread = new_thread else return false
-      if old_thread is some(was) {
-        return was.lane_id == thread.lane_id and was.author_id == thread.author_id
-      }
-
-      thread.author_id == tx.user_id and before.residents.get(tx.user_id)?.lane_id == thread.lane_id
-    })
-
-    tx.guard_rule("a resident starts a thread in their own lane, where it stays", in_own_lane)
-
-    posts_are_own = posts.all_changes(before.posts, (_, old_post, new_post) => {
-      post = new_post else return false
-      was = old_post else return post.owner == tx.user_id
-      post.owner == was.owner and is_removed(post) and (post.owner == tx.user_id or is_organizer)
-    })
-
-    kept_posts = tx.keeps_rule(
-      "a post is in its author's own words, or removed by them or an organizer",
-      posts_are_own,
-    )
-    proved require kept_posts
-
-    photos_are_own = photos.all_new_values(
-      before.photos,
-      photo => photo.author_id,
-      id => id == tx.user_id,
-    ) and photos.all_old_rows(before.photos, photo => photo.author_id == tx.user_id or is_organizer)
-    tx.guard_rule(
-      "only its author adds a photo, and only they or an organizer remove it",
-      photos_are_own,
-    )
-
-    // ## Promises
-
-    record_is_fixed = promises.all_old_rows(before.promises, _ => false)
-      and steps.all_old_rows(before.steps, _ => false)
-    kept_record = tx.keeps_rule("a promise's record is never changed or erased", record_is_fixed)
-    proved require kept_record
-
-    is_liaison = roles.with_rank(tx.role) is :liaison
-    made_by_liaison = promises.all_changes(before.promises, (_, _, promise) => {
-      made = promise else return false
-      is_liaison
-        and made.liaison_id == tx.user_id
-        and threads.get(made.thread_id)?.lane_id == made.lane_id
-    })
-
-    kept_making =
-      tx.keeps_rule("only a liaison makes a promise, to a thread's own lane", made_by_liaison)
-    proved require kept_making
-
-    steps_are_signed = steps.all_changes(before.steps, (_, _, step) => {
-      step is some(taken) and taken.author_id == tx.user_id and taken.at == tx.now
-    })
-
-    kept_signing = tx.keeps_rule("a step has its real author and time", steps_are_signed)
-    proved require kept_signing
-
-    updated_by_liaison = steps.all_changes(before.steps, (_, _, step) => {
-      is_liaison or step?.act is not some(:moved(_, _) | :reported(_))
-    })
-
-    kept_updating =
-      tx.keeps_rule("only a liaison moves a date or reports work done", updated_by_liaison)
-    proved require kept_updating
-
-    answered_by_lane = steps.all_changes(before.steps, (key, _, step) => {
-      if step?.act is not some(:confirmed | :disputed) { return true }
-      (some(promise), some(resident)) =
-        (promises.get(key.0), before.residents.get(tx.user_id)) else return false
-      resident.lane_id == promise.lane_id and tx.role <= 0 and not before.ever_staff.has(tx.user_id)
-    })
-
-    kept_answering =
-      tx.keeps_rule("only its lane's residents answer a promise, and never staff", answered_by_lane)
-    proved require kept_answering
+    tx.guard_rule("staff are remembered for good", staff_are_remembered(before, after, tx))
+    tx.guard_rule("a name is set by its owner or an organizer", names_are_own(before, after, tx))
+    tx.guard_rule("a request is its owner's", requests_are_own(before, after, tx))
+    tx.guard_rule("only an organizer names a lane", organizer_names_lanes(before, after, tx))
+    tx.guard_rule("a thread is in its author's lane", threads_stay_home(before, after, tx))
+    tx.guard_rule("a photo is its author's", photos_are_own(before, after, tx))
   }
 }
 
-fn is_removed(post: Private<Post>) -> Bool {
-  post.read(private_rows.read_as(post.owner))?.body
-    is some(:removed_by_author | :removed_by_organizer)
+fn is_by(tx: Tx, role: Role) -> Bool { roles.with_rank(tx.role) == role }
+
+// ## Promises
+
+fn record_is_fixed(before: State, after: State) -> Bool {
+  after.promises.all_old_rows(before.promises, _ => false)
+    and after.steps.all_old_rows(before.steps, _ => false)
+}
+
+// A promise is made in the liaison's own name, and to the lane of its thread.
+fn liaison_promises(before: State, after: State, tx: Tx) -> Bool {
+  after.promises.all_changes(before.promises, (_, _, promise) => {
+    made = promise else return false
+    is_by(tx, :liaison)
+      and made.liaison_id == tx.user_id
+      and after.threads.get(made.thread_id)?.lane_id == made.lane_id
+  })
+}
+
+fn steps_are_signed(before: State, after: State, tx: Tx) -> Bool {
+  after.steps.all_changes(before.steps, (_, _, step) => {
+    step is some(taken) and taken.author_id == tx.user_id and taken.at == tx.now
+  })
+}
+
+fn liaison_updates(before: State, after: State, tx: Tx) -> Bool {
+  after.steps.all_changes(before.steps, (_, _, step) => {
+    is_by(tx, :liaison) or step?.act is not some(:moved(_, _) | :reported(_))
+  })
+}
+
+fn lane_answers(before: State, after: State, tx: Tx) -> Bool {
+  after.steps.all_changes(before.steps, (key, _, step) => {
+    if step?.act is not some(:confirmed | :disputed) { return true }
+    promise = after.promises.get(key.0) else return false
+    resident = before.residents.get(tx.user_id) else return false
+    resident.lane_id == promise.lane_id and tx.role <= 0 and not before.ever_staff.has(tx.user_id)
+  })
+}
+
+// ## People and lanes
+
+fn organizer_places(before: State, after: State, tx: Tx) -> Bool {
+  after.residents.all_changes(before.residents, (_, _, _) => is_by(tx, :organizer))
+}
+
+fn staff_are_remembered(before: State, after: State, tx: Tx) -> Bool {
+  after.ever_staff.all_old_rows(before.ever_staff, _ => false)
+    and tx.members.new_roles().all(given => given.role == 0 or after.ever_staff.has(given.id))
+}
+
+fn names_are_own(before: State, after: State, tx: Tx) -> Bool {
+  after.names.all_changes(before.names, (id, _, _) => id == tx.user_id or is_by(tx, :organizer))
+}
+
+// An organizer changes one by deciding it.
+fn requests_are_own(before: State, after: State, tx: Tx) -> Bool {
+  after.requests.all_changes(before.requests, (id, _, request) => {
+    (id == tx.user_id or is_by(tx, :organizer)) and (request is none or request?.owner == id)
+  })
+}
+
+// Nobody removes one, since its promises would leave the board with it.
+fn organizer_names_lanes(before: State, after: State, tx: Tx) -> Bool {
+  after.lanes.all_changes(before.lanes, (_, _, lane) => lane is not none and is_by(tx, :organizer))
+}
+
+// ## The forum
+
+fn threads_stay_home(before: State, after: State, tx: Tx) -> Bool {
+  after.threads.all_changes(before.threads, (_, old_thread, new_thread) => {
+    thread = new_thread else return false
+    if old_thread is some(was) {
+      return was.lane_id == thread.lane_id and was.author_id == thread.author_id
+    }
+
+    thread.author_id == tx.user_id and before.residents.get(tx.user_id)?.lane_id == thread.lane_id
+  })
+}
+
+// All that can happen to a post is that its author or an organizer marks it as removed.
+fn posts_are_own(before: State, after: State, tx: Tx) -> Bool {
+  after.posts.all_changes(before.posts, (_, old_post, new_post) => {
+    post = new_post else return false
+    was = old_post else return post.owner == tx.user_id
+    body = post.read(private_rows.read_as(post.owner))?.body
+    body is some(:removed_by_author | :removed_by_organizer)
+      and post.owner == was.owner
+      and (post.owner == tx.user_id or is_by(tx, :organizer))
+  })
+}
+
+// An organizer may remove one.
+fn photos_are_own(before: State, after: State, tx: Tx) -> Bool {
+  after.photos.all_new_values(before.photos, photo => photo.author_id, id => id == tx.user_id)
+    and after.photos.all_old_rows(
+      before.photos,
+      photo => photo.author_id == tx.user_id or is_by(tx, :organizer),
+    )
 }

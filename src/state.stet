@@ -8,7 +8,7 @@ import server/attachments
 import server/backend_uploads { SavedFile }
 import server/members
 import server/private_rows { Private }
-import server/saved_state
+import server/saved_state { Tx }
 import server/store
 import ./roles
 import ./roles { Role }
