@@ -1,6 +1,7 @@
 import calls { Edit, Seen }
 import server/access_test { Customer }
-import server/scenarios { anonymous }
+import server/request_search
+import server/scenarios { TestClient, anonymous }
 import server/two_worlds
 import ./account { joined, signed_in }
 import ./lanes { add_lane }
@@ -15,8 +16,7 @@ import ./residents { request_from, resident_of }
 import ./threads
 
 // This fails if a user can see or change what's another's, or use what's only for staff. It finds
-// each export by itself, so keep it when you replace the example. If the app is meant to share
-// something, list that here.
+// each export by itself. What the forum is meant to share is listed here.
 test "each route keeps users apart" with scenarios {
   set_time_limit(5m)
   access_test.run(play, set_up_users, [
@@ -29,9 +29,14 @@ test "each route keeps users apart" with scenarios {
   ])
 }
 
-// The test above lets a `:shared` route send anything. This one plays a scene twice, changing only
-// a secret, and fails if any route then sends an outsider something different. Copy it for each
-// thing that your app hides, such as a private title or a bid.
+// A search takes over half a minute, so this has one fixed seed, and not the gate's 128.
+test "no request breaks a rule or panics" with scenarios {
+  set_time_limit(10m)
+  request_search.run(play, 1, set_up_users)
+}
+
+// The first test lets a `:shared` route send anything. These play a scene twice, changing only a
+// secret, and fail if any route then sends an outsider something different.
 test "only organizers can tell what a member's email address is" with scenarios {
   set_time_limit(5m)
   two_worlds.run(play, worlds => {
@@ -96,22 +101,8 @@ fn set_up_users(name: Str) -> Customer {
   expect signed_out.post("/_calls/sign_out", "").status() == 204
   ((liaison, _), (leaver, leaver_id)) =
     (invited("liaison-{name}", :liaison), invited("left-{name}", :liaison))
-  lane_id = add_lane("Beco {name}")
-  _ = admin.send(Server.lanes.rename(lane_id, Edit.of("Beco {name}", "Rua {name}")))
-  user.send(Server.residents.ask(lane_id, "House of {name}"))
-  admin.send(Server.residents.decline(request_from(admin, name)))
-  user.send(Server.residents.ask(lane_id, "House of {name}"))
-  admin.send(Server.residents.let_in(request_from(admin, name)))
-  _ = admin.send(Server.residents.place(id_of(admin, name), Edit.of(lane_id, lane_id)))
-  thread_id = user.send(Server.threads.start(:trench, "Trench of {name}", "Written by {name}"))
-  user.send(
-    Server.photos.add(thread_id, user.send(Server.threads.one(thread_id)).posts[0].id, picture())
-  )
-  id = liaison.send(Server.promises.make(thread_id, "Reply to {name}", "Fill it", march(5)))
-  liaison.send(Server.promises.move_date(Seen.of(Version { id, revision: 0 }), march(12), "Rain"))
-  liaison.send(Server.promises.report_done(Seen.of(Version { id, revision: 1 }), ""))
-  user.send(Server.promises.confirm(Seen.of(Version { id, revision: 2 })))
-  user.send(Server.promises.dispute(Seen.of(Version { id, revision: 2 }), "Says {name}"))
+  move_in(name, user, admin)
+  go_through_a_promise(name, user, liaison)
   Customer {
     people: [user],
     staff: [copy admin, copy liaison],  // They may see every user's data.
@@ -123,4 +114,28 @@ fn set_up_users(name: Str) -> Customer {
     ],
     leavers: [(leaver, admin.new_call(Server.people.set_disabled(leaver_id, true)))],
   }
+}
+
+fn move_in(name: Str, user: TestClient, admin: TestClient) {
+  lane_id = add_lane("Beco {name}")
+  _ = admin.send(Server.lanes.rename(lane_id, Edit.of("Beco {name}", "Rua {name}")))
+  _ = admin.send(Server.residents.place(id_of(admin, name), Edit.of("", lane_id)))
+  user.send(Server.residents.ask(lane_id, "House of {name}"))
+  admin.send(Server.residents.decline(request_from(admin, name)))
+  user.send(Server.residents.ask(lane_id, "House of {name}"))
+  admin.send(Server.residents.let_in(request_from(admin, name)))
+}
+
+// This ends with a report that's waiting for an answer, so that others can try to give one.
+fn go_through_a_promise(name: Str, user: TestClient, liaison: TestClient) {
+  thread_id = user.send(Server.threads.start(:trench, "Trench of {name}", "Written by {name}"))
+  post_id = copy user.send(Server.threads.one(thread_id)).posts[0].id
+  user.send(Server.photos.add(thread_id, post_id, picture()))
+
+  id = liaison.send(Server.promises.make(thread_id, "Reply to {name}", "Fill it", march(5)))
+  liaison.send(Server.promises.move_date(Seen.of(Version { id, revision: 0 }), march(12), "Rain"))
+  liaison.send(Server.promises.report_done(Seen.of(Version { id, revision: 1 }), ""))
+  user.send(Server.promises.confirm(Seen.of(Version { id, revision: 2 })))
+  user.send(Server.promises.dispute(Seen.of(Version { id, revision: 2 }), "Says {name}"))
+  liaison.send(Server.promises.report_done(Seen.of(Version { id, revision: 2 }), ""))
 }
