@@ -8,7 +8,7 @@ SPEC.md is silent on these. Each has the answer that the app gives today.
    liaison has to report again. So one stubborn resident can hold a promise open, under their own name.
 2. **Does the liaison's report stop the clock?** Only once residents confirm it. Until then the promise
    still goes overdue. After that, its lateness runs to the day of that report, so the project isn't
-   blamed for the time that residents took to answer.
+   blamed for the time that residents took to answer. They're asked whether it was done by that day.
 3. **Who says that someone lives in a lane?** An organizer, who should be from the residents'
    association and not from the project. The app can't tell that two accounts are one person, so
    "two different residents" is only as true as the organizers are careful.
@@ -42,7 +42,7 @@ Liaisons and organizers are both *staff*.
 ### People
 - Nobody writes or answers in someone else's name.
 - Only an organizer says who lives in which lane, and nobody lives in two.
-- The public board never shows a resident's name, or anything that a resident wrote.
+- The public board never says which resident did something, or shows anything that one wrote.
 - Where a newcomer lives is shown only to them and to organizers.
 
 ## Other rules
@@ -59,3 +59,6 @@ Liaisons and organizers are both *staff*.
   been a liaison can remove their own.
 - A post can have four photos, added by its author and seen only by members. The page redraws each one
   smaller before sending it, which drops where it was taken. The server keeps whatever picture it's sent.
+- A resident who becomes staff leaves their lane. One who asks for another lane stays in the old one until
+  an organizer decides, and either decision erases the address that they gave.
+- A lane can be renamed but never removed, and no two have the same name.
