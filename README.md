@@ -26,7 +26,8 @@ Of any promise's history (src/progress.stet):
 - Its list of dates begins with the first, and has every date that it was moved to.
 
 ## What's checked, or only tested
-That everyone who becomes staff is put on record, and that a move has a reason, are checked on every save. These are only tested:
+That anyone whom an organizer makes staff is put on record, and that a move has a reason, are checked on every save. These are only tested:
+- That the first organizer is put on record as staff too.
 - Loading a promise's history from the store, the board's counts, what day it is in Brazil, and everything on the page.
 - When each step is allowed, such as the week for disputing a kept promise.
 - Privacy. Tests compare all that outsiders are sent with and without a resident's name, words, home or email address. A liaison could still type a name into a promise.

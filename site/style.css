@@ -249,6 +249,6 @@ fieldset.contents { display: contents }
 }
 
 @media print {
-  .screen-only, [role=tablist] { display: none }
+  .screen-only, .account-links, [role=tablist] { display: none }
   .promise { break-inside: avoid }
 }

@@ -50,6 +50,11 @@ test "a liaison gets the oldest unanswered thread and the longest overdue promis
     expect tab.texts(css("#to-do h3")) == ["Fence it off", "Repave"]
     expect tab.texts(css("#with-lanes h3")) == ["Close the trench"]
     expect count_on(tab) == ["3"]
+
+    // A dispute brings a promise back to the liaison, even if it isn't due yet.
+    here.bia.send(Server.promises.dispute(here.seen(), "It's still open."))
+    expect becomes_true(15s, () => count_on(tab) == ["4"])
+    expect tab.texts(css("#to-do h3")) == ["Fence it off", "Close the trench", "Repave"]
   })
 }
 

@@ -42,7 +42,7 @@ test "a moved promise shows every date and reason, and is late from the first" {
     tab = here.ana.open_tab("/threads/{here.trench}")
     expect tab.texts(css(".dates s")) == ["Fri, Mar 5", "Fri, Mar 12"]
     expect tab.texts(css(".dates b")) == ["Fri, Mar 19"] and tab.texts(css(".leaf strong")) == ["5"]
-    expect badges(tab) == ["4 days overdue", "Moved 2 times"]
+    expect badges(tab) == ["4 days overdue", "Moved 2 times"] and tab.count(css(".is-overdue")) == 1
     expect tab.texts(css(".story time")) == ["Mar 1", "Mar 1", "Mar 9"]
     expect tab.texts(css(".story li > :not(time)")) == [
       "Lia promised it by Friday, March 5, 2027.",
@@ -107,6 +107,7 @@ test "work is reported, disputed, reported again and confirmed, and is late from
     wait(24h * 7)
     here.report()
     (bia, caio) = (here.open_thread(here.bia, "bia"), here.open_thread(here.caio, "caio"))
+    expect bia.is_visible("The project says this was done by Mar 8. Is that true?")
     confirm_on(bia)
     expect badges(bia) == ["3 days overdue", "Reported done, 1 of 2 confirmed"]
     expect not bia.is_visible("Yes, it's done")
@@ -154,5 +155,17 @@ test "a report that arrives while the page is open can be confirmed at the first
     expect becomes_true(15s, () => tab.is_visible("Yes, it's done"))
     confirm_on(tab)
     expect here.record().confirmations == 1
+  })
+}
+
+test "a second move still names the first date, and on a Saturday offers the Fridays ahead" {
+  visit(here => {
+    here.promise_friday()
+    here.lia.send(Server.promises.move_date(here.seen(), march(12), "It rained."))
+    wait(24h * 5)
+    tab = here.open_thread(here.lia, "lia")
+    tab.click("Move the date")
+    expect tab.has_text(css("dialog .alert"), "lateness still counts from Friday, March 5, 2027.")
+    expect tab.texts(css(".date-field button")) == ["Fri, Mar 12", "Fri, Mar 19", "Fri, Mar 26"]
   })
 }

@@ -108,6 +108,19 @@ test "a liaison who steps down and moves into the lane still can't confirm" {
   })
 }
 
+test "nor can the first organizer, once another has demoted them" {
+  visit(here => {
+    here.promise_friday()
+    here.report()
+    (successor, _) = invited("Otto", :organizer)
+    olga_id = id_of(successor, "admin")
+    successor.send(Server.people.set_role(olga_id, :resident))
+    _ = successor.send(Server.residents.place(olga_id, Edit.of("", here.sol)))
+    expect refusal(here.olga, call_for(:confirm, here.seen()))
+      == "Nobody who is or has been staff can confirm or dispute a promise."
+  })
+}
+
 // ## Mistakes and dates
 
 test "one resident can't confirm twice, or dispute twice" {
@@ -129,6 +142,7 @@ test "a move needs a reason, and a new date from today to two years ahead" {
     for (date, message) in [
       (march(3), "That day has already passed."),
       (march(5), "That's already the promised date."),
+      (march(4).plus_days(731) else never, "That's more than two years away. Check the year."),
       (Date.of(2207, 3, 5) else never, "That's more than two years away. Check the year."),
     ] {
       expect refusal(here.lia, Server.promises.move_date(here.seen(), date, "Rain")) == message
@@ -178,6 +192,7 @@ test "a confirmation of one report isn't counted for a later one" {
     here.promise_friday()
     here.report()
     first_report = here.seen()
+    here.confirm(here.caio)
     here.bia.send(call_for(:dispute, first_report))
     here.report()
     expect here.ana.send(call_for(:confirm, first_report)) fails e and e.code == "changed_elsewhere"
