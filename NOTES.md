@@ -35,7 +35,7 @@ Liaisons and organizers are both *staff*.
 - Staff can never confirm or dispute a promise. Nor can anyone who has ever been staff.
 - Lateness is always measured from the first date promised, however often the date has been moved.
 - Moving a date takes a reason, and leaves the old date showing.
-- Nothing that's been promised, moved, reported, confirmed or disputed is ever changed or erased.
+- No promise, move, report, confirmation or dispute is ever changed or taken off the record.
 - Only a liaison makes a promise, moves its date or reports it done.
 - Nothing that staff do can take a promise off the overdue list.
 
@@ -54,9 +54,9 @@ Liaisons and organizers are both *staff*.
 - A kept promise can be disputed through the seventh day after its second confirmation, even by someone
   who confirmed it. Then it's final, and a problem that comes back takes a new thread.
 - Any liaison may move or report on another's promise, since it's the project that made it.
-- A resident can remove their own post, and an organizer anyone's. That erases its words and photos, and a thread's
-  title goes with its first post. A mark stays, as does any promise or dispute. Nobody who is or has
-  been a liaison can remove their own.
+- A resident who has never been staff can remove their own post, and an organizer anyone's. That erases
+  its words and photos, and a thread's title goes with its first post. A mark stays, and so does any
+  promise or dispute that came with it.
 - A post can have four photos, added by its author and seen only by members. The page redraws each one
   smaller before sending it, which drops where it was taken. The server keeps whatever picture it's sent.
 - A resident who becomes staff leaves their lane. One who asks for another lane stays in the old one until
