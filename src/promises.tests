@@ -160,6 +160,20 @@ test "a move needs a reason, and a new date from today to two years ahead" {
   })
 }
 
+test "a reason or a promise that would show as nothing is refused" {
+  visit(here => {
+    here.promise_friday()
+    for unseen in ["\u{200b}", "\u{200e}", "\u{ad}", "\u{3164}", "\u{2800} \u{2060}"] {
+      moving = Server.promises.move_date(here.seen(), march(12), Reason.of(unseen) else never)
+      expect refusal(here.lia, moving) == "Give a reason, in up to 500 characters."
+    }
+
+    expect here.lia.send(Server.promises.make(here.trench, "Soon.", "\u{200e}", march(5))) fails e
+      and e.message == "Say what will be done, in up to 160 characters."
+    expect here.record().moves.is_empty()
+  })
+}
+
 test "Friday lasts until midnight in Brazil, and moving the date doesn't stop it from passing" {
   visit(here => {
     here.promise_friday()

@@ -19,6 +19,8 @@ pub State is saved_state.Stored {
     proved require signed
     updated = tx.keeps_rule("only a liaison moves or reports", liaison_updates(before, after, tx))
     proved require updated
+    explained = tx.keeps_rule("a move has a reason", moves_have_reasons(before, after))
+    proved require explained
     answered =
       tx.keeps_rule("only the lane answers, and never staff", lane_answers(before, after, tx))
     proved require answered
@@ -52,6 +54,7 @@ fn liaison_promises(before: State, after: State, tx: Tx) -> Bool {
     made = promise else return false
     is_by(tx, :liaison)
       and made.liaison_id == tx.user_id
+      and is_visible(made.what)
       and after.threads.get(made.thread_id)?.lane_id == made.lane_id
   })
 }
@@ -65,6 +68,12 @@ fn steps_are_signed(before: State, after: State, tx: Tx) -> Bool {
 fn liaison_updates(before: State, after: State, tx: Tx) -> Bool {
   after.steps.all_changes(before.steps, (_, _, step) => {
     is_by(tx, :liaison) or step?.act is not some(:moved(_, _) | :reported(_))
+  })
+}
+
+fn moves_have_reasons(before: State, after: State) -> Bool {
+  after.steps.all_changes(before.steps, (_, _, step) => {
+    if step?.act is some(:moved(_, reason)) { is_visible(reason) } else { true }
   })
 }
 

@@ -12,6 +12,7 @@ import server/saved_state { Tx }
 import server/store
 import ./roles
 import ./roles { Role }
+import ./visible { is_visible }
 
 // A form shows the message that follows each `where`.
 pub type UserName = Text
@@ -79,7 +80,9 @@ pub PhotoIndexes is store.Indexes<Text, Photo> {
   fn add_keys(edit self, _id: Text, photo: Photo) { @post.add(photo.post_id) }
 }
 
-// What a liaison writes on a promise, all of which is public.
+// What a liaison writes on a promise, all of which is public. A new Commitment or Reason also has
+// to be visible. That's in rules.stet, since a narrower type couldn't read rows that are saved
+// already.
 pub type Commitment = Text
   where not it.is_blank() and it.char_count() <= 160,
     "Say what will be done, in up to 160 characters."

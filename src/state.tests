@@ -143,6 +143,12 @@ test "only a liaison moves a date or reports work done" {
   expect may_add(user, step_by(user, act)) == (user == "lia")
 }
 
+test "a promise's words, and a move's reason, have to be visible" {
+  expect not may_add("lia", step_by("lia", :moved(time.date(now), "\u{200b}")))
+  wordless = Promise { ..promise_by("lia"), what: "\u{200e}" }
+  expect not is_allowed("lia", db => db.promises.put("new", wordless))
+}
+
 test "only its lane's residents answer a promise, and never staff" {
   (act, user) = (each(Act.confirmed, Act.disputed), each("ana", "bia", "rui", "edu", "lia", "olga"))
   expect may_add(user, step_by(user, act)) == (user == "ana")

@@ -1,0 +1,19 @@
+// Whether a reader would see anything of a text. `is_blank` isn't enough for what has to be said in
+// public, since it lets through direction marks, soft hyphens and the like.
+import unicode
+
+// Unicode counts this as a symbol, but it's drawn as nothing.
+const braille_blank = '\u{2800}'
+
+pub fn is_visible(text: Str) -> Bool { text.chars.any(c => leaves_ink(c)) }
+
+fn leaves_ink(c: Char) -> Bool {
+  unicode.is_printable(c)
+    and not unicode.is_default_ignorable(c)
+    and c != ' '
+    and c != braille_blank
+}
+
+expect is_visible(each("Choveu", "é", "3", "🌧", "\u{200b}Rain\u{200e}"))
+expect not is_visible(each("", " \n\t", "\u{a0}", "\u{200b}", "\u{2060}\u{feff}", "\u{0}"))
+expect not is_visible(each("\u{200e}", "\u{ad}", "\u{3164}", "\u{2800}", "\u{fe0f}", " \u{34f} "))
