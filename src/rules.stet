@@ -48,12 +48,13 @@ fn record_is_fixed(before: State, after: State) -> Bool {
     and after.steps.all_old_rows(before.steps, _ => false)
 }
 
-// A promise is made in the liaison's own name, and to the lane of its thread.
+// A promise is made in the liaison's own name, at the real time, and to the lane of its thread.
 fn liaison_promises(before: State, after: State, tx: Tx) -> Bool {
   after.promises.all_changes(before.promises, (_, _, promise) => {
     made = promise else return false
     is_by(tx, :liaison)
       and made.liaison_id == tx.user_id
+      and made.made_at == tx.now
       and is_visible(made.what)
       and after.threads.get(made.thread_id)?.lane_id == made.lane_id
   })
@@ -115,34 +116,55 @@ fn organizer_names_lanes(before: State, after: State, tx: Tx) -> Bool {
 
 // ## The forum
 
+// Replies bring a thread up to date, and its title goes when its first post is removed. Nothing
+// else about it changes.
 fn threads_stay_home(before: State, after: State, tx: Tx) -> Bool {
   after.threads.all_changes(before.threads, (_, old_thread, new_thread) => {
     thread = new_thread else return false
     if old_thread is some(was) {
-      return was.lane_id == thread.lane_id and was.author_id == thread.author_id
+      Thread { title, active_at, is_answered, .. } = thread
+      return thread == Thread { ..was, title, active_at, is_answered }
+        and (title == was.title or (title is none and may_erase(before, tx, was.author_id)))
     }
 
-    thread.author_id == tx.user_id and before.residents.get(tx.user_id)?.lane_id == thread.lane_id
+    thread.author_id == tx.user_id
+      and thread.started_at == tx.now
+      and before.residents.get(tx.user_id)?.lane_id == thread.lane_id
   })
 }
 
-// All that can happen to a post is that its author or an organizer marks it as removed.
+// All that can happen to a post is that its words give way to a mark, which says who removed them.
 fn posts_are_own(before: State, after: State, tx: Tx) -> Bool {
-  after.posts.all_changes(before.posts, (_, old_post, new_post) => {
-    post = new_post else return false
-    was = old_post else return post.owner == tx.user_id
-    body = post.read(private_rows.read_as(post.owner))?.body
-    body is some(:removed_by_author | :removed_by_organizer)
-      and post.owner == was.owner
-      and (post.owner == tx.user_id or is_by(tx, :organizer))
+  after.posts.all_changes(before.posts, (_, old_row, new_row) => {
+    row = new_row else return false
+    post = row.read(private_rows.read_as(row.owner)) else return false
+    earlier = old_row else return row.owner == tx.user_id and is_signed(post, tx)
+
+    // This is none if the post has changed hands.
+    was = earlier.read(private_rows.read_as(row.owner)) else return false
+    mark: Body = if row.owner == tx.user_id { :removed_by_author } else { :removed_by_organizer }
+    was.body is :written(_)
+      and post == Post { ..was, body: mark }
+      and may_erase(before, tx, row.owner)
   })
 }
 
-// An organizer may remove one.
+fn is_signed(post: Post, tx: Tx) -> Bool {
+  post.body is :written(_) and post.at == tx.now and is_by(tx, post.role)
+}
+
+// A photo can be added or removed, but not swapped for another.
 fn photos_are_own(before: State, after: State, tx: Tx) -> Bool {
-  after.photos.all_new_values(before.photos, photo => photo.author_id, id => id == tx.user_id)
-    and after.photos.all_old_rows(
-      before.photos,
-      photo => photo.author_id == tx.user_id or is_by(tx, :organizer),
-    )
+  after.photos.all_changes(
+    before.photos,
+    (_, old_photo, new_photo) => match (old_photo, new_photo) {
+      (none, some(added)) => added.author_id == tx.user_id
+      (some(removed), none) => may_erase(before, tx, removed.author_id)
+      else => false
+    },
+  )
+}
+
+fn may_erase(before: State, tx: Tx, author_id: Str) -> Bool {
+  is_by(tx, :organizer) or (author_id == tx.user_id and not before.ever_staff.has(author_id))
 }

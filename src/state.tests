@@ -14,6 +14,9 @@ fn sample_state() -> State {
   sample.residents.insert("bia", Resident { lane_id: "paz" })
   sample.threads.insert("trench", thread_by("ana", "sol"))
   sample.posts.insert(("trench", "1"), post_by("ana"))
+  sample.posts.insert(("trench", "by edu"), post_by("edu"))
+  sample.posts.insert(("trench", "gone"), post_by("ana", :removed_by_organizer))
+  sample.photos.insert("door", photo_by("ana"))
   sample.promises.insert("fill", promise_by("lia"))
   sample.steps.insert(("fill", "1"), step_by("lia", :moved(time.date(now), "Rain")))
   sample
@@ -80,6 +83,25 @@ test "a resident starts a thread in their own lane, where it stays" {
   expect not is_allowed(each("ana", "lia", "olga"), db => db.threads.remove("trench"))
 }
 
+test "a thread keeps its time and topic, and its title unless its author or an organizer erases it" {
+  (user, trench) = (each("ana", "olga", "bia", "lia"), thread_by("ana", "sol"))
+  expect is_allowed(user, db => db.threads.put("trench", Thread { ..trench, title: none }))
+    == (user is "ana" | "olga")
+  for edited in [
+    Thread { ..trench, title: "All fine" },
+    Thread { ..trench, topic: :other },
+    Thread { ..trench, author_id: "edu" },
+    Thread { ..trench, started_at: now + 1h },
+  ] {
+    expect not is_allowed(user, db => db.threads.put("trench", edited))
+  }
+
+  expect not is_allowed("ana", db => db.threads.put("new", Thread {
+    ..trench,
+    started_at: now - 1h,
+  }))
+}
+
 fn post_by(author_id: Str, body: Body = :written("Hello")) -> Private<Post> {
   Private(author_id, Post { role: :resident, at: now, body })
 }
@@ -94,9 +116,59 @@ test "nobody posts in someone else's name" {
 }
 
 test "only its author or an organizer removes a post, and that leaves a mark" {
-  (user, removed) = (each("ana", "olga", "bia", "lia"), post_by("ana", :removed_by_organizer))
-  expect is_allowed(user, db => db.posts.put(("trench", "1"), removed)) == (user is "ana" | "olga")
+  (user, mark) =
+    (each("ana", "olga", "bia", "lia"), each(Body.removed_by_author, Body.removed_by_organizer))
+  expect is_allowed(user, db => db.posts.put(("trench", "1"), post_by("ana", mark)))
+    == ((user, mark) is ("ana", :removed_by_author) | ("olga", :removed_by_organizer))
   expect not is_allowed(user, db => db.posts.remove(("trench", "1")))
+}
+
+test "a removal changes nothing else about a post, and its mark stays" {
+  removed = Post { role: :resident, at: now, body: :removed_by_organizer }
+  for row in [
+    Private("bia", removed),
+    Private("ana", Post { ..removed, role: :liaison }),
+    Private("ana", Post { ..removed, at: now - 1h }),
+    Private("ana", Post { ..removed, about: :disputing("fill") }),
+  ] {
+    expect not is_allowed("olga", db => db.posts.put(("trench", "1"), row))
+  }
+
+  body = each(Body.removed_by_author, Body.written("Hello"))
+  expect not is_allowed("ana", db => db.posts.put(("trench", "gone"), post_by("ana", body)))
+}
+
+test "someone who has been staff can't remove their own post" {
+  removed = post_by("edu", :removed_by_author)
+  expect not is_allowed("edu", db => db.posts.put(("trench", "by edu"), removed))
+}
+
+test "a new post has words, and its author's real role and time" {
+  post = Post { role: :resident, at: now, body: :written("Hello") }
+  for forged in [
+    Post { ..post, role: :liaison },
+    Post { ..post, at: now - 1h },
+    Post { ..post, body: :removed_by_organizer },
+  ] {
+    expect not is_allowed("bia", db => db.posts.put(("trench", "2"), Private("bia", forged)))
+  }
+}
+
+fn photo_by(author_id: Str, contents: Str = "a door") -> Photo {
+  file = SavedFile {
+    file: attachments.fake_file(contents),
+    name: "a.jpg",
+    media_type: "image/jpeg",
+  }
+
+  Photo { post_id: "1", author_id, file }
+}
+
+test "only its author adds a photo, they or an organizer remove it, and nobody swaps it" {
+  user = each("ana", "olga", "bia", "lia")
+  expect is_allowed(user, db => db.photos.put("new", photo_by("ana"))) == (user == "ana")
+  expect is_allowed(user, db => db.photos.remove("door")) == (user is "ana" | "olga")
+  expect not is_allowed(user, db => db.photos.put("door", photo_by("ana", "a paved lane")))
 }
 
 fn promise_by(liaison_id: Str, lane_id: Str = "sol") -> Promise {
@@ -130,6 +202,11 @@ test "only a liaison makes a promise, to a thread's own lane" {
   expect not is_allowed("lia", db => db.promises.put("new", promise_by("edu")))
   other = each("ana", "olga")
   expect not is_allowed(other, db => db.promises.put("new", promise_by(other)))
+}
+
+test "a promise has the real time at which it was made" {
+  misdated = Promise { ..promise_by("lia"), made_at: each(now - 1h, now + 1h) }
+  expect not is_allowed("lia", db => db.promises.put("new", misdated))
 }
 
 test "a step has its real author and time" {
