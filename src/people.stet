@@ -26,7 +26,6 @@ pub fn add_first_organizer() {
     Role.organizer.rank(),
     (draft, organizer) => {
       draft.state.names.insert(organizer.id, "Associação de Moradores")
-      remember_as_staff(edit draft.state, organizer.id, draft.tx.now)
     },
   )
 }
@@ -98,15 +97,7 @@ export mutation set_role(staff: Staff, edit db: State, edit tx: Tx, id: Text, ro
 
 fn give_role(staff: Staff, edit db: State, edit tx: Tx, id: Str, role: Role) {
   members.set_role(edit tx, id, role.rank(), members.as_staff(staff), database)
-  if role is not :resident {
-    remember_as_staff(edit db, id, tx.now)
-    residents.forget_home(edit db, id)
-  }
-}
-
-// Without this, a liaison could step down for an afternoon and confirm their own work.
-fn remember_as_staff(edit db: State, id: Str, now: Moment) {
-  if not db.ever_staff.has(id) { db.ever_staff.insert(id, now) }
+  if role is not :resident { residents.forget_home(edit db, id) }
 }
 
 // For someone who has left. They're signed out and can't sign in, and their rows stay.

@@ -1,7 +1,7 @@
 import calls { Edit, ExportCall }
 import tasks
-import server/scenarios { TestClient, anonymous, wait }
-import ./account { joined }
+import server/scenarios { TestClient, anonymous, start, wait }
+import ./account { joined, signed_in }
 import ./neighborhood { visit }
 import ./people { id_of, invited }
 import ./progress { Stage, march }
@@ -118,6 +118,26 @@ test "nor can the first organizer, once another has demoted them" {
     _ = successor.send(Server.residents.place(olga_id, Edit.of("", here.sol)))
     expect refusal(here.olga, call_for(:confirm, here.seen()))
       == "Nobody who is or has been staff can confirm or dispute a promise."
+  })
+}
+
+test "nor can someone who was staff and did nothing, however they came by the role" {
+  visit(here => {
+    here.promise_friday()
+    here.report()
+    _ = (joined("Rui"), invited("Leo", :liaison))
+    here.olga.send(Server.people.set_role(id_of(here.olga, "Rui"), :organizer))
+    start(["ADMIN_EMAIL=otto@example.com"])
+
+    for name in ["Rui", "Leo", "Otto"] {
+      id = id_of(here.olga, name)
+      here.olga.send(Server.people.set_role(id, :resident))
+      _ = here.olga.send(Server.residents.place(id, Edit.of("", here.sol)))
+      for action in [Action.confirm, Action.dispute] {
+        expect refusal(signed_in(name), call_for(action, here.seen()))
+          == "Nobody who is or has been staff can confirm or dispute a promise."
+      }
+    }
   })
 }
 

@@ -9,6 +9,13 @@ pub State is saved_state.Stored {
   keeps_files = true
   staff_role = Role.liaison.rank()
 
+  // Without this, a liaison could step down for an afternoon and confirm their own work. The first
+  // organizer isn't given a role by anyone, but the change that adds them counts as their own.
+  fn add_to_change(_before: State, edit after: State, edit tx: Tx) {
+    if tx.role > 0 { remember(edit after.ever_staff, tx.user_id, tx.now) }
+    remember_new_staff(edit after.ever_staff, tx.members.new_roles(), tx.now)
+  }
+
   fn rules(before: State, after: State, edit tx: Tx) {
     fixed = tx.keeps_rule("a promise's record is never changed", record_is_fixed(before, after))
     proved require fixed
@@ -30,10 +37,20 @@ pub State is saved_state.Stored {
     posted = tx.keeps_rule("a post is in its author's words", posts_are_own(before, after, tx))
     proved require posted
 
-    tx.guard_rule("staff are remembered for good", staff_are_remembered(before, after, tx))
-    tx.guard_rule("a name is set by its owner or an organizer", names_are_own(before, after, tx))
-    tx.guard_rule("a request is its owner's", requests_are_own(before, after, tx))
-    tx.guard_rule("only an organizer names a lane", organizer_names_lanes(before, after, tx))
+    remembered =
+      tx.keeps_rule("staff are remembered for good", staff_are_remembered(before, after, tx))
+    proved require remembered
+    named =
+      tx.keeps_rule("a name is set by its owner or an organizer", names_are_own(before, after, tx))
+    proved require named
+    asked = tx.keeps_rule("a request is its owner's", requests_are_own(before, after, tx))
+    proved require asked
+    laid_out =
+      tx.keeps_rule("only an organizer names a lane", organizer_names_lanes(before, after, tx))
+    proved require laid_out
+
+    // Removing a post also erases its photos and its thread's title. A proof doesn't know that they
+    // all have one author, so these two are only checked.
     tx.guard_rule("a thread is in its author's lane", threads_stay_home(before, after, tx))
     tx.guard_rule("a photo is its author's", photos_are_own(before, after, tx))
   }
@@ -95,7 +112,34 @@ fn organizer_places(before: State, after: State, tx: Tx) -> Bool {
 
 fn staff_are_remembered(before: State, after: State, tx: Tx) -> Bool {
   after.ever_staff.all_old_rows(before.ever_staff, _ => false)
-    and tx.members.new_roles().all(given => given.role == 0 or after.ever_staff.has(given.id))
+    and (tx.role <= 0 or after.ever_staff.has(tx.user_id))
+    and tx.members.new_roles().all(given => given.role <= 0 or after.ever_staff.has(given.id))
+}
+
+fn remember_new_staff(
+  edit staff: store.Table<Text, Moment>,
+  given: [members.NewRole],
+  now: Moment,
+) {
+  claim every id: Text {
+    (old staff).row(id) is none or staff.row(id) == (old staff).row(id)
+  }
+
+  claim every it in given { it.role <= 0 or staff.row(it.id) is not none }
+
+  for done, it in given {
+    invariant every id: Text {
+      (old staff).row(id) is none or staff.row(id) == (old staff).row(id)
+    }
+
+    invariant every i in 0..done { given[i].role <= 0 or staff.row(given[i].id) is not none }
+
+    if it.role > 0 { remember(edit staff, it.id, now) }
+  }
+}
+
+fn remember(edit staff: store.Table<Text, Moment>, id: Str, now: Moment) {
+  if not staff.has(id) { staff.insert(id, now) }
 }
 
 fn names_are_own(before: State, after: State, tx: Tx) -> Bool {

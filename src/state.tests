@@ -47,6 +47,27 @@ test "whoever becomes staff is remembered for good" {
   expect not is_allowed(each("edu", "olga"), db => db.ever_staff.remove("edu"))
 }
 
+test "nobody is given a staff role without being put on record" {
+  (role, is_recorded, before) = (each(Role.all), each(true, false), sample_state())
+  var after = copy before, tx = saved_state.fake_tx("olga", now, Role.organizer.rank())
+  id = members.add_account(edit tx, "zeca@example.com", members.no_password(), database).id
+  members.set_role(edit tx, id, role.rank(), members.allowed_by_app(), database)
+  if is_recorded { after.ever_staff.insert(id, now) }
+  expect staff_are_remembered(before, after, tx) == (is_recorded or role is :resident)
+
+  // This begins with `add_to_change`, which makes up for a mutation that forgets.
+  saved_state.run_rules(before, after, edit tx)
+  expect tx.broken_rule is none
+}
+
+test "nobody makes a change as staff without being on record, not even the first organizer" {
+  role = each(Role.all)
+  var tx = saved_state.fake_tx("zeca", now, role.rank())
+  expect staff_are_remembered(sample_state(), sample_state(), tx) == (role is :resident)
+  saved_state.run_rules(sample_state(), sample_state(), edit tx)
+  expect tx.broken_rule is none
+}
+
 test "only an organizer names a lane, and none is removed" {
   (id, lane) = (each("sol", "new"), Lane { name: "Rua Nova" })
   expect is_allowed("olga", db => db.lanes.put(id, lane))
