@@ -150,6 +150,11 @@ pub fn check_action(db: State, member: Member, history: History, action: Action,
     }
   }
 
+  // Likewise, a liaison can always move or report a promise that's with the project, and only then.
+  claim if action is :move | :report {
+    succeeds == (member.role is :liaison and history.stage() is :open | :disputed)
+  }
+
   if action is :move | :report {
     check_liaison(member)
     check_with_project(history)

@@ -17,6 +17,11 @@ pub fn History.stage(self) -> Stage {
     is_undisputed_latest_report(@steps, report) and two_confirm_after(@steps, report)
   }
 
+  // It's open until its first report, and disputed while a dispute is later than every report.
+  claim (result is :open) == every step in @steps { step.act is not :reported(_) }
+  claim (result is :reported | :kept)
+    == any report in 0..@steps.size { is_undisputed_latest_report(@steps, report) }
+
   if @latest_report() is none { return :open }
   if @answers().any(step => step.act is :disputed) { return :disputed }
   if @second_confirmation() is none { :reported } else { :kept }
@@ -106,11 +111,19 @@ pub fn History.dates(self) -> List<Date> {
 
 pub fn History.current_date(self) -> Date { @dates().last() else panic("there's a first date") }
 
+// Whether this is `earlier` with one more step at its end. rules.stet lets a history change in no
+// other way.
+pub fn History.follows(self, earlier: History, step: Step) -> Bool {
+  @promise == earlier.promise and @steps == earlier.steps + [step]
+}
+
 // The harm that the app exists to prevent is a project that improves its own record. All that
-// staff can add is a move or a report, and neither makes an overdue promise one day less late.
+// staff can add is a move or a report. Neither gets a promise kept, or makes an overdue one a day
+// less late.
 pub proof fn staff_cant_shorten_a_delay(before: History, after: History, step: Step, today: Date) {
   require step.act is :moved(_, _) | :reported(_)
-  require after.promise == before.promise and after.steps == before.steps + [step]
+  require after.follows(before, step)
+  claim if after.stage() is :kept { before.stage() is :kept }
   claim if before.is_overdue(today) {
     after.is_overdue(today) and after.days_late(today) == before.days_late(today)
   }

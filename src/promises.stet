@@ -122,6 +122,8 @@ fn add_step(edit db: State, edit tx: Tx, promise_id: Str, act: Act) {
 }
 
 fn check_date(date: Date, today: Date) {
+  claim succeeds == (0 <= date.day_number() - today.day_number() <= 730)
+
   days_ahead = days_between(today, date)
   if days_ahead < 0 {
     fail calls.invalid("That day has already passed.", field: "date")

@@ -26,8 +26,11 @@ pub State is saved_state.Stored {
     proved require signed
     updated = tx.keeps_rule("only a liaison moves or reports", liaison_updates(before, after, tx))
     proved require updated
-    explained = tx.keeps_rule("a move has a reason", moves_have_reasons(before, after))
+    explained =
+      tx.keeps_rule("a move has a reason and a fair date", moves_are_sound(before, after, tx))
     proved require explained
+    in_turn = tx.keeps_rule("a step comes in its turn", steps_come_in_turn(before, after, tx))
+    proved require in_turn
     answered =
       tx.keeps_rule("only the lane answers, and never staff", lane_answers(before, after, tx))
     proved require answered
@@ -48,6 +51,10 @@ pub State is saved_state.Stored {
     laid_out =
       tx.keeps_rule("only an organizer names a lane", organizer_names_lanes(before, after, tx))
     proved require laid_out
+
+    // This rests on `new_id`, whose ids sort in the order that they're made. A proof doesn't know
+    // that.
+    tx.guard_rule("a step goes at the end", steps_go_last(before, after))
 
     // Removing a post also erases its photos and its thread's title. A proof doesn't know that they
     // all have one author, so these two are only checked.
@@ -73,6 +80,7 @@ fn liaison_promises(before: State, after: State, tx: Tx) -> Bool {
       and made.liaison_id == tx.user_id
       and made.made_at == tx.now
       and is_visible(made.what)
+      and is_in_reach(made.first_date, tx.now)
       and after.threads.get(made.thread_id)?.lane_id == made.lane_id
   })
 }
@@ -89,11 +97,48 @@ fn liaison_updates(before: State, after: State, tx: Tx) -> Bool {
   })
 }
 
-fn moves_have_reasons(before: State, after: State) -> Bool {
+fn moves_are_sound(before: State, after: State, tx: Tx) -> Bool {
   after.steps.all_changes(before.steps, (_, _, step) => {
-    if step?.act is some(:moved(_, reason)) { is_visible(reason) } else { true }
+    some(:moved(date, reason)) = step?.act else return true
+    is_visible(reason) and is_in_reach(date, tx.now)
   })
 }
+
+// A change adds at most one step to a promise, so the history before it is the one that the step
+// follows. `staff_cant_shorten_a_delay` begins from here.
+fn steps_go_last(before: State, after: State) -> Bool {
+  after.steps.all_changes(before.steps, (key, _, step) => {
+    added = step else return false
+    earlier = records.history(before, key.0) else return false
+    later = records.history(after, key.0) else return false
+    later.follows(earlier, added)
+  })
+}
+
+// This says again what access.stet does, so that a slip in either one fails the proof.
+fn steps_come_in_turn(before: State, after: State, tx: Tx) -> Bool {
+  after.steps.all_changes(before.steps, (key, _, step) => {
+    added = step else return false
+    past = records.history(before, key.0) else return false
+    is_in_turn(past, added.act, tx.now) and not is_repeated(past, added)
+  })
+}
+
+fn is_in_turn(past: History, act: Act, now: Moment) -> Bool {
+  match (act, past.stage()) {
+    (:moved(_, _) | :reported(_), :open | :disputed) => true
+    (:confirmed | :disputed, :reported) | (:disputed, :disputed) => true
+    (:confirmed | :disputed, :kept) => past.second_confirmation() is some(settling)
+      and days_between(day_of(settling.at), day_of(now)) <= 7
+    else => false
+  }
+}
+
+fn is_repeated(past: History, step: Step) -> Bool {
+  step.act is :confirmed | :disputed and past.has_answered(step.author_id, step.act)
+}
+
+fn is_in_reach(date: Date, now: Moment) -> Bool { 0 <= days_between(day_of(now), date) <= 730 }
 
 fn lane_answers(before: State, after: State, tx: Tx) -> Bool {
   after.steps.all_changes(before.steps, (key, _, step) => {

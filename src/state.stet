@@ -10,6 +10,9 @@ import server/members
 import server/private_rows { Private }
 import server/saved_state { Tx }
 import server/store
+import ./days { day_of, days_between }
+import ./progress { History }
+import ./records
 import ./roles
 import ./roles { Role }
 import ./visible { is_visible }

@@ -30,7 +30,10 @@ table role_of(user_id: Str) -> Role {
 
 // Returns whether the rules let `user_id` make this edit to the sample.
 fn is_allowed(user_id: Str, make_edit: fn(edit State)) -> Bool {
-  before = sample_state()
+  is_allowed_in(sample_state(), user_id, make_edit)
+}
+
+fn is_allowed_in(before: State, user_id: Str, make_edit: fn(edit State)) -> Bool {
   var after = copy before, tx = saved_state.fake_tx(user_id, now, role_of(user_id).rank())
   make_edit(edit after)
   saved_state.run_rules(before, after, edit tx)
@@ -205,8 +208,31 @@ fn promise_by(liaison_id: Str, lane_id: Str = "sol") -> Promise {
 
 fn step_by(author_id: Str, act: Act) -> Step { Step { author_id, at: now, act } }
 
+// The sample's promise has been moved once. This adds `earlier` to that, under the keys "2", "3"
+// and so on.
+fn sample_after(earlier: [Step]) -> State {
+  var sample = sample_state()
+  for i, step in earlier { sample.steps.insert(("fill", "{i + 2}"), step) }
+  sample
+}
+
+// It's tried when the promise is ready for that kind of step.
 fn may_add(user_id: Str, step: Step) -> Bool {
-  is_allowed(user_id, db => db.steps.put(("fill", "2"), step))
+  may_follow(steps_to(if step.act.is_answer() { :reported } else { :open }), user_id, step)
+}
+
+fn may_follow(earlier: [Step], user_id: Str, step: Step) -> Bool {
+  is_allowed_in(sample_after(earlier), user_id, db => db.steps.put(("fill", "9"), step))
+}
+
+fn steps_to(stage: progress.Stage) -> List<Step> {
+  report = step_by("lia", :reported(""))
+  match stage {
+    :open => []
+    :reported => [report]
+    :disputed => [report, step_by("caio", :disputed)]
+    :kept => [report, step_by("caio", :confirmed), step_by("duda", :confirmed)]
+  }
 }
 
 test "a promise's record is never changed or erased" {
@@ -250,4 +276,53 @@ test "a promise's words, and a move's reason, have to be visible" {
 test "only its lane's residents answer a promise, and never staff" {
   (act, user) = (each(Act.confirmed, Act.disputed), each("ana", "bia", "rui", "edu", "lia", "olga"))
   expect may_add(user, step_by(user, act)) == (user == "ana")
+}
+
+test "each kind of step is only allowed at its own stages" {
+  stage = each(progress.Stage.all)
+  (earlier, is_with_project) = (steps_to(stage), stage is :open | :disputed)
+  expect may_follow(earlier, "lia", step_by("lia", :moved(time.date(now), "Rain")))
+    == is_with_project
+  expect may_follow(earlier, "lia", step_by("lia", :reported(""))) == is_with_project
+  expect may_follow(earlier, "ana", step_by("ana", :confirmed)) == not is_with_project
+  expect may_follow(earlier, "ana", step_by("ana", :disputed)) == (stage is not :open)
+}
+
+test "nobody gives a report the same answer twice" {
+  (first, second) = (each(Act.confirmed, Act.disputed), each(Act.confirmed, Act.disputed))
+  expect may_follow(steps_to(:reported) + [step_by("ana", first)], "ana", step_by("ana", second))
+    == (first is :confirmed and second is :disputed)
+}
+
+test "a kept promise takes no step after its seventh day" {
+  (days, act) = (each(7, 8), each(Act.confirmed, Act.disputed))
+  earlier = steps_to(:kept).map(step => Step { ..step, at: now - 24h * days })
+  expect may_follow(earlier, "ana", step_by("ana", act)) == (days == 7)
+}
+
+test "a date that's promised, or moved to, is from today to 730 days ahead" {
+  days = each(-1, 0, 730, 731)
+  (date, is_good) = (time.date(now + 24h * days), days is 0 | 730)
+  expect may_add("lia", step_by("lia", :moved(date, "Rain"))) == is_good
+  promise = Promise { ..promise_by("lia"), first_date: date }
+  expect is_allowed("lia", db => db.promises.put("new", promise)) == is_good
+}
+
+// A dispute that was slipped in before the report wouldn't count against it.
+test "a step can't be put before an earlier one" {
+  (key, before) = (each("0", "15", "3"), sample_after(steps_to(:reported)))
+  expect is_allowed_in(before, "ana", db => db.steps.put(("fill", key), step_by("ana", :disputed)))
+    == (key == "3")
+}
+
+// Each would be in its turn alone, but the move would come while the lane was checking.
+test "a change can't add two steps to a promise" {
+  expect not is_allowed("lia", db => {
+    db.steps.put(("fill", "2"), step_by("lia", :reported("")))
+    db.steps.put(("fill", "3"), step_by("lia", :moved(time.date(now), "Rain")))
+  })
+}
+
+test "a step can't be saved for a promise that doesn't exist" {
+  expect not is_allowed("lia", db => db.steps.put(("new", "1"), step_by("lia", :reported(""))))
 }
