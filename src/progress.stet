@@ -33,6 +33,12 @@ spec fn is_undisputed_latest_report(steps: [Step], report: Int) -> Bool {
     and every later in report + 1..steps.size { steps[later].act is :moved(_, _) | :confirmed }
 }
 
+spec fn is_latest_report(steps: [Step], report: Int) -> Bool {
+  0 <= report < steps.size
+    and steps[report].act is :reported(_)
+    and every later in report + 1..steps.size { steps[later].act is not :reported(_) }
+}
+
 spec fn two_confirm_after(steps: [Step], report: Int) -> Bool {
   any i in 0..steps.size {
     any j in 0..steps.size {
@@ -50,6 +56,11 @@ fn History.latest_report(self) -> Size? { @steps.find_last_where(step => step.ac
 // The steps since the latest report. Answers to an earlier one were about different work.
 pub fn History.answers(self) -> [Step] {
   from self
+  claim every report in 0..@steps.size {
+    if is_latest_report(@steps, report) { result == @steps[report + 1..] }
+  }
+
+  claim if @stage() is :open { result.is_empty() }
 
   report = @latest_report() else return []
   @steps[report + 1..]
@@ -61,6 +72,14 @@ pub fn History.has_answered(self, resident_id: Str, answer: Act) -> Bool {
 
 // The confirmation that settles it, which is the first by a second person.
 pub fn History.second_confirmation(self) -> Step? {
+  claim if result is some(settling) {
+    any at in 0..@answers().size {
+      @answers()[at] == settling
+        and two_confirm_after(@answers()[..at + 1], -1)
+        and not two_confirm_after(@answers()[..at], -1)
+    }
+  }
+
   first = try @answers().first_where(step => step.act is :confirmed)
   @answers().first_where(step => step.act is :confirmed and step.author_id != first.author_id)
 }
@@ -101,12 +120,18 @@ pub fn History.dates(self) -> List<Date> {
     if step.act is :moved(date, _) { result.has(date) }
   }
 
+  claim result == [@promise.first_date] + moved_to(@steps)
+
   var promised: List<Date> = [@promise.first_date]
   for step in @steps {
     if step.act is :moved(date, _) { promised.push(date) }
   }
 
   promised
+}
+
+pub spec fn moved_to(steps: [Step]) -> List<Date> {
+  steps.flat_map(step => if step.act is :moved(date, _) { [date] } else { [] })
 }
 
 pub fn History.current_date(self) -> Date { @dates().last() else panic("there's a first date") }

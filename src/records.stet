@@ -4,8 +4,9 @@ import time { Date }
 import ./days { day_of }
 import ./lanes
 import ./lanes { Lane }
+import ./progress
 import ./progress { History, Stage }
-import ./state { Act, State }
+import ./state { Act, Promise, State, Step }
 
 // What someone saw when they chose to act on a promise. Only the project's moves and reports change
 // it, so two neighbors who answer at once don't get in each other's way.
@@ -34,14 +35,55 @@ pub data Record {
 }
 
 pub fn history(db: State, id: Str) -> History? {
-  History { promise: try db.promises.get(id), steps: db.steps.all().under(id).values() }
+  // It has every step that's saved for this promise, in order, and no other's.
+  claim (result is none) == (db.promises.row(id) is none)
+  claim if result is some(past) {
+    db.promises.row(id) == past.promise and past.steps == saved_steps(db, id).map(row => row.1)
+  }
+
+  promise = try db.promises.get(id)
+  rows = db.steps.all().under(id).to_list()
+  proof same_members_sorted(rows, saved_steps(db, id), (a, b) => a.0 < b.0)
+  History { promise, steps: rows.map(row => row.1) }
+}
+
+spec fn saved_steps(db: State, promise_id: Str) -> List<((Text, Text), Step)> {
+  db.steps.entries().filter(row => row.0.0 == promise_id)
 }
 
 pub fn version(id: Str, of_history: History) -> Version {
   Version { id, revision: of_history.steps.count(step => not step.act.is_answer()) }
 }
 
+// Whether a record says just what the promise's history does.
+pub spec fn Record.tells(self, past: History, today: Date) -> Bool {
+  @lane.id == past.promise.lane_id
+    and @thread_id == past.promise.thread_id
+    and @what == past.promise.what
+    and @made_on == day_of(past.promise.made_at)
+    and @first_date == past.promise.first_date
+    and @moves == progress.moved_to(past.steps)
+    and @current_date == (@moves.last() else @first_date)
+    and @stage == past.stage()
+    and @confirmations == past.answers().count(step => step.act is :confirmed)
+    and @finished_on == past.finished_on()
+    and @is_overdue == past.is_overdue(today)
+    and @days_late == past.days_late(today)
+    and @events.size == past.steps.size
+    and every i, step in past.steps {
+      @events[i].act == step.act and @events[i].day == day_of(step.at)
+    }
+}
+
+// The same, of the saved promise whose id it has.
+pub spec fn Record.is_true(self, db: State, today: Date) -> Bool {
+  history(db, @version.id) is some(past) and @tells(past, today)
+}
+
 pub fn of(db: State, id: Str, past: History, today: Date) -> Record {
+  claim result.version.id == id and result.tells(past, today)
+  claim db.lanes.row(result.lane.id)?.name == result.lane.name
+
   Record {
     version: version(id, past),
     lane: lanes.known(db, past.promise.lane_id),
@@ -60,8 +102,16 @@ pub fn of(db: State, id: Str, past: History, today: Date) -> Record {
   }
 }
 
+pub spec fn promised_to(db: State, lane_id: Str) -> List<(Text, Promise)> {
+  db.promises.entries().filter(row => row.1.lane_id == lane_id)
+}
+
 pub fn in_lane(db: State, lane_id: Str, today: Date) -> List<Record> {
+  claim result.map(record => record.version.id) == promised_to(db, lane_id).map(row => row.0)
+  claim every record in result { record.is_true(db, today) }
+
   ids = db.promises.all_with_key(it => it.lane, lane_id).keys()
+  proof same_members_sorted(ids, promised_to(db, lane_id).map(row => row.0), (a, b) => a < b)
   ids.map(id => of(db, id, history(db, id) else panic("the index has just found it"), today))
 }
 
