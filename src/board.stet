@@ -1,4 +1,6 @@
 // The public board, which has each lane's kept, moved and overdue promises.
+part board_proofs
+
 import fields
 import time { Date }
 import server/backend { Now, User }
@@ -7,7 +9,7 @@ import ./lanes
 import ./lanes { Lane }
 import ./records
 import ./records { Record }
-import ./state { State }
+import ./state { Promise, State }
 
 // Each promise is in just one of `kept`, `overdue` and `not_due`. `kept_late` is a part of `kept`,
 // and a promise of any kind may also be `moved`.
@@ -16,6 +18,10 @@ pub data Tally { promised: Int, kept: Int, kept_late: Int, moved: Int, overdue: 
 pub Tally is fields.Fields
 
 fn tally(promises: [Record]) -> Tally {
+  claim every figure: Figure {
+    result.figure(figure) == promises.count(record => is_shown_as(record, figure))
+  }
+
   Tally {
     promised: promises.size,
     kept: promises.count(record => record.stage is :kept),
@@ -35,21 +41,118 @@ pub data Overview { total: Tally, lanes: List<LaneTally>, most_overdue: List<Rec
 const most_overdue_shown = 3
 
 export query overview(_user: User?, db: State, now: Now) -> Overview by anyone {
+  // Each lane has one row, which counts that lane's promises.
+  claim succeeds and result.lanes.all_distinct(row => row.id)
+  claim succeeds and every id: Text { result.lanes.any(row => row.id == id) == db.lanes.has(id) }
+  claim succeeds and every row in result.lanes {
+    db.lanes.row(row.id)?.name == row.name
+      and row.tally.counts(db, records.promised_to(db, row.id), day_of(now))
+  }
+
+  // The total counts every promise once. rules.stet sees to it that each one's lane exists.
+  claim succeeds
+    and if every (_, promise) in db.promises.entries() { db.lanes.has(promise.lane_id) } {
+      result.total.counts(db, db.promises.entries(), day_of(now))
+    }
+
+  claim succeeds and result.most_overdue.size == min(3, result.total.overdue)
+  claim succeeds and every record in result.most_overdue {
+    record.is_true(db, day_of(now)) and record.is_overdue
+  }
+
+  (today, all_lanes) = (day_of(now), lanes.all(db))
   var everything = List<Record>(), tallies = List<LaneTally>()
-  for lane in lanes.all(db) {
-    promises = records.in_lane(db, lane.id, day_of(now))
+  for done, lane in all_lanes {
+    invariant tallies.size == done
+    invariant every i in 0..done {
+      tallies[i].id == all_lanes[i].id
+        and tallies[i].name == all_lanes[i].name
+        and tallies[i].tally.counts(db, records.promised_to(db, tallies[i].id), today)
+    }
+
+    invariant every record in everything { record.is_true(db, today) }
+    invariant agree(everything, db, in_lanes(db.promises.entries(), all_lanes[..done]), today)
+
+    promises = records.in_lane(db, lane.id, today)
+    proof true_records_agree(promises, db, records.promised_to(db, lane.id), today)
+    proof one_more_lane(everything, promises, db, all_lanes, done, today)
     tallies.push(LaneTally { id: lane.id, name: lane.name, tally: tally(promises) })
     everything.append(promises)
   }
 
-  var most_overdue = records.by_urgency(everything.filter(record => record.is_overdue))
-  most_overdue.truncate(most_overdue_shown)
-  Overview { total: tally(everything), lanes: tallies, most_overdue }
+  proof no_lane_is_left_out(db, all_lanes)
+  Overview { total: tally(everything), lanes: tallies, most_overdue: longest_overdue(everything) }
+}
+
+fn longest_overdue(promises: [Record]) -> List<Record> {
+  claim every record in result { promises.has(record) and record.is_overdue }
+  claim result.size == min(3, promises.count(record => record.is_overdue))
+
+  var overdue = records.by_urgency(promises.filter(record => record.is_overdue))
+  overdue.truncate(most_overdue_shown)
+  overdue
 }
 
 pub data LaneBoard { lane: Lane, today: Date, tally: Tally, promises: List<Record> }
 
 export query lane(_user: User?, db: State, now: Now, id: Text) -> LaneBoard by anyone {
-  promises = records.by_urgency(records.in_lane(db, id, day_of(now)))
-  LaneBoard { lane: lanes.find(db, id), today: day_of(now), tally: tally(promises), promises }
+  // It lists each of the lane's promises once, as it's saved, and counts just those.
+  spec saved = records.promised_to(db, id)
+  claim succeeds == db.lanes.has(id)
+  claim if succeeds { result.lane.id == id and result.today == day_of(now) }
+  claim if succeeds {
+    is_permutation(result.promises.map(record => record.version.id), saved.map(row => row.0))
+  }
+
+  claim if succeeds {
+    every record in result.promises { record.is_true(db, result.today) }
+  }
+
+  claim if succeeds { result.tally.counts(db, saved, result.today) }
+
+  today = day_of(now)
+  promises = records.in_lane(db, id, today)
+  proof true_records_agree(promises, db, saved, today)
+  LaneBoard {
+    lane: lanes.find(db, id),
+    today,
+    tally: tally(promises),
+    promises: records.by_urgency(promises),
+  }
+}
+
+// ## What the figures mean
+
+type Figure = promised | kept | kept_late | moved | overdue | not_due
+
+spec fn Tally.figure(self, figure: Figure) -> Int {
+  match figure {
+    :promised => @promised
+    :kept => @kept
+    :kept_late => @kept_late
+    :moved => @moved
+    :overdue => @overdue
+    :not_due => @not_due
+  }
+}
+
+// Whether these are the figures for those rows of `db.promises`.
+spec fn Tally.counts(self, db: State, rows: [(Text, Promise)], today: Date) -> Bool {
+  every figure: Figure {
+    @figure(figure) == rows.count(row => counts_as(db, row.0, figure, today))
+  }
+}
+
+// This goes by the saved history and not by a Record, so a slip in making one would show.
+spec fn counts_as(db: State, id: Str, figure: Figure, today: Date) -> Bool {
+  past = records.history(db, id) else return false
+  first_day = past.promise.first_date.day_number()
+  match figure {
+    :promised => true
+    :kept => past.stage() is :kept
+    :kept_late => past.finished_on() is some(day) and day.day_number() > first_day
+    :moved => past.steps.any(step => step.act is :moved(_, _))
+    :overdue => past.stage() is not :kept and today.day_number() > first_day
+    :not_due => past.stage() is not :kept and today.day_number() <= first_day
+  }
 }

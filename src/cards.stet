@@ -19,6 +19,8 @@ pub data Card {
 }
 
 pub fn card(db: State, member: Member, id: Str, today: Date) -> Card {
+  claim result.record.version.id == id and result.record.is_true(db, today)
+
   history = records.history(db, id) else panic("a promise is never removed")
   actions = Action.all.filter(action => access.may(db, member, history, action, today))
   Card {

@@ -22,7 +22,12 @@ pub fn known(db: State, id: Str) -> Lane {
 
 // They're in the order of their names.
 pub fn all(db: State) -> List<Lane> {
-  db.lanes.all_by(it => it.name).map(row => Lane { id: row.key(), name: row.value().name })
+  claim result.all_distinct(lane => lane.id)
+  claim every id: Text { result.any(lane => lane.id == id) == db.lanes.has(id) }
+  claim every lane in result { db.lanes.row(lane.id)?.name == lane.name }
+
+  by_id = db.lanes.all().to_list().map(((id, saved)) => Lane { id, name: saved.name })
+  by_id.sorted_by(lane => unicode.name_key(lane.name))
 }
 
 export query list(_user: User?, db: State) -> List<Lane> by anyone { all(db) }

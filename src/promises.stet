@@ -6,6 +6,7 @@ import server/backend { Tx, User }
 import ./access
 import ./access { Action, Member }
 import ./days { day_of, days_between }
+import ./lanes
 import ./progress { History }
 import ./records
 import ./records { Version }
@@ -39,7 +40,7 @@ export mutation make(
   }
 
   id = tx.new_id()
-  lane_id = access.thread(db, member, thread_id).lane_id
+  lane_id = lanes.known(db, access.thread(db, member, thread_id).lane_id).id
   db.promises.insert(id, Promise {
     thread_id,
     lane_id,

@@ -82,6 +82,7 @@ fn liaison_promises(before: State, after: State, tx: Tx) -> Bool {
       and is_visible(made.what)
       and is_in_reach(made.first_date, tx.now)
       and after.threads.get(made.thread_id)?.lane_id == made.lane_id
+      and after.lanes.has(made.lane_id)
   })
 }
 

@@ -251,6 +251,16 @@ test "only a liaison makes a promise, to a thread's own lane" {
   expect not is_allowed(other, db => db.promises.put("new", promise_by(other)))
 }
 
+test "a promise isn't made to a lane that the board doesn't have" {
+  var before = sample_state()
+  before.threads.put("trench", thread_by("ana", "nowhere"))
+  expect not is_allowed_in(
+    before,
+    "lia",
+    db => db.promises.put("new", promise_by("lia", lane_id: "nowhere")),
+  )
+}
+
 test "a promise has the real time at which it was made" {
   misdated = Promise { ..promise_by("lia"), made_at: each(now - 1h, now + 1h) }
   expect not is_allowed("lia", db => db.promises.put("new", misdated))
