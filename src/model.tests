@@ -1,0 +1,255 @@
+// Plays generated stories on the real server and on a plain model, and compares every answer and
+// the public board. The model is written from SPEC.md and NOTES.md, and shares no code with the
+// server.
+import calls { Edit, ExportCall, Seen }
+import server/scenarios { TestClient, anonymous, kill, start, wait }
+import ./account { signed_in }
+import ./board
+import ./board { Tally }
+import ./neighborhood { Neighborhood, visit }
+import ./people
+import ./people { id_of }
+import ./progress { Stage, march }
+import ./promises
+import ./records { Version }
+import ./residents
+import ./threads
+
+type Lane = sol | paz
+type Person = ana | bia | caio | davi | lia
+
+// Each lane has one promise. In `all_confirm` everyone tries to, so that stories often get one
+// kept.
+type Event =
+  | move(Person, Lane)
+  | report(Person, Lane)
+  | confirm(Person, Lane)
+  | dispute(Person, Lane)
+  | lia_reports(Lane)
+  | all_confirm(Lane)
+  | hire(Person)
+  | step_down(Person)
+  | place(Person, Lane)
+  | four_days_pass
+  | crash
+
+type Story = List<Event> where it.size <= 24
+
+// ## The model
+
+data Neighbor { lane: Lane?, is_liaison: Bool = false, has_been_staff: Bool = false }
+
+// Days are counted from March 1, which is day 1.
+data Pledge {
+  first_day: Int,
+  stage: Stage = :open,
+  moves: Int = 0,
+  reports: Int = 0,
+  reported_on: Int = 0,
+  kept_on: Int = 0,
+  confirmers: List<Person> = [],
+  disputers: List<Person> = [],
+}
+
+fn Pledge.is_with_project(self) -> Bool { @stage is :open | :disputed }
+
+fn Pledge.days_late(self, today: Int) -> Int {
+  max(0, (if @stage is :kept { @reported_on } else { today }) - @first_day)
+}
+
+fn Pledge.tally(self, today: Int) -> Tally {
+  (is_kept, is_late) = (@stage is :kept, @days_late(today) > 0)
+  Tally {
+    promised: 1,
+    kept: Int(is_kept),
+    kept_late: Int(is_kept and is_late),
+    moved: Int(@moves > 0),
+    overdue: Int(not is_kept and is_late),
+    not_due: Int(not is_kept and not is_late),
+  }
+}
+
+// `people` and `pledges` are in the order of Person and Lane.
+data Model { today: Int, people: List<Neighbor>, pledges: List<Pledge> }
+
+// This and the next three return whether it's allowed.
+fn Model.move(edit self, person: Person, lane: Lane) -> Bool {
+  edit pledge = @pledges[Int(lane)]
+  if not @people[Int(person)].is_liaison or not pledge.is_with_project() { return false }
+  pledge.moves += 1
+  true
+}
+
+fn Model.report(edit self, person: Person, lane: Lane) -> Bool {
+  edit pledge = @pledges[Int(lane)]
+  if not @people[Int(person)].is_liaison or not pledge.is_with_project() { return false }
+  (pledge.stage, pledge.reported_on) = (:reported, @today)
+  pledge.reports += 1
+  pledge.confirmers.clear()
+  pledge.disputers.clear()
+  true
+}
+
+fn Model.confirm(edit self, person: Person, lane: Lane) -> Bool {
+  if not @has_a_say(person, lane) { return false }
+  edit pledge = @pledges[Int(lane)]
+  if pledge.stage is :disputed or pledge.confirmers.has(person) { return false }
+  pledge.confirmers.push(person)
+  if pledge.confirmers.size == 2 { (pledge.stage, pledge.kept_on) = (:kept, @today) }
+  true
+}
+
+fn Model.dispute(edit self, person: Person, lane: Lane) -> Bool {
+  if not @has_a_say(person, lane) { return false }
+  edit pledge = @pledges[Int(lane)]
+  if pledge.disputers.has(person) { return false }
+  pledge.disputers.push(person)
+  pledge.stage = :disputed
+  true
+}
+
+fn Model.has_a_say(self, person: Person, lane: Lane) -> Bool {
+  (neighbor, pledge) = (@people[Int(person)], @pledges[Int(lane)])
+  is_final = pledge.stage is :kept and @today > pledge.kept_on + 7
+  neighbor.lane == lane
+    and not neighbor.has_been_staff
+    and pledge.stage is not :open
+    and not is_final
+}
+
+// ## The server beside it
+
+data Both { model: Model, here: Neighborhood, clients: List<TestClient>, promise_ids: List<Text> }
+
+fn begin(here: Neighborhood) -> Both {
+  steps = here.davi.send(Server.threads.start(:steps, "Pipes on the steps", "Since Saturday."))
+  promise_ids: List<Text> = [
+    here.lia.send(Server.promises.make(here.trench, "Soon.", "Close the trench", march(5))),
+    here.lia.send(Server.promises.make(steps, "Soon.", "Clear the steps", march(4))),
+  ]
+  people = List.filled(3, Neighbor { lane: :sol })
+    + [Neighbor { lane: :paz }, Neighbor { lane: none, is_liaison: true, has_been_staff: true }]
+  pledges: List<Pledge> = [Pledge { first_day: 5 }, Pledge { first_day: 4 }]
+  clients = Person.all.map(person => signed_in(person.name))
+  Both { model: Model { today: 1, people, pledges }, here: copy here, clients, promise_ids }
+}
+
+fn Both.lane_id(self, lane: Lane?) -> Text {
+  match lane {
+    some(:sol) => @here.sol
+    some(:paz) => @here.paz
+    none => ""
+  }
+}
+
+fn Both.seen(self, lane: Lane) -> Seen<Version> {
+  pledge = @model.pledges[Int(lane)]
+  Seen.of(Version { id: @promise_ids[Int(lane)], revision: pledge.moves + pledge.reports })
+}
+
+// A 500 would mean that only a store rule had stopped it, so that doesn't count as a refusal.
+fn Both.is_accepted(self, person: Person, call: ExportCall<()>) -> Bool {
+  @clients[Int(person)].send(call) catch refusal {
+    expect refusal.kind is :forbidden | :invalid
+    return false
+  }
+
+  true
+}
+
+fn Both.play(edit self, event: Event) {
+  match event {
+    :move(person, lane) => {
+      days_ahead = 200 + @model.pledges[Int(lane)].moves
+      moving =
+        Server.promises.move_date(@seen(lane), march(1).plus_days(days_ahead) else never, "Rain")
+      expect @is_accepted(person, moving) == @model.move(person, lane)
+    }
+    :report(person, lane) => expect @is_accepted(
+      person,
+      Server.promises.report_done(@seen(lane), ""),
+    ) == @model.report(person, lane)
+    :confirm(person, lane) => expect @is_accepted(person, Server.promises.confirm(@seen(lane)))
+      == @model.confirm(person, lane)
+    :dispute(person, lane) => expect @is_accepted(
+      person,
+      Server.promises.dispute(@seen(lane), "No."),
+    ) == @model.dispute(person, lane)
+    :lia_reports(lane) => @play(:report(:lia, lane))
+    :all_confirm(lane) => for person in Person.all { @play(:confirm(person, lane)) }
+    :hire(person) => {
+      @here.olga.send(Server.people.set_role(id_of(@here.olga, person.name), :liaison))
+      @model.people[Int(person)] = Neighbor { lane: none, is_liaison: true, has_been_staff: true }
+    }
+    :step_down(person) => {
+      @here.olga.send(Server.people.set_role(id_of(@here.olga, person.name), :resident))
+      @model.people[Int(person)].is_liaison = false
+    }
+    :place(person, lane) => @place(person, lane)
+    :four_days_pass => {
+      wait(96h)
+      @model.today += 4
+
+      // A long story would outlast their sessions.
+      @here.olga = signed_in("admin")
+      @clients = Person.all.map(person => signed_in(person.name))
+    }
+    :crash => {
+      kill()
+      start([])
+    }
+  }
+}
+
+fn Both.place(edit self, person: Person, lane: Lane) {
+  neighbor = copy @model.people[Int(person)]
+  change = Edit.of(@lane_id(neighbor.lane), @lane_id(lane))
+  placing = Server.residents.place(id_of(@here.olga, person.name), change)
+  expect (@here.olga.send(placing) fails _) == neighbor.is_liaison
+  if not neighbor.is_liaison { @model.people[Int(person)].lane = lane }
+}
+
+fn Both.compare_boards(self) {
+  (overview, today) = (anonymous().send(Server.board.overview()), @model.today)
+  expect overview.lanes.map(row => row.tally) == @model.pledges.map(pledge => pledge.tally(today))
+  for lane in Lane.all {
+    (shown, pledge) =
+      (anonymous().send(Server.board.lane(@lane_id(lane))), @model.pledges[Int(lane)])
+    expect shown.tally == pledge.tally(today) and shown.promises.size == 1
+    record = shown.promises[0]
+    expect (record.stage, record.days_late) == (pledge.stage, pledge.days_late(today))
+    expect (record.first_date, record.moves.size) == (march(pledge.first_day), pledge.moves)
+    expect record.confirmations == pledge.confirmers.size
+  }
+}
+
+fn tell(story: [Event]) {
+  visit(here => {
+    var both = begin(here)
+    for event in story {
+      both.play(event)
+      both.compare_boards()
+    }
+  })
+}
+
+test "the server and its public board agree with a plain model" (story: Story) with scenarios {
+  set_time_limit(5m)
+  tell(story)
+}
+
+// Generated stories seldom go this far.
+test "they agree when a kept promise is disputed, and its confirmers move or are hired"
+    with scenarios {
+  tell([
+    :move(:lia, :sol), :lia_reports(:sol), :all_confirm(:sol), :four_days_pass,
+    :dispute(:ana, :sol), :four_days_pass, :lia_reports(:sol), :confirm(:ana, :sol), :hire(:ana),
+    :step_down(:ana), :place(:ana, :paz), :lia_reports(:paz), :confirm(:bia, :sol),
+    :place(:bia, :paz), :crash, :four_days_pass, :all_confirm(:paz), :four_days_pass,
+    :dispute(:caio, :sol), :dispute(:davi, :paz),
+  ])
+}
+
+test "they agree after the longest wait that a story can have" with scenarios {
+  tell(List.filled(22, Event.four_days_pass) + [:lia_reports(:sol), :all_confirm(:sol)])
+}
