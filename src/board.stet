@@ -99,7 +99,11 @@ export query lane(_user: User?, db: State, now: Now, id: Text) -> LaneBoard by a
   // It lists each of the lane's promises once, as it's saved, and counts just those.
   spec saved = records.promised_to(db, id)
   claim succeeds == db.lanes.has(id)
-  claim if succeeds { result.lane.id == id and result.today == day_of(now) }
+  claim if succeeds {
+    result.lane.id == id and db.lanes.row(id)?.name == result.lane.name
+  }
+
+  claim if succeeds { result.today == day_of(now) }
   claim if succeeds {
     is_permutation(result.promises.map(record => record.version.id), saved.map(row => row.0))
   }

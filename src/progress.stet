@@ -72,6 +72,7 @@ pub fn History.has_answered(self, resident_id: Str, answer: Act) -> Bool {
 
 // The confirmation that settles it, which is the first by a second person.
 pub fn History.second_confirmation(self) -> Step? {
+  // Two people have confirmed as of this step, and hadn't before it. -1 stands for the report.
   claim if result is some(settling) {
     any at in 0..@answers().size {
       @answers()[at] == settling
@@ -115,12 +116,11 @@ pub fn History.is_overdue(self, today: Date) -> Bool {
 
 // Every date that has been promised, from the first to the one that stands now.
 pub fn History.dates(self) -> List<Date> {
+  claim result == [@promise.first_date] + moved_to(@steps)
   claim result.first() == @promise.first_date
   claim every step in @steps {
     if step.act is :moved(date, _) { result.has(date) }
   }
-
-  claim result == [@promise.first_date] + moved_to(@steps)
 
   var promised: List<Date> = [@promise.first_date]
   for step in @steps {

@@ -77,7 +77,9 @@ pub spec fn Record.tells(self, past: History, today: Date) -> Bool {
 
 // The same, of the saved promise whose id it has.
 pub spec fn Record.is_true(self, db: State, today: Date) -> Bool {
-  history(db, @version.id) is some(past) and @tells(past, today)
+  history(db, @version.id) is some(past)
+    and @tells(past, today)
+    and db.lanes.row(@lane.id)?.name == @lane.name
 }
 
 pub fn of(db: State, id: Str, past: History, today: Date) -> Record {

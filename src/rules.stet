@@ -129,17 +129,23 @@ fn is_in_turn(past: History, act: Act, now: Moment) -> Bool {
   match (act, past.stage()) {
     (:moved(_, _) | :reported(_), :open | :disputed) => true
     (:confirmed | :disputed, :reported) | (:disputed, :disputed) => true
-    (:confirmed | :disputed, :kept) => past.second_confirmation() is some(settling)
-      and days_between(day_of(settling.at), day_of(now)) <= 7
+    (:confirmed | :disputed, :kept) =>
+      past.second_confirmation() is some(settling) and days_from(settling.at, day_of(now)) <= 7
     else => false
   }
 }
 
 fn is_repeated(past: History, step: Step) -> Bool {
-  step.act is :confirmed | :disputed and past.has_answered(step.author_id, step.act)
+  step.act is :confirmed | :disputed
+    and past.answers().any(other => other.author_id == step.author_id and other.act == step.act)
 }
 
-fn is_in_reach(date: Date, now: Moment) -> Bool { 0 <= days_between(day_of(now), date) <= 730 }
+fn is_in_reach(date: Date, now: Moment) -> Bool { 0 <= days_from(now, date) <= 730 }
+
+// The mutations use `days_between`, so these rules don't.
+fn days_from(start: Moment, date: Date) -> Int {
+  Int(date.day_number()) - day_of(start).day_number()
+}
 
 fn lane_answers(before: State, after: State, tx: Tx) -> Bool {
   after.steps.all_changes(before.steps, (key, _, step) => {

@@ -10,7 +10,7 @@ import server/members
 import server/private_rows { Private }
 import server/saved_state { Tx }
 import server/store
-import ./days { day_of, days_between }
+import ./days { day_of }
 import ./progress { History }
 import ./records
 import ./roles
