@@ -45,6 +45,10 @@ pub data Thread {
 }
 
 export query one(user: User, db: State, now: Now, id: Text) -> Thread {
+  claim if succeeds {
+    every card in result.promises { card.record.is_true(db, day_of(now)) }
+  }
+
   member = access.member(db, user)
   saved = access.thread(db, member, id)
   promise_ids = db.promises.all_with_key(it => it.thread, id).keys()
