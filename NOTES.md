@@ -11,7 +11,11 @@ SPEC.md is silent on these. Each has the answer that the app gives today.
    blamed for the time that residents took to answer. They're asked whether it was done by that day.
 3. **Who says that someone lives in a lane?** An organizer, who should be from the residents'
    association and not from the project. The app can't tell that two accounts are one person, so
-   "two different residents" is only as true as the organizers are careful.
+   "two different residents" is only as true as the organizers are careful and honest. One organizer
+   can invite two addresses of their own, put both in a lane, and confirm a reported promise from them.
+   The lane sees those names in the thread and has a week to dispute it, though the same organizer
+   could disable whoever would. **Should it take two organizers to place a resident, or should only
+   those who lived there before a report answer it?** Today neither is required.
 4. **Can a promise be canceled, or a slip in it corrected?** No, since either would be a way to hide a
    broken one. The form shows the promise and asks before it's made.
 5. **Does a confirmation still count if its author later moves away, is disabled or is hired?** Yes.
@@ -32,15 +36,20 @@ Liaisons and organizers are both *staff*.
 
 ### Promises
 - A promise counts as kept only after two different residents of its lane confirm it.
-- Staff can never confirm or dispute a promise. Nor can anyone who has ever been staff.
+- Staff can never confirm or dispute a promise. Nor can any account that has ever been staff.
 - Lateness is always measured from the first date promised, however often the date has been moved.
 - Moving a date takes a reason, and leaves the old date showing.
 - No promise, move, report, confirmation or dispute is ever changed or taken off the record.
 - Only a liaison makes a promise, moves its date or reports it done.
-- Nothing that staff do can take a promise off the overdue list.
+- Each step goes at the end of its promise's record, and every promise and step has its real author and time.
+- Only the confirmations of two resident accounts take a promise off the overdue list. No move, report or
+  removal does, or makes it less late. **This stops at accounts:** organizers decide which ones are the
+  lane's, so it doesn't hold against an organizer who invents residents or moves friends in (question 3).
+- The public board counts each promise once, in its own lane, and shows it as it's saved.
 
 ### People
 - Nobody writes or answers in someone else's name.
+- Removing a post changes only its words, and its mark says truly whether its author or an organizer did it.
 - Only an organizer says who lives in which lane, and nobody lives in two.
 - The public board never says which resident did something, or shows anything that one wrote.
 - Where a newcomer lives is shown only to them and to organizers.
@@ -49,7 +58,8 @@ Liaisons and organizers are both *staff*.
 - A day is a day in Brasília time (UTC−3). "By Friday" is on time until Friday's midnight.
 - A date that's promised, or moved to, is from today to 730 days ahead, which catches a mistyped year.
 - A promise's words and a move's reason have to show something. Invisible characters alone are refused.
-- A date can't be moved while the lane is checking a report, or once the promise is kept.
+- A date can't be moved, or the work reported again, while the lane is checking a report or once the
+  promise is kept.
 - A promise counts as moved for good, so it can be both moved and kept, or both moved and overdue.
 - A dispute takes a reason. Confirmations of a disputed report don't carry over to the next one.
 - A kept promise can be disputed through the seventh day after its second confirmation, even by someone

@@ -14,26 +14,47 @@ Those two settings add the first organizer, who should be from the residents' as
 
 ## What's proved
 Of every change that the server can save (src/rules.stet):
-- A promise, with its first date, is never changed or erased. Nor is a move, a report, a confirmation or a dispute, and each of those has its real author and time.
-- Only a liaison makes a promise, moves its date or reports it done.
-- Only a resident of the promise's lane confirms or disputes it, and never someone who is staff or is on record as having been.
-- Only an organizer says who lives in which lane.
-- Nobody posts in another's name, and all that can happen to a post's words is that its author or an organizer removes them.
+- A promise, with its first date, is never changed or erased. Nor is a move, a report, a confirmation or a dispute. All of them have their real author and time.
+- Only a liaison makes a promise, moves its date or reports it done. The date is from today to 730 days ahead, and a promise's words and a move's reason have a visible character.
+- Only a resident of the promise's lane confirms or disputes it, and never an account that is or has been staff. An account goes on record for good when it's given a staff role or acts as staff, which includes the first organizer.
+- A step is only added in its turn. There's no move or report while the lane is checking or once it's kept, no answer before a report, and no confirmation of a disputed one. Nobody gives a report the same answer twice, and nothing is added after a kept promise's seventh day.
+- Only an organizer says who lives in which lane, or names a lane. No lane is removed, and a promise is made to its thread's lane, which exists.
+- A post has its real author, role and time. All that can happen to it is that its words give way to a mark, which says truly whether its author or an organizer removed them.
+- Only its owner or an organizer changes a person's name, or a request to join a lane.
 
 Of any promise's history (src/progress.stet):
-- It's kept just when two different people have confirmed its latest report, and nobody has disputed that.
-- Its lateness runs from its first date to today, or once it's kept, to the day of that report. No move or report makes an overdue promise any less late.
-- Its list of dates begins with the first, and has every date that it was moved to.
+- It's kept just when two different accounts have confirmed its latest report, and nobody has disputed that.
+- Its lateness runs from its first date to today, or once it's kept, to the day of that report. Days are Brasília's.
+- A move or a report at its end doesn't get it kept, or make it less late if it's overdue.
+- Its list of dates is the first, and then each that it was moved to, in order.
+
+Of what the public is sent (src/records.stet, src/board.stet and src/privacy.stet):
+- A promise's history has all of its saved steps, in the order of their ids, and no other's. Its record gives that history's words, lane, dates, stage, lateness and events, both on the board and in a thread.
+- A lane's page lists each of that lane's promises once, and no others.
+- The board has one row for each lane. Each figure counts just the saved promises of that lane that it should, and the totals count every promise once.
+- The longest overdue list has only overdue promises, and has three if there are that many.
+- No reply of the board, and no refusal, depends on people's names, homes, requests, threads, posts or photos.
+
+## Where the proofs stop
+- **They're about accounts, and not people.** Nothing can show that two accounts are two people, or that a resident's isn't a staff member's second one. An organizer who invites two addresses of their own and puts them in a lane can get a reported promise kept, which takes it off the overdue list. Question 3 in NOTES.md has more, and src/promises.tests plays it out. Whoever runs the server, or its mail, is trusted too.
+- The rules are about changes, so they say nothing of rows that an earlier release saved. An invisible reason from then still loads.
+- They take Stet's store, sign-in and clock on trust, and say nothing of a call that panics. They end at what a query returns, before the page draws it.
+- The rules would hold of a server that refused everything. It's proved that the check of who may act lets a liaison move or report a promise that's with the project, and a resident answer a report that's waiting for their lane. That the whole request then succeeds is only tested.
 
 ## What's checked, or only tested
-That anyone whom an organizer makes staff is put on record, and that a move has a reason, are checked on every save. These are only tested:
-- That the first organizer is put on record as staff too.
-- Loading a promise's history from the store, the board's counts, what day it is in Brazil, and everything on the page.
-- When each step is allowed, such as the week for disputing a kept promise.
-- Privacy. Tests compare all that outsiders are sent with and without a resident's name, words, home or email address. A liaison could still type a name into a promise.
-- People acting at once, screens that are out of date, lost replies, crashes and restarts.
+These are checked on every save, and a change that breaks one saves nothing:
+- A step goes at the end of its promise's history, one at a time. The proof that staff can't shorten a delay rests on this.
+- A thread starts in its author's lane and stays there, and its title can only be erased, by its author or an organizer.
+- A photo is added in its sender's name, is never swapped, and is removed only by them or an organizer.
 
-Nothing can show that two accounts are two people. That rests on the organizers. No native speaker has read the Portuguese.
+These are only tested:
+- Which characters count as visible.
+- The order of the lists, and so which three promises are the longest overdue. A thread's status in the forum, the "For you" lists, and everything on the page.
+- The rest of privacy, such as which resident gave an answer. Tests compare all that outsiders are sent with and without a resident's name, words, home or email address. A liaison could still type a name into a promise.
+- Whole stories, with moves, answers, changes of role and crashes, which src/model.tests generates and compares with a plain model.
+- People acting at once, screens that are out of date, lost replies and restarts.
+
+No native speaker has read the Portuguese.
 
 ## Finding your way
 - src/state.stet has the data, src/rules.stet its rules, and src/access.stet who may do what. src/progress.stet works out where a promise stands. Most other files in src/ export what a screen calls.

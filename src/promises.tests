@@ -2,6 +2,7 @@ import calls { Edit, ExportCall }
 import tasks
 import server/scenarios { TestClient, anonymous, start, wait }
 import ./account { joined, signed_in }
+import ./board
 import ./neighborhood { visit }
 import ./people { id_of, invited }
 import ./progress { Stage, march }
@@ -138,6 +139,54 @@ test "nor can someone who was staff and did nothing, however they came by the ro
           == "Nobody who is or has been staff can confirm or dispute a promise."
       }
     }
+  })
+}
+
+// ## Where the rules stop
+
+test "an overdue promise stays so when its posts are removed, or its people moved, hired or disabled" {
+  visit(here => {
+    here.promise_friday()
+    wait(24h * 7)
+    here.lia.send(call_for(:move, here.seen()))
+    here.report()
+    here.confirm(here.bia)
+    shown = anonymous().send(Server.board.lane(here.sol))
+    expect shown.tally.overdue == 1 and shown.promises[0].days_late == 3
+
+    for post in here.olga.send(Server.threads.one(here.trench)).posts {
+      here.olga.send(Server.threads.remove_post(here.trench, post.id))
+    }
+
+    _ = here.olga.send(Server.residents.place(id_of(here.olga, "Ana"), Edit.of(here.sol, here.paz)))
+    here.olga.send(Server.people.set_role(id_of(here.olga, "Bia"), :liaison))
+    for name in ["Caio", "Lia"] {
+      here.olga.send(Server.people.set_disabled(id_of(here.olga, name), true))
+    }
+
+    expect anonymous().send(Server.board.lane(here.sol)) == shown
+  })
+}
+
+// This is the limit that NOTES.md and README.md describe. If it's ever closed, change them too.
+test "an organizer who invents two residents can get a reported promise kept, in their names" {
+  visit(here => {
+    here.promise_friday()
+    wait(24h * 7)
+    here.report()
+    expect here.record().is_overdue
+    for name in ["Fulano", "Sicrano"] {
+      (invented, id) = invited(name)
+      _ = here.olga.send(Server.residents.place(id, Edit.of("", here.sol)))
+      here.confirm(invented)
+    }
+
+    card = copy here.ana.send(Server.threads.one(here.trench)).promises[0]
+    expect card.record.stage is :kept and not card.record.is_overdue and card.record.days_late == 3
+    expect card.authors == ["Lia", "Fulano", "Sicrano"]
+
+    here.ana.send(call_for(:dispute, here.seen()))
+    expect here.record().is_overdue
   })
 }
 
