@@ -60,7 +60,7 @@ pub fn History.answers(self) -> [Step] {
     if is_latest_report(@steps, report) { result == @steps[report + 1..] }
   }
 
-  claim if @stage() is :open { result.is_empty() }
+  claim if @steps.all(step => step.act is not :reported(_)) { result.is_empty() }
 
   report = @latest_report() else return []
   @steps[report + 1..]
