@@ -25,6 +25,7 @@ fn swap_private_tables(edit db: State, other: State) {
   db.threads = copy other.threads
   db.posts = copy other.posts
   db.photos = copy other.photos
+  db.usage = copy other.usage
 }
 
 pub fn lane_ignores_residents(

@@ -51,6 +51,9 @@ pub State is saved_state.Stored {
     laid_out =
       tx.keeps_rule("only an organizer names a lane", organizer_names_lanes(before, after, tx))
     proved require laid_out
+    counted =
+      tx.keeps_rule("writing comes out of an allowance", writing_is_counted(before, after, tx))
+    proved require counted
 
     // This rests on `new_id`, whose ids sort in the order that they're made. A proof doesn't know
     // that.
@@ -263,4 +266,30 @@ fn photos_are_own(before: State, after: State, tx: Tx) -> Bool {
 
 fn may_erase(before: State, tx: Tx, author_id: Str) -> Bool {
   is_by(tx, :organizer) or (author_id == tx.user_id and not before.ever_staff.has(author_id))
+}
+
+// ## The daily allowance
+
+// Answers, and a dispute's reason, are free. A resident can give only two to each report, and the
+// report was counted.
+fn writing_is_counted(before: State, after: State, tx: Tx) -> Bool {
+  is_counted = takes_one_write(before, after, tx)
+  after.usage.all_changes(before.usage, (id, _, _) => id == tx.user_id and is_counted)
+    and after.threads.all_changes(before.threads, (_, was, _) => was is not none or is_counted)
+    and after.promises.all_changes(before.promises, (_, _, _) => is_counted)
+    and after.steps.all_changes(before.steps, (_, _, step) => {
+      step?.act is some(:confirmed | :disputed) or is_counted
+    })
+    and after.posts.all_changes(before.posts, (_, old_row, new_row) => {
+      row = new_row else return true
+      old_row is not none
+        or row.read(private_rows.read_as(row.owner))?.about is some(:disputing(_))
+        or is_counted
+    })
+}
+
+fn takes_one_write(before: State, after: State, tx: Tx) -> Bool {
+  day = day_of(tx.now)
+  used = if before.usage.get(tx.user_id) is some(was) and was.day == day { was.writes } else { 0 }
+  used < 300 and after.usage.get(tx.user_id) == Usage { day, writes: used + 1 }
 }

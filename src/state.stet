@@ -123,6 +123,9 @@ pub fn Act.is_answer(self) -> Bool { self is :confirmed | :disputed }
 
 pub data Step { author_id: Text, at: Moment, act: Act }
 
+// How many posts, moves and reports someone added on the last day that they added any.
+pub data Usage { day: Date, writes: Int }
+
 pub type State {
   // By user id. Others are shown these, and not email addresses.
   pub names: store.Table<Text, UserName> = store.Table(),
@@ -143,6 +146,8 @@ pub type State {
 
   // By the promise's id and then the step's, which puts a promise's steps in order.
   pub steps: store.Table<(Text, Text), Step> = store.Table(),
+
+  pub usage: store.Table<Text, Usage> = store.Table(),  // by user id
 }
 
 pub State is store.Tables

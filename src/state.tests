@@ -28,12 +28,19 @@ table role_of(user_id: Str) -> Role {
   else   => :resident
 }
 
-// Returns whether the rules let `user_id` make this edit to the sample.
+// Returns whether the rules let `user_id` make this edit to the sample, as their first of the day.
 fn is_allowed(user_id: Str, make_edit: fn(edit State)) -> Bool {
   is_allowed_in(sample_state(), user_id, make_edit)
 }
 
 fn is_allowed_in(before: State, user_id: Str, make_edit: fn(edit State)) -> Bool {
+  passes_rules(before, user_id, db => {
+    db.usage.put(user_id, Usage { day: day_of(now), writes: 1 })
+    make_edit(edit db)
+  })
+}
+
+fn passes_rules(before: State, user_id: Str, make_edit: fn(edit State)) -> Bool {
   var after = copy before, tx = saved_state.fake_tx(user_id, now, role_of(user_id).rank())
   make_edit(edit after)
   saved_state.run_rules(before, after, edit tx)
@@ -335,4 +342,36 @@ test "a change can't add two steps to a promise" {
 
 test "a step can't be saved for a promise that doesn't exist" {
   expect not is_allowed("lia", db => db.steps.put(("new", "1"), step_by("lia", :reported(""))))
+}
+
+fn sample_with_usage(user_id: Str, usage: Usage) -> State {
+  var sample = sample_state()
+  sample.usage.put(user_id, usage)
+  sample
+}
+
+test "a thread, a post, a promise, a move and a report each take one of the day's 300 writes" {
+  (kind, used, added, day) = (each(0..5), each(299, 300), each(-1, 0, 1), day_of(now))
+  user = if kind < 2 { "ana" } else { "lia" }
+  is_passed = passes_rules(sample_with_usage(user, Usage { day, writes: used }), user, db => {
+    if added != 0 { db.usage.put(user, Usage { day, writes: used + added }) }
+    match kind {
+      0 => db.threads.put("new", thread_by("ana", "sol"))
+      1 => db.posts.put(("trench", "2"), post_by("ana"))
+      2 => db.promises.put("new", promise_by("lia"))
+      3 => db.steps.put(("fill", "2"), step_by("lia", :moved(day, "Rain")))
+      else => db.steps.put(("fill", "2"), step_by("lia", :reported("")))
+    }
+  })
+
+  expect is_passed == (used == 299 and added == 1)
+}
+
+test "an allowance starts over only on a new day, and nobody spends another's" {
+  (today, last_day) = (day_of(now), each(day_of(now), day_of(now - 24h)))
+  before = sample_with_usage("ana", Usage { day: last_day, writes: 300 })
+  expect passes_rules(before, "ana", db => db.usage.put("ana", Usage { day: today, writes: 1 }))
+    == (last_day != today)
+  expect not passes_rules(before, "ana", db => db.usage.remove("ana"))
+  expect not is_allowed("lia", db => db.usage.put("ana", Usage { day: today, writes: 1 }))
 }
