@@ -72,4 +72,6 @@ Liaisons and organizers are both *staff*.
   smaller before sending it, which drops where it was taken. The server keeps whatever picture it's sent.
 - A resident who becomes staff leaves their lane. One who asks for another lane stays in the old one until
   an organizer decides, and either decision erases the address that they gave.
+- An account can add 300 posts, moves and reports a day, in all, so that it can't quickly fill the server.
+  A confirmation or a dispute doesn't count, and is never refused for that.
 - A lane can be renamed but never removed, and no two have the same name.

@@ -21,6 +21,7 @@ Of every change that the server can save (src/rules.stet):
 - Only an organizer says who lives in which lane, or names a lane. No lane is removed, and a promise is made to its thread's lane, which exists.
 - A post has its real author, role and time. All that can happen to it is that its words give way to a mark, which says truly whether its author or an organizer removed them.
 - Only its owner or an organizer changes a person's name, or a request to join a lane.
+- A change that adds a thread, a post, a promise, a move or a report takes one of its author's 300 for the day. A post that's marked as a dispute's reason doesn't.
 
 Of any promise's history (src/progress.stet):
 - It's kept just when two different accounts have confirmed its latest report, and nobody has disputed that.

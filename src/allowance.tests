@@ -1,5 +1,6 @@
 import calls { ExportCall, Seen }
-import server/scenarios { TestClient }
+import tasks
+import server/scenarios { TestClient, kill, start, wait }
 import ./neighborhood { visit }
 import ./progress { march }
 import ./promises
@@ -37,5 +38,39 @@ test "a liaison can't go on adding to the public board" {
     })
 
     expect moves == 299  // The promise itself was one.
+  })
+}
+
+test "a resident who has used up the day's allowance can still confirm and dispute" {
+  visit(here => {
+    here.promise_friday()
+    here.report()
+    _ = count_accepted(here.bia, _ => Server.threads.start(:leak, "A leak", "Again"))
+    here.confirm(here.bia)
+    here.bia.send(Server.promises.dispute(here.seen(), "It has sunk."))
+    expect here.record().stage is :disputed
+  })
+}
+
+test "the allowance is each person's own, outlasts a restart, and comes back at Brazil's midnight" {
+  visit(here => {
+    replying = Server.threads.reply(here.trench, "Again")
+    _ = count_accepted(here.davi, _ => copy replying)
+    here.bia.send(replying)
+    kill()
+    start([])
+    wait(17h + 50m)
+    expect count_accepted(here.davi, _ => copy replying) == 0
+    wait(20m)
+    expect count_accepted(here.davi, _ => copy replying) == 300
+  })
+}
+
+test "replies that are sent at once share the allowance" {
+  visit(here => {
+    replying = Server.threads.reply(here.trench, "Again")
+    for _ in 0..298 { here.davi.send(replying) }
+    replies = tasks.map_index(5, _ => here.davi.post_call(replying))
+    expect replies.map(reply => reply.status()).sorted() == [200, 200, 403, 403, 403]
   })
 }

@@ -5,6 +5,7 @@ import time { Date }
 import server/backend { Tx, User }
 import ./access
 import ./access { Action, Member }
+import ./allowance
 import ./days { day_of, days_between }
 import ./lanes
 import ./progress { History }
@@ -51,6 +52,7 @@ export mutation make(
   })
 
   threads.add_post(edit db, edit tx, member, thread_id, text, about: :promising(id))
+  allowance.spend(edit db, tx)
   id
 }
 
@@ -73,6 +75,7 @@ export mutation move_date(
   }
 
   add_step(edit db, edit tx, seen.value.id, :moved(date, reason))
+  allowance.spend(edit db, tx)
 }
 
 export mutation report_done(
@@ -84,6 +87,7 @@ export mutation report_done(
 ) {
   _ = ready_for(db, access.member(db, user), tx.now, seen, :report)
   add_step(edit db, edit tx, seen.value.id, :reported(note))
+  allowance.spend(edit db, tx)
 }
 
 export mutation confirm(user: User, edit db: State, edit tx: Tx, seen: Seen<Version>) {

@@ -6,6 +6,7 @@ import server/private_rows { Private }
 import ./access
 import ./access { Member }
 import ./account
+import ./allowance
 import ./cards
 import ./cards { Card }
 import ./days { day_of }
@@ -100,11 +101,13 @@ export mutation start(
   })
 
   add_post(edit db, edit tx, member, id, text)
+  allowance.spend(edit db, tx)
   id
 }
 
 export mutation reply(user: User, edit db: State, edit tx: Tx, thread_id: Text, text: Message) {
   add_post(edit db, edit tx, access.member(db, user), thread_id, text)
+  allowance.spend(edit db, tx)
 }
 
 pub fn add_post(

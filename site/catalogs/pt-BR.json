@@ -411,6 +411,7 @@
   "text: You've already been invited. To choose a password, open the link in your invitation. If that's lost or has expired, ask to be invited again.": "Você já recebeu um convite. Para escolher uma senha, abra o link dele. Se ele se perdeu ou venceu, peça um novo.",
   "text: You've already confirmed this. It takes two different residents.": "Você já confirmou. São precisos dois moradores diferentes.",
   "text: You've already disputed this.": "Você já contestou.",
+  "text: You've reached today's limit on messages. You can write again tomorrow.": "Você chegou ao limite de mensagens de hoje. Amanhã pode escrever de novo.",
   "text: Your account has been created. Please sign in.": "Sua conta foi criada. Agora é só entrar.",
   "text: Your account may have been created. If you can't sign in, try again.": "Sua conta pode ter sido criada. Se não conseguir entrar, tente de novo.",
   "text: Your earlier try may have been saved, so this one wasn't sent. Please check, and try again if you still need to.": "Sua tentativa anterior pode ter sido salva, então esta não foi enviada. Confira e, se ainda precisar, tente de novo.",
