@@ -67,3 +67,18 @@ test "an organizer's count is of the newcomers who are waiting" {
     expect count_on(tab) == ["1"]
   })
 }
+
+test "a resident can finish a dispute though two neighbors confirm while it's being typed" {
+  visit(here => {
+    here.promise_friday()
+    here.report()
+    tab = here.ana.open_tab("/for-you")
+    tab.click("No, it isn't")
+    tab.type("What's still wrong?", "My house has no pipe.")
+    here.confirm(here.bia)
+    here.confirm(here.caio)
+    expect becomes_true(15s, () => count_on(tab).is_empty())
+    tab.click("Send the dispute")
+    expect here.record().stage is :disputed
+  })
+}
