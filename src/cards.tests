@@ -4,6 +4,7 @@ import server/scenarios { TestClient, becomes_true, wait }
 import ./neighborhood { Neighborhood, visit }
 import ./progress { march }
 import ./promises
+import ./threads
 
 with scenarios, test_tabs
 
@@ -167,5 +168,31 @@ test "a second move still names the first date, and on a Saturday offers the Fri
     tab.click("Move the date")
     expect tab.has_text(css("dialog .alert"), "lateness still counts from Friday, March 5, 2027.")
     expect tab.texts(css(".date-field button")) == ["Fri, Mar 12", "Fri, Mar 19", "Fri, Mar 26"]
+  })
+}
+
+test "whatever the neighbors answer meanwhile, a dispute is sent at the first press" {
+  visit(here => {
+    here.promise_friday()
+    here.report()
+    has_confirmed = each(false, true)
+    if has_confirmed { here.confirm(here.ana) }
+    tab = here.ana.open_tab(each("/for-you", "/threads/ID").replace("ID", here.trench))
+    tab.click(if has_confirmed { "Dispute it" } else { "No, it isn't" })
+    tab.type("What's still wrong?", "My house has no pipe.")
+
+    (confirming, disputing) = (each(0..=2), each(false, true))
+    neighbors = [copy here.bia, copy here.caio]
+    for neighbor in neighbors[..confirming] { here.confirm(neighbor) }
+    if disputing {
+      here.caio.send(Server.promises.dispute(here.seen(), "It has sunk."))
+    }
+
+    wait(10s)
+
+    tab.click("Send the dispute")
+    last_post = here.ana.send(Server.threads.one(here.trench)).posts.last() else never
+    expect (last_post.author, last_post.body) == ("Ana", :written("My house has no pipe."))
+    expect here.record().stage is :disputed and tab.count(css("dialog[open]")) == 0
   })
 }
