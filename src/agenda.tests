@@ -82,3 +82,37 @@ test "a resident can finish a dispute though two neighbors confirm while it's be
     expect here.record().stage is :disputed
   })
 }
+
+test "a dispute that's being typed isn't sent against a newer report until it's pressed again" {
+  visit(here => {
+    here.promise_friday()
+    here.report()
+    tab = here.ana.open_tab("/for-you")
+    tab.click("No, it isn't")
+    tab.type("What's still wrong?", "My house has no pipe.")
+    here.bia.send(Server.promises.dispute(here.seen(), "It has sunk."))
+    wait(10s)
+    here.report()
+    wait(10s)
+    tab.click("Send the dispute")
+    expect here.record().stage is :reported and tab.has_text(css("dialog"), "has changed since")
+    tab.click("Send the dispute")
+    expect here.record().stage is :disputed
+  })
+}
+
+test "a liaison moves and reports the promise that they chose on their list" {
+  visit(here => {
+    here.promise_friday()
+    _ = here.lia.send(Server.promises.make(here.trench, "And then.", "Sweep up", march(9)))
+    tab = here.lia.open_tab("/for-you")
+    tab.click(css("#to-do .promise:last-of-type button", text: "Move the date"))
+    tab.type("New date", "2027-03-12")
+    tab.type("Why is it moving?", "It rained.")
+    tab.click("Move it")
+    tab.click(css("#to-do .promise:first-of-type button", text: "Report it done"))
+    tab.click("Ask the lane to check")
+    expect tab.texts(css("#with-lanes h3")) == ["Close the trench"]
+    expect tab.texts(css("#to-do .badge")) == ["Not due yet", "Moved once"]
+  })
+}

@@ -1,6 +1,5 @@
 // Where people land when they sign in. It shows what's waiting for them.
 import messages
-import time { Date }
 import ../../src/account
 import ../../src/agenda
 import ../../src/cards { Card }
@@ -10,7 +9,7 @@ import ./forum_screens { ReportLink }
 import ./lane_request { LaneRequest }
 import ./layout { Layout }
 import ./newcomers { Newcomers }
-import ./promise_actions { PromiseActions }
+import ./promise_actions { FormDialog, OpenForm, PromiseActions }
 import ./promise_view { PromiseView }
 import ./thread_list { ThreadList }
 import ./words
@@ -41,6 +40,7 @@ view ForYouScreen() at "/for-you" in Layout {
   live page = await Server.agenda.mine()
   live request = await Server.residents.my_request()
   live signed_in = await Server.account.me()
+  var open_form: OpenForm? = none
 
   me = @signed_in else return
 
@@ -62,15 +62,16 @@ view ForYouScreen() at "/for-you" in Layout {
         title={say(:to_check)}
         empty={say(:nothing_to_check)}
         cards={to_check}
-        today={@page.today}
+        on.open={@open_form = value}
       />
       <Promises
         id="owed"
         title={say(:in_your_lane)}
         empty={say(:nothing_owed)}
         cards={others}
-        today={@page.today}
+        on.open={@open_form = value}
       />
+      <FormDialog open_form={edit @open_form} cards={to_check + others} today={@page.today}/>
     }
     :liaison(unanswered, to_do, with_lanes) => {
       <section>
@@ -82,15 +83,16 @@ view ForYouScreen() at "/for-you" in Layout {
         title={say(:to_do)}
         empty={say(:nothing_to_do)}
         cards={to_do}
-        today={@page.today}
+        on.open={@open_form = value}
       />
       <Promises
         id="with-lanes"
         title={say(:with_lanes)}
         empty={say(:none_with_lanes)}
         cards={with_lanes}
-        today={@page.today}
+        on.open={@open_form = value}
       />
+      <FormDialog open_form={edit @open_form} cards={to_do + with_lanes} today={@page.today}/>
     }
     :organizer(_) => {
       <FirstSteps/>
@@ -111,14 +113,14 @@ view FirstSteps() {
   }
 }
 
-view Promises(title: Str, empty: Str, cards: List<Card>, today: Date, ...section) {
+view Promises(title: Str, empty: Str, cards: List<Card>, on.open: OpenForm, ...section) {
   <section ...>
     <h2>{title}</h2>
     <div class="promise-grid">
       if cards.is_empty() { <p class="empty">{empty}</p> }
       for card in cards {
         <PromiseView record={card.record}>
-          <PromiseActions card={card} today={today}/>
+          <PromiseActions card={card} on.open={on.open(value)}/>
           <a href="/threads/{card.record.thread_id}">{say(:thread_in(card.record.lane.name))}</a>
         </PromiseView>
       }

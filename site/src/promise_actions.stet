@@ -29,9 +29,14 @@ table Say                  | text: Literal? {
 
 Say is translated
 
-pub view PromiseActions(card: Card, today: Date) {
+// A form that someone has opened, and its promise as it was then. The screen keeps this, and not
+// the card, since a neighbor's answer can move the card to another list or take it off the screen.
+pub data OpenForm { action: Action, record: Record }
+
+pub view PromiseActions(card: Card, on.open: OpenForm) {
   live decision = calls.deciding_on(card.record.version)
-  var open_form: Action? = none
+
+  fn open(action: Action) { on.open(OpenForm { action, record: card.record }) }
 
   fn confirm() {
     is_sure = await dialog.confirm(
@@ -52,7 +57,7 @@ pub view PromiseActions(card: Card, today: Date) {
         <button class="primary" on.click={await confirm()}>
           <Icon name={icons.check}/>{say(:confirm)}
         </button>
-        <button on.click={@open_form = :dispute}><Icon name={icons.x}/>{say(:dispute)}</button>
+        <button on.click={open(:dispute)}><Icon name={icons.x}/>{say(:dispute)}</button>
       </div>
     </div>
   } else if card.record.stage is :reported {
@@ -65,14 +70,18 @@ pub view PromiseActions(card: Card, today: Date) {
   if not others.is_empty() {
     <div class="row">
       for action in others key action {
-        <button on.click={@open_form = action}>{label(action)}</button>
+        <button on.click={open(action)}>{label(action)}</button>
       }
     </div>
   }
+}
 
-  if @open_form is some(action) {
-    <ActionDialog action={action} record={card.record} today={today} on.close={@open_form = none}/>
-  }
+// The form follows its promise for as long as that's among the screen's cards.
+pub view FormDialog(edit open_form: OpenForm?, cards: List<Card>, today: Date) {
+  opened = @open_form else return
+  record = cards.first_where(card => card.id == opened.record.version.id)?.record else opened.record
+
+  <ActionDialog action={opened.action} record={record} today={today} on.close={@open_form = none}/>
 }
 
 // This has a decision of its own. The card's would refuse a dispute of a report that had arrived

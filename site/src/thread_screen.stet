@@ -3,7 +3,7 @@ import messages
 import ../../src/threads
 import ./layout { Layout }
 import ./post_view { PostView }
-import ./promise_actions { PromiseActions }
+import ./promise_actions { FormDialog, OpenForm, PromiseActions }
 import ./promise_view { PromiseView, Story }
 import ./reply_form { ReplyForm }
 import ./topics
@@ -19,6 +19,7 @@ Say is translated
 
 view ThreadScreen(id: Text) at "/threads/{id}" in Layout {
   live thread = await Server.threads.one(id)
+  var open_form: OpenForm? = none
 
   <title>{words.thread_title(@thread.title)}</title>
   <header class="thread-heading">
@@ -40,7 +41,7 @@ view ThreadScreen(id: Text) at "/threads/{id}" in Layout {
       for card in @thread.promises {
         <PromiseView record={card.record}>
           <Story record={card.record} liaison={card.liaison} authors={card.authors}/>
-          <PromiseActions card={card} today={@thread.today}/>
+          <PromiseActions card={card} on.open={@open_form = value}/>
         </PromiseView>
       }
     </aside>
@@ -49,4 +50,5 @@ view ThreadScreen(id: Text) at "/threads/{id}" in Layout {
       <ReplyForm thread={@thread}/>
     </div>
   </div>
+  <FormDialog open_form={edit @open_form} cards={@thread.promises} today={@thread.today}/>
 }
