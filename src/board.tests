@@ -1,5 +1,6 @@
 import calls { Seen }
 import test_tabs { css, open_tab, role }
+import time { Date }
 import server/scenarios { TestClient, anonymous, kill, start, wait }
 import ./lanes { add_lane }
 import ./main { play }
@@ -151,5 +152,14 @@ test "a lane's summary can be copied, with what's overdue and a link back" with 
       "• Half confirmed: 2 days overdue",
     ]
     expect lines.size == 4 and lines[3].ends_with("/lanes/{here.sol}")
+  })
+}
+
+test "a date that's moved by a year doesn't read as one that's moved by five days" with test_tabs {
+  visit(here => {
+    here.promise_friday()
+    here.lia.send(Server.promises.move_date(here.seen(), Date.of(2028, 3, 10) else never, "Rain"))
+    wait(24h * 8)
+    expect open_tab("/").texts(css(".dates")) == ["Said by Fri, Mar 5, 2027 → Fri, Mar 10, 2028"]
   })
 }
