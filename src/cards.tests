@@ -196,3 +196,33 @@ test "whatever the neighbors answer meanwhile, a dispute is sent at the first pr
     expect here.record().stage is :disputed and tab.count(css("dialog[open]")) == 0
   })
 }
+
+// Returns each "Mar 5" that has no year after it.
+fn days_without_a_year(screen: Str) -> List<Text> {
+  words = screen.replace(",", " ").words().list()
+  var found = List<Text>()
+  for i, word in words {
+    day = words.get(i + 1) else continue
+    is_date = (word.ends_with("Mar") or word.ends_with("March")) and day[0].is_digit()
+    if is_date and words.get(i + 2)?.starts_with("202") != true {
+      found.push("Mar {day.utf8_lossy()}")
+    }
+  }
+
+  found
+}
+
+expect days_without_a_year("by Mar 5, 2027, or March 12. Is") == ["Mar 12."]
+
+// A record stays for years, and is printed and passed around.
+test "every date in a promise's record has its year, on every screen" {
+  visit(here => {
+    here.promise_friday()
+    here.lia.send(Server.promises.move_date(here.seen(), march(12), "It rained."))
+    here.report()
+    wait(24h * 5)
+    paths: List<Text> = ["/", "/lanes/{here.sol}", "/threads/{here.trench}", "/for-you"]
+    screen = here.ana.open_tab(paths[each(0..4)]).screen()
+    expect screen.contains("Mar 5") and days_without_a_year(screen) == []
+  })
+}
