@@ -26,7 +26,7 @@ test "a liaison attaches a promise to a reply, after being asked once more" {
     tab.type("By when?", "2027-03-05")
     tab.click("Reply and promise")
     tab.click("Promise it")
-    expect tab.texts(css(".attachment")) == ["Promised by Fri, Mar 5: Close the trench"]
+    expect tab.texts(css(".attachment")) == ["Promised by Fri, Mar 5, 2027: Close the trench"]
     expect badges(tab) == ["Not due yet"] and tab.value("Your reply") == ""
     expect not here.ana.open_tab("/threads/{here.trench}", browser: "ana")
       .is_visible("Attach a promise")
@@ -41,10 +41,11 @@ test "a moved promise shows every date and reason, and is late from the first" {
     here.lia.send(Server.promises.move_date(here.seen(), march(19), "No gravel."))
 
     tab = here.ana.open_tab("/threads/{here.trench}")
-    expect tab.texts(css(".dates s")) == ["Fri, Mar 5", "Fri, Mar 12"]
-    expect tab.texts(css(".dates b")) == ["Fri, Mar 19"] and tab.texts(css(".leaf strong")) == ["5"]
+    expect tab.texts(css(".dates s")) == ["Fri, Mar 5, 2027", "Fri, Mar 12, 2027"]
+    expect tab.texts(css(".dates b")) == ["Fri, Mar 19, 2027"]
+      and tab.texts(css(".leaf strong")) == ["5"]
     expect badges(tab) == ["4 days overdue", "Moved 2 times"] and tab.count(css(".is-overdue")) == 1
-    expect tab.texts(css(".story time")) == ["Mar 1", "Mar 1", "Mar 9"]
+    expect tab.texts(css(".story time")) == ["3/1/27", "3/1/27", "3/9/27"]
     expect tab.texts(css(".story li > :not(time)")) == [
       "Lia promised it by Friday, March 5, 2027.",
       "Lia moved it to Friday, March 12, 2027.",
@@ -78,7 +79,7 @@ test "a liaison moves a date, and is told when there's no reason or no change" {
     expect tab.is_visible("That's already the promised date.")
     tab.click("Fri, Mar 12")
     tab.click("Move it")
-    expect tab.texts(css(".dates")) == ["Said by Fri, Mar 5 → Fri, Mar 12"]
+    expect tab.texts(css(".dates")) == ["Said by Fri, Mar 5, 2027 → Fri, Mar 12, 2027"]
     expect badges(tab) == ["Not due yet", "Moved once"]
   })
 }
@@ -94,7 +95,7 @@ test "work is reported, disputed, reported again and confirmed, and is late from
     expect davi.count(css(".promise")) == 1 and davi.count(css(".promise button")) == 0
     expect becomes_true(
       15s,
-      () => ana.is_visible("The project says this was done by Mar 1. Is that true?"),
+      () => ana.is_visible("The project says this was done by Mar 1, 2027. Is that true?"),
     )
 
     ana.click("No, it isn't")
@@ -108,7 +109,7 @@ test "work is reported, disputed, reported again and confirmed, and is late from
     wait(24h * 7)
     here.report()
     (bia, caio) = (here.open_thread(here.bia, "bia"), here.open_thread(here.caio, "caio"))
-    expect bia.is_visible("The project says this was done by Mar 8. Is that true?")
+    expect bia.is_visible("The project says this was done by Mar 8, 2027. Is that true?")
     confirm_on(bia)
     expect badges(bia) == ["3 days overdue", "Reported done, 1 of 2 confirmed"]
     expect not bia.is_visible("Yes, it's done")

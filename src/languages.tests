@@ -41,3 +41,17 @@ test "the board's figures all fit a small phone, even with Portuguese's longer w
     expect overdue.x + overdue.width <= 340.0 and not tab.overflows_horizontally(css("html"))
   })
 }
+
+test "a promise's dates fit a small phone in Portuguese" {
+  visit(here => {
+    here.promise_friday()
+    here.report()
+    tab = here.ana.open_tab("/threads/{here.trench}?lang=pt-BR")
+    tab.resize(340, 700)
+    expect tab.texts(css(".dates")) == ["Disseram até sex., 5 de mar. de 2027"]
+    expect tab.texts(css(".story time")) == ["01/03/2027", "01/03/2027"]
+    for part in [css("html"), css(".dates"), css(".story .reported time")] {
+      expect not tab.overflows_horizontally(part)
+    }
+  })
+}

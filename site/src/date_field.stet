@@ -3,7 +3,6 @@
 import locale
 import time { Date }
 import ./layout { Field }
-import ./words
 
 pub view DateField(label: Str, today: Date, edit date: Date?) {
   // Picking a Friday draws the field afresh, which clears any complaint about the last date.
@@ -31,7 +30,7 @@ pub view DateField(label: Str, today: Date, edit date: Date?) {
             @picks += 1
           }
         >
-          {words.day(friday)}
+          "{locale.date(friday, :short_weekday)}, {locale.date(friday, :month_and_day)}"
         </button>
       }
     </div>

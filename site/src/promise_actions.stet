@@ -112,5 +112,5 @@ fn label(action: Action) -> Text {
 fn reported_on(card: Card) -> Text {
   report = card.record.events.last_where(event => event.act is :reported(_))
     else panic("it has been reported")
-  locale.date(report.day, :month_and_day)
+  locale.date(report.day)
 }

@@ -115,7 +115,7 @@ view EventLine(event: Event, author: Text?) {
 
 view StoryLine(day: Date, quote: Str = "", children: view(), ...li) {
   <li ...>
-    <time class="muted" datetime="{day}">{locale.date(day, :month_and_day)}</time>
+    <time class="muted" datetime="{day}">{locale.date(day, :short)}</time>
     <p>children()</p>
     if not quote.is_blank() { <q class="written">{quote}</q> }
   </li>

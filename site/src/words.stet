@@ -29,9 +29,7 @@ pub fn standing(of_person: Role, lane: Str?) -> Text {
   if lane is some(name) { say(:resident_of(name)) } else { say(:newcomer) }
 }
 
-// People remember a promise by its weekday, so that comes first, as in "Fri, Mar 5".
-pub fn day(date: Date) -> Text {
-  "{locale.date(date, :short_weekday)}, {locale.date(date, :month_and_day)}"
-}
+// People remember a promise by its weekday, so that comes first, as in "Fri, Mar 5, 2027".
+pub fn day(date: Date) -> Text { "{locale.date(date, :short_weekday)}, {locale.date(date)}" }
 
 pub fn thread_title(title: Str?) -> Text { title else say(:removed_thread) }
