@@ -51,6 +51,8 @@ pub State is saved_state.Stored {
     laid_out =
       tx.keeps_rule("only an organizer names a lane", organizer_names_lanes(before, after, tx))
     proved require laid_out
+    legible = tx.keeps_rule("what's written can be seen", writing_is_visible(before, after))
+    proved require legible
     counted =
       tx.keeps_rule("writing comes out of an allowance", writing_is_counted(before, after, tx))
     proved require counted
@@ -268,7 +270,30 @@ fn may_erase(before: State, tx: Tx, author_id: Str) -> Bool {
   is_by(tx, :organizer) or (author_id == tx.user_id and not before.ever_staff.has(author_id))
 }
 
-// ## The daily allowance
+// ## Writing
+
+// The rules on promises cover what a liaison writes on one. A thread that was saved with an
+// invisible title can still be replied to, and such a post can still be removed.
+fn writing_is_visible(before: State, after: State) -> Bool {
+  after.names.all_changes(before.names, (_, _, name) => is_visible(name else return true))
+    and after.lanes.all_changes(
+      before.lanes,
+      (_, _, lane) => is_visible(lane?.name else return true),
+    )
+    and after.requests.all_changes(before.requests, (id, _, row) => {
+      stored = row else return true
+      some(:waiting(_, address)) = stored.read(private_rows.read_as(id)) else return true
+      is_visible(address)
+    })
+    and after.threads.all_changes(before.threads, (_, was, thread) => {
+      was is not none or is_visible(thread?.title else "")
+    })
+    and after.posts.all_changes(before.posts, (_, _, row) => {
+      stored = row else return true
+      some(:written(text)) = stored.read(private_rows.read_as(stored.owner))?.body else return true
+      is_visible(text)
+    })
+}
 
 // Answers, and a dispute's reason, are free. A resident can give only two to each report, and the
 // report was counted.

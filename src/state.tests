@@ -290,6 +290,30 @@ test "a promise's words, and a move's reason, have to be visible" {
   expect not is_allowed("lia", db => db.promises.put("new", wordless))
 }
 
+test "so do a name, a lane's name, an address, a title and a post" {
+  (text, is_seen) = each(("Sol", true), ("\u{3164}", false))
+  expect is_allowed("ana", db => db.names.put("ana", text)) == is_seen
+  expect is_allowed("olga", db => db.lanes.put("new", Lane { name: text })) == is_seen
+  expect is_allowed(
+    "rui",
+    db => db.requests.put("rui", Private("rui", Request.waiting("sol", text))),
+  ) == is_seen
+  expect is_allowed("ana", db => db.threads.put("new", Thread {
+    ..thread_by("ana", "sol"),
+    title: text,
+  })) == is_seen
+
+  expect is_allowed("ana", db => db.posts.put(("trench", "2"), post_by("ana", :written(text))))
+    == is_seen
+}
+
+test "a thread that was saved with an invisible title can still be replied to" {
+  var before = sample_state(), thread = Thread { ..thread_by("ana", "sol"), title: "\u{3164}" }
+  before.threads.put("trench", thread)
+  thread.is_answered = true
+  expect is_allowed_in(before, "lia", db => db.threads.put("trench", thread))
+}
+
 test "only its lane's residents answer a promise, and never staff" {
   (act, user) = (each(Act.confirmed, Act.disputed), each("ana", "bia", "rui", "edu", "lia", "olga"))
   expect may_add(user, step_by(user, act)) == (user == "ana")
