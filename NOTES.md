@@ -57,7 +57,7 @@ Liaisons and organizers are both *staff*.
 ## Other rules
 - A day is a day in Brasília time (UTC−3). "By Friday" is on time until Friday's midnight.
 - A date that's promised, or moved to, is from today to 730 days ahead, which catches a mistyped year.
-- A promise's words and a move's reason have to show something. Invisible characters alone are refused.
+- Whatever has to be filled in has to show something. Invisible characters alone are refused.
 - A date can't be moved, or the work reported again, while the lane is checking a report or once the
   promise is kept.
 - A promise counts as moved for good, so it can be both moved and kept, or both moved and overdue.

@@ -15,12 +15,13 @@ Those two settings add the first organizer, who should be from the residents' as
 ## What's proved
 Of every change that the server can save (src/rules.stet):
 - A promise, with its first date, is never changed or erased. Nor is a move, a report, a confirmation or a dispute. All of them have their real author and time.
-- Only a liaison makes a promise, moves its date or reports it done. The date is from today to 730 days ahead, and a promise's words and a move's reason have a visible character.
+- Only a liaison makes a promise, moves its date or reports it done. The date is from today to 730 days ahead.
 - Only a resident of the promise's lane confirms or disputes it, and never an account that is or has been staff. An account goes on record for good when it's given a staff role or acts as staff, which includes the first organizer.
 - A step is only added in its turn. There's no move or report while the lane is checking or once it's kept, no answer before a report, and no confirmation of a disputed one. Nobody gives a report the same answer twice, and nothing is added after a kept promise's seventh day.
 - Only an organizer says who lives in which lane, or names a lane. No lane is removed, and a promise is made to its thread's lane, which exists.
 - A post has its real author, role and time. All that can happen to it is that its words give way to a mark, which says truly whether its author or an organizer removed them.
 - Only its owner or an organizer changes a person's name, or a request to join a lane.
+- A promise's words, a move's reason, a post, a title, an address and a person's or a lane's name each have a visible character.
 - A change that adds a thread, a post, a promise, a move or a report takes one of its author's 300 for the day. A post that's marked as a dispute's reason doesn't.
 
 Of any promise's history (src/progress.stet):
@@ -38,7 +39,7 @@ Of what the public is sent (src/records.stet, src/board.stet and src/privacy.ste
 
 ## Where the proofs stop
 - **They're about accounts, and not people.** Nothing can show that two accounts are two people, or that a resident's isn't a staff member's second one. An organizer who invites two addresses of their own and puts them in a lane can get a reported promise kept, which takes it off the overdue list. Question 3 in NOTES.md has more, and src/promises.tests plays it out. Whoever runs the server, or its mail, is trusted too.
-- The rules are about changes, so they say nothing of rows that an earlier release saved. An invisible reason from then still loads.
+- The rules are about changes, so they say nothing of rows that an earlier release saved. Invisible text from then still loads.
 - They take Stet's store, sign-in and clock on trust, and say nothing of a call that panics. They end at what a query returns, before the page draws it.
 - The rules would hold of a server that refused everything. It's proved that the check of who may act lets a liaison move or report a promise that's with the project, and a resident answer a report that's waiting for their lane. That the whole request then succeeds is only tested.
 

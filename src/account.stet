@@ -9,6 +9,7 @@ import ./residents
 import ./roles
 import ./roles { Role }
 import ./state { database, State }
+import ./visible { check_visible }
 
 pub type UserName = state.UserName
 
@@ -42,6 +43,7 @@ export mutation join(
   safe to repeat
 
   if not anyone_may_join { fail calls.forbidden("You need an invitation to join.") }
+  check_visible(name, "name")
   account_mail.check_can_send()
   backend.sign_up_with_code(edit session, email, password, code, database, (draft, user) => {
     draft.state.names.insert(user.id, name)

@@ -4,6 +4,7 @@ import unicode
 import server/backend { Staff, Tx, User }
 import ./access
 import ./state { State }
+import ./visible { check_visible }
 
 pub type LaneName = state.LaneName
 
@@ -47,6 +48,7 @@ export mutation rename(staff: Staff, edit db: State, id: Text, name: Edit<LaneNa
 }
 
 fn save(edit db: State, id: Str, name: LaneName) {
+  check_visible(name, "name")
   if db.lanes.find(it => it.name, unicode.name_key(name)) is some((other_id, _))
       and other_id != id {
     fail calls.invalid("There's already a lane with that name.")

@@ -15,6 +15,7 @@ import ./residents
 import ./roles
 import ./roles { Role }
 import ./state { database, State }
+import ./visible { check_visible }
 
 // If the role went to whoever joined first, a stranger could take over a new server. If no
 // organizer can sign in, a new ADMIN_EMAIL adds another, who can then disable the old ones.
@@ -75,6 +76,7 @@ data Invitation { name: UserName, email: Text, role: Role, lane_id: Text? }
 Invitation is backend.Change {
   fn save(self, staff: Staff, edit db: State, edit tx: Tx) {
     access.check_organizer(staff)
+    check_visible(@name, "name")
     member = password_reset.invite(edit tx, @email, members.as_staff(staff), database)
     give_role(staff, edit db, edit tx, member.id, @role)
     db.names.put(member.id, @name)

@@ -14,7 +14,7 @@ import ./records { Version }
 import ./state { Act, Promise, State, Step }
 import ./threads
 import ./threads { Message }
-import ./visible { is_visible }
+import ./visible { check_visible }
 
 pub type Commitment = state.Commitment
 pub type Reason = state.Reason
@@ -36,9 +36,7 @@ export mutation make(
   member = access.member(db, user)
   access.check_liaison(member)
   check_date(date, day_of(tx.now))
-  if not is_visible(what) {
-    fail calls.invalid("Say what will be done, in up to 160 characters.", field: "what")
-  }
+  check_visible(what, "what")
 
   id = tx.new_id()
   lane_id = lanes.known(db, access.thread(db, member, thread_id).lane_id).id
@@ -70,10 +68,7 @@ export mutation move_date(
     fail calls.invalid("That's already the promised date.", field: "date")
   }
 
-  if not is_visible(reason) {
-    fail calls.invalid("Give a reason, in up to 500 characters.", field: "reason")
-  }
-
+  check_visible(reason, "reason")
   add_step(edit db, edit tx, seen.value.id, :moved(date, reason))
   allowance.spend(edit db, tx)
 }

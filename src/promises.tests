@@ -234,11 +234,11 @@ test "a reason or a promise that would show as nothing is refused" {
     here.promise_friday()
     for unseen in ["\u{200b}", "\u{200e}", "\u{ad}", "\u{3164}", "\u{2800} \u{2060}"] {
       moving = Server.promises.move_date(here.seen(), march(12), Reason.of(unseen) else never)
-      expect refusal(here.lia, moving) == "Give a reason, in up to 500 characters."
+      expect refusal(here.lia, moving) == "Write something that can be seen."
     }
 
     expect here.lia.send(Server.promises.make(here.trench, "Soon.", "\u{200e}", march(5))) fails e
-      and e.message == "Say what will be done, in up to 160 characters."
+      and e.message == "Write something that can be seen."
     expect here.record().moves.is_empty()
   })
 }

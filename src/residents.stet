@@ -7,6 +7,7 @@ import ./account
 import ./lanes
 import ./lanes { Lane }
 import ./state { database, Request, State }
+import ./visible { check_visible }
 
 pub type Address = state.Address
 
@@ -23,6 +24,7 @@ export query my_request(user: User, db: State) -> MyRequest {
 // A resident who has moved asks in the same way, and stays in their old lane until it's decided.
 export mutation ask(user: User, edit db: State, lane_id: Text, address: Address) {
   access.check_may_live_in_a_lane(user.role)
+  check_visible(address, "address")
   lane = lanes.find(db, lane_id)
   db.requests.put(user.id, Private(user.id, Request.waiting(lane.id, address)))
 }

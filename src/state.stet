@@ -17,7 +17,8 @@ import ./roles
 import ./roles { Role }
 import ./visible { is_visible }
 
-// A form shows the message that follows each `where`.
+// A form shows the message that follows each `where`. New text, other than a Note, also has to be
+// visible. That's in rules.stet, since a narrower type couldn't read rows that are saved already.
 pub type UserName = Text
   where not it.is_blank() and it.char_count() <= 100, "Enter a name of up to 100 characters."
 
@@ -83,9 +84,7 @@ pub PhotoIndexes is store.Indexes<Text, Photo> {
   fn add_keys(edit self, _id: Text, photo: Photo) { @post.add(photo.post_id) }
 }
 
-// What a liaison writes on a promise, all of which is public. A new Commitment or Reason also has
-// to be visible. That's in rules.stet, since a narrower type couldn't read rows that are saved
-// already.
+// What a liaison writes on a promise, all of which is public.
 pub type Commitment = Text
   where not it.is_blank() and it.char_count() <= 160,
     "Say what will be done, in up to 160 characters."

@@ -15,6 +15,7 @@ import ./lanes { Lane }
 import ./photos
 import ./roles { Role }
 import ./state { About, State }
+import ./visible { check_visible }
 
 pub type Topic = state.Topic
 pub type Title = state.Title
@@ -90,6 +91,7 @@ export mutation start(
   text: Message,
 ) -> Text {
   member = access.member(db, user)
+  check_visible(title, "title")
   id = tx.new_id()
   db.threads.insert(id, state.Thread {
     lane_id: access.own_lane(member),
@@ -119,6 +121,7 @@ pub fn add_post(
   about: About = :nothing,
 ) {
   var thread = access.thread(db, member, thread_id)
+  check_visible(text, "text")
   thread.active_at = tx.now
   if member.role is :liaison { thread.is_answered = true }
   db.threads.put(thread_id, thread)

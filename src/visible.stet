@@ -1,11 +1,20 @@
-// Whether a reader would see anything of a text. `is_blank` isn't enough for what has to be said in
-// public, since it lets through direction marks, soft hyphens and the like.
+// Whether a reader would see anything of a text. `is_blank` isn't enough, since it lets through
+// direction marks, soft hyphens and the like.
+import calls
 import unicode
 
 // Unicode counts this as a symbol, but it's drawn as nothing.
 const braille_blank = '\u{2800}'
 
 pub fn is_visible(text: Str) -> Bool { text.chars.any(c => leaves_ink(c)) }
+
+pub fn check_visible(text: Str, field: Str) {
+  claim succeeds == is_visible(text)
+
+  if not is_visible(text) {
+    fail calls.invalid("Write something that can be seen.", field: field)
+  }
+}
 
 fn leaves_ink(c: Char) -> Bool {
   unicode.is_printable(c)

@@ -4,6 +4,7 @@ import ./account
 import ./lanes
 import ./neighborhood { visit }
 import ./people
+import ./progress { march }
 import ./promises
 import ./residents
 import ./threads
@@ -35,6 +36,7 @@ test "nor may a name, a lane, an address, a title or a post show as nothing" {
     }
 
     for (sender, call, field) in [
+      (copy here.lia, Server.promises.make(here.trench, unseen, "Close it", march(5)), "text"),
       (copy here.olga, Server.lanes.add(unseen), "name"),
       (copy here.ana, Server.threads.start(:leak, unseen, "It smells."), "title"),
       (copy here.ana, Server.threads.start(:leak, "A leak", unseen), "text"),

@@ -402,6 +402,7 @@
   "text: Waiting for the server. Please keep this page open.": "Esperando o servidor. Deixe esta página aberta.",
   "text: What you had typed here has been put back.": "O que você tinha escrito aqui foi recuperado.",
   "text: Write a message of up to 4,000 characters.": "Escreva uma mensagem de até 4.000 caracteres.",
+  "text: Write something that can be seen.": "Escreva algo que dê para ver.",
   "text: You can only add photos to your own posts.": "Você só pode colocar fotos nas suas próprias mensagens.",
   "text: You don't have enough storage left for that.": "Você não tem mais espaço para isso.",
   "text: You need an invitation to join.": "Você precisa de um convite para participar.",
