@@ -40,3 +40,11 @@ test "an organizer sees how many in each lane could confirm, and renames one" wi
     expect tab.texts(css("main li a")) == ["Travessa da Paz", "Viela do Sol"]
   })
 }
+
+test "a second space doesn't make a new lane" {
+  play(() => {
+    _ = add_lane("Beco do Sol")
+    expect add_lane("Beco  do Sol") fails e
+      and e.message == "There's already a lane with that name."
+  })
+}
