@@ -48,3 +48,45 @@ test "a second space doesn't make a new lane" {
       and e.message == "There's already a lane with that name."
   })
 }
+
+// These are what a phone's keyboard, or a paste from a chat, can put in a name.
+table Gap  | text: Str {
+  space    | " "
+  no_break | "\u{a0}"
+  tab      | "\t"
+}
+
+table Unseen | text: Str {
+  zero_width | "\u{200b}"
+  direction  | "\u{200e}"
+  hyphen     | "\u{ad}"
+  filler     | "\u{3164}"
+}
+
+type Gaps = List<Gap> where 1 <= it.size <= 4
+type Place = Int where 0 <= it <= 15
+type Insertions = List<(Place, Unseen)> where it.size <= 4
+
+test "no lane is added or renamed to look like another" (gaps: Gaps, insertions: Insertions) {
+  var typed = ""
+  for i, letter in "travessa da PAZ".chars.list() {
+    for (place, unseen) in insertions {
+      if place == i { typed.add(unseen.text) }
+    }
+
+    if letter == ' ' {
+      typed.add(gaps.map(gap => gap.text).join(""))
+    } else {
+      typed.push_char(letter)
+    }
+  }
+
+  play(() => {
+    (_, other) = (add_lane("Travessa da Paz"), add_lane("Travessa Dapaz"))
+    (olga, name) = (signed_in("admin"), LaneName.of(typed) else never)
+    refusal = "There's already a lane with that name."
+    expect olga.send(Server.lanes.add(name)) fails e and e.message == refusal
+    expect olga.send(Server.lanes.rename(other, Edit.of("Travessa Dapaz", name))) fails e
+      and e.message == refusal
+  })
+}
