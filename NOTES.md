@@ -74,4 +74,5 @@ Liaisons and organizers are both *staff*.
   an organizer decides, and either decision erases the address that they gave.
 - An account can add 300 posts, moves and reports a day, in all, so that it can't quickly fill the server.
   A confirmation or a dispute doesn't count, and is never refused for that.
-- A lane can be renamed but never removed, and no two have the same name.
+- A lane can be renamed but never removed, and no two have the same name. Case, extra spaces and invisible
+  characters don't make a name different, but accents do.

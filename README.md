@@ -18,7 +18,7 @@ Of every change that the server can save (src/rules.stet):
 - Only a liaison makes a promise, moves its date or reports it done. The date is from today to 730 days ahead.
 - Only a resident of the promise's lane confirms or disputes it, and never an account that is or has been staff. An account goes on record for good when it's given a staff role or acts as staff, which includes the first organizer.
 - A step is only added in its turn. There's no move or report while the lane is checking or once it's kept, no answer before a report, and no confirmation of a disputed one. Nobody gives a report the same answer twice, and nothing is added after a kept promise's seventh day.
-- Only an organizer says who lives in which lane, or names a lane. No lane is removed, and a promise is made to its thread's lane, which exists.
+- Only an organizer says who lives in which lane, or names a lane. No lane is removed or given another's name, and a promise is made to its thread's lane, which exists.
 - A post has its real author, role and time. All that can happen to it is that its words give way to a mark, which says truly whether its author or an organizer removed them.
 - Only its owner or an organizer changes a person's name, or a request to join a lane.
 - A promise's words, a move's reason, a post, a title, an address and a person's or a lane's name each have a visible character.
@@ -50,7 +50,7 @@ These are checked on every save, and a change that breaks one saves nothing:
 - A photo is added in its sender's name, is never swapped, and is removed only by them or an organizer.
 
 These are only tested:
-- Which characters count as visible.
+- Which characters count as visible, and which names count as the same.
 - The order of the lists, and so which three promises are the longest overdue. A thread's status in the forum, the "For you" lists, and everything on the page.
 - The rest of privacy, such as which resident gave an answer. Tests compare all that outsiders are sent with and without a resident's name, words, home or email address. A liaison could still type a name into a promise.
 - Whole stories, with moves, answers, changes of role and crashes, which src/model.tests generates and compares with a plain model.

@@ -1,10 +1,9 @@
 // The neighborhood's lanes. Their names are public.
 import calls { Edit }
-import unicode
 import server/backend { Staff, Tx, User }
 import ./access
 import ./state { State }
-import ./visible { check_visible }
+import ./visible { check_visible, reading_key }
 
 pub type LaneName = state.LaneName
 
@@ -28,7 +27,7 @@ pub fn all(db: State) -> List<Lane> {
   claim every lane in result { db.lanes.row(lane.id)?.name == lane.name }
 
   by_id = db.lanes.all().to_list().map(((id, saved)) => Lane { id, name: saved.name })
-  by_id.sorted_by(lane => unicode.name_key(lane.name))
+  by_id.sorted_by(lane => reading_key(lane.name))
 }
 
 export query list(_user: User?, db: State) -> List<Lane> by anyone { all(db) }
@@ -49,10 +48,8 @@ export mutation rename(staff: Staff, edit db: State, id: Text, name: Edit<LaneNa
 
 fn save(edit db: State, id: Str, name: LaneName) {
   check_visible(name, "name")
-  if db.lanes.find(it => it.name, unicode.name_key(name)) is some((other_id, _))
-      and other_id != id {
+  db.lanes.put(id, state.Lane { name })
+  if db.lanes.count_by(it => it.name, reading_key(name)) > 1 {
     fail calls.invalid("There's already a lane with that name.")
   }
-
-  db.lanes.put(id, state.Lane { name })
 }

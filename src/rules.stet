@@ -51,6 +51,8 @@ pub State is saved_state.Stored {
     laid_out =
       tx.keeps_rule("only an organizer names a lane", organizer_names_lanes(before, after, tx))
     proved require laid_out
+    apart = tx.keeps_rule("no lane is named like another", lane_names_differ(before, after))
+    proved require apart
     legible = tx.keeps_rule("what's written can be seen", writing_is_visible(before, after))
     proved require legible
     counted =
@@ -213,6 +215,13 @@ fn requests_are_own(before: State, after: State, tx: Tx) -> Bool {
 // Nobody removes one, since its promises would leave the board with it.
 fn organizer_names_lanes(before: State, after: State, tx: Tx) -> Bool {
   after.lanes.all_changes(before.lanes, (_, _, lane) => lane is not none and is_by(tx, :organizer))
+}
+
+fn lane_names_differ(before: State, after: State) -> Bool {
+  after.lanes.all_changes(before.lanes, (_, _, lane) => {
+    named = lane else return true
+    after.lanes.count_by(it => it.name, reading_key(named.name)) <= 1
+  })
 }
 
 // ## The forum

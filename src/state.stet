@@ -15,7 +15,7 @@ import ./progress { History }
 import ./records
 import ./roles
 import ./roles { Role }
-import ./visible { is_visible }
+import ./visible { is_visible, reading_key }
 
 // A form shows the message that follows each `where`. New text, other than a Note, also has to be
 // visible. That's in rules.stet, since a narrower type couldn't read rows that are saved already.
@@ -29,8 +29,10 @@ pub data Lane { name: LaneName }
 
 pub data LaneIndexes { name: store.Index<Text> }
 
+// rules.stet keeps new names apart. With `add_unique`, the server wouldn't start on saved lanes
+// that already read alike.
 pub LaneIndexes is store.Indexes<Text, Lane> {
-  fn add_keys(edit self, _id: Text, lane: Lane) { @name.add_unique(unicode.name_key(lane.name)) }
+  fn add_keys(edit self, _id: Text, lane: Lane) { @name.add(reading_key(lane.name)) }
 }
 
 pub type Address = Text

@@ -85,6 +85,15 @@ test "only an organizer names a lane, and none is removed" {
   expect not is_allowed("olga", db => db.lanes.remove("sol"))
 }
 
+test "no lane is named like another, and two that were saved alike can be told apart" {
+  twin = Lane { name: "Beco  do Sol" }
+  expect not is_allowed("olga", db => db.lanes.put(each("new", "paz"), twin))
+
+  var before = sample_state()
+  before.lanes.insert("twin", twin)
+  expect is_allowed_in(before, "olga", db => db.lanes.put("twin", Lane { name: "Beco da Lua" }))
+}
+
 test "only its owner or an organizer changes a request" {
   request = Private("rui", Request.waiting("sol", "House 3"))
   expect is_allowed(each("rui", "olga"), db => db.requests.put("rui", request))
