@@ -84,3 +84,17 @@ test "a thread's badge goes by the promise that most needs attention" {
 fn shows_badge(tab: BrowserTab, text: Str) -> Bool {
   becomes_true(15s, () => tab.texts(css(".threads .badge")) == [text])
 }
+
+test "a huge search costs its size once, and not once for each thread" {
+  visit(here => {
+    for resident in [copy here.bia, copy here.caio, copy here.davi] {
+      for _ in 0..300 {
+        _ = resident.send(Server.threads.start(:leak, "A leak", "Again."))
+      }
+    }
+
+    for _ in 0..3 {
+      expect here.ana.send(Server.forum.list("", "é".repeat(900_000), none)).threads.is_empty()
+    }
+  })
+}
