@@ -40,9 +40,10 @@ export query list(
   before: Text?,
 ) -> ThreadPage {
   member = access.member(db, user)
+  wanted = text_search.fold(search.trim())
   page = access.threads(db, member).reversed().page(before else "", page_size, (id, thread) => {
     is_in_lane = lane_id.is_empty() or thread.lane_id == lane_id
-    if is_in_lane and text_search.contains(thread.title else "", search.trim()) {
+    if is_in_lane and text_search.fold(thread.title else "").contains(wanted) {
       some(listed(db, id, thread, day_of(now)))
     } else {
       none
