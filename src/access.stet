@@ -49,6 +49,13 @@ pub check Member { pub readonly id: Text, pub readonly role: Role, pub readonly 
 pub fn member(db: State, user: User) -> Member {
   claim succeeds == (user.role > 0 or db.residents.has(user.id))
 
+  // `check_action` trusts these, so a slip here could shut a resident out of their own lane.
+  claim if succeeds {
+    result.id == user.id
+      and result.role == roles.with_rank(user.role)
+      and result.lane_id == if user.role > 0 { none } else { db.residents.row(user.id)?.lane_id }
+  }
+
   role = roles.with_rank(user.role)
   if role is not :resident { return Member { id: user.id, role, lane_id: none } }
 

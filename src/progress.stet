@@ -67,6 +67,9 @@ pub fn History.answers(self) -> [Step] {
 }
 
 pub fn History.has_answered(self, resident_id: Str, answer: Act) -> Bool {
+  // `check_action` and its claim both call this, so only this claim would notice a mistake in it.
+  claim result == any step in @answers() { step.author_id == resident_id and step.act == answer }
+
   @answers().any(step => step.author_id == resident_id and step.act == answer)
 }
 
