@@ -9,17 +9,30 @@ SPEC.md is silent on these. Each has the answer that the app gives today.
 2. **Does the liaison's report stop the clock?** Only once residents confirm it. Until then the promise
    still goes overdue. After that, its lateness runs to the day of that report, so the project isn't
    blamed for the time that residents took to answer. They're asked whether it was done by that day.
+   **But this rewards a false early report.** If the liaison reports on the first day, the crew comes three
+   weeks late, and two residents then press "Yes, it's done", "21 days overdue" becomes "Kept on time".
+   Only a dispute prevents that. **Should lateness run to the first confirmation instead, or should
+   residents give the day on which it was done?** Today it runs to the report.
 3. **Who says that someone lives in a lane?** An organizer, who should be from the residents'
    association and not from the project. The app can't tell that two accounts are one person, so
    "two different residents" is only as true as the organizers are careful and honest. One organizer
    can invite two addresses of their own, put both in a lane, and confirm a reported promise from them.
-   The lane sees those names in the thread and has a week to dispute it, though the same organizer
-   could disable whoever would. **Should it take two organizers to place a resident, or should only
-   those who lived there before a report answer it?** Today neither is required.
+   The lane has a week to dispute it, but that's weak protection. A kept promise leaves "For you" at once,
+   the same organizer could disable whoever would dispute it, and the accounts can have real residents'
+   names. **Should it take two organizers to place a resident, or should only those who lived there before
+   a report answer it? Should names in a lane have to differ, and "For you" show a kept promise for that
+   week?** Today none of these is so.
 4. **Can a promise be canceled, or a slip in it corrected?** No, since either would be a way to hide a
-   broken one. The form shows the promise and asks before it's made.
+   broken one. The form shows the promise and asks before it's made. So if a liaison puts a resident's name
+   or an insult in a promise, a reason or a note, it's public for good. **Should an organizer be able to
+   hide those words, and leave the dates?** Today nobody can.
 5. **Does a confirmation still count if its author later moves away, is disabled or is hired?** Yes.
    They were a resident of the lane when they gave it.
+6. **Is 300 posts, moves and reports a day right for one account?** It's meant to be more than a liaison
+   could type. It only slows a flood: a script can still add about 5 MB a day to a thread, which is loaded
+   whole, until an organizer disables that account and removes its posts one by one.
+7. **Should a photo show when it was added, and leave a mark when it's removed?** Today it does neither. A
+   liaison can add one to an old reply, and an organizer can take a resident's away unnoticed.
 
 ## Rules that must always hold
 
@@ -48,7 +61,7 @@ Liaisons and organizers are both *staff*.
 - The public board counts each promise once, in its own lane, and shows it as it's saved.
 
 ### People
-- Nobody writes or answers in someone else's name.
+- Nobody writes or answers as another account. Two accounts can have the same name (question 3).
 - Removing a post changes only its words, and its mark says truly whether its author or an organizer did it.
 - Only an organizer says who lives in which lane, and nobody lives in two.
 - The public board never says which resident did something, or shows anything that one wrote.
@@ -72,6 +85,7 @@ Liaisons and organizers are both *staff*.
   smaller before sending it, which drops where it was taken. The server keeps whatever picture it's sent.
 - A resident who becomes staff leaves their lane. One who asks for another lane stays in the old one until
   an organizer decides, and either decision erases the address that they gave.
+- Words and addresses that are erased can stay in the server's files for a day, and stay in older backups.
 - An account can add 300 posts, moves and reports a day, in all, so that it can't quickly fill the server.
   A confirmation or a dispute doesn't count, and is never refused for that.
 - A lane can be renamed but never removed, and no two have the same name. Case, extra spaces and invisible

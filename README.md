@@ -39,9 +39,10 @@ Of what the public is sent (src/records.stet, src/board.stet and src/privacy.ste
 
 ## Where the proofs stop
 - **They're about accounts, and not people.** Nothing can show that two accounts are two people, or that a resident's isn't a staff member's second one. An organizer who invites two addresses of their own and puts them in a lane can get a reported promise kept, which takes it off the overdue list. Question 3 in NOTES.md has more, and src/promises.tests plays it out. Whoever runs the server, or its mail, is trusted too.
+- **"Kept on time" goes by the day of the liaison's report.** Nothing shows that the work was really done by then, apart from the residents who agree to it (question 2).
 - The rules are about changes, so they say nothing of rows that an earlier release saved. Invisible text from then still loads.
 - They take Stet's store, sign-in and clock on trust, and say nothing of a call that panics. They end at what a query returns, before the page draws it.
-- The rules would hold of a server that refused everything. It's proved that the check of who may act lets a liaison move or report a promise that's with the project, and a resident answer a report that's waiting for their lane. That the whole request then succeeds is only tested.
+- The rules would hold of a server that refused everything. It's proved that the check of who may act lets a liaison move or report a promise that's with the project, and a resident answer a report that's waiting for their lane. That the whole request then succeeds is only tested. A liaison's is refused once their day's allowance is used up.
 
 ## What's checked, or only tested
 These are checked on every save, and a change that breaks one saves nothing:
@@ -51,7 +52,8 @@ These are checked on every save, and a change that breaks one saves nothing:
 
 These are only tested:
 - Which characters count as visible, and which names count as the same.
-- The order of the lists, and so which three promises are the longest overdue. A thread's status in the forum, the "For you" lists, and everything on the page.
+- The order of the lists, and so which three promises are the longest overdue. Which promises a thread lists, its status in the forum, the "For you" lists, and everything on the page.
+- That only an organizer invites, disables or gives a role to anyone, and that a dispute comes with a reason.
 - The rest of privacy, such as which resident gave an answer. Tests compare all that outsiders are sent with and without a resident's name, words, home or email address. A liaison could still type a name into a promise.
 - Whole stories, with moves, answers, changes of role and crashes, which src/model.tests generates and compares with a plain model.
 - People acting at once, screens that are out of date, lost replies and restarts.

@@ -86,6 +86,29 @@ test "nobody outside the forum can tell which resident answered, or what they wr
   })
 }
 
+// The generated tests don't get all of these to succeed. Here the organizer's own call then shows
+// that nothing but who was asking stopped the others.
+test "only an organizer withdraws an invitation, disables someone or changes their lane"
+    with scenarios {
+  neighborhood.visit(here => {
+    here.olga.send(Server.people.invite("Zeca", "zeca@example.com", :resident))
+    (zeca_id, bia_id) = (id_of(here.olga, "zeca"), id_of(here.olga, "Bia"))
+    outsiders = [copy here.ana, copy here.lia, joined("Rui")]
+
+    placing = Server.residents.place(bia_id, Edit.of(here.sol, here.paz))
+    for outsider in outsiders {
+      expect outsider.send(placing) fails e and e.kind is :forbidden
+    }
+
+    _ = here.olga.send(placing)
+
+    for call in [Server.people.withdraw(zeca_id), Server.people.set_disabled(bia_id, true)] {
+      for outsider in outsiders { expect outsider.send(call) fails e and e.kind is :forbidden }
+      here.olga.send(call)
+    }
+  })
+}
+
 const only_for_organizers = """
   /_calls/people/* /_calls/lanes/* /_calls/residents/*
   except /_calls/lanes/list /_calls/residents/my_request /_calls/residents/ask

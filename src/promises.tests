@@ -1,11 +1,13 @@
 import calls { Edit, ExportCall }
 import tasks
-import server/scenarios { TestClient, anonymous, start, wait }
-import ./account { joined, signed_in }
+import server/scenarios { TestClient, anonymous, checkpoint, start, wait }
+import ./account { joined, mailed_code, signed_in }
+import ./agenda
 import ./board
 import ./neighborhood { visit }
 import ./people { id_of, invited }
 import ./progress { Stage, march }
+import ./reset
 import ./residents
 
 with scenarios
@@ -187,6 +189,37 @@ test "an organizer who invents two residents can get a reported promise kept, in
 
     here.ana.send(call_for(:dispute, here.seen()))
     expect here.record().is_overdue
+  })
+}
+
+// So is this, and it's part of question 3 in NOTES.md.
+test "invented residents can have real ones' names, and nothing tells the lane to dispute them" {
+  visit(here => {
+    here.promise_friday()
+    here.report()
+    for (mailbox, name) in [("fulano", "Bia"), ("sicrano", "Caio")] {
+      since = checkpoint()
+      here.olga.send(Server.people.invite(name, "{mailbox}@example.com", :resident, here.sol))
+      anonymous().send(Server.reset.set_password(mailed_code(mailbox, since), "a-password"))
+      here.confirm(signed_in(mailbox))
+    }
+
+    expect here.ana.send(Server.threads.one(here.trench)).promises[0].authors
+      == ["Lia", "Bia", "Caio"]
+    expect here.bia.send(Server.agenda.mine()).agenda == :resident([], [])
+  })
+}
+
+// This is question 2 in NOTES.md.
+test "a report in good time, confirmed three weeks late, leaves no lateness on the board" {
+  visit(here => {
+    here.promise_friday()
+    here.report()
+    wait(24h * 25)
+    expect here.record().days_late == 21
+    here.confirm(here.ana)
+    here.confirm(here.bia)
+    expect here.record().stage is :kept and here.record().days_late == 0
   })
 }
 

@@ -1,6 +1,6 @@
 import calls { CallErrorKind, Edit }
 import test_tabs { css }
-import server/scenarios { anonymous, kill, start }
+import server/scenarios { anonymous, count_files_containing, kill, start, wait }
 import ./account { joined }
 import ./forum
 import ./neighborhood { visit }
@@ -120,5 +120,15 @@ test "a liaison who steps down still can't remove what they said for the project
     expect post.role is :liaison
     expect here.lia.send(Server.threads.remove_post(here.trench, post.id)) fails e
       and e.kind is :forbidden
+  })
+}
+
+test "a removed post's words, and a decided request's address, leave the disk within a day" {
+  visit(here => {
+    post = copy here.ana.send(Server.threads.one(here.trench)).posts[0]
+    here.ana.send(Server.threads.remove_post(here.trench, post.id))
+    wait(24h)
+    expect count_files_containing("open for weeks") == 0 and count_files_containing("House 1") == 0
+    expect count_files_containing("Beco do Sol") > 0
   })
 }
