@@ -163,3 +163,15 @@ test "a date that's moved by a year doesn't read as one that's moved by five day
     expect open_tab("/").texts(css(".dates")) == ["Said by Fri, Mar 5, 2027 → Fri, Mar 10, 2028"]
   })
 }
+
+test "a promise with a line break and a direction control takes one plain line of the summary"
+    with test_tabs {
+  visit(here => {
+    _ = here.promise(here.trench, "Close the\ntrench\u{202e}", 5)
+    wait(24h * 25)
+    tab = open_tab("/lanes/{here.sol}")
+    tab.click("Copy a summary")
+    lines = (tab.copied() else "").lines().map(line => Text(line))
+    expect lines.size == 3 and lines[1] == "• Close the trench: 21 days overdue"
+  })
+}
