@@ -1,8 +1,8 @@
-import calls { Seen }
+import calls { Edit, Seen }
 import test_tabs { css, open_tab, role }
 import time { Date }
 import server/scenarios { TestClient, anonymous, kill, start, wait }
-import ./lanes { add_lane }
+import ./lanes { LaneName, add_lane }
 import ./main { play }
 import ./neighborhood { Neighborhood, visit }
 import ./progress { march }
@@ -174,4 +174,52 @@ test "a promise with a line break and a direction control takes one plain line o
     lines = (tab.copied() else "").lines().map(line => Text(line))
     expect lines.size == 3 and lines[1] == "• Close the trench: 21 days overdue"
   })
+}
+
+// All of Unicode's line breaks and direction controls, and some text that has to come through.
+table Piece      | typed: Str                         | copied: Str {
+  word           | "água"                             | "água"
+  joined_emoji   | "👷\u{200d}♀"                      | "👷\u{200d}♀"
+  line_feed      | "\n"                               | " "
+  windows_break  | "\r\n"                             | " "
+  lone_return    | "\r."                              | " ."
+  vertical_tab   | "\u{b}"                            | " "
+  form_feed      | "\u{c}"                            | " "
+  separators     | "\u{1c}\u{1d}\u{1e}"               | "   "
+  next_line      | "\u{85}"                           | " "
+  line_separator | "\u{2028}"                         | " "
+  paragraph_end  | "\u{2029}"                         | " "
+  marks          | "\u{61c}\u{200e}\u{200f}"          | ""
+  embeddings     | "\u{202a}\u{202b}\u{202c}"         | ""
+  overrides      | "\u{202d}\u{202e}"                 | ""
+  isolates       | "\u{2066}\u{2067}\u{2068}\u{2069}" | ""
+}
+
+type Pieces = List<Piece> where it.size <= 14
+
+fn expect_a_plain_summary(pieces: [Piece]) {
+  typed = "A{pieces.map(piece => piece.typed).join("")}"
+  copied = "A{pieces.map(piece => piece.copied).join("")}"
+  visit(here => {
+    name = LaneName.of(typed) else never
+    _ = here.olga.send(Server.lanes.rename(here.sol, Edit.of("Beco do Sol", name)))
+    _ = here.promise(here.trench, Commitment.of(typed) else never, 1)
+    wait(48h)
+    tab = open_tab("/lanes/{here.sol}")
+    tab.click("Copy a summary")
+    (summary, _link) = (tab.copied() else "").cut_last('\n')
+    expect summary
+      == "Sewer promises in {copied}: 0 kept, 0 moved, 1 overdue.\n• {copied}: 2 days overdue"
+  })
+}
+
+test "a summary has breaks as spaces and no direction controls, in a lane's name too" (
+  pieces: Pieces,
+) with test_tabs {
+  set_time_limit(5m)
+  expect_a_plain_summary(pieces)
+}
+
+test "a summary is plain with every kind of break and control at once" with test_tabs {
+  expect_a_plain_summary(Piece.all)
 }
