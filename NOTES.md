@@ -85,3 +85,5 @@ Liaisons and organizers are both *staff*.
   about 5 MB a day, until an organizer disables the account.
 - A lane can be renamed but never removed, and no two have the same name. Case, extra spaces and invisible
   characters don't make a name different, but accents do.
+- A copied summary has one line for the lane and one for each overdue promise. Line breaks in a name or a
+  promise become spaces there, and direction controls are left out.

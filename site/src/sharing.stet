@@ -35,5 +35,29 @@ pub view ShareButtons(shown: LaneBoard) {
 fn summary(shown: LaneBoard) -> Text {
   score = say(:score(shown.lane.name, shown.tally.kept, shown.tally.moved, shown.tally.overdue))
   overdue = shown.promises.filter(record => record.is_overdue)
-  ([score] + overdue.map(record => say(:late(record.what, record.days_late)))).join("\n")
+  lines = [score] + overdue.map(record => say(:late(record.what, record.days_late)))
+  lines.map(line => one_plain_line(line)).join("\n")
+}
+
+// In a chat, a break in what someone typed would add a line of their own, and a direction control
+// would reorder the figures after it.
+fn one_plain_line(text: Str) -> Text {
+  var line = ""
+  for c in text.replace("\r\n", "\n").chars {
+    if breaks_line(c) {
+      line.push(' ')
+    } else if not controls_direction(c) {
+      line.push_char(c)
+    }
+  }
+
+  line
+}
+
+fn breaks_line(c: Char) -> Bool {
+  c is '\n'..='\r' | '\u{1c}'..='\u{1e}' | '\u{85}' | '\u{2028}' | '\u{2029}'
+}
+
+fn controls_direction(c: Char) -> Bool {
+  c is '\u{61c}' | '\u{200e}' | '\u{200f}' | '\u{202a}'..='\u{202e}' | '\u{2066}'..='\u{2069}'
 }
