@@ -1,6 +1,6 @@
 import test_tabs { css }
 import server/scenarios { anonymous }
-import ./account { signed_in }
+import ./account { joined, signed_in }
 import ./main { play }
 import ./neighborhood { visit }
 import ./people { id_of }
@@ -88,5 +88,32 @@ test "no lane is added or renamed to look like another" (gaps: Gaps, insertions:
     expect olga.send(Server.lanes.add(name)) fails e and e.message == refusal
     expect olga.send(Server.lanes.rename(other, Edit.of("Travessa Dapaz", name))) fails e
       and e.message == refusal
+  })
+}
+
+test "the join form and the board put Viela 2 before Viela 10, and Água Branca first"
+    with test_tabs {
+  visit(here => {
+    longest = "W".repeat(60)
+    for name in ["Viela 10", "Viela 2", "Água Branca", "Viela 1", longest[..]] {
+      _ = add_lane(LaneName.of(name) else never)
+    }
+
+    in_order: List<Text> = [
+      "Água Branca",
+      "Beco do Sol",
+      "Travessa da Paz",
+      "Viela 1",
+      "Viela 2",
+      "Viela 10",
+      longest,
+    ]
+    expect joined("Rui").open_tab("/for-you").texts(css("option"))[1..] == in_order
+    tab = here.olga.open_tab("/organize/lanes", browser: "olga")
+    expect tab.texts(css("main li a")) == in_order
+    tab.visit("/")
+    expect tab.texts(css("td a")) == in_order
+    tab.click(css("th button", text: "Lane"))
+    expect tab.texts(css("td a")) == in_order
   })
 }
