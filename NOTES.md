@@ -87,3 +87,4 @@ Liaisons and organizers are both *staff*.
   characters don't make a name different, but accents do.
 - A copied summary has one line for the lane and one for each overdue promise. Line breaks in a name or a
   promise become spaces there, and direction controls are left out.
+- Wherever lanes go by name, numbers go by value, and accents only break ties.

@@ -10,6 +10,7 @@ import ./lanes { Lane }
 import ./records
 import ./records { Record }
 import ./state { Promise, State }
+import ./visible { reading_key }
 
 // Each promise is in just one of `kept`, `overdue` and `not_due`. `kept_late` is a part of `kept`,
 // and a promise of any kind may also be `moved`.
@@ -32,7 +33,8 @@ fn tally(promises: [Record]) -> Tally {
   }
 }
 
-pub data LaneTally { key id: Text, name: Text, tally: Tally }
+// The page's table sorts by `sort_name`, which has no stray spaces or invisible characters.
+pub data LaneTally { key id: Text, name: Text, sort_name: Text, tally: Tally }
 
 pub LaneTally is fields.Fields
 
@@ -76,7 +78,13 @@ export query overview(_user: User?, db: State, now: Now) -> Overview by anyone {
     promises = records.in_lane(db, lane.id, today)
     proof true_records_agree(promises, db, records.promised_to(db, lane.id), today)
     proof one_more_lane(everything, promises, db, all_lanes, done, today)
-    tallies.push(LaneTally { id: lane.id, name: lane.name, tally: tally(promises) })
+    tallies.push(LaneTally {
+      id: lane.id,
+      name: lane.name,
+      sort_name: reading_key(lane.name),
+      tally: tally(promises),
+    })
+
     everything.append(promises)
   }
 

@@ -1,5 +1,6 @@
 // The neighborhood's lanes. Their names are public.
 import calls { Edit }
+import extra/text_order
 import server/backend { Staff, Tx, User }
 import ./access
 import ./state { State }
@@ -20,14 +21,19 @@ pub fn known(db: State, id: Str) -> Lane {
   Lane { id, name: db.lanes.get(id)?.name else panic("a lane is never removed") }
 }
 
-// They're in the order of their names.
+// They're in the order of their names. Numbers go by value, and accents only break ties.
 pub fn all(db: State) -> List<Lane> {
   claim result.all_distinct(lane => lane.id)
   claim every id: Text { result.any(lane => lane.id == id) == db.lanes.has(id) }
   claim every lane in result { db.lanes.row(lane.id)?.name == lane.name }
 
   by_id = db.lanes.all().to_list().map(((id, saved)) => Lane { id, name: saved.name })
-  by_id.sorted_by(lane => reading_key(lane.name))
+  by_id.sorted_by(lane => order_key(lane.name))
+}
+
+fn order_key(name: Str) -> (Text, Text) {
+  as_read = reading_key(name)
+  (text_order.sort_key(as_read), as_read)
 }
 
 export query list(_user: User?, db: State) -> List<Lane> by anyone { all(db) }

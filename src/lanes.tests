@@ -117,3 +117,25 @@ test "the join form and the board put Viela 2 before Viela 10, and Água Branca 
     expect tab.texts(css("td a")) == in_order
   })
 }
+
+test "accents only break ties, and case, stray spaces and invisible marks don't move a lane"
+    with test_tabs {
+  play(() => {
+    in_order: List<LaneName> = [
+      "Água 1",
+      "agua 2",
+      "Água 2",
+      "Viela 2",
+      " Viela 3",
+      "Viela  11",
+      "Viela 1\u{200e}2",
+    ]
+    ids = in_order.reversed().map(name => add_lane(name)).reversed()
+    expect anonymous().send(Server.lanes.list()).map(lane => lane.id) == ids
+
+    tab = anonymous().open_tab("/")
+    listed = tab.texts(css("td a"))
+    tab.click(css("th button", text: "Lane"))
+    expect listed.size == 7 and tab.texts(css("td a")) == listed
+  })
+}

@@ -61,7 +61,7 @@ view BoardScreen() at "/" in Layout {
 
 view LaneTable(lanes: List<LaneTally>) {
   live columns = [
-    data_table.column("name", say(:lane), cell_class: "wrap"),
+    data_table.column("sort_name", say(:lane), cell_class: "wrap"),
     data_table.column("tally.kept", say(:kept)),
     data_table.column("tally.moved", say(:moved)),
     data_table.column("tally.overdue", say(:overdue)),
@@ -83,7 +83,7 @@ view LaneTable(lanes: List<LaneTally>) {
   >
     view cell(lane, field) {
       match field {
-        "name" => <LaneCell lane={lane}/>
+        "sort_name" => <LaneCell lane={lane}/>
         "tally.overdue" if lane.tally.overdue > 0 => <strong class="danger">
           "{lane.tally.overdue}"
         </strong>

@@ -44,11 +44,7 @@ fn summary(shown: LaneBoard) -> Text {
 fn one_plain_line(text: Str) -> Text {
   var line = ""
   for c in text.replace("\r\n", "\n").chars {
-    if breaks_line(c) {
-      line.push(' ')
-    } else if not controls_direction(c) {
-      line.push_char(c)
-    }
+    if breaks_line(c) { line.push(' ') } else if not controls_direction(c) { line.push_char(c) }
   }
 
   line
