@@ -1,8 +1,18 @@
 // Long words have to wrap, since most people read this on a phone.
-import test_tabs { css, open_tab }
-import server/scenarios
+import calls { Seen }
+import test_tabs { BrowserTab, css, open_tab }
+import server/scenarios { TestClient, anonymous, checkpoint, wait }
+import ./account { UserName, mailed_code, signed_in }
 import ./lanes { LaneName, add_lane }
 import ./main { play }
+import ./people
+import ./progress { march }
+import ./promises { Commitment, Note, Reason }
+import ./records { Version }
+import ./reset
+import ./residents { Address }
+import ./roles { Role }
+import ./threads { Message, Title }
 
 with scenarios, test_tabs
 
@@ -15,5 +25,86 @@ test "a lane of 60 W's shows whole on a phone, on the board and on its own page"
     name = tab.bounding_box(css(heading))
     expect tab.texts(css(heading)) == ["W".repeat(60)] and name.x + name.width <= 390.0
     expect not tab.overflows_horizontally(css("html, .lane-table, td, {heading}"))
+  })
+}
+
+fn word(size: Size) -> Text { "W".repeat(size) }
+
+// Their email address is `letter`, 60 times over.
+fn long_named(letter: Str, role: Role, lane_id: Text? = none) -> TestClient {
+  (mailbox, name, since) = (letter.repeat(60), UserName.of(word(100)) else never, checkpoint())
+  signed_in("admin").send(Server.people.invite(name, "{mailbox}@example.com", role, lane_id))
+  anonymous().send(Server.reset.set_password(mailed_code(mailbox, since), "a-password"))
+  signed_in(mailbox)
+}
+
+// Returns a thread with two overdue promises. One has been disputed, and the other is reported.
+fn long_thread(resident: TestClient, liaison: TestClient) -> Text {
+  text = Message.of(word(200)) else never
+  thread = resident.send(Server.threads.start(:trench, Title.of(word(120)) else never, text))
+  (what, reason) = (Commitment.of(word(160)) else never, Reason.of(word(200)) else never)
+  for is_disputed in [true, false] {
+    id = liaison.send(Server.promises.make(thread, text, what, march(1)))
+    seen = List.filled_by(3, revision => Seen.of(Version { id, revision }))
+    liaison.send(Server.promises.move_date(seen[0], march(12), reason))
+    liaison.send(Server.promises.report_done(seen[1], Note.of(word(200)) else never))
+    if is_disputed { resident.send(Server.promises.dispute(seen[2], text)) }
+  }
+
+  wait(24h)
+  thread
+}
+
+// Nothing that holds text may spill out, be cut off or have to be scrolled to.
+fn expect_to_fit(tab: BrowserTab) {
+  holders = [
+    "html", "main", "section", "article", "dialog", "form", "hgroup", "h1", "h2", "h3", "p", "q",
+    "li", "small", "table", "td", "main div:not(.sr-only, .hero)", "dialog div:not(.sr-only)",
+  ]
+  for width in [390, 1280] {
+    tab.resize(width, 800)
+    too_wide = holders.filter(
+      holder => tab.count(css(holder)) > 0 and tab.overflows_horizontally(css(holder))
+    )
+    expect (tab.address(), width, too_wide.join(", ")) == (tab.address(), width, "")
+  }
+}
+
+test "every screen and dialog fits, when all that anyone has typed is one long word" {
+  set_time_limit(5m)
+  play(() => {
+    lane = add_lane(LaneName.of(word(60)) else never)
+    (resident, newcomer) = (long_named("m", :resident, lane_id: lane), long_named("n", :resident))
+    (liaison, organizer) = (long_named("w", :liaison), long_named("o", :organizer))
+    thread = long_thread(resident, liaison)
+    for asker in [copy resident, copy newcomer] {
+      asker.send(Server.residents.ask(lane, Address.of(word(200)) else never))
+    }
+
+    // Each has a person, their screen, and any button that shows more.
+    screens: List<(TestClient, Text, Text?)> = [
+      (copy newcomer, "/", none),
+      (copy newcomer, "/for-you", none),
+      (copy resident, "/lanes/{lane}", none),
+      (copy resident, "/forum", none),
+      (copy resident, "/forum/new", none),
+      (copy resident, "/account", none),
+      (copy resident, "/for-you", "Yes, it's done"),
+      (copy resident, "/threads/{thread}", "No, it isn't"),
+      (copy liaison, "/for-you", "Report it done"),
+      (copy liaison, "/threads/{thread}", "Move the date"),
+      (copy organizer, "/for-you", css(".newcomers li:first-child button:last-child")),
+      (copy organizer, "/organize/lanes", "Rename {word(60)}"),
+      (copy organizer, "/people", "Invite someone"),
+      (copy organizer, "/people", "Filter by Role"),
+      (copy organizer, "/people", "Manage {"m".repeat(60)}@example.com"),
+    ]
+    (person, path, button) = screens[each(0..screens.size)]
+    tab = person.open_tab(path)
+    expect_to_fit(tab)
+    if button is some(target) {
+      tab.click(target)
+      expect_to_fit(tab)
+    }
   })
 }
