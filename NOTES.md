@@ -88,3 +88,4 @@ Liaisons and organizers are both *staff*.
 - A copied summary has one line for the lane and one for each overdue promise. Line breaks in a name or a
   promise become spaces there, and direction controls are left out.
 - Wherever lanes go by name, numbers go by value, and accents only break ties.
+- A word that's too long for its place wraps, on every screen.

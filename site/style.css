@@ -13,6 +13,9 @@
   --not-due: light-dark(#c9c4bd, #5c5853);
 }
 
+/* Anything that someone types can be one long word. */
+body { overflow-wrap: anywhere }
+
 h1 { font-weight: 750; letter-spacing: -0.02em }
 .list small { white-space: normal }
 nav .badge { padding-inline: 0.45em; border-radius: 1em; background: var(--overdue); color: var(--background); font-weight: 700 }
@@ -36,7 +39,7 @@ fieldset.contents { display: contents }
 
 /* The forum */
 
-.written { white-space: pre-wrap; overflow-wrap: anywhere }
+.written { white-space: pre-wrap }
 .filters > * { flex: 1 1 9rem; width: auto; max-width: 20rem }
 
 .topic-icon {
@@ -52,7 +55,7 @@ fieldset.contents { display: contents }
 .topic-icon svg { width: 1.3rem; height: 1.3rem }
 
 .threads > li { position: relative }
-.threads a { color: inherit; font-weight: 600; text-decoration: none; overflow-wrap: anywhere }
+.threads a { color: inherit; font-weight: 600; text-decoration: none }
 .threads a::after { content: ""; position: absolute; inset: 0 }
 .threads > li:hover a { color: var(--primary-text) }
 
@@ -80,7 +83,6 @@ fieldset.contents { display: contents }
 .topics input { position: absolute; inset: 0.5rem auto auto 0.5rem }
 
 .thread-heading { flex-wrap: nowrap; justify-content: start; align-items: start; gap: 0.875rem }
-.thread-heading h1 { overflow-wrap: anywhere }
 
 .post { display: grid; grid-template-columns: auto minmax(0, 1fr); align-items: start; gap: 0.75rem }
 .post > div {
@@ -101,7 +103,7 @@ fieldset.contents { display: contents }
   .thread > aside { grid-area: 1 / 2 / span 2 }
 }
 
-.attachment { display: flex; gap: 0.5rem; font-size: 0.9em; font-weight: 600; overflow-wrap: anywhere }
+.attachment { display: flex; gap: 0.5rem; font-size: 0.9em; font-weight: 600 }
 .attachment:not(.danger) { color: var(--primary-text) }
 .attachment svg { flex: none; margin-top: 0.15em }
 
@@ -123,7 +125,7 @@ fieldset.contents { display: contents }
 .promise.is-overdue { --tone: var(--overdue) }
 .promise > header { display: grid; grid-template-columns: auto minmax(0, 1fr); align-items: start; gap: 0.875rem }
 .promise > :not(dialog) { margin: 0 }
-.promise h3 { font-size: 1.05rem; line-height: 1.3; overflow-wrap: anywhere }
+.promise h3 { font-size: 1.05rem; line-height: 1.3 }
 
 .leaf {
   display: grid;

@@ -55,16 +55,17 @@ fn long_thread(resident: TestClient, liaison: TestClient) -> Text {
   thread
 }
 
-// Nothing that holds text may spill out, be cut off or have to be scrolled to.
+// Nothing that holds text may spill out, be cut off or have to be scrolled to. A data table always
+// reaches a little into the page's margin, so it's measured by its own box.
 fn expect_to_fit(tab: BrowserTab) {
   holders = [
-    "html", "main", "section", "article", "dialog", "form", "hgroup", "h1", "h2", "h3", "p", "q",
-    "li", "small", "table", "td", "main div:not(.sr-only, .hero)", "dialog div:not(.sr-only)",
+    "html", "main", "article", "dialog", "[popover]", "form", "hgroup", "h1, h2, h3", "p, q",
+    "li", "li > div", "small", "div:has(> table)", "td",
   ]
   for width in [390, 1280] {
     tab.resize(width, 800)
     too_wide = holders.filter(
-      holder => tab.count(css(holder)) > 0 and tab.overflows_horizontally(css(holder))
+      holder => tab.is_visible(css(holder)) and tab.overflows_horizontally(css(holder))
     )
     expect (tab.address(), width, too_wide.join(", ")) == (tab.address(), width, "")
   }

@@ -69,9 +69,9 @@ view PeopleScreen() at "/people" in Layout {
 
 view PeopleTable(rows: List<Row>, on.open: Text) {
   live columns = [
-    data_table.column("name", say(:name)),
-    data_table.column("email", say(:email)),
-    data_table.column("standing", say(:standing), filter: true),
+    data_table.column("name", say(:name), cell_class: "wrap"),
+    data_table.column("email", say(:email), cell_class: "wrap"),
+    data_table.column("standing", say(:standing), filter: true, cell_class: "wrap"),
     data_table.column("state", say(:state)),
     data_table.actions_column(say(:manage), width: 110),
   ]
