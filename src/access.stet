@@ -151,8 +151,7 @@ pub fn check_action(db: State, member: Member, history: History, action: Action,
       and member.role is :resident
       and member.lane_id == history.promise.lane_id
       and not db.ever_staff.has(member.id) {
-    if action is :dispute
-        or (action is :confirm and not history.has_answered(member.id, :confirmed)) {
+    if action is :dispute or (action is :confirm and not history.has_confirmed(member.id)) {
       succeeds
     }
   }
@@ -200,13 +199,11 @@ fn check_open_to_answer(history: History, resident_id: Str, action: Action, toda
     else => {}
   }
 
-  if action is :confirm and history.has_answered(resident_id, :confirmed) {
+  if action is :confirm and history.has_confirmed(resident_id) {
     fail calls.invalid("You've already confirmed this. It takes two different residents.")
   }
 
-  if history.has_answered(resident_id, :disputed) {
-    fail calls.invalid("You've already disputed this.")
-  }
+  if history.has_disputed(resident_id) { fail calls.invalid("You've already disputed this.") }
 }
 
 fn is_final(history: History, today: Date) -> Bool {

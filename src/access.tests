@@ -158,7 +158,7 @@ fn go_through_a_promise(name: Str, user: TestClient, liaison: TestClient) {
   id = liaison.send(Server.promises.make(thread_id, "Reply to {name}", "Fill it", march(5)))
   liaison.send(Server.promises.move_date(Seen.of(Version { id, revision: 0 }), march(12), "Rain"))
   liaison.send(Server.promises.report_done(Seen.of(Version { id, revision: 1 }), ""))
-  user.send(Server.promises.confirm(Seen.of(Version { id, revision: 2 })))
+  user.send(Server.promises.confirm(Seen.of(Version { id, revision: 2 }), march(1)))
   user.send(Server.promises.dispute(Seen.of(Version { id, revision: 2 }), "Says {name}"))
   liaison.send(Server.promises.report_done(Seen.of(Version { id, revision: 2 }), ""))
 }

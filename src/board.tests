@@ -117,7 +117,14 @@ test "a lane's page lists its kept, moved and overdue promises, with no names" w
     expect tab.texts(css(".promise .success")) == ["Kept, 7 days late", "Kept on time"]
     expect tab.texts(css(".story .moved q"))
       == ["It rained.", "No gravel.", "No crew.", "It rained."]
-    expect tab.count(css(".story p", text: "A resident confirmed it.")) == 5
+    expect tab.texts(css(".story .confirmed p"))
+      == [
+        "Monday, March 1",
+        "Wednesday, March 10",
+        "Wednesday, March 10",
+        "Monday, March 1",
+        "Monday, March 1",
+      ].map(day => "A resident confirmed it was done by {day}, 2027.")
     expect not tab.received_text().contains("Bia") and not tab.is_visible("Open the thread")
     expect here.davi.open_tab("/lanes/{here.sol}", browser: "davi").count("Open the thread") == 5
   })

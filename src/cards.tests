@@ -1,5 +1,5 @@
 // What a promise shows in its thread, and what people can do to it there.
-import test_tabs { BrowserTab, css }
+import test_tabs { BrowserTab, css, open_tab }
 import server/scenarios { TestClient, becomes_true, wait }
 import ./neighborhood { Neighborhood, visit }
 import ./progress { march }
@@ -115,7 +115,87 @@ test "work is reported, disputed, reported again and confirmed, and is late from
     expect not bia.is_visible("Yes, it's done")
     confirm_on(caio)
     expect badges(caio) == ["Kept, 3 days late"]
-    expect caio.texts(css(".story .confirmed p")) == ["Bia confirmed it.", "Caio confirmed it."]
+    expect caio.texts(css(".story .confirmed p"))
+      == ["Bia", "Caio"].map(name => "{name} confirmed it was done by Monday, March 8, 2027.")
+  })
+}
+
+fn confirm_with_day(tab: BrowserTab, day: Int) {
+  tab.click("Yes, it's done")
+  if day == 1 {
+    tab.click("By Monday, March 1, 2027")
+  } else {
+    tab.click("Later, on…")
+    tab.type("The day it was finished", "{march(day)}")
+  }
+
+  tab.click("I've seen it")
+}
+
+test "an early report is as late as the later of the two days that residents give" {
+  visit(here => {
+    here.promise_friday()
+    here.report()
+    wait(24h * 25)
+    (first, second) = each((24, 1), (1, 24), (1, 1))
+    ana = here.open_thread(here.ana, "ana")
+    expect badges(ana)[0] == "21 days overdue"
+    confirm_with_day(ana, first)
+    bia = here.bia.open_tab("/for-you", browser: "bia")
+    confirm_with_day(bia, second)
+    expect bia.is_visible("Thank you. Your word has been counted.")
+      and bia.count(css("dialog[open]")) == 0
+
+    (visitor, is_late) = (open_tab("/lanes/{here.sol}", browser: "visitor"), first != second)
+    expect badges(visitor) == [if is_late { "Kept, 19 days late" } else { "Kept on time" }]
+    expect visitor.is_visible("1 of them late") == is_late
+    expect visitor.texts(css(".story .confirmed p")) == [first, second].map(day => {
+      "A resident confirmed it was done by {if day == 1 { "Monday" } else { "Wednesday" }}, March {day}, 2027."
+    })
+
+    expect not visitor.received_text().contains("Ana")
+      and not visitor.received_text().contains("Bia")
+  })
+}
+
+test "neither day is chosen beforehand, and nothing is saved until one has been given" {
+  visit(here => {
+    here.promise_friday()
+    here.report()
+    wait(24h)
+    tab = here.open_thread(here.ana, "ana")
+    tab.click("Yes, it's done")
+    tab.click("By Monday, March 1, 2027")
+    tab.click("Cancel")
+    tab.click("Yes, it's done")
+    expect not tab.is_checked("By Monday, March 1, 2027") and not tab.is_checked("Later, on…")
+    tab.click("I've seen it")
+    tab.click("Later, on…")
+    tab.click("I've seen it")
+    tab.type("The day it was finished", "2027-03-03")
+    tab.click("I've seen it")
+    expect here.record().confirmations == 0 and tab.count(css(".field-error")) == 1
+
+    // The day that was typed doesn't outlast a change of mind.
+    tab.click("By Monday, March 1, 2027")
+    tab.click("I've seen it")
+    expect here.record().events[1].act == :confirmed(march(1))
+  })
+}
+
+test "a day that was chosen for one report isn't given to a newer one" {
+  visit(here => {
+    here.promise_friday()
+    here.report()
+    wait(24h)
+    tab = here.open_thread(here.ana, "ana")
+    tab.click("Yes, it's done")
+    tab.click("By Monday, March 1, 2027")
+    here.bia.send(Server.promises.dispute(here.seen(), "It's still open."))
+    here.report()
+    wait(10s)
+    tab.click("I've seen it")
+    expect here.record().confirmations == 0 and tab.has_text(css("dialog"), "has changed since")
   })
 }
 

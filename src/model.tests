@@ -18,15 +18,18 @@ import ./threads
 type Lane = sol | paz
 type Person = ana | bia | caio | davi | lia
 
+// The day that a confirmation gives.
+type Given = report_day | next_day | today | before_report | tomorrow | not_asked
+
 // Each lane has one promise. In `all_confirm` everyone tries to, so that stories often get one
 // kept.
 type Event =
   | move(Person, Lane)
   | report(Person, Lane)
-  | confirm(Person, Lane)
+  | confirm(Person, Lane, Given)
   | dispute(Person, Lane)
   | lia_reports(Lane)
-  | all_confirm(Lane)
+  | all_confirm(Lane, Given)
   | hire(Person)
   | step_down(Person)
   | place(Person, Lane)
@@ -47,6 +50,7 @@ data Pledge {
   reports: Int = 0,
   reported_on: Int = 0,
   kept_on: Int = 0,
+  days_given: List<Int> = [],
   confirmers: List<Person> = [],
   disputers: List<Person> = [],
 }
@@ -54,7 +58,7 @@ data Pledge {
 fn Pledge.is_with_project(self) -> Bool { @stage is :open | :disputed }
 
 fn Pledge.days_late(self, today: Int) -> Int {
-  max(0, (if @stage is :kept { @reported_on } else { today }) - @first_day)
+  max(0, (if @stage is :kept { max(@days_given[0], @days_given[1]) } else { today }) - @first_day)
 }
 
 fn Pledge.tally(self, today: Int) -> Tally {
@@ -86,15 +90,20 @@ fn Model.report(edit self, person: Person, lane: Lane) -> Bool {
   (pledge.stage, pledge.reported_on) = (:reported, @today)
   pledge.reports += 1
   pledge.confirmers.clear()
+  pledge.days_given.clear()
   pledge.disputers.clear()
   true
 }
 
-fn Model.confirm(edit self, person: Person, lane: Lane) -> Bool {
+fn Model.confirm(edit self, person: Person, lane: Lane, given: Int?) -> Bool {
   if not @has_a_say(person, lane) { return false }
   edit pledge = @pledges[Int(lane)]
   if pledge.stage is :disputed or pledge.confirmers.has(person) { return false }
+  if given is none and @today != pledge.reported_on { return false }
+  day = given else @today
+  if day < pledge.reported_on or day > @today { return false }
   pledge.confirmers.push(person)
+  pledge.days_given.push(day)
   if pledge.confirmers.size == 2 { (pledge.stage, pledge.kept_on) = (:kept, @today) }
   true
 }
@@ -115,6 +124,18 @@ fn Model.has_a_say(self, person: Person, lane: Lane) -> Bool {
     and not neighbor.has_been_staff
     and pledge.stage is not :open
     and not is_final
+}
+
+fn Model.day(self, lane: Lane, given: Given) -> Int? {
+  reported_on = @pledges[Int(lane)].reported_on
+  match given {
+    :report_day => reported_on
+    :next_day => reported_on + 1
+    :today => @today
+    :before_report => reported_on - 1
+    :tomorrow => @today + 1
+    :not_asked => none
+  }
 }
 
 // ## The server beside it
@@ -169,14 +190,18 @@ fn Both.play(edit self, event: Event) {
       person,
       Server.promises.report_done(@seen(lane), ""),
     ) == @model.report(person, lane)
-    :confirm(person, lane) => expect @is_accepted(person, Server.promises.confirm(@seen(lane)))
-      == @model.confirm(person, lane)
+    :confirm(person, lane, given) => {
+      day = @model.day(lane, given)
+      date = day.map(number => march(1).plus_days(number - 1) else never)
+      confirming = Server.promises.confirm(@seen(lane), date)
+      expect @is_accepted(person, confirming) == @model.confirm(person, lane, day)
+    }
     :dispute(person, lane) => expect @is_accepted(
       person,
       Server.promises.dispute(@seen(lane), "No."),
     ) == @model.dispute(person, lane)
     :lia_reports(lane) => @play(:report(:lia, lane))
-    :all_confirm(lane) => for person in Person.all { @play(:confirm(person, lane)) }
+    :all_confirm(lane, given) => for person in Person.all { @play(:confirm(person, lane, given)) }
     :hire(person) => {
       @here.olga.send(Server.people.set_role(id_of(@here.olga, person.name), :liaison))
       @model.people[Int(person)] = Neighbor { lane: none, is_liaison: true, has_been_staff: true }
@@ -242,14 +267,25 @@ test "the server and its public board agree with a plain model" (story: Story) w
 test "they agree when a kept promise is disputed, and its confirmers move or are hired"
     with scenarios {
   tell([
-    :move(:lia, :sol), :lia_reports(:sol), :all_confirm(:sol), :four_days_pass,
-    :dispute(:ana, :sol), :four_days_pass, :lia_reports(:sol), :confirm(:ana, :sol), :hire(:ana),
-    :step_down(:ana), :place(:ana, :paz), :lia_reports(:paz), :confirm(:bia, :sol),
-    :place(:bia, :paz), :crash, :four_days_pass, :all_confirm(:paz), :four_days_pass,
-    :dispute(:caio, :sol), :dispute(:davi, :paz),
+    :move(:lia, :sol), :lia_reports(:sol), :all_confirm(:sol, :not_asked), :four_days_pass,
+    :dispute(:ana, :sol), :four_days_pass, :lia_reports(:sol), :confirm(:ana, :sol, :report_day),
+    :hire(:ana), :step_down(:ana), :place(:ana, :paz), :lia_reports(:paz),
+    :confirm(:bia, :sol, :today), :place(:bia, :paz), :crash, :four_days_pass,
+    :all_confirm(:paz, :next_day), :four_days_pass, :dispute(:caio, :sol), :dispute(:davi, :paz),
   ])
 }
 
 test "they agree after the longest wait that a story can have" with scenarios {
-  tell(List.filled(22, Event.four_days_pass) + [:lia_reports(:sol), :all_confirm(:sol)])
+  tell(List.filled(22, Event.four_days_pass) + [:lia_reports(:sol), :all_confirm(:sol, :today)])
+}
+
+test "they agree whichever days two residents give, and after a third gives today" with scenarios {
+  tell([
+    :lia_reports(:sol),
+    :four_days_pass,
+    :four_days_pass,
+    :confirm(:ana, :sol, each(Given.all)),
+    :confirm(:bia, :sol, each(Given.next_day, Given.today)),
+    :confirm(:caio, :sol, :today),
+  ])
 }

@@ -59,6 +59,13 @@ pub fn Neighborhood.seen(self) -> Seen<Version> { Seen.of(@record().version) }
 
 pub fn Neighborhood.report(self) { @lia.send(Server.promises.report_done(@seen(), "Paved.")) }
 
+// The resident agrees with the report's day.
 pub fn Neighborhood.confirm(self, resident: TestClient) {
-  resident.send(Server.promises.confirm(@seen()))
+  report = @record().events.last_where(event => event.act is :reported(_)) else panic("no report")
+  resident.send(Server.promises.confirm(@seen(), report.day))
+}
+
+// The resident says that it was done by that day of March.
+pub fn Neighborhood.confirm_by(self, resident: TestClient, day: Int) {
+  resident.send(Server.promises.confirm(@seen(), march(day)))
 }

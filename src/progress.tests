@@ -1,14 +1,18 @@
 pub fn march(day: Int) -> Date { Date.of(2027, 3, day) else panic("March has no such day") }
 
 // It's made at noon on that day of March.
-fn step(author_id: Str, day: Int, act: Act) -> Step {
+fn step(author_id: Str, day: Int, act: state.Act) -> Step {
   Step { author_id, at: march(day).start_of_day() + 15h, act }
 }
 
 fn moved(day: Int, to: Int) -> Step { step("lia", day, :moved(march(to), "Rain")) }
 fn reported(day: Int) -> Step { step("lia", day, :reported("Done")) }
-fn confirmed(name: Str, day: Int) -> Step { step(name, day, :confirmed) }
 fn disputed(name: Str, day: Int) -> Step { step(name, day, :disputed) }
+
+// Without `done_by`, it's as one was saved before confirmations gave a day.
+fn confirmed(name: Str, day: Int, done_by: Int? = none) -> Step {
+  step(name, day, :confirmed(done_by.map(given => march(given))))
+}
 
 // A promise for Friday, March 5.
 fn by_friday(steps: List<Step>) -> History {
@@ -65,30 +69,48 @@ test "a report doesn't stop the clock until it's confirmed, and then slow answer
   expect not history.is_overdue(march(9)) and history.days_late(march(9)) == 0
 }
 
+test "a confirmation that was saved without a day counts as giving its report's" {
+  (from_bia, days_late): (Int?, Int) = each((some(8), 3), (some(11), 6), (none, 3))
+  history = by_friday([reported(8), confirmed("ana", 10), confirmed("bia", 12, done_by: from_bia)])
+  expect history.days_late(march(31)) == days_late and history.day_given(1) == march(8)
+}
+
+test "that's the report which it answered, even once there's another" {
+  history = by_friday([reported(4), confirmed("ana", 6), disputed("bia", 7), reported(9)])
+  expect history.day_given(1) == march(4) and history.day_given(2) is none
+}
+
 // This keeps a tally as it goes, where the real code looks back from the end.
-test "the stage and the lateness match a plain tally" (acts: List<(u8, u8)>) {
+test "the stage and the lateness match a plain tally" (acts: List<(u8, u8, u8?)>) {
   var history = by_friday([]), stage = Stage.open, reported_on = 0, confirmers = Set<Text>()
-  for i, (kind, person) in acts {
+  var latest_given = 0
+  for i, (kind, person, delay) in acts {
     (day, name) = (min(i + 1, 30), "resident {person % 3}")
     is_undisputed = stage is :reported | :kept
     match kind % 6 {
       0 => history.steps.push(moved(day, to: 31))
       1 => {
         history.steps.push(reported(day))
-        (stage, reported_on, confirmers) = (:reported, day, Set<Text>())
+        (stage, reported_on, confirmers, latest_given) = (:reported, day, Set<Text>(), 0)
       }
       2 => {
         history.steps.push(disputed(name, day))
         if is_undisputed { stage = :disputed }
       }
       else => {
-        history.steps.push(confirmed(name, day))
+        done_by = delay.map(days => min(day, max(1, reported_on) + days % 8))
+        history.steps.push(confirmed(name, day, done_by: done_by))
+        if confirmers.size < 2 and not confirmers.has(name) {
+          latest_given = max(latest_given, done_by else reported_on)
+        }
+
         confirmers.add(name)
         if is_undisputed and confirmers.size >= 2 { stage = :kept }
       }
     }
 
     expect history.stage() == stage
-    expect history.days_late(march(31)) == if stage is :kept { max(0, reported_on - 5) } else { 26 }
+    expect history.days_late(march(31))
+      == if stage is :kept { max(0, latest_given - 5) } else { 26 }
   }
 }

@@ -85,9 +85,18 @@ export mutation report_done(
   allowance.spend(edit db, tx)
 }
 
-export mutation confirm(user: User, edit db: State, edit tx: Tx, seen: Seen<Version>) {
-  _ = ready_for(db, access.member(db, user), tx.now, seen, :confirm)
-  add_step(edit db, edit tx, seen.value.id, :confirmed)
+// `done_by` is the day by which the work was finished, or none if the resident wasn't asked.
+export mutation confirm(
+  user: User,
+  edit db: State,
+  edit tx: Tx,
+  seen: Seen<Version>,
+  done_by: Date? = none,
+) {
+  history = ready_for(db, access.member(db, user), tx.now, seen, :confirm)
+  reported_on = history.reported_on() else panic("only a report can be confirmed")
+  day = checked_day(done_by, reported_on, day_of(tx.now))
+  add_step(edit db, edit tx, seen.value.id, :confirmed(day))
 }
 
 export mutation dispute(
@@ -132,4 +141,32 @@ fn check_date(date: Date, today: Date) {
   if days_ahead > most_days_ahead {
     fail calls.invalid("That's more than two years away. Check the year.", field: "date")
   }
+}
+
+// Only on the report's own day is there nothing to ask. A page that has been out of touch since
+// then mustn't answer for the resident.
+fn checked_day(done_by: Date?, reported_on: Date, today: Date) -> Date {
+  claim succeeds
+    == if done_by is some(day) {
+      reported_on.day_number() <= day.day_number() <= today.day_number()
+    } else {
+      reported_on == today
+    }
+
+  claim if succeeds { result == (done_by else today) }
+
+  if done_by is none and reported_on != today {
+    fail calls.invalid("Say by which day the work was finished.")
+  }
+
+  day = done_by else today
+  if days_between(reported_on, day) < 0 {
+    fail calls.invalid("That's before the project reported it done.", field: "done_by")
+  }
+
+  if days_between(today, day) > 0 {
+    fail calls.invalid("That day hasn't come yet.", field: "done_by")
+  }
+
+  day
 }

@@ -210,16 +210,41 @@ test "invented residents can have real ones' names, and nothing tells the lane t
   })
 }
 
-// This is question 2 in NOTES.md.
-test "a report in good time, confirmed three weeks late, leaves no lateness on the board" {
+// ## The day that it was done
+
+test "a confirmation gives a day from its report's through today, or saves nothing" {
   visit(here => {
     here.promise_friday()
     here.report()
     wait(24h * 25)
-    expect here.record().days_late == 21
-    here.confirm(here.ana)
-    here.confirm(here.bia)
-    expect here.record().stage is :kept and here.record().days_late == 0
+    before = here.record()
+    for (day, message) in [
+      (Date.of(2027, 2, 28), "That's before the project reported it done."),
+      (Date.of(2027, 3, 27), "That day hasn't come yet."),
+      (Date.of(9999, 12, 31), "That day hasn't come yet."),
+      (none, "Say by which day the work was finished."),
+    ] {
+      expect refusal(here.ana, Server.promises.confirm(here.seen(), day)) == message
+    }
+
+    expect here.record() == before and before.days_late == 21
+    here.confirm_by(here.ana, 1)
+    expect refusal(here.ana, Server.promises.confirm(here.seen(), march(2)))
+      == "You've already confirmed this. It takes two different residents."
+    here.confirm_by(here.bia, 26)
+    expect here.record().stage is :kept and here.record().days_late == 21
+  })
+}
+
+test "a third confirmation can't change the result" {
+  visit(here => {
+    here.promise_friday()
+    here.report()
+    wait(24h * 25)
+    here.confirm_by(here.ana, 5)
+    here.confirm_by(here.bia, 5)
+    here.confirm_by(here.caio, 26)
+    expect here.record().finished_on == march(5) and here.record().days_late == 0
   })
 }
 

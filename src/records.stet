@@ -65,13 +65,15 @@ pub spec fn Record.tells(self, past: History, today: Date) -> Bool {
     and @moves == progress.moved_to(past.steps)
     and @current_date == (@moves.last() else @first_date)
     and @stage == past.stage()
-    and @confirmations == past.answers().count(step => step.act is :confirmed)
+    and @confirmations == past.answers().count(step => step.act is :confirmed(_))
     and @finished_on == past.finished_on()
     and @is_overdue == past.is_overdue(today)
     and @days_late == past.days_late(today)
     and @events.size == past.steps.size
     and every i, step in past.steps {
-      @events[i].act == step.act and @events[i].day == day_of(step.at)
+      @events[i].day == day_of(step.at)
+        and @events[i].act
+          == if step.act is :confirmed(_) { Act.confirmed(past.day_given(i)) } else { step.act }
     }
 }
 
@@ -96,12 +98,20 @@ pub fn of(db: State, id: Str, past: History, today: Date) -> Record {
     current_date: past.current_date(),
     moves: past.dates()[1..],
     stage: past.stage(),
-    confirmations: past.answers().count(step => step.act is :confirmed),
+    confirmations: past.answers().count(step => step.act is :confirmed(_)),
     finished_on: past.finished_on(),
     is_overdue: past.is_overdue(today),
     days_late: past.days_late(today),
-    events: past.steps.map(step => Event { day: day_of(step.at), act: step.act }),
+    events: List.filled_by(past.steps.size, at => event(past, at)),
   }
+}
+
+fn event(past: History, at: Size) -> Event {
+  require at < past.steps.size
+
+  step = past.steps[at]
+  act: Act = if step.act is :confirmed(_) { :confirmed(past.day_given(at)) } else { step.act }
+  Event { day: day_of(step.at), act }
 }
 
 pub spec fn promised_to(db: State, lane_id: Str) -> List<(Text, Promise)> {

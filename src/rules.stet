@@ -34,6 +34,11 @@ pub State is saved_state.Stored {
     answered =
       tx.keeps_rule("only the lane answers, and never staff", lane_answers(before, after, tx))
     proved require answered
+    dated = tx.keeps_rule(
+      "a confirmation gives a day since its report",
+      confirmations_give_a_day(before, after, tx),
+    )
+    proved require dated
     placed =
       tx.keeps_rule("only an organizer places residents", organizer_places(before, after, tx))
     proved require placed
@@ -135,16 +140,28 @@ fn steps_come_in_turn(before: State, after: State, tx: Tx) -> Bool {
 fn is_in_turn(past: History, act: Act, now: Moment) -> Bool {
   match (act, past.stage()) {
     (:moved(_, _) | :reported(_), :open | :disputed) => true
-    (:confirmed | :disputed, :reported) | (:disputed, :disputed) => true
-    (:confirmed | :disputed, :kept) =>
+    (:confirmed(_) | :disputed, :reported) | (:disputed, :disputed) => true
+    (:confirmed(_) | :disputed, :kept) =>
       past.second_confirmation() is some(settling) and days_from(settling.at, day_of(now)) <= 7
     else => false
   }
 }
 
+// Giving another day doesn't make it another answer.
 fn is_repeated(past: History, step: Step) -> Bool {
-  step.act is :confirmed | :disputed
-    and past.answers().any(other => other.author_id == step.author_id and other.act == step.act)
+  past.answers().any(other => {
+    other.author_id == step.author_id
+      and (other.act, step.act) is (:confirmed(_), :confirmed(_)) | (:disputed, :disputed)
+  })
+}
+
+fn confirmations_give_a_day(before: State, after: State, tx: Tx) -> Bool {
+  after.steps.all_changes(before.steps, (key, _, step) => {
+    some(:confirmed(done_by)) = step?.act else return true
+    day = done_by else return false
+    reported_on = records.history(before, key.0)?.reported_on() else return false
+    reported_on.day_number() <= day.day_number() <= day_of(tx.now).day_number()
+  })
 }
 
 fn is_in_reach(date: Date, now: Moment) -> Bool { 0 <= days_from(now, date) <= 730 }
@@ -156,7 +173,7 @@ fn days_from(start: Moment, date: Date) -> Int {
 
 fn lane_answers(before: State, after: State, tx: Tx) -> Bool {
   after.steps.all_changes(before.steps, (key, _, step) => {
-    if step?.act is not some(:confirmed | :disputed) { return true }
+    if step?.act is not some(:confirmed(_) | :disputed) { return true }
     promise = after.promises.get(key.0) else return false
     resident = before.residents.get(tx.user_id) else return false
     resident.lane_id == promise.lane_id and tx.role <= 0 and not before.ever_staff.has(tx.user_id)
@@ -312,7 +329,7 @@ fn writing_is_counted(before: State, after: State, tx: Tx) -> Bool {
     and after.threads.all_changes(before.threads, (_, was, _) => was is not none or is_counted)
     and after.promises.all_changes(before.promises, (_, _, _) => is_counted)
     and after.steps.all_changes(before.steps, (_, _, step) => {
-      step?.act is some(:confirmed | :disputed) or is_counted
+      step?.act is some(:confirmed(_) | :disputed) or is_counted
     })
     and after.posts.all_changes(before.posts, (_, old_row, new_row) => {
       row = new_row else return true

@@ -117,12 +117,40 @@ pub PromiseIndexes is store.Indexes<Text, Promise> {
 }
 
 // A dispute's reason is a post in the thread, since a resident's words aren't public.
-pub type Act = moved(date: Date, reason: Reason) | reported(note: Note) | confirmed | disputed
+// `done_by` is the day by which the resident says that the work was finished. It's only none in
+// steps from before that was asked, which count as giving their report's day.
+pub type Act =
+  | moved(date: Date, reason: Reason)
+  | reported(note: Note)
+  | confirmed(done_by: Date?)
+  | disputed
 
 // Whether it's a resident's say, and not a liaison's.
-pub fn Act.is_answer(self) -> Bool { self is :confirmed | :disputed }
+pub fn Act.is_answer(self) -> Bool { self is :confirmed(_) | :disputed }
 
 pub data Step { author_id: Text, at: Moment, act: Act }
+
+pub Step is store.Row {
+  version = 2
+
+  fn upgrade(take old: StepV1) -> Step {
+    act: Act = match old.act {
+      :moved(date, reason) => :moved(date, reason)
+      :reported(note) => :reported(note)
+      :confirmed => :confirmed(none)
+      :disputed => :disputed
+    }
+
+    Step { author_id: old.author_id, at: old.at, act }
+  }
+}
+
+// A step as it was saved before confirmations gave a day.
+data StepV1 { author_id: Text, at: Moment, act: ActV1 }
+
+pub StepV1 is store.Row
+
+type ActV1 = moved(date: Date, reason: Reason) | reported(note: Note) | confirmed | disputed
 
 // How many posts, moves and reports someone added on the last day that they added any.
 pub data Usage { day: Date, writes: Int }

@@ -224,6 +224,8 @@ fn promise_by(liaison_id: Str, lane_id: Str = "sol") -> Promise {
 
 fn step_by(author_id: Str, act: Act) -> Step { Step { author_id, at: now, act } }
 
+fn confirmed() -> Act { :confirmed(day_of(now)) }
+
 // The sample's promise has been moved once. This adds `earlier` to that, under the keys "2", "3"
 // and so on.
 fn sample_after(earlier: [Step]) -> State {
@@ -247,7 +249,7 @@ fn steps_to(stage: progress.Stage) -> List<Step> {
     :open => []
     :reported => [report]
     :disputed => [report, step_by("caio", :disputed)]
-    :kept => [report, step_by("caio", :confirmed), step_by("duda", :confirmed)]
+    :kept => [report, step_by("caio", confirmed()), step_by("duda", confirmed())]
   }
 }
 
@@ -283,7 +285,7 @@ test "a promise has the real time at which it was made" {
 }
 
 test "a step has its real author and time" {
-  expect not may_add("ana", step_by("bia", :confirmed))
+  expect not may_add("ana", step_by("bia", confirmed()))
   expect not may_add("lia", Step { ..step_by("lia", :reported("")), at: now - 1h })
 }
 
@@ -324,7 +326,7 @@ test "a thread that was saved with an invisible title can still be replied to" {
 }
 
 test "only its lane's residents answer a promise, and never staff" {
-  (act, user) = (each(Act.confirmed, Act.disputed), each("ana", "bia", "rui", "edu", "lia", "olga"))
+  (act, user) = (each(confirmed(), Act.disputed), each("ana", "bia", "rui", "edu", "lia", "olga"))
   expect may_add(user, step_by(user, act)) == (user == "ana")
 }
 
@@ -334,18 +336,37 @@ test "each kind of step is only allowed at its own stages" {
   expect may_follow(earlier, "lia", step_by("lia", :moved(time.date(now), "Rain")))
     == is_with_project
   expect may_follow(earlier, "lia", step_by("lia", :reported(""))) == is_with_project
-  expect may_follow(earlier, "ana", step_by("ana", :confirmed)) == not is_with_project
+  expect may_follow(earlier, "ana", step_by("ana", confirmed())) == not is_with_project
   expect may_follow(earlier, "ana", step_by("ana", :disputed)) == (stage is not :open)
 }
 
 test "nobody gives a report the same answer twice" {
-  (first, second) = (each(Act.confirmed, Act.disputed), each(Act.confirmed, Act.disputed))
+  (first, second) = (each(confirmed(), Act.disputed), each(confirmed(), Act.disputed))
   expect may_follow(steps_to(:reported) + [step_by("ana", first)], "ana", step_by("ana", second))
-    == (first is :confirmed and second is :disputed)
+    == (first is :confirmed(_) and second is :disputed)
+}
+
+test "a confirmation gives a day from its report's through today, and another day isn't a new one" {
+  report = Step { ..step_by("lia", :reported("")), at: now - 48h }
+  days = each(-3, -2, -1, 0, 1)
+  step = step_by("ana", :confirmed(day_of(now + 24h * days)))
+  expect may_follow([report], "ana", step) == (-2 <= days <= 0)
+  expect not may_follow([report], "ana", step_by("ana", :confirmed(none)))
+  expect not may_follow([report, step_by("ana", confirmed())], "ana", step)
+}
+
+test "a step that was saved before confirmations gave a day is read as it was" {
+  (saved, act) = each(
+    (ActV1.moved(day_of(now), "Rain"), Act.moved(day_of(now), "Rain")),
+    (ActV1.reported("Paved"), Act.reported("Paved")),
+    (ActV1.confirmed, Act.confirmed(none)),
+    (ActV1.disputed, Act.disputed),
+  )
+  expect Step.upgrade(StepV1 { author_id: "ana", at: now, act: saved }) == step_by("ana", act)
 }
 
 test "a kept promise takes no step after its seventh day" {
-  (days, act) = (each(7, 8), each(Act.confirmed, Act.disputed))
+  (days, act) = (each(7, 8), each(confirmed(), Act.disputed))
   earlier = steps_to(:kept).map(step => Step { ..step, at: now - 24h * days })
   expect may_follow(earlier, "ana", step_by("ana", act)) == (days == 7)
 }

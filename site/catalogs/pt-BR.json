@@ -190,9 +190,13 @@
   "site/src/promise_actions.Say.seen_it: Only confirm what you've seen for yourself. Your neighbors and the project will see your name.": "Só confirme o que você viu com os próprios olhos. Seus vizinhos e o projeto vão ver o seu nome.",
   "site/src/promise_actions.Say.sure: Confirm “{what}”?": "Confirmar “{what}”?",
   "site/src/promise_actions.Say.thanks: Thank you. Your word has been counted.": "Valeu! Sua palavra foi registrada.",
+  "site/src/promise_forms.Say.as_reported: By {day}": "Até {day}",
+  "site/src/promise_forms.Say.day_finished: The day it was finished": "O dia em que ficou pronto",
   "site/src/promise_forms.Say.dispute: Send the dispute": "Enviar a contestação",
   "site/src/promise_forms.Say.dispute_hint: This is posted in the thread, with your name. The public board only says that a resident disputed it.": "Isto vai para a conversa, com o seu nome. O painel público só diz que alguém da viela contestou.",
+  "site/src/promise_forms.Say.finished_when: When was it finished?": "Quando ficou pronto?",
   "site/src/promise_forms.Say.lane_checks: Residents of {lane} will be asked to check. It counts as kept once two of them confirm it, and the date can't be moved meanwhile.": "Vamos pedir aos moradores de {lane} para conferir. Só conta como cumprida quando dois deles confirmarem, e até lá a data não pode mudar.",
+  "site/src/promise_forms.Say.later: Later, on…": "Depois, em…",
   "site/src/promise_forms.Say.move: Move it": "Remarcar",
   "site/src/promise_forms.Say.new_date: New date": "Nova data",
   "site/src/promise_forms.Say.note: What was done? (optional)": "O que foi feito? (opcional)",
@@ -204,7 +208,7 @@
   "site/src/promise_view.Say.a_liaison: The project": "O projeto",
   "site/src/promise_view.Say.a_resident: A resident": "Alguém da viela",
   "site/src/promise_view.Say.checking: Reported done, {count} of 2 confirmed": "Em conferência, {count} de 2",
-  "site/src/promise_view.Say.confirmed_it: {name} confirmed it.": "{name} confirmou.",
+  "site/src/promise_view.Say.confirmed_it: {name} confirmed it was done by {day}.": "{name} confirmou que ficou pronto até {day}.",
   "site/src/promise_view.Say.disputed: Disputed": "Contestada",
   "site/src/promise_view.Say.disputed_it: {name} disputed it.": "{name} contestou.",
   "site/src/promise_view.Say.kept_late: Kept, {days, plural, one {# day} other {# days}} late": "Cumprida com {days, plural, one {# dia} other {# dias}} de atraso",
@@ -316,6 +320,7 @@
   "text: Please sign in.": "Entre na sua conta.",
   "text: Reload": "Recarregar",
   "text: Remove": "Remover",
+  "text: Say by which day the work was finished.": "Diga até que dia o serviço ficou pronto.",
   "text: Say what will be done, in up to 160 characters.": "Diga o que será feito, com até 160 caracteres.",
   "text: Say where you live, in up to 200 characters.": "Diga onde você mora, com até 200 caracteres.",
   "text: Sign in again first.": "Entre de novo primeiro.",
@@ -332,6 +337,7 @@
   "text: That changed just as you pressed it, so nothing was done. Please check it and press again.": "Isso mudou bem na hora em que você tocou, então nada foi feito. Confira e toque de novo.",
   "text: That code is wrong or has expired.": "Esse código está errado ou venceu.",
   "text: That day has already passed.": "Esse dia já passou.",
+  "text: That day hasn't come yet.": "Esse dia ainda não chegou.",
   "text: That didn't get through, and wasn't saved. Please try again.": "Não chegou ao servidor e não foi salvo. Tente de novo.",
   "text: That didn't go through, because this has changed since you saw it. Please check it and try again.": "Não deu certo, porque isto mudou desde que você viu. Confira e tente de novo.",
   "text: That email address already has an account. If it's yours, sign in.": "Esse e-mail já tem uma conta. Se for sua, entre nela.",
@@ -353,6 +359,7 @@
   "text: That wasn't saved, because the server can't be reached. Please try again.": "Não foi salvo, porque não há conexão com o servidor. Tente de novo.",
   "text: That wasn't saved, because this has changed since you opened it. Please check it and try again.": "Não foi salvo, porque isto mudou desde que você abriu. Confira e tente de novo.",
   "text: That's already the promised date.": "Essa já é a data prometida.",
+  "text: That's before the project reported it done.": "Isso é antes de o projeto avisar que terminou.",
   "text: That's more than two years away. Check the year.": "Faltam mais de dois anos para essa data. Confira o ano.",
   "text: The change that this page was checking on was saved after all.": "A mudança que esta página estava conferindo foi salva, afinal.",
   "text: The form was busy, so it didn't take what you typed: “{text}”": "O formulário estava ocupado e não recebeu o que você digitou: “{text}”",

@@ -1,5 +1,6 @@
 // Where people land when they sign in. It shows what's waiting for them.
 import messages
+import time { Date }
 import ../../src/account
 import ../../src/agenda
 import ../../src/cards { Card }
@@ -62,6 +63,7 @@ view ForYouScreen() at "/for-you" in Layout {
         title={say(:to_check)}
         empty={say(:nothing_to_check)}
         cards={to_check}
+        today={@page.today}
         on.open={@open_form = value}
       />
       <Promises
@@ -69,6 +71,7 @@ view ForYouScreen() at "/for-you" in Layout {
         title={say(:in_your_lane)}
         empty={say(:nothing_owed)}
         cards={others}
+        today={@page.today}
         on.open={@open_form = value}
       />
       <FormDialog open_form={edit @open_form} cards={to_check + others} today={@page.today}/>
@@ -83,6 +86,7 @@ view ForYouScreen() at "/for-you" in Layout {
         title={say(:to_do)}
         empty={say(:nothing_to_do)}
         cards={to_do}
+        today={@page.today}
         on.open={@open_form = value}
       />
       <Promises
@@ -90,6 +94,7 @@ view ForYouScreen() at "/for-you" in Layout {
         title={say(:with_lanes)}
         empty={say(:none_with_lanes)}
         cards={with_lanes}
+        today={@page.today}
         on.open={@open_form = value}
       />
       <FormDialog open_form={edit @open_form} cards={to_do + with_lanes} today={@page.today}/>
@@ -113,14 +118,21 @@ view FirstSteps() {
   }
 }
 
-view Promises(title: Str, empty: Str, cards: List<Card>, on.open: OpenForm, ...section) {
+view Promises(
+  title: Str,
+  empty: Str,
+  cards: List<Card>,
+  today: Date,
+  on.open: OpenForm,
+  ...section,
+) {
   <section ...>
     <h2>{title}</h2>
     <div class="promise-grid">
       if cards.is_empty() { <p class="empty">{empty}</p> }
       for card in cards {
         <PromiseView record={card.record}>
-          <PromiseActions card={card} on.open={on.open(value)}/>
+          <PromiseActions card={card} today={today} on.open={on.open(value)}/>
           <a href="/threads/{card.record.thread_id}">{say(:thread_in(card.record.lane.name))}</a>
         </PromiseView>
       }

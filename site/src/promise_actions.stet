@@ -10,7 +10,7 @@ import ../../src/access { Action }
 import ../../src/cards { Card }
 import ../../src/promises
 import ../../src/records { Record }
-import ./promise_forms { DisputeForm, MoveForm, ReportForm }
+import ./promise_forms { ConfirmForm, DisputeForm, MoveForm, ReportForm }
 
 table Say                  | text: Literal? {
   is_it_true(day: Text)    | `The project says this was done by {day}. Is that true?`
@@ -33,12 +33,14 @@ Say is translated
 // the card, since a neighbor's answer can move the card to another list or take it off the screen.
 pub data OpenForm { action: Action, record: Record }
 
-pub view PromiseActions(card: Card, on.open: OpenForm) {
+pub view PromiseActions(card: Card, today: Date, on.open: OpenForm) {
   live decision = calls.deciding_on(card.record.version)
 
   fn open(action: Action) { on.open(OpenForm { action, record: card.record }) }
 
+  // On the report's own day, there's no other day to give.
   fn confirm() {
+    if reported_on(card.record) != today { return open(:confirm) }
     is_sure = await dialog.confirm(
       say(:sure(card.record.what)),
       detail: say(:seen_it),
@@ -52,7 +54,7 @@ pub view PromiseActions(card: Card, on.open: OpenForm) {
 
   if card.needs_answer {
     <div class="question stack">
-      <p>{say(:is_it_true(reported_on(card)))}</p>
+      <p>{say(:is_it_true(locale.date(reported_on(card.record))))}</p>
       <div class="row">
         <button class="primary" on.click={await confirm()}>
           <Icon name={icons.check}/>{say(:confirm)}
@@ -95,7 +97,16 @@ view ActionDialog(action: Action, record: Record, today: Date, on.close) {
       :move => <MoveForm record={record} today={today} seen={@decision.seen} on.close={on.close()}/>
       :report => <ReportForm record={record} seen={@decision.seen} on.close={on.close()}/>
       :dispute => <DisputeForm seen={@decision.seen} on.close={on.close()}/>
-      :confirm => {}
+      :confirm => <ConfirmForm
+        reported_on={reported_on(record)}
+        today={today}
+        seen={@decision.seen}
+        on.confirm={
+          toasts.show(say(:thanks), kind: :success)
+          on.close()
+        }
+        on.close={on.close()}
+      />
     }
   </dialog.Dialog>
 }
@@ -109,8 +120,8 @@ fn label(action: Action) -> Text {
   })
 }
 
-fn reported_on(card: Card) -> Text {
-  report = card.record.events.last_where(event => event.act is :reported(_))
-    else panic("it has been reported")
-  locale.date(report.day)
+fn reported_on(record: Record) -> Date {
+  report =
+    record.events.last_where(event => event.act is :reported(_)) else panic("it has been reported")
+  report.day
 }

@@ -1,4 +1,4 @@
-// The forms for moving a promise's date, reporting it done and disputing that.
+// The forms for moving a promise's date, reporting it done, and confirming or disputing that.
 import calls { Seen }
 import locale
 import messages
@@ -6,7 +6,7 @@ import time { Date }
 import ../../src/promises
 import ../../src/records { Record, Version }
 import ./date_field { DateField }
-import ./layout { TextBox }
+import ./layout { Field, TextBox }
 
 table Say                 | text: Literal? {
   still_counts(day: Text) | `The old date stays on show, and lateness still counts from {day}.`
@@ -17,6 +17,12 @@ table Say                 | text: Literal? {
   lane_checks(lane: Text) | `Residents of {lane} will be asked to check. It counts as kept once two of them confirm it, and the date can't be moved meanwhile.`
   note                    | `What was done? (optional)`
   report                  | `Ask the lane to check`
+  finished_when           | `When was it finished?`
+  as_reported(day: Text)  | `By {day}`
+  later                   | `Later, on…`
+  day_finished            | `The day it was finished`
+  seen_it                 | `Only confirm what you've seen for yourself. Your neighbors and the project will see your name.`
+  i_saw_it                | `I've seen it`
   what_is_wrong           | `What's still wrong?`
   dispute_hint            | `This is posted in the thread, with your name. The public board only says that a resident disputed it.`
   dispute                 | `Send the dispute`
@@ -51,6 +57,54 @@ pub view ReportForm(record: Record, seen: Seen<Version>, on.close) {
     <p class="alert">{say(:lane_checks(record.lane.name))}</p>
     <TextBox label={say(:note)} hint={say(:public_hint)} name="note"/>
     <Buttons submit={say(:report)} on.cancel={on.close()}/>
+  </form>
+}
+
+pub view ConfirmForm(reported_on: Date, today: Date, seen: Seen<Version>, on.confirm, on.close) {
+  var is_asking_day = false
+
+  fn confirm(is_later: Bool, done_by: Date?) {
+    await Server.promises.confirm(seen, if is_later { done_by } else { reported_on })
+    await on.confirm()
+  }
+
+  // It isn't stored, so that neither choice is ever made beforehand.
+  <form data-never-store="" on.submit={await confirm(form)}>
+    <fieldset name="is_later">
+      <legend>{say(:finished_when)}</legend>
+      <label>
+        <input
+          type="radio"
+          name="is_later"
+          value="false"
+          required
+          on.change={@is_asking_day = false}
+        />
+        {say(:as_reported(locale.date(reported_on, :full)))}
+      </label>
+      <label>
+        <input
+          type="radio"
+          name="is_later"
+          value="true"
+          required
+          on.change={@is_asking_day = true}
+        />
+        {say(:later)}
+      </label>
+    </fieldset>
+    if @is_asking_day {
+      <Field
+        label={say(:day_finished)}
+        name="done_by"
+        type="date"
+        min="{reported_on}"
+        max="{today}"
+        required
+      />
+    }
+    <p class="muted">{say(:seen_it)}</p>
+    <Buttons submit={say(:i_saw_it)} on.cancel={on.close()}/>
   </form>
 }
 

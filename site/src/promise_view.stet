@@ -6,23 +6,23 @@ import time { Date }
 import ../../src/records { Event, Record }
 import ./words
 
-table Say                            | text: Literal? {
-  kept_on_time                       | `Kept on time`
-  kept_late(days: Int)               | `Kept, {days, plural, one {# day} other {# days}} late`
-  overdue(days: Int)                 | `{days, plural, one {# day} other {# days}} overdue`
-  not_due                            | `Not due yet`
-  checking(count: Int)               | `Reported done, {count} of 2 confirmed`
-  disputed                           | `Disputed`
-  moved(times: Int)                  | `Moved {times, plural, one {once} other {# times}}`
-  said_by                            | `Said by`
-  story                              | `What has happened`
-  a_liaison                          | `The project`
-  a_resident                         | `A resident`
-  promised_it(name: Text, day: Text) | `{name} promised it by {day}.`
-  moved_it(name: Text, day: Text)    | `{name} moved it to {day}.`
-  reported_it(name: Text)            | `{name} reported it done.`
-  confirmed_it(name: Text)           | `{name} confirmed it.`
-  disputed_it(name: Text)            | `{name} disputed it.`
+table Say                             | text: Literal? {
+  kept_on_time                        | `Kept on time`
+  kept_late(days: Int)                | `Kept, {days, plural, one {# day} other {# days}} late`
+  overdue(days: Int)                  | `{days, plural, one {# day} other {# days}} overdue`
+  not_due                             | `Not due yet`
+  checking(count: Int)                | `Reported done, {count} of 2 confirmed`
+  disputed                            | `Disputed`
+  moved(times: Int)                   | `Moved {times, plural, one {once} other {# times}}`
+  said_by                             | `Said by`
+  story                               | `What has happened`
+  a_liaison                           | `The project`
+  a_resident                          | `A resident`
+  promised_it(name: Text, day: Text)  | `{name} promised it by {day}.`
+  moved_it(name: Text, day: Text)     | `{name} moved it to {day}.`
+  reported_it(name: Text)             | `{name} reported it done.`
+  confirmed_it(name: Text, day: Text) | `{name} confirmed it was done by {day}.`
+  disputed_it(name: Text)             | `{name} disputed it.`
 }
 
 Say is translated
@@ -97,7 +97,8 @@ pub view Story(record: Record, liaison: Text? = none, authors: List<Text> = []) 
 }
 
 view EventLine(event: Event, author: Text?) {
-  name = author else say(if event.act is :confirmed | :disputed { :a_resident } else { :a_liaison })
+  name =
+    author else say(if event.act is :confirmed(_) | :disputed { :a_resident } else { :a_liaison })
 
   match event.act {
     :moved(date, reason) => <StoryLine day={event.day} class="moved" quote={reason}>
@@ -106,8 +107,8 @@ view EventLine(event: Event, author: Text?) {
     :reported(note) => <StoryLine day={event.day} class="reported" quote={note}>
       {say(:reported_it(name))}
     </StoryLine>
-    :confirmed => <StoryLine day={event.day} class="confirmed">
-      {say(:confirmed_it(name))}
+    :confirmed(done_by) => <StoryLine day={event.day} class="confirmed">
+      {say(:confirmed_it(name, locale.date(done_by else panic("it answers a report"), :full)))}
     </StoryLine>
     :disputed => <StoryLine day={event.day} class="disputed">{say(:disputed_it(name))}</StoryLine>
   }

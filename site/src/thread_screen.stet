@@ -41,7 +41,7 @@ view ThreadScreen(id: Text) at "/threads/{id}" in Layout {
       for card in @thread.promises {
         <PromiseView record={card.record}>
           <Story record={card.record} liaison={card.liaison} authors={card.authors}/>
-          <PromiseActions card={card} on.open={@open_form = value}/>
+          <PromiseActions card={card} today={@thread.today} on.open={@open_form = value}/>
         </PromiseView>
       }
     </aside>
