@@ -183,6 +183,8 @@ fieldset.contents { display: contents }
 .question button { flex: 1 }
 .question button:not(.primary) { background: var(--card); border: 1px solid var(--border) }
 
+.week p { margin: 0 }
+
 .promise-grid {
   display: grid;
   grid-template-columns: repeat(auto-fill, minmax(min(21rem, 100%), 1fr));

@@ -210,3 +210,15 @@ fn is_final(history: History, today: Date) -> Bool {
   history.second_confirmation() is some(step)
     and days_between(day_of(step.at), today) > days_to_dispute
 }
+
+// For a promise that's kept.
+pub fn last_day_to_dispute(history: History) -> Date? {
+  // It's the day after which `check_action` refuses a dispute.
+  claim every today: Date {
+    if result is some(last) {
+      is_final(history, today) == (today.day_number() > last.day_number())
+    }
+  }
+
+  day_of((try history.second_confirmation()).at).plus_days(days_to_dispute)
+}

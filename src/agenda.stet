@@ -11,10 +11,11 @@ import ./forum { ListedThread }
 import ./residents
 import ./state { State }
 
-// The promises are those that aren't kept yet, with the earliest first date first.
+// `just_kept` has the kept promises that a resident may still dispute, with the one that closes
+// soonest first. The rest aren't kept yet, and have the earliest first date first.
 pub type Agenda =
   | newcomer
-  | resident(to_check: List<Card>, others: List<Card>)
+  | resident(to_check: List<Card>, just_kept: List<Card>, others: List<Card>)
   | liaison(unanswered: List<ListedThread>, to_do: List<Card>, with_lanes: List<Card>)
   | organizer(newcomers: Int)
 
@@ -28,7 +29,7 @@ export query mine(user: User, db: State, now: Now) -> Page {
 export query count(user: User, db: State, now: Now) -> Int {
   match agenda_of(db, user, day_of(now)) {
     :newcomer => 0
-    :resident(to_check, _) => to_check.size
+    :resident(to_check, _, _) => to_check.size
     :liaison(unanswered, to_do, _) => unanswered.size
       + to_do.count(card => card.record.is_overdue or card.record.stage is :disputed)
     :organizer(newcomers) => newcomers
@@ -39,19 +40,17 @@ fn agenda_of(db: State, user: User, today: Date) -> Agenda {
   member = access.member(db, user) catch _ { return :newcomer }
   match member.role {
     :resident => {
-      in_lane = unkept(
-        db,
-        member,
-        db.promises.all_with_key(it => it.lane, member.lane_id else "").keys(),
-        today,
-      )
+      ids = db.promises.all_with_key(it => it.lane, member.lane_id else "").keys()
+      in_lane = cards_of(db, member, ids, today)
+      owed = unkept(in_lane)
       :resident(
-        in_lane.filter(card => card.needs_answer),
-        in_lane.filter(card => not card.needs_answer),
+        owed.filter(card => card.needs_answer),
+        still_disputable(in_lane),
+        owed.filter(card => not card.needs_answer),
       )
     }
     :liaison => {
-      promises = unkept(db, member, db.promises.all().keys(), today)
+      promises = unkept(cards_of(db, member, db.promises.all().keys(), today))
       :liaison(
         unanswered(db, member, today),
         promises.filter(card => card.record.stage is not :reported),
@@ -62,9 +61,17 @@ fn agenda_of(db: State, user: User, today: Date) -> Agenda {
   }
 }
 
-fn unkept(db: State, member: Member, promise_ids: [Text], today: Date) -> List<Card> {
-  all_cards = promise_ids.map(id => cards.card(db, member, id, today))
+fn cards_of(db: State, member: Member, promise_ids: [Text], today: Date) -> List<Card> {
+  promise_ids.map(id => cards.card(db, member, id, today))
+}
+
+fn unkept(all_cards: [Card]) -> List<Card> {
   all_cards.filter(card => card.record.stage is not :kept).sorted_by(card => card.record.first_date)
+}
+
+fn still_disputable(all_cards: [Card]) -> List<Card> {
+  kept = all_cards.filter(card => card.week is not none)
+  kept.sorted_by(card => card.week?.last_day else panic("each has a week"))
 }
 
 // Whoever has waited longest comes first. A thread that's been removed needs no reply.

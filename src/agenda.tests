@@ -1,9 +1,12 @@
+import calls { Edit, Seen }
 import test_tabs { BrowserTab, css }
-import server/scenarios { becomes_true, wait }
+import server/scenarios { TestClient, becomes_true, wait }
 import ./account { joined }
-import ./neighborhood { visit }
+import ./neighborhood { Neighborhood, visit }
+import ./people { id_of }
 import ./progress { march }
 import ./promises
+import ./records { Version }
 import ./threads
 
 with scenarios, test_tabs
@@ -114,5 +117,92 @@ test "a liaison moves and reports the promise that they chose on their list" {
     tab.click("Ask the lane to check")
     expect tab.texts(css("#with-lanes h3")) == ["Close the trench"]
     expect tab.texts(css("#to-do .badge")) == ["Not due yet", "Moved once"]
+  })
+}
+
+// ## The week to dispute
+
+fn Neighborhood.keep_on_march_10(self) {
+  @promise_friday()
+  wait(24h * 9)
+  @report()
+  for (resident, browser) in [(copy @ana, "ana"), (copy @bia, "bia")] {
+    tab = resident.open_tab("/for-you", browser: browser)
+    tab.click("Yes, it's done")
+    expect not tab.is_visible("Later, on…")
+    tab.click("I've seen it")
+    tab.close()
+  }
+}
+
+fn just_kept_for(resident: TestClient) -> List<Card> {
+  :resident(_, just_kept, _) = resident.send(Server.agenda.mine()).agenda else panic("not one")
+  just_kept
+}
+
+test "a kept promise stays through its last day, for just those who may dispute it" {
+  visit(here => {
+    here.keep_on_march_10()
+    lia_id = id_of(here.olga, "Lia")
+    here.olga.send(Server.people.set_role(lia_id, :resident))
+    _ = here.olga.send(Server.residents.place(lia_id, Edit.of("", here.sol)))
+    people = [copy here.ana, copy here.bia, copy here.caio, copy here.davi, copy here.lia]
+
+    wait(24h * 7 + 17h + 50m)  // It's ten to midnight on March 17.
+    expect people.map(person => just_kept_for(person).size) == [1, 1, 1, 0, 0]
+    wait(20m)
+    expect people.map(person => just_kept_for(person).size) == [0, 0, 0, 0, 0]
+  })
+}
+
+test "it shows its last day and who got it kept, isn't counted, and can be disputed from there" {
+  visit(here => {
+    here.keep_on_march_10()
+    wait(24h * 7)
+    tab = here.caio.open_tab("/for-you", browser: "caio")
+    expect tab.texts(css("#just-kept :is(h2, h3, .week p)")) == [
+      "Kept, but you can still dispute it",
+      "Close the trench",
+      "Confirmed by Ana and Bia.",
+      "You can dispute it through Wed, Mar 17, 2027.",
+    ]
+    expect count_on(tab).is_empty() and tab.count(css(".promise")) == 1
+
+    tab.click("Dispute it")
+    tab.type("What's still wrong?", "It has sunk.")
+    tab.click("Send the dispute")
+    expect tab.texts(css("#owed .badge")) == ["12 days overdue", "Disputed"]
+    expect tab.count(css("#just-kept")) == 0
+  })
+}
+
+test "the one that closes soonest is first, and only the two who got each kept are named" {
+  visit(here => {
+    here.promise_friday()
+    here.report()
+    here.confirm(here.ana)
+    here.bia.send(Server.promises.dispute(here.seen(), "It's still open."))
+    here.report()
+    here.confirm(here.caio)
+
+    id = here.lia.send(Server.promises.make(here.trench, "And then.", "Sweep up", march(9)))
+    here.lia.send(Server.promises.report_done(Seen.of(Version { id, revision: 0 }), ""))
+    for resident in [copy here.ana, copy here.bia] {
+      resident.send(Server.promises.confirm(Seen.of(Version { id, revision: 1 })))
+    }
+
+    for resident in [copy here.bia, copy here.ana] {
+      wait(24h)
+      here.confirm(resident)
+    }
+
+    expect here.ana.open_tab("/for-you").texts(css("#just-kept :is(h3, .week p)")) == [
+      "Sweep up",
+      "Confirmed by Ana and Bia.",
+      "You can dispute it through Mon, Mar 8, 2027.",
+      "Close the trench",
+      "Confirmed by Caio and Bia.",
+      "You can dispute it through Tue, Mar 9, 2027.",
+    ]
   })
 }

@@ -3,12 +3,17 @@ import time { Date }
 import ./access
 import ./access { Action, Member }
 import ./account
+import ./progress { History }
 import ./records
 import ./records { Record }
 import ./state { State }
 
+// The time in which a kept promise can be disputed, and the names of the two who got it kept.
+pub data Week { last_day: Date, kept_by: (Text, Text) }
+
 // `authors` has a name for each of the record's events. `needs_answer` says that the lane is
-// checking the work, and this member has yet to say.
+// checking the work, and this member has yet to say. It has a `week` if it's kept and this member
+// may still dispute it.
 pub data Card {
   key id: Text,
   record: Record,
@@ -16,6 +21,7 @@ pub data Card {
   authors: List<Text>,
   actions: List<Action>,
   needs_answer: Bool,
+  week: Week?,
 }
 
 pub fn card(db: State, member: Member, id: Str, today: Date) -> Card {
@@ -29,6 +35,15 @@ pub fn card(db: State, member: Member, id: Str, today: Date) -> Card {
     liaison: account.name_of(db, history.promise.liaison_id),
     authors: history.steps.map(step => account.name_of(db, step.author_id)),
     needs_answer: history.stage() is :reported and actions.has(:confirm),
+    week: if history.stage() is :kept and actions.has(:dispute) { week(db, history) } else { none },
     actions,
+  }
+}
+
+fn week(db: State, history: History) -> Week? {
+  (first, second) = (try history.first_confirmation(), try history.second_confirmation())
+  Week {
+    last_day: try access.last_day_to_dispute(history),
+    kept_by: (account.name_of(db, first.author_id), account.name_of(db, second.author_id)),
   }
 }

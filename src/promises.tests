@@ -4,6 +4,7 @@ import server/scenarios { TestClient, anonymous, checkpoint, start, wait }
 import ./account { joined, mailed_code, signed_in }
 import ./agenda
 import ./board
+import ./cards { Week }
 import ./neighborhood { visit }
 import ./people { id_of, invited }
 import ./progress { Stage, march }
@@ -192,8 +193,8 @@ test "an organizer who invents two residents can get a reported promise kept, in
   })
 }
 
-// So is this, and it's part of question 3 in NOTES.md.
-test "invented residents can have real ones' names, and nothing tells the lane to dispute them" {
+// So is this. The real Bia is left to notice that she never confirmed it.
+test "invented residents can have real ones' names, which the lane is shown during its week" {
   visit(here => {
     here.promise_friday()
     here.report()
@@ -206,7 +207,8 @@ test "invented residents can have real ones' names, and nothing tells the lane t
 
     expect here.ana.send(Server.threads.one(here.trench)).promises[0].authors
       == ["Lia", "Bia", "Caio"]
-    expect here.bia.send(Server.agenda.mine()).agenda == :resident([], [])
+    :resident([], [card], []) = here.bia.send(Server.agenda.mine()).agenda else panic("not shown")
+    expect card.week == Week { last_day: march(8), kept_by: ("Bia", "Caio") }
   })
 }
 

@@ -63,6 +63,9 @@
   "site/src/for_you_screen.Say.first_steps: Begin by adding the lanes. Then invite the project's liaison from People, and pass this site's address around.": "Comece cadastrando as vielas. Depois convide o agente do projeto em Pessoas e espalhe o endereço deste site.",
   "site/src/for_you_screen.Say.hello: Hello, {name}": "Olá, {name}",
   "site/src/for_you_screen.Say.in_your_lane: Still owed to your lane": "O que ainda devem à sua viela",
+  "site/src/for_you_screen.Say.just_kept: Kept, but you can still dispute it": "Cumpridas, mas você ainda pode contestar",
+  "site/src/for_you_screen.Say.kept_by: Confirmed by {first} and {second}.": "Confirmada por {first} e {second}.",
+  "site/src/for_you_screen.Say.last_day: You can dispute it through {day}.": "Você pode contestar até {day}.",
   "site/src/for_you_screen.Say.none_with_lanes: No report is waiting for a lane.": "Nenhum serviço esperando conferência.",
   "site/src/for_you_screen.Say.nothing_owed: There are no other open promises.": "Não há outras promessas em aberto.",
   "site/src/for_you_screen.Say.nothing_to_check: There's no work for you to check right now.": "Não há serviço para você conferir agora.",

@@ -15,24 +15,27 @@ import ./promise_view { PromiseView }
 import ./thread_list { ThreadList }
 import ./words
 
-table Say               | text: Literal? {
-  title                 | `For you`
-  hello(name: Text)     | `Hello, {name}`
-  where_do_you_live     | `Where do you live?`
-  why_we_ask            | `The forum is for people who live here. Once an organizer lets you in, you can report problems in your lane and say whether promises were kept.`
-  to_check              | `Was it really done?`
-  nothing_to_check      | `There's no work for you to check right now.`
-  in_your_lane          | `Still owed to your lane`
-  nothing_owed          | `There are no other open promises.`
-  unanswered            | `Waiting for a reply`
-  all_answered          | `Every thread has a reply from the project.`
-  to_do                 | `Promises to keep`
-  nothing_to_do         | `No work is outstanding.`
-  with_lanes            | `Being checked by residents`
-  none_with_lanes       | `No report is waiting for a lane.`
-  first_steps           | `Begin by adding the lanes. Then invite the project's liaison from People, and pass this site's address around.`
-  add_lanes             | `Add the lanes`
-  thread_in(lane: Text) | `Open the thread in {lane}`
+table Say                            | text: Literal? {
+  title                              | `For you`
+  hello(name: Text)                  | `Hello, {name}`
+  where_do_you_live                  | `Where do you live?`
+  why_we_ask                         | `The forum is for people who live here. Once an organizer lets you in, you can report problems in your lane and say whether promises were kept.`
+  to_check                           | `Was it really done?`
+  nothing_to_check                   | `There's no work for you to check right now.`
+  just_kept                          | `Kept, but you can still dispute it`
+  kept_by(first: Text, second: Text) | `Confirmed by {first} and {second}.`
+  last_day(day: Text)                | `You can dispute it through {day}.`
+  in_your_lane                       | `Still owed to your lane`
+  nothing_owed                       | `There are no other open promises.`
+  unanswered                         | `Waiting for a reply`
+  all_answered                       | `Every thread has a reply from the project.`
+  to_do                              | `Promises to keep`
+  nothing_to_do                      | `No work is outstanding.`
+  with_lanes                         | `Being checked by residents`
+  none_with_lanes                    | `No report is waiting for a lane.`
+  first_steps                        | `Begin by adding the lanes. Then invite the project's liaison from People, and pass this site's address around.`
+  add_lanes                          | `Add the lanes`
+  thread_in(lane: Text)              | `Open the thread in {lane}`
 }
 
 Say is translated
@@ -57,7 +60,7 @@ view ForYouScreen() at "/for-you" in Layout {
         <LaneRequest request={@request}/>
       </div>
     }
-    :resident(to_check, others) => {
+    :resident(to_check, just_kept, others) => {
       <Promises
         id="to-check"
         title={say(:to_check)}
@@ -66,6 +69,15 @@ view ForYouScreen() at "/for-you" in Layout {
         today={@page.today}
         on.open={@open_form = value}
       />
+      if not just_kept.is_empty() {
+        <Promises
+          id="just-kept"
+          title={say(:just_kept)}
+          cards={just_kept}
+          today={@page.today}
+          on.open={@open_form = value}
+        />
+      }
       <Promises
         id="owed"
         title={say(:in_your_lane)}
@@ -74,7 +86,11 @@ view ForYouScreen() at "/for-you" in Layout {
         today={@page.today}
         on.open={@open_form = value}
       />
-      <FormDialog open_form={edit @open_form} cards={to_check + others} today={@page.today}/>
+      <FormDialog
+        open_form={edit @open_form}
+        cards={to_check + just_kept + others}
+        today={@page.today}
+      />
     }
     :liaison(unanswered, to_do, with_lanes) => {
       <section>
@@ -120,7 +136,7 @@ view FirstSteps() {
 
 view Promises(
   title: Str,
-  empty: Str,
+  empty: Str = "",
   cards: List<Card>,
   today: Date,
   on.open: OpenForm,
@@ -132,6 +148,12 @@ view Promises(
       if cards.is_empty() { <p class="empty">{empty}</p> }
       for card in cards {
         <PromiseView record={card.record}>
+          if card.week is some(week) {
+            <div class="week">
+              <p>{say(:kept_by(week.kept_by.0, week.kept_by.1))}</p>
+              <p><strong>{say(:last_day(words.day(week.last_day)))}</strong></p>
+            </div>
+          }
           <PromiseActions card={card} today={today} on.open={on.open(value)}/>
           <a href="/threads/{card.record.thread_id}">{say(:thread_in(card.record.lane.name))}</a>
         </PromiseView>
