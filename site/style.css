@@ -173,6 +173,10 @@ fieldset.contents { display: contents }
 .story .confirmed { --dot: var(--kept) }
 .story .disputed { --dot: var(--overdue) }
 
+.withheld { color: var(--muted-foreground); font-style: italic }
+.hidden-mark { display: flex; gap: 0.375rem; color: var(--muted-foreground); font-weight: 600 }
+.hidden-mark svg { flex: none; margin-top: 0.15em }
+
 .question {
   --gap: 0.75rem;
   padding: 0.875rem;

@@ -1,9 +1,10 @@
 import calls { Edit, Seen }
 import server/access_test { Customer }
 import server/request_search
-import server/scenarios { TestClient, anonymous }
+import server/scenarios { Reply, TestClient, anonymous, wait }
 import server/two_worlds
 import ./account { joined, signed_in }
+import ./hiding
 import ./lanes { add_lane }
 import ./main { play }
 import ./neighborhood
@@ -86,6 +87,35 @@ test "nobody outside the forum can tell which resident answered, or what they wr
   })
 }
 
+test "nobody outside the forum can tell what hidden words say, or who hid them" with scenarios {
+  set_time_limit(5m)
+  two_worlds.run(play, worlds => {
+    here = neighborhood.settle()
+    (otto, newcomer) = (invited("Otto", :organizer).0, joined("Rui"))
+    _ = worlds.secretly_either(
+      owner: here.ana,
+      outsiders: [newcomer, anonymous()],
+      () => write_and_hide(here, "Ask Dona Maria", here.olga),
+      () => write_and_hide(here, "Seu João is out", otto),
+    )
+    wait(24h)  // It's then among the longest overdue too.
+  })
+}
+
+fn write_and_hide(
+  here: neighborhood.Neighborhood,
+  words: promises.Commitment,
+  organizer: TestClient,
+) -> Reply {
+  id = here.lia.send(Server.promises.make(here.trench, "Soon.", words, march(1)))
+  here.lia.send(
+    Server.promises.move_date(here.seen(), march(12), promises.Reason.of(words) else never)
+  )
+  here.lia.send(Server.promises.report_done(here.seen(), promises.Note.of(words) else never))
+  for line in 0..2 { organizer.send(Server.hiding.hide(id, line)) }
+  organizer.post_call(Server.hiding.hide(id, 2))
+}
+
 // The generated tests don't get all of these to succeed. Here the organizer's own call then shows
 // that nothing but who was asking stopped the others.
 test "only an organizer withdraws an invitation, disables someone or changes their lane"
@@ -110,7 +140,7 @@ test "only an organizer withdraws an invitation, disables someone or changes the
 }
 
 const only_for_organizers = """
-  /_calls/people/* /_calls/lanes/* /_calls/residents/*
+  /_calls/people/* /_calls/hiding/* /_calls/lanes/* /_calls/residents/*
   except /_calls/lanes/list /_calls/residents/my_request /_calls/residents/ask
   """
 
@@ -125,7 +155,7 @@ fn set_up_users(name: Str) -> Customer {
   ((liaison, _), (leaver, leaver_id)) =
     (invited("liaison-{name}", :liaison), invited("left-{name}", :liaison))
   move_in(name, user, admin)
-  go_through_a_promise(name, user, liaison)
+  go_through_a_promise(name, user, liaison, admin)
   Customer {
     people: [user],
     staff: [copy admin, copy liaison],  // They may see every user's data.
@@ -150,13 +180,15 @@ fn move_in(name: Str, user: TestClient, admin: TestClient) {
 }
 
 // This ends with a report that's waiting for an answer, so that others can try to give one.
-fn go_through_a_promise(name: Str, user: TestClient, liaison: TestClient) {
+fn go_through_a_promise(name: Str, user: TestClient, liaison: TestClient, admin: TestClient) {
   thread_id = user.send(Server.threads.start(:trench, "Trench of {name}", "Written by {name}"))
   post_id = copy user.send(Server.threads.one(thread_id)).posts[0].id
   user.send(Server.photos.add(thread_id, post_id, picture()))
 
   id = liaison.send(Server.promises.make(thread_id, "Reply to {name}", "Fill it", march(5)))
   liaison.send(Server.promises.move_date(Seen.of(Version { id, revision: 0 }), march(12), "Rain"))
+  for line in 0..2 { admin.send(Server.hiding.hide(id, line)) }
+  admin.send(Server.hiding.show(id, 0))
   liaison.send(Server.promises.report_done(Seen.of(Version { id, revision: 1 }), ""))
   user.send(Server.promises.confirm(Seen.of(Version { id, revision: 2 }), march(1)))
   user.send(Server.promises.dispute(Seen.of(Version { id, revision: 2 }), "Says {name}"))

@@ -62,6 +62,8 @@ export query overview(_user: User?, db: State, now: Now) -> Overview by anyone {
     record.is_true(db, day_of(now)) and record.is_overdue
   }
 
+  claim succeeds and every record in result.most_overdue { record.exposes_nothing(db) }
+
   (today, all_lanes) = (day_of(now), lanes.all(db))
   var everything = List<Record>(), tallies = List<LaneTally>()
   for done, lane in all_lanes {
@@ -121,6 +123,9 @@ export query lane(_user: User?, db: State, now: Now, id: Text) -> LaneBoard by a
   }
 
   claim if succeeds { result.tally.counts(db, saved, result.today) }
+  claim if succeeds {
+    every record in result.promises { record.exposes_nothing(db) }
+  }
 
   today = day_of(now)
   promises = records.in_lane(db, id, today)

@@ -11,9 +11,12 @@ import ./state { State }
 // The time in which a kept promise can be disputed, and the names of the two who got it kept.
 pub data Week { last_day: Date, kept_by: (Text, Text) }
 
+// Words that are hidden from the public, and the name of the organizer who hid them.
+pub data HiddenWords { text: Text, organizer: Text }
+
 // `authors` has a name for each of the record's events. `needs_answer` says that the lane is
 // checking the work, and this member has yet to say. It has a `week` if it's kept and this member
-// may still dispute it.
+// may still dispute it. `hidden` has the words that the record leaves out, by their line.
 pub data Card {
   key id: Text,
   record: Record,
@@ -22,6 +25,7 @@ pub data Card {
   actions: List<Action>,
   needs_answer: Bool,
   week: Week?,
+  hidden: Map<Int, HiddenWords>,
 }
 
 pub fn card(db: State, member: Member, id: Str, today: Date) -> Card {
@@ -36,6 +40,7 @@ pub fn card(db: State, member: Member, id: Str, today: Date) -> Card {
     authors: history.steps.map(step => account.name_of(db, step.author_id)),
     needs_answer: history.stage() is :reported and actions.has(:confirm),
     week: if history.stage() is :kept and actions.has(:dispute) { week(db, history) } else { none },
+    hidden: hidden_words(db, id, history),
     actions,
   }
 }
@@ -46,4 +51,17 @@ fn week(db: State, history: History) -> Week? {
     last_day: try access.last_day_to_dispute(history),
     kept_by: (account.name_of(db, first.author_id), account.name_of(db, second.author_id)),
   }
+}
+
+fn hidden_words(db: State, id: Str, history: History) -> Map<Int, HiddenWords> {
+  Map.of(
+    db.hidden.all().under(id).to_list(),
+    (((_, line), hiding)) => (
+      line,
+      HiddenWords {
+        text: history.words(line) else panic("only words can be hidden"),
+        organizer: account.name_of(db, hiding.organizer_id),
+      },
+    ),
+  )
 }

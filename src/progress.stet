@@ -160,6 +160,18 @@ fn day_in(step: Step) -> Date? {
   if step.act is :confirmed(done_by) { done_by } else { none }
 }
 
+// What a liaison wrote on a line of the promise's story, if anything. Line 0 is the promise itself,
+// and each step is a line after that. Steps are only added at the end, so a line keeps its number.
+pub fn History.words(self, line: Int) -> Text? {
+  if line == 0 { return Text(@promise.what) }
+  if line < 0 or line > @steps.size { return none }
+  match @steps[line - 1].act {
+    :moved(_, reason) => Text(reason)
+    :reported(note) if not note.is_blank() => Text(note)
+    else => none
+  }
+}
+
 // ## Lateness
 
 // A promise goes on getting later until its lane confirms it, whatever the project has reported.

@@ -1,18 +1,28 @@
-// A promise's public record. Anyone may be shown one, so it has nobody's name and nothing that a
-// resident wrote.
+// A promise's public record. Anyone may be shown one, so it has nobody's name, nothing that a
+// resident wrote, and no words that an organizer has hidden.
 import time { Date }
 import ./days { day_of }
 import ./lanes
 import ./lanes { Lane }
 import ./progress
 import ./progress { History, Stage }
-import ./state { Act, Promise, State, Step }
+import ./state { Promise, State, Step }
 
 // What someone saw when they chose to act on a promise. Only the project's moves and reports change
 // it, so two neighbors who answer at once don't get in each other's way.
 pub data Version { key id: Text, revision: Int }
 
-pub data Event { day: Date, act: Act }
+// What a liaison wrote.
+pub type Words = shown(Text) | hidden
+
+// A step's `state.Act`, as the public may know it.
+pub type Deed =
+  | moved(date: Date, reason: Words)
+  | reported(note: Words)
+  | confirmed(done_by: Date)
+  | disputed
+
+pub data Event { day: Date, act: Deed }
 
 // - `moves` has each later date that was promised, in order.
 // - `confirmations` counts those of the latest report.
@@ -21,7 +31,7 @@ pub data Record {
   version: Version,
   lane: Lane,
   thread_id: Text,
-  what: Text,
+  what: Words,
   made_on: Date,
   first_date: Date,
   current_date: Date,
@@ -55,11 +65,12 @@ pub fn version(id: Str, of_history: History) -> Version {
   Version { id, revision: of_history.steps.count(step => not step.act.is_answer()) }
 }
 
-// Whether a record says just what the promise's history does.
-pub spec fn Record.tells(self, past: History, today: Date) -> Bool {
-  @lane.id == past.promise.lane_id
+// Whether a record says just what the promise's history does, apart from hidden words.
+pub spec fn Record.tells(self, db: State, past: History, today: Date) -> Bool {
+  @version == version(@version.id, past)
+    and @lane.id == past.promise.lane_id
     and @thread_id == past.promise.thread_id
-    and @what == past.promise.what
+    and @what.tell(past.promise.what, db, @version.id, 0)
     and @made_on == day_of(past.promise.made_at)
     and @first_date == past.promise.first_date
     and @moves == progress.moved_to(past.steps)
@@ -71,28 +82,49 @@ pub spec fn Record.tells(self, past: History, today: Date) -> Bool {
     and @days_late == past.days_late(today)
     and @events.size == past.steps.size
     and every i, step in past.steps {
-      @events[i].day == day_of(step.at)
-        and @events[i].act
-          == if step.act is :confirmed(_) { Act.confirmed(past.day_given(i)) } else { step.act }
+      @events[i].day == day_of(step.at) and match (@events[i].act, step.act) {
+        (:moved(date, words), :moved(saved, reason)) =>
+          date == saved and words.tell(reason, db, @version.id, i + 1)
+        (:reported(words), :reported(note)) => words.tell(note, db, @version.id, i + 1)
+        (:confirmed(day), :confirmed(_)) => past.day_given(i) == day
+        (:disputed, :disputed) => true
+        else => false
+      }
     }
+}
+
+spec fn Words.tell(self, written: Str, db: State, id: Str, line: Int) -> Bool {
+  match self {
+    :shown(text) => text == written and not db.hidden.has((id, line))
+    :hidden => db.hidden.has((id, line))
+  }
+}
+
+// Whether none of the words that it carries are ones that an organizer has hidden.
+pub spec fn Record.exposes_nothing(self, db: State) -> Bool {
+  (@what is :hidden or not db.hidden.has((@version.id, 0))) and every i, shown in @events {
+    if db.hidden.has((@version.id, i + 1)) {
+      shown.act is not :moved(_, :shown(_)) | :reported(:shown(_))
+    }
+  }
 }
 
 // The same, of the saved promise whose id it has.
 pub spec fn Record.is_true(self, db: State, today: Date) -> Bool {
   history(db, @version.id) is some(past)
-    and @tells(past, today)
+    and @tells(db, past, today)
     and db.lanes.row(@lane.id)?.name == @lane.name
 }
 
 pub fn of(db: State, id: Str, past: History, today: Date) -> Record {
-  claim result.version.id == id and result.tells(past, today)
+  claim result.version.id == id and result.tells(db, past, today)
   claim db.lanes.row(result.lane.id)?.name == result.lane.name
 
   Record {
     version: version(id, past),
     lane: lanes.known(db, past.promise.lane_id),
     thread_id: past.promise.thread_id,
-    what: past.promise.what,
+    what: public_words(db, id, 0, past.promise.what),
     made_on: day_of(past.promise.made_at),
     first_date: past.promise.first_date,
     current_date: past.current_date(),
@@ -102,16 +134,25 @@ pub fn of(db: State, id: Str, past: History, today: Date) -> Record {
     finished_on: past.finished_on(),
     is_overdue: past.is_overdue(today),
     days_late: past.days_late(today),
-    events: List.filled_by(past.steps.size, at => event(past, at)),
+    events: List.filled_by(past.steps.size, at => event(db, id, past, at)),
   }
 }
 
-fn event(past: History, at: Size) -> Event {
+fn event(db: State, id: Str, past: History, at: Size) -> Event {
   require at < past.steps.size
 
-  step = past.steps[at]
-  act: Act = if step.act is :confirmed(_) { :confirmed(past.day_given(at)) } else { step.act }
-  Event { day: day_of(step.at), act }
+  act: Deed = match past.steps[at].act {
+    :moved(date, reason) => :moved(date, public_words(db, id, at + 1, reason))
+    :reported(note) => :reported(public_words(db, id, at + 1, note))
+    :confirmed(_) => :confirmed(past.day_given(at) else panic("a confirmation follows a report"))
+    :disputed => :disputed
+  }
+
+  Event { day: day_of(past.steps[at].at), act }
+}
+
+fn public_words(db: State, id: Str, line: Int, written: Str) -> Words {
+  if db.hidden.has((id, line)) { :hidden } else { :shown(written) }
 }
 
 pub spec fn promised_to(db: State, lane_id: Str) -> List<(Text, Promise)> {

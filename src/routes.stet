@@ -7,6 +7,7 @@ import ./account_mail
 import ./agenda
 import ./board
 import ./forum
+import ./hiding
 import ./lanes
 import ./people
 import ./photos
@@ -29,6 +30,7 @@ pub fn add(edit router: backend.Router) {
   agenda.add_routes(edit router)
   board.add_routes(edit router)
   forum.add_routes(edit router)
+  hiding.add_routes(edit router)
   lanes.add_routes(edit router)
   people.add_routes(edit router)
   photos.add_routes(edit router)

@@ -39,6 +39,12 @@ pub State is saved_state.Stored {
       confirmations_give_a_day(before, after, tx),
     )
     proved require dated
+    hidden =
+      tx.keeps_rule("only an organizer hides or shows words", organizer_hides(before, after, tx))
+    proved require hidden
+    harmless =
+      tx.keeps_rule("hiding leaves the record alone", hiding_leaves_the_record(before, after))
+    proved require harmless
     placed =
       tx.keeps_rule("only an organizer places residents", organizer_places(before, after, tx))
     proved require placed
@@ -178,6 +184,19 @@ fn lane_answers(before: State, after: State, tx: Tx) -> Bool {
     resident = before.residents.get(tx.user_id) else return false
     resident.lane_id == promise.lane_id and tx.role <= 0 and not before.ever_staff.has(tx.user_id)
   })
+}
+
+fn organizer_hides(before: State, after: State, tx: Tx) -> Bool {
+  after.hidden.all_changes(before.hidden, (_, _, hiding) => {
+    is_by(tx, :organizer) and (hiding is none or hiding?.organizer_id == tx.user_id)
+  })
+}
+
+// Every date, stage, lateness and count is worked out from these two tables.
+fn hiding_leaves_the_record(before: State, after: State) -> Bool {
+  after.hidden.all_changes(before.hidden, (_, _, _) => false)
+    or (after.promises.all_changes(before.promises, (_, _, _) => false)
+      and after.steps.all_changes(before.steps, (_, _, _) => false))
 }
 
 // ## People and lanes

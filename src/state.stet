@@ -152,6 +152,9 @@ pub StepV1 is store.Row
 
 type ActV1 = moved(date: Date, reason: Reason) | reported(note: Note) | confirmed | disputed
 
+// Says that some of a liaison's words are hidden from the public.
+pub data Hiding { organizer_id: Text }
+
 // How many posts, moves and reports someone added on the last day that they added any.
 pub data Usage { day: Date, writes: Int }
 
@@ -175,6 +178,9 @@ pub type State {
 
   // By the promise's id and then the step's, which puts a promise's steps in order.
   pub steps: store.Table<(Text, Text), Step> = store.Table(),
+
+  // By the promise's id, and the line of its story that has the words (`History.words`).
+  pub hidden: store.Table<(Text, Int), Hiding> = store.Table(),
 
   pub usage: store.Table<Text, Usage> = store.Table(),  // by user id
 }

@@ -398,6 +398,30 @@ test "a step can't be saved for a promise that doesn't exist" {
   expect not is_allowed("lia", db => db.steps.put(("new", "1"), step_by("lia", :reported(""))))
 }
 
+test "only an organizer hides words, in their own name, or shows them again" {
+  user = each("olga", "lia", "ana")
+  expect is_allowed(user, db => db.hidden.put(("fill", 1), Hiding { organizer_id: user }))
+    == (user == "olga")
+  expect not is_allowed(user, db => db.hidden.put(("fill", 1), Hiding { organizer_id: "otto" }))
+
+  var before = sample_state()
+  before.hidden.put(("fill", 1), Hiding { organizer_id: "otto" })
+  expect is_allowed_in(before, user, db => db.hidden.remove(("fill", 1))) == (user == "olga")
+}
+
+// Other rules would refuse these too, so this asks just the one.
+test "a change that hides words touches no promise or step" {
+  (before, also) = (sample_state(), each("nothing", "promise", "step"))
+  var after = copy before
+  after.hidden.put(("fill", 0), Hiding { organizer_id: "olga" })
+  if also == "promise" { after.promises.put("new", promise_by("lia")) }
+  if also == "step" {
+    after.steps.put(("fill", "2"), step_by("lia", :reported("")))
+  }
+
+  expect hiding_leaves_the_record(before, after) == (also == "nothing")
+}
+
 fn sample_with_usage(user_id: Str, usage: Usage) -> State {
   var sample = sample_state()
   sample.usage.put(user_id, usage)

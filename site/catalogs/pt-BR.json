@@ -95,6 +95,8 @@
   "site/src/forum_screens.Say.title: Forum": "Fórum",
   "site/src/forum_screens.Say.topic: What kind of problem?": "Que tipo de problema?",
   "site/src/forum_screens.Say.who_reads: In {lane}. Your neighbors and the project will see it, with your name. It won't be on the public board.": "Em {lane}. Seus vizinhos e o projeto vão ver, com o seu nome. Não aparece no painel público.",
+  "site/src/hidden_words.Say.hidden: Hidden by an organizer": "Ocultado pela organização",
+  "site/src/hidden_words.Say.hidden_by: Hidden from the public by {name}": "Ocultado do público por {name}",
   "site/src/lane_request.Say.ask: Ask to join": "Pedir para entrar",
   "site/src/lane_request.Say.ask_again: Change my request": "Mudar meu pedido",
   "site/src/lane_request.Say.choose: Choose…": "Escolha…",
@@ -310,6 +312,7 @@
   "text: Keep mine": "Manter o meu",
   "text: Keep the note to 500 characters.": "A observação pode ter até 500 caracteres.",
   "text: Nobody who is or has been staff can confirm or dispute a promise.": "Quem é ou já foi da equipe não pode confirmar nem contestar uma promessa.",
+  "text: Nothing was written there.": "Não há nada escrito ali.",
   "text: Notifications": "Avisos",
   "text: OK": "OK",
   "text: Only a project liaison can do that.": "Só um agente do projeto pode fazer isso.",

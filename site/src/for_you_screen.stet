@@ -147,7 +147,7 @@ view Promises(
     <div class="promise-grid">
       if cards.is_empty() { <p class="empty">{empty}</p> }
       for card in cards {
-        <PromiseView record={card.record}>
+        <PromiseView record={card.record} hidden={card.hidden.get(0)}>
           if card.week is some(week) {
             <div class="week">
               <p>{say(:kept_by(week.kept_by.0, week.kept_by.1))}</p>

@@ -6,6 +6,8 @@ import widgets/dialog
 import widgets/relative_time { RelativeTime }
 import ../../src/cards { Card }
 import ../../src/threads { Post, Thread }
+import ./hidden_words
+import ./hidden_words { HiddenMark }
 import ./photo_views { Photos }
 import ./words
 
@@ -64,16 +66,18 @@ pub view PostView(post: Post, thread: Thread) {
 
 // This draws nothing unless the post made or disputed that promise.
 view Attachment(post: Post, card: Card) {
-  record = card.record
+  what = hidden_words.what(card)
 
   if post.about == :promising(card.id) {
     <p class="attachment">
       <Icon name={icons.calendar_check}/>
-      {say(:promising(record.what, words.day(record.first_date)))}
+      {say(:promising(what, words.day(card.record.first_date)))}
     </p>
+    <HiddenMark hidden={card.hidden.get(0)}/>
   } else if post.about == :disputing(card.id) {
     <p class="attachment danger">
-      <Icon name={icons.triangle_alert}/>{say(:disputing(record.what))}
+      <Icon name={icons.triangle_alert}/>{say(:disputing(what))}
     </p>
+    <HiddenMark hidden={card.hidden.get(0)}/>
   }
 }

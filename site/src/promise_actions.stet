@@ -10,6 +10,8 @@ import ../../src/access { Action }
 import ../../src/cards { Card }
 import ../../src/promises
 import ../../src/records { Record }
+import ./hidden_words
+import ./hidden_words { HiddenMark }
 import ./promise_forms { ConfirmForm, DisputeForm, MoveForm, ReportForm }
 
 table Say                  | text: Literal? {
@@ -31,18 +33,18 @@ Say is translated
 
 // A form that someone has opened, and its promise as it was then. The screen keeps this, and not
 // the card, since a neighbor's answer can move the card to another list or take it off the screen.
-pub data OpenForm { action: Action, record: Record }
+pub data OpenForm { action: Action, card: Card }
 
 pub view PromiseActions(card: Card, today: Date, on.open: OpenForm) {
   live decision = calls.deciding_on(card.record.version)
 
-  fn open(action: Action) { on.open(OpenForm { action, record: card.record }) }
+  fn open(action: Action) { on.open(OpenForm { action, card }) }
 
   // On the report's own day, there's no other day to give.
   fn confirm() {
     if reported_on(card.record) != today { return open(:confirm) }
     is_sure = await dialog.confirm(
-      say(:sure(card.record.what)),
+      say(:sure(hidden_words.what(card))),
       detail: say(:seen_it),
       accept: say(:i_saw_it),
       decline: say(:go_back),
@@ -81,18 +83,23 @@ pub view PromiseActions(card: Card, today: Date, on.open: OpenForm) {
 // The form follows its promise for as long as that's among the screen's cards.
 pub view FormDialog(edit open_form: OpenForm?, cards: List<Card>, today: Date) {
   opened = @open_form else return
-  record = cards.first_where(card => card.id == opened.record.version.id)?.record else opened.record
+  card = cards.first_where(shown => shown.id == opened.card.id) else opened.card
 
-  <ActionDialog action={opened.action} record={record} today={today} on.close={@open_form = none}/>
+  <ActionDialog action={opened.action} card={card} today={today} on.close={@open_form = none}/>
 }
 
 // This has a decision of its own. The card's would refuse a dispute of a report that had arrived
 // while the page was open, though that report is the very thing that the resident is answering.
-view ActionDialog(action: Action, record: Record, today: Date, on.close) {
-  live decision = calls.deciding_on(record.version)
+view ActionDialog(action: Action, card: Card, today: Date, on.close) {
+  live decision = calls.deciding_on(card.record.version)
+
+  record = card.record
 
   <dialog.Dialog class="stack" aria-label={label(action)} on.close={on.close()}>
-    <hgroup><h2>{label(action)}</h2><p>{record.what}</p></hgroup>
+    <hgroup>
+      <h2>{label(action)}</h2>
+      <p>{hidden_words.what(card)}<HiddenMark hidden={card.hidden.get(0)}/></p>
+    </hgroup>
     match action {
       :move => <MoveForm record={record} today={today} seen={@decision.seen} on.close={on.close()}/>
       :report => <ReportForm record={record} seen={@decision.seen} on.close={on.close()}/>

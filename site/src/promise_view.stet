@@ -3,7 +3,10 @@ import icons { Icon }
 import locale
 import messages
 import time { Date }
-import ../../src/records { Event, Record }
+import ../../src/cards { HiddenWords }
+import ../../src/records { Event, Record, Words }
+import ./hidden_words
+import ./hidden_words { HiddenMark }
 import ./words
 
 table Say                             | text: Literal? {
@@ -28,7 +31,7 @@ table Say                             | text: Literal? {
 Say is translated
 
 // The first date is the one on the calendar leaf, since that's the one that counts.
-pub view PromiseView(record: Record, children: view(), ...article) {
+pub view PromiseView(record: Record, hidden: HiddenWords? = none, children: view(), ...article) {
   <article class="card promise {tone(record)}" ...>
     <header>
       <div class="leaf" aria-hidden="true">
@@ -37,7 +40,10 @@ pub view PromiseView(record: Record, children: view(), ...article) {
         <span>{locale.date(record.first_date, :short_month)}</span>
       </div>
       <div>
-        <h3>{record.what}</h3>
+        <h3 class.withheld={record.what is :hidden and hidden is none}>
+          {hidden_words.text(record.what, hidden: hidden)}
+        </h3>
+        <HiddenMark hidden={hidden}/>
         <Dates record={record}/>
       </div>
     </header>
@@ -86,38 +92,61 @@ view Badges(record: Record) {
   }
 }
 
-// The public board has no names to pass.
-pub view Story(record: Record, liaison: Text? = none, authors: List<Text> = []) {
+// The public board has no names or hidden words to pass.
+pub view Story(
+  record: Record,
+  liaison: Text? = none,
+  authors: List<Text> = [],
+  hidden: Map<Int, HiddenWords> = Map(),
+) {
   <ol class="story" aria-label={say(:story)}>
     <StoryLine day={record.made_on} class="promised">
-      {say(:promised_it(liaison else say(:a_liaison), locale.date(record.first_date, :full)))}
+      <p>
+        {say(:promised_it(liaison else say(:a_liaison), locale.date(record.first_date, :full)))}
+      </p>
     </StoryLine>
-    for i, event in record.events key i { <EventLine event={event} author={authors.get(i)}/> }
+    for i, event in record.events key i {
+      <EventLine event={event} author={authors.get(i)} hidden={hidden.get(i + 1)}/>
+    }
   </ol>
 }
 
-view EventLine(event: Event, author: Text?) {
+view EventLine(event: Event, author: Text?, hidden: HiddenWords?) {
   name =
     author else say(if event.act is :confirmed(_) | :disputed { :a_resident } else { :a_liaison })
 
   match event.act {
-    :moved(date, reason) => <StoryLine day={event.day} class="moved" quote={reason}>
-      {say(:moved_it(name, locale.date(date, :full)))}
+    :moved(date, reason) => <StoryLine day={event.day} class="moved">
+      <p>{say(:moved_it(name, locale.date(date, :full)))}</p>
+      <Quote written={reason} hidden={hidden}/>
     </StoryLine>
-    :reported(note) => <StoryLine day={event.day} class="reported" quote={note}>
-      {say(:reported_it(name))}
+    :reported(note) => <StoryLine day={event.day} class="reported">
+      <p>{say(:reported_it(name))}</p>
+      <Quote written={note} hidden={hidden}/>
     </StoryLine>
     :confirmed(done_by) => <StoryLine day={event.day} class="confirmed">
-      {say(:confirmed_it(name, locale.date(done_by else panic("it answers a report"), :full)))}
+      <p>{say(:confirmed_it(name, locale.date(done_by, :full)))}</p>
     </StoryLine>
-    :disputed => <StoryLine day={event.day} class="disputed">{say(:disputed_it(name))}</StoryLine>
+    :disputed => <StoryLine day={event.day} class="disputed">
+      <p>{say(:disputed_it(name))}</p>
+    </StoryLine>
   }
 }
 
-view StoryLine(day: Date, quote: Str = "", children: view(), ...li) {
+view StoryLine(day: Date, children: view(), ...li) {
   <li ...>
     <time class="muted" datetime="{day}">{locale.date(day, :short)}</time>
-    <p>children()</p>
-    if not quote.is_blank() { <q class="written">{quote}</q> }
+    children()
   </li>
+}
+
+view Quote(written: Words, hidden: HiddenWords?) {
+  text = hidden_words.text(written, hidden: hidden)
+
+  if written is :hidden and hidden is none {
+    <span class="withheld">{text}</span>
+  } else if not text.is_blank() {
+    <q class="written">{text}</q>
+    <HiddenMark hidden={hidden}/>
+  }
 }

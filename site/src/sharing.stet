@@ -5,6 +5,7 @@ import messages
 import page
 import widgets/toasts
 import ../../src/board { LaneBoard }
+import ./hidden_words
 
 table Say                     | text: Literal? {
   copy_summary                | `Copy a summary`
@@ -35,7 +36,8 @@ pub view ShareButtons(shown: LaneBoard) {
 fn summary(shown: LaneBoard) -> Text {
   score = say(:score(shown.lane.name, shown.tally.kept, shown.tally.moved, shown.tally.overdue))
   overdue = shown.promises.filter(record => record.is_overdue)
-  lines = [score] + overdue.map(record => say(:late(record.what, record.days_late)))
+  lines =
+    [score] + overdue.map(record => say(:late(hidden_words.text(record.what), record.days_late)))
   lines.map(line => one_plain_line(line)).join("\n")
 }
 

@@ -39,8 +39,13 @@ view ThreadScreen(id: Text) at "/threads/{id}" in Layout {
     <aside class="stack" aria-label={say(:promises)}>
       if @thread.promises.is_empty() { <p class="empty">{say(:no_promise)}</p> }
       for card in @thread.promises {
-        <PromiseView record={card.record}>
-          <Story record={card.record} liaison={card.liaison} authors={card.authors}/>
+        <PromiseView record={card.record} hidden={card.hidden.get(0)}>
+          <Story
+            record={card.record}
+            liaison={card.liaison}
+            authors={card.authors}
+            hidden={card.hidden}
+          />
           <PromiseActions card={card} today={@thread.today} on.open={@open_form = value}/>
         </PromiseView>
       }

@@ -1,0 +1,208 @@
+import tasks
+import test_tabs { css, open_tab }
+import server/scenarios { anonymous, becomes_true, kill, start, wait }
+import ./account { joined }
+import ./board
+import ./neighborhood { Neighborhood, visit }
+import ./people { invited }
+import ./progress { march }
+import ./promises
+
+with scenarios, test_tabs
+
+const naming = "Dona Maria at no. 14 wouldn't let us in"
+
+fn Neighborhood.id(self) -> Text { copy @record().version.id }
+
+// Line 1 of the story then names a resident.
+fn Neighborhood.name_maria(self) {
+  @promise_friday()
+  wait(48h)
+  @lia.send(Server.promises.move_date(@seen(), march(12), naming))
+}
+
+test "a hidden reason leaves an open page, stays for members, and comes back when it's shown" {
+  visit(here => {
+    here.name_maria()
+    (olga, visitor) = (invited("Olga", :organizer).0, open_tab("/lanes/{here.sol}"))
+    expect visitor.is_visible(naming)
+    olga.send(Server.hiding.hide(here.id(), 1))
+    expect becomes_true(15s, () => visitor.is_visible("Hidden by an organizer"))
+    expect visitor.texts(css(".promise :is(h3, .dates, .warning)"))
+      == ["Close the trench", "Said by Fri, Mar 5, 2027 → Fri, Mar 12, 2027", "Moved once"]
+    expect not visitor.screen().contains("Maria") and not visitor.received_text().contains("Olga")
+
+    ana = here.ana.open_tab("/threads/{here.trench}", browser: "ana")
+    expect ana.texts(css("q, .hidden-mark")) == [naming, "Hidden from the public by Olga"]
+    olga.send(Server.hiding.show(here.id(), 1))
+    expect becomes_true(
+      15s,
+      () => visitor.is_visible(naming) and ana.count(css(".hidden-mark")) == 0,
+    )
+  })
+}
+
+test "no visitor or newcomer is sent hidden words, even after a restart" {
+  visit(here => {
+    here.name_maria()
+    wait(24h * 7)
+    here.olga.send(Server.hiding.hide(here.id(), 1))
+    if each(false, true) {
+      kill()
+      start([])
+    }
+
+    tab = (if each(false, true) { joined("Rui") } else { anonymous() }).open_tab("/")
+    for path in ["/lanes/{here.sol}", "/threads/{here.trench}", "/for-you", "/forum"] {
+      tab.visit(path)
+    }
+
+    expect tab.received_text().contains("Close the trench")
+      and not tab.received_text().contains("Maria")
+  })
+}
+
+test "only an organizer hides words or shows them" {
+  visit(here => {
+    here.name_maria()
+    others = [copy here.lia, copy here.ana, joined("Rui")]
+    for call in [Server.hiding.hide(here.id(), 1), Server.hiding.show(here.id(), 1)] {
+      before = here.record()
+      for other in others { expect other.send(call) fails e and e.kind is :forbidden }
+      expect anonymous().send(call) fails e and e.kind is :signed_out
+      expect here.record() == before
+      here.olga.send(call)
+      expect here.record() != before
+    }
+  })
+}
+
+test "there's nothing to hide in an answer, an empty note or a step that's yet to come" {
+  visit(here => {
+    here.promise_friday()
+    here.lia.send(Server.promises.report_done(here.seen(), ""))
+    here.confirm(here.ana)
+    for line in [Int.min_value(), -1, 1, 2, 3, Int.max_value()] {
+      expect here.olga.send(Server.hiding.hide(here.id(), line)) fails e and e.kind is :invalid
+    }
+
+    expect here.olga.send(Server.hiding.hide("nothing", 0)) fails e and e.kind is :not_found
+  })
+}
+
+test "a promise whose words are hidden is as overdue as ever, and a member's summary hides them" {
+  visit(here => {
+    here.promise_friday()
+    invited("Olga", :organizer).0.send(Server.hiding.hide(here.id(), 0))
+    wait(24h * 25)
+    tab = here.ana.open_tab("/")
+    expect tab.texts(css(".promise :is(h3, .badge)"))
+      == ["Hidden by an organizer", "21 days overdue"]
+    tab.visit("/lanes/{here.sol}")
+    tab.click("Copy a summary")
+    expect (tab.copied() else "").lines()[..2] == [
+      "Sewer promises in Beco do Sol: 0 kept, 0 moved, 1 overdue.",
+      "• Hidden by an organizer: 21 days overdue",
+    ]
+    expect not tab.screen().contains("Close the trench")
+
+    tab.visit("/for-you")
+    expect tab.texts(css("h3, .hidden-mark"))
+      == ["Close the trench", "Hidden from the public by Olga"]
+    tab.visit("/threads/{here.trench}")
+    expect tab.texts(css("h3, .attachment, .hidden-mark")) == [
+      "Close the trench",
+      "Hidden from the public by Olga",
+      "Promised by Fri, Mar 5, 2027: Close the trench",
+      "Hidden from the public by Olga",
+    ]
+  })
+}
+
+test "at any stage, hiding changes only those words, and showing them undoes it" {
+  visit(here => {
+    here.name_maria()
+    _ = here.lia.send(Server.promises.make(here.trench, "And then.", "Sweep up", march(9)))
+    (answers, line) = (each(0..=4), each(0..=2))
+    here.report()
+    if answers == 1 {
+      here.caio.send(Server.promises.dispute(here.seen(), "It's open."))
+    }
+
+    if answers >= 2 { here.confirm(here.ana) }
+    if answers >= 3 { here.confirm(here.bia) }
+    wait(if answers == 4 { 24h * 9 } else { 24h * 4 })
+
+    (id, before) = (here.id(), anonymous().send(Server.board.lane(here.sol)))
+    var expected = copy before
+    for edit record in expected.promises {
+      if record.version.id != id { continue }
+      match line {
+        0 => record.what = :hidden
+        1 => record.events[0].act = :moved(march(12), :hidden)
+        else => record.events[1].act = :reported(:hidden)
+      }
+    }
+
+    here.olga.send(Server.hiding.hide(id, line))
+    expect anonymous().send(Server.board.lane(here.sol)) == expected
+    here.olga.send(Server.hiding.show(id, line))
+    expect anonymous().send(Server.board.lane(here.sol)) == before
+  })
+}
+
+test "a move, a report or an answer that's being typed goes at the first press after a hiding" {
+  visit(here => {
+    here.promise_friday()
+    action = each(access.Action.all)
+    if action is :confirm | :dispute { here.report() }
+    wait(24h)
+    person = if action is :move | :report { here.lia } else { here.ana }
+    tab = person.open_tab("/for-you")
+    submit: Str = match action {
+      :move => {
+        tab.click("Move the date")
+        tab.click("Fri, Mar 12")
+        tab.type("Why is it moving?", "It rained.")
+        "Move it"
+      }
+      :report => {
+        tab.click("Report it done")
+        "Ask the lane to check"
+      }
+      :confirm => {
+        tab.click("Yes, it's done")
+        tab.click("By Monday, March 1, 2027")
+        "I've seen it"
+      }
+      :dispute => {
+        tab.click("No, it isn't")
+        tab.type("What's still wrong?", "It's open.")
+        "Send the dispute"
+      }
+    }
+
+    steps = here.record().events.size
+    here.olga.send(Server.hiding.hide(here.id(), 0))
+    expect becomes_true(15s, () => tab.count(css("dialog .hidden-mark")) == 1)
+    expect tab.has_text(css("dialog"), "Close the trench")
+    tab.click(submit)
+    expect here.record().events.size == steps + 1
+  })
+}
+
+test "two organizers who hide at once, while a liaison reports, all succeed" {
+  visit(here => {
+    here.name_maria()
+    senders = [copy here.olga, invited("Otto", :organizer).0, copy here.lia]
+    (hiding, reporting) =
+      (Server.hiding.hide(here.id(), 1), Server.promises.report_done(here.seen(), "Paved."))
+    simulate(only: [], () => {
+      replies =
+        tasks.map_index(3, i => senders[i].post_call(if i < 2 { hiding } else { reporting }))
+      expect replies.all(reply => reply.status() == 200)
+      expect here.record().events.map(event => event.act)
+        == [:moved(march(12), :hidden), :reported(:shown("Paved."))]
+    })
+  })
+}
