@@ -138,6 +138,8 @@ pub fn check_liaison(member: Member) {
   if member.role is not :liaison { fail calls.forbidden("Only a project liaison can do that.") }
 }
 
+pub fn may_hide(member: Member) -> Bool { member.role is :organizer }
+
 // The page asks this, so it offers only what the server would allow.
 pub fn may(db: State, member: Member, history: History, action: Action, today: Date) -> Bool {
   check_action(db, member, history, action, today) catch _ { return false }

@@ -206,3 +206,30 @@ test "two organizers who hide at once, while a liaison reports, all succeed" {
     })
   })
 }
+
+test "an organizer hides and shows each part by itself from the thread, and is asked before showing" {
+  visit(here => {
+    here.name_maria()
+    here.report()
+    here.confirm(here.ana)
+    parts: List<Text> = ["Close the trench", naming, "Paved."]
+    chosen = parts[each(0..3)]
+    tab = here.olga.open_tab("/threads/{here.trench}")
+    expect tab.count(css(".hide-button")) == 3
+    tab.click("Hide from the public: {chosen}")
+
+    // Even the organizer's own board leaves them out.
+    lane = here.olga.open_tab("/lanes/{here.sol}")
+    tab.click("Show to the public: {chosen}")
+    wait(10s)
+    expect lane.texts(css(".promise :is(h3, q, .withheld)"))
+      == parts.map(part => Text(if part == chosen { "Hidden by an organizer" } else { part }))
+    tab.click("Show them")
+    expect becomes_true(15s, () => lane.texts(css(".promise :is(h3, q, .withheld)")) == parts)
+
+    for (other, browser) in [(copy here.lia, "lia"), (copy here.ana, "ana")] {
+      expect other.open_tab("/threads/{here.trench}", browser: browser).count(css(".hide-button"))
+        == 0
+    }
+  })
+}

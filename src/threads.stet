@@ -44,6 +44,7 @@ pub data Thread {
   promises: List<Card>,
   today: Date,
   may_promise: Bool,
+  may_hide: Bool,
 }
 
 export query one(user: User, db: State, now: Now, id: Text) -> Thread {
@@ -63,6 +64,7 @@ export query one(user: User, db: State, now: Now, id: Text) -> Thread {
     promises: promise_ids.map(promise_id => cards.card(db, member, promise_id, day_of(now))),
     today: day_of(now),
     may_promise: member.role is :liaison,
+    may_hide: access.may_hide(member),
   }
 }
 

@@ -97,6 +97,12 @@
   "site/src/forum_screens.Say.who_reads: In {lane}. Your neighbors and the project will see it, with your name. It won't be on the public board.": "Em {lane}. Seus vizinhos e o projeto vão ver, com o seu nome. Não aparece no painel público.",
   "site/src/hidden_words.Say.hidden: Hidden by an organizer": "Ocultado pela organização",
   "site/src/hidden_words.Say.hidden_by: Hidden from the public by {name}": "Ocultado do público por {name}",
+  "site/src/hidden_words.Say.hide: Hide from the public": "Ocultar do público",
+  "site/src/hidden_words.Say.hide_these: Hide from the public: {words}": "Ocultar do público: {words}",
+  "site/src/hidden_words.Say.show: Show to the public": "Mostrar ao público",
+  "site/src/hidden_words.Say.show_them: Show them": "Mostrar",
+  "site/src/hidden_words.Say.show_these: Show to the public: {words}": "Mostrar ao público: {words}",
+  "site/src/hidden_words.Say.sure: Put these words back on the public board?": "Colocar este texto de volta no painel público?",
   "site/src/lane_request.Say.ask: Ask to join": "Pedir para entrar",
   "site/src/lane_request.Say.ask_again: Change my request": "Mudar meu pedido",
   "site/src/lane_request.Say.choose: Choose…": "Escolha…",

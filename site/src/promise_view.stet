@@ -6,7 +6,7 @@ import time { Date }
 import ../../src/cards { HiddenWords }
 import ../../src/records { Event, Record, Words }
 import ./hidden_words
-import ./hidden_words { HiddenMark }
+import ./hidden_words { HiddenMark, HideButton }
 import ./words
 
 table Say                             | text: Literal? {
@@ -98,6 +98,7 @@ pub view Story(
   liaison: Text? = none,
   authors: List<Text> = [],
   hidden: Map<Int, HiddenWords> = Map(),
+  may_hide: Bool = false,
 ) {
   <ol class="story" aria-label={say(:story)}>
     <StoryLine day={record.made_on} class="promised">
@@ -106,23 +107,33 @@ pub view Story(
       </p>
     </StoryLine>
     for i, event in record.events key i {
-      <EventLine event={event} author={authors.get(i)} hidden={hidden.get(i + 1)}/>
+      <EventLine event={event} author={authors.get(i)}>
+        if event.act is :moved(_, written) | :reported(written) {
+          <Quote
+            promise_id={record.version.id}
+            line={i + 1}
+            written={written}
+            hidden={hidden.get(i + 1)}
+            may_hide={may_hide}
+          />
+        }
+      </EventLine>
     }
   </ol>
 }
 
-view EventLine(event: Event, author: Text?, hidden: HiddenWords?) {
+view EventLine(event: Event, author: Text?, children: view()) {
   name =
     author else say(if event.act is :confirmed(_) | :disputed { :a_resident } else { :a_liaison })
 
   match event.act {
-    :moved(date, reason) => <StoryLine day={event.day} class="moved">
+    :moved(date, _) => <StoryLine day={event.day} class="moved">
       <p>{say(:moved_it(name, locale.date(date, :full)))}</p>
-      <Quote written={reason} hidden={hidden}/>
+      children()
     </StoryLine>
-    :reported(note) => <StoryLine day={event.day} class="reported">
+    :reported(_) => <StoryLine day={event.day} class="reported">
       <p>{say(:reported_it(name))}</p>
-      <Quote written={note} hidden={hidden}/>
+      children()
     </StoryLine>
     :confirmed(done_by) => <StoryLine day={event.day} class="confirmed">
       <p>{say(:confirmed_it(name, locale.date(done_by, :full)))}</p>
@@ -140,7 +151,7 @@ view StoryLine(day: Date, children: view(), ...li) {
   </li>
 }
 
-view Quote(written: Words, hidden: HiddenWords?) {
+view Quote(promise_id: Text, line: Int, written: Words, hidden: HiddenWords?, may_hide: Bool) {
   text = hidden_words.text(written, hidden: hidden)
 
   if written is :hidden and hidden is none {
@@ -148,5 +159,8 @@ view Quote(written: Words, hidden: HiddenWords?) {
   } else if not text.is_blank() {
     <q class="written">{text}</q>
     <HiddenMark hidden={hidden}/>
+    if may_hide {
+      <HideButton promise_id={promise_id} line={line} words={text} is_hidden={written is :hidden}/>
+    }
   }
 }

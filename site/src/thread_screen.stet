@@ -1,6 +1,8 @@
 // One thread, with its replies and the promises that were made in it.
 import messages
 import ../../src/threads
+import ./hidden_words
+import ./hidden_words { HideButton }
 import ./layout { Layout }
 import ./post_view { PostView }
 import ./promise_actions { FormDialog, OpenForm, PromiseActions }
@@ -40,11 +42,20 @@ view ThreadScreen(id: Text) at "/threads/{id}" in Layout {
       if @thread.promises.is_empty() { <p class="empty">{say(:no_promise)}</p> }
       for card in @thread.promises {
         <PromiseView record={card.record} hidden={card.hidden.get(0)}>
+          if @thread.may_hide {
+            <HideButton
+              promise_id={card.id}
+              line={0}
+              words={hidden_words.what(card)}
+              is_hidden={card.record.what is :hidden}
+            />
+          }
           <Story
             record={card.record}
             liaison={card.liaison}
             authors={card.authors}
             hidden={card.hidden}
+            may_hide={@thread.may_hide}
           />
           <PromiseActions card={card} today={@thread.today} on.open={@open_form = value}/>
         </PromiseView>
