@@ -4,8 +4,10 @@
 import calls { Edit, ExportCall, Seen }
 import server/scenarios { TestClient, anonymous, kill, start, wait }
 import ./account { signed_in }
+import ./agenda
 import ./board
 import ./board { Tally }
+import ./hiding
 import ./neighborhood { Neighborhood, visit }
 import ./people
 import ./people { id_of }
@@ -30,6 +32,8 @@ type Event =
   | dispute(Person, Lane)
   | lia_reports(Lane)
   | all_confirm(Lane, Given)
+  | hide(Lane)
+  | show(Lane)
   | hire(Person)
   | step_down(Person)
   | place(Person, Lane)
@@ -46,6 +50,7 @@ data Neighbor { lane: Lane?, is_liaison: Bool = false, has_been_staff: Bool = fa
 data Pledge {
   first_day: Int,
   stage: Stage = :open,
+  is_hidden: Bool = false,
   moves: Int = 0,
   reports: Int = 0,
   reported_on: Int = 0,
@@ -202,6 +207,14 @@ fn Both.play(edit self, event: Event) {
     ) == @model.dispute(person, lane)
     :lia_reports(lane) => @play(:report(:lia, lane))
     :all_confirm(lane, given) => for person in Person.all { @play(:confirm(person, lane, given)) }
+    :hide(lane) => {
+      @here.olga.send(Server.hiding.hide(@promise_ids[Int(lane)], 0))
+      @model.pledges[Int(lane)].is_hidden = true
+    }
+    :show(lane) => {
+      @here.olga.send(Server.hiding.show(@promise_ids[Int(lane)], 0))
+      @model.pledges[Int(lane)].is_hidden = false
+    }
     :hire(person) => {
       @here.olga.send(Server.people.set_role(id_of(@here.olga, person.name), :liaison))
       @model.people[Int(person)] = Neighbor { lane: none, is_liaison: true, has_been_staff: true }
@@ -245,6 +258,19 @@ fn Both.compare_boards(self) {
     expect (record.stage, record.days_late) == (pledge.stage, pledge.days_late(today))
     expect (record.first_date, record.moves.size) == (march(pledge.first_day), pledge.moves)
     expect record.confirmations == pledge.confirmers.size
+    expect (record.what is :hidden) == pledge.is_hidden
+  }
+}
+
+fn Both.compare_weeks(self) {
+  for person in Person.all {
+    :resident(_, just_kept, _) =
+      @clients[Int(person)].send(Server.agenda.mine()).agenda else continue
+    disputable = Lane.all.filter(
+      lane => @model.pledges[Int(lane)].stage is :kept and @model.has_a_say(person, lane)
+    )
+    expect just_kept.map(card => card.week?.last_day)
+      == disputable.map(lane => march(7).plus_days(@model.pledges[Int(lane)].kept_on))
   }
 }
 
@@ -254,6 +280,7 @@ fn tell(story: [Event]) {
     for event in story {
       both.play(event)
       both.compare_boards()
+      both.compare_weeks()
     }
   })
 }

@@ -3,10 +3,11 @@ import calls { Seen }
 import test_tabs { BrowserTab, css, open_tab }
 import server/scenarios { TestClient, anonymous, checkpoint, wait }
 import ./account { UserName, mailed_code, signed_in }
+import ./hiding
 import ./lanes { LaneName, add_lane }
 import ./main { play }
 import ./people
-import ./progress { march }
+import ./progress { Stage, march }
 import ./promises { Commitment, Note, Reason }
 import ./records { Version }
 import ./reset
@@ -38,17 +39,28 @@ fn long_named(letter: Str, role: Role, lane_id: Text? = none) -> TestClient {
   signed_in(mailbox)
 }
 
-// Returns a thread with two overdue promises. One has been disputed, and the other is reported.
-fn long_thread(resident: TestClient, liaison: TestClient) -> Text {
+// Returns a thread with a promise at each stage after a report, whose reasons are hidden.
+fn long_thread(
+  resident: TestClient,
+  neighbor: TestClient,
+  liaison: TestClient,
+  organizer: TestClient,
+) -> Text {
   text = Message.of(word(200)) else never
   thread = resident.send(Server.threads.start(:trench, Title.of(word(120)) else never, text))
   (what, reason) = (Commitment.of(word(160)) else never, Reason.of(word(200)) else never)
-  for is_disputed in [true, false] {
+  for stage in [Stage.disputed, Stage.reported, Stage.kept] {
     id = liaison.send(Server.promises.make(thread, text, what, march(1)))
     seen = List.filled_by(3, revision => Seen.of(Version { id, revision }))
     liaison.send(Server.promises.move_date(seen[0], march(12), reason))
     liaison.send(Server.promises.report_done(seen[1], Note.of(word(200)) else never))
-    if is_disputed { resident.send(Server.promises.dispute(seen[2], text)) }
+    organizer.send(Server.hiding.hide(id, 1))
+    if stage is :disputed { resident.send(Server.promises.dispute(seen[2], text)) }
+    if stage is :kept {
+      organizer.send(Server.hiding.hide(id, 0))
+      resident.send(Server.promises.confirm(seen[2]))
+      neighbor.send(Server.promises.confirm(seen[2]))
+    }
   }
 
   wait(24h)
@@ -77,7 +89,7 @@ test "every screen and dialog fits, when all that anyone has typed is one long w
     lane = add_lane(LaneName.of(word(60)) else never)
     (resident, newcomer) = (long_named("m", :resident, lane_id: lane), long_named("n", :resident))
     (liaison, organizer) = (long_named("w", :liaison), long_named("o", :organizer))
-    thread = long_thread(resident, liaison)
+    thread = long_thread(resident, long_named("v", :resident, lane_id: lane), liaison, organizer)
     for asker in [copy resident, copy newcomer] {
       asker.send(Server.residents.ask(lane, Address.of(word(200)) else never))
     }
