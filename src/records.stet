@@ -1,12 +1,13 @@
 // A promise's public record. Anyone may be shown one, so it has nobody's name, nothing that a
 // resident wrote, and no words that an organizer has hidden.
 import time { Date }
+import server/store
 import ./days { day_of }
 import ./lanes
 import ./lanes { Lane }
 import ./progress
 import ./progress { History, Stage }
-import ./state { Promise, State, Step }
+import ./state { Hiding, Promise, State, Step }
 
 // What someone saw when they chose to act on a promise. Only the project's moves and reports change
 // it, so two neighbors who answer at once don't get in each other's way.
@@ -124,7 +125,7 @@ pub fn of(db: State, id: Str, past: History, today: Date) -> Record {
     version: version(id, past),
     lane: lanes.known(db, past.promise.lane_id),
     thread_id: past.promise.thread_id,
-    what: public_words(db, id, 0, past.promise.what),
+    what: public_words(db.hidden, id, 0, past.promise.what),
     made_on: day_of(past.promise.made_at),
     first_date: past.promise.first_date,
     current_date: past.current_date(),
@@ -134,16 +135,22 @@ pub fn of(db: State, id: Str, past: History, today: Date) -> Record {
     finished_on: past.finished_on(),
     is_overdue: past.is_overdue(today),
     days_late: past.days_late(today),
-    events: List.filled_by(past.steps.size, at => event(db, id, past, at)),
+    events: events(db.hidden, id, past),
   }
 }
 
-fn event(db: State, id: Str, past: History, at: Size) -> Event {
+type Hidden = store.Table<(Text, Int), Hiding>
+
+fn events(hidden: Hidden, id: Str, past: History) -> List<Event> {
+  List.filled_by(past.steps.size, at => event(hidden, id, past, at))
+}
+
+fn event(hidden: Hidden, id: Str, past: History, at: Size) -> Event {
   require at < past.steps.size
 
   act: Deed = match past.steps[at].act {
-    :moved(date, reason) => :moved(date, public_words(db, id, at + 1, reason))
-    :reported(note) => :reported(public_words(db, id, at + 1, note))
+    :moved(date, reason) => :moved(date, public_words(hidden, id, at + 1, reason))
+    :reported(note) => :reported(public_words(hidden, id, at + 1, note))
     :confirmed(_) => :confirmed(past.day_given(at) else panic("a confirmation follows a report"))
     :disputed => :disputed
   }
@@ -151,8 +158,8 @@ fn event(db: State, id: Str, past: History, at: Size) -> Event {
   Event { day: day_of(past.steps[at].at), act }
 }
 
-fn public_words(db: State, id: Str, line: Int, written: Str) -> Words {
-  if db.hidden.has((id, line)) { :hidden } else { :shown(written) }
+fn public_words(hidden: Hidden, id: Str, line: Int, written: Str) -> Words {
+  if hidden.has((id, line)) { :hidden } else { :shown(written) }
 }
 
 pub spec fn promised_to(db: State, lane_id: Str) -> List<(Text, Promise)> {
