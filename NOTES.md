@@ -54,6 +54,7 @@ Liaisons and organizers are both *staff*.
 - A confirmation gives the day by which the work was finished, from the day of the report that it answers
   through today. One that was saved without a day counts as giving its report's.
 - The page offers the report's day and "Later, on…", with neither chosen. On the report's own day it doesn't ask.
+  After that day, a confirmation that gives none is refused, as from a page that's out of date.
 - A kept promise's lateness runs to the later of the two days given by the residents who got it kept. A
   further confirmation changes nothing. Until it's kept, lateness runs to today, whatever was reported.
 - The story shows each day given. The public sees it too, without a name.
@@ -67,7 +68,8 @@ Liaisons and organizers are both *staff*.
   the one that closes soonest first. It shows that day and the two who got it kept, and doesn't add to the
   number beside the link.
 - An organizer hides or shows words from the thread, each separately and at any stage. That doesn't get in
-  the way of someone who is moving, reporting or answering the promise.
+  the way of someone who is moving, reporting or answering the promise. The page asks before showing words
+  again. An empty note can't be hidden, and words that are hidden already keep the first organizer's name.
 - The public board, its printed sheet and its summary say "Hidden by an organizer" in place of hidden words,
   whoever is looking. In the thread and on "For you", members read them, marked with the organizer's name.
 - Any liaison may move or report on another's promise, since it's the project that made it.
