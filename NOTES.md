@@ -1,16 +1,18 @@
 # Notes
 
 ## Open questions
-None.
+1. **Should the board's table open with the most waiting first?** The ticket says that it "sorts by the
+   number". Today its Waiting column sorts by the number, and not by the longest wait. The table still
+   opens with the most overdue first, and the number waiting breaks ties.
 
 ## Rules that must always hold
 
 ### Who may see and do what
 | | Sees | Does |
 |-|-|-|
-| A visitor | The public board: each lane's promises, their dates, and what liaisons wrote on them, unless it's hidden | Joins |
+| A visitor | The public board: each lane's promises, their dates, and what liaisons wrote on them, unless it's hidden. Each waiting thread's topic, starting day and wait, and whether a liaison has replied. How many are closed or removed | Joins |
 | A newcomer, who has joined | The same, and their own request | Asks to be let in to a lane |
-| A resident | Also every lane's threads, with names and hidden words | Starts threads in their own lane, replies anywhere, and confirms or disputes work in their own lane |
+| A resident | Also every lane's threads, with names and hidden words | Starts threads in their own lane, replies anywhere, and in their own lane confirms or disputes work and closes or reopens threads |
 | A liaison | The same as a resident | Replies, makes promises, moves their dates and reports them done |
 | An organizer | Also email addresses, and where newcomers say that they live | Adds lanes, lets residents in, gives roles, replies, removes posts, and hides or shows a liaison's words |
 
@@ -31,6 +33,21 @@ Liaisons and organizers are both *staff*.
   lane's, so it doesn't hold against an organizer who invents residents or moves friends in.
 - The public board counts each promise once, in its own lane, and shows it as it's saved, apart from
   hidden words.
+
+### Waiting for a date
+- Each thread, old ones included, is the first of these that fits: *promised* if it has a promise, *removed*
+  if its first post was removed, *closed* if its lane says that it needs no date, and otherwise *waiting*.
+- A thread stops waiting only by a promise, by its own lane's residents, or by a removal that the public
+  sees counted. Like a confirmation, **this stops at accounts.**
+- Its wait runs from the day it started to today, or to the day of its first promise. Nothing restarts it,
+  and time spent closed counts.
+- Only someone who may confirm a lane's promises says "No date needed" in one of its waiting threads, or
+  reopens a closed one with "Still a problem".
+- Its author closes it alone, unless it has ever been reopened. Otherwise it takes two different residents.
+  Saying it twice is refused, and a reopening makes earlier says lapse.
+- No say or reopening is ever changed or taken off its thread, and each has its real author and time.
+- Closing or reopening changes no promise, lateness or count of promises.
+- No visitor or newcomer is sent a thread's title, words or photos, or who started, closed or reopened it.
 
 ### Hidden words
 - Only an organizer hides a promise's words, a move's reason or a report's note, or shows them again.
@@ -53,12 +70,13 @@ Liaisons and organizers are both *staff*.
 - A promise counts as moved for good, so it can be both moved and kept, or both moved and overdue.
 - A confirmation gives the day by which the work was finished, from the day of the report that it answers
   through today. One that was saved without a day counts as giving its report's.
+- Residents are given the report's day and asked "Is it done now?"
 - The page offers the report's day and "Later, on…", with neither chosen. On the report's own day it doesn't ask.
   After that day, a confirmation that gives none is refused, as from a page that's out of date.
 - A kept promise's lateness runs to the later of the two days given by the residents who got it kept. A
   further confirmation changes nothing. Until it's kept, lateness runs to today, whatever was reported.
 - The story shows each day given. The public sees it too, without a name.
-- A confirmation still counts if its author later moves away, is disabled or is hired.
+- A confirmation, or a say of "No date needed", still counts if its author later moves away, is disabled or is hired.
 - One dispute outweighs any number of confirmations, and the liaison has to report again. So one resident
   can hold a promise open, under their own name.
 - A dispute takes a reason. Confirmations of a disputed report don't carry over to the next one.
@@ -67,6 +85,17 @@ Liaisons and organizers are both *staff*.
 - Through that last day, it's on "For you" for each resident who may dispute it, under its own heading, with
   the one that closes soonest first. It shows that day and the two who got it kept, and doesn't add to the
   number beside the link.
+- A thread's first promise says how long it waited for a date, unless that was 0 days, even if its words are
+  hidden or the thread is removed.
+- A closed thread still takes replies and promises. Says and reopenings show in the thread with name and day,
+  and don't move it up the forum. One that's sent from a page that has missed a reopening is refused.
+- The board gives the number waiting and the longest wait, in total and for each lane. A lane's page lists
+  its waiting threads, earliest started first, whichever tab of promises is chosen, and counts its closed
+  and removed ones. Outsiders aren't told of a "1 of 2".
+- "For you" lists every waiting thread for a liaison, and their own lane's for a resident, earliest started
+  first. Only a liaison's add to the number beside the link.
+- The forum and "For you" show a waiting thread's wait, and mark it if no liaison has ever replied. A reply
+  that was later removed still counts as one.
 - An organizer hides or shows words from the thread, each separately and at any stage. That doesn't get in
   the way of someone who is moving, reporting or answering the promise. The page asks before showing words
   again. An empty note can't be hidden, and words that are hidden already keep the first organizer's name.
@@ -82,12 +111,12 @@ Liaisons and organizers are both *staff*.
 - A resident who becomes staff leaves their lane. One who asks for another lane stays in the old one until
   an organizer decides, and either decision erases the address that they gave.
 - Words and addresses that are erased can stay in the server's files for a day, and stay in older backups.
-- An account can add 300 posts, moves and reports a day, in all, so that it can't quickly fill the server.
-  A confirmation or a dispute doesn't count, and is never refused for that. This only slows a flood, to
-  about 5 MB a day, until an organizer disables the account.
+- An account can add 300 posts, moves, reports, says and reopenings a day, in all, so that it can't quickly
+  fill the server. A confirmation or a dispute doesn't count, and is never refused for that. This only
+  slows a flood, to about 5 MB a day, until an organizer disables the account.
 - A lane can be renamed but never removed, and no two have the same name. Case, extra spaces and invisible
   characters don't make a name different, but accents do.
-- A copied summary has one line for the lane and one for each overdue promise. Line breaks in a name or a
-  promise become spaces there, and direction controls are left out.
+- A copied summary has one line for the lane, one about waiting if any thread is, and one for each overdue
+  promise. Line breaks in a name or a promise become spaces there, and direction controls are left out.
 - Wherever lanes go by name, numbers go by value, and accents only break ties.
 - A word that's too long for its place wraps, on every screen.
