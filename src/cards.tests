@@ -95,7 +95,7 @@ test "work is reported, disputed, reported again and confirmed, and is late from
     expect davi.count(css(".promise")) == 1 and davi.count(css(".promise button")) == 0
     expect becomes_true(
       15s,
-      () => ana.is_visible("The project says this was done by Mar 1, 2027. Is that true?"),
+      () => ana.is_visible("The project reported this done on Mar 1, 2027. Is it done now?"),
     )
 
     ana.click("No, it isn't")
@@ -109,7 +109,7 @@ test "work is reported, disputed, reported again and confirmed, and is late from
     wait(24h * 7)
     here.report()
     (bia, caio) = (here.open_thread(here.bia, "bia"), here.open_thread(here.caio, "caio"))
-    expect bia.is_visible("The project says this was done by Mar 8, 2027. Is that true?")
+    expect bia.is_visible("The project reported this done on Mar 8, 2027. Is it done now?")
     confirm_on(bia)
     expect badges(bia) == ["3 days overdue", "Reported done, 1 of 2 confirmed"]
     expect not bia.is_visible("Yes, it's done")
@@ -155,6 +155,21 @@ test "an early report is as late as the later of the two days that residents giv
 
     expect not visitor.received_text().contains("Ana")
       and not visitor.received_text().contains("Bia")
+  })
+}
+
+test "weeks after a report, a resident is asked if it's done now, and then offered both days" {
+  visit(here => {
+    here.promise_friday()
+    here.report()
+    wait(24h * 25)
+    tab = here.open_thread(here.ana, "ana")
+    expect tab.is_visible("The project reported this done on Mar 1, 2027. Is it done now?")
+    tab.click("Português")
+    expect tab.is_visible("Em 1 de mar. de 2027, o projeto avisou que terminou. Está pronto agora?")
+    tab.click("English")
+    tab.click("Yes, it's done")
+    expect tab.is_visible("By Monday, March 1, 2027") and tab.is_visible("Later, on…")
   })
 }
 

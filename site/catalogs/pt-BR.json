@@ -189,12 +189,12 @@
   "site/src/post_view.Say.removed_by_organizer: An organizer removed this post.": "A organização apagou esta mensagem.",
   "site/src/post_view.Say.sure: Remove this post?": "Apagar esta mensagem?",
   "site/src/post_view.Say.what_stays: Its words and photos are erased for good. Any promise or dispute that came with it still counts.": "O texto e as fotos são apagados para sempre. Uma promessa ou contestação feita nela continua valendo.",
-  "site/src/promise_actions.Say.confirm: Yes, it's done": "Sim, ficou",
-  "site/src/promise_actions.Say.dispute: No, it isn't": "Não ficou",
+  "site/src/promise_actions.Say.confirm: Yes, it's done": "Sim, está",
+  "site/src/promise_actions.Say.dispute: No, it isn't": "Não está",
   "site/src/promise_actions.Say.dispute_later: Dispute it": "Contestar",
   "site/src/promise_actions.Say.go_back: Go back": "Voltar",
   "site/src/promise_actions.Say.i_saw_it: I've seen it": "Eu vi",
-  "site/src/promise_actions.Say.is_it_true: The project says this was done by {day}. Is that true?": "O projeto diz que terminou. Ficou pronto mesmo até {day}?",
+  "site/src/promise_actions.Say.is_it_done: The project reported this done on {day}. Is it done now?": "Em {day}, o projeto avisou que terminou. Está pronto agora?",
   "site/src/promise_actions.Say.lane_decides: It counts as kept once two residents of {lane} confirm it.": "Só conta como cumprida quando dois moradores de {lane} confirmarem.",
   "site/src/promise_actions.Say.move: Move the date": "Mudar a data",
   "site/src/promise_actions.Say.report: Report it done": "Avisar que terminou",

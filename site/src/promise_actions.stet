@@ -15,7 +15,7 @@ import ./hidden_words { HiddenMark }
 import ./promise_forms { ConfirmForm, DisputeForm, MoveForm, ReportForm }
 
 table Say                  | text: Literal? {
-  is_it_true(day: Text)    | `The project says this was done by {day}. Is that true?`
+  is_it_done(day: Text)    | `The project reported this done on {day}. Is it done now?`
   lane_decides(lane: Text) | `It counts as kept once two residents of {lane} confirm it.`
   confirm                  | `Yes, it's done`
   dispute                  | `No, it isn't`
@@ -56,7 +56,7 @@ pub view PromiseActions(card: Card, today: Date, on.open: OpenForm) {
 
   if card.needs_answer {
     <div class="question stack">
-      <p>{say(:is_it_true(locale.date(reported_on(card.record))))}</p>
+      <p>{say(:is_it_done(locale.date(reported_on(card.record))))}</p>
       <div class="row">
         <button class="primary" on.click={await confirm()}>
           <Icon name={icons.check}/>{say(:confirm)}
