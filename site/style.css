@@ -10,6 +10,7 @@
   --kept-late: light-dark(#8fc7a3, #2c6645);
   --moved: light-dark(#b86e00, #e0a23c);
   --overdue: light-dark(#c0352b, #f0756b);
+  --waiting: light-dark(#7440a8, #c09af0);
   --not-due: light-dark(#c9c4bd, #5c5853);
 }
 
@@ -58,6 +59,8 @@ fieldset.contents { display: contents }
 .threads a { color: inherit; font-weight: 600; text-decoration: none }
 .threads a::after { content: ""; position: absolute; inset: 0 }
 .threads > li:hover a { color: var(--primary-text) }
+.threads .unanswered { color: var(--waiting); font-weight: 600 }
+.badge.waiting { background: color-mix(in oklab, var(--waiting) 13%, transparent); color: var(--waiting) }
 
 @media (width < 40rem) {
   .threads > li { display: grid; grid-template-columns: auto minmax(0, 1fr); row-gap: 0.375rem }

@@ -10,19 +10,22 @@ import ./forum
 import ./forum { ListedThread }
 import ./residents
 import ./state { State }
+import ./waiting
 
 // `just_kept` has the kept promises that a resident may still dispute, with the one that closes
 // soonest first. The rest aren't kept yet, and have the earliest first date first.
 pub type Agenda =
   | newcomer
   | resident(to_check: List<Card>, just_kept: List<Card>, others: List<Card>)
-  | liaison(unanswered: List<ListedThread>, to_do: List<Card>, with_lanes: List<Card>)
+  | liaison(to_do: List<Card>, with_lanes: List<Card>)
   | organizer(newcomers: Int)
 
-pub data Page { agenda: Agenda, today: Date }
+// `waiting` has the threads that are waiting for a date.
+pub data Page { agenda: Agenda, waiting: List<ListedThread>, today: Date }
 
 export query mine(user: User, db: State, now: Now) -> Page {
-  Page { agenda: agenda_of(db, user, day_of(now)), today: day_of(now) }
+  today = day_of(now)
+  Page { agenda: agenda_of(db, user, today), waiting: waiting_threads(db, user, today), today }
 }
 
 // The number beside the link to this page. Work that isn't due yet doesn't count.
@@ -30,7 +33,7 @@ export query count(user: User, db: State, now: Now) -> Int {
   match agenda_of(db, user, day_of(now)) {
     :newcomer => 0
     :resident(to_check, _, _) => to_check.size
-    :liaison(unanswered, to_do, _) => unanswered.size
+    :liaison(to_do, _) => waiting_threads(db, user, day_of(now)).size
       + to_do.count(card => card.record.is_overdue or card.record.stage is :disputed)
     :organizer(newcomers) => newcomers
   }
@@ -52,7 +55,6 @@ fn agenda_of(db: State, user: User, today: Date) -> Agenda {
     :liaison => {
       promises = unkept(cards_of(db, member, db.promises.all().keys(), today))
       :liaison(
-        unanswered(db, member, today),
         promises.filter(card => card.record.stage is not :reported),
         promises.filter(card => card.record.stage is :reported),
       )
@@ -74,14 +76,17 @@ fn still_disputable(all_cards: [Card]) -> List<Card> {
   kept.sorted_by(card => card.week?.last_day else panic("each has a week"))
 }
 
-// Whoever has waited longest comes first. A thread that's been removed needs no reply.
-fn unanswered(db: State, member: Member, today: Date) -> List<ListedThread> {
+// A liaison gets every lane's, and a resident their own. Whoever has waited longest comes first.
+fn waiting_threads(db: State, user: User, today: Date) -> List<ListedThread> {
+  member = access.member(db, user) catch _ { return [] }
   var threads = List<ListedThread>()
   for row in access.threads(db, member) {
-    thread = row.value()
-    if thread.is_answered or thread.title is none { continue }
-    threads.push(forum.listed(db, row.key(), thread, today))
+    (id, thread) = (row.key(), row.value())
+    is_theirs = member.role is :liaison or member.lane_id == thread.lane_id
+    if is_theirs and waiting.standing(db, id, thread) is :waiting {
+      threads.push(forum.listed(db, id, thread, today))
+    }
   }
 
-  threads.sorted_by(thread => thread.started_at)
+  threads.sorted_by(thread => (thread.started_at, thread.id[..]))
 }

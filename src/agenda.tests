@@ -36,7 +36,7 @@ test "a resident is asked about their own lane's work, until they've answered" {
   })
 }
 
-test "a liaison gets the oldest unanswered thread and the longest overdue promise first" {
+test "a liaison gets the oldest waiting thread and the longest overdue promise first" {
   visit(here => {
     steps = here.davi.send(Server.threads.start(:steps, "Pipes on the steps", "Since Saturday."))
     wait(1h)

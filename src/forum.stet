@@ -10,9 +10,17 @@ import ./lanes
 import ./lanes { Lane }
 import ./records
 import ./state { State, Thread, Topic }
+import ./waiting
 
 // Where a thread stands. If it has several promises, it goes by the one that most needs attention.
-pub type Status = unanswered | answered | overdue | being_checked | promised | kept
+// `is_answered` says that a liaison has replied.
+pub type Status =
+  | waiting(days: Int, is_answered: Bool)
+  | removed
+  | overdue
+  | being_checked
+  | promised
+  | kept
 
 pub data ListedThread {
   key id: Text,
@@ -67,12 +75,16 @@ pub fn listed(db: State, id: Str, thread: Thread, today: Date) -> ListedThread {
 }
 
 fn status(db: State, id: Str, thread: Thread, today: Date) -> Status {
+  match waiting.standing(db, id, thread) {
+    :promised => promised_status(db, id, today)
+    :removed => :removed
+    :waiting => :waiting(waiting.days(thread, today), thread.is_answered)
+  }
+}
+
+fn promised_status(db: State, id: Str, today: Date) -> Status {
   promises =
     db.promises.all_with_key(it => it.thread, id).keys().filter_map(key => records.history(db, key))
-  if promises.is_empty() {
-    return if thread.is_answered { :answered } else { :unanswered }
-  }
-
   if promises.any(promise => promise.is_overdue(today)) { return :overdue }
   if promises.any(promise => promise.stage() is :reported) { return :being_checked }
   if promises.all(promise => promise.stage() is :kept) { :kept } else { :promised }

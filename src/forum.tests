@@ -48,13 +48,14 @@ test "the forum lists the latest activity first, and narrows by lane and by word
     tab = here.ana.open_tab("/forum")
     expect tab.texts(css(".threads a"))
       == ["Escadão is blocked", "Trench by the bakery", "Leak at number 4"]
-    expect tab.texts(css(".threads small")) == [
+    expect tab.texts(css(".threads a + small")) == [
       "Travessa da Paz · Davi · 2 hours ago · 2 replies",
       "Beco do Sol · Ana · 3 hours ago · 1 reply",
       "Beco do Sol · Bia · 1 hour ago",
     ]
-    expect tab.texts(css(".threads .badge"))
-      == ["Answered", "Waiting for the project", "Waiting for the project"]
+    expect tab.texts(css(".threads .badge")) == List.filled(3, Text("Waiting 0 days for a date"))
+    expect tab.texts(css(".threads li:has(.unanswered) a"))
+      == ["Trench by the bakery", "Leak at number 4"]
 
     tab.type("Search titles", "escadao")
     expect becomes_true(5s, () => tab.texts(css(".threads a")) == ["Escadão is blocked"])

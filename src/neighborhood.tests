@@ -51,6 +51,11 @@ pub fn Neighborhood.promise_friday(self) {
   _ = @lia.send(Server.promises.make(@trench, "We're on it.", "Close the trench", march(5)))
 }
 
+pub fn Neighborhood.remove_first_post(self, remover: TestClient) {
+  first = copy remover.send(Server.threads.one(@trench)).posts[0]
+  remover.send(Server.threads.remove_post(@trench, first.id))
+}
+
 pub fn Neighborhood.record(self) -> Record {
   copy @ana.send(Server.threads.one(@trench)).promises[0].record
 }

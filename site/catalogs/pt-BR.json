@@ -59,13 +59,13 @@
   "site/src/board_screen.Say.none_yet: No promises yet": "Ainda sem promessas",
   "site/src/board_screen.Say.overdue: Overdue": "Atrasadas",
   "site/src/for_you_screen.Say.add_lanes: Add the lanes": "Cadastrar as vielas",
-  "site/src/for_you_screen.Say.all_answered: Every thread has a reply from the project.": "O projeto já respondeu a todas as conversas.",
   "site/src/for_you_screen.Say.first_steps: Begin by adding the lanes. Then invite the project's liaison from People, and pass this site's address around.": "Comece cadastrando as vielas. Depois convide o agente do projeto em Pessoas e espalhe o endereço deste site.",
   "site/src/for_you_screen.Say.hello: Hello, {name}": "Olá, {name}",
   "site/src/for_you_screen.Say.in_your_lane: Still owed to your lane": "O que ainda devem à sua viela",
   "site/src/for_you_screen.Say.just_kept: Kept, but you can still dispute it": "Cumpridas, mas você ainda pode contestar",
   "site/src/for_you_screen.Say.kept_by: Confirmed by {first} and {second}.": "Confirmada por {first} e {second}.",
   "site/src/for_you_screen.Say.last_day: You can dispute it through {day}.": "Você pode contestar até {day}.",
+  "site/src/for_you_screen.Say.none_waiting: No thread is waiting for a date.": "Nenhuma conversa está esperando data.",
   "site/src/for_you_screen.Say.none_with_lanes: No report is waiting for a lane.": "Nenhum serviço esperando conferência.",
   "site/src/for_you_screen.Say.nothing_owed: There are no other open promises.": "Não há outras promessas em aberto.",
   "site/src/for_you_screen.Say.nothing_to_check: There's no work for you to check right now.": "Não há serviço para você conferir agora.",
@@ -74,7 +74,7 @@
   "site/src/for_you_screen.Say.title: For you": "Para você",
   "site/src/for_you_screen.Say.to_check: Was it really done?": "Foi feito mesmo?",
   "site/src/for_you_screen.Say.to_do: Promises to keep": "Promessas a cumprir",
-  "site/src/for_you_screen.Say.unanswered: Waiting for a reply": "Esperando resposta",
+  "site/src/for_you_screen.Say.waiting: Waiting for a date": "Esperando uma data",
   "site/src/for_you_screen.Say.where_do_you_live: Where do you live?": "Onde você mora?",
   "site/src/for_you_screen.Say.why_we_ask: The forum is for people who live here. Once an organizer lets you in, you can report problems in your lane and say whether promises were kept.": "O fórum é para quem mora aqui. Depois que a organização liberar sua entrada, você pode relatar problemas da sua viela e dizer se as promessas foram cumpridas.",
   "site/src/for_you_screen.Say.with_lanes: Being checked by residents": "Os moradores estão conferindo",
@@ -277,12 +277,13 @@
   "site/src/tally_views.Say.on_time: Kept on time": "Cumpridas no prazo",
   "site/src/tally_views.Say.overdue: Overdue": "Atrasadas",
   "site/src/thread_list.Say.all_kept: Kept": "Cumprida",
-  "site/src/thread_list.Say.answered: Answered": "Respondida",
   "site/src/thread_list.Say.being_checked: The lane is checking": "A viela está conferindo",
   "site/src/thread_list.Say.overdue: Overdue": "Atrasada",
   "site/src/thread_list.Say.promised: Promised": "Tem promessa",
+  "site/src/thread_list.Say.removed: Removed": "Apagada",
   "site/src/thread_list.Say.replies: {count, plural, one {# reply} other {# replies}}": "{count, plural, one {# resposta} other {# respostas}}",
-  "site/src/thread_list.Say.unanswered: Waiting for the project": "Esperando o projeto",
+  "site/src/thread_list.Say.unanswered: No reply from the project": "Sem resposta do projeto",
+  "site/src/thread_list.Say.waiting: Waiting {days, plural, one {# day} other {# days}} for a date": "Esperando data há {days, plural, =0 {# dias} one {# dia} other {# dias}}",
   "site/src/thread_screen.Say.no_promise: The project hasn't promised anything here yet.": "O projeto ainda não prometeu nada aqui.",
   "site/src/topics.Say.connection: Missing connection": "Falta de ligação",
   "site/src/topics.Say.leak: Leak or smell": "Vazamento ou mau cheiro",

@@ -4,6 +4,7 @@ import time { Date }
 import ../../src/account
 import ../../src/agenda
 import ../../src/cards { Card }
+import ../../src/forum { ListedThread }
 import ../../src/lanes
 import ../../src/residents
 import ./forum_screens { ReportLink }
@@ -27,8 +28,8 @@ table Say                            | text: Literal? {
   last_day(day: Text)                | `You can dispute it through {day}.`
   in_your_lane                       | `Still owed to your lane`
   nothing_owed                       | `There are no other open promises.`
-  unanswered                         | `Waiting for a reply`
-  all_answered                       | `Every thread has a reply from the project.`
+  waiting | `Waiting for a date`
+  none_waiting | `No thread is waiting for a date.`
   to_do                              | `Promises to keep`
   nothing_to_do                      | `No work is outstanding.`
   with_lanes                         | `Being checked by residents`
@@ -86,17 +87,15 @@ view ForYouScreen() at "/for-you" in Layout {
         today={@page.today}
         on.open={@open_form = value}
       />
+      <WaitingThreads threads={@page.waiting}/>
       <FormDialog
         open_form={edit @open_form}
         cards={to_check + just_kept + others}
         today={@page.today}
       />
     }
-    :liaison(unanswered, to_do, with_lanes) => {
-      <section>
-        <h2>{say(:unanswered)}</h2>
-        <ThreadList threads={unanswered} empty={say(:all_answered)}/>
-      </section>
+    :liaison(to_do, with_lanes) => {
+      <WaitingThreads threads={@page.waiting}/>
       <Promises
         id="to-do"
         title={say(:to_do)}
@@ -132,6 +131,13 @@ view FirstSteps() {
       <a class="button primary" href="/organize/lanes">{say(:add_lanes)}</a>
     </div>
   }
+}
+
+view WaitingThreads(threads: List<ListedThread>) {
+  <section id="waiting">
+    <h2>{say(:waiting)}</h2>
+    <ThreadList threads={threads} empty={say(:none_waiting)}/>
+  </section>
 }
 
 view Promises(

@@ -7,8 +7,9 @@ import ./words
 
 table Say             | text: Literal? {
   replies(count: Int) | `{count, plural, one {# reply} other {# replies}}`
-  unanswered          | `Waiting for the project`
-  answered            | `Answered`
+  unanswered          | `No reply from the project`
+  waiting(days: Int)  | `Waiting {days, plural, one {# day} other {# days}} for a date`
+  removed | `Removed`
   overdue             | `Overdue`
   being_checked       | `The lane is checking`
   promised            | `Promised`
@@ -34,6 +35,7 @@ view ThreadRow(thread: ListedThread) {
         <RelativeTime at={thread.started_at} is_past={true}/>
         if thread.replies > 0 { " · {say(:replies(thread.replies))}" }
       </small>
+      if thread.status is :waiting(_, false) { <small class="unanswered">{say(:unanswered)}</small> }
     </div>
     <StatusBadge status={thread.status}/>
   </li>
@@ -41,8 +43,8 @@ view ThreadRow(thread: ListedThread) {
 
 view StatusBadge(status: Status) {
   match status {
-    :unanswered => <span class="badge warning">{say(:unanswered)}</span>
-    :answered => <span class="badge">{say(:answered)}</span>
+    :waiting(days, _) => <span class="badge waiting">{say(:waiting(days))}</span>
+    :removed => <span class="badge">{say(:removed)}</span>
     :overdue => <span class="badge danger">{say(:overdue)}</span>
     :being_checked => <span class="badge primary">{say(:being_checked)}</span>
     :promised => <span class="badge primary">{say(:promised)}</span>
