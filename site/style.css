@@ -207,6 +207,7 @@ fieldset.contents { display: contents }
 .moved { --tone: var(--moved) }
 .overdue { --tone: var(--overdue) }
 .not-due { --tone: var(--not-due) }
+.waiting { --tone: var(--waiting) }
 
 .hero {
   display: grid;
@@ -221,7 +222,7 @@ fieldset.contents { display: contents }
 .hero p { max-width: 32em; margin-top: 0.75rem; color: var(--foreground) }
 .hero img { display: block; width: min(26rem, 38vw); height: auto; border-radius: 0 }
 
-.figures { display: grid; grid-template-columns: repeat(4, minmax(0, 1fr)); gap: 1rem; margin-block: 1.75rem }
+.figures { display: grid; grid-template-columns: repeat(5, minmax(0, 1fr)); gap: 1rem; margin-block: 1.75rem }
 .figures > div { padding-inline-start: 0.875rem; border-inline-start: 4px solid var(--tone, var(--not-due)) }
 .figures dt { color: var(--foreground); font-weight: 600 }
 .figures dd { margin: 0; font-size: 0.85em }
@@ -230,15 +231,18 @@ fieldset.contents { display: contents }
 .bar { display: flex; gap: 2px; width: 100%; height: 0.875rem; overflow: hidden; border-radius: 0.25rem }
 .bar > span, .legend span { background: var(--tone); print-color-adjust: exact }
 .lane-table table { min-width: 0; table-layout: auto }
-.lane-table th:first-child { width: 60% }
+.lane-table th:first-child { width: 50% }
 .lane-cell { display: grid; grid-template-columns: 2fr 3fr; align-items: center; gap: 0.25rem 1rem; font-weight: 600 }
 .lane-cell small { font-weight: 400 }
+.backlog { white-space: normal }
+.backlog strong { color: var(--waiting) }
+.backlog small { display: block; color: var(--muted-foreground) }
 .summary { --gap: 0.5rem }
 .legend { display: flex; flex-wrap: wrap; gap: 0.25rem 1rem; margin: 0; padding: 0; font-size: 0.85em }
 .legend li { display: flex; align-items: center; gap: 0.375rem; margin: 0 }
 .legend span { width: 0.75rem; height: 0.75rem; border-radius: 0.2rem }
 
-.explanation { --column-width: 16rem }
+.explanation { --column-width: 14rem }
 .explanation dt { color: var(--tone); font-weight: 700 }
 .explanation dd { margin: 0.25rem 0 0 }
 
@@ -247,9 +251,9 @@ fieldset.contents { display: contents }
   .hero hgroup { padding: 1.25rem 1.25rem 0 }
   .hero img { width: 13rem }
 
-  /* Each lane gets a line to itself, with its three figures below. */
+  /* Each lane gets a line to itself, with its four figures below. */
   .lane-table :is(table, thead, tbody) { display: block }
-  .lane-table tr { display: grid; grid-template-columns: repeat(3, minmax(0, 1fr)); height: auto }
+  .lane-table tr { display: grid; grid-template-columns: repeat(4, minmax(0, 1fr)); height: auto }
   .lane-table th { min-width: 0; padding-inline: 0; font-size: 0.85rem }
   .lane-table th:first-child { display: none }
   .lane-table td { width: auto; min-width: 0; max-width: none; height: auto; padding: 0 0 0.5rem }
@@ -257,6 +261,7 @@ fieldset.contents { display: contents }
   .lane-cell { grid-template-columns: 1fr 1fr }
 
   .figures { grid-template-columns: repeat(2, minmax(0, 1fr)) }
+  .figures > .waiting { grid-column: 1 / -1 }
 }
 
 @media print {

@@ -80,7 +80,7 @@ test "nobody outside the forum can tell which resident answered, or what they wr
         here.ana.post_call(Server.promises.dispute(seen, "It's still open."))
       },
       () => {
-        _ = here.bia.send(Server.threads.start(:steps, "I can't get out", "At number 97"))
+        _ = here.bia.send(Server.threads.start(:leak, "I can't get out", "At number 97"))
         here.bia.post_call(Server.promises.dispute(seen, "The lid is missing."))
       },
     )

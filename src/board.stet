@@ -1,4 +1,5 @@
-// The public board, which has each lane's kept, moved and overdue promises.
+// The public board, which has each lane's kept, moved and overdue promises, and its threads that
+// are still waiting for one.
 part board_proofs
 
 import fields
@@ -7,6 +8,8 @@ import server/backend { Now, User }
 import ./days { day_of }
 import ./lanes
 import ./lanes { Lane }
+import ./problems
+import ./problems { Backlog, Problems }
 import ./records
 import ./records { Record }
 import ./state { Promise, State }
@@ -34,11 +37,16 @@ fn tally(promises: [Record]) -> Tally {
 }
 
 // The page's table sorts by `sort_name`, which has no stray spaces or invisible characters.
-pub data LaneTally { key id: Text, name: Text, sort_name: Text, tally: Tally }
+pub data LaneTally { key id: Text, name: Text, sort_name: Text, tally: Tally, backlog: Backlog }
 
 pub LaneTally is fields.Fields
 
-pub data Overview { total: Tally, lanes: List<LaneTally>, most_overdue: List<Record> }
+pub data Overview {
+  total: Tally,
+  backlog: Backlog,
+  lanes: List<LaneTally>,
+  most_overdue: List<Record>,
+}
 
 const most_overdue_shown = 3
 
@@ -85,13 +93,19 @@ export query overview(_user: User?, db: State, now: Now) -> Overview by anyone {
       name: lane.name,
       sort_name: reading_key(lane.name),
       tally: tally(promises),
+      backlog: problems.in_lane(db, lane.id, today).backlog(),
     })
 
     everything.append(promises)
   }
 
   proof no_lane_is_left_out(db, all_lanes)
-  Overview { total: tally(everything), lanes: tallies, most_overdue: longest_overdue(everything) }
+  Overview {
+    total: tally(everything),
+    backlog: problems.total(tallies.map(row => row.backlog)),
+    lanes: tallies,
+    most_overdue: longest_overdue(everything),
+  }
 }
 
 fn longest_overdue(promises: [Record]) -> List<Record> {
@@ -103,7 +117,14 @@ fn longest_overdue(promises: [Record]) -> List<Record> {
   overdue
 }
 
-pub data LaneBoard { lane: Lane, today: Date, tally: Tally, promises: List<Record> }
+pub data LaneBoard {
+  lane: Lane,
+  today: Date,
+  tally: Tally,
+  promises: List<Record>,
+  backlog: Backlog,
+  problems: Problems,
+}
 
 export query lane(_user: User?, db: State, now: Now, id: Text) -> LaneBoard by anyone {
   // It lists each of the lane's promises once, as it's saved, and counts just those.
@@ -130,11 +151,14 @@ export query lane(_user: User?, db: State, now: Now, id: Text) -> LaneBoard by a
   today = day_of(now)
   promises = records.in_lane(db, id, today)
   proof true_records_agree(promises, db, saved, today)
+  threads = problems.in_lane(db, id, today)
   LaneBoard {
     lane: lanes.find(db, id),
     today,
     tally: tally(promises),
     promises: records.by_urgency(promises),
+    backlog: threads.backlog(),
+    problems: threads,
   }
 }
 

@@ -75,7 +75,8 @@ test "the board shows the totals, each lane's figures and bar, and what's longes
   visit(here => {
     here.live_ten_days()
     tab = open_tab("/")
-    expect tab.texts(css(".figures dt")) == ["Kept", "Moved", "Overdue", "Not due yet"]
+    expect tab.texts(css(".figures dt"))
+      == ["Kept", "Moved", "Overdue", "Not due yet", "Waiting for a date"]
     expect tab.texts(css(".figures dd")) == [
       "2",
       "1 of them late",
@@ -85,11 +86,13 @@ test "the board shows the totals, each lane's figures and bar, and what's longes
       "from the first date",
       "1",
       "of 7 promises in all",
+      "0",
+      "none right now",
     ]
-    expect tab.texts(css("th")) == ["Lane", "Kept", "Moved", "Overdue"]
+    expect tab.texts(css("th")) == ["Lane", "Kept", "Moved", "Overdue", "Waiting"]
     expect tab.texts(css("td a")) == ["Beco do Sol", "Travessa da Paz", "Rua Vazia"]
-    expect tab.texts(css("td + td")).chunks(3).map(row => row.join(" "))
-      == ["2 3 2", "0 0 2", "0 0 0"]
+    expect tab.texts(css("td + td")).chunks(4).map(row => row.join(" "))
+      == ["2 3 2 0", "0 0 2 0", "0 0 0 0"]
     expect tab.is_visible(role(:img, "Kept on time: 1, Kept late: 1, Overdue: 2, Not due yet: 1"))
     widths = tab.bounding_boxes(css(".bar > span")).map(box => box.width)
     expect widths[..4].map(width => (width / widths[0]).round()) == [1.0, 1.0, 2.0, 1.0]
@@ -103,7 +106,7 @@ test "a lane's page lists its kept, moved and overdue promises, with no names" w
   visit(here => {
     here.live_ten_days()
     tab = open_tab("/lanes/{here.sol}")
-    expect tab.texts(css(".figures .count")) == ["2", "3", "2", "1"]
+    expect tab.texts(css(".figures .count")) == ["2", "3", "2", "1", "0"]
     for (filter, expected) in [
       ("Overdue", "Moved twice, Half confirmed"),
       ("Moved", "Moved twice, Due today, Late"),
@@ -133,7 +136,7 @@ test "a lane's page lists its kept, moved and overdue promises, with no names" w
 test "a new server's board is empty, and says so" with test_tabs {
   play(() => {
     tab = open_tab("/")
-    expect tab.texts(css(".figures .count")) == ["0", "0", "0", "0"]
+    expect tab.texts(css(".figures .count")) == ["0", "0", "0", "0", "0"]
     expect tab.is_visible("No lanes have been added yet.")
     tab.visit("/lanes/nowhere")
     expect tab.is_visible("There's no such lane.")

@@ -94,6 +94,7 @@ test "no lane is added or renamed to look like another" (gaps: Gaps, insertions:
 test "the join form and the board put Viela 2 before Viela 10, and Água Branca first"
     with test_tabs {
   visit(here => {
+    here.promise_friday()  // A lane with a thread waiting would come first on the board.
     longest = "W".repeat(60)
     for name in ["Viela 10", "Viela 2", "Água Branca", "Viela 1", longest[..]] {
       _ = add_lane(LaneName.of(name) else never)

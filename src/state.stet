@@ -63,10 +63,13 @@ pub data Thread {
   is_answered: Bool = false,
 }
 
-pub data ThreadIndexes { activity: store.Index<Moment> }
+pub data ThreadIndexes { activity: store.Index<Moment>, lane: store.Index<Text> }
 
 pub ThreadIndexes is store.Indexes<Text, Thread> {
-  fn add_keys(edit self, _id: Text, thread: Thread) { @activity.add(thread.active_at) }
+  fn add_keys(edit self, _id: Text, thread: Thread) {
+    @activity.add(thread.active_at)
+    @lane.add(thread.lane_id)
+  }
 }
 
 // A post that's taken down leaves a mark, so that nobody's words can vanish unnoticed.

@@ -1,8 +1,10 @@
 // Threads that are waiting for a date, as members and the public see them.
-import test_tabs { BrowserTab, css }
-import server/scenarios { becomes_true, wait }
+import test_tabs { BrowserTab, css, open_tab }
+import server/scenarios { anonymous, becomes_true, wait }
 import ./agenda
+import ./board
 import ./neighborhood { Neighborhood, visit }
+import ./problems { Backlog }
 import ./threads
 
 with scenarios, test_tabs
@@ -57,5 +59,50 @@ test "a removed thread waits no longer, and one that's promised goes by its prom
     expect becomes_true(15s, () => desk.is_visible("No thread is waiting for a date."))
     here.promise_friday()
     expect becomes_true(15s, () => forum.texts(css(".threads .badge")) == ["Promised"])
+  })
+}
+
+// ## The public board
+
+test "the board has the number waiting and the longest wait, in total and for each lane" {
+  visit(here => {
+    here.wait_25_days()
+    tab = open_tab("/")
+    expect tab.texts(css(".figures .waiting > *"))
+      == ["Waiting for a date", "3", "the longest for 25 days"]
+    expect tab.texts(css("td a, .backlog > *"))
+      == ["Beco do Sol", "2", "longest: 25 days", "Travessa da Paz", "1", "longest: 15 days"]
+    expect tab.has_text(css(".explanation .waiting"), "until the project promises a date")
+  })
+}
+
+test "the board's table sorts by the number waiting, and not by the longest wait" {
+  visit(here => {
+    wait(48h)
+    for _ in 0..2 {
+      _ = here.davi.send(Server.threads.start(:leak, "A leak", "It smells."))
+    }
+
+    tab = open_tab("/")
+    expect tab.texts(css("td a")) == ["Travessa da Paz", "Beco do Sol"]
+    tab.click(css("th button", text: "Waiting"))
+    expect tab.texts(css("td a")) == ["Beco do Sol", "Travessa da Paz"]
+    tab.click(css("th button", text: "Waiting"))
+    expect tab.texts(css("td a")) == ["Travessa da Paz", "Beco do Sol"]
+  })
+}
+
+fn backlogs() -> List<Backlog> {
+  anonymous().send(Server.board.overview()).lanes.map(row => row.backlog)
+}
+
+test "a thread is on the board at once, and has waited a day just after Brasília's midnight" {
+  visit(here => {
+    here.lia.send(Server.threads.reply(here.trench, "We'll look into it."))
+    wait(24h * 7 + 17h + 30m)  // It's 23:30 on March 8.
+    _ = here.davi.send(Server.threads.start(:steps, "Pipes on the steps", "Since Saturday."))
+    expect backlogs() == [Backlog { count: 1, longest: 7 }, Backlog { count: 1, longest: 0 }]
+    wait(40m)
+    expect backlogs() == [Backlog { count: 1, longest: 8 }, Backlog { count: 1, longest: 1 }]
   })
 }

@@ -50,14 +50,17 @@
   "site/src/board_screen.Say.how_moved: Moving a date takes a reason, and the old date stays on show for good.": "Para mudar a data é preciso dar um motivo, e a data antiga fica à vista para sempre.",
   "site/src/board_screen.Say.how_overdue: It's late from the first date promised, however often that's moved. Reporting it done isn't enough to clear it.": "O atraso conta desde a primeira data prometida, por mais que ela mude. Não basta o projeto dizer que terminou.",
   "site/src/board_screen.Say.how_title: How promises are counted": "Como as promessas são contadas",
+  "site/src/board_screen.Say.how_waiting: A problem waits from the day it's reported until the project promises a date, whatever it replies. Only the lane's residents can close one that needs no date. Each lane's page counts those that were closed or removed.": "Um problema espera desde o dia em que é relatado até o projeto prometer uma data, seja qual for a resposta. Só os moradores da viela podem encerrar um que não precisa de data. A página de cada viela conta os encerrados e os apagados.",
   "site/src/board_screen.Say.kept: Kept": "Cumpridas",
   "site/src/board_screen.Say.lane: Lane": "Viela",
   "site/src/board_screen.Say.lede: The project sets the dates. Only the people who live in a lane can say that a promise was kept.": "Quem marca a data é o projeto. Mas só quem mora na viela pode dizer que a promessa foi cumprida.",
+  "site/src/board_screen.Say.longest: longest: {days, plural, one {# day} other {# days}}": "há até {days, plural, =0 {# dias} one {# dia} other {# dias}}",
   "site/src/board_screen.Say.longest_overdue: Longest overdue": "As mais atrasadas",
   "site/src/board_screen.Say.moved: Moved": "Remarcadas",
   "site/src/board_screen.Say.no_lanes: No lanes have been added yet.": "Nenhuma viela foi cadastrada ainda.",
   "site/src/board_screen.Say.none_yet: No promises yet": "Ainda sem promessas",
   "site/src/board_screen.Say.overdue: Overdue": "Atrasadas",
+  "site/src/board_screen.Say.waiting_column: Waiting": "Sem data",
   "site/src/for_you_screen.Say.add_lanes: Add the lanes": "Cadastrar as vielas",
   "site/src/for_you_screen.Say.first_steps: Begin by adding the lanes. Then invite the project's liaison from People, and pass this site's address around.": "Comece cadastrando as vielas. Depois convide o agente do projeto em Pessoas e espalhe o endereço deste site.",
   "site/src/for_you_screen.Say.hello: Hello, {name}": "Olá, {name}",
@@ -94,7 +97,7 @@
   "site/src/forum_screens.Say.summary_example: Trench left open by the bakery": "Vala aberta em frente à padaria",
   "site/src/forum_screens.Say.title: Forum": "Fórum",
   "site/src/forum_screens.Say.topic: What kind of problem?": "Que tipo de problema?",
-  "site/src/forum_screens.Say.who_reads: In {lane}. Your neighbors and the project will see it, with your name. It won't be on the public board.": "Em {lane}. Seus vizinhos e o projeto vão ver, com o seu nome. Não aparece no painel público.",
+  "site/src/forum_screens.Say.who_reads: In {lane}. Your neighbors and the project will see it, with your name. The public board only shows what kind of problem it is, and how long it waits for a date.": "Em {lane}. Seus vizinhos e o projeto vão ver, com o seu nome. O painel público só mostra o tipo de problema e quanto tempo ele espera por uma data.",
   "site/src/hidden_words.Say.hidden: Hidden by an organizer": "Ocultado pela organização",
   "site/src/hidden_words.Say.hidden_by: Hidden from the public by {name}": "Ocultado do público por {name}",
   "site/src/hidden_words.Say.hide: Hide from the public": "Ocultar do público",
@@ -273,7 +276,9 @@
   "site/src/tally_views.Say.about_not_due: {total, plural, one {of # promise} other {of # promises}} in all": "{total, plural, one {de # promessa} other {de # promessas}} ao todo",
   "site/src/tally_views.Say.about_overdue: from the first date": "desde a primeira data",
   "site/src/tally_views.Say.kept_late: Kept late": "Cumpridas com atraso",
+  "site/src/tally_views.Say.longest_wait: the longest for {days, plural, one {# day} other {# days}}": "a mais antiga há {days, plural, =0 {# dias} one {# dia} other {# dias}}",
   "site/src/tally_views.Say.moved: Moved": "Remarcadas",
+  "site/src/tally_views.Say.none_waiting: none right now": "nenhuma no momento",
   "site/src/tally_views.Say.on_time: Kept on time": "Cumpridas no prazo",
   "site/src/tally_views.Say.overdue: Overdue": "Atrasadas",
   "site/src/thread_list.Say.all_kept: Kept": "Cumprida",

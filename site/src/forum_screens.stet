@@ -21,7 +21,7 @@ table Say               | text: Literal? {
   nothing               | `There are no threads here.`
   newest                | `Newest threads`
   older                 | `Older threads`
-  who_reads(lane: Text) | `In {lane}. Your neighbors and the project will see it, with your name. It won't be on the public board.`
+  who_reads(lane: Text) | `In {lane}. Your neighbors and the project will see it, with your name. The public board only shows what kind of problem it is, and how long it waits for a date.`
   only_residents        | `Only residents who have been let in to a lane can start a thread.`
   topic                 | `What kind of problem?`
   summary               | `In a few words`

@@ -45,7 +45,7 @@ view LaneScreen(id: Text, edit show: Filter = :everything) at "/lanes/{id}" in L
       }
     </div>
   </header>
-  <Figures tally={@page.tally}/>
+  <Figures tally={@page.tally} backlog={@page.backlog}/>
   if @page.tally.promised > 0 {
     <div class="stack summary"><Bar tally={@page.tally}/><Legend tally={@page.tally}/></div>
   }

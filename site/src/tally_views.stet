@@ -1,6 +1,7 @@
 // The figures and the bar that sum up some promises.
 import messages
 import ../../src/board { Tally }
+import ../../src/problems { Backlog }
 
 table Say                   | text: Literal? {
   kept                      | `Kept`
@@ -13,11 +14,14 @@ table Say                   | text: Literal? {
   about_moved               | `at least once`
   about_overdue             | `from the first date`
   about_not_due(total: Int) | `{total, plural, one {of # promise} other {of # promises}} in all`
+  waiting | `Waiting for a date`
+  longest_wait(days: Int) | `the longest for {days, plural, one {# day} other {# days}}`
+  none_waiting | `none right now`
 }
 
 Say is translated
 
-pub view Figures(tally: Tally) {
+pub view Figures(tally: Tally, backlog: Backlog) {
   <dl class="figures">
     <Figure
       class="kept"
@@ -37,7 +41,12 @@ pub view Figures(tally: Tally) {
       count={tally.not_due}
       about={say(:about_not_due(tally.promised))}
     />
+    <Figure class="waiting" label={say(:waiting)} count={backlog.count} about={longest_wait(backlog)}/>
   </dl>
+}
+
+fn longest_wait(backlog: Backlog) -> Text {
+  say(if backlog.longest is some(days) { :longest_wait(days) } else { :none_waiting })
 }
 
 view Figure(label: Str, count: Int, about: Str, ...div) {
