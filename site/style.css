@@ -56,7 +56,7 @@ fieldset.contents { display: contents }
 .topic-icon svg { width: 1.3rem; height: 1.3rem }
 
 .threads > li { position: relative }
-.threads a { color: inherit; font-weight: 600; text-decoration: none }
+.threads :is(a, strong) { color: inherit; font-weight: 600; text-decoration: none }
 .threads a::after { content: ""; position: absolute; inset: 0 }
 .threads > li:hover a { color: var(--primary-text) }
 .threads .unanswered { color: var(--waiting); font-weight: 600 }
@@ -254,11 +254,14 @@ fieldset.contents { display: contents }
   /* Each lane gets a line to itself, with its four figures below. */
   .lane-table :is(table, thead, tbody) { display: block }
   .lane-table tr { display: grid; grid-template-columns: repeat(4, minmax(0, 1fr)); height: auto }
-  .lane-table th { min-width: 0; padding-inline: 0; font-size: 0.85rem }
+  .lane-table th { min-width: 0; height: auto; padding-inline: 0; font-size: 0.8rem }
+  /* The arrow goes above its word, since there's no room beside it. */
+  .lane-table th button { flex-direction: column-reverse; align-items: end; gap: 0; height: auto; margin: 0; padding: 0 0 0.375rem }
   .lane-table th:first-child { display: none }
   .lane-table td { width: auto; min-width: 0; max-width: none; height: auto; padding: 0 0 0.5rem }
   .lane-table td:first-child { grid-column: 1 / -1; padding-block: 0.625rem 0.25rem; border: 0; box-shadow: none }
   .lane-cell { grid-template-columns: 1fr 1fr }
+  .backlog small { font-size: 0.8rem; line-height: 1.25 }
 
   .figures { grid-template-columns: repeat(2, minmax(0, 1fr)) }
   .figures > .waiting { grid-column: 1 / -1 }
@@ -266,5 +269,5 @@ fieldset.contents { display: contents }
 
 @media print {
   .screen-only, .account-links, [role=tablist] { display: none }
-  .promise { break-inside: avoid }
+  .promise, .threads > li { break-inside: avoid }
 }

@@ -1,10 +1,13 @@
 // Threads that are waiting for a date, as members and the public see them.
 import test_tabs { BrowserTab, css, open_tab }
 import server/scenarios { anonymous, becomes_true, wait }
+import ./account { joined }
 import ./agenda
 import ./board
 import ./neighborhood { Neighborhood, visit }
 import ./problems { Backlog }
+import ./progress { march }
+import ./promises
 import ./threads
 
 with scenarios, test_tabs
@@ -104,5 +107,75 @@ test "a thread is on the board at once, and has waited a day just after Brasíli
     expect backlogs() == [Backlog { count: 1, longest: 7 }, Backlog { count: 1, longest: 0 }]
     wait(40m)
     expect backlogs() == [Backlog { count: 1, longest: 8 }, Backlog { count: 1, longest: 1 }]
+  })
+}
+
+test "a lane's page lists what's waiting, earliest first, and only members can open it" {
+  visit(here => {
+    here.wait_25_days()
+    tab = open_tab("/lanes/{here.sol}")
+    expect tab.texts(css(".figures .waiting dd")) == ["2", "the longest for 25 days"]
+    expect tab.texts(css("#waiting li :is(strong, small, .badge)")) == [
+      "Open trench", "Since Mon, Mar 1, 2027", "The project has replied",
+      "Waiting 25 days for a date",
+      "Missing connection", "Since Wed, Mar 10, 2027", "No reply from the project",
+      "Waiting 16 days for a date",
+    ]
+    expect tab.count(css("#waiting a")) == 0
+
+    member = here.davi.open_tab("/lanes/{here.sol}", browser: "davi")
+    member.click("Open trench")
+    expect member.texts(css("h1")) == ["Trench by the bakery"]
+  })
+}
+
+test "threads of one day are listed in the order that they were started" {
+  visit(here => {
+    ids = List.filled_by(5, _ => here.davi.send(Server.threads.start(:leak, "A leak", "Again.")))
+    here.lia.send(Server.threads.reply(ids[1], "Noted."))
+    expect anonymous().send(Server.board.lane(here.paz)).problems.waiting.map(it => it.id) == ids
+    expect here.davi.send(Server.agenda.mine()).waiting.map(it => it.id) == ids
+  })
+}
+
+test "a visitor or a newcomer isn't sent a waiting thread's title, words or author" {
+  visit(here => {
+    here.wait_25_days()
+    tab = if each(true, false) { joined("Rui").open_tab("/for-you") } else { open_tab("/for-you") }
+    for path in ["/", "/lanes/{here.sol}", "/threads/{here.trench}", "/forum"] { tab.visit(path) }
+    expect tab.received_text().contains(here.trench)
+    for secret in ["bakery", "open for weeks", "look into it", "Ana"] {
+      expect not tab.received_text().contains(secret)
+    }
+  })
+}
+
+fn summary_of(lane_id: Str) -> List<Text> {
+  tab = open_tab("/lanes/{lane_id}", browser: "chat")
+  tab.click("Copy a summary")
+  (tab.copied() else "").lines().map(line => Text(line))
+}
+
+test "a summary's second line says how many are waiting, before what's overdue" {
+  visit(here => {
+    here.wait_25_days()
+    lines = summary_of(here.sol)
+    expect lines.size == 3 and lines[1] == "Waiting for a date: 2, the longest for 25 days"
+
+    _ = here.lia.send(Server.promises.make(here.trench, "Today.", "Close the trench", march(26)))
+    wait(24h)
+    expect summary_of(here.sol)[1..3]
+      == ["Waiting for a date: 1, the longest for 17 days", "• Close the trench: 1 day overdue"]
+  })
+}
+
+test "the board and a lane's page fit a phone in either language" {
+  visit(here => {
+    here.wait_25_days()
+    tab = open_tab("/?lang={each("en", "pt-BR")}")
+    tab.resize(each(340, 390), 800)
+    expect not tab.overflows_horizontally(css("html, .lane-table, th, th *, td"))
+    tab.click("Beco do Sol")
+    expect tab.count(css("#waiting li")) == 2 and not tab.overflows_horizontally(css("html, li"))
   })
 }

@@ -60,6 +60,7 @@
   "site/src/board_screen.Say.no_lanes: No lanes have been added yet.": "Nenhuma viela foi cadastrada ainda.",
   "site/src/board_screen.Say.none_yet: No promises yet": "Ainda sem promessas",
   "site/src/board_screen.Say.overdue: Overdue": "Atrasadas",
+  "site/src/board_screen.Say.waiting: Waiting for a date": "Esperando uma data",
   "site/src/board_screen.Say.waiting_column: Waiting": "Sem data",
   "site/src/for_you_screen.Say.add_lanes: Add the lanes": "Cadastrar as vielas",
   "site/src/for_you_screen.Say.first_steps: Begin by adding the lanes. Then invite the project's liaison from People, and pass this site's address around.": "Comece cadastrando as vielas. Depois convide o agente do projeto em Pessoas e espalhe o endereço deste site.",
@@ -106,6 +107,11 @@
   "site/src/hidden_words.Say.show_them: Show them": "Mostrar",
   "site/src/hidden_words.Say.show_these: Show to the public: {words}": "Mostrar ao público: {words}",
   "site/src/hidden_words.Say.sure: Put these words back on the public board?": "Colocar este texto de volta no painel público?",
+  "site/src/lane_problems.Say.answered: The project has replied": "O projeto já respondeu",
+  "site/src/lane_problems.Say.none_waiting: No thread is waiting for a date.": "Nenhuma conversa está esperando data.",
+  "site/src/lane_problems.Say.others: Threads removed: {removed}.": "Conversas apagadas: {removed}.",
+  "site/src/lane_problems.Say.since: Since {day}": "Desde {day}",
+  "site/src/lane_problems.Say.waiting: Waiting for a date": "Esperando uma data",
   "site/src/lane_request.Say.ask: Ask to join": "Pedir para entrar",
   "site/src/lane_request.Say.ask_again: Change my request": "Mudar meu pedido",
   "site/src/lane_request.Say.choose: Choose…": "Escolha…",
@@ -254,6 +260,7 @@
   "site/src/reset_screens.Say.sent: If that address has an account, a link is on its way. We send at most one every ten minutes. If your invitation has expired, ask to be invited again.": "Se esse endereço tiver conta, um link está a caminho. Enviamos no máximo um a cada dez minutos. Se o seu convite venceu, peça um novo.",
   "site/src/reset_screens.Say.set: Set password": "Definir senha",
   "site/src/reset_screens.Say.sign_in: Sign in with it": "Entrar com ela",
+  "site/src/sharing.Say.backlog: Waiting for a date: {count}, the longest for {days, plural, one {# day} other {# days}}": "Esperando uma data: {count}, a mais antiga há {days, plural, =0 {# dias} one {# dia} other {# dias}}",
   "site/src/sharing.Say.copied: Copied. Paste it into your lane's group chat.": "Copiado. Cole no grupo da sua viela.",
   "site/src/sharing.Say.copy_summary: Copy a summary": "Copiar um resumo",
   "site/src/sharing.Say.late: • {what}: {days, plural, one {# day} other {# days}} overdue": "• {what}: {days, plural, one {# dia} other {# dias}} de atraso",
@@ -281,6 +288,7 @@
   "site/src/tally_views.Say.none_waiting: none right now": "nenhuma no momento",
   "site/src/tally_views.Say.on_time: Kept on time": "Cumpridas no prazo",
   "site/src/tally_views.Say.overdue: Overdue": "Atrasadas",
+  "site/src/tally_views.Say.waiting: Waiting for a date": "Esperando uma data",
   "site/src/thread_list.Say.all_kept: Kept": "Cumprida",
   "site/src/thread_list.Say.being_checked: The lane is checking": "A viela está conferindo",
   "site/src/thread_list.Say.overdue: Overdue": "Atrasada",
@@ -288,7 +296,6 @@
   "site/src/thread_list.Say.removed: Removed": "Apagada",
   "site/src/thread_list.Say.replies: {count, plural, one {# reply} other {# replies}}": "{count, plural, one {# resposta} other {# respostas}}",
   "site/src/thread_list.Say.unanswered: No reply from the project": "Sem resposta do projeto",
-  "site/src/thread_list.Say.waiting: Waiting {days, plural, one {# day} other {# days}} for a date": "Esperando data há {days, plural, =0 {# dias} one {# dia} other {# dias}}",
   "site/src/thread_screen.Say.no_promise: The project hasn't promised anything here yet.": "O projeto ainda não prometeu nada aqui.",
   "site/src/topics.Say.connection: Missing connection": "Falta de ligação",
   "site/src/topics.Say.leak: Leak or smell": "Vazamento ou mau cheiro",
@@ -301,6 +308,7 @@
   "site/src/words.Say.removed_thread: A removed thread": "Conversa apagada",
   "site/src/words.Say.resident: Resident": "Morador(a)",
   "site/src/words.Say.resident_of: Resident of {lane}": "Mora em {lane}",
+  "site/src/words.Say.waiting: Waiting {days, plural, one {# day} other {# days}} for a date": "Esperando data há {days, plural, =0 {# dias} one {# dia} other {# dias}}",
   "text: (what you haven't saved will be lost)": "(o que você não salvou será perdido)",
   "text: A change made by the previous account may or may not have been saved.": "Uma mudança feita pela conta anterior pode ou não ter sido salva.",
   "text: A change wasn't kept, because its item has been closed, replaced or removed.": "Uma mudança não foi guardada, porque o item foi fechado, trocado ou apagado.",

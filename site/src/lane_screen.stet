@@ -1,4 +1,5 @@
-// One lane's promises. It's public, and made to be passed around or printed for a wall.
+// One lane's promises, and the problems that are waiting for one. It's public, and made to be passed
+// around or printed for a wall.
 import icons { Icon }
 import locale
 import messages
@@ -6,6 +7,7 @@ import widgets/tabs
 import ../../src/account
 import ../../src/board
 import ../../src/records { Record }
+import ./lane_problems { LaneProblems }
 import ./layout { Layout }
 import ./promise_view { PromiseView, Story }
 import ./sharing { ShareButtons }
@@ -69,6 +71,7 @@ view LaneScreen(id: Text, edit show: Filter = :everything) at "/lanes/{id}" in L
       </PromiseView>
     }
   </tabs.Panel>
+  <LaneProblems problems={@page.problems} is_member={@is_member}/>
 }
 
 fn passes(filter: Filter, record: Record) -> Bool {

@@ -11,6 +11,7 @@ table Say                     | text: Literal? {
   copy_summary                | `Copy a summary`
   print                       | `Print`
   score(lane: Text, kept: Int, moved: Int, overdue: Int) | `Sewer promises in {lane}: {kept} kept, {moved} moved, {overdue} overdue.`
+  backlog(count: Int, days: Int) | `Waiting for a date: {count}, the longest for {days, plural, one {# day} other {# days}}`
   late(what: Text, days: Int) | `• {what}: {days, plural, one {# day} other {# days}} overdue`
   copied                      | `Copied. Paste it into your lane's group chat.`
   not_copied                  | `This browser wouldn't copy it.`
@@ -34,10 +35,13 @@ pub view ShareButtons(shown: LaneBoard) {
 }
 
 fn summary(shown: LaneBoard) -> Text {
-  score = say(:score(shown.lane.name, shown.tally.kept, shown.tally.moved, shown.tally.overdue))
-  overdue = shown.promises.filter(record => record.is_overdue)
-  lines =
-    [score] + overdue.map(record => say(:late(hidden_words.text(record.what), record.days_late)))
+  var lines: List<Text> =
+    [say(:score(shown.lane.name, shown.tally.kept, shown.tally.moved, shown.tally.overdue))]
+  if shown.backlog.longest is some(days) { lines.push(say(:backlog(shown.backlog.count, days))) }
+  for record in shown.promises {
+    if record.is_overdue { lines.push(say(:late(hidden_words.text(record.what), record.days_late))) }
+  }
+
   lines.map(line => one_plain_line(line)).join("\n")
 }
 

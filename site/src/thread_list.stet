@@ -8,7 +8,6 @@ import ./words
 table Say             | text: Literal? {
   replies(count: Int) | `{count, plural, one {# reply} other {# replies}}`
   unanswered          | `No reply from the project`
-  waiting(days: Int)  | `Waiting {days, plural, one {# day} other {# days}} for a date`
   removed | `Removed`
   overdue             | `Overdue`
   being_checked       | `The lane is checking`
@@ -43,7 +42,7 @@ view ThreadRow(thread: ListedThread) {
 
 view StatusBadge(status: Status) {
   match status {
-    :waiting(days, _) => <span class="badge waiting">{say(:waiting(days))}</span>
+    :waiting(days, _) => <span class="badge waiting">{words.wait(days)}</span>
     :removed => <span class="badge">{say(:removed)}</span>
     :overdue => <span class="badge danger">{say(:overdue)}</span>
     :being_checked => <span class="badge primary">{say(:being_checked)}</span>

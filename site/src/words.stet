@@ -11,6 +11,7 @@ table Say                 | text: Literal? {
   liaison                 | `Project liaison`
   organizer               | `Organizer`
   removed_thread          | `A removed thread`
+  waiting(days: Int)  | `Waiting {days, plural, one {# day} other {# days}} for a date`
 }
 
 Say is translated
@@ -33,3 +34,5 @@ pub fn standing(of_person: Role, lane: Str?) -> Text {
 pub fn day(date: Date) -> Text { "{locale.date(date, :short_weekday)}, {locale.date(date)}" }
 
 pub fn thread_title(title: Str?) -> Text { title else say(:removed_thread) }
+
+pub fn wait(days: Int) -> Text { say(:waiting(days)) }
