@@ -149,6 +149,7 @@ fieldset.contents { display: contents }
 .dates { margin-top: 0.2rem; color: var(--muted-foreground); font-size: 0.9em }
 .dates s { text-decoration-color: var(--overdue); white-space: nowrap }
 .dates b { color: var(--foreground); white-space: nowrap }
+.waited { margin-top: 0.2rem; color: var(--waiting); font-size: 0.9em }
 .badges { display: flex; flex-wrap: wrap; gap: 0.375rem }
 .badges .badge { font-size: 0.8rem; font-weight: 600 }
 

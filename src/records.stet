@@ -8,6 +8,7 @@ import ./lanes { Lane }
 import ./progress
 import ./progress { History, Stage }
 import ./state { Hiding, Promise, State, Step }
+import ./waiting
 
 // What someone saw when they chose to act on a promise. Only the project's moves and reports change
 // it, so two neighbors who answer at once don't get in each other's way.
@@ -25,6 +26,7 @@ pub type Deed =
 
 pub data Event { day: Date, act: Deed }
 
+// - `days_waited` is how long its thread waited for a date. Only a thread's first promise has that.
 // - `moves` has each later date that was promised, in order.
 // - `confirmations` counts those of the latest report.
 // - `finished_on` is none until it's kept.
@@ -34,6 +36,7 @@ pub data Record {
   thread_id: Text,
   what: Words,
   made_on: Date,
+  days_waited: Int?,
   first_date: Date,
   current_date: Date,
   moves: List<Date>,
@@ -73,6 +76,7 @@ pub spec fn Record.tells(self, db: State, past: History, today: Date) -> Bool {
     and @thread_id == past.promise.thread_id
     and @what.tell(past.promise.what, db, @version.id, 0)
     and @made_on == day_of(past.promise.made_at)
+    and @days_waited == waiting.ended_by(db, @version.id, past.promise)
     and @first_date == past.promise.first_date
     and @moves == progress.moved_to(past.steps)
     and @current_date == (@moves.last() else @first_date)
@@ -127,6 +131,7 @@ pub fn of(db: State, id: Str, past: History, today: Date) -> Record {
     thread_id: past.promise.thread_id,
     what: public_words(db.hidden, id, 0, past.promise.what),
     made_on: day_of(past.promise.made_at),
+    days_waited: waiting.ended_by(db, id, past.promise),
     first_date: past.promise.first_date,
     current_date: past.current_date(),
     moves: past.dates()[1..],

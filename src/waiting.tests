@@ -4,6 +4,7 @@ import server/scenarios { anonymous, becomes_true, wait }
 import ./account { joined }
 import ./agenda
 import ./board
+import ./hiding
 import ./neighborhood { Neighborhood, visit }
 import ./problems { Backlog }
 import ./progress { march }
@@ -153,7 +154,9 @@ test "a visitor or a newcomer isn't sent a waiting thread's title, words or auth
 fn summary_of(lane_id: Str) -> List<Text> {
   tab = open_tab("/lanes/{lane_id}", browser: "chat")
   tab.click("Copy a summary")
-  (tab.copied() else "").lines().map(line => Text(line))
+  copied = tab.copied() else ""
+  tab.close()  // An open page would ask for news all through the simulated days.
+  copied.lines().map(line => Text(line))
 }
 
 test "a summary's second line says how many are waiting, before what's overdue" {
@@ -177,5 +180,37 @@ test "the board and a lane's page fit a phone in either language" {
     expect not tab.overflows_horizontally(css("html, .lane-table, th, th *, td"))
     tab.click("Beco do Sol")
     expect tab.count(css("#waiting li")) == 2 and not tab.overflows_horizontally(css("html, li"))
+  })
+}
+
+// ## The wait that a promise ended
+
+test "a thread's first promise says how long it waited, even with hidden words, and its second doesn't" {
+  visit(here => {
+    wait(24h * 9)
+    id = here.lia.send(Server.promises.make(here.trench, "Soon.", "Close the trench", march(12)))
+    expect backlogs()[0] == Backlog { count: 0, longest: none } and summary_of(here.sol).size == 2
+    wait(24h * 5)
+    _ = here.lia.send(Server.promises.make(here.trench, "And then.", "Sweep up", march(20)))
+    if each(true, false) { here.olga.send(Server.hiding.hide(id, 0)) }
+    wait(24h * 11)
+
+    expected: List<Text> = ["Waited 9 days for a date", "14 days overdue", "6 days overdue"]
+    for path in ["/", "/lanes/{here.sol}"] {
+      expect open_tab(path, browser: "visitor").texts(css(".promise :is(.waited, .badge)"))
+        == expected
+    }
+
+    tab = here.ana.open_tab("/threads/{here.trench}", browser: "ana")
+    expect tab.texts(css(".promise :is(.waited, .badge)")) == expected
+  })
+}
+
+test "a promise that's made on its thread's first day shows no wait" {
+  visit(here => {
+    here.promise_friday()
+    wait(24h * 25)
+    tab = open_tab("/lanes/{here.sol}")
+    expect tab.count(css(".promise")) == 1 and tab.count(css(".waited")) == 0
   })
 }

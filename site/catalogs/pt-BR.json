@@ -241,6 +241,7 @@
   "site/src/promise_view.Say.reported_it: {name} reported it done.": "{name} avisou que terminou.",
   "site/src/promise_view.Say.said_by: Said by": "Disseram até",
   "site/src/promise_view.Say.story: What has happened": "O que aconteceu",
+  "site/src/promise_view.Say.waited: Waited {days, plural, one {# day} other {# days}} for a date": "Esperou {days, plural, one {# dia} other {# dias}} por uma data",
   "site/src/reply_form.Say.attach: Attach a promise": "Fazer uma promessa",
   "site/src/reply_form.Say.by_when: By when?": "Até quando?",
   "site/src/reply_form.Say.promise_it: Promise it": "Prometer",
