@@ -9,7 +9,8 @@ import ./days { day_of, days_between }
 import ./progress { History }
 import ./roles
 import ./roles { Role }
-import ./state { Photo, Post, Request, State, Thread }
+import ./state { Choice, Photo, Post, Request, State, Thread }
+import ./waiting
 
 // ## People
 
@@ -125,6 +126,28 @@ pub fn may_remove(db: State, member: Member, author_id: Str) -> Bool {
 // The lane in which a member may start threads.
 pub fn own_lane(member: Member) -> Text {
   member.lane_id else fail calls.forbidden("Only residents start threads.")
+}
+
+// ## Closing and reopening
+
+pub fn check_vote(db: State, member: Member, id: Str, saved: Thread, choice: Choice) {
+  check_resident_of(db, member, saved.lane_id) catch _ {
+    fail calls.forbidden(
+      "Only residents of that lane who have never been staff can close or reopen a thread."
+    )
+  }
+
+  match (waiting.standing(db, id, saved), choice) {
+    (:promised, _) => fail calls.invalid("This thread already has a promise.")
+    (:removed, _) => fail calls.invalid("This thread has been removed.")
+    (:closed, :no_date_needed) => fail calls.invalid("This thread is already closed.")
+    (:waiting, :still_a_problem) => fail calls.invalid("This thread is already waiting for a date.")
+    (:closed, :still_a_problem) => {}
+    (:waiting, :no_date_needed) => if waiting.says(waiting.votes(db, id))
+        .any(say => say.author_id == member.id) {
+      fail calls.invalid("You've already said that. It takes two different residents.")
+    }
+  }
 }
 
 // ## Promises

@@ -4,6 +4,7 @@ import server/request_search
 import server/scenarios { Reply, TestClient, anonymous, wait }
 import server/two_worlds
 import ./account { joined, signed_in }
+import ./closing { Round }
 import ./hiding
 import ./lanes { add_lane }
 import ./main { play }
@@ -87,6 +88,36 @@ test "nobody outside the forum can tell which resident answered, or what they wr
   })
 }
 
+test "nobody outside the forum can tell who started, closed or reopened a thread" with scenarios {
+  set_time_limit(5m)
+  two_worlds.run(play, worlds => {
+    here = neighborhood.settle()
+    _ = worlds.secretly_either(
+      owner: here.lia,
+      outsiders: [joined("Rui"), anonymous()],
+      () => start_and_vote(here, "Rats at my door", here.ana, here.bia),
+      () => start_and_vote(here, "It smells awful", here.bia, here.caio),
+    )
+  })
+}
+
+fn start_and_vote(
+  here: neighborhood.Neighborhood,
+  title: threads.Title,
+  author: TestClient,
+  neighbor: TestClient,
+) -> Reply {
+  id = author.send(Server.threads.start(:leak, title, threads.Message.of(title) else never))
+  author.send(Server.closing.no_date_needed(Seen.of(Round { id, reopenings: 0 })))
+  neighbor.send(Server.closing.reopen(Seen.of(Round { id, reopenings: 0 })))
+
+  // Ana closes her trench alone in one world, and Bia and Caio close it in the other.
+  seen = Seen.of(Round { id: here.trench, reopenings: 0 })
+  author.send(Server.closing.no_date_needed(seen))
+  _ = neighbor.post_call(Server.closing.no_date_needed(seen))
+  author.post_call(Server.closing.no_date_needed(Seen.of(Round { id, reopenings: 1 })))
+}
+
 test "nobody outside the forum can tell what hidden words say, or who hid them" with scenarios {
   set_time_limit(5m)
   two_worlds.run(play, worlds => {
@@ -155,6 +186,7 @@ fn set_up_users(name: Str) -> Customer {
   ((liaison, _), (leaver, leaver_id)) =
     (invited("liaison-{name}", :liaison), invited("left-{name}", :liaison))
   move_in(name, user, admin)
+  close_and_reopen(name, user)
   go_through_a_promise(name, user, liaison, admin)
   Customer {
     people: [user],
@@ -177,6 +209,17 @@ fn move_in(name: Str, user: TestClient, admin: TestClient) {
   admin.send(Server.residents.decline(request_from(admin, name)))
   user.send(Server.residents.ask(lane_id, "House of {name}"))
   admin.send(Server.residents.let_in(request_from(admin, name)))
+}
+
+// This leaves one thread closed and one waiting, so that others can try to change each.
+fn close_and_reopen(name: Str, user: TestClient) {
+  for is_reopened in [false, true] {
+    id = user.send(Server.threads.start(:other, "Question of {name}", "Asked by {name}"))
+    user.send(Server.closing.no_date_needed(Seen.of(Round { id, reopenings: 0 })))
+    if is_reopened {
+      user.send(Server.closing.reopen(Seen.of(Round { id, reopenings: 0 })))
+    }
+  }
 }
 
 // This ends with a report that's waiting for an answer, so that others can try to give one.

@@ -16,6 +16,7 @@ import ./waiting
 // `is_answered` says that a liaison has replied.
 pub type Status =
   | waiting(days: Int, is_answered: Bool)
+  | closed
   | removed
   | overdue
   | being_checked
@@ -78,6 +79,7 @@ fn status(db: State, id: Str, thread: Thread, today: Date) -> Status {
   match waiting.standing(db, id, thread) {
     :promised => promised_status(db, id, today)
     :removed => :removed
+    :closed => :closed
     :waiting => :waiting(waiting.days(thread, today), thread.is_answered)
   }
 }

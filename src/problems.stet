@@ -9,7 +9,7 @@ import ./waiting
 pub data Problem { key id: Text, topic: Topic, started_on: Date, days: Int, is_answered: Bool }
 
 // Those that are waiting are listed, earliest started first, and the rest are only counted.
-pub data Problems { waiting: List<Problem>, removed: Int }
+pub data Problems { waiting: List<Problem>, closed: Int, removed: Int }
 
 // How many threads are waiting, and for how many days the earliest has been.
 pub data Backlog { count: Int, longest: Int? }
@@ -17,11 +17,12 @@ pub data Backlog { count: Int, longest: Int? }
 pub Backlog is fields.Fields
 
 pub fn in_lane(db: State, lane_id: Str, today: Date) -> Problems {
-  var found = Problems { waiting: [], removed: 0 }
+  var found = Problems { waiting: [], closed: 0, removed: 0 }
   for (id, thread) in db.threads.all_with_key(it => it.lane, lane_id).to_list() {
     match waiting.standing(db, id, thread) {
       :promised => {}
       :removed => found.removed += 1
+      :closed => found.closed += 1
       :waiting => found.waiting.push(problem(id, thread, today))
     }
   }

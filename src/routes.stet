@@ -6,6 +6,7 @@ import ./account
 import ./account_mail
 import ./agenda
 import ./board
+import ./closing
 import ./forum
 import ./hiding
 import ./lanes
@@ -29,6 +30,7 @@ pub fn add(edit router: backend.Router) {
   account.add_routes(edit router)
   agenda.add_routes(edit router)
   board.add_routes(edit router)
+  closing.add_routes(edit router)
   forum.add_routes(edit router)
   hiding.add_routes(edit router)
   lanes.add_routes(edit router)

@@ -51,6 +51,20 @@ pub State is saved_state.Stored {
     posted = tx.keeps_rule("a post is in its author's words", posts_are_own(before, after, tx))
     proved require posted
 
+    anchored = tx.keeps_rule("nothing restarts a thread's wait", waits_go_on(before, after))
+    proved require anchored
+    replied = tx.keeps_rule("only a liaison answers a thread", liaison_replies(before, after, tx))
+    proved require replied
+    cast = tx.keeps_rule("a vote is its author's, for good", votes_are_signed(before, after, tx))
+    proved require cast
+    local = tx.keeps_rule("only the lane votes, and never staff", lane_votes(before, after, tx))
+    proved require local
+    timely = tx.keeps_rule("a vote comes in its turn", votes_come_in_turn(before, after))
+    proved require timely
+    separate =
+      tx.keeps_rule("voting leaves the record alone", voting_leaves_the_record(before, after))
+    proved require separate
+
     remembered =
       tx.keeps_rule("staff are remembered for good", staff_are_remembered(before, after, tx))
     proved require remembered
@@ -70,9 +84,10 @@ pub State is saved_state.Stored {
       tx.keeps_rule("writing comes out of an allowance", writing_is_counted(before, after, tx))
     proved require counted
 
-    // This rests on `new_id`, whose ids sort in the order that they're made. A proof doesn't know
+    // These rest on `new_id`, whose ids sort in the order that they're made. A proof doesn't know
     // that.
     tx.guard_rule("a step goes at the end", steps_go_last(before, after))
+    tx.guard_rule("a vote goes at the end", votes_go_last(before, after))
 
     // Removing a post also erases its photos and its thread's title. A proof doesn't know that they
     // all have one author, so these two are only checked.
@@ -181,9 +196,13 @@ fn lane_answers(before: State, after: State, tx: Tx) -> Bool {
   after.steps.all_changes(before.steps, (key, _, step) => {
     if step?.act is not some(:confirmed(_) | :disputed) { return true }
     promise = after.promises.get(key.0) else return false
-    resident = before.residents.get(tx.user_id) else return false
-    resident.lane_id == promise.lane_id and tx.role <= 0 and not before.ever_staff.has(tx.user_id)
+    speaks_for(before, tx, promise.lane_id)
   })
+}
+
+fn speaks_for(before: State, tx: Tx, lane_id: Str) -> Bool {
+  resident = before.residents.get(tx.user_id) else return false
+  resident.lane_id == lane_id and tx.role <= 0 and not before.ever_staff.has(tx.user_id)
 }
 
 fn organizer_hides(before: State, after: State, tx: Tx) -> Bool {
@@ -192,11 +211,14 @@ fn organizer_hides(before: State, after: State, tx: Tx) -> Bool {
   })
 }
 
-// Every date, stage, lateness and count is worked out from these two tables.
 fn hiding_leaves_the_record(before: State, after: State) -> Bool {
-  after.hidden.all_changes(before.hidden, (_, _, _) => false)
-    or (after.promises.all_changes(before.promises, (_, _, _) => false)
-      and after.steps.all_changes(before.steps, (_, _, _) => false))
+  after.hidden.all_changes(before.hidden, (_, _, _) => false) or record_is_untouched(before, after)
+}
+
+// Every promise's dates, stage and lateness, and every count of them, come from these two tables.
+fn record_is_untouched(before: State, after: State) -> Bool {
+  after.promises.all_changes(before.promises, (_, _, _) => false)
+    and after.steps.all_changes(before.steps, (_, _, _) => false)
 }
 
 // ## People and lanes
@@ -315,6 +337,60 @@ fn may_erase(before: State, tx: Tx, author_id: Str) -> Bool {
   is_by(tx, :organizer) or (author_id == tx.user_id and not before.ever_staff.has(author_id))
 }
 
+// ## Waiting for a date
+
+// A thread can't leave the board, go to another lane's count, or get an author who'd close it.
+fn waits_go_on(before: State, after: State) -> Bool {
+  after.threads.all_changes(before.threads, (_, old_thread, new_thread) => {
+    was = old_thread else return true
+    thread = new_thread else return false
+    thread.started_at == was.started_at
+      and thread.lane_id == was.lane_id
+      and thread.author_id == was.author_id
+  })
+}
+
+fn liaison_replies(before: State, after: State, tx: Tx) -> Bool {
+  after.threads.all_changes(before.threads, (_, was, thread) => {
+    is_answered = thread?.is_answered else false
+    is_answered == (was?.is_answered else false) or (is_answered and is_by(tx, :liaison))
+  })
+}
+
+fn votes_are_signed(before: State, after: State, tx: Tx) -> Bool {
+  after.votes.all_changes(before.votes, (_, was, vote) => {
+    was is none and vote is some(cast) and cast.author_id == tx.user_id and cast.at == tx.now
+  })
+}
+
+fn lane_votes(before: State, after: State, tx: Tx) -> Bool {
+  after.votes.all_changes(before.votes, (key, _, _) => {
+    before.threads.get(key.0) is some(thread) and speaks_for(before, tx, thread.lane_id)
+  })
+}
+
+fn votes_come_in_turn(before: State, after: State) -> Bool {
+  after.votes.all_changes(before.votes, (key, _, vote) => {
+    cast = vote else return false
+    thread = before.threads.get(key.0) else return false
+    standing = waiting.standing(before, key.0, thread)
+    if cast.choice is :still_a_problem { return standing is :closed }
+    standing is :waiting
+      and waiting.says(waiting.votes(before, key.0)).all(say => say.author_id != cast.author_id)
+  })
+}
+
+fn votes_go_last(before: State, after: State) -> Bool {
+  after.votes.all_changes(before.votes, (key, _, vote) => {
+    cast = vote else return false
+    waiting.votes(after, key.0) == waiting.votes(before, key.0) + [cast]
+  })
+}
+
+fn voting_leaves_the_record(before: State, after: State) -> Bool {
+  after.votes.all_changes(before.votes, (_, _, _) => false) or record_is_untouched(before, after)
+}
+
 // ## Writing
 
 // The rules on promises cover what a liaison writes on one. A thread that was saved with an
@@ -347,6 +423,7 @@ fn writing_is_counted(before: State, after: State, tx: Tx) -> Bool {
   after.usage.all_changes(before.usage, (id, _, _) => id == tx.user_id and is_counted)
     and after.threads.all_changes(before.threads, (_, was, _) => was is not none or is_counted)
     and after.promises.all_changes(before.promises, (_, _, _) => is_counted)
+    and after.votes.all_changes(before.votes, (_, _, _) => is_counted)
     and after.steps.all_changes(before.steps, (_, _, step) => {
       step?.act is some(:confirmed(_) | :disputed) or is_counted
     })

@@ -16,6 +16,7 @@ import ./records
 import ./roles
 import ./roles { Role }
 import ./visible { is_visible, reading_key }
+import ./waiting
 
 // A form shows the message that follows each `where`. New text, other than a Note, also has to be
 // visible. That's in rules.stet, since a narrower type couldn't read rows that are saved already.
@@ -71,6 +72,12 @@ pub ThreadIndexes is store.Indexes<Text, Thread> {
     @lane.add(thread.lane_id)
   }
 }
+
+// What a resident says of a thread that has no promise. The first may close it, and the second
+// reopens it.
+pub type Choice = no_date_needed | still_a_problem
+
+pub data Vote { author_id: Text, at: Moment, choice: Choice }
 
 // A post that's taken down leaves a mark, so that nobody's words can vanish unnoticed.
 pub type Body = written(Message) | removed_by_author | removed_by_organizer
@@ -158,7 +165,7 @@ type ActV1 = moved(date: Date, reason: Reason) | reported(note: Note) | confirme
 // Says that some of a liaison's words are hidden from the public.
 pub data Hiding { organizer_id: Text }
 
-// How many posts, moves and reports someone added on the last day that they added any.
+// How many posts, moves, reports and votes someone added on the last day that they added any.
 pub data Usage { day: Date, writes: Int }
 
 pub type State {
@@ -176,6 +183,9 @@ pub type State {
   // By the thread's id and then the post's, which puts a thread's posts in order.
   pub posts: store.Table<(Text, Text), Private<Post>> = store.Table(),
   pub photos: store.Table<Text, Photo, store.InMemory, PhotoIndexes> = store.Table(),
+
+  // By the thread's id and then the vote's, which puts a thread's votes in order.
+  pub votes: store.Table<(Text, Text), Vote> = store.Table(),
 
   pub promises: store.Table<Text, Promise, store.InMemory, PromiseIndexes> = store.Table(),
 

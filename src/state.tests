@@ -422,6 +422,96 @@ test "a change that hides words touches no promise or step" {
   expect hiding_leaves_the_record(before, after) == (also == "nothing")
 }
 
+// Another rule would refuse these too, so this asks just the one.
+test "a thread keeps its start, its lane and its author, and is never taken away" {
+  (before, trench) = (sample_state(), thread_by("ana", "sol"))
+  var after = copy before
+  match each(0..4) {
+    0 => after.threads.put("trench", Thread { ..trench, started_at: now + 1h })
+    1 => after.threads.put("trench", Thread { ..trench, lane_id: "paz" })
+    2 => after.threads.put("trench", Thread { ..trench, author_id: "edu" })
+    else => after.threads.remove("trench")
+  }
+
+  expect not waits_go_on(before, after)
+}
+
+test "only a liaison marks a thread as answered, and nobody takes that back" {
+  (user, trench) = (each("lia", "ana", "olga"), thread_by("ana", "sol"))
+  answered = Thread { ..trench, is_answered: true }
+  expect is_allowed(user, db => db.threads.put("trench", answered)) == (user == "lia")
+
+  var before = sample_state()
+  before.threads.put("trench", answered)
+  expect not is_allowed_in(before, user, db => db.threads.put("trench", trench))
+}
+
+fn vote_by(author_id: Str, choice: Choice = :no_date_needed) -> Vote {
+  Vote { author_id, at: now, choice }
+}
+
+// This adds Caio's thread "leak", which has no promise, and its votes under "1", "2" and so on.
+fn sample_with_votes(earlier: [Vote]) -> State {
+  var sample = sample_state()
+  sample.threads.insert("leak", thread_by("caio", "sol"))
+  for i, vote in earlier { sample.votes.insert(("leak", "{i + 1}"), vote) }
+  sample
+}
+
+fn may_vote(before: State, user_id: Str, vote: Vote, key: Str = "9") -> Bool {
+  is_allowed_in(before, user_id, db => db.votes.put(("leak", key), vote))
+}
+
+test "only its lane's residents close or reopen a thread, and never staff" {
+  user = each("ana", "bia", "rui", "edu", "lia", "olga")
+  expect may_vote(sample_with_votes([]), user, vote_by(user)) == (user == "ana")
+  expect may_vote(sample_with_votes([vote_by("caio")]), user, vote_by(user, :still_a_problem))
+    == (user == "ana")
+}
+
+test "a vote has its real author and time, goes at the end, and is never changed or erased" {
+  before = sample_with_votes([vote_by("duda")])
+  expect may_vote(before, "ana", vote_by("ana"))
+  expect not may_vote(before, "ana", each(vote_by("caio"), Vote { ..vote_by("ana"), at: now - 1h }))
+  expect not may_vote(before, "ana", vote_by("ana"), key: each("0", "1"))
+  expect not is_allowed_in(before, each("ana", "olga"), db => db.votes.remove(("leak", "1")))
+}
+
+test "only a waiting thread is closed, only a closed one is reopened, and nobody says it twice" {
+  (standing, choice) = (each(waiting.Standing.all), each(Choice.all))
+  var before = sample_with_votes([])
+  if standing is not :waiting { before.votes.insert(("leak", "1"), vote_by("caio")) }
+  if standing is :promised {
+    before.promises.insert("mend", Promise { ..promise_by("lia"), thread_id: "leak" })
+  }
+
+  if standing is :removed {
+    before.threads.put("leak", Thread { ..thread_by("caio", "sol"), title: none })
+  }
+
+  expect may_vote(before, "ana", vote_by("ana", choice))
+    == ((standing, choice) is (:waiting, :no_date_needed) | (:closed, :still_a_problem))
+  expect not may_vote(sample_with_votes([vote_by("ana")]), "ana", vote_by("ana"))
+}
+
+// Other rules would refuse these too, so this asks just the one.
+test "a change that adds a vote touches no promise or step" {
+  (before, also) = (sample_with_votes([]), each("nothing", "promise", "step"))
+  var after = copy before
+  after.votes.put(("leak", "1"), vote_by("ana"))
+  if also == "promise" { after.promises.put("new", promise_by("lia")) }
+  if also == "step" { after.steps.put(("fill", "2"), step_by("ana", :disputed)) }
+  expect voting_leaves_the_record(before, after) == (also == "nothing")
+}
+
+test "a vote takes one of the day's writes" {
+  expect not passes_rules(
+    sample_with_votes([]),
+    "ana",
+    db => db.votes.put(("leak", "1"), vote_by("ana")),
+  )
+}
+
 fn sample_with_usage(user_id: Str, usage: Usage) -> State {
   var sample = sample_state()
   sample.usage.put(user_id, usage)

@@ -109,7 +109,7 @@
   "site/src/hidden_words.Say.sure: Put these words back on the public board?": "Colocar este texto de volta no painel público?",
   "site/src/lane_problems.Say.answered: The project has replied": "O projeto já respondeu",
   "site/src/lane_problems.Say.none_waiting: No thread is waiting for a date.": "Nenhuma conversa está esperando data.",
-  "site/src/lane_problems.Say.others: Threads removed: {removed}.": "Conversas apagadas: {removed}.",
+  "site/src/lane_problems.Say.others: Threads closed by residents: {closed}. Threads removed: {removed}.": "Conversas encerradas pelos moradores: {closed}. Conversas apagadas: {removed}.",
   "site/src/lane_problems.Say.since: Since {day}": "Desde {day}",
   "site/src/lane_problems.Say.waiting: Waiting for a date": "Esperando uma data",
   "site/src/lane_request.Say.ask: Ask to join": "Pedir para entrar",
@@ -292,6 +292,7 @@
   "site/src/tally_views.Say.waiting: Waiting for a date": "Esperando uma data",
   "site/src/thread_list.Say.all_kept: Kept": "Cumprida",
   "site/src/thread_list.Say.being_checked: The lane is checking": "A viela está conferindo",
+  "site/src/thread_list.Say.closed: No date needed": "Não precisa de data",
   "site/src/thread_list.Say.overdue: Overdue": "Atrasada",
   "site/src/thread_list.Say.promised: Promised": "Tem promessa",
   "site/src/thread_list.Say.removed: Removed": "Apagada",
@@ -341,6 +342,7 @@
   "text: Only an organizer, or the resident who added it, can remove a photo.": "Só a organização, ou o morador que colocou a foto, pode apagá-la.",
   "text: Only an organizer, or the resident who wrote it, can remove a post.": "Só a organização, ou o morador que escreveu a mensagem, pode apagá-la.",
   "text: Only residents of that lane can confirm or dispute this.": "Só quem mora nessa viela pode confirmar ou contestar.",
+  "text: Only residents of that lane who have never been staff can close or reopen a thread.": "Só moradores dessa viela que nunca foram da equipe podem encerrar ou reabrir uma conversa.",
   "text: Only residents start threads.": "Só moradores começam conversas.",
   "text: Part of it may have been done, so please check.": "Uma parte pode ter sido feita, então confira.",
   "text: Part of this form may not have loaded. Continue anyway?": "Parte deste formulário pode não ter carregado. Continuar mesmo assim?",
@@ -429,6 +431,10 @@
   "text: This promise has already been kept.": "Esta promessa já foi cumprida.",
   "text: This site can't send email yet.": "Este site ainda não consegue enviar e-mail.",
   "text: This site has no room to save that. Please try again later.": "Este site está sem espaço para salvar isso. Tente mais tarde.",
+  "text: This thread already has a promise.": "Esta conversa já tem uma promessa.",
+  "text: This thread has been removed.": "Esta conversa foi apagada.",
+  "text: This thread is already closed.": "Esta conversa já está encerrada.",
+  "text: This thread is already waiting for a date.": "Esta conversa já está esperando uma data.",
   "text: This was settled over a week ago. If the problem is back, start a new thread.": "Isto foi encerrado há mais de uma semana. Se o problema voltou, comece uma nova conversa.",
   "text: Those details don't match an account.": "Esses dados não batem com nenhuma conta.",
   "text: Try again": "Tentar de novo",
@@ -446,6 +452,7 @@
   "text: You've already been invited. To choose a password, open the link in your invitation. If that's lost or has expired, ask to be invited again.": "Você já recebeu um convite. Para escolher uma senha, abra o link dele. Se ele se perdeu ou venceu, peça um novo.",
   "text: You've already confirmed this. It takes two different residents.": "Você já confirmou. São precisos dois moradores diferentes.",
   "text: You've already disputed this.": "Você já contestou.",
+  "text: You've already said that. It takes two different residents.": "Você já disse isso. São precisos dois moradores diferentes.",
   "text: You've reached today's limit on messages. You can write again tomorrow.": "Você chegou ao limite de mensagens de hoje. Amanhã pode escrever de novo.",
   "text: Your account has been created. Please sign in.": "Sua conta foi criada. Agora é só entrar.",
   "text: Your account may have been created. If you can't sign in, try again.": "Sua conta pode ter sido criada. Se não conseguir entrar, tente de novo.",

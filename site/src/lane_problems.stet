@@ -11,7 +11,7 @@ table Say | text: Literal? {
   since(day: Text) | `Since {day}`
   answered | `The project has replied`
   unanswered | `No reply from the project`
-  others(removed: Int) | `Threads removed: {removed}.`
+  others(closed: Int, removed: Int) | `Threads closed by residents: {closed}. Threads removed: {removed}.`
 }
 
 Say is translated
@@ -23,7 +23,7 @@ pub view LaneProblems(problems: Problems, is_member: Bool) {
     <ul class="list threads">
       for problem in problems.waiting { <ProblemRow problem={problem} is_member={is_member}/> }
     </ul>
-    <p class="muted others">{say(:others(problems.removed))}</p>
+    <p class="muted others">{say(:others(problems.closed, problems.removed))}</p>
   </section>
 }
 

@@ -8,6 +8,7 @@ import ./words
 table Say             | text: Literal? {
   replies(count: Int) | `{count, plural, one {# reply} other {# replies}}`
   unanswered          | `No reply from the project`
+  closed | `No date needed`
   removed | `Removed`
   overdue             | `Overdue`
   being_checked       | `The lane is checking`
@@ -43,6 +44,7 @@ view ThreadRow(thread: ListedThread) {
 view StatusBadge(status: Status) {
   match status {
     :waiting(days, _) => <span class="badge waiting">{words.wait(days)}</span>
+    :closed => <span class="badge">{say(:closed)}</span>
     :removed => <span class="badge">{say(:removed)}</span>
     :overdue => <span class="badge danger">{say(:overdue)}</span>
     :being_checked => <span class="badge primary">{say(:being_checked)}</span>

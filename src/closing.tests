@@ -1,0 +1,160 @@
+import calls { CallErrorKind, Edit, ExportCall }
+import tasks
+import server/scenarios { TestClient, anonymous, wait }
+import ./account { joined }
+import ./agenda
+import ./board
+import ./neighborhood { Neighborhood, visit }
+import ./people
+import ./people { id_of }
+import ./progress { march }
+import ./promises
+import ./residents
+import ./threads
+
+with scenarios
+
+fn Neighborhood.closing(self, reopenings: Int = 0) -> ExportCall<()> {
+  Server.closing.no_date_needed(Seen.of(Round { id: @trench, reopenings }))
+}
+
+fn Neighborhood.reopening(self, reopenings: Int = 0) -> ExportCall<()> {
+  Server.closing.reopen(Seen.of(Round { id: @trench, reopenings }))
+}
+
+// How many threads the public sees as waiting, closed and removed in Beco do Sol.
+fn Neighborhood.counts(self) -> (Int, Int, Int) {
+  shown = anonymous().send(Server.board.lane(@sol))
+  (shown.backlog.count, shown.problems.closed, shown.problems.removed)
+}
+
+fn Neighborhood.expect_refusal(
+  self,
+  sender: TestClient,
+  call: ExportCall<()>,
+  kind: CallErrorKind,
+) {
+  before = @ana.send(Server.threads.one(@trench))
+  expect sender.send(call) fails e and e.kind == kind
+  expect @ana.send(Server.threads.one(@trench)) == before
+}
+
+test "its author closes a thread alone, and after a reopening it takes two, and has kept waiting" {
+  visit(here => {
+    wait(48h)
+    here.ana.send(here.closing())
+    expect here.counts() == (0, 1, 0) and here.lia.send(Server.agenda.count()) == 0
+    wait(24h * 17)
+    here.bia.send(here.reopening())
+    expect anonymous().send(Server.board.lane(here.sol)).backlog.longest == 19
+    here.ana.send(here.closing(reopenings: 1))
+    expect here.counts() == (1, 0, 0) and here.lia.send(Server.agenda.count()) == 1
+    here.caio.send(here.closing(reopenings: 1))
+    expect here.counts() == (0, 1, 0)
+  })
+}
+
+test "otherwise it takes two of the lane's residents, and a say outlasts a move" {
+  visit(here => {
+    here.bia.send(here.closing())
+    here.expect_refusal(here.bia, here.closing(), :invalid)
+    for outsider in [copy here.lia, copy here.olga, copy here.davi, joined("Rui")] {
+      here.expect_refusal(outsider, here.closing(), :forbidden)
+    }
+
+    expect here.counts() == (1, 0, 0)
+    _ = here.olga.send(Server.residents.place(id_of(here.olga, "Bia"), Edit.of(here.sol, here.paz)))
+    here.caio.send(here.closing())
+    for outsider in [copy here.bia, copy here.lia, copy here.olga] {
+      here.expect_refusal(outsider, here.reopening(), :forbidden)
+    }
+
+    expect here.counts() == (0, 1, 0)
+    here.ana.send(here.reopening())
+    expect here.counts() == (1, 0, 0)
+  })
+}
+
+test "a say still counts once its resident is disabled or hired" {
+  visit(here => {
+    here.bia.send(here.closing())
+    bia_id = id_of(here.olga, "Bia")
+    here.olga.send(
+      each(Server.people.set_disabled(bia_id, true), Server.people.set_role(bia_id, :liaison))
+    )
+    here.caio.send(here.closing())
+    expect here.counts() == (0, 1, 0)
+  })
+}
+
+test "an author who has been staff can't close or reopen their own thread" {
+  visit(here => {
+    ana_id = id_of(here.olga, "Ana")
+    here.olga.send(Server.people.set_role(ana_id, :liaison))
+    here.olga.send(Server.people.set_role(ana_id, :resident))
+    _ = here.olga.send(Server.residents.place(ana_id, Edit.of("", here.sol)))
+    here.expect_refusal(here.ana, here.closing(), :forbidden)
+    expect here.counts() == (1, 0, 0)
+    for resident in [copy here.bia, copy here.caio] { resident.send(here.closing()) }
+    here.expect_refusal(here.ana, here.reopening(), :forbidden)
+    expect here.counts() == (0, 1, 0)
+  })
+}
+
+test "a closed thread that's removed counts as removed, until it's promised anyway" {
+  visit(here => {
+    wait(48h)
+    here.ana.send(here.closing())
+    wait(48h)
+    here.remove_first_post(here.olga)
+    expect here.counts() == (0, 0, 1)
+    here.expect_refusal(here.bia, here.reopening(), :invalid)
+    wait(72h)
+    _ = here.lia.send(Server.promises.make(here.trench, "Anyway.", "Close the trench", march(12)))
+    expect here.counts() == (0, 0, 0) and here.record().days_waited == 7
+  })
+}
+
+test "a closed thread takes replies and promises, and a promised one can't be closed or reopened" {
+  visit(here => {
+    if each(true, false) { here.ana.send(here.closing()) }
+    here.davi.send(Server.threads.reply(here.trench, "It's still there."))
+    here.promise_friday()
+    expect here.counts() == (0, 0, 0)
+    for call in [here.closing(), here.reopening()] { here.expect_refusal(here.ana, call, :invalid) }
+  })
+}
+
+test "a say or a reopening from before the latest reopening is refused" {
+  visit(here => {
+    here.ana.send(here.closing())
+    here.bia.send(here.reopening())
+    expect here.caio.send(here.closing()) fails e and e.message.contains("has changed since")
+    for resident in [copy here.ana, copy here.bia] { resident.send(here.closing(reopenings: 1)) }
+    expect here.caio.send(here.reopening()) fails e and e.message.contains("has changed since")
+    expect here.counts() == (0, 1, 0)
+  })
+}
+
+test "neighbors who vote at once close it once, and reopen it once" {
+  visit(here => {
+    senders = [copy here.bia, copy here.bia, copy here.caio, copy here.caio]
+    says = tasks.map(senders, sender => sender.post_call(here.closing()))
+    expect says.count(reply => reply.status() == 200) == 2 and here.counts() == (0, 1, 0)
+    reopenings = tasks.map(senders, sender => sender.post_call(here.reopening()))
+    expect reopenings.count(reply => reply.status() == 200) == 1 and here.counts() == (1, 0, 0)
+  })
+}
+
+test "a say and a reopening each take one of the day's 300, and a refusal takes none" {
+  visit(here => {
+    for _ in 0..298 { here.bia.send(Server.threads.reply(here.trench, "Again")) }
+    here.bia.send(here.closing())
+    here.expect_refusal(here.bia, here.closing(), :invalid)
+    here.caio.send(here.closing())
+    here.bia.send(here.reopening())
+    here.expect_refusal(here.bia, here.closing(reopenings: 1), :forbidden)
+    wait(24h)
+    here.bia.send(here.closing(reopenings: 1))
+  })
+}
