@@ -176,6 +176,9 @@ fieldset.contents { display: contents }
 .story .moved { --dot: var(--moved) }
 .story .confirmed { --dot: var(--kept) }
 .story .disputed { --dot: var(--overdue) }
+.story .reopened { --dot: var(--waiting) }
+
+.wait { --gap: 0.75rem }
 
 .withheld { color: var(--muted-foreground); font-style: italic }
 .hidden-mark { display: flex; gap: 0.375rem; color: var(--muted-foreground); font-weight: 600 }

@@ -130,6 +130,11 @@ pub fn own_lane(member: Member) -> Text {
 
 // ## Closing and reopening
 
+pub fn may_vote(db: State, member: Member, id: Str, saved: Thread, choice: Choice) -> Bool {
+  check_vote(db, member, id, saved, choice) catch _ { return false }
+  true
+}
+
 pub fn check_vote(db: State, member: Member, id: Str, saved: Thread, choice: Choice) {
   check_resident_of(db, member, saved.lane_id) catch _ {
     fail calls.forbidden(

@@ -1,11 +1,16 @@
 // Closing a thread that needs no date, and reopening it. access.stet says who may do each, and
 // when.
 import calls { Seen }
+import time { Date }
 import server/backend { Tx, User }
 import ./access
+import ./access { Member }
+import ./account
 import ./allowance
-import ./state { Choice, State, Vote }
+import ./days { day_of }
+import ./state { Choice, State, Thread, Vote }
 import ./waiting
+import ./waiting { Standing }
 
 // What someone saw when they chose to vote. Only a reopening changes it, so two neighbors who say
 // the same at once don't get in each other's way.
@@ -13,6 +18,35 @@ pub data Round { key id: Text, reopenings: Int }
 
 fn round(id: Str, votes: [Vote]) -> Round {
   Round { id, reopenings: votes.count(vote => vote.choice is :still_a_problem) }
+}
+
+pub data NamedVote { author: Text, day: Date, choice: Choice }
+
+// A thread's wait as members see it. `days` and `says` only matter while it's waiting, and
+// `offered` is the vote that this member may give.
+pub data Wait {
+  round: Round,
+  standing: Standing,
+  days: Int,
+  says: Int,
+  votes: List<NamedVote>,
+  offered: Choice?,
+}
+
+pub fn wait_of(db: State, member: Member, id: Str, thread: Thread, today: Date) -> Wait {
+  votes = waiting.votes(db, id)
+  Wait {
+    round: round(id, votes),
+    standing: waiting.standing(db, id, thread),
+    days: waiting.days(thread, today),
+    says: waiting.says(votes).size,
+    votes: votes.map(vote => NamedVote {
+      author: account.name_of(db, vote.author_id),
+      day: day_of(vote.at),
+      choice: vote.choice,
+    }),
+    offered: Choice.all.first_where(choice => access.may_vote(db, member, id, thread, choice)),
+  }
 }
 
 export mutation no_date_needed(user: User, edit db: State, edit tx: Tx, seen: Seen<Round>) {

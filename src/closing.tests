@@ -1,6 +1,7 @@
 import calls { CallErrorKind, Edit, ExportCall }
 import tasks
-import server/scenarios { TestClient, anonymous, wait }
+import test_tabs { BrowserTab, css, open_tab, role }
+import server/scenarios { TestClient, anonymous, becomes_true, kill, start, wait }
 import ./account { joined }
 import ./agenda
 import ./board
@@ -156,5 +157,80 @@ test "a say and a reopening each take one of the day's 300, and a refusal takes 
     here.expect_refusal(here.bia, here.closing(reopenings: 1), :forbidden)
     wait(24h)
     here.bia.send(here.closing(reopenings: 1))
+  })
+}
+
+// ## On the page
+
+fn Neighborhood.open_thread(self, client: TestClient, browser: Str) -> BrowserTab {
+  client.open_tab("/threads/{@trench}", browser: browser)
+}
+
+fn offered(tab: BrowserTab) -> List<Text> { tab.texts(css(".wait :is(.badge, button)")) }
+
+// Returns what the thread shows and offers afterward.
+fn Neighborhood.press(self, resident: TestClient, browser: Str, label: Str) -> List<Text> {
+  tab = @open_thread(resident, browser)
+  tab.click(role(:button, label))
+  shown = offered(tab)
+  tab.close()
+  shown
+}
+
+test "a thread shows its wait, its 1 of 2, and every say and reopening, after a restart too"
+    with test_tabs {
+  visit(here => {
+    wait(48h)
+    expect here.press(here.ana, "ana", "No date needed") == ["No date needed", "Still a problem"]
+    wait(24h * 17)
+    expect here.press(here.bia, "bia", "Still a problem")
+      == ["Waiting 19 days for a date", "No date needed"]
+    expect here.press(here.ana, "ana", "No date needed")
+      == ["Waiting 19 days for a date", "No date needed: 1 of 2"]
+    expect here.press(here.caio, "caio", "No date needed") == ["No date needed", "Still a problem"]
+
+    kill()
+    start([])
+    if each(false, true) { here.remove_first_post(here.olga) }
+    if each(false, true) {
+      _ = here.lia.send(Server.promises.make(here.trench, "Anyway.", "Close it", march(26)))
+    }
+
+    expect here.open_thread(here.davi, "davi").texts(css(".wait li > *")) == [
+      "3/3/27", "Ana said that it needs no date.",
+      "3/20/27", "Bia said that it's still a problem.",
+      "3/20/27", "Ana said that it needs no date.",
+      "3/20/27", "Caio said that it needs no date.",
+    ]
+  })
+}
+
+test "the forum and the lane's page say what's closed and removed, and staff get no button"
+    with test_tabs {
+  visit(here => {
+    others = [copy here.lia, copy here.olga, copy here.davi]
+    tab = here.open_thread(others[each(0..3)], "other")
+    expect offered(tab) == ["Waiting 0 days for a date"]
+    here.ana.send(here.closing())
+    expect becomes_true(15s, () => offered(tab) == ["No date needed"])
+    tab.visit("/forum")
+    expect tab.texts(css(".threads .badge")) == ["No date needed"]
+
+    lane = open_tab("/lanes/{here.sol}", browser: "visitor")
+    expect lane.texts(css("#waiting p"))
+      == ["No thread is waiting for a date.", "Threads closed by residents: 1. Threads removed: 0."]
+    here.remove_first_post(here.olga)
+    lane.reload()
+    expect lane.is_visible("Threads closed by residents: 0. Threads removed: 1.")
+  })
+}
+
+test "a neighbor's say doesn't stop a page that was already open from closing it" with test_tabs {
+  visit(here => {
+    tab = here.open_thread(here.caio, "caio")
+    here.bia.send(here.closing())
+    expect becomes_true(15s, () => tab.is_visible("No date needed: 1 of 2"))
+    tab.click(role(:button, "No date needed"))
+    expect here.counts() == (0, 1, 0)
   })
 }

@@ -9,6 +9,8 @@ import ./account
 import ./allowance
 import ./cards
 import ./cards { Card }
+import ./closing
+import ./closing { Wait }
 import ./days { day_of }
 import ./lanes
 import ./lanes { Lane }
@@ -42,6 +44,7 @@ pub data Thread {
   title: Text?,
   posts: List<Post>,
   promises: List<Card>,
+  wait: Wait,
   today: Date,
   may_promise: Bool,
   may_hide: Bool,
@@ -62,6 +65,7 @@ export query one(user: User, db: State, now: Now, id: Text) -> Thread {
     title: saved.title,
     posts: db.posts.all().under(id).map(row => shown_post(db, member, row.key().1, row.value())),
     promises: promise_ids.map(promise_id => cards.card(db, member, promise_id, day_of(now))),
+    wait: closing.wait_of(db, member, id, saved, day_of(now)),
     today: day_of(now),
     may_promise: member.role is :liaison,
     may_hide: access.may_hide(member),

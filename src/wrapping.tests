@@ -3,6 +3,7 @@ import calls { Seen }
 import test_tabs { BrowserTab, css, open_tab }
 import server/scenarios { TestClient, anonymous, checkpoint, wait }
 import ./account { UserName, mailed_code, signed_in }
+import ./closing { Round }
 import ./hiding
 import ./lanes { LaneName, add_lane }
 import ./main { play }
@@ -39,7 +40,8 @@ fn long_named(letter: Str, role: Role, lane_id: Text? = none) -> TestClient {
   signed_in(mailbox)
 }
 
-// Returns a thread with a promise at each stage after a report, whose reasons are hidden.
+// Returns a thread with a promise at each stage after a report, whose reasons are hidden. It was
+// closed and reopened first, and another thread is left waiting.
 fn long_thread(
   resident: TestClient,
   neighbor: TestClient,
@@ -48,6 +50,9 @@ fn long_thread(
 ) -> Text {
   text = Message.of(word(200)) else never
   thread = resident.send(Server.threads.start(:trench, Title.of(word(120)) else never, text))
+  resident.send(Server.closing.no_date_needed(Seen.of(Round { id: thread, reopenings: 0 })))
+  neighbor.send(Server.closing.reopen(Seen.of(Round { id: thread, reopenings: 0 })))
+  _ = resident.send(Server.threads.start(:leak, Title.of(word(120)) else never, text))
   (what, reason) = (Commitment.of(word(160)) else never, Reason.of(word(200)) else never)
   for stage in [Stage.disputed, Stage.reported, Stage.kept] {
     id = liaison.send(Server.promises.make(thread, text, what, march(1)))

@@ -304,6 +304,15 @@
   "site/src/topics.Say.other: Something else": "Outro problema",
   "site/src/topics.Say.steps: Blocked steps": "Escada bloqueada",
   "site/src/topics.Say.trench: Open trench": "Vala aberta",
+  "site/src/wait_view.Say.close: No date needed": "Não precisa de data",
+  "site/src/wait_view.Say.closed: No date needed": "Não precisa de data",
+  "site/src/wait_view.Say.how_to_close: Was it only a question, or has it sorted itself out? Its author can close it alone, unless it has been reopened. Otherwise it takes two residents. Your name will show here.": "Era só uma dúvida, ou já se resolveu? Quem começou a conversa pode encerrar sem mais ninguém, a não ser que ela tenha sido reaberta. Fora isso, são precisos dois moradores. Seu nome vai aparecer aqui.",
+  "site/src/wait_view.Say.how_to_reopen: Reopening it puts it back on the public board. Your name will show here.": "Ao reabrir, ela volta para o painel público. Seu nome vai aparecer aqui.",
+  "site/src/wait_view.Say.reopen: Still a problem": "O problema continua",
+  "site/src/wait_view.Say.reopened_it: {name} said that it's still a problem.": "{name} disse que o problema continua.",
+  "site/src/wait_view.Say.said_it: {name} said that it needs no date.": "{name} disse que não precisa de data.",
+  "site/src/wait_view.Say.says: No date needed: {count} of 2": "Não precisa de data: {count} de 2",
+  "site/src/wait_view.Say.story: What the lane has said": "O que a viela disse",
   "site/src/words.Say.liaison: Project liaison": "Agente do projeto",
   "site/src/words.Say.newcomer: Newcomer": "Ainda sem viela",
   "site/src/words.Say.organizer: Organizer": "Organização",

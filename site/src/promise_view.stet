@@ -146,7 +146,7 @@ view EventLine(event: Event, author: Text?, children: view()) {
   }
 }
 
-view StoryLine(day: Date, children: view(), ...li) {
+pub view StoryLine(day: Date, children: view(), ...li) {
   <li ...>
     <time class="muted" datetime="{day}">{locale.date(day, :short)}</time>
     children()

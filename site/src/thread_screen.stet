@@ -10,6 +10,7 @@ import ./promise_view { PromiseView, Story }
 import ./reply_form { ReplyForm }
 import ./topics
 import ./topics { TopicIcon }
+import ./wait_view { WaitView }
 import ./words
 
 table Say    | text: Literal? {
@@ -60,6 +61,7 @@ view ThreadScreen(id: Text) at "/threads/{id}" in Layout {
           <PromiseActions card={card} today={@thread.today} on.open={@open_form = value}/>
         </PromiseView>
       }
+      <WaitView wait={@thread.wait}/>
     </aside>
     <div class="stack">
       for post in @thread.posts[1..] { <PostView post={post} thread={@thread}/> }
