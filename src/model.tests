@@ -7,15 +7,18 @@ import ./account { signed_in }
 import ./agenda
 import ./board
 import ./board { Tally }
+import ./closing { Round }
 import ./hiding
 import ./neighborhood { Neighborhood, visit }
 import ./people
 import ./people { id_of }
+import ./problems { Backlog }
 import ./progress { Stage, march }
 import ./promises
 import ./records { Version }
 import ./residents
 import ./threads
+import ./waiting { Standing }
 
 type Lane = sol | paz
 type Person = ana | bia | caio | davi | lia
@@ -314,5 +317,141 @@ test "they agree whichever days two residents give, and after a third gives toda
     :confirm(:ana, :sol, each(Given.all)),
     :confirm(:bia, :sol, each(Given.next_day, Given.today)),
     :confirm(:caio, :sol, :today),
+  ])
+}
+
+// ## Waiting for a date
+
+// These stories are about one more thread, which Ana starts on March 1. In `all_say` everyone tries
+// to, with her last.
+type ThreadEvent =
+  | say(Person)
+  | all_say
+  | reopen(Person)
+  | reply(Person)
+  | remove_it
+  | promise_it
+  | hire(Person)
+  | step_down(Person)
+  | place(Person, Lane)
+  | four_days_pass
+  | crash
+
+type ThreadStory = List<ThreadEvent> where it.size <= 24
+
+// `waits` has what each of its promises says that it waited.
+data Leak {
+  waits: List<Int?> = [],
+  is_removed: Bool = false,
+  is_closed: Bool = false,
+  is_answered: Bool = false,
+  reopenings: Int = 0,
+  sayers: List<Person> = [],
+  votes: Int = 0,
+}
+
+fn Leak.standing(self) -> Standing {
+  if not @waits.is_empty() { return :promised }
+  if @is_removed { return :removed }
+  if @is_closed { :closed } else { :waiting }
+}
+
+// This and the next return whether it's allowed.
+fn Leak.say(edit self, person: Person, neighbor: Neighbor) -> Bool {
+  if neighbor.lane != :sol or neighbor.has_been_staff { return false }
+  if @standing() is not :waiting or @sayers.has(person) { return false }
+  @sayers.push(person)
+  @votes += 1
+  @is_closed = @sayers.size == 2 or (person is :ana and @reopenings == 0)
+  true
+}
+
+fn Leak.reopen(edit self, neighbor: Neighbor) -> Bool {
+  if neighbor.lane != :sol or neighbor.has_been_staff or @standing() is not :closed { return false }
+  @sayers.clear()
+  @votes += 1
+  @reopenings += 1
+  @is_closed = false
+  true
+}
+
+fn Both.play_in(edit self, id: Str, edit leak: Leak, event: ThreadEvent) {
+  seen = Seen.of(Round { id, reopenings: leak.reopenings })
+  match event {
+    :say(person) => expect @is_accepted(person, Server.closing.no_date_needed(seen))
+      == leak.say(person, @model.people[Int(person)])
+    :all_say => for person in reverse Person.all { @play_in(id, edit leak, :say(person)) }
+    :reopen(person) => expect @is_accepted(person, Server.closing.reopen(seen))
+      == leak.reopen(@model.people[Int(person)])
+    :reply(person) => {
+      is_sent = @is_accepted(person, Server.threads.reply(id, "Well?"))
+      if is_sent and @model.people[Int(person)].is_liaison { leak.is_answered = true }
+    }
+    :remove_it => {
+      first = copy @here.olga.send(Server.threads.one(id)).posts[0]
+      @here.olga.send(Server.threads.remove_post(id, first.id))
+      leak.is_removed = true
+    }
+    :promise_it => if @model.people[Int(Person.lia)].is_liaison {
+      date = march(1).plus_days(200) else never
+      _ = @clients[Int(Person.lia)].send(Server.promises.make(id, "Soon.", "Mend it", date))
+      leak.waits.push(if leak.waits.is_empty() { @model.today - 1 } else { none })
+    }
+    :hire(person) => @play(:hire(person))
+    :step_down(person) => @play(:step_down(person))
+    :place(person, lane) => @play(:place(person, lane))
+    :four_days_pass => @play(:four_days_pass)
+    :crash => @play(:crash)
+  }
+}
+
+fn Both.compare_waits(self, id: Str, leak: Leak) {
+  (standing, days) = (leak.standing(), @model.today - 1)
+  is_waiting = standing is :waiting
+  backlog = Backlog { count: Int(is_waiting), longest: if is_waiting { days } else { none } }
+  overview = anonymous().send(Server.board.overview())
+  expect overview.backlog == backlog and overview.lanes[0].backlog == backlog
+
+  shown = anonymous().send(Server.board.lane(@here.sol))
+  expect (shown.problems.closed, shown.problems.removed)
+    == (Int(standing is :closed), Int(standing is :removed))
+  expect shown.problems.waiting.map(it => (it.started_on, it.days, it.is_answered))
+    == List.filled(Int(is_waiting), (march(1), days, leak.is_answered))
+  expect shown.promises.filter(it => it.thread_id == id).map(it => it.days_waited) == leak.waits
+  expect shown.promises[0].days_late == @model.pledges[0].days_late(@model.today)
+  expect shown.tally.promised == 1 + leak.waits.size
+
+  thread = @here.olga.send(Server.threads.one(id))
+  expect (thread.wait.standing, thread.wait.says, thread.wait.votes.size)
+    == (standing, leak.sayers.size, leak.votes)
+  for person, neighbor in @model.people {
+    expect @clients[person].send(Server.agenda.mine()).waiting.size
+      == Int(is_waiting and (neighbor.is_liaison or neighbor.lane == :sol))
+  }
+}
+
+fn tell_of_a_thread(story: [ThreadEvent]) {
+  visit(here => {
+    var both = begin(here), leak = Leak {}
+    id = here.ana.send(Server.threads.start(:leak, "A leak", "It smells."))
+    for event in story {
+      both.play_in(id, edit leak, event)
+      both.compare_waits(id, leak)
+    }
+  })
+}
+
+test "they agree on what's waiting for a date" (story: ThreadStory) with scenarios {
+  set_time_limit(5m)
+  tell_of_a_thread(story)
+}
+
+// In generated stories it's often removed or promised early on.
+test "they agree when a thread is closed and reopened again and again" with scenarios {
+  tell_of_a_thread([
+    :say(:bia), :say(:ana), :four_days_pass, :reopen(:davi), :reopen(:ana), :say(:ana), :say(:ana),
+    :hire(:ana), :reply(:ana), :place(:davi, :sol), :crash, :say(:davi), :four_days_pass,
+    :reopen(:caio), :reopen(:bia), :all_say, :step_down(:ana), :place(:ana, :sol), :reopen(:ana),
+    :reopen(:bia), :say(:bia), :remove_it, :say(:caio), :promise_it, :four_days_pass, :promise_it,
   ])
 }
