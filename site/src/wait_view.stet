@@ -14,7 +14,7 @@ table Say | text: Literal? {
   reopened_it(name: Text) | `{name} said that it's still a problem.`
   how_to_close | `Was it only a question, or has it sorted itself out? Its author can close it alone, unless it has been reopened. Otherwise it takes two residents. Your name will show here.`
   how_to_reopen | `Reopening it puts it back on the public board. Your name will show here.`
-  close | `No date needed`
+  close_it | `No date needed`
   reopen | `Still a problem`
 }
 
@@ -37,7 +37,7 @@ pub view WaitView(wait: Wait) {
       match wait.offered {
         some(:no_date_needed) => {
           <small class="muted">{say(:how_to_close)}</small>
-          <button on.click={await Server.closing.no_date_needed(@decision.seen)}>{say(:close)}</button>
+          <button on.click={await Server.closing.no_date_needed(@decision.seen)}>{say(:close_it)}</button>
         }
         some(:still_a_problem) => {
           <small class="muted">{say(:how_to_reopen)}</small>
