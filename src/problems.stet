@@ -1,4 +1,5 @@
-// What the public may know of a lane's threads. It has nobody's name, and nothing that anyone wrote.
+// What the public may know of a lane's threads. It has nobody's name, and nothing that anyone
+// wrote.
 import fields
 import time { Date }
 import ./days { day_of }
@@ -47,5 +48,8 @@ pub fn Problems.backlog(self) -> Backlog {
 }
 
 pub fn total(backlogs: [Backlog]) -> Backlog {
-  Backlog { count: backlogs.sum(it => it.count), longest: backlogs.filter_map(it => it.longest).max() }
+  Backlog {
+    count: backlogs.sum(it => it.count),
+    longest: backlogs.filter_map(it => it.longest).max(),
+  }
 }

@@ -7,25 +7,25 @@ import ./layout { Layout }
 import ./promise_view { PromiseView }
 import ./tally_views { Bar, Figures, Legend }
 
-table Say         | text: Literal? {
-  headline        | `What the sewer project promised, and what it did`
-  lede            | `The project sets the dates. Only the people who live in a lane can say that a promise was kept.`
-  by_lane         | `Lane by lane`
-  lane            | `Lane`
-  kept            | `Kept`
-  moved           | `Moved`
-  overdue         | `Overdue`
-  waiting | `Waiting for a date`
-  waiting_column | `Waiting`
+table Say            | text: Literal? {
+  headline           | `What the sewer project promised, and what it did`
+  lede               | `The project sets the dates. Only the people who live in a lane can say that a promise was kept.`
+  by_lane            | `Lane by lane`
+  lane               | `Lane`
+  kept               | `Kept`
+  moved              | `Moved`
+  overdue            | `Overdue`
+  waiting            | `Waiting for a date`
+  waiting_column     | `Waiting`
   longest(days: Int) | `longest: {days, plural, one {# day} other {# days}}`
-  none_yet        | `No promises yet`
-  no_lanes        | `No lanes have been added yet.`
-  longest_overdue | `Longest overdue`
-  how_title       | `How promises are counted`
-  how_kept        | `It's kept once two different residents of the lane confirm it, and nobody disputes it. Staff can never confirm one.`
-  how_moved       | `Moving a date takes a reason, and the old date stays on show for good.`
-  how_overdue     | `It's late from the first date promised, however often that's moved. Reporting it done isn't enough to clear it.`
-  how_waiting | `A problem waits from the day it's reported until the project promises a date, whatever it replies. Only the lane's residents can close one that needs no date. Each lane's page counts those that were closed or removed.`
+  none_yet           | `No promises yet`
+  no_lanes           | `No lanes have been added yet.`
+  longest_overdue    | `Longest overdue`
+  how_title          | `How promises are counted`
+  how_kept           | `It's kept once two different residents of the lane confirm it, and nobody disputes it. Staff can never confirm one.`
+  how_moved          | `Moving a date takes a reason, and the old date stays on show for good.`
+  how_overdue        | `It's late from the first date promised, however often that's moved. Reporting it done isn't enough to clear it.`
+  how_waiting        | `A problem waits from the day it's reported until the project promises a date, whatever it replies. Only the lane's residents can close one that needs no date. Each lane's page counts those that were closed or removed.`
 }
 
 Say is translated
@@ -117,7 +117,9 @@ view LaneCell(lane: LaneTally) {
 
 view BacklogCell(backlog: Backlog) {
   if backlog.longest is some(days) {
-    <div class="backlog"><strong>"{backlog.count}"</strong>" "<small>{say(:longest(days))}</small></div>
+    <div class="backlog">
+      <strong>"{backlog.count}"</strong>" "<small>{say(:longest(days))}</small>
+    </div>
   } else {
     "{backlog.count}"
   }

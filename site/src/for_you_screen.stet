@@ -28,8 +28,8 @@ table Say                            | text: Literal? {
   last_day(day: Text)                | `You can dispute it through {day}.`
   in_your_lane                       | `Still owed to your lane`
   nothing_owed                       | `There are no other open promises.`
-  waiting | `Waiting for a date`
-  none_waiting | `No thread is waiting for a date.`
+  waiting                            | `Waiting for a date`
+  none_waiting                       | `No thread is waiting for a date.`
   to_do                              | `Promises to keep`
   nothing_to_do                      | `No work is outstanding.`
   with_lanes                         | `Being checked by residents`

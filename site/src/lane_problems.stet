@@ -5,12 +5,12 @@ import ./topics
 import ./topics { TopicIcon }
 import ./words
 
-table Say | text: Literal? {
-  waiting | `Waiting for a date`
-  none_waiting | `No thread is waiting for a date.`
-  since(day: Text) | `Since {day}`
-  answered | `The project has replied`
-  unanswered | `No reply from the project`
+table Say                           | text: Literal? {
+  waiting                           | `Waiting for a date`
+  none_waiting                      | `No thread is waiting for a date.`
+  since(day: Text)                  | `Since {day}`
+  answered                          | `The project has replied`
+  unanswered                        | `No reply from the project`
   others(closed: Int, removed: Int) | `Threads closed by residents: {closed}. Threads removed: {removed}.`
 }
 

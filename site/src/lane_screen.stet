@@ -1,5 +1,5 @@
-// One lane's promises, and the problems that are waiting for one. It's public, and made to be passed
-// around or printed for a wall.
+// One lane's promises, and the problems that are waiting for one. It's public, and made to be
+// passed around or printed for a wall.
 import icons { Icon }
 import locale
 import messages

@@ -18,7 +18,7 @@ table Say                             | text: Literal? {
   disputed                            | `Disputed`
   moved(times: Int)                   | `Moved {times, plural, one {once} other {# times}}`
   said_by                             | `Said by`
-  waited(days: Int) | `Waited {days, plural, one {# day} other {# days}} for a date`
+  waited(days: Int)                   | `Waited {days, plural, one {# day} other {# days}} for a date`
   story                               | `What has happened`
   a_liaison                           | `The project`
   a_resident                          | `A resident`
@@ -46,7 +46,9 @@ pub view PromiseView(record: Record, hidden: HiddenWords? = none, children: view
         </h3>
         <HiddenMark hidden={hidden}/>
         <Dates record={record}/>
-        if record.days_waited is some(days) and days > 0 { <p class="waited">{say(:waited(days))}</p> }
+        if record.days_waited is some(days) and days > 0 {
+          <p class="waited">{say(:waited(days))}</p>
+        }
       </div>
     </header>
     <div class="badges"><Badges record={record}/></div>

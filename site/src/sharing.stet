@@ -7,14 +7,14 @@ import widgets/toasts
 import ../../src/board { LaneBoard }
 import ./hidden_words
 
-table Say                     | text: Literal? {
-  copy_summary                | `Copy a summary`
-  print                       | `Print`
+table Say                        | text: Literal? {
+  copy_summary                   | `Copy a summary`
+  print                          | `Print`
   score(lane: Text, kept: Int, moved: Int, overdue: Int) | `Sewer promises in {lane}: {kept} kept, {moved} moved, {overdue} overdue.`
   backlog(count: Int, days: Int) | `Waiting for a date: {count}, the longest for {days, plural, one {# day} other {# days}}`
-  late(what: Text, days: Int) | `• {what}: {days, plural, one {# day} other {# days}} overdue`
-  copied                      | `Copied. Paste it into your lane's group chat.`
-  not_copied                  | `This browser wouldn't copy it.`
+  late(what: Text, days: Int)    | `• {what}: {days, plural, one {# day} other {# days}} overdue`
+  copied                         | `Copied. Paste it into your lane's group chat.`
+  not_copied                     | `This browser wouldn't copy it.`
 }
 
 Say is translated
@@ -35,11 +35,14 @@ pub view ShareButtons(shown: LaneBoard) {
 }
 
 fn summary(shown: LaneBoard) -> Text {
-  var lines: List<Text> =
-    [say(:score(shown.lane.name, shown.tally.kept, shown.tally.moved, shown.tally.overdue))]
+  var lines: List<Text> = [
+    say(:score(shown.lane.name, shown.tally.kept, shown.tally.moved, shown.tally.overdue)),
+  ]
   if shown.backlog.longest is some(days) { lines.push(say(:backlog(shown.backlog.count, days))) }
   for record in shown.promises {
-    if record.is_overdue { lines.push(say(:late(hidden_words.text(record.what), record.days_late))) }
+    if record.is_overdue {
+      lines.push(say(:late(hidden_words.text(record.what), record.days_late)))
+    }
   }
 
   lines.map(line => one_plain_line(line)).join("\n")

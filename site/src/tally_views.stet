@@ -14,9 +14,9 @@ table Say                   | text: Literal? {
   about_moved               | `at least once`
   about_overdue             | `from the first date`
   about_not_due(total: Int) | `{total, plural, one {of # promise} other {of # promises}} in all`
-  waiting | `Waiting for a date`
-  longest_wait(days: Int) | `the longest for {days, plural, one {# day} other {# days}}`
-  none_waiting | `none right now`
+  waiting                   | `Waiting for a date`
+  longest_wait(days: Int)   | `the longest for {days, plural, one {# day} other {# days}}`
+  none_waiting              | `none right now`
 }
 
 Say is translated
@@ -41,7 +41,12 @@ pub view Figures(tally: Tally, backlog: Backlog) {
       count={tally.not_due}
       about={say(:about_not_due(tally.promised))}
     />
-    <Figure class="waiting" label={say(:waiting)} count={backlog.count} about={longest_wait(backlog)}/>
+    <Figure
+      class="waiting"
+      label={say(:waiting)}
+      count={backlog.count}
+      about={longest_wait(backlog)}
+    />
   </dl>
 }
 

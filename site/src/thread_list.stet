@@ -8,8 +8,8 @@ import ./words
 table Say             | text: Literal? {
   replies(count: Int) | `{count, plural, one {# reply} other {# replies}}`
   unanswered          | `No reply from the project`
-  closed | `No date needed`
-  removed | `Removed`
+  closed              | `No date needed`
+  removed             | `Removed`
   overdue             | `Overdue`
   being_checked       | `The lane is checking`
   promised            | `Promised`
@@ -35,7 +35,9 @@ view ThreadRow(thread: ListedThread) {
         <RelativeTime at={thread.started_at} is_past={true}/>
         if thread.replies > 0 { " · {say(:replies(thread.replies))}" }
       </small>
-      if thread.status is :waiting(_, false) { <small class="unanswered">{say(:unanswered)}</small> }
+      if thread.status is :waiting(_, false) {
+        <small class="unanswered">{say(:unanswered)}</small>
+      }
     </div>
     <StatusBadge status={thread.status}/>
   </li>

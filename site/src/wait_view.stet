@@ -6,16 +6,16 @@ import ../../src/closing { Wait }
 import ./promise_view { StoryLine }
 import ./words
 
-table Say | text: Literal? {
-  closed | `No date needed`
-  says(count: Int) | `No date needed: {count} of 2`
-  story | `What the lane has said`
-  said_it(name: Text) | `{name} said that it needs no date.`
+table Say                 | text: Literal? {
+  closed                  | `No date needed`
+  says(count: Int)        | `No date needed: {count} of 2`
+  story                   | `What the lane has said`
+  said_it(name: Text)     | `{name} said that it needs no date.`
   reopened_it(name: Text) | `{name} said that it's still a problem.`
-  how_to_close | `Was it only a question, or has it sorted itself out? Its author can close it alone, unless it has been reopened. Otherwise it takes two residents. Your name will show here.`
-  how_to_reopen | `Reopening it puts it back on the public board. Your name will show here.`
-  close_it | `No date needed`
-  reopen | `Still a problem`
+  how_to_close            | `Was it only a question, or has it sorted itself out? Its author can close it alone, unless it has been reopened. Otherwise it takes two residents. Your name will show here.`
+  how_to_reopen           | `Reopening it puts it back on the public board. Your name will show here.`
+  close_it                | `No date needed`
+  reopen                  | `Still a problem`
 }
 
 Say is translated
@@ -37,7 +37,9 @@ pub view WaitView(wait: Wait) {
       match wait.offered {
         some(:no_date_needed) => {
           <small class="muted">{say(:how_to_close)}</small>
-          <button on.click={await Server.closing.no_date_needed(@decision.seen)}>{say(:close_it)}</button>
+          <button on.click={await Server.closing.no_date_needed(@decision.seen)}>
+            {say(:close_it)}
+          </button>
         }
         some(:still_a_problem) => {
           <small class="muted">{say(:how_to_reopen)}</small>
@@ -55,7 +57,9 @@ view Votes(wait: Wait) {
       is_reopening = vote.choice is :still_a_problem
 
       <StoryLine day={vote.day} class.reopened={is_reopening}>
-        <p>{say(if is_reopening { :reopened_it(vote.author) } else { :said_it(vote.author) })}</p>
+        <p>
+          {say(if is_reopening { :reopened_it(vote.author) } else { :said_it(vote.author) })}
+        </p>
       </StoryLine>
     }
   </ol>

@@ -11,7 +11,7 @@ table Say                 | text: Literal? {
   liaison                 | `Project liaison`
   organizer               | `Organizer`
   removed_thread          | `A removed thread`
-  waiting(days: Int)  | `Waiting {days, plural, one {# day} other {# days}} for a date`
+  waiting(days: Int)      | `Waiting {days, plural, one {# day} other {# days}} for a date`
 }
 
 Say is translated
