@@ -136,6 +136,19 @@ pub fn may_vote(db: State, member: Member, id: Str, saved: Thread, choice: Choic
 }
 
 pub fn check_vote(db: State, member: Member, id: Str, saved: Thread, choice: Choice) {
+  // The rules would hold if every vote were refused, so this claims just when one is allowed.
+  spec standing = waiting.standing(db, id, saved)
+  spec has_said = waiting.says(waiting.votes(db, id)).any(say => say.author_id == member.id)
+  claim succeeds
+    == (member.role is :resident
+      and member.lane_id == saved.lane_id
+      and not db.ever_staff.has(member.id)
+      and if choice is :still_a_problem {
+        standing is :closed
+      } else {
+        standing is :waiting and not has_said
+      })
+
   check_resident_of(db, member, saved.lane_id) catch _ {
     fail calls.forbidden(
       "Only residents of that lane who have never been staff can close or reopen a thread."

@@ -72,40 +72,52 @@ export query overview(_user: User?, db: State, now: Now) -> Overview by anyone {
 
   claim succeeds and every record in result.most_overdue { record.exposes_nothing(db) }
 
+  // Each row has its lane's waiting threads, and the total has all the rows'.
+  claim succeeds and every row in result.lanes { row.backlog.is_true(db, row.id, day_of(now)) }
+  claim succeeds and result.backlog.sums_up(result.lanes.map(row => row.backlog))
+
   (today, all_lanes) = (day_of(now), lanes.all(db))
-  var everything = List<Record>(), tallies = List<LaneTally>()
-  for done, lane in all_lanes {
-    invariant tallies.size == done
-    invariant every i in 0..done {
-      tallies[i].id == all_lanes[i].id
-        and tallies[i].name == all_lanes[i].name
-        and tallies[i].tally.counts(db, records.promised_to(db, tallies[i].id), today)
-    }
-
-    invariant every record in everything { record.is_true(db, today) }
-    invariant agree(everything, db, in_lanes(db.promises.entries(), all_lanes[..done]), today)
-
-    promises = records.in_lane(db, lane.id, today)
-    proof true_records_agree(promises, db, records.promised_to(db, lane.id), today)
-    proof one_more_lane(everything, promises, db, all_lanes, done, today)
-    tallies.push(LaneTally {
-      id: lane.id,
-      name: lane.name,
-      sort_name: reading_key(lane.name),
-      tally: tally(promises),
-      backlog: problems.in_lane(db, lane.id, today).backlog(),
-    })
-
-    everything.append(promises)
+  by_lane = promises_by_lane(db, all_lanes, today)
+  prove every i in 0..all_lanes.size {
+    agree(by_lane[i], db, records.promised_to(db, all_lanes[i].id), today)
+  } by {
+    true_records_agree(by_lane[i], db, records.promised_to(db, all_lanes[i].id), today)
   }
 
+  proof lanes_add_up(by_lane, db, all_lanes, all_lanes.size, today)
   proof no_lane_is_left_out(db, all_lanes)
+  overview_of(all_lanes, by_lane, backlogs(db, all_lanes, today))
+}
+
+// This is handed only what's public. The three lists are in the same order.
+fn overview_of(all_lanes: [Lane], by_lane: [List<Record>], waits: [Backlog]) -> Overview {
+  claim every record in result.most_overdue { by_lane.any(promises => promises.has(record)) }
+
+  everything = by_lane.flat_map(promises => promises)
   Overview {
     total: tally(everything),
-    backlog: problems.total(tallies.map(row => row.backlog)),
-    lanes: tallies,
+    backlog: problems.total(waits),
+    lanes: List.filled_by(all_lanes.size, i => LaneTally {
+      id: all_lanes[i].id,
+      name: all_lanes[i].name,
+      sort_name: reading_key(all_lanes[i].name),
+      tally: tally(by_lane[i]),
+      backlog: waits[i],
+    }),
     most_overdue: longest_overdue(everything),
   }
+}
+
+pub fn promises_by_lane(db: State, all_lanes: [Lane], today: Date) -> List<List<Record>> {
+  claim every promises in result {
+    every record in promises { record.is_true(db, today) }
+  }
+
+  all_lanes.map(lane => records.in_lane(db, lane.id, today))
+}
+
+pub fn backlogs(db: State, all_lanes: [Lane], today: Date) -> List<Backlog> {
+  all_lanes.map(lane => problems.in_lane(db, lane.id, today).backlog())
 }
 
 fn longest_overdue(promises: [Record]) -> List<Record> {
@@ -147,6 +159,9 @@ export query lane(_user: User?, db: State, now: Now, id: Text) -> LaneBoard by a
   claim if succeeds {
     every record in result.promises { record.exposes_nothing(db) }
   }
+
+  claim if succeeds { result.problems.are_true(db, id, result.today) }
+  claim if succeeds { result.backlog.is_true(db, id, result.today) }
 
   today = day_of(now)
   promises = records.in_lane(db, id, today)

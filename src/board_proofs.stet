@@ -45,6 +45,33 @@ spec fn in_lanes(rows: [(Text, Promise)], some_lanes: [Lane]) -> List<(Text, Pro
   rows.filter(row => some_lanes.any(lane => lane.id == row.1.lane_id))
 }
 
+proof fn lanes_add_up(
+  by_lane: [List<Record>],
+  db: State,
+  all_lanes: [Lane],
+  done: Int,
+  today: Date,
+) {
+  require 0 <= done <= all_lanes.size and by_lane.size == all_lanes.size
+  require all_lanes.all_distinct(lane => lane.id)
+  require every i in 0..all_lanes.size {
+    agree(by_lane[i], db, records.promised_to(db, all_lanes[i].id), today)
+  }
+
+  claim agree(
+    by_lane[..done].flat_map(it => it),
+    db,
+    in_lanes(db.promises.entries(), all_lanes[..done]),
+    today,
+  )
+
+  if done > 0 {
+    last = done - 1
+    lanes_add_up(by_lane, db, all_lanes, last, today)
+    one_more_lane(by_lane[..last].flat_map(it => it), by_lane[last], db, all_lanes, last, today)
+  }
+}
+
 proof fn one_more_lane(
   earlier: [Record],
   added: [Record],
