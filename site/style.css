@@ -226,7 +226,7 @@ fieldset.contents { display: contents }
 .hero p { max-width: 32em; margin-top: 0.75rem; color: var(--foreground) }
 .hero img { display: block; width: min(26rem, 38vw); height: auto; border-radius: 0 }
 
-.figures { display: grid; grid-template-columns: repeat(5, minmax(0, 1fr)); gap: 1rem; margin-block: 1.75rem }
+.figures { display: grid; grid-template-columns: repeat(4, minmax(0, 1fr)) minmax(0, 1.4fr); gap: 1rem; margin-block: 1.75rem }
 .figures > div { padding-inline-start: 0.875rem; border-inline-start: 4px solid var(--tone, var(--not-due)) }
 .figures dt { color: var(--foreground); font-weight: 600 }
 .figures dd { margin: 0; font-size: 0.85em }

@@ -130,6 +130,20 @@ test "a lane's page lists what's waiting, earliest first, and only members can o
   })
 }
 
+test "the printed sheet has them too" {
+  visit(here => {
+    here.wait_25_days()
+    tab = here.ana.open_tab("/lanes/{here.sol}?show=kept")
+    tab.set_printing(true)
+    expect tab.texts(css("#waiting :is(a, .others)")) == [
+      "Open trench",
+      "Missing connection",
+      "Threads closed by residents: 0. Threads removed: 0.",
+    ]
+    expect tab.is_visible("Waiting 25 days for a date") and not tab.is_visible("Copy a summary")
+  })
+}
+
 test "threads of one day are listed in the order that they were started" {
   visit(here => {
     ids = List.filled_by(5, _ => here.davi.send(Server.threads.start(:leak, "A leak", "Again.")))
