@@ -118,5 +118,6 @@ Liaisons and organizers are both *staff*.
   characters don't make a name different, but accents do.
 - A copied summary has one line for the lane, one about waiting if any thread is, and one for each overdue
   promise. Line breaks in a name or a promise become spaces there, and direction controls are left out.
+- The board's table opens with the most overdue first, and then the most waiting.
 - Wherever lanes go by name, numbers go by value, and accents only break ties.
 - A word that's too long for its place wraps, on every screen.
