@@ -1,9 +1,13 @@
 # Notes
 
 ## Open questions
-1. **Should the board's table open with the most waiting first?** The ticket says that it "sorts by the
-   number". Today its Waiting column sorts by the number, and not by the longest wait. The table still
-   opens with the most overdue first, and the number waiting breaks ties.
+1. **Should a promise follow its thread to another lane?** The ticket makes it the new lane's thread on the
+   board and for who has a say. But a promise is never changed, and only its own lane's residents take it
+   off that lane's overdue list. So today the thread moves, and the promises that it already has stay with
+   the lane that they were made to. One that was made to the wrong lane can't be corrected.
+2. **Should "No date needed" follow a thread to another lane?** Only a thread's own lane can close it, so
+   today a say counts just in the lane where it was given. A closed thread is waiting again in its new
+   lane, from its starting day, and closed again if it's put back.
 
 ## Rules that must always hold
 
@@ -14,7 +18,7 @@
 | A newcomer, who has joined | The same, and their own request | Asks to be let in to a lane |
 | A resident | Also every lane's threads, with names and hidden words | Starts threads in their own lane, replies anywhere, and in their own lane confirms or disputes work and closes or reopens threads |
 | A liaison | The same as a resident | Replies, makes promises, moves their dates and reports them done |
-| An organizer | Also email addresses, and where newcomers say that they live | Adds lanes, lets residents in, gives roles, replies, removes posts, and hides or shows a liaison's words |
+| An organizer | Also email addresses, and where newcomers say that they live | Adds lanes, lets residents in, gives roles, replies, removes posts, changes a thread's lane, and hides or shows a liaison's words |
 
 Liaisons and organizers are both *staff*.
 
@@ -45,9 +49,16 @@ Liaisons and organizers are both *staff*.
   reopens a closed one with "Still a problem".
 - Its author closes it alone, unless it has ever been reopened. Otherwise it takes two different residents.
   Saying it twice is refused, and a reopening makes earlier says lapse.
+- A say counts only while the thread is in the lane where it was given.
 - No say or reopening is ever changed or taken off its thread, and each has its real author and time.
 - Closing or reopening changes no promise, lateness or count of promises.
 - No visitor or newcomer is sent a thread's title, words or photos, or who started, closed or reopened it.
+
+### Changing a thread's lane
+- Only an organizer changes a thread's lane, and each change stays in the thread with its real author and time.
+- Changing the lane loses nothing that anyone wrote, and never restarts a wait.
+- It changes no promise or step. A promise stays with the lane that it was made to, which alone answers it.
+- No visitor or newcomer is told of a change, or who made it.
 
 ### Hidden words
 - Only an organizer hides a promise's words, a move's reason or a report's note, or shows them again.
@@ -89,9 +100,17 @@ Liaisons and organizers are both *staff*.
   hidden or the thread is removed.
 - A closed thread still takes replies and promises. Says and reopenings show in the thread with name and day,
   and don't move it up the forum. One that's sent from a page that has missed a reopening is refused.
+- A thread starts in its author's lane. An organizer can change that at any stage, and as often as they like.
+  It's then the new lane's in the forum, on "For you" and on the board, and for later promises, says and
+  reopenings. It keeps its author, title, topic, posts, photos, link, starting day and place in the forum.
+- A change to the lane that it's in, or to one that doesn't exist, is refused. So is one that's sent from a
+  page that still shows it in another lane.
+- Members see each change in the thread, with its day, and with the names that the organizer and the two lanes
+  have now. A promise or a say that belongs to another lane than the thread's is marked with that lane.
+- A reopening in any lane makes every earlier say lapse, and means that the author can't close it alone.
 - The board gives the number waiting and the longest wait, in total and for each lane. A lane's page lists
   its waiting threads, earliest started first, whichever tab of promises is chosen, and counts its closed
-  and removed ones. Outsiders aren't told of a "1 of 2".
+  and removed ones. Its "Waiting for a date" figure jumps to that list. Outsiders aren't told of a "1 of 2".
 - "For you" lists every waiting thread for a liaison, and their own lane's for a resident, earliest started
   first. Only a liaison's add to the number beside the link.
 - The forum and "For you" show a waiting thread's wait, and mark it if no liaison has ever replied. A reply
@@ -111,9 +130,9 @@ Liaisons and organizers are both *staff*.
 - A resident who becomes staff leaves their lane. One who asks for another lane stays in the old one until
   an organizer decides, and either decision erases the address that they gave.
 - Words and addresses that are erased can stay in the server's files for a day, and stay in older backups.
-- An account can add 300 posts, moves, reports, says and reopenings a day, in all, so that it can't quickly
-  fill the server. A confirmation or a dispute doesn't count, and is never refused for that. This only
-  slows a flood, to about 5 MB a day, until an organizer disables the account.
+- An account can add 300 posts, moves, reports, says, reopenings and changes of lane a day, in all, so that it
+  can't quickly fill the server. A confirmation or a dispute doesn't count, and is never refused for that.
+  This only slows a flood, to about 5 MB a day, until an organizer disables the account.
 - A lane can be renamed but never removed, and no two have the same name. Case, extra spaces and invisible
   characters don't make a name different, but accents do.
 - A copied summary has one line for the lane, one about waiting if any thread is, and one for each overdue
