@@ -227,8 +227,11 @@ fieldset.contents { display: contents }
 .hero img { display: block; width: min(26rem, 38vw); height: auto; border-radius: 0 }
 
 .figures { display: grid; grid-template-columns: repeat(4, minmax(0, 1fr)) minmax(0, 1.4fr); gap: 1rem; margin-block: 1.75rem }
-.figures > div { padding-inline-start: 0.875rem; border-inline-start: 4px solid var(--tone, var(--not-due)) }
+.figures > div { position: relative; padding-inline-start: 0.875rem; border-inline-start: 4px solid var(--tone, var(--not-due)) }
 .figures dt { color: var(--foreground); font-weight: 600 }
+.figures a { color: inherit }
+.figures a::after { content: ""; position: absolute; inset: 0 }
+.figures a svg { margin-inline-start: 0.25rem }
 .figures dd { margin: 0; font-size: 0.85em }
 .figures .count { color: var(--tone, inherit); font-size: 2.4rem; font-weight: 750; line-height: 1.15 }
 
@@ -273,5 +276,6 @@ fieldset.contents { display: contents }
 
 @media print {
   .screen-only, .account-links, [role=tablist] { display: none }
+  .figures a { text-decoration: none }
   .promise, .threads > li { break-inside: avoid }
 }

@@ -1,5 +1,5 @@
 // Threads that are waiting for a date, as members and the public see them.
-import test_tabs { BrowserTab, css, open_tab }
+import test_tabs { BrowserTab, css, open_tab, role }
 import server/scenarios { anonymous, becomes_true, wait }
 import ./account { joined }
 import ./agenda
@@ -96,6 +96,15 @@ test "the board's table sorts by the number waiting, and not by the longest wait
   })
 }
 
+test "the board's table opens with the most overdue first, however many are waiting elsewhere" {
+  visit(here => {
+    _ = here.davi.send(Server.threads.start(:leak, "A leak", "It smells."))
+    here.promise_friday()
+    wait(24h * 5)
+    expect open_tab("/").texts(css("td a")) == ["Beco do Sol", "Travessa da Paz"]
+  })
+}
+
 fn backlogs() -> List<Backlog> {
   anonymous().send(Server.board.overview()).lanes.map(row => row.backlog)
 }
@@ -127,6 +136,44 @@ test "a lane's page lists what's waiting, earliest first, and only members can o
     member = here.davi.open_tab("/lanes/{here.sol}", browser: "davi")
     member.click("Open trench")
     expect member.texts(css("h1")) == ["Trench by the bakery"]
+  })
+}
+
+fn is_in_view(tab: BrowserTab, target: Str) -> Bool {
+  box = tab.bounding_box(target)
+  box.y >= 0.0 and box.y + box.height <= 800.0
+}
+
+test "on a phone, a lane's figure jumps past its promises to the waiting threads, every time" {
+  visit(here => {
+    id = here.bia.send(Server.threads.start(:leak, "A leak", "It smells."))
+    for _ in 0..6 {
+      _ = here.lia.send(Server.promises.make(id, "Soon.", "Mend it", march(5)))
+    }
+
+    tab = open_tab("/lanes/{here.sol}")
+    tab.resize(390, 800)
+    trench = css("#waiting strong", text: "Open trench")
+    for _ in 0..2 {
+      expect not is_in_view(tab, trench)
+
+      // This is on the number, and not on the link's own words.
+      tab.point_at(css(".figures .waiting"), 25.0, 45.0)
+      tab.pointer_down()
+      tab.pointer_up()
+      expect becomes_true(5s, () => is_in_view(tab, trench))
+      tab.scroll_by(css("html"), 0.0, -10_000.0)
+    }
+  })
+}
+
+test "the jump keeps the tab and the language, and the board's own figure leads nowhere" {
+  visit(here => {
+    tab = open_tab("/lanes/{here.sol}?show=kept&lang=pt-BR")
+    tab.click(role(:link, "Esperando uma data"))
+    expect tab.address() == "/lanes/{here.sol}?show=kept&lang=pt-BR#waiting"
+    tab.visit("/")
+    expect tab.count(css(".figures a")) == 0
   })
 }
 

@@ -47,7 +47,7 @@ view LaneScreen(id: Text, edit show: Filter = :everything) at "/lanes/{id}" in L
       }
     </div>
   </header>
-  <Figures tally={@page.tally} backlog={@page.backlog}/>
+  <Figures tally={@page.tally} backlog={@page.backlog} waiting_list="#waiting"/>
   if @page.tally.promised > 0 {
     <div class="stack summary"><Bar tally={@page.tally}/><Legend tally={@page.tally}/></div>
   }

@@ -1,4 +1,5 @@
 // The figures and the bar that sum up some promises.
+import icons { Icon }
 import messages
 import ../../src/board { Tally }
 import ../../src/problems { Backlog }
@@ -21,7 +22,8 @@ table Say                   | text: Literal? {
 
 Say is translated
 
-pub view Figures(tally: Tally, backlog: Backlog) {
+// On a page that lists the waiting threads, `waiting_list` is where their figure leads.
+pub view Figures(tally: Tally, backlog: Backlog, waiting_list: Href? = none) {
   <dl class="figures">
     <Figure
       class="kept"
@@ -46,6 +48,7 @@ pub view Figures(tally: Tally, backlog: Backlog) {
       label={say(:waiting)}
       count={backlog.count}
       about={longest_wait(backlog)}
+      link={waiting_list}
     />
   </dl>
 }
@@ -54,8 +57,18 @@ fn longest_wait(backlog: Backlog) -> Text {
   say(if backlog.longest is some(days) { :longest_wait(days) } else { :none_waiting })
 }
 
-view Figure(label: Str, count: Int, about: Str, ...div) {
-  <div ...><dt>{label}</dt><dd class="count">"{count}"</dd><dd class="muted">{about}</dd></div>
+view Figure(label: Str, count: Int, about: Str, link: Href? = none, ...div) {
+  <div ...>
+    <dt>
+      if link is some(address) {
+        <a href={address}>{label}<Icon class="screen-only" name={icons.arrow_down}/></a>
+      } else {
+        {label}
+      }
+    </dt>
+    <dd class="count">"{count}"</dd>
+    <dd class="muted">{about}</dd>
+  </div>
 }
 
 data Segment { class: Literal, label: Text, count: Int }
