@@ -6,6 +6,7 @@ import server/two_worlds
 import ./account { joined, signed_in }
 import ./closing { Round }
 import ./hiding
+import ./lane_changes { changing }
 import ./lanes { add_lane }
 import ./main { play }
 import ./neighborhood
@@ -118,6 +119,27 @@ fn start_and_vote(
   author.post_call(Server.closing.no_date_needed(Seen.of(Round { id, reopenings: 1 })))
 }
 
+test "nobody outside the forum can tell which lane a thread has been in, or who changed it"
+    with scenarios {
+  set_time_limit(5m)
+  two_worlds.run(play, worlds => {
+    here = neighborhood.settle()
+    (otto, nova) = (invited("Otto", :organizer).0, add_lane("Rua Nova"))
+    _ = worlds.secretly_either(
+      owner: here.ana,
+      outsiders: [joined("Rui"), anonymous()],
+      () => {
+        here.olga.send(changing(here.trench, here.sol, here.paz))
+        here.olga.post_call(changing(here.trench, here.paz, here.sol))
+      },
+      () => {
+        otto.send(changing(here.trench, here.sol, nova))
+        otto.post_call(changing(here.trench, nova, here.sol))
+      },
+    )
+  })
+}
+
 test "nobody outside the forum can tell what hidden words say, or who hid them" with scenarios {
   set_time_limit(5m)
   two_worlds.run(play, worlds => {
@@ -171,7 +193,7 @@ test "only an organizer withdraws an invitation, disables someone or changes the
 }
 
 const only_for_organizers = """
-  /_calls/people/* /_calls/hiding/* /_calls/lanes/* /_calls/residents/*
+  /_calls/people/* /_calls/hiding/* /_calls/lane_changes/* /_calls/lanes/* /_calls/residents/*
   except /_calls/lanes/list /_calls/residents/my_request /_calls/residents/ask
   """
 
@@ -186,6 +208,7 @@ fn set_up_users(name: Str) -> Customer {
   ((liaison, _), (leaver, leaver_id)) =
     (invited("liaison-{name}", :liaison), invited("left-{name}", :liaison))
   move_in(name, user, admin)
+  change_a_lane(name, user, admin)
   close_and_reopen(name, user)
   go_through_a_promise(name, user, liaison, admin)
   Customer {
@@ -209,6 +232,12 @@ fn move_in(name: Str, user: TestClient, admin: TestClient) {
   admin.send(Server.residents.decline(request_from(admin, name)))
   user.send(Server.residents.ask(lane_id, "House of {name}"))
   admin.send(Server.residents.let_in(request_from(admin, name)))
+}
+
+fn change_a_lane(name: Str, user: TestClient, admin: TestClient) {
+  id = user.send(Server.threads.start(:steps, "Steps of {name}", "Seen by {name}"))
+  home = copy user.send(Server.threads.one(id)).lane.id
+  admin.send(changing(id, home, add_lane("Travessa {name}")))
 }
 
 // This leaves one thread closed and one waiting, so that others can try to change each.

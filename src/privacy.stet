@@ -35,6 +35,7 @@ fn with_private_tables(take db: State, other: State) -> State {
   db.posts = copy other.posts
   db.photos = copy other.photos
   db.votes = copy other.votes
+  db.lane_changes = copy other.lane_changes
   db.usage = copy other.usage
   db
 }

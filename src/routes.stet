@@ -9,6 +9,7 @@ import ./board
 import ./closing
 import ./forum
 import ./hiding
+import ./lane_changes
 import ./lanes
 import ./people
 import ./photos
@@ -33,6 +34,7 @@ pub fn add(edit router: backend.Router) {
   closing.add_routes(edit router)
   forum.add_routes(edit router)
   hiding.add_routes(edit router)
+  lane_changes.add_routes(edit router)
   lanes.add_routes(edit router)
   people.add_routes(edit router)
   photos.add_routes(edit router)

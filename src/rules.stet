@@ -65,6 +65,16 @@ pub State is saved_state.Stored {
       tx.keeps_rule("voting leaves the record alone", voting_leaves_the_record(before, after))
     proved require separate
 
+    changed = tx.keeps_rule(
+      "only an organizer changes a thread's lane",
+      organizer_changes_lanes(before, after, tx),
+    )
+    proved require changed
+    recorded = tx.keeps_rule("each change of lane is on record", lanes_are_tracked(before, after))
+    proved require recorded
+    whole = tx.keeps_rule("a change of lane loses nothing", only_the_lane_changes(before, after))
+    proved require whole
+
     remembered =
       tx.keeps_rule("staff are remembered for good", staff_are_remembered(before, after, tx))
     proved require remembered
@@ -91,7 +101,7 @@ pub State is saved_state.Stored {
 
     // Removing a post also erases its photos and its thread's title. A proof doesn't know that they
     // all have one author, so these two are only checked.
-    tx.guard_rule("a thread is in its author's lane", threads_stay_home(before, after, tx))
+    tx.guard_rule("a thread starts in its author's lane", threads_start_home(before, after, tx))
     tx.guard_rule("a photo is its author's", photos_are_own(before, after, tx))
   }
 }
@@ -284,14 +294,14 @@ fn lane_names_differ(before: State, after: State) -> Bool {
 
 // ## The forum
 
-// Replies bring a thread up to date, and its title goes when its first post is removed. Nothing
-// else about it changes.
-fn threads_stay_home(before: State, after: State, tx: Tx) -> Bool {
+// Replies bring a thread up to date, its title goes when its first post is removed, and
+// `lanes_are_tracked` covers its lane. Nothing else about it changes.
+fn threads_start_home(before: State, after: State, tx: Tx) -> Bool {
   after.threads.all_changes(before.threads, (_, old_thread, new_thread) => {
     thread = new_thread else return false
     if old_thread is some(was) {
-      Thread { title, active_at, is_answered, .. } = thread
-      return thread == Thread { ..was, title, active_at, is_answered }
+      Thread { lane_id, title, active_at, is_answered, .. } = thread
+      return thread == Thread { ..was, lane_id, title, active_at, is_answered }
         and (title == was.title or (title is none and may_erase(before, tx, was.author_id)))
     }
 
@@ -339,14 +349,12 @@ fn may_erase(before: State, tx: Tx, author_id: Str) -> Bool {
 
 // ## Waiting for a date
 
-// A thread can't leave the board, go to another lane's count, or get an author who'd close it.
+// A thread can't leave the board, or get an author who'd close it.
 fn waits_go_on(before: State, after: State) -> Bool {
   after.threads.all_changes(before.threads, (_, old_thread, new_thread) => {
     was = old_thread else return true
     thread = new_thread else return false
-    thread.started_at == was.started_at
-      and thread.lane_id == was.lane_id
-      and thread.author_id == was.author_id
+    thread.started_at == was.started_at and thread.author_id == was.author_id
   })
 }
 
@@ -391,6 +399,46 @@ fn voting_leaves_the_record(before: State, after: State) -> Bool {
   after.votes.all_changes(before.votes, (_, _, _) => false) or record_is_untouched(before, after)
 }
 
+// ## Changing a thread's lane
+
+// A change goes at the end of its thread's for good, and says truly who made it, when, and between
+// which lanes.
+fn organizer_changes_lanes(before: State, after: State, tx: Tx) -> Bool {
+  after.lane_changes.all_changes(before.lane_changes, (key, was, row) => {
+    change = row else return false
+    was is none
+      and key.1 == before.lane_changes.count_under(key.0)
+      and is_by(tx, :organizer)
+      and change.organizer_id == tx.user_id
+      and change.at == tx.now
+      and before.threads.get(key.0)?.lane_id == change.old_lane_id
+      and after.threads.get(key.0)?.lane_id == change.new_lane_id
+      and change.new_lane_id != change.old_lane_id
+      and after.lanes.has(change.new_lane_id)
+  })
+}
+
+fn lanes_are_tracked(before: State, after: State) -> Bool {
+  after.threads.all_changes(before.threads, (id, was, thread) => {
+    if was is none or thread?.lane_id == was?.lane_id { return true }
+    next = (id, before.lane_changes.count_under(id))
+    after.lane_changes.has(next) and not before.lane_changes.has(next)
+  })
+}
+
+fn only_the_lane_changes(before: State, after: State) -> Bool {
+  if after.lane_changes.all_changes(before.lane_changes, (_, _, _) => false) { return true }
+  record_is_untouched(before, after)
+    and after.posts.all_changes(before.posts, (_, _, _) => false)
+    and after.photos.all_changes(before.photos, (_, _, _) => false)
+    and after.votes.all_changes(before.votes, (_, _, _) => false)
+    and after.residents.all_changes(before.residents, (_, _, _) => false)
+    and after.threads.all_changes(before.threads, (_, old_thread, new_thread) => {
+      (some(was), some(thread)) = (old_thread, new_thread) else return false
+      thread == Thread { ..was, lane_id: thread.lane_id }
+    })
+}
+
 // ## Writing
 
 // The rules on promises cover what a liaison writes on one. A thread that was saved with an
@@ -424,6 +472,7 @@ fn writing_is_counted(before: State, after: State, tx: Tx) -> Bool {
     and after.threads.all_changes(before.threads, (_, was, _) => was is not none or is_counted)
     and after.promises.all_changes(before.promises, (_, _, _) => is_counted)
     and after.votes.all_changes(before.votes, (_, _, _) => is_counted)
+    and after.lane_changes.all_changes(before.lane_changes, (_, _, _) => is_counted)
     and after.steps.all_changes(before.steps, (_, _, step) => {
       step?.act is some(:confirmed(_) | :disputed) or is_counted
     })

@@ -73,6 +73,9 @@ pub ThreadIndexes is store.Indexes<Text, Thread> {
   }
 }
 
+// An organizer's putting a thread in another lane.
+pub data LaneChange { organizer_id: Text, at: Moment, old_lane_id: Text, new_lane_id: Text }
+
 // What a resident says of a thread that has no promise. The first may close it, and the second
 // reopens it.
 pub type Choice = no_date_needed | still_a_problem
@@ -165,7 +168,8 @@ type ActV1 = moved(date: Date, reason: Reason) | reported(note: Note) | confirme
 // Says that some of a liaison's words are hidden from the public.
 pub data Hiding { organizer_id: Text }
 
-// How many posts, moves, reports and votes someone added on the last day that they added any.
+// How many posts, moves, reports, votes and changes of lane someone added on the last day that they
+// added any.
 pub data Usage { day: Date, writes: Int }
 
 pub type State {
@@ -186,6 +190,9 @@ pub type State {
 
   // By the thread's id and then the vote's, which puts a thread's votes in order.
   pub votes: store.Table<(Text, Text), Vote> = store.Table(),
+
+  // By the thread's id, and how many changes it had before this one.
+  pub lane_changes: store.Table<(Text, Int), LaneChange> = store.Table(),
 
   pub promises: store.Table<Text, Promise, store.InMemory, PromiseIndexes> = store.Table(),
 

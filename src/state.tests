@@ -114,7 +114,7 @@ fn thread_by(author_id: Str, lane_id: Str) -> Thread {
   Thread { lane_id, author_id, topic: :trench, title: "A trench", started_at: now, active_at: now }
 }
 
-test "a resident starts a thread in their own lane, where it stays" {
+test "a resident starts a thread in their own lane, and nobody slips it into another" {
   expect is_allowed("bia", db => db.threads.put("new", thread_by("bia", "paz")))
   expect not is_allowed("bia", db => db.threads.put("new", thread_by("bia", "sol")))
   expect not is_allowed("edu", db => db.threads.put("new", thread_by("ana", "sol")))
@@ -423,13 +423,12 @@ test "a change that hides words touches no promise or step" {
 }
 
 // Another rule would refuse these too, so this asks just the one.
-test "a thread keeps its start, its lane and its author, and is never taken away" {
+test "a thread keeps its start and its author, and is never taken away" {
   (before, trench) = (sample_state(), thread_by("ana", "sol"))
   var after = copy before
-  match each(0..4) {
+  match each(0..3) {
     0 => after.threads.put("trench", Thread { ..trench, started_at: now + 1h })
-    1 => after.threads.put("trench", Thread { ..trench, lane_id: "paz" })
-    2 => after.threads.put("trench", Thread { ..trench, author_id: "edu" })
+    1 => after.threads.put("trench", Thread { ..trench, author_id: "edu" })
     else => after.threads.remove("trench")
   }
 
@@ -510,6 +509,67 @@ test "a vote takes one of the day's writes" {
     "ana",
     db => db.votes.put(("leak", "1"), vote_by("ana")),
   )
+}
+
+fn change_by(organizer_id: Str) -> LaneChange {
+  LaneChange { organizer_id, at: now, old_lane_id: "sol", new_lane_id: "paz" }
+}
+
+fn change_lane(edit db: State, change: LaneChange, number: Int = 0) {
+  db.threads.put("trench", thread_by("ana", change.new_lane_id))
+  db.lane_changes.put(("trench", number), change)
+}
+
+test "only an organizer changes a thread's lane, which takes one of the day's writes" {
+  user = each("olga", "lia", "ana", "bia")
+  expect is_allowed(user, db => change_lane(edit db, change_by(user))) == (user == "olga")
+  expect not passes_rules(sample_state(), user, db => change_lane(edit db, change_by(user)))
+}
+
+test "a change of lane has its real author, time and lanes, which differ and exist" {
+  change = change_by("olga")
+  for forged in [
+    change_by("otto"),
+    LaneChange { ..change, at: now - 1h },
+    LaneChange { ..change, old_lane_id: "nowhere" },
+    LaneChange { ..change, new_lane_id: "nowhere" },
+    LaneChange { ..change, new_lane_id: "sol" },
+  ] {
+    expect not is_allowed("olga", db => change_lane(edit db, forged))
+  }
+
+  expect not is_allowed("olga", db => db.lane_changes.put(("trench", 0), change))
+}
+
+test "each change of lane goes at the end of its thread's, and is never changed or erased" {
+  var before = sample_state()
+  change_lane(edit before, change_by("otto"))
+  back = LaneChange { ..change_by("olga"), old_lane_id: "paz", new_lane_id: "sol" }
+  number = each(-1, 0, 1, 2)
+  expect is_allowed_in(before, "olga", db => change_lane(edit db, back, number: number))
+    == (number == 1)
+  expect not is_allowed_in(before, "olga", db => db.threads.put("trench", thread_by("ana", "sol")))
+  expect not is_allowed_in(before, "olga", db => db.lane_changes.remove(("trench", 0)))
+}
+
+// Other rules would refuse some of these too, so this asks just the one.
+test "a change of lane touches nothing else of the thread, its promises or its author's home" {
+  (before, also, moved) = (sample_state(), each(0..9), thread_by("ana", "paz"))
+  var after = copy before
+  change_lane(edit after, change_by("olga"))
+  match also {
+    1 => after.threads.put("trench", Thread { ..moved, active_at: now + 1h })
+    2 => after.threads.put("trench", Thread { ..moved, title: none })
+    3 => after.posts.put(("trench", "1"), post_by("ana", :removed_by_organizer))
+    4 => after.photos.remove("door")
+    5 => after.votes.put(("trench", "1"), vote_by("ana"))
+    6 => after.promises.put("fill", promise_by("lia", lane_id: "paz"))
+    7 => after.steps.remove(("fill", "1"))
+    8 => after.residents.put("ana", Resident { lane_id: "paz" })
+    else => {}
+  }
+
+  expect only_the_lane_changes(before, after) == (also == 0)
 }
 
 fn sample_with_usage(user_id: Str, usage: Usage) -> State {

@@ -12,6 +12,8 @@ import ./cards { Card }
 import ./closing
 import ./closing { Wait }
 import ./days { day_of }
+import ./lane_changes
+import ./lane_changes { NamedChange }
 import ./lanes
 import ./lanes { Lane }
 import ./photos
@@ -45,6 +47,7 @@ pub data Thread {
   posts: List<Post>,
   promises: List<Card>,
   wait: Wait,
+  lane_changes: List<NamedChange>,
   today: Date,
   may_promise: Bool,
   may_hide: Bool,
@@ -66,6 +69,7 @@ export query one(user: User, db: State, now: Now, id: Text) -> Thread {
     posts: db.posts.all().under(id).map(row => shown_post(db, member, row.key().1, row.value())),
     promises: promise_ids.map(promise_id => cards.card(db, member, promise_id, day_of(now))),
     wait: closing.wait_of(db, member, id, saved, day_of(now)),
+    lane_changes: lane_changes.of_thread(db, member, id),
     today: day_of(now),
     may_promise: member.role is :liaison,
     may_hide: access.may_hide(member),
@@ -87,7 +91,7 @@ fn shown_post(db: State, member: Member, id: Str, stored: Private<state.Post>) -
   }
 }
 
-// A thread is always in its author's own lane.
+// A thread starts in its author's own lane.
 export mutation start(
   user: User,
   edit db: State,

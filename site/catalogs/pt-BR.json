@@ -443,6 +443,7 @@
   "text: This thread already has a promise.": "Esta conversa já tem uma promessa.",
   "text: This thread has been removed.": "Esta conversa foi apagada.",
   "text: This thread is already closed.": "Esta conversa já está encerrada.",
+  "text: This thread is already in that lane.": "Esta conversa já está nessa viela.",
   "text: This thread is already waiting for a date.": "Esta conversa já está esperando uma data.",
   "text: This was settled over a week ago. If the problem is back, start a new thread.": "Isto foi encerrado há mais de uma semana. Se o problema voltou, comece uma nova conversa.",
   "text: Those details don't match an account.": "Esses dados não batem com nenhuma conta.",

@@ -1,0 +1,208 @@
+import calls { CallErrorKind, ExportCall }
+import tasks
+import server/scenarios { TestClient, anonymous, wait }
+import ./account { joined }
+import ./agenda
+import ./board
+import ./closing { Round }
+import ./forum
+import ./neighborhood { Neighborhood, visit }
+import ./photos { picture }
+import ./problems { Backlog }
+import ./progress { march }
+import ./promises
+import ./residents { resident_of }
+import ./threads
+
+with scenarios
+
+pub fn changing(id: Str, old_lane_id: Str, new_lane_id: Str) -> ExportCall<()> {
+  Server.lane_changes.change(Seen.of(Place { id, lane_id: old_lane_id }), new_lane_id)
+}
+
+fn Neighborhood.to_paz(self) -> ExportCall<()> { changing(@trench, @sol, @paz) }
+fn Neighborhood.back_to_sol(self) -> ExportCall<()> { changing(@trench, @paz, @sol) }
+
+fn Neighborhood.thread(self) -> threads.Thread { @ana.send(Server.threads.one(@trench)) }
+
+fn Neighborhood.saying(self) -> ExportCall<()> {
+  Server.closing.no_date_needed(Seen.of(@thread().wait.round))
+}
+
+fn Neighborhood.forum_titles(self, lane_id: Str) -> List<Text> {
+  @ana.send(Server.forum.list(lane_id, "", none)).threads.filter_map(thread => thread.title)
+}
+
+fn public_page(lane_id: Str) -> board.LaneBoard { anonymous().send(Server.board.lane(lane_id)) }
+
+// How many threads the public sees as waiting, closed and removed in a lane.
+fn counts(lane_id: Str) -> (Int, Int, Int) {
+  shown = public_page(lane_id)
+  (shown.backlog.count, shown.problems.closed, shown.problems.removed)
+}
+
+fn Neighborhood.expect_refusal(
+  self,
+  sender: TestClient,
+  call: ExportCall<()>,
+  kind: CallErrorKind,
+) {
+  before = @thread()
+  expect sender.send(call) fails e and e.kind == kind
+  expect @thread() == before
+}
+
+test "a thread that changes lane waits in the new one, from the day that it started" {
+  visit(here => {
+    eva = resident_of(here.paz, "Eva")
+    wait(24h)
+    here.lia.send(Server.threads.reply(here.trench, "We'll look into it."))
+    wait(24h * 3)
+    steps = here.davi.send(Server.threads.start(:steps, "Pipes on the steps", "Since Tuesday."))
+    wait(24h * 5)
+    here.olga.send(here.to_paz())
+    wait(24h * 16)
+
+    overview = anonymous().send(Server.board.overview())
+    expect overview.backlog == Backlog { count: 2, longest: 25 }
+    expect overview.lanes.map(row => row.backlog)
+      == [Backlog { count: 0, longest: none }, Backlog { count: 2, longest: 25 }]
+    listed = public_page(here.paz).problems.waiting
+    expect listed.map(it => (it.topic, it.started_on, it.days, it.is_answered))
+      == [(:trench, march(1), 25, true), (:steps, march(5), 21, false)]
+
+    expect eva.send(Server.agenda.mine()).waiting.map(it => it.id) == [here.trench, steps]
+    expect here.caio.send(Server.agenda.mine()).waiting.is_empty()
+    expect here.lia.send(Server.agenda.count()) == 2
+    expect here.forum_titles(each("", here.paz)) == ["Pipes on the steps", "Trench by the bakery"]
+    expect here.forum_titles(here.sol).is_empty()
+  })
+}
+
+test "it keeps its title, topic, posts and photos, and its author keeps her home" {
+  visit(here => {
+    here.ana.send(Server.photos.add(here.trench, here.thread().posts[0].id, picture()))
+    here.bia.send(Server.threads.reply(here.trench, "I nearly fell in."))
+    before = here.thread()
+    here.olga.send(here.to_paz())
+    after = here.thread()
+    expect (after.title, after.topic, after.posts) == (before.title, before.topic, before.posts)
+    expect after.lane.id == here.paz and here.ana.send(Server.account.me())?.lane?.id == here.sol
+  })
+}
+
+test "a later promise is made to the new lane, whose residents confirm it" {
+  visit(here => {
+    eva = resident_of(here.paz, "Eva")
+    wait(24h * 9)
+    here.olga.send(here.to_paz())
+    wait(48h)
+    _ = here.lia.send(Server.promises.make(here.trench, "Soon.", "Close the trench", march(19)))
+    expect here.record().days_waited == 11
+    wait(72h)
+    here.report()
+    for outsider in [copy here.ana, copy here.bia] {
+      here.expect_refusal(outsider, Server.promises.confirm(here.seen()), :forbidden)
+    }
+
+    for resident in [copy here.davi, eva] { here.confirm(resident) }
+    tally = public_page(here.paz).tally
+    expect (tally.kept, tally.kept_late, tally.moved) == (1, 0, 0)
+    expect public_page(here.sol).promises.is_empty()
+  })
+}
+
+test "an earlier promise stays overdue in its own lane, until that lane confirms it" {
+  visit(here => {
+    eva = resident_of(here.paz, "Eva")
+    here.promise_friday()
+    wait(24h * 9)
+    here.report()
+    here.confirm(here.bia)
+    before = (anonymous().send(Server.board.overview()), public_page(here.sol))
+    here.olga.send(here.to_paz())
+    expect (anonymous().send(Server.board.overview()), public_page(here.sol)) == before
+    for outsider in [copy here.davi, eva] {
+      here.expect_refusal(outsider, Server.promises.confirm(here.seen()), :forbidden)
+      here.expect_refusal(outsider, Server.promises.dispute(here.seen(), "No."), :forbidden)
+    }
+
+    expect public_page(here.sol).tally.overdue == 1 and here.caio.send(Server.agenda.count()) == 1
+    here.confirm(here.caio)
+    expect public_page(here.sol).tally.kept_late == 1 and public_page(here.paz).promises.is_empty()
+  })
+}
+
+test "only the new lane closes it, though its author still replies, and starts threads at home" {
+  visit(here => {
+    eva = resident_of(here.paz, "Eva")
+    wait(24h * 9)
+    here.olga.send(here.to_paz())
+    here.ana.send(Server.threads.reply(here.trench, "It's by the corner."))
+    for outsider in [copy here.ana, copy here.bia] {
+      here.expect_refusal(outsider, here.saying(), :forbidden)
+    }
+
+    here.davi.send(here.saying())
+    expect here.thread().wait.says == 1 and counts(here.paz) == (1, 0, 0)
+    eva.send(here.saying())
+    expect counts(here.paz) == (0, 1, 0) and counts(here.sol) == (0, 0, 0)
+    _ = here.ana.send(Server.threads.start(:leak, "A leak", "It smells."))
+    expect here.forum_titles(here.sol) == ["A leak"]
+  })
+}
+
+test "a removal is counted in the new lane, whether it comes before the change or after" {
+  visit(here => {
+    is_removed_first = each(false, true)
+    if is_removed_first { here.remove_first_post(here.ana) }
+    here.olga.send(here.to_paz())
+    if not is_removed_first { here.remove_first_post(here.ana) }
+    expect counts(here.paz) == (0, 0, 1) and counts(here.sol) == (0, 0, 0)
+    expect here.thread().lane_changes.map(it => it.new_lane) == ["Travessa da Paz"]
+  })
+}
+
+test "only an organizer changes the lane, and only to another that exists" {
+  visit(here => {
+    for outsider in [copy here.ana, copy here.davi, copy here.lia, joined("Rui")] {
+      here.expect_refusal(outsider, here.to_paz(), :forbidden)
+    }
+
+    here.expect_refusal(anonymous(), here.to_paz(), :signed_out)
+    before = here.thread()
+    for (call, why) in [
+      (changing(here.trench, here.sol, here.sol), "This thread is already in that lane."),
+      (changing(here.trench, here.sol, "nowhere"), "There's no such lane."),
+      (changing(here.trench, here.sol, ""), "There's no such lane."),
+      (changing("nothing", here.sol, here.paz), "There's no such thread."),
+    ] {
+      expect here.olga.send(call) fails e and e.message == why
+    }
+
+    expect here.thread() == before and counts(here.sol) == (1, 0, 0)
+  })
+}
+
+test "of organizers who change it at once, one does, and the others are told" {
+  visit(here => {
+    choices: List<Text> = [here.paz, lanes.add_lane("Rua Nova"), here.paz]
+    replies =
+      tasks.map(choices, lane_id => here.olga.post_call(changing(here.trench, here.sol, lane_id)))
+    expect replies.map(reply => reply.status()).sorted() == [200, 400, 400]
+    winner = replies.find_where(reply => reply.status() == 200) else never
+    expect here.thread().lane.id == choices[winner] and here.thread().lane_changes.size == 1
+  })
+}
+
+test "each change takes one of the day's 300, and a refusal takes none" {
+  visit(here => {
+    for _ in 0..298 { here.olga.send(Server.threads.reply(here.trench, "Again")) }
+    here.olga.send(here.to_paz())
+    here.expect_refusal(here.olga, here.to_paz(), :invalid)
+    here.olga.send(here.back_to_sol())
+    here.expect_refusal(here.olga, here.to_paz(), :forbidden)
+    wait(24h)
+    here.olga.send(here.to_paz())
+  })
+}
