@@ -138,7 +138,7 @@ pub fn may_vote(db: State, member: Member, id: Str, saved: Thread, choice: Choic
 pub fn check_vote(db: State, member: Member, id: Str, saved: Thread, choice: Choice) {
   // The rules would hold if every vote were refused, so this claims just when one is allowed.
   spec standing = waiting.standing(db, id, saved)
-  spec has_said = waiting.says(waiting.votes(db, id)).any(say => say.author_id == member.id)
+  spec has_said = waiting.says(waiting.counted(db, id, saved)).any(say => say.author_id == member.id)
   claim succeeds
     == (member.role is :resident
       and member.lane_id == saved.lane_id
@@ -161,7 +161,7 @@ pub fn check_vote(db: State, member: Member, id: Str, saved: Thread, choice: Cho
     (:closed, :no_date_needed) => fail calls.invalid("This thread is already closed.")
     (:waiting, :still_a_problem) => fail calls.invalid("This thread is already waiting for a date.")
     (:closed, :still_a_problem) => {}
-    (:waiting, :no_date_needed) => if waiting.says(waiting.votes(db, id))
+    (:waiting, :no_date_needed) => if waiting.says(waiting.counted(db, id, saved))
         .any(say => say.author_id == member.id) {
       fail calls.invalid("You've already said that. It takes two different residents.")
     }

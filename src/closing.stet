@@ -39,7 +39,7 @@ pub fn wait_of(db: State, member: Member, id: Str, thread: Thread, today: Date) 
     round: round(id, votes),
     standing: waiting.standing(db, id, thread),
     days: waiting.days(thread, today),
-    says: waiting.says(votes).size,
+    says: waiting.says(waiting.counted(db, id, thread)).size,
     votes: votes.map(vote => NamedVote {
       author: account.name_of(db, vote.author_id),
       day: day_of(vote.at),
@@ -59,8 +59,10 @@ export mutation reopen(user: User, edit db: State, edit tx: Tx, seen: Seen<Round
 
 fn add_vote(user: User, edit db: State, edit tx: Tx, seen: Seen<Round>, choice: Choice) {
   (member, id) = (access.member(db, user), seen.value.id)
-  access.check_vote(db, member, id, access.thread(db, member, id), choice)
+  thread = access.thread(db, member, id)
+  access.check_vote(db, member, id, thread, choice)
   seen.check_unchanged(round(id, waiting.votes(db, id)))
-  db.votes.insert((id, tx.new_id()), Vote { author_id: tx.user_id, at: tx.now, choice })
+  vote = Vote { author_id: tx.user_id, at: tx.now, choice, lane_id: thread.lane_id }
+  db.votes.insert((id, tx.new_id()), vote)
   allowance.spend(edit db, tx)
 }

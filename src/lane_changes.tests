@@ -1,4 +1,4 @@
-import calls { CallErrorKind, ExportCall }
+import calls { CallErrorKind, Edit, ExportCall }
 import tasks
 import server/scenarios { TestClient, anonymous, wait }
 import ./account { joined }
@@ -7,6 +7,7 @@ import ./board
 import ./closing { Round }
 import ./forum
 import ./neighborhood { Neighborhood, visit }
+import ./people { id_of }
 import ./photos { picture }
 import ./problems { Backlog }
 import ./progress { march }
@@ -149,6 +150,79 @@ test "only the new lane closes it, though its author still replies, and starts t
     expect counts(here.paz) == (0, 1, 0) and counts(here.sol) == (0, 0, 0)
     _ = here.ana.send(Server.threads.start(:leak, "A leak", "It smells."))
     expect here.forum_titles(here.sol) == ["A leak"]
+  })
+}
+
+test "one say from each of two lanes doesn't close it, and each counts while it's in that lane" {
+  visit(here => {
+    here.bia.send(here.saying())
+    here.olga.send(here.to_paz())
+    expect here.thread().wait.says == 0
+    here.davi.send(here.saying())
+    expect here.thread().wait.says == 1 and counts(here.paz) == (1, 0, 0)
+    here.olga.send(here.back_to_sol())
+    expect here.thread().wait.says == 1 and counts(here.sol) == (1, 0, 0)
+    here.expect_refusal(here.bia, here.saying(), :invalid)
+    here.caio.send(here.saying())
+    expect counts(here.sol) == (0, 1, 0) and here.thread().wait.votes.size == 3
+  })
+}
+
+test "an organizer can't get a thread closed by lending it to another lane" {
+  visit(here => {
+    eva = resident_of(here.paz, "Eva")
+    here.olga.send(here.to_paz())
+    for resident in [copy here.davi, eva] { resident.send(here.saying()) }
+    wait(24h * 9)
+    here.olga.send(here.back_to_sol())
+    expect public_page(here.sol).backlog == Backlog { count: 1, longest: 9 }
+  })
+}
+
+test "nor undo its own lane's closing that way, unless the other lane reopens it" {
+  visit(here => {
+    eva = resident_of(here.paz, "Eva")
+    here.ana.send(here.saying())
+    here.olga.send(here.to_paz())
+    expect counts(here.paz) == (1, 0, 0)
+    is_reopened = each(false, true)
+    if is_reopened {
+      for resident in [copy here.davi, copy eva] { resident.send(here.saying()) }
+      eva.send(Server.closing.reopen(Seen.of(here.thread().wait.round)))
+    }
+
+    here.olga.send(here.back_to_sol())
+    expect counts(here.sol) == if is_reopened { (1, 0, 0) } else { (0, 1, 0) }
+  })
+}
+
+test "a resident who moves to the thread's new lane has a say there, which counts once" {
+  visit(here => {
+    here.bia.send(here.saying())
+    here.olga.send(here.to_paz())
+    _ = here.olga.send(Server.residents.place(id_of(here.olga, "Bia"), Edit.of(here.sol, here.paz)))
+    here.bia.send(here.saying())
+    expect here.thread().wait.says == 1 and counts(here.paz) == (1, 0, 0)
+  })
+}
+
+test "a say or a promise that's sent during a change belongs to one lane or the other" {
+  visit(here => {
+    (saying, is_change_first) = (here.saying(), each(true, false))
+    promising = Server.promises.make(here.trench, "Soon.", "Close the trench", march(5))
+    is_promise = each(false, true)
+    replies = tasks.map_index(2, i => if (i == 0) == is_change_first {
+      here.olga.post_call(here.to_paz())
+    } else if is_promise {
+      here.lia.post_call(promising)
+    } else {
+      here.ana.post_call(saying)
+    })
+
+    expect replies[if is_change_first { 0 } else { 1 }].status() == 200
+    expect counts(here.paz) == (Int(not is_promise), 0, 0) and counts(here.sol) == (0, 0, 0)
+    expect public_page(here.sol).tally.promised + public_page(here.paz).tally.promised
+      == Int(is_promise)
   })
 }
 

@@ -372,8 +372,9 @@ fn votes_are_signed(before: State, after: State, tx: Tx) -> Bool {
 }
 
 fn lane_votes(before: State, after: State, tx: Tx) -> Bool {
-  after.votes.all_changes(before.votes, (key, _, _) => {
-    before.threads.get(key.0) is some(thread) and speaks_for(before, tx, thread.lane_id)
+  after.votes.all_changes(before.votes, (key, _, vote) => {
+    thread = before.threads.get(key.0) else return false
+    speaks_for(before, tx, thread.lane_id) and vote?.lane_id == thread.lane_id
   })
 }
 
@@ -383,8 +384,8 @@ fn votes_come_in_turn(before: State, after: State) -> Bool {
     thread = before.threads.get(key.0) else return false
     standing = waiting.standing(before, key.0, thread)
     if cast.choice is :still_a_problem { return standing is :closed }
-    standing is :waiting
-      and waiting.says(waiting.votes(before, key.0)).all(say => say.author_id != cast.author_id)
+    earlier = waiting.counted(before, key.0, thread)
+    standing is :waiting and waiting.says(earlier).all(say => say.author_id != cast.author_id)
   })
 }
 

@@ -80,7 +80,9 @@ pub data LaneChange { organizer_id: Text, at: Moment, old_lane_id: Text, new_lan
 // reopens it.
 pub type Choice = no_date_needed | still_a_problem
 
-pub data Vote { author_id: Text, at: Moment, choice: Choice }
+// `lane_id` is the lane that its thread was in. It's only none in votes from before that could
+// change, which were given in their thread's first lane.
+pub data Vote { author_id: Text, at: Moment, choice: Choice, lane_id: Text? }
 
 // A post that's taken down leaves a mark, so that nobody's words can vanish unnoticed.
 pub type Body = written(Message) | removed_by_author | removed_by_organizer

@@ -446,7 +446,7 @@ test "only a liaison marks a thread as answered, and nobody takes that back" {
 }
 
 fn vote_by(author_id: Str, choice: Choice = :no_date_needed) -> Vote {
-  Vote { author_id, at: now, choice }
+  Vote { author_id, at: now, choice, lane_id: "sol" }
 }
 
 // This adds Caio's thread "leak", which has no promise, and its votes under "1", "2" and so on.
@@ -466,6 +466,26 @@ test "only its lane's residents close or reopen a thread, and never staff" {
   expect may_vote(sample_with_votes([]), user, vote_by(user)) == (user == "ana")
   expect may_vote(sample_with_votes([vote_by("caio")]), user, vote_by(user, :still_a_problem))
     == (user == "ana")
+}
+
+test "a vote says which lane it was given in" {
+  lane_id = each(some(Text("sol")), some(Text("paz")), none)
+  expect may_vote(sample_with_votes([]), "ana", Vote { ..vote_by("ana"), lane_id })
+    == (lane_id == "sol")
+}
+
+test "a say that was saved without a lane counts in its thread's first lane, and in no other" {
+  var db = sample_with_votes([Vote { ..vote_by("caio"), lane_id: none }])
+  route: List<Text> = ["sol", "paz", "nova", "sol", "paz"]
+  for i, lane_id in route {
+    if i > 0 {
+      change = LaneChange { ..change_by("olga"), old_lane_id: route[i - 1], new_lane_id: lane_id }
+      db.lane_changes.insert(("leak", i - 1), change)
+    }
+
+    expect (waiting.standing(db, "leak", thread_by("caio", lane_id)) is :closed)
+      == (lane_id == "sol")
+  }
 }
 
 test "a vote has its real author and time, goes at the end, and is never changed or erased" {

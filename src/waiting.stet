@@ -10,11 +10,11 @@ pub fn standing(db: State, id: Str, thread: Thread) -> Standing {
   claim (result is :promised) == any key: Text { db.promises.row(key)?.thread_id == id }
   claim (result is :removed) == (result is not :promised and thread.title is none)
   claim (result is :closed)
-    == (result is not :promised | :removed and is_closed(thread.author_id, votes(db, id)))
+    == (result is not :promised | :removed and is_closed(thread.author_id, counted(db, id, thread)))
 
   if db.promises.count_by(it => it.thread, id) > 0 { return :promised }
   if thread.title is none { return :removed }
-  if is_closed(thread.author_id, votes(db, id)) { :closed } else { :waiting }
+  if is_closed(thread.author_id, counted(db, id, thread)) { :closed } else { :waiting }
 }
 
 // They're oldest first.
@@ -25,6 +25,20 @@ pub fn votes(db: State, id: Str) -> List<Vote> {
   rows = db.votes.all().under(id).to_list()
   proof same_members_sorted(rows, saved, (a, b) => a.0 < b.0)
   rows.map(row => row.1)
+}
+
+// Only a thread's own lane can close it, so this leaves out the says that were given in any other.
+pub fn counted(db: State, id: Str, thread: Thread) -> List<Vote> {
+  votes(db, id).filter(vote => {
+    vote.choice is :still_a_problem or lane_of(db, id, thread, vote) == thread.lane_id
+  })
+}
+
+// The lane in which a vote was given.
+pub fn lane_of(db: State, id: Str, thread: Thread, vote: Vote) -> Text {
+  if vote.lane_id is some(lane_id) { return lane_id }
+  first_change = db.lane_changes.get((id, 0)) else return thread.lane_id
+  first_change.old_lane_id
 }
 
 fn is_closed(author_id: Str, cast: [Vote]) -> Bool {
