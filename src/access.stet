@@ -128,6 +128,8 @@ pub fn own_lane(member: Member) -> Text {
   member.lane_id else fail calls.forbidden("Only residents start threads.")
 }
 
+pub fn may_change_lane(member: Member) -> Bool { member.role is :organizer }
+
 // ## Closing and reopening
 
 pub fn may_vote(db: State, member: Member, id: Str, saved: Thread, choice: Choice) -> Bool {

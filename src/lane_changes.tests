@@ -1,13 +1,14 @@
 import calls { CallErrorKind, Edit, ExportCall }
 import tasks
-import server/scenarios { TestClient, anonymous, wait }
+import test_tabs { BrowserTab, css, open_tab, role }
+import server/scenarios { TestClient, anonymous, becomes_true, kill, start, wait }
 import ./account { joined }
 import ./agenda
 import ./board
 import ./closing { Round }
 import ./forum
 import ./neighborhood { Neighborhood, visit }
-import ./people { id_of }
+import ./people { id_of, invited }
 import ./photos { picture }
 import ./problems { Backlog }
 import ./progress { march }
@@ -278,5 +279,120 @@ test "each change takes one of the day's 300, and a refusal takes none" {
     here.expect_refusal(here.olga, here.to_paz(), :forbidden)
     wait(24h)
     here.olga.send(here.to_paz())
+  })
+}
+
+// ## On the page
+
+fn Neighborhood.open_thread(self, client: TestClient, browser: Str) -> BrowserTab {
+  client.open_tab("/threads/{@trench}", browser: browser)
+}
+
+fn Neighborhood.choose(self, organizer: TestClient, lane: Str) {
+  tab = @open_thread(organizer, "olga")
+  tab.click("Change lane")
+  tab.type("New lane", lane)
+  tab.click("Change it")
+  expect tab.texts(css(".thread-heading a")) == [lane] and tab.count(css("dialog")) == 0
+  tab.close()
+}
+
+test "an organizer changes the lane and changes it back, and members see both for good"
+    with test_tabs {
+  visit(here => {
+    olga = invited("Olga", :organizer).0
+    wait(24h * 9)
+    here.choose(olga, "Travessa da Paz")
+    wait(48h)
+    here.choose(olga, "Beco do Sol")
+    kill()
+    start([])
+    wait(24h * 14)
+    expect public_page(here.sol).backlog == Backlog { count: 1, longest: 25 }
+    expect counts(here.paz) == (0, 0, 0)
+
+    if each(false, true) { here.remove_first_post(here.ana) }
+    expect here.open_thread(here.davi, "davi").texts(css(".lane-changes li > *")) == [
+      "3/10/27",
+      "Olga changed the lane from Beco do Sol to Travessa da Paz.",
+      "3/12/27",
+      "Olga changed the lane from Travessa da Paz to Beco do Sol.",
+    ]
+  })
+}
+
+test "nobody else is offered the button" with test_tabs {
+  visit(here => {
+    others = [copy here.ana, copy here.davi, copy here.lia]
+    tab = here.open_thread(others[each(0..3)], "other")
+    expect tab.is_visible("Trench by the bakery") and not tab.is_visible("Change lane")
+    expect tab.count(css(".lane-changes")) == 0
+  })
+}
+
+test "the dialog offers the other lanes, and stops a choice that another change has overtaken"
+    with test_tabs {
+  visit(here => {
+    _ = lanes.add_lane("Rua Nova")
+    tab = here.open_thread(here.olga, "olga")
+    tab.click("Change lane")
+    expect tab.texts(css("option")) == ["Choose…", "Rua Nova", "Travessa da Paz"]
+    tab.type("New lane", "Rua Nova")
+    here.olga.send(here.to_paz())
+    expect becomes_true(15s, () => tab.has_text(css("dialog"), "is in Travessa da Paz"))
+    tab.click("Change it")
+    expect tab.has_text(role(:alert), "changed") and here.thread().lane.id == here.paz
+    tab.click("Change it")
+    expect here.thread().lane.name == "Rua Nova"
+  })
+}
+
+test "the new lane's page, sheet and summary have it, and outsiders aren't told why"
+    with test_tabs {
+  visit(here => {
+    wait(24h * 9)
+    invited("Olga", :organizer).0.send(here.to_paz())
+    tab = if each(true, false) { joined("Rui").open_tab("/for-you") } else { open_tab("/for-you") }
+    for path in [
+      "/",
+      "/threads/{here.trench}",
+      "/forum",
+      "/lanes/{here.sol}",
+      "/lanes/{here.paz}",
+    ] {
+      tab.visit(path)
+    }
+
+    for secret in ["Olga", "Ana", "bakery", "old_lane"] {
+      expect not tab.received_text().contains(secret)
+    }
+
+    tab.click("Copy a summary")
+    expect tab.copied()?.contains("Waiting for a date: 1, the longest for 9 days") == true
+    tab.set_printing(true)
+    expect tab.texts(css("#waiting li :is(strong, .badge)"))
+      == ["Open trench", "Waiting 9 days for a date"]
+  })
+}
+
+test "it fits a phone in either language, even with a lane of 60 W's" with test_tabs {
+  visit(here => {
+    name = "W".repeat(60)
+    _ = lanes.add_lane(lanes.LaneName.of(name) else never)
+    (language, labels, line) = each(
+      ("en", ["Change lane", "New lane", "Change it"], "changed the lane from"),
+      ("pt-BR", ["Mudar a viela", "Nova viela", "Mudar"], "mudou a viela de"),
+    )
+    tab = here.olga.open_tab("/threads/{here.trench}?lang={language}")
+    tab.resize(390, 800)
+    for lane in [copy name, Text("Beco do Sol")] {
+      tab.click(role(:button, labels[0]))
+      tab.type(labels[1], lane)
+      expect not tab.overflows_horizontally(css("html, dialog, form"))
+      tab.click(role(:button, labels[2]))
+      expect not tab.overflows_horizontally(css("html, hgroup, li, p"))
+    }
+
+    expect tab.has_text(css(".lane-changes li:last-child"), "{line} {name}")
   })
 }

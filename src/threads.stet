@@ -51,6 +51,7 @@ pub data Thread {
   today: Date,
   may_promise: Bool,
   may_hide: Bool,
+  may_change_lane: Bool,
 }
 
 export query one(user: User, db: State, now: Now, id: Text) -> Thread {
@@ -73,6 +74,7 @@ export query one(user: User, db: State, now: Now, id: Text) -> Thread {
     today: day_of(now),
     may_promise: member.role is :liaison,
     may_hide: access.may_hide(member),
+    may_change_lane: access.may_change_lane(member),
   }
 }
 

@@ -107,6 +107,12 @@
   "site/src/hidden_words.Say.show_them: Show them": "Mostrar",
   "site/src/hidden_words.Say.show_these: Show to the public: {words}": "Mostrar ao público: {words}",
   "site/src/hidden_words.Say.sure: Put these words back on the public board?": "Colocar este texto de volta no painel público?",
+  "site/src/lane_change_views.Say.change_it: Change it": "Mudar",
+  "site/src/lane_change_views.Say.change_lane: Change lane": "Mudar a viela",
+  "site/src/lane_change_views.Say.changed_it: {name} changed the lane from {old_lane} to {new_lane}.": "{name} mudou a viela de {old_lane} para {new_lane}.",
+  "site/src/lane_change_views.Say.new_lane: New lane": "Nova viela",
+  "site/src/lane_change_views.Say.now_in: This thread is in {lane}. The change will show in it, with your name.": "Esta conversa está em {lane}. A mudança vai aparecer nela, com o seu nome.",
+  "site/src/lane_change_views.Say.story: Changes of lane": "Mudanças de viela",
   "site/src/lane_problems.Say.answered: The project has replied": "O projeto já respondeu",
   "site/src/lane_problems.Say.none_waiting: No thread is waiting for a date.": "Nenhuma conversa está esperando data.",
   "site/src/lane_problems.Say.others: Threads closed by residents: {closed}. Threads removed: {removed}.": "Conversas encerradas pelos moradores: {closed}. Conversas apagadas: {removed}.",

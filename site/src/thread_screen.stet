@@ -3,6 +3,7 @@ import messages
 import ../../src/threads
 import ./hidden_words
 import ./hidden_words { HideButton }
+import ./lane_change_views { LaneChanges }
 import ./layout { Layout }
 import ./post_view { PostView }
 import ./promise_actions { FormDialog, OpenForm, PromiseActions }
@@ -62,6 +63,7 @@ view ThreadScreen(id: Text) at "/threads/{id}" in Layout {
         </PromiseView>
       }
       <WaitView wait={@thread.wait}/>
+      <LaneChanges thread={@thread}/>
     </aside>
     <div class="stack">
       for post in @thread.posts[1..] { <PostView post={post} thread={@thread}/> }
