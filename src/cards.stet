@@ -3,6 +3,8 @@ import time { Date }
 import ./access
 import ./access { Action, Member }
 import ./account
+import ./lanes
+import ./lanes { Lane }
 import ./progress { History }
 import ./records
 import ./records { Record }
@@ -17,9 +19,11 @@ pub data HiddenWords { text: Text, organizer: Text }
 // `authors` has a name for each of the record's events. `needs_answer` says that the lane is
 // checking the work, and this member has yet to say. It has a `week` if it's kept and this member
 // may still dispute it. `hidden` has the words that the record leaves out, by their line.
+// `thread_lane` isn't the record's lane if an organizer has since put the thread in another.
 pub data Card {
   key id: Text,
   record: Record,
+  thread_lane: Lane,
   liaison: Text,
   authors: List<Text>,
   actions: List<Action>,
@@ -32,10 +36,12 @@ pub fn card(db: State, member: Member, id: Str, today: Date) -> Card {
   claim result.record.version.id == id and result.record.is_true(db, today)
 
   history = records.history(db, id) else panic("a promise is never removed")
+  thread = db.threads.get(history.promise.thread_id) else panic("a thread stays for good")
   actions = Action.all.filter(action => access.may(db, member, history, action, today))
   Card {
     id,
     record: records.of(db, id, history, today),
+    thread_lane: lanes.known(db, thread.lane_id),
     liaison: account.name_of(db, history.promise.liaison_id),
     authors: history.steps.map(step => account.name_of(db, step.author_id)),
     needs_answer: history.stage() is :reported and actions.has(:confirm),

@@ -8,6 +8,7 @@ import ./access { Member }
 import ./account
 import ./allowance
 import ./days { day_of }
+import ./lanes
 import ./state { Choice, State, Thread, Vote }
 import ./waiting
 import ./waiting { Standing }
@@ -20,7 +21,8 @@ fn round(id: Str, votes: [Vote]) -> Round {
   Round { id, reopenings: votes.count(vote => vote.choice is :still_a_problem) }
 }
 
-pub data NamedVote { author: Text, day: Date, choice: Choice }
+// `other_lane` names the lane in which a say was given, if the thread isn't there now.
+pub data NamedVote { author: Text, day: Date, choice: Choice, other_lane: Text? }
 
 // A thread's wait as members see it. `days` and `says` only matter while it's waiting, and
 // `offered` is the vote that this member may give.
@@ -44,9 +46,15 @@ pub fn wait_of(db: State, member: Member, id: Str, thread: Thread, today: Date) 
       author: account.name_of(db, vote.author_id),
       day: day_of(vote.at),
       choice: vote.choice,
+      other_lane: other_lane(db, id, thread, vote),
     }),
     offered: Choice.all.first_where(choice => access.may_vote(db, member, id, thread, choice)),
   }
+}
+
+fn other_lane(db: State, id: Str, thread: Thread, vote: Vote) -> Text? {
+  if waiting.counts(db, id, thread, vote) { return none }
+  Text(lanes.known(db, waiting.lane_of(db, id, thread, vote)).name)
 }
 
 export mutation no_date_needed(user: User, edit db: State, edit tx: Tx, seen: Seen<Round>) {

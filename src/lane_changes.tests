@@ -347,6 +347,46 @@ test "the dialog offers the other lanes, and stops a choice that another change 
   })
 }
 
+test "the organizer is warned that a promise stays behind, and members see whose it is"
+    with test_tabs {
+  visit(here => {
+    here.promise_friday()
+    tab = here.open_thread(here.olga, "olga")
+    tab.click("Change lane")
+    expect tab.has_text(css("dialog .alert"), "stay with their lane")
+    tab.type("New lane", "Travessa da Paz")
+    tab.click("Change it")
+    _ = here.lia.send(Server.promises.make(here.trench, "And then.", "Sweep up", march(9)))
+
+    mark = "This was promised to Beco do Sol. It's counted there, and only that lane's residents can confirm it."
+    expect here.open_thread(here.davi, "davi").texts(css(".promise :is(h3, .other-lane)"))
+      == ["Close the trench", mark, "Sweep up"]
+    expect here.bia.open_tab("/for-you", browser: "bia").texts(css("#owed :is(h3, .other-lane, a)"))
+      == ["Close the trench", mark, "Open the thread in Travessa da Paz"]
+  })
+}
+
+test "likewise of a say, which stays in the thread" with test_tabs {
+  visit(here => {
+    here.ana.send(here.saying())
+    tab = here.open_thread(here.olga, "olga")
+    tab.click("Change lane")
+    expect tab.has_text(css("dialog .alert"), "only counts in the lane where it was said")
+    tab.type("New lane", "Travessa da Paz")
+    tab.click("Change it")
+
+    neighbor = here.open_thread(here.davi, "davi")
+    neighbor.click(role(:button, "No date needed"))
+    expect neighbor.texts(css(".wait :is(.badge, li p, li small)")) == [
+      "Waiting 0 days for a date",
+      "No date needed: 1 of 2",
+      "Ana said that it needs no date.",
+      "That was in Beco do Sol, so it doesn't count in this lane.",
+      "Davi said that it needs no date.",
+    ]
+  })
+}
+
 test "the new lane's page, sheet and summary have it, and outsiders aren't told why"
     with test_tabs {
   visit(here => {

@@ -29,9 +29,11 @@ pub fn votes(db: State, id: Str) -> List<Vote> {
 
 // Only a thread's own lane can close it, so this leaves out the says that were given in any other.
 pub fn counted(db: State, id: Str, thread: Thread) -> List<Vote> {
-  votes(db, id).filter(vote => {
-    vote.choice is :still_a_problem or lane_of(db, id, thread, vote) == thread.lane_id
-  })
+  votes(db, id).filter(vote => counts(db, id, thread, vote))
+}
+
+pub fn counts(db: State, id: Str, thread: Thread, vote: Vote) -> Bool {
+  vote.choice is :still_a_problem or lane_of(db, id, thread, vote) == thread.lane_id
 }
 
 // The lane in which a vote was given.

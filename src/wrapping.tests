@@ -5,6 +5,7 @@ import server/scenarios { TestClient, anonymous, checkpoint, wait }
 import ./account { UserName, mailed_code, signed_in }
 import ./closing { Round }
 import ./hiding
+import ./lane_changes { changing }
 import ./lanes { LaneName, add_lane }
 import ./main { play }
 import ./people
@@ -95,6 +96,9 @@ test "every screen and dialog fits, when all that anyone has typed is one long w
     (resident, newcomer) = (long_named("m", :resident, lane_id: lane), long_named("n", :resident))
     (liaison, organizer) = (long_named("w", :liaison), long_named("o", :organizer))
     thread = long_thread(resident, long_named("v", :resident, lane_id: lane), liaison, organizer)
+
+    // Its promises and its say are then marked with the lane that it has left.
+    organizer.send(changing(thread, lane, add_lane(LaneName.of("M".repeat(60)) else never)))
     for asker in [copy resident, copy newcomer] {
       asker.send(Server.residents.ask(lane, Address.of(word(200)) else never))
     }
@@ -111,6 +115,7 @@ test "every screen and dialog fits, when all that anyone has typed is one long w
       (copy resident, "/threads/{thread}", "No, it isn't"),
       (copy liaison, "/for-you", "Report it done"),
       (copy liaison, "/threads/{thread}", "Move the date"),
+      (copy organizer, "/threads/{thread}", "Change lane"),
       (copy organizer, "/for-you", css(".newcomers li:first-child button:last-child")),
       (copy organizer, "/organize/lanes", "Rename {word(60)}"),
       (copy organizer, "/people", "Invite someone"),

@@ -110,8 +110,11 @@
   "site/src/lane_change_views.Say.change_it: Change it": "Mudar",
   "site/src/lane_change_views.Say.change_lane: Change lane": "Mudar a viela",
   "site/src/lane_change_views.Say.changed_it: {name} changed the lane from {old_lane} to {new_lane}.": "{name} mudou a viela de {old_lane} para {new_lane}.",
+  "site/src/lane_change_views.Say.made_to: This was promised to {lane}. It's counted there, and only that lane's residents can confirm it.": "Isto foi prometido para {lane}. Conta lá, e só quem mora nessa viela pode confirmar.",
   "site/src/lane_change_views.Say.new_lane: New lane": "Nova viela",
   "site/src/lane_change_views.Say.now_in: This thread is in {lane}. The change will show in it, with your name.": "Esta conversa está em {lane}. A mudança vai aparecer nela, com o seu nome.",
+  "site/src/lane_change_views.Say.promises_stay: Promises that have already been made stay with their lane, and only its residents can confirm them.": "As promessas já feitas ficam na viela delas, e só quem mora lá pode confirmar.",
+  "site/src/lane_change_views.Say.says_stay: “No date needed” only counts in the lane where it was said, so this may change whether the thread is waiting for a date.": "“Não precisa de data” só vale na viela em que foi dito, então a conversa pode voltar a esperar data, ou deixar de esperar.",
   "site/src/lane_change_views.Say.story: Changes of lane": "Mudanças de viela",
   "site/src/lane_problems.Say.answered: The project has replied": "O projeto já respondeu",
   "site/src/lane_problems.Say.none_waiting: No thread is waiting for a date.": "Nenhuma conversa está esperando data.",
@@ -316,6 +319,7 @@
   "site/src/wait_view.Say.how_to_reopen: Reopening it puts it back on the public board. Your name will show here.": "Ao reabrir, ela volta para o painel público. Seu nome vai aparecer aqui.",
   "site/src/wait_view.Say.reopen: Still a problem": "O problema continua",
   "site/src/wait_view.Say.reopened_it: {name} said that it's still a problem.": "{name} disse que o problema continua.",
+  "site/src/wait_view.Say.said_in: That was in {lane}, so it doesn't count in this lane.": "Isso foi em {lane}, então não vale nesta viela.",
   "site/src/wait_view.Say.said_it: {name} said that it needs no date.": "{name} disse que não precisa de data.",
   "site/src/wait_view.Say.says: No date needed: {count} of 2": "Não precisa de data: {count} de 2",
   "site/src/wait_view.Say.story: What the lane has said": "O que a viela disse",

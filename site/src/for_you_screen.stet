@@ -8,6 +8,7 @@ import ../../src/forum { ListedThread }
 import ../../src/lanes
 import ../../src/residents
 import ./forum_screens { ReportLink }
+import ./lane_change_views { OtherLaneMark }
 import ./lane_request { LaneRequest }
 import ./layout { Layout }
 import ./newcomers { Newcomers }
@@ -154,6 +155,7 @@ view Promises(
       if cards.is_empty() { <p class="empty">{empty}</p> }
       for card in cards {
         <PromiseView record={card.record} hidden={card.hidden.get(0)}>
+          <OtherLaneMark card={card}/>
           if card.week is some(week) {
             <div class="week">
               <p>{say(:kept_by(week.kept_by.0, week.kept_by.1))}</p>
@@ -161,7 +163,7 @@ view Promises(
             </div>
           }
           <PromiseActions card={card} today={today} on.open={on.open(value)}/>
-          <a href="/threads/{card.record.thread_id}">{say(:thread_in(card.record.lane.name))}</a>
+          <a href="/threads/{card.record.thread_id}">{say(:thread_in(card.thread_lane.name))}</a>
         </PromiseView>
       }
     </div>

@@ -1,8 +1,9 @@
-// A thread's changes of lane, and the dialog in which an organizer makes one.
+// A thread's changes of lane, the dialog in which an organizer makes one, and what stays behind.
 import calls
 import icons { Icon }
 import messages
 import widgets/dialog
+import ../../src/cards { Card }
 import ../../src/lane_changes { Place }
 import ../../src/lanes
 import ../../src/threads { Thread }
@@ -13,6 +14,9 @@ table Say                                                 | text: Literal? {
   changed_it(name: Text, old_lane: Text, new_lane: Text) | `{name} changed the lane from {old_lane} to {new_lane}.`
   change_lane                                             | `Change lane`
   now_in(lane: Text)                                      | `This thread is in {lane}. The change will show in it, with your name.`
+  promises_stay | `Promises that have already been made stay with their lane, and only its residents can confirm them.`
+  says_stay | `“No date needed” only counts in the lane where it was said, so this may change whether the thread is waiting for a date.`
+  made_to(lane: Text) | `This was promised to {lane}. It's counted there, and only that lane's residents can confirm it.`
   new_lane                                                | `New lane`
   choose                                                  | `Choose…`
   change_it                                               | `Change it`
@@ -64,10 +68,22 @@ view LaneDialog(thread: Thread, on.close) {
           }
         </select>
       </label>
+      if not thread.promises.is_empty() {
+        <p class="alert warning">{say(:promises_stay)}</p>
+      } else if thread.wait.standing is :waiting | :closed and not thread.wait.votes.is_empty() {
+        <p class="alert warning">{say(:says_stay)}</p>
+      }
       <footer>
         <button type="button" on.click={on.close()}>{say(:cancel)}</button>
         <button class="primary">{say(:change_it)}</button>
       </footer>
     </form>
   </dialog.Dialog>
+}
+
+// This draws nothing while the promise's thread is in the lane that it was made to.
+pub view OtherLaneMark(card: Card) {
+  if card.record.lane.id != card.thread_lane.id {
+    <p class="alert other-lane">{say(:made_to(card.record.lane.name))}</p>
+  }
 }

@@ -3,7 +3,7 @@ import messages
 import ../../src/threads
 import ./hidden_words
 import ./hidden_words { HideButton }
-import ./lane_change_views { LaneChanges }
+import ./lane_change_views { LaneChanges, OtherLaneMark }
 import ./layout { Layout }
 import ./post_view { PostView }
 import ./promise_actions { FormDialog, OpenForm, PromiseActions }
@@ -44,6 +44,7 @@ view ThreadScreen(id: Text) at "/threads/{id}" in Layout {
       if @thread.promises.is_empty() { <p class="empty">{say(:no_promise)}</p> }
       for card in @thread.promises {
         <PromiseView record={card.record} hidden={card.hidden.get(0)}>
+          <OtherLaneMark card={card}/>
           if @thread.may_hide {
             <HideButton
               promise_id={card.id}
