@@ -9,6 +9,7 @@ import ./board
 import ./board { Tally }
 import ./closing { Round }
 import ./hiding
+import ./lane_changes { changing }
 import ./neighborhood { Neighborhood, visit }
 import ./people
 import ./people { id_of }
@@ -27,7 +28,8 @@ type Person = ana | bia | caio | davi | lia
 type Given = report_day | next_day | today | before_report | tomorrow | not_asked
 
 // Each lane has one promise. In `all_confirm` everyone tries to, so that stories often get one
-// kept.
+// kept. `change_lane` puts that promise's thread in the other lane, which means nothing to a
+// Pledge.
 type Event =
   | move(Person, Lane)
   | report(Person, Lane)
@@ -37,6 +39,7 @@ type Event =
   | all_confirm(Lane, Given)
   | hide(Lane)
   | show(Lane)
+  | change_lane(Lane)
   | hire(Person)
   | step_down(Person)
   | place(Person, Lane)
@@ -218,6 +221,11 @@ fn Both.play(edit self, event: Event) {
       @here.olga.send(Server.hiding.show(@promise_ids[Int(lane)], 0))
       @model.pledges[Int(lane)].is_hidden = false
     }
+    :change_lane(lane) => {
+      id = copy anonymous().send(Server.board.lane(@lane_id(lane))).promises[0].thread_id
+      now_in = copy @here.olga.send(Server.threads.one(id)).lane.id
+      @here.olga.send(changing(id, now_in, if now_in == @here.sol { @here.paz } else { @here.sol }))
+    }
     :hire(person) => {
       @here.olga.send(Server.people.set_role(id_of(@here.olga, person.name), :liaison))
       @model.people[Int(person)] = Neighbor { lane: none, is_liaison: true, has_been_staff: true }
@@ -331,6 +339,7 @@ type ThreadEvent =
   | reply(Person)
   | remove_it
   | promise_it
+  | put_in(Lane)
   | hire(Person)
   | step_down(Person)
   | place(Person, Lane)
@@ -339,39 +348,54 @@ type ThreadEvent =
 
 type ThreadStory = List<ThreadEvent> where it.size <= 24
 
-// `waits` has what each of its promises says that it waited.
+// `promises` has the lane that each was made to, and what it says that it waited. `closed_by` has
+// the lanes that say that it needs no date, and `route` each lane that it has been put in.
 data Leak {
-  waits: List<Int?> = [],
+  lane: Lane = :sol,
+  route: List<Lane> = [],
+  promises: List<(Lane, Int?)> = [],
   is_removed: Bool = false,
-  is_closed: Bool = false,
+  closed_by: List<Lane> = [],
   is_answered: Bool = false,
   reopenings: Int = 0,
-  sayers: List<Person> = [],
+  sayers: List<(Lane, Person)> = [],
   votes: Int = 0,
 }
 
 fn Leak.standing(self) -> Standing {
-  if not @waits.is_empty() { return :promised }
+  if not @promises.is_empty() { return :promised }
   if @is_removed { return :removed }
-  if @is_closed { :closed } else { :waiting }
+  if @closed_by.has(@lane) { :closed } else { :waiting }
 }
 
-// This and the next return whether it's allowed.
+fn Leak.says(self) -> Int { @sayers.count(sayer => sayer.0 == @lane) }
+
+// This and the next two return whether it's allowed.
 fn Leak.say(edit self, person: Person, neighbor: Neighbor) -> Bool {
-  if neighbor.lane != :sol or neighbor.has_been_staff { return false }
-  if @standing() is not :waiting or @sayers.has(person) { return false }
-  @sayers.push(person)
+  if neighbor.lane != @lane or neighbor.has_been_staff { return false }
+  if @standing() is not :waiting or @sayers.has((@lane, person)) { return false }
+  @sayers.push((@lane, person))
   @votes += 1
-  @is_closed = @sayers.size == 2 or (person is :ana and @reopenings == 0)
+  if @says() == 2 or (person is :ana and @reopenings == 0) { @closed_by.push(@lane) }
   true
 }
 
 fn Leak.reopen(edit self, neighbor: Neighbor) -> Bool {
-  if neighbor.lane != :sol or neighbor.has_been_staff or @standing() is not :closed { return false }
+  if neighbor.lane != @lane or neighbor.has_been_staff or @standing() is not :closed {
+    return false
+  }
+
   @sayers.clear()
   @votes += 1
   @reopenings += 1
-  @is_closed = false
+  @closed_by.clear()
+  true
+}
+
+fn Leak.put_in(edit self, lane: Lane) -> Bool {
+  if lane == @lane { return false }
+  @lane = lane
+  @route.push(lane)
   true
 }
 
@@ -395,7 +419,12 @@ fn Both.play_in(edit self, id: Str, edit leak: Leak, event: ThreadEvent) {
     :promise_it => if @model.people[Int(Person.lia)].is_liaison {
       date = march(1).plus_days(200) else never
       _ = @clients[Int(Person.lia)].send(Server.promises.make(id, "Soon.", "Mend it", date))
-      leak.waits.push(if leak.waits.is_empty() { @model.today - 1 } else { none })
+      waited: Int? = if leak.promises.is_empty() { @model.today - 1 } else { none }
+      leak.promises.push((leak.lane, waited))
+    }
+    :put_in(lane) => {
+      outcome = @here.olga.post_call(changing(id, @lane_id(leak.lane), @lane_id(lane)))
+      expect outcome.status() == if leak.put_in(lane) { 200 } else { 400 }
     }
     :hire(person) => @play(:hire(person))
     :step_down(person) => @play(:step_down(person))
@@ -406,28 +435,40 @@ fn Both.play_in(edit self, id: Str, edit leak: Leak, event: ThreadEvent) {
 }
 
 fn Both.compare_waits(self, id: Str, leak: Leak) {
-  (standing, days) = (leak.standing(), @model.today - 1)
-  is_waiting = standing is :waiting
-  backlog = Backlog { count: Int(is_waiting), longest: if is_waiting { days } else { none } }
+  is_waiting = leak.standing() is :waiting
   overview = anonymous().send(Server.board.overview())
-  expect overview.backlog == backlog and overview.lanes[0].backlog == backlog
-
-  shown = anonymous().send(Server.board.lane(@here.sol))
-  expect (shown.problems.closed, shown.problems.removed)
-    == (Int(standing is :closed), Int(standing is :removed))
-  expect shown.problems.waiting.map(it => (it.started_on, it.days, it.is_answered))
-    == List.filled(Int(is_waiting), (march(1), days, leak.is_answered))
-  expect shown.promises.filter(it => it.thread_id == id).map(it => it.days_waited) == leak.waits
-  expect shown.promises[0].days_late == @model.pledges[0].days_late(@model.today)
-  expect shown.tally.promised == 1 + leak.waits.size
+  expect overview.backlog == @backlog(is_waiting)
+  for lane in Lane.all {
+    expect overview.lanes[Int(lane)].backlog == @backlog(is_waiting and leak.lane == lane)
+    @compare_lane(id, leak, lane)
+  }
 
   thread = @here.olga.send(Server.threads.one(id))
   expect (thread.wait.standing, thread.wait.says, thread.wait.votes.size)
-    == (standing, leak.sayers.size, leak.votes)
+    == (leak.standing(), leak.says(), leak.votes)
+  expect thread.lane_changes.map(change => change.new_lane == "Beco do Sol")
+    == leak.route.map(lane => lane is :sol)
   for person, neighbor in @model.people {
     expect @clients[person].send(Server.agenda.mine()).waiting.size
-      == Int(is_waiting and (neighbor.is_liaison or neighbor.lane == :sol))
+      == Int(is_waiting and (neighbor.is_liaison or neighbor.lane == leak.lane))
   }
+}
+
+fn Both.backlog(self, is_waiting: Bool) -> Backlog {
+  Backlog { count: Int(is_waiting), longest: if is_waiting { @model.today - 1 } else { none } }
+}
+
+fn Both.compare_lane(self, id: Str, leak: Leak, lane: Lane) {
+  standing: Standing? = if leak.lane == lane { leak.standing() } else { none }
+  waits = leak.promises.filter(promise => promise.0 == lane).map(promise => promise.1)
+  shown = anonymous().send(Server.board.lane(@lane_id(lane)))
+  expect (shown.problems.closed, shown.problems.removed)
+    == (Int(standing == :closed), Int(standing == :removed))
+  expect shown.problems.waiting.map(it => (it.started_on, it.days, it.is_answered))
+    == List.filled(Int(standing == :waiting), (march(1), @model.today - 1, leak.is_answered))
+  expect shown.promises.filter(it => it.thread_id == id).map(it => it.days_waited) == waits
+  expect shown.promises[0].days_late == @model.pledges[Int(lane)].days_late(@model.today)
+  expect shown.tally.promised == 1 + waits.size
 }
 
 fn tell_of_a_thread(story: [ThreadEvent]) {
@@ -453,5 +494,14 @@ test "they agree when a thread is closed and reopened again and again" with scen
     :hire(:ana), :reply(:ana), :place(:davi, :sol), :crash, :say(:davi), :four_days_pass,
     :reopen(:caio), :reopen(:bia), :all_say, :step_down(:ana), :place(:ana, :sol), :reopen(:ana),
     :reopen(:bia), :say(:bia), :remove_it, :say(:caio), :promise_it, :four_days_pass, :promise_it,
+  ])
+}
+
+test "they agree when two lanes each have their say, and it goes back and forth" with scenarios {
+  tell_of_a_thread([
+    :say(:bia), :put_in(:paz), :say(:ana), :say(:davi), :place(:bia, :paz), :say(:bia),
+    :four_days_pass, :put_in(:sol), :say(:caio), :crash, :put_in(:paz), :put_in(:paz),
+    :reopen(:caio), :reopen(:davi), :put_in(:sol), :say(:ana), :place(:ana, :paz), :put_in(:paz),
+    :say(:ana), :remove_it, :promise_it, :put_in(:sol), :four_days_pass, :promise_it,
   ])
 }
