@@ -140,7 +140,8 @@ pub fn may_vote(db: State, member: Member, id: Str, saved: Thread, choice: Choic
 pub fn check_vote(db: State, member: Member, id: Str, saved: Thread, choice: Choice) {
   // The rules would hold if every vote were refused, so this claims just when one is allowed.
   spec standing = waiting.standing(db, id, saved)
-  spec has_said = waiting.says(waiting.counted(db, id, saved)).any(say => say.author_id == member.id)
+  spec has_said =
+    waiting.says(waiting.counted(db, id, saved)).any(say => say.author_id == member.id)
   claim succeeds
     == (member.role is :resident
       and member.lane_id == saved.lane_id

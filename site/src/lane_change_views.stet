@@ -9,18 +9,18 @@ import ../../src/lanes
 import ../../src/threads { Thread }
 import ./promise_view { StoryLine }
 
-table Say                                                 | text: Literal? {
-  story                                                   | `Changes of lane`
+table Say             | text: Literal? {
+  story               | `Changes of lane`
   changed_it(name: Text, old_lane: Text, new_lane: Text) | `{name} changed the lane from {old_lane} to {new_lane}.`
-  change_lane                                             | `Change lane`
-  now_in(lane: Text)                                      | `This thread is in {lane}. The change will show in it, with your name.`
-  promises_stay | `Promises that have already been made stay with their lane, and only its residents can confirm them.`
-  says_stay | `“No date needed” only counts in the lane where it was said, so this may change whether the thread is waiting for a date.`
+  change_lane         | `Change lane`
+  now_in(lane: Text)  | `This thread is in {lane}. The change will show in it, with your name.`
+  promises_stay       | `Promises that have already been made stay with their lane, and only its residents can confirm them.`
+  says_stay           | `“No date needed” only counts in the lane where it was said, so this may change whether the thread is waiting for a date.`
   made_to(lane: Text) | `This was promised to {lane}. It's counted there, and only that lane's residents can confirm it.`
-  new_lane                                                | `New lane`
-  choose                                                  | `Choose…`
-  change_it                                               | `Change it`
-  cancel                                                  | `Cancel`
+  new_lane            | `New lane`
+  choose              | `Choose…`
+  change_it           | `Change it`
+  cancel              | `Cancel`
 }
 
 Say is translated
@@ -41,7 +41,9 @@ pub view LaneChanges(thread: Thread) {
   }
   if thread.may_change_lane {
     <button on.click={@is_choosing = true}><Icon name={icons.map}/>{say(:change_lane)}</button>
-    if @is_choosing { <LaneDialog thread={thread} on.close={@is_choosing = false}/> }
+    if @is_choosing {
+      <LaneDialog thread={thread} on.close={@is_choosing = false}/>
+    }
   }
 }
 
