@@ -34,6 +34,9 @@ export mutation change(
   seen: Seen<Place>,
   lane_id: Text,
 ) {
+  // The rules would hold if it went to any lane, or stayed where it was.
+  claim if succeeds { db.threads.row(seen.value.id)?.lane_id == lane_id }
+
   access.check_organizer(staff)
   id = seen.value.id
   var thread = db.threads.get(id) else fail calls.not_found("There's no such thread.")

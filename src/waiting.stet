@@ -29,6 +29,11 @@ pub fn votes(db: State, id: Str) -> List<Vote> {
 
 // Only a thread's own lane can close it, so this leaves out the says that were given in any other.
 pub fn counted(db: State, id: Str, thread: Thread) -> List<Vote> {
+  spec first_lane = db.lane_changes.row((id, 0))?.old_lane_id else thread.lane_id
+  claim result == votes(db, id).filter(vote => {
+    vote.choice is not :no_date_needed or (vote.lane_id else first_lane) == thread.lane_id
+  })
+
   votes(db, id).filter(vote => counts(db, id, thread, vote))
 }
 
@@ -114,4 +119,17 @@ pub proof fn nobody_closes_anothers_problem_alone(author_id: Text, cast: [Vote],
 pub proof fn a_reopening_always_reopens(author_id: Text, cast: [Vote]) {
   require cast.last()?.choice == :still_a_problem
   claim not is_closed(author_id, cast) and says(cast).is_empty()
+}
+
+// The harm is an organizer who lends a thread to a friendly lane to get it closed, or adds one
+// lane's say to another's. However many say it elsewhere, one neighbor here can't close it.
+pub proof fn no_other_lane_helps_to_close_it(db: State, id: Text, thread: Thread, voter_id: Text) {
+  require every vote in votes(db, id) {
+    vote.author_id == voter_id or lane_of(db, id, thread, vote) != thread.lane_id
+  }
+
+  claim if standing(db, id, thread) is :closed {
+    voter_id == thread.author_id
+      and votes(db, id).any(vote => lane_of(db, id, thread, vote) == thread.lane_id)
+  }
 }
