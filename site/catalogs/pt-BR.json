@@ -110,6 +110,7 @@
   "site/src/lane_change_views.Say.change_it: Change it": "Mudar",
   "site/src/lane_change_views.Say.change_lane: Change lane": "Mudar a viela",
   "site/src/lane_change_views.Say.changed_it: {name} changed the lane from {old_lane} to {new_lane}.": "{name} mudou a viela de {old_lane} para {new_lane}.",
+  "site/src/lane_change_views.Say.choose: Choose…": "Escolha…",
   "site/src/lane_change_views.Say.made_to: This was promised to {lane}. It's counted there, and only that lane's residents can confirm it.": "Isto foi prometido para {lane}. Conta lá, e só quem mora nessa viela pode confirmar.",
   "site/src/lane_change_views.Say.new_lane: New lane": "Nova viela",
   "site/src/lane_change_views.Say.now_in: This thread is in {lane}. The change will show in it, with your name.": "Esta conversa está em {lane}. A mudança vai aparecer nela, com o seu nome.",
