@@ -49,7 +49,8 @@ Liaisons and organizers are both *staff*.
   reopens a closed one with "Still a problem".
 - Its author closes it alone, unless it has ever been reopened. Otherwise it takes two different residents.
   Saying it twice is refused, and a reopening makes earlier says lapse.
-- A say counts only while the thread is in the lane where it was given.
+- A say counts only while the thread is in the lane where it was given. A resident who moves to its new lane
+  can say it there too.
 - No say or reopening is ever changed or taken off its thread, and each has its real author and time.
 - Closing or reopening changes no promise, lateness or count of promises.
 - No visitor or newcomer is sent a thread's title, words or photos, or who started, closed or reopened it.
