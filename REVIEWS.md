@@ -63,3 +63,59 @@ I saw each of these. Most are deliberate, or are named in README.md or NOTES.md,
   date of its own.
 - **"Save the lane" erases a resident's request to move,** even if the lane wasn't changed. The dialog doesn't
   show the request, and the resident isn't told that it was declined.
+
+## 2027-01-09, a second review, of a0efad4
+The code is the same as above, so those five bugs stand. This review looked elsewhere, in scenes and with the
+built server in Chromium: joining, invitations and resets, a shared phone, dialogs, taps as the screen changes,
+lost and late replies, a slow connection, far time zones, refusals in Portuguese, searching and paging, printed
+PDFs, huge, rotated and broken photos, erasure from the disk, upgrades from two older releases and going back,
+and a neighborhood of 152 lanes, 1,200 residents, 5,000 threads and 3,000 promises.
+I found no wrong count, lateness or confirmation, no leak and no panic. I didn't try backups or a real mail relay.
+
+### Bugs, worst first
+1. **A tap beside a dialog erases what was typed in it.**
+   - Input: on a phone, Ana presses "No, it isn't" and types what's still wrong. She then taps the page above
+     the dialog, as people do to put the keyboard away.
+   - Right: her words stay, or she's asked first. She didn't press "Cancel".
+   - Seen: the dialog closed with no notice, and its field was empty when she opened it again. That's so in the
+     thread and on "For you", and with a liaison's reason in "Move the date".
+2. **Inviting someone again with "No lane yet" lets them in to the lane that was chosen before.**
+   - Input: Olga invites Zé to Beco do Sol by mistake. Before he accepts, she invites the same address again,
+     with "Their lane" at "No lane yet". He accepts that invitation.
+   - Right: he's a newcomer, as the form said. It does replace his role.
+   - Seen: she was told "The invitation is on its way", and People still had him as "Resident of Beco do Sol".
+     He then confirmed one of its promises.
+3. **A printed sheet leaves out promises without saying so.**
+   - Input: a lane has two promises, one overdue and one kept. Choose the "Moved" tab on its page, and print.
+   - Right: the sheet has every promise, or says that it lists only the moved ones.
+   - Seen: the tabs aren't printed, and nothing names the one that was chosen. Under "The project's promises",
+     and figures that count two, the sheet for the wall says "There are no promises to show."
+4. **Two refusals are in English on the Portuguese page.**
+   - Input: with the page in Portuguese, a resident opens /people or /organize/lanes, as from a shared link.
+     Or an organizer presses "Retirar o convite" just after the invitation has been accepted.
+   - Right: they're in Portuguese, as a liaison's refusal at /people is.
+   - Seen: "You don't have permission to do that." is the screen's heading. The other is "That account may be
+     in use, so it can't be withdrawn."
+
+### For the owner to decide
+I saw each of these. They add to the first review's list.
+- **A disabled organizer can come back, and disable the others.** Otto invites a second address of his own as an
+  organizer. Olga demotes and disables him, and he then uses that link and disables her. People lists the
+  invitation, but not who sent it, and disabling him doesn't mention it.
+- **Any promise ends a thread's wait for good.** Lia promises "Send someone to look", and two residents truthfully
+  confirm it. The trench is still open, but nothing is waiting or overdue, and nobody is offered "Still a problem".
+- **A mistaken dispute can make work late that was on time.** It's reported on March 4, for March 5. Bia disputes
+  the wrong promise, and can't take that back. After a new report on March 11, residents who give March 4 are
+  refused, and it's kept 6 days late.
+- **In a lane with one resident, no promise can be kept.** Davi's was reported early and he confirmed it, and it
+  was later 21 days overdue. Organizers are warned on Lanes, but the liaison and the public aren't.
+- **A slip in an invitation's role takes away someone's say.** Zé is invited as a liaison, and then as a resident
+  before he has ever signed in. He can never confirm a promise, though People lists him as any other resident.
+- **Finding out false confirmations doesn't undo them.** Once its week is over, a promise stays kept when both
+  accounts that confirmed it are disabled, and nobody can dispute it.
+- **Renaming lanes moves their record, and leaves no trace.** Olga swapped two lanes' names, and the board had
+  Beco do Sol's promises under Travessa da Paz.
+- **"Waiting to be let in" shows too little to decide by.** It asks organizers to check for a second account, but
+  has no email address. A resident who is moving looks like a newcomer, and a disabled account stays in the list.
+- **On a phone, a long board is hard to read.** The headings scroll away, which leaves four bare numbers for each
+  lane. With 110 lanes, though not with 60, the browser's Find misses those that are far down.
