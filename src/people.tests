@@ -1,18 +1,24 @@
-import test_tabs { css }
-import server/scenarios { TestClient, anonymous, checkpoint }
+import test_tabs { BrowserTab, css, in_row }
+import server/scenarios { Checkpoint, TestClient, anonymous, checkpoint }
 import ./account { mailed_code, signed_in }
 import ./lanes { add_lane }
 import ./main { play }
+import ./neighborhood { visit }
 import ./people
 import ./reset
 import ./roles { Role }
+import ./threads
 
 // Returns someone whom the first organizer has invited, and their account's id.
 pub fn invited(name: Str, role: Role = :resident) -> (TestClient, Text) {
   (admin, since) = (signed_in("admin"), checkpoint())
   admin.send(Server.people.invite(name, "{name.lower_ascii()}@example.com", role))
+  (accept_invitation(name, since), id_of(admin, name))
+}
+
+fn accept_invitation(name: Str, since: Checkpoint) -> TestClient {
   anonymous().send(Server.reset.set_password(mailed_code(name, since), "a-password"))
-  (signed_in(name), id_of(admin, name))
+  signed_in(name)
 }
 
 pub fn id_of(staff: TestClient, name: Str) -> Text {
@@ -86,5 +92,53 @@ test "an organizer invites a resident into a lane, corrects it, and withdraws th
     expect office.is_visible("zelia@example.com · Resident of Travessa da Paz")
     office.click("Withdraw the invitation")
     expect office.texts(last_row)[0] == "Associação de Moradores"
+  })
+}
+
+// Returns the moment before the mail was sent.
+fn invite_by_form(office: BrowserTab, name: Str, lane: Str) -> Checkpoint {
+  office.click("Invite someone")
+  office.type("Their name", name)
+  office.type("Their email", "{name.lower_ascii()}@example.com")
+  office.type("Their lane", lane)
+  since = checkpoint()
+  office.click("Invite")
+  since
+}
+
+fn listed_as(office: BrowserTab, name: Str) -> Text {
+  copy office.texts(in_row("{name.lower_ascii()}@example.com", css("td")))[2]
+}
+
+test "someone who is invited to a lane, and then with no lane, is a newcomer"
+    with scenarios, test_tabs {
+  visit(here => {
+    here.promise_friday()
+    here.report()
+    office = here.olga.open_tab("/people")
+    _ = mailed_code("Ze", invite_by_form(office, "Ze", "Beco do Sol"))
+    expect listed_as(office, "Ze") == "Resident of Beco do Sol"
+    since = invite_by_form(office, "Ze", "No lane yet")
+    expect listed_as(office, "Ze") == "Newcomer"
+
+    ze = accept_invitation("Ze", since)
+    expect ze.send(Server.threads.one(here.trench)) fails e and e.kind is :forbidden
+    expect here.confirm(ze) fails e and e.kind is :forbidden
+    here.confirm(here.ana)
+    expect here.ana.open_tab("/threads/{here.trench}").has_text(css(".promise"), "1 of 2")
+  })
+}
+
+test "a second invitation can give another lane, but one to an account in use changes nothing"
+    with scenarios, test_tabs {
+  visit(here => {
+    office = here.olga.open_tab("/people")
+    _ = mailed_code("Rui", invite_by_form(office, "Rui", "Beco do Sol"))
+    rui = accept_invitation("Rui", invite_by_form(office, "Rui", "Travessa da Paz"))
+    expect rui.send(Server.account.me())?.lane?.id == here.paz
+
+    expect here.olga.send(Server.people.invite("Davi", "davi@example.com", :resident)) fails e
+      and e.code == "taken"
+    expect here.davi.send(Server.account.me())?.lane?.id == here.paz
   })
 }
