@@ -75,6 +75,13 @@ data Invitation { name: UserName, email: Text, role: Role, lane_id: Text? }
 
 Invitation is backend.Change {
   fn save(self, staff: Staff, edit db: State, edit tx: Tx) {
+    // The rules would hold if they were left in any lane, such as an earlier invitation's.
+    claim if succeeds {
+      every password_reset.invite returned invitee {
+        db.residents.row(invitee.id)?.lane_id == @lane_id
+      }
+    }
+
     access.check_organizer(staff)
     check_visible(@name, "name")
     member = password_reset.invite(edit tx, @email, members.as_staff(staff), database)
