@@ -70,6 +70,8 @@ Liaisons and organizers are both *staff*.
 - Nobody writes or answers as another account. Two accounts can have the same name, even in one lane.
 - Removing a post changes only its words, and its mark says truly whether its author or an organizer did it.
 - Only an organizer says who lives in which lane, and nobody lives in two. One organizer is enough.
+- An invitation gives exactly the lane that the organizer chose in it, or none. From the moment it's sent, the
+  latest one decides the lane, as it does the role. One to an account that's in use is refused.
 - The public board never says which resident did something, or shows anything that one wrote.
 - Where a newcomer lives is shown only to them and to organizers.
 

@@ -50,8 +50,9 @@ These hold of the server. Each is about accounts, and not people, and the next s
 - An old say that has no lane counts in the lane where its thread started.
 - Its wait runs from the day that it started, whatever has been said in it and wherever it has been.
 
-**People, lanes and writing** (src/rules.stet)
+**People, lanes and writing** (src/rules.stet and src/people.stet)
 - Only an organizer says who lives in which lane, or names a lane. No lane is removed.
+- An invitation puts the invited account in the lane that it names, or in none, whatever an earlier one said. That the form sends the lane that was chosen, and that an account in use can't be invited, is only tested.
 - Only the person themselves or an organizer changes their name, or their request to join a lane.
 - No lane is given another's name. A promise's words, a move's reason, a post, a title, an address and a name each have a visible character. What's proved is that these checks are always made. Which names count as the same, and which characters as visible, is only tested, and REVIEWS.md has an invisible one that gets through.
 - Adding a thread, a post, a promise, a move, a report, a say, a reopening or a change of lane takes one of its author's 300 for the day. A dispute's reason doesn't.

@@ -57,9 +57,9 @@ export query list(staff: Staff) -> List<Person> {
   })
 }
 
-// Adds someone, and mails them a link. Until they've used it, inviting them again sends a new one.
-// Checking the mail settings needs a port, which a transaction can't use. So this returns `After`,
-// and Invitation's `save` is the transaction.
+// Adds someone, and mails them a link. Until they've used it, inviting them again sends a new one,
+// and replaces their name, role and lane. Checking the mail settings needs a port, which a
+// transaction can't use. So this returns `After`, and Invitation's `save` is the transaction.
 export mutation invite(
   _: Staff,
   name: UserName,
@@ -87,7 +87,10 @@ Invitation is backend.Change {
     member = password_reset.invite(edit tx, @email, members.as_staff(staff), database)
     give_role(staff, edit db, edit tx, member.id, @role)
     db.names.put(member.id, @name)
-    if @lane_id is some(lane_id) { residents.settle(edit db, tx, member.id, lane_id) }
+    match @lane_id {
+      some(lane_id) => residents.settle(edit db, tx, member.id, lane_id)
+      none => residents.forget_home(edit db, member.id)
+    }
   }
 }
 
