@@ -1,6 +1,6 @@
 import codec
-import test_tabs { css }
-import server/scenarios { TestClient, anonymous, becomes_true }
+import test_tabs { BrowserTab, css }
+import server/scenarios { TestClient, anonymous, becomes_true, wait }
 import ./account { joined }
 import ./neighborhood { Neighborhood, visit }
 import ./threads
@@ -72,5 +72,81 @@ test "a resident adds a photo, which is drawn afresh, and then removes it" with 
     tab.click("Photo 1 from Ana")
     tab.click("Remove the photo")
     expect here.first_post().photos.is_empty()
+  })
+}
+
+// ## The viewer
+
+// Returns its id.
+fn Neighborhood.new_photo(self) -> Text {
+  @add_photo(@ana, picture())
+  Text(@first_post().photos.last() else never)
+}
+
+// Returns the id of the photo in the viewer, or none if that's closed.
+fn viewed(tab: BrowserTab) -> Text? {
+  if tab.count(css("dialog")) == 0 { return none }
+  path = tab.attribute(css("dialog img"), "src") else panic("it has no address")
+  Text(path.strip_prefix("/photos/") else panic("it isn't a photo"))
+}
+
+test "the viewer stays on its photo when an earlier one goes, and removes just that one"
+    with test_tabs {
+  visit(here => {
+    (a, b, c) = (here.new_photo(), here.new_photo(), here.new_photo())
+    tab = here.olga.open_tab("/threads/{here.trench}")
+    tab.click("Photo 2 from Ana")
+    here.ana.send(Server.photos.remove(a))
+    expect becomes_true(5s, () => tab.count(css(".photos img")) == 2)
+    expect viewed(tab) == b
+    tab.click("Remove the photo")
+    expect here.first_post().photos == [c] and viewed(tab) is none
+  })
+}
+
+test "the viewer closes when its photo goes, and stays closed when another is added"
+    with test_tabs {
+  visit(here => {
+    (a, b) = (here.new_photo(), here.new_photo())
+    tab = here.olga.open_tab("/threads/{here.trench}")
+    (button, opened, other) = each(("Photo 1 from Ana", a, b), ("Photo 2 from Ana", b, a))
+    tab.click(button)
+    here.ana.send(Server.photos.remove(opened))
+    expect becomes_true(5s, () => tab.count(css(".photos img")) == 1)
+    expect viewed(tab) is none and here.first_post().photos == [other]
+    _ = here.new_photo()
+    expect becomes_true(5s, () => tab.count(css(".photos img")) == 2)
+    expect viewed(tab) is none
+  })
+}
+
+test "a press on a page that hasn't heard that its photo is gone erases nothing else"
+    with test_tabs {
+  visit(here => {
+    (a, b) = (here.new_photo(), here.new_photo())
+    tab = here.olga.open_tab("/threads/{here.trench}")
+    tab.click("Photo 1 from Ana")
+    tab.set_network(:offline)
+    here.ana.send(Server.photos.remove(a))
+    expect viewed(tab) == a
+    tab.click("Remove the photo")
+    tab.set_network(:ok)
+    expect becomes_true(20s, () => tab.is_visible("That photo has been removed."))
+    expect here.first_post().photos == [b] and viewed(tab) is none
+  })
+}
+
+test "a slow removal doesn't close the viewer on a photo that has been swiped to since"
+    with test_tabs {
+  visit(here => {
+    (_, b) = (here.new_photo(), here.new_photo())
+    tab = here.olga.open_tab("/threads/{here.trench}")
+    tab.click("Photo 1 from Ana")
+    tab.set_network(:late_request(5s))
+    tab.click("Remove the photo")
+    tab.press_in(css("dialog .zoomable-frame"), "right")
+    expect viewed(tab) == b
+    wait(10s)
+    expect here.first_post().photos == [b] and viewed(tab) == b
   })
 }
