@@ -150,3 +150,55 @@ test "a slow removal doesn't close the viewer on a photo that has been swiped to
     expect here.first_post().photos == [b] and viewed(tab) == b
   })
 }
+
+// A photo's place in its post, counted round again if there are fewer.
+type Place = Int where 0 <= it < 4
+type Event = ana_adds | ana_removes(Place) | open(Place) | next | previous | remove | close
+type Events = List<Event> where it.size <= 12
+
+test "whatever happens to a post's photos, the viewer shows and erases only the one that was chosen" (
+  first: Place,
+  events: Events,
+) with test_tabs {
+  set_time_limit(3m)
+  visit(here => {
+    var ids = List.filled_by(3, _ => here.new_photo()), chosen: Text? = none
+    tab = here.olga.open_tab("/threads/{here.trench}")
+    for event in [Event.open(first)] + events {
+      at = chosen.map(id => ids.find(id) else never)
+      match (event, at) {
+        (:ana_adds, _) if ids.size < 4 => ids.push(here.new_photo())
+        (:ana_removes(place), _) if not ids.is_empty() => {
+          gone = ids.remove(place % ids.size)
+          here.ana.send(Server.photos.remove(gone))
+          if chosen == gone { chosen = none }
+        }
+        (:open(place), none) if not ids.is_empty() => {
+          tab.click("Photo {place % ids.size + 1} from Ana")
+          chosen = ids[place % ids.size]
+        }
+        (:next, some(i)) => {
+          tab.press_in(css("dialog .zoomable-frame"), "right")
+          chosen = ids[min(i + 1, ids.size - 1)]
+        }
+        (:previous, some(i)) => {
+          tab.press_in(css("dialog .zoomable-frame"), "left")
+          chosen = ids[max(i - 1, 0)]
+        }
+        (:remove, some(i)) => {
+          tab.click("Remove the photo")
+          _ = ids.remove(i)
+          chosen = none
+        }
+        (:close, some(_)) => {
+          tab.click("Close")
+          chosen = none
+        }
+        else => {}
+      }
+
+      expect becomes_true(5s, () => tab.count(css(".photos img")) == ids.size)
+      expect (viewed(tab), here.first_post().photos) == (chosen, ids)
+    }
+  })
+}
