@@ -69,6 +69,7 @@ Liaisons and organizers are both *staff*.
 ### People
 - Nobody writes or answers as another account. Two accounts can have the same name, even in one lane.
 - Removing a post changes only its words, and its mark says truly whether its author or an organizer did it.
+- Removing a photo erases only the one that the person chose.
 - Only an organizer says who lives in which lane, and nobody lives in two. One organizer is enough.
 - An invitation gives exactly the lane that the organizer chose in it, or none. From the moment it's sent, the
   latest one decides the lane, as it does the role. One to an account that's in use is refused.
@@ -130,6 +131,8 @@ Liaisons and organizers are both *staff*.
 - A post can have four photos, added by its author and seen only by members. The page redraws each one
   smaller before sending it, which drops where it was taken. The server keeps whatever picture it's sent.
 - A photo doesn't show when it was added, and leaves no mark when it's removed.
+- The viewer stays on the photo that was opened or swiped to, whatever happens to the others. If that one is
+  removed, the viewer closes and stays closed.
 - A resident who becomes staff leaves their lane. One who asks for another lane stays in the old one until
   an organizer decides, and either decision erases the address that they gave.
 - Words and addresses that are erased can stay in the server's files for a day, and stay in older backups.

@@ -96,6 +96,7 @@ These are only tested:
 - That only an organizer invites, disables or gives a role to anyone, and that a dispute comes with a reason.
 - The rest of privacy, such as that only members read threads and see photos, and that the board doesn't tell which resident gave an answer. Tests compare all that outsiders are sent with and without a resident's name, words, home or email address, with different hidden words and organizers who hid them, and with different changes of lane. A name that a liaison types into a promise is public until it's hidden.
 - Whole stories, with moves, answers, hidden words, closing and reopening, changes of lane or role, and crashes, which src/model.tests generates and compares with a plain model.
+- That the photo viewer shows and removes only the photo that was chosen, while others come and go. src/photos.tests compares it with a plain model.
 - People acting at once, screens that are out of date, lost replies and restarts.
 
 No native speaker has read the Portuguese.

@@ -199,6 +199,7 @@ test "whatever happens to a post's photos, the viewer shows and erases only the 
 
       expect becomes_true(5s, () => tab.count(css(".photos img")) == ids.size)
       expect (viewed(tab), here.first_post().photos) == (chosen, ids)
+      wait(1s)  // The page drops a press on a control that has only just taken another's place.
     }
   })
 }

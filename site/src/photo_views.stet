@@ -24,12 +24,13 @@ Say is translated
 const longest_side = 1400
 
 pub view Photos(thread_id: Text, post: Post) {
-  var open_at: Size? = none
+  // The viewer's photo. Its place changes when others are removed, and its id is never used again.
+  var open_id: Text? = none
 
   if not post.photos.is_empty() {
     <div class="photos">
       for i, id in post.photos key id {
-        <button class="plain" on.click={@open_at = i}>
+        <button class="plain" on.click={@open_id = id}>
           <img src="/photos/{id}" alt={say(:photo(i + 1, post.author))} loading="lazy"/>
         </button>
       }
@@ -45,30 +46,22 @@ pub view Photos(thread_id: Text, post: Post) {
       <Icon name={icons.camera}/>{say(:add)}
     </uploads.FileButton>
   }
-  if @open_at is some(index) and post.photos.get(index) is some(id) {
-    <dialog.Dialog class="stack photo-viewer" aria-label={say(:photos)} on.close={@open_at = none}>
+  if @open_id is some(id) and post.photos.find(id) is some(index) {
+    <dialog.Dialog class="stack photo-viewer" aria-label={say(:photos)} on.close={@open_id = none}>
       <Zoomable
         label={say(:photos)}
         fills={true}
         index={index}
         count={post.photos.size}
-        on.swipe={@open_at = value}
+        on.swipe={@open_id = post.photos[value]}
       >
         <img src="/photos/{id}" alt={say(:photo(index + 1, post.author))}/>
       </Zoomable>
       <footer>
         if post.may_remove {
-          <button
-            class="danger"
-            on.click={
-              await Server.photos.remove(id)
-              @open_at = none
-            }
-          >
-            {say(:remove)}
-          </button>
+          <button class="danger" on.click={await Server.photos.remove(id)}>{say(:remove)}</button>
         }
-        <button autofocus on.click={@open_at = none}>{say(:close)}</button>
+        <button autofocus on.click={@open_id = none}>{say(:close)}</button>
       </footer>
     </dialog.Dialog>
   }
