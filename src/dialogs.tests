@@ -1,8 +1,11 @@
 // People tap beside a dialog to put a phone's keyboard away, and that mustn't lose anything.
-import test_tabs { BrowserTab, css }
+import test_tabs { BrowserTab, css, role }
 import server/scenarios { TestClient, wait }
 import ./neighborhood { visit }
 import ./people
+import ./photos { picture }
+import ./progress { march }
+import ./promises
 import ./threads
 
 with scenarios, test_tabs
@@ -62,5 +65,57 @@ test "an invitation outlasts a tap above its dialog, and Cancel saves nothing" {
     expect (tab.value("Their name"), tab.value("Their email")) == ("Zé", "ze@example.com")
     tab.click("Cancel")
     expect not tab.is_visible(css("dialog")) and here.olga.send(Server.people.list()) == before
+  })
+}
+
+test "every dialog with something to enter keeps it through a tap, and Escape still closes it" {
+  set_time_limit(3m)
+  visit(here => {
+    here.promise_friday()
+    here.report()
+    _ = here.lia.send(Server.promises.make(here.trench, "This too.", "Mend the steps", march(9)))
+    wait(24h)  // Confirming then asks for a day.
+
+    // Each has a person, their screen, the button that opens it, a field and what they enter.
+    thread = "/threads/{here.trench}"
+    dialogs: List<(TestClient, Text, Text, Text, Text?)> = [
+      (copy here.ana, thread, "No, it isn't", "What's still wrong?", "Still open"),
+      (copy here.ana, "/for-you", "Yes, it's done", "Later, on…", none),
+      (copy here.lia, thread, "Move the date", "Why is it moving?", "It rained."),
+      (copy here.lia, "/for-you", "Report it done", "What was done? (optional)", "Paved."),
+      (copy here.olga, thread, "Change lane", "New lane", "Travessa da Paz"),
+      (copy here.olga, "/people", "Invite someone", "Their lane", "Travessa da Paz"),
+      (copy here.olga, "/people", "Manage Ana@example.com", "Their lane", "Travessa da Paz"),
+    ]
+    (person, path, button, field, text) = dialogs[each(0..dialogs.size)]
+    tab = on_phone(person, path)
+    tab.click(button)
+    if text is some(typed) { tab.type(field, typed) } else { tab.click(field) }
+    entered = (tab.texts(role(:dialog)), tab.value(field), tab.count(css(":checked")))
+    tap_above_dialog(tab)
+    expect tab.is_visible(role(:dialog))
+    expect (tab.texts(role(:dialog)), tab.value(field), tab.count(css(":checked"))) == entered
+    tab.press("escape")
+    expect not tab.is_visible(css("dialog"))
+  })
+}
+
+test "a tap beside a question doesn't answer it" {
+  visit(here => {
+    tab = on_phone(here.ana, "/threads/{here.trench}")
+    tab.click("Remove this post by Ana")
+    tap_above_dialog(tab)
+    expect tab.is_visible("Remove this post?")
+  })
+}
+
+test "a tap beside the photo viewer closes it" {
+  visit(here => {
+    post = copy here.ana.send(Server.threads.one(here.trench)).posts[0]
+    here.ana.send(Server.photos.add(here.trench, post.id, picture()))
+    tab = on_phone(here.ana, "/threads/{here.trench}")
+    tab.click("Photo 1 from Ana")
+    tap_above_dialog(tab)
+    expect not tab.is_visible(css("dialog"))
   })
 }

@@ -2,6 +2,7 @@
 import calls { CallError }
 import messages
 import site
+import widgets/dialog
 import ./layout { Layout }
 import ./account_screen
 import ./board_screen
@@ -10,9 +11,14 @@ import ./forum_screens
 import ./lane_screen
 import ./lanes_screen
 import ./people_screen
+import ./photo_views
 import ./reset_screens
 import ./thread_screen
 import ./sign_in { SignInForm }
+
+// A tap beside either of these closes it, which would lose whatever had been entered there.
+claim never uses dialog.Dialog except [photo_views.Photos]
+claim never uses dialog.Sheet
 
 const config = site.Config {}
 
