@@ -88,6 +88,8 @@ These are checked on every save, and a change that breaks one saves nothing:
 - A thread starts in its author's lane, at the real time, and keeps its topic. Its title can only be erased, by its author or an organizer.
 - A photo is added in its sender's name, is never swapped, and is removed only by them or an organizer.
 
+The compiler checks that only the photo viewer uses the kind of dialog that closes at a tap beside it. That the others keep what was entered is only tested.
+
 These are only tested:
 - That a thread loses its title just when its first post is removed, and that each reply by a liaison marks it as replied to.
 - The order of the other lists. Which promises a thread lists, its status in the forum, the "For you" lists, including the week to dispute, and everything on the page, such as the copied summary and the wrapping of long words.

@@ -93,7 +93,7 @@ test "every dialog with something to enter keeps it through a tap, and Escape st
     if text is some(typed) { tab.type(field, typed) } else { tab.click(field) }
     entered = (tab.texts(role(:dialog)), tab.value(field), tab.count(css(":checked")))
     tap_above_dialog(tab)
-    expect tab.is_visible(role(:dialog))
+    expect tab.is_visible(role(:dialog)) and tab.attribute(css("dialog"), "role") != "alertdialog"
     expect (tab.texts(role(:dialog)), tab.value(field), tab.count(css(":checked"))) == entered
     tab.press("escape")
     expect not tab.is_visible(css("dialog"))

@@ -2,11 +2,11 @@
 import calls
 import icons { Icon }
 import messages
-import widgets/dialog
 import ../../src/cards { Card }
 import ../../src/lane_changes { Place }
 import ../../src/lanes
 import ../../src/threads { Thread }
+import ./layout { EntryDialog }
 import ./promise_view { StoryLine }
 
 table Say             | text: Literal? {
@@ -51,7 +51,7 @@ view LaneDialog(thread: Thread, on.close) {
   live decision = calls.deciding_on(Place { id: thread.id, lane_id: thread.lane.id })
   live all_lanes = Server.lanes.list()
 
-  <dialog.Dialog class="stack" aria-label={say(:change_lane)} on.close={on.close()}>
+  <EntryDialog aria-label={say(:change_lane)} on.close={on.close()}>
     <hgroup><h2>{say(:change_lane)}</h2><p>{say(:now_in(thread.lane.name))}</p></hgroup>
     <form
       on.submit={
@@ -80,7 +80,7 @@ view LaneDialog(thread: Thread, on.close) {
         <button class="primary">{say(:change_it)}</button>
       </footer>
     </form>
-  </dialog.Dialog>
+  </EntryDialog>
 }
 
 // This draws nothing while the promise's thread is in the lane that it was made to.

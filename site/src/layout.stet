@@ -127,3 +127,11 @@ pub view TextBox(label: Str, hint: Str = "", ...textarea) {
     if not hint.is_empty() { <small class="muted">{hint}</small> }
   </div>
 }
+
+// A dialog with something to fill in or choose. People tap beside one to put the keyboard away, so
+// that doesn't close it. It's no alert, so a screen reader is told that it's a plain dialog.
+pub view EntryDialog(on.close, children: view(), ...dialog) {
+  <dialog.AlertDialog class="stack" role="dialog" on.close={on.close()} ...>
+    children()
+  </dialog.AlertDialog>
+}

@@ -7,7 +7,7 @@ import ../../src/lanes { Lane }
 import ../../src/people { Person }
 import ../../src/residents
 import ../../src/roles { Role }
-import ./layout { Field }
+import ./layout { EntryDialog, Field }
 import ./words
 
 table Say                      | text: Literal? {
@@ -35,7 +35,7 @@ Say is translated
 pub view InviteDialog(lanes: List<Lane>, on.close) {
   var role = Role.resident
 
-  <dialog.Dialog class="stack" aria-label={say(:invite_title)} on.close={on.close()}>
+  <EntryDialog aria-label={say(:invite_title)} on.close={on.close()}>
     <h2>{say(:invite_title)}</h2>
     <form
       on.submit={
@@ -66,7 +66,7 @@ pub view InviteDialog(lanes: List<Lane>, on.close) {
         <button class="primary">{say(:invite)}</button>
       </footer>
     </form>
-  </dialog.Dialog>
+  </EntryDialog>
 }
 
 pub view PersonDialog(person: Person, lanes: List<Lane>, on.close) {
@@ -77,7 +77,7 @@ pub view PersonDialog(person: Person, lanes: List<Lane>, on.close) {
     }
   }
 
-  <dialog.Dialog class="stack" aria-label={person.name} on.close={on.close()}>
+  <EntryDialog aria-label={person.name} on.close={on.close()}>
     <hgroup>
       <h2>{person.name}</h2>
       <p>"{person.email} · {words.standing(person.role, person.lane?.name)}"</p>
@@ -108,7 +108,7 @@ pub view PersonDialog(person: Person, lanes: List<Lane>, on.close) {
       }
       <button on.click={on.close()}>{say(:close)}</button>
     </footer>
-  </dialog.Dialog>
+  </EntryDialog>
 }
 
 view LaneEditor(person: Person, lanes: List<Lane>) {

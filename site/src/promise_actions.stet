@@ -12,6 +12,7 @@ import ../../src/promises
 import ../../src/records { Record }
 import ./hidden_words
 import ./hidden_words { HiddenMark }
+import ./layout { EntryDialog }
 import ./promise_forms { ConfirmForm, DisputeForm, MoveForm, ReportForm }
 
 table Say                  | text: Literal? {
@@ -95,7 +96,7 @@ view ActionDialog(action: Action, card: Card, today: Date, on.close) {
 
   record = card.record
 
-  <dialog.Dialog class="stack" aria-label={label(action)} on.close={on.close()}>
+  <EntryDialog aria-label={label(action)} on.close={on.close()}>
     <hgroup>
       <h2>{label(action)}</h2>
       <p>{hidden_words.what(card)}<HiddenMark hidden={card.hidden.get(0)}/></p>
@@ -115,7 +116,7 @@ view ActionDialog(action: Action, card: Card, today: Date, on.close) {
         on.close={on.close()}
       />
     }
-  </dialog.Dialog>
+  </EntryDialog>
 }
 
 fn label(action: Action) -> Text {
