@@ -32,6 +32,33 @@ test "the language can be switched either way, and the screen stays as it was" {
   })
 }
 
+// An address's path, its parameters other than the language, and what follows its #.
+fn without_language(address: Str) -> (Text, List<Text>, Text?) {
+  (sent, fragment) = address.cut('#')
+  (path, query) = sent.cut('?')
+  parameters = (query else "").split('&').list().map(it => Text(it))
+  (
+    path,
+    parameters.filter(it => not it.is_empty() and not it.starts_with("lang=")).sorted(),
+    fragment.map(it => Text(it)),
+  )
+}
+
+test "on any screen, switching language changes nothing else in the address, however often" {
+  visit(here => {
+    screens: List<Text> = [
+      "/", "/lanes/{here.sol}?show=kept", "/forum?lane={here.sol}&search=bakery",
+      "/threads/{here.trench}", "/for-you", "/account", "/forgot-password", "/reset", "/nowhere",
+    ]
+    address = screens[each(0..screens.size)] + each("", "#waiting", "#09af-_.~%20%25")
+    tab = here.ana.open_tab(address)
+    for link in ["Português", "English", "Português"] {
+      tab.click(link)
+      expect without_language(tab.address()) == without_language(address)
+    }
+  })
+}
+
 test "the board's figures all fit a small phone, even with Portuguese's longer words" {
   visit(here => {
     here.promise_friday()
