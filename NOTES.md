@@ -145,6 +145,7 @@ Liaisons and organizers are both *staff*.
   promise. Line breaks in a name or a promise become spaces there, and direction controls are left out.
 - The board's table opens with the most overdue first, and then the most waiting.
 - Wherever lanes go by name, numbers go by value, and accents only break ties.
+- Switching language keeps the rest of the address, so a mailed link works however often that's done.
 - A dialog that has something to fill in or choose stays as it is after a tap beside it. Its buttons and Escape
   close it.
 - A word that's too long for its place wraps, on every screen.

@@ -59,24 +59,27 @@ pub view Layout(children: view()) {
 // This names the other language in that language, so that whoever needs it can read it.
 view LanguageLink() {
   if locale.language() == "pt-BR" {
-    <a
-      class="button ghost small"
-      href={router.with_current_query("?lang=en")}
-      lang="en"
-      aria-label="English"
-    >
+    <a class="button ghost small" href={this_address_in("en")} lang="en" aria-label="English">
       "EN"
     </a>
   } else {
     <a
       class="button ghost small"
-      href={router.with_current_query("?lang=pt-BR")}
+      href={this_address_in("pt-BR")}
       lang="pt-BR"
       aria-label="Português"
     >
       "PT"
     </a>
   }
+}
+
+// This keeps what follows the #, since a mailed link's code is there.
+fn this_address_in(language: Str) -> Href {
+  fragment = router.fragment()
+  router.with_current_query(
+    if fragment.is_empty() { "?lang={language}" } else { "?lang={language}#{fragment}" }
+  )
 }
 
 view Navigation(me: Me) {
