@@ -99,6 +99,7 @@ These are only tested:
 - The rest of privacy, such as that only members read threads and see photos, and that the board doesn't tell which resident gave an answer. Tests compare all that outsiders are sent with and without a resident's name, words, home or email address, with different hidden words and organizers who hid them, and with different changes of lane. A name that a liaison types into a promise is public until it's hidden.
 - Whole stories, with moves, answers, hidden words, closing and reopening, changes of lane or role, and crashes, which src/model.tests generates and compares with a plain model.
 - That the photo viewer shows and removes only the photo that was chosen, while others come and go. src/photos.tests compares it with a plain model.
+- That switching language keeps a mailed link's code, and that its screen offers no switch until the script has come (test/mailed_link.mjs).
 - People acting at once, screens that are out of date, lost replies and restarts.
 
 No native speaker has read the Portuguese.

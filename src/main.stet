@@ -12,6 +12,7 @@ import server/earlier_pages
 import server/http
 import server/private_rows
 import server/saved_state
+import server/verbs { Verbs }
 import ./access
 import ./people
 import ./privacy
@@ -47,6 +48,13 @@ fn main() {
           routes.add(edit router)
 
           router.public_page("GET /*", page)
+
+          // This screen is sent undrawn. A mailed link's code never reaches the server, so a
+          // language link that was drawn here would drop it, until the script had come.
+          router.read("GET /reset", (_: http.Anyone, request: http.Request) => {
+            page.document_for(request)
+          })
+
           router.health("/healthz", () => true)
         },
         order: compression.Gzipped(),
