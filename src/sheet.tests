@@ -1,9 +1,11 @@
 // A lane's page as it's printed for a wall, by its button or by the browser.
+import calls { Seen }
 import test_tabs { BrowserTab, css, open_tab }
 import server/scenarios { wait }
 import ./neighborhood { visit }
 import ./progress { march }
 import ./promises
+import ./records { Version }
 
 with scenarios, test_tabs
 
@@ -35,6 +37,47 @@ test "a sheet that follows a tab says so, and its figures still count every prom
       expect listed(tab) == lines
       expect tab.texts(css(".figures .count"))[..3] == ["1", "0", "1"]
       tab.set_printing(false)
+    }
+  })
+}
+
+// It goes by the tabs that the page has, so it covers one that's added later.
+test "with any tab and in either language, a sheet has every promise or says how many it has" {
+  set_time_limit(3m)
+  visit(here => {
+    // Of five, three are overdue by now and two have been moved. None is kept.
+    whole = each(0, 1, 5)
+    for i in 0..whole {
+      id = here.lia.send(Server.promises.make(here.trench, "Soon.", "Mend it", march(5 + 2 * i)))
+      if i % 2 == 1 {
+        here.lia.send(
+          Server.promises.move_date(Seen.of(Version { id, revision: 0 }), march(20), "It rained.")
+        )
+      }
+    }
+
+    wait(24h * 10)
+    (language, of, nothing) = each(
+      ("en", "of", "There are no promises to show."),
+      ("pt-BR", "de", "Não há promessas para mostrar."),
+    )
+    tab = open_tab("/lanes/{here.sol}?lang={language}")
+    for i, name in tab.texts(css("[role=tab]")) {
+      tab.click(css("[role=tab]", text: name))
+      on_screen = listed(tab)
+      cards = tab.texts(css("[role=tabpanel] h3"))
+      expect on_screen == if cards.is_empty() { [Text(nothing)] } else { copy cards }
+
+      tab.set_printing(true)
+      sheet = listed(tab)
+      tab.set_printing(false)
+      if i == 0 {
+        expect sheet == on_screen and cards.size == whole
+      } else {
+        expect sheet.size == 1 + cards.size and sheet[1..] == cards
+        expect sheet[0].contains(name.lower_ascii())
+          and sheet[0].ends_with(": {cards.size} {of} {whole}.")
+      }
     }
   })
 }
