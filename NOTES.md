@@ -37,6 +37,7 @@ Liaisons and organizers are both *staff*.
   lane's, so it doesn't hold against an organizer who invents residents or moves friends in.
 - The public board counts each promise once, in its own lane, and shows it as it's saved, apart from
   hidden words.
+- A printed sheet lists every promise of its lane, or says which kind it lists and how many of the whole.
 
 ### Waiting for a date
 - Each thread, old ones included, is the first of these that fits: *promised* if it has a promise, *removed*
@@ -141,6 +142,9 @@ Liaisons and organizers are both *staff*.
   This only slows a flood, to about 5 MB a day, until an organizer disables the account.
 - A lane can be renamed but never removed, and no two have the same name. Case, extra spaces and invisible
   characters don't make a name different, but accents do.
+- A sheet follows the chosen tab, however it's printed. Unless that's "All", it says above the list "Only overdue
+  promises are listed: 1 of 2." or the like. That's only on paper, where it also stands in place of "There are no
+  promises to show".
 - A copied summary has one line for the lane, one about waiting if any thread is, and one for each overdue
   promise. Line breaks in a name or a promise become spaces there, and direction controls are left out.
 - The board's table opens with the most overdue first, and then the most waiting.

@@ -92,7 +92,7 @@ The compiler checks that only the photo viewer uses the kind of dialog that clos
 
 These are only tested:
 - That a thread loses its title just when its first post is removed, and that each reply by a liaison marks it as replied to.
-- The order of the other lists. Which promises a thread lists, its status in the forum, the "For you" lists, including the week to dispute, and everything on the page, such as the copied summary and the wrapping of long words.
+- The order of the other lists. Which promises a thread lists, its status in the forum, the "For you" lists, including the week to dispute, and everything on the page, such as the copied summary, what a printed sheet says that it leaves out, and the wrapping of long words.
 - That an organizer's request hides the words that they chose, at any stage, and that members still read them.
 - That an organizer can change the lane at any stage, that the thread shows each change, and that promises and says from another lane are marked.
 - That only an organizer invites, disables or gives a role to anyone, and that a dispute comes with a reason.

@@ -201,7 +201,7 @@ fieldset.contents { display: contents }
   grid-template-columns: repeat(auto-fill, minmax(min(21rem, 100%), 1fr));
   gap: 1rem;
 }
-.promise-grid > .empty { grid-column: 1 / -1 }
+.promise-grid > p { grid-column: 1 / -1 }
 .promise > a { justify-self: start; font-size: 0.9em }
 
 /* The public board */
@@ -274,8 +274,13 @@ fieldset.contents { display: contents }
   .figures > .waiting { grid-column: 1 / -1 }
 }
 
+@media screen {
+  .print-only { display: none }
+}
+
 @media print {
   .screen-only, .account-links, [role=tablist] { display: none }
+  .promise-grid > .print-only { margin: 0; font-weight: 600 }
   .figures a { text-decoration: none }
   .promise, .threads > li { break-inside: avoid }
 }

@@ -135,6 +135,9 @@
   "site/src/lane_screen.Say.as_of: The project's promises, as of {day}": "As promessas do projeto, em {day}",
   "site/src/lane_screen.Say.moved: Moved": "Remarcadas",
   "site/src/lane_screen.Say.nothing: There are no promises to show.": "Não há promessas para mostrar.",
+  "site/src/lane_screen.Say.only_kept: Only kept promises are listed: {count} of {whole}.": "Só estão listadas as promessas cumpridas: {count} de {whole}.",
+  "site/src/lane_screen.Say.only_moved: Only moved promises are listed: {count} of {whole}.": "Só estão listadas as promessas remarcadas: {count} de {whole}.",
+  "site/src/lane_screen.Say.only_overdue: Only overdue promises are listed: {count} of {whole}.": "Só estão listadas as promessas atrasadas: {count} de {whole}.",
   "site/src/lane_screen.Say.open_thread: Open the thread": "Abrir a conversa",
   "site/src/lane_screen.Say.overdue: Overdue": "Atrasadas",
   "site/src/lane_screen.Say.show: Show": "Mostrar",

@@ -22,6 +22,9 @@ table Say          | text: Literal? {
   moved            | `Moved`
   overdue          | `Overdue`
   nothing          | `There are no promises to show.`
+  only_kept(count: Int, whole: Int) | `Only kept promises are listed: {count} of {whole}.`
+  only_moved(count: Int, whole: Int) | `Only moved promises are listed: {count} of {whole}.`
+  only_overdue(count: Int, whole: Int) | `Only overdue promises are listed: {count} of {whole}.`
   open_thread      | `Open the thread`
 }
 
@@ -33,6 +36,7 @@ view LaneScreen(id: Text, edit show: Filter = :everything) at "/lanes/{id}" in L
   live page = await Server.board.lane(id)
   live me = await Server.account.me()
   live shown = @page.promises.filter(record => passes(@show, record))
+  live caveat = caveat_of(@show, @shown.size, @page.promises.size)
   live is_member = @me?.is_member == true
 
   <title>{@page.lane.name}</title>
@@ -61,7 +65,10 @@ view LaneScreen(id: Text, edit show: Filter = :everything) at "/lanes/{id}" in L
     view label(filter) { {label_of(filter)} }
   </tabs.Tabs>
   <tabs.Panel id="show" class="promise-grid">
-    if @shown.is_empty() { <p class="empty">{say(:nothing)}</p> }
+    if @caveat is some(caveat) { <p class="print-only">{caveat}</p> }
+    if @shown.is_empty() {
+      <p class="empty" class.screen-only={@caveat is not none}>{say(:nothing)}</p>
+    }
     for record in @shown key record.version.id {
       <PromiseView record={record}>
         <Story record={record}/>
@@ -80,6 +87,16 @@ fn passes(filter: Filter, record: Record) -> Bool {
     :kept => record.stage is :kept
     :moved => not record.moves.is_empty()
     :overdue => record.is_overdue
+  }
+}
+
+// The tabs aren't printed, so a sheet that may leave out promises has to say so.
+fn caveat_of(filter: Filter, count: Int, whole: Int) -> Text? {
+  match filter {
+    :everything => none
+    :kept => say(:only_kept(count, whole))
+    :moved => say(:only_moved(count, whole))
+    :overdue => say(:only_overdue(count, whole))
   }
 }
 
