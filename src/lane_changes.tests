@@ -387,6 +387,27 @@ test "likewise of a say, which stays in the thread" with test_tabs {
   })
 }
 
+test "the new lane is told that an author has to live there to close a thread alone"
+    with test_tabs {
+  visit(here => {
+    eva = resident_of(here.paz, "Eva")
+    id = here.bia.send(Server.threads.start(:leak, "A leak", "It smells."))
+    here.olga.send(changing(id, here.sol, here.paz))
+    tab = here.davi.open_tab("/threads/{id}?lang=pt-BR")
+    expect tab.has_text(css(".wait > small"), "se mora na viela desta conversa")
+    tab.click("English")
+    expect tab.has_text(css(".wait > small"), "alone if they're a resident of this thread's lane")
+
+    saying = Server.closing.no_date_needed(Seen.of(Round { id, reopenings: 0 }))
+    expect here.bia.send(saying) fails e and e.kind is :forbidden
+    tab.click(role(:button, "No date needed"))
+    expect tab.is_visible("No date needed: 1 of 2")
+    eva.send(saying)
+    here.ana.send(here.saying())
+    expect counts(here.paz) == (0, 1, 0) and counts(here.sol) == (0, 1, 0)
+  })
+}
+
 test "the new lane's page, sheet and summary have it, and outsiders aren't told why"
     with test_tabs {
   visit(here => {
