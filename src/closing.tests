@@ -5,6 +5,7 @@ import server/scenarios { TestClient, anonymous, becomes_true, kill, start, wait
 import ./account { joined }
 import ./agenda
 import ./board
+import ./lane_changes { changing }
 import ./neighborhood { Neighborhood, visit }
 import ./people
 import ./people { id_of }
@@ -232,5 +233,55 @@ test "a neighbor's say doesn't stop a page that was already open from closing it
     expect becomes_true(15s, () => tab.is_visible("No date needed: 1 of 2"))
     tab.click(role(:button, "No date needed"))
     expect here.counts() == (0, 1, 0)
+  })
+}
+
+// What can keep an author from closing their thread alone, and the words that have to warn of it.
+table Obstacle | english: Str                       | portuguese: Str {
+  other_lane   | "a resident of this thread's lane" | "mora na viela desta conversa"
+  was_staff    | "never been staff"                 | "nunca foi da equipe"
+  reopened     | "unless it has been reopened"      | "a não ser que ela tenha sido reaberta"
+}
+
+test "an author closes a thread alone just when nothing that its page warns of is in the way"
+    with test_tabs {
+  visit(here => {
+    ana_id = id_of(here.olga, "Ana")
+    (is_reopened, was_staff) = (each(false, true), each(false, true))
+    (home, lane) = (copy [here.sol, here.paz][each(0, 1)], copy [here.sol, here.paz][each(0, 1)])
+    if is_reopened {
+      here.ana.send(here.closing())
+      here.bia.send(here.reopening())
+    }
+
+    if was_staff { here.olga.send(Server.people.set_role(ana_id, :liaison)) }
+    here.olga.send(Server.people.set_role(ana_id, :resident))
+    old_home = if was_staff { Text("") } else { copy here.sol }
+    _ = here.olga.send(Server.residents.place(ana_id, Edit.of(old_home, home)))
+    if lane != here.sol { here.olga.send(changing(here.trench, here.sol, lane)) }
+
+    neighbor = if lane == here.sol { copy here.caio } else { copy here.davi }
+    tab = neighbor.open_tab("/threads/{here.trench}")
+    in_english = copy tab.texts(css(".wait > small"))[0]
+    tab.click("Português")
+    in_portuguese = copy tab.texts(css(".wait > small"))[0]
+    is_warned = Obstacle.all.any(obstacle => {
+      applies = match obstacle {
+        :other_lane => home != lane
+        :was_staff => was_staff
+        :reopened => is_reopened
+      }
+
+      applies
+        and in_english.contains(obstacle.english)
+        and in_portuguese.contains(obstacle.portuguese)
+    })
+
+    here.ana.send(here.closing(reopenings: Int(is_reopened))) catch e {
+      expect e.kind is :forbidden
+    }
+
+    is_closed = here.ana.send(Server.threads.one(here.trench)).wait.standing is :closed
+    expect is_closed != is_warned
   })
 }
