@@ -48,8 +48,9 @@ Liaisons and organizers are both *staff*.
   and time spent closed counts.
 - Only someone who may confirm a lane's promises says "No date needed" in one of its waiting threads, or
   reopens a closed one with "Still a problem".
-- Its author closes it alone, unless it has ever been reopened. Otherwise it takes two different residents.
-  Saying it twice is refused, and a reopening makes earlier says lapse.
+- Its author closes it alone if they're a resident of the thread's lane and have never been staff, unless it has
+  ever been reopened. Otherwise it takes two different residents. Saying it twice is refused, and a reopening
+  makes earlier says lapse.
 - A say counts only while the thread is in the lane where it was given. A resident who moves to its new lane
   can say it there too.
 - No say or reopening is ever changed or taken off its thread, and each has its real author and time.

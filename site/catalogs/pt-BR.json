@@ -319,7 +319,7 @@
   "site/src/topics.Say.trench: Open trench": "Vala aberta",
   "site/src/wait_view.Say.close_it: No date needed": "Não precisa de data",
   "site/src/wait_view.Say.closed: No date needed": "Não precisa de data",
-  "site/src/wait_view.Say.how_to_close: Was it only a question, or has it sorted itself out? Its author can close it alone, unless it has been reopened. Otherwise it takes two residents. Your name will show here.": "Era só uma dúvida, ou já se resolveu? Quem começou a conversa pode encerrar sem mais ninguém, a não ser que ela tenha sido reaberta. Fora isso, são precisos dois moradores. Seu nome vai aparecer aqui.",
+  "site/src/wait_view.Say.how_to_close: Was it only a question, or has it sorted itself out? Its author can close it alone if they're a resident of this thread's lane and have never been staff, unless it has been reopened. Otherwise it takes two residents. Your name will show here.": "Era só uma dúvida, ou já se resolveu? Quem começou a conversa pode encerrar sem mais ninguém se mora na viela desta conversa e nunca foi da equipe, a não ser que ela tenha sido reaberta. Fora isso, são precisos dois moradores. Seu nome vai aparecer aqui.",
   "site/src/wait_view.Say.how_to_reopen: Reopening it puts it back on the public board. Your name will show here.": "Ao reabrir, ela volta para o painel público. Seu nome vai aparecer aqui.",
   "site/src/wait_view.Say.reopen: Still a problem": "O problema continua",
   "site/src/wait_view.Say.reopened_it: {name} said that it's still a problem.": "{name} disse que o problema continua.",

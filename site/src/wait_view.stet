@@ -13,7 +13,7 @@ table Say                 | text: Literal? {
   said_it(name: Text)     | `{name} said that it needs no date.`
   reopened_it(name: Text) | `{name} said that it's still a problem.`
   said_in(lane: Text)     | `That was in {lane}, so it doesn't count in this lane.`
-  how_to_close            | `Was it only a question, or has it sorted itself out? Its author can close it alone, unless it has been reopened. Otherwise it takes two residents. Your name will show here.`
+  how_to_close            | `Was it only a question, or has it sorted itself out? Its author can close it alone if they're a resident of this thread's lane and have never been staff, unless it has been reopened. Otherwise it takes two residents. Your name will show here.`
   how_to_reopen           | `Reopening it puts it back on the public board. Your name will show here.`
   close_it                | `No date needed`
   reopen                  | `Still a problem`
