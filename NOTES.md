@@ -1,13 +1,7 @@
 # Notes
 
 ## Open questions
-1. **Should a promise follow its thread to another lane?** The ticket makes it the new lane's thread on the
-   board and for who has a say. But a promise is never changed, and only its own lane's residents take it
-   off that lane's overdue list. So today the thread moves, and the promises that it already has stay with
-   the lane that they were made to. One that was made to the wrong lane can't be corrected.
-2. **Should "No date needed" follow a thread to another lane?** Only a thread's own lane can close it, so
-   today a say counts just in the lane where it was given. A closed thread is waiting again in its new
-   lane, from its starting day, and closed again if it's put back.
+There are none.
 
 ## Rules that must always hold
 
@@ -51,8 +45,8 @@ Liaisons and organizers are both *staff*.
 - Its author closes it alone if they're a resident of the thread's lane and have never been staff, unless it has
   ever been reopened. Otherwise it takes two different residents. Saying it twice is refused, and a reopening
   makes earlier says lapse.
-- A say counts only while the thread is in the lane where it was given. A resident who moves to its new lane
-  can say it there too.
+- A say counts only while the thread is in the lane where it was given. So a closed thread is waiting again
+  in a new lane, and closed again if it's put back. A resident who moves to its new lane can say it there too.
 - No say or reopening is ever changed or taken off its thread, and each has its real author and time.
 - Closing or reopening changes no promise, lateness or count of promises.
 - No visitor or newcomer is sent a thread's title, words or photos, or who started, closed or reopened it.

@@ -1,5 +1,8 @@
 # Reviews
 
+The first review's bugs 1 and 2 have since been fixed, and so have the second's 1, 2 and 3. The owner has settled
+the two open questions that the first one mentions, and kept both rules as they were.
+
 ## 2027-01-09, of 5504c90
 I read the server and the page, played scenes, and drove the built server over HTTP and in Chromium. I tried
 strangers, hidden words in the server-drawn page, markup and odd characters, dates at and beyond their limits,
