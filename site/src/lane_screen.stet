@@ -13,19 +13,19 @@ import ./promise_view { PromiseView, Story }
 import ./sharing { ShareButtons }
 import ./tally_views { Bar, Figures, Legend }
 
-table Say          | text: Literal? {
-  as_of(day: Text) | `The project's promises, as of {day}`
-  threads          | `This lane's threads`
-  show             | `Show`
-  all              | `All`
-  kept             | `Kept`
-  moved            | `Moved`
-  overdue          | `Overdue`
-  nothing          | `There are no promises to show.`
-  only_kept(count: Int, whole: Int) | `Only kept promises are listed: {count} of {whole}.`
-  only_moved(count: Int, whole: Int) | `Only moved promises are listed: {count} of {whole}.`
+table Say                              | text: Literal? {
+  as_of(day: Text)                     | `The project's promises, as of {day}`
+  threads                              | `This lane's threads`
+  show                                 | `Show`
+  all                                  | `All`
+  kept                                 | `Kept`
+  moved                                | `Moved`
+  overdue                              | `Overdue`
+  nothing                              | `There are no promises to show.`
+  only_kept(count: Int, whole: Int)    | `Only kept promises are listed: {count} of {whole}.`
+  only_moved(count: Int, whole: Int)   | `Only moved promises are listed: {count} of {whole}.`
   only_overdue(count: Int, whole: Int) | `Only overdue promises are listed: {count} of {whole}.`
-  open_thread      | `Open the thread`
+  open_thread                          | `Open the thread`
 }
 
 Say is translated
