@@ -469,7 +469,6 @@
   "text: Write something that can be seen.": "Escreva algo que dê para ver.",
   "text: You can only add photos to your own posts.": "Você só pode colocar fotos nas suas próprias mensagens.",
   "text: You don't have enough storage left for that.": "Você não tem mais espaço para isso.",
-  "text: You need an invitation to join.": "Você precisa de um convite para participar.",
   "text: You sign in with your organization's account, so you can't add another way to sign in.": "Você entra com a conta da sua instituição, então não pode adicionar outra forma de entrar.",
   "text: You're signed in now. Please try again.": "Agora você entrou. Tente de novo.",
   "text: You're signed out on this device. Waiting for the server.": "Você saiu neste aparelho. Esperando o servidor.",
