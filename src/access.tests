@@ -3,19 +3,19 @@ import server/access_test { Customer }
 import server/request_search
 import server/scenarios { Reply, TestClient, anonymous, wait }
 import server/two_worlds
-import ./account { joined, signed_in }
 import ./closing { Round }
+import ./helpers {
+  add_lane, changing, id_of, invited, joined, march, picture, request_from, resident_of, signed_in,
+}
 import ./hiding
-import ./lane_changes { changing }
-import ./lanes { add_lane }
+import ./lanes
 import ./main { play }
 import ./neighborhood
-import ./people { id_of, invited }
-import ./photos { picture }
-import ./progress { march }
+import ./people
+import ./photos
 import ./promises
 import ./records { Version }
-import ./residents { request_from, resident_of }
+import ./residents
 import ./threads
 
 // This fails if a user can see or change what's another's, or use what's only for staff. It finds

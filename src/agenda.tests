@@ -1,10 +1,9 @@
 import calls { Edit, Seen }
 import test_tabs { BrowserTab, css }
 import server/scenarios { TestClient, becomes_true, wait }
-import ./account { joined }
+import ./helpers { id_of, joined, march }
 import ./neighborhood { Neighborhood, visit }
-import ./people { id_of }
-import ./progress { march }
+import ./people
 import ./promises
 import ./records { Version }
 import ./threads

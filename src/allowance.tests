@@ -1,8 +1,8 @@
 import calls { ExportCall, Seen }
 import tasks
 import server/scenarios { TestClient, kill, start, wait }
+import ./helpers { march }
 import ./neighborhood { visit }
-import ./progress { march }
 import ./promises
 import ./records { Version }
 import ./threads

@@ -2,10 +2,10 @@ import calls { Edit, Seen }
 import test_tabs { css, open_tab, role }
 import time { Date }
 import server/scenarios { TestClient, anonymous, kill, start, wait }
-import ./lanes { LaneName, add_lane }
+import ./helpers { add_lane, march }
+import ./lanes { LaneName }
 import ./main { play }
 import ./neighborhood { Neighborhood, visit }
-import ./progress { march }
 import ./promises { Commitment }
 import ./records { Version }
 import ./threads

@@ -1,8 +1,8 @@
 // What a promise shows in its thread, and what people can do to it there.
 import test_tabs { BrowserTab, css, open_tab }
 import server/scenarios { TestClient, becomes_true, wait }
+import ./helpers { march }
 import ./neighborhood { Neighborhood, visit }
-import ./progress { march }
 import ./promises
 import ./threads
 

@@ -2,14 +2,11 @@ import calls { CallErrorKind, Edit, ExportCall }
 import tasks
 import test_tabs { BrowserTab, css, open_tab, role }
 import server/scenarios { TestClient, anonymous, becomes_true, kill, start, wait }
-import ./account { joined }
 import ./agenda
 import ./board
-import ./lane_changes { changing }
+import ./helpers { changing, id_of, joined, march }
 import ./neighborhood { Neighborhood, visit }
 import ./people
-import ./people { id_of }
-import ./progress { march }
 import ./promises
 import ./residents
 import ./threads

@@ -1,10 +1,10 @@
 // People tap beside a dialog to put a phone's keyboard away, and that mustn't lose anything.
 import test_tabs { BrowserTab, css, role }
 import server/scenarios { TestClient, wait }
+import ./helpers { march, picture }
 import ./neighborhood { visit }
 import ./people
-import ./photos { picture }
-import ./progress { march }
+import ./photos
 import ./promises
 import ./threads
 

@@ -1,7 +1,7 @@
 import test_tabs { BrowserTab, css }
 import server/scenarios { becomes_true, wait }
+import ./helpers { march }
 import ./neighborhood { visit }
-import ./progress { march }
 import ./promises
 import ./threads
 

@@ -1,11 +1,9 @@
 import tasks
 import test_tabs { css, open_tab }
 import server/scenarios { anonymous, becomes_true, kill, start, wait }
-import ./account { joined }
 import ./board
+import ./helpers { invited, joined, march }
 import ./neighborhood { Neighborhood, visit }
-import ./people { invited }
-import ./progress { march }
 import ./promises
 
 with scenarios, test_tabs

@@ -2,25 +2,19 @@ import calls { CallErrorKind, Edit, ExportCall }
 import tasks
 import test_tabs { BrowserTab, css, open_tab, role }
 import server/scenarios { TestClient, anonymous, becomes_true, kill, start, wait }
-import ./account { joined }
 import ./agenda
 import ./board
 import ./closing { Round }
 import ./forum
+import ./helpers { add_lane, changing, id_of, invited, joined, march, picture, resident_of }
 import ./neighborhood { Neighborhood, visit }
-import ./people { id_of, invited }
-import ./photos { picture }
+import ./photos
 import ./problems { Backlog }
-import ./progress { march }
 import ./promises
-import ./residents { resident_of }
+import ./residents
 import ./threads
 
 with scenarios
-
-pub fn changing(id: Str, old_lane_id: Str, new_lane_id: Str) -> ExportCall<()> {
-  Server.lane_changes.change(Seen.of(Place { id, lane_id: old_lane_id }), new_lane_id)
-}
 
 fn Neighborhood.to_paz(self) -> ExportCall<()> { changing(@trench, @sol, @paz) }
 fn Neighborhood.back_to_sol(self) -> ExportCall<()> { changing(@trench, @paz, @sol) }
@@ -261,7 +255,7 @@ test "only an organizer changes the lane, and only to another that exists" {
 
 test "of organizers who change it at once, one does, and the others are told" {
   visit(here => {
-    choices: List<Text> = [here.paz, lanes.add_lane("Rua Nova"), here.paz]
+    choices: List<Text> = [here.paz, add_lane("Rua Nova"), here.paz]
     replies =
       tasks.map(choices, lane_id => here.olga.post_call(changing(here.trench, here.sol, lane_id)))
     expect replies.map(reply => reply.status()).sorted() == [200, 400, 400]
@@ -333,7 +327,7 @@ test "nobody else is offered the button" with test_tabs {
 test "the dialog offers the other lanes, and stops a choice that another change has overtaken"
     with test_tabs {
   visit(here => {
-    _ = lanes.add_lane("Rua Nova")
+    _ = add_lane("Rua Nova")
     tab = here.open_thread(here.olga, "olga")
     tab.click("Change lane")
     expect tab.texts(css("option")) == ["Choose…", "Rua Nova", "Travessa da Paz"]
@@ -439,7 +433,7 @@ test "the new lane's page, sheet and summary have it, and outsiders aren't told 
 test "it fits a phone in either language, even with a lane of 60 W's" with test_tabs {
   visit(here => {
     name = "W".repeat(60)
-    _ = lanes.add_lane(lanes.LaneName.of(name) else never)
+    _ = add_lane(lanes.LaneName.of(name) else never)
     (language, labels, line) = each(
       ("en", ["Change lane", "New lane", "Change it"], "changed the lane from"),
       ("pt-BR", ["Mudar a viela", "Nova viela", "Mudar"], "mudou a viela de"),

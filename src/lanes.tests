@@ -1,13 +1,11 @@
 import test_tabs { css }
 import server/scenarios { anonymous }
-import ./account { joined, signed_in }
+import ./helpers { add_lane, id_of, joined, signed_in }
 import ./main { play }
 import ./neighborhood { visit }
-import ./people { id_of }
+import ./people
 
 with scenarios
-
-pub fn add_lane(name: LaneName) -> Text { signed_in("admin").send(Server.lanes.add(name)) }
 
 test "lanes are listed by name, and no two have the same one" with test_tabs {
   play(() => {

@@ -3,18 +3,16 @@
 // server.
 import calls { Edit, ExportCall, Seen }
 import server/scenarios { TestClient, anonymous, kill, start, wait }
-import ./account { signed_in }
 import ./agenda
 import ./board
 import ./board { Tally }
 import ./closing { Round }
+import ./helpers { changing, id_of, march, signed_in }
 import ./hiding
-import ./lane_changes { changing }
 import ./neighborhood { Neighborhood, visit }
 import ./people
-import ./people { id_of }
 import ./problems { Backlog }
-import ./progress { Stage, march }
+import ./progress { Stage }
 import ./promises
 import ./records { Version }
 import ./residents

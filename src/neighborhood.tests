@@ -1,14 +1,10 @@
 // The people and places that most scenes begin with.
 import calls { Seen }
 import server/scenarios { TestClient }
-import ./account { signed_in }
-import ./lanes { add_lane }
+import ./helpers { add_lane, invited, march, resident_of, signed_in }
 import ./main { play }
-import ./people { invited }
-import ./progress { march }
 import ./promises
 import ./records { Record, Version }
-import ./residents { resident_of }
 import ./threads
 
 // Ana, Bia and Caio live in Beco do Sol, and Davi in Travessa da Paz. Lia is the project's liaison,

@@ -1,31 +1,11 @@
 import test_tabs { BrowserTab, css, in_row }
-import server/scenarios { Checkpoint, TestClient, anonymous, checkpoint }
-import ./account { mailed_code, signed_in }
-import ./lanes { add_lane }
+import server/scenarios { Checkpoint, anonymous, checkpoint }
+import ./helpers { accept_invitation, add_lane, id_of, invited, mailed_code, signed_in }
 import ./main { play }
 import ./neighborhood { visit }
 import ./people
 import ./reset
-import ./roles { Role }
 import ./threads
-
-// Returns someone whom the first organizer has invited, and their account's id.
-pub fn invited(name: Str, role: Role = :resident) -> (TestClient, Text) {
-  (admin, since) = (signed_in("admin"), checkpoint())
-  admin.send(Server.people.invite(name, "{name.lower_ascii()}@example.com", role))
-  (accept_invitation(name, since), id_of(admin, name))
-}
-
-fn accept_invitation(name: Str, since: Checkpoint) -> TestClient {
-  anonymous().send(Server.reset.set_password(mailed_code(name, since), "a-password"))
-  signed_in(name)
-}
-
-pub fn id_of(staff: TestClient, name: Str) -> Text {
-  everyone = staff.send(Server.people.list())
-  copy (everyone.first_where(it => it.email.equals_no_case_ascii("{name}@example.com"))
-    else panic("not listed")).id
-}
 
 test "an organizer invites another, demotes them, and disables them" with scenarios, test_tabs {
   play(() => {

@@ -1,21 +1,10 @@
-import codec
 import test_tabs { BrowserTab, css }
 import server/scenarios { TestClient, anonymous, becomes_true, wait }
-import ./account { joined }
+import ./helpers { joined, picture }
 import ./neighborhood { Neighborhood, visit }
 import ./threads
 
 with scenarios
-
-// It's a PNG of one pixel.
-pub fn picture() -> Picture {
-  png = "iVBORw0KGgoAAAANSUhEUgAAAAEAAAABCAYAAAAfFcSJAAAADUlEQVR42mNk+M9QDwADhgGAWjR9awAAAABJRU5ErkJggg=="
-  Picture {
-    client_file_name: "trench.png",
-    client_content_type: "image/png",
-    bytes: codec.from_base64(png) else never,
-  }
-}
 
 fn Neighborhood.first_post(self) -> threads.Post {
   copy @ana.send(Server.threads.one(@trench)).posts[0]

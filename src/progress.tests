@@ -1,4 +1,4 @@
-pub fn march(day: Int) -> Date { Date.of(2027, 3, day) else panic("March has no such day") }
+import ./helpers { march }
 
 // It's made at noon on that day of March.
 fn step(author_id: Str, day: Int, act: state.Act) -> Step {

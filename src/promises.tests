@@ -1,13 +1,13 @@
 import calls { Edit, ExportCall }
 import tasks
 import server/scenarios { TestClient, anonymous, checkpoint, start, wait }
-import ./account { joined, mailed_code, signed_in }
 import ./agenda
 import ./board
 import ./cards { Week }
+import ./helpers { id_of, invited, joined, mailed_code, march, signed_in }
 import ./neighborhood { visit }
-import ./people { id_of, invited }
-import ./progress { Stage, march }
+import ./people
+import ./progress { Stage }
 import ./reset
 import ./residents
 

@@ -1,24 +1,12 @@
-import test_tabs { css, open_tab }
-import server/scenarios { TestClient, becomes_true }
-import ./account { join_by_form, joined, signed_in }
-import ./lanes { add_lane }
+import test_tabs { BrowserTab, css, open_tab }
+import server/scenarios { TestClient, becomes_true, checkpoint }
+import ./helpers {
+  add_lane, id_of, invited, joined, mailed_code, request_from, resident_of, signed_in,
+}
 import ./main { play }
-import ./people { id_of, invited }
+import ./people
 
 with scenarios
-
-// Has someone join and ask for a lane, and lets them in.
-pub fn resident_of(lane_id: Str, name: Str) -> TestClient {
-  (resident, organizer) = (joined(name), signed_in("admin"))
-  resident.send(Server.residents.ask(lane_id, "House 1"))
-  organizer.send(Server.residents.let_in(request_from(organizer, name)))
-  resident
-}
-
-pub fn request_from(organizer: TestClient, name: Str) -> Seen<Newcomer> {
-  waiting = organizer.send(Server.residents.newcomers())
-  Seen.of(waiting.first_where(it => it.name == name) else panic("they haven't asked"))
-}
 
 fn lane_name(client: TestClient) -> Text? { Text(try client.send(Server.account.me())?.lane?.name) }
 
@@ -93,6 +81,17 @@ test "a resident who becomes staff leaves their lane, and can't be put in one" {
     expect olga.send(Server.residents.place(id_of(olga, "ana"), Edit.of("", sol))) fails e
       and e.message == refusal
   })
+}
+
+fn join_by_form(tab: BrowserTab, name: Str) {
+  tab.click("Create an account")
+  tab.type("Email", "{name}@example.com")
+  tab.type("Name", name)
+  tab.type("Password", "a-password")
+  since = checkpoint()
+  tab.click("Join")
+  tab.type("Code", mailed_code(name, since))
+  tab.click("Join")
 }
 
 test "a visitor joins, is declined, asks again and is let in, all on the page" with test_tabs {

@@ -2,8 +2,8 @@
 import calls { Seen }
 import test_tabs { BrowserTab, css, open_tab }
 import server/scenarios { wait }
+import ./helpers { march }
 import ./neighborhood { visit }
-import ./progress { march }
 import ./promises
 import ./records { Version }
 

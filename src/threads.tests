@@ -1,10 +1,10 @@
 import calls { CallErrorKind, Edit }
 import test_tabs { css }
 import server/scenarios { anonymous, count_files_containing, kill, start, wait }
-import ./account { joined }
 import ./forum
+import ./helpers { id_of, joined }
 import ./neighborhood { visit }
-import ./people { id_of }
+import ./people
 import ./promises
 import ./residents
 

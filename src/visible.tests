@@ -1,10 +1,10 @@
 import calls { Edit }
 import server/scenarios { anonymous }
 import ./account
+import ./helpers { march }
 import ./lanes
 import ./neighborhood { visit }
 import ./people
-import ./progress { march }
 import ./promises
 import ./residents
 import ./threads

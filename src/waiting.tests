@@ -1,13 +1,12 @@
 // Threads that are waiting for a date, as members and the public see them.
 import test_tabs { BrowserTab, css, open_tab, role }
 import server/scenarios { anonymous, becomes_true, wait }
-import ./account { joined }
 import ./agenda
 import ./board
+import ./helpers { joined, march }
 import ./hiding
 import ./neighborhood { Neighborhood, visit }
 import ./problems { Backlog }
-import ./progress { march }
 import ./promises
 import ./threads
 

@@ -2,14 +2,14 @@
 import calls { Seen }
 import test_tabs { BrowserTab, css, open_tab }
 import server/scenarios { TestClient, anonymous, checkpoint, wait }
-import ./account { UserName, mailed_code, signed_in }
+import ./account { UserName }
 import ./closing { Round }
+import ./helpers { add_lane, changing, mailed_code, march, signed_in }
 import ./hiding
-import ./lane_changes { changing }
-import ./lanes { LaneName, add_lane }
+import ./lanes { LaneName }
 import ./main { play }
 import ./people
-import ./progress { Stage, march }
+import ./progress { Stage }
 import ./promises { Commitment, Note, Reason }
 import ./records { Version }
 import ./reset
