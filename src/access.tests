@@ -3,9 +3,9 @@ import server/access_test { Customer }
 import server/request_search
 import server/scenarios { Reply, TestClient, anonymous, wait }
 import server/two_worlds
-import ./closing { Round }
 import ./helpers {
-  add_lane, changing, id_of, invited, joined, march, picture, request_from, resident_of, signed_in,
+  add_lane, after_updates, changing, id_of, invited, joined, march, picture, reopening,
+  request_from, resident_of, saying, signed_in,
 }
 import ./hiding
 import ./lanes
@@ -14,7 +14,6 @@ import ./neighborhood
 import ./people
 import ./photos
 import ./promises
-import ./records { Version }
 import ./residents
 import ./threads
 
@@ -109,14 +108,13 @@ fn start_and_vote(
   neighbor: TestClient,
 ) -> Reply {
   id = author.send(Server.threads.start(:leak, title, threads.Message.of(title) else never))
-  author.send(Server.closing.no_date_needed(Seen.of(Round { id, reopenings: 0 })))
-  neighbor.send(Server.closing.reopen(Seen.of(Round { id, reopenings: 0 })))
+  author.send(saying(id))
+  neighbor.send(reopening(id))
 
   // Ana closes her trench alone in one world, and Bia and Caio close it in the other.
-  seen = Seen.of(Round { id: here.trench, reopenings: 0 })
-  author.send(Server.closing.no_date_needed(seen))
-  _ = neighbor.post_call(Server.closing.no_date_needed(seen))
-  author.post_call(Server.closing.no_date_needed(Seen.of(Round { id, reopenings: 1 })))
+  author.send(here.saying())
+  _ = neighbor.post_call(here.saying())
+  author.post_call(saying(id, reopenings: 1))
 }
 
 test "nobody outside the forum can tell which lane a thread has been in, or who changed it"
@@ -244,10 +242,8 @@ fn change_a_lane(name: Str, user: TestClient, admin: TestClient) {
 fn close_and_reopen(name: Str, user: TestClient) {
   for is_reopened in [false, true] {
     id = user.send(Server.threads.start(:other, "Question of {name}", "Asked by {name}"))
-    user.send(Server.closing.no_date_needed(Seen.of(Round { id, reopenings: 0 })))
-    if is_reopened {
-      user.send(Server.closing.reopen(Seen.of(Round { id, reopenings: 0 })))
-    }
+    user.send(saying(id))
+    if is_reopened { user.send(reopening(id)) }
   }
 }
 
@@ -258,11 +254,11 @@ fn go_through_a_promise(name: Str, user: TestClient, liaison: TestClient, admin:
   user.send(Server.photos.add(thread_id, post_id, picture()))
 
   id = liaison.send(Server.promises.make(thread_id, "Reply to {name}", "Fill it", march(5)))
-  liaison.send(Server.promises.move_date(Seen.of(Version { id, revision: 0 }), march(12), "Rain"))
+  liaison.send(Server.promises.move_date(after_updates(id, 0), march(12), "Rain"))
   for line in 0..2 { admin.send(Server.hiding.hide(id, line)) }
   admin.send(Server.hiding.show(id, 0))
-  liaison.send(Server.promises.report_done(Seen.of(Version { id, revision: 1 }), ""))
-  user.send(Server.promises.confirm(Seen.of(Version { id, revision: 2 }), march(1)))
-  user.send(Server.promises.dispute(Seen.of(Version { id, revision: 2 }), "Says {name}"))
-  liaison.send(Server.promises.report_done(Seen.of(Version { id, revision: 2 }), ""))
+  liaison.send(Server.promises.report_done(after_updates(id, 1), ""))
+  user.send(Server.promises.confirm(after_updates(id, 2), march(1)))
+  user.send(Server.promises.dispute(after_updates(id, 2), "Says {name}"))
+  liaison.send(Server.promises.report_done(after_updates(id, 2), ""))
 }

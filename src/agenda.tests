@@ -1,11 +1,10 @@
-import calls { Edit, Seen }
+import calls { Edit }
 import test_tabs { BrowserTab, css }
 import server/scenarios { TestClient, becomes_true, wait }
-import ./helpers { id_of, joined, march }
+import ./helpers { after_updates, id_of, joined, march }
 import ./neighborhood { Neighborhood, visit }
 import ./people
 import ./promises
-import ./records { Version }
 import ./threads
 
 with scenarios, test_tabs
@@ -185,9 +184,9 @@ test "the one that closes soonest is first, and only the two who got each kept a
     here.confirm(here.caio)
 
     id = here.lia.send(Server.promises.make(here.trench, "And then.", "Sweep up", march(9)))
-    here.lia.send(Server.promises.report_done(Seen.of(Version { id, revision: 0 }), ""))
+    here.lia.send(Server.promises.report_done(after_updates(id, 0), ""))
     for resident in [copy here.ana, copy here.bia] {
-      resident.send(Server.promises.confirm(Seen.of(Version { id, revision: 1 })))
+      resident.send(Server.promises.confirm(after_updates(id, 1)))
     }
 
     for resident in [copy here.bia, copy here.ana] {

@@ -1,10 +1,9 @@
-import calls { ExportCall, Seen }
+import calls { ExportCall }
 import tasks
 import server/scenarios { TestClient, kill, start, wait }
-import ./helpers { march }
+import ./helpers { after_updates, march }
 import ./neighborhood { visit }
 import ./promises
-import ./records { Version }
 import ./threads
 
 with scenarios
@@ -34,7 +33,7 @@ test "a liaison can't go on adding to the public board" {
     here.promise_friday()
     id = copy here.record().version.id
     moves = count_accepted(here.lia, revision => {
-      Server.promises.move_date(Seen.of(Version { id, revision }), march(10 + revision % 2), "Rain")
+      Server.promises.move_date(after_updates(id, revision), march(10 + revision % 2), "Rain")
     })
 
     expect moves == 299  // The promise itself was one.

@@ -1,13 +1,12 @@
-import calls { Edit, Seen }
+import calls { Edit }
 import test_tabs { css, open_tab, role }
 import time { Date }
 import server/scenarios { TestClient, anonymous, kill, start, wait }
-import ./helpers { add_lane, march }
+import ./helpers { add_lane, after_updates, march }
 import ./lanes { LaneName }
 import ./main { play }
 import ./neighborhood { Neighborhood, visit }
 import ./promises { Commitment }
-import ./records { Version }
 import ./threads
 
 with scenarios
@@ -15,8 +14,6 @@ with scenarios
 fn Neighborhood.promise(self, thread_id: Str, what: Commitment, day: Int) -> Text {
   @lia.send(Server.promises.make(thread_id, "We're on it.", what, march(day)))
 }
-
-fn after_updates(id: Str, revision: Int) -> Seen<Version> { Seen.of(Version { id, revision }) }
 
 // This leaves the clock on March 10, with these promises.
 //

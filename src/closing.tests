@@ -13,14 +13,6 @@ import ./threads
 
 with scenarios
 
-fn Neighborhood.closing(self, reopenings: Int = 0) -> ExportCall<()> {
-  Server.closing.no_date_needed(Seen.of(Round { id: @trench, reopenings }))
-}
-
-fn Neighborhood.reopening(self, reopenings: Int = 0) -> ExportCall<()> {
-  Server.closing.reopen(Seen.of(Round { id: @trench, reopenings }))
-}
-
 // How many threads the public sees as waiting, closed and removed in Beco do Sol.
 fn Neighborhood.counts(self) -> (Int, Int, Int) {
   shown = anonymous().send(Server.board.lane(@sol))
@@ -41,29 +33,29 @@ fn Neighborhood.expect_refusal(
 test "its author closes a thread alone, and after a reopening it takes two, and has kept waiting" {
   visit(here => {
     wait(48h)
-    here.ana.send(here.closing())
+    here.ana.send(here.saying())
     expect here.counts() == (0, 1, 0) and here.lia.send(Server.agenda.count()) == 0
     wait(24h * 17)
     here.bia.send(here.reopening())
     expect anonymous().send(Server.board.lane(here.sol)).backlog.longest == 19
-    here.ana.send(here.closing(reopenings: 1))
+    here.ana.send(here.saying(reopenings: 1))
     expect here.counts() == (1, 0, 0) and here.lia.send(Server.agenda.count()) == 1
-    here.caio.send(here.closing(reopenings: 1))
+    here.caio.send(here.saying(reopenings: 1))
     expect here.counts() == (0, 1, 0)
   })
 }
 
 test "otherwise it takes two of the lane's residents, and a say outlasts a move" {
   visit(here => {
-    here.bia.send(here.closing())
-    here.expect_refusal(here.bia, here.closing(), :invalid)
+    here.bia.send(here.saying())
+    here.expect_refusal(here.bia, here.saying(), :invalid)
     for outsider in [copy here.lia, copy here.olga, copy here.davi, joined("Rui")] {
-      here.expect_refusal(outsider, here.closing(), :forbidden)
+      here.expect_refusal(outsider, here.saying(), :forbidden)
     }
 
     expect here.counts() == (1, 0, 0)
     _ = here.olga.send(Server.residents.place(id_of(here.olga, "Bia"), Edit.of(here.sol, here.paz)))
-    here.caio.send(here.closing())
+    here.caio.send(here.saying())
     for outsider in [copy here.bia, copy here.lia, copy here.olga] {
       here.expect_refusal(outsider, here.reopening(), :forbidden)
     }
@@ -76,12 +68,12 @@ test "otherwise it takes two of the lane's residents, and a say outlasts a move"
 
 test "a say still counts once its resident is disabled or hired" {
   visit(here => {
-    here.bia.send(here.closing())
+    here.bia.send(here.saying())
     bia_id = id_of(here.olga, "Bia")
     here.olga.send(
       each(Server.people.set_disabled(bia_id, true), Server.people.set_role(bia_id, :liaison))
     )
-    here.caio.send(here.closing())
+    here.caio.send(here.saying())
     expect here.counts() == (0, 1, 0)
   })
 }
@@ -92,9 +84,9 @@ test "an author who has been staff can't close or reopen their own thread" {
     here.olga.send(Server.people.set_role(ana_id, :liaison))
     here.olga.send(Server.people.set_role(ana_id, :resident))
     _ = here.olga.send(Server.residents.place(ana_id, Edit.of("", here.sol)))
-    here.expect_refusal(here.ana, here.closing(), :forbidden)
+    here.expect_refusal(here.ana, here.saying(), :forbidden)
     expect here.counts() == (1, 0, 0)
-    for resident in [copy here.bia, copy here.caio] { resident.send(here.closing()) }
+    for resident in [copy here.bia, copy here.caio] { resident.send(here.saying()) }
     here.expect_refusal(here.ana, here.reopening(), :forbidden)
     expect here.counts() == (0, 1, 0)
   })
@@ -103,7 +95,7 @@ test "an author who has been staff can't close or reopen their own thread" {
 test "a closed thread that's removed counts as removed, until it's promised anyway" {
   visit(here => {
     wait(48h)
-    here.ana.send(here.closing())
+    here.ana.send(here.saying())
     wait(48h)
     here.remove_first_post(here.olga)
     expect here.counts() == (0, 0, 1)
@@ -116,20 +108,20 @@ test "a closed thread that's removed counts as removed, until it's promised anyw
 
 test "a closed thread takes replies and promises, and a promised one can't be closed or reopened" {
   visit(here => {
-    if each(true, false) { here.ana.send(here.closing()) }
+    if each(true, false) { here.ana.send(here.saying()) }
     here.davi.send(Server.threads.reply(here.trench, "It's still there."))
     here.promise_friday()
     expect here.counts() == (0, 0, 0)
-    for call in [here.closing(), here.reopening()] { here.expect_refusal(here.ana, call, :invalid) }
+    for call in [here.saying(), here.reopening()] { here.expect_refusal(here.ana, call, :invalid) }
   })
 }
 
 test "a say or a reopening from before the latest reopening is refused" {
   visit(here => {
-    here.ana.send(here.closing())
+    here.ana.send(here.saying())
     here.bia.send(here.reopening())
-    expect here.caio.send(here.closing()) fails e and e.message.contains("has changed since")
-    for resident in [copy here.ana, copy here.bia] { resident.send(here.closing(reopenings: 1)) }
+    expect here.caio.send(here.saying()) fails e and e.message.contains("has changed since")
+    for resident in [copy here.ana, copy here.bia] { resident.send(here.saying(reopenings: 1)) }
     expect here.caio.send(here.reopening()) fails e and e.message.contains("has changed since")
     expect here.counts() == (0, 1, 0)
   })
@@ -138,7 +130,7 @@ test "a say or a reopening from before the latest reopening is refused" {
 test "neighbors who vote at once close it once, and reopen it once" {
   visit(here => {
     senders = [copy here.bia, copy here.bia, copy here.caio, copy here.caio]
-    says = tasks.map(senders, sender => sender.post_call(here.closing()))
+    says = tasks.map(senders, sender => sender.post_call(here.saying()))
     expect says.count(reply => reply.status() == 200) == 2 and here.counts() == (0, 1, 0)
     reopenings = tasks.map(senders, sender => sender.post_call(here.reopening()))
     expect reopenings.count(reply => reply.status() == 200) == 1 and here.counts() == (1, 0, 0)
@@ -148,13 +140,13 @@ test "neighbors who vote at once close it once, and reopen it once" {
 test "a say and a reopening each take one of the day's 300, and a refusal takes none" {
   visit(here => {
     for _ in 0..298 { here.bia.send(Server.threads.reply(here.trench, "Again")) }
-    here.bia.send(here.closing())
-    here.expect_refusal(here.bia, here.closing(), :invalid)
-    here.caio.send(here.closing())
+    here.bia.send(here.saying())
+    here.expect_refusal(here.bia, here.saying(), :invalid)
+    here.caio.send(here.saying())
     here.bia.send(here.reopening())
-    here.expect_refusal(here.bia, here.closing(reopenings: 1), :forbidden)
+    here.expect_refusal(here.bia, here.saying(reopenings: 1), :forbidden)
     wait(24h)
-    here.bia.send(here.closing(reopenings: 1))
+    here.bia.send(here.saying(reopenings: 1))
   })
 }
 
@@ -209,7 +201,7 @@ test "the forum and the lane's page say what's closed and removed, and staff get
     others = [copy here.lia, copy here.olga, copy here.davi]
     tab = here.open_thread(others[each(0..3)], "other")
     expect offered(tab) == ["Waiting 0 days for a date"]
-    here.ana.send(here.closing())
+    here.ana.send(here.saying())
     expect becomes_true(15s, () => offered(tab) == ["No date needed"])
     tab.visit("/forum")
     expect tab.texts(css(".threads .badge")) == ["No date needed"]
@@ -226,7 +218,7 @@ test "the forum and the lane's page say what's closed and removed, and staff get
 test "a neighbor's say doesn't stop a page that was already open from closing it" with test_tabs {
   visit(here => {
     tab = here.open_thread(here.caio, "caio")
-    here.bia.send(here.closing())
+    here.bia.send(here.saying())
     expect becomes_true(15s, () => tab.is_visible("No date needed: 1 of 2"))
     tab.click(role(:button, "No date needed"))
     expect here.counts() == (0, 1, 0)
@@ -247,7 +239,7 @@ test "an author closes a thread alone just when nothing that its page warns of i
     (is_reopened, was_staff) = (each(false, true), each(false, true))
     (home, lane) = (copy [here.sol, here.paz][each(0, 1)], copy [here.sol, here.paz][each(0, 1)])
     if is_reopened {
-      here.ana.send(here.closing())
+      here.ana.send(here.saying())
       here.bia.send(here.reopening())
     }
 
@@ -274,9 +266,7 @@ test "an author closes a thread alone just when nothing that its page warns of i
         and in_portuguese.contains(obstacle.portuguese)
     })
 
-    here.ana.send(here.closing(reopenings: Int(is_reopened))) catch e {
-      expect e.kind is :forbidden
-    }
+    here.ana.send(here.saying(reopenings: Int(is_reopened))) catch e { expect e.kind is :forbidden }
 
     is_closed = here.ana.send(Server.threads.one(here.trench)).wait.standing is :closed
     expect is_closed != is_warned

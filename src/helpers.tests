@@ -10,10 +10,12 @@ import server/scenarios {
   Checkpoint, Reply, TestClient, anonymous, as_user, becomes_true, checkpoint, last_as_reply,
 }
 import ./account
+import ./closing { Round }
 import ./lane_changes { Place }
 import ./lanes { LaneName }
 import ./people
 import ./photos { Picture }
+import ./records { Version }
 import ./reset
 import ./residents { Newcomer }
 import ./roles { Role }
@@ -96,6 +98,21 @@ pub fn resident_of(lane_id: Str, name: Str) -> TestClient {
 pub fn request_from(organizer: TestClient, name: Str) -> Seen<Newcomer> {
   waiting = organizer.send(Server.residents.newcomers())
   Seen.of(waiting.first_where(it => it.name == name) else panic("they haven't asked"))
+}
+
+// ## Calls that say what their sender has seen
+
+// A promise as it is after that many moves and reports.
+pub fn after_updates(id: Str, revision: Int) -> Seen<Version> { Seen.of(Version { id, revision }) }
+
+// "No date needed", from someone who has seen that many reopenings of the thread.
+pub fn saying(id: Str, reopenings: Int = 0) -> ExportCall<()> {
+  Server.closing.no_date_needed(Seen.of(Round { id, reopenings }))
+}
+
+// Likewise, "Still a problem".
+pub fn reopening(id: Str, reopenings: Int = 0) -> ExportCall<()> {
+  Server.closing.reopen(Seen.of(Round { id, reopenings }))
 }
 
 pub fn changing(id: Str, old_lane_id: Str, new_lane_id: Str) -> ExportCall<()> {

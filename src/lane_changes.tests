@@ -4,9 +4,9 @@ import test_tabs { BrowserTab, css, open_tab, role }
 import server/scenarios { TestClient, anonymous, becomes_true, kill, start, wait }
 import ./agenda
 import ./board
-import ./closing { Round }
+import ./closing
 import ./forum
-import ./helpers { add_lane, changing, id_of, invited, joined, march, picture, resident_of }
+import ./helpers { add_lane, changing, id_of, invited, joined, march, picture, resident_of, saying }
 import ./neighborhood { Neighborhood, visit }
 import ./photos
 import ./problems { Backlog }
@@ -20,10 +20,6 @@ fn Neighborhood.to_paz(self) -> ExportCall<()> { changing(@trench, @sol, @paz) }
 fn Neighborhood.back_to_sol(self) -> ExportCall<()> { changing(@trench, @paz, @sol) }
 
 fn Neighborhood.thread(self) -> threads.Thread { @ana.send(Server.threads.one(@trench)) }
-
-fn Neighborhood.saying(self) -> ExportCall<()> {
-  Server.closing.no_date_needed(Seen.of(@thread().wait.round))
-}
 
 fn Neighborhood.forum_titles(self, lane_id: Str) -> List<Text> {
   @ana.send(Server.forum.list(lane_id, "", none)).threads.filter_map(thread => thread.title)
@@ -203,7 +199,7 @@ test "a resident who moves to the thread's new lane has a say there, which count
 
 test "a say or a promise that's sent during a change belongs to one lane or the other" {
   visit(here => {
-    (saying, is_change_first) = (here.saying(), each(true, false))
+    is_change_first = each(true, false)
     promising = Server.promises.make(here.trench, "Soon.", "Close the trench", march(5))
     is_promise = each(false, true)
     replies = tasks.map_index(2, i => if (i == 0) == is_change_first {
@@ -211,7 +207,7 @@ test "a say or a promise that's sent during a change belongs to one lane or the 
     } else if is_promise {
       here.lia.post_call(promising)
     } else {
-      here.ana.post_call(saying)
+      here.ana.post_call(here.saying())
     })
 
     expect replies[if is_change_first { 0 } else { 1 }].status() == 200
@@ -392,11 +388,10 @@ test "the new lane is told that an author has to live there to close a thread al
     tab.click("English")
     expect tab.has_text(css(".wait > small"), "alone if they're a resident of this thread's lane")
 
-    saying = Server.closing.no_date_needed(Seen.of(Round { id, reopenings: 0 }))
-    expect here.bia.send(saying) fails e and e.kind is :forbidden
+    expect here.bia.send(saying(id)) fails e and e.kind is :forbidden
     tab.click(role(:button, "No date needed"))
     expect tab.is_visible("No date needed: 1 of 2")
-    eva.send(saying)
+    eva.send(saying(id))
     here.ana.send(here.saying())
     expect counts(here.paz) == (0, 1, 0) and counts(here.sol) == (0, 1, 0)
   })

@@ -6,8 +6,7 @@ import server/scenarios { TestClient, anonymous, kill, start, wait }
 import ./agenda
 import ./board
 import ./board { Tally }
-import ./closing { Round }
-import ./helpers { changing, id_of, march, signed_in }
+import ./helpers { after_updates, changing, id_of, march, reopening, saying, signed_in }
 import ./hiding
 import ./neighborhood { Neighborhood, visit }
 import ./people
@@ -174,7 +173,7 @@ fn Both.lane_id(self, lane: Lane?) -> Text {
 
 fn Both.seen(self, lane: Lane) -> Seen<Version> {
   pledge = @model.pledges[Int(lane)]
-  Seen.of(Version { id: @promise_ids[Int(lane)], revision: pledge.moves + pledge.reports })
+  after_updates(@promise_ids[Int(lane)], pledge.moves + pledge.reports)
 }
 
 // A 500 would mean that only a store rule had stopped it, so that doesn't count as a refusal.
@@ -398,12 +397,11 @@ fn Leak.put_in(edit self, lane: Lane) -> Bool {
 }
 
 fn Both.play_in(edit self, id: Str, edit leak: Leak, event: ThreadEvent) {
-  seen = Seen.of(Round { id, reopenings: leak.reopenings })
   match event {
-    :say(person) => expect @is_accepted(person, Server.closing.no_date_needed(seen))
+    :say(person) => expect @is_accepted(person, saying(id, reopenings: leak.reopenings))
       == leak.say(person, @model.people[Int(person)])
     :all_say => for person in reverse Person.all { @play_in(id, edit leak, :say(person)) }
-    :reopen(person) => expect @is_accepted(person, Server.closing.reopen(seen))
+    :reopen(person) => expect @is_accepted(person, reopening(id, reopenings: leak.reopenings))
       == leak.reopen(@model.people[Int(person)])
     :reply(person) => {
       is_sent = @is_accepted(person, Server.threads.reply(id, "Well?"))

@@ -1,7 +1,7 @@
 // The people and places that most scenes begin with.
-import calls { Seen }
+import calls { ExportCall, Seen }
 import server/scenarios { TestClient }
-import ./helpers { add_lane, invited, march, resident_of, signed_in }
+import ./helpers { add_lane, invited, march, reopening, resident_of, saying, signed_in }
 import ./main { play }
 import ./promises
 import ./records { Record, Version }
@@ -45,6 +45,14 @@ pub fn settle() -> Neighborhood {
 // Lia promises to close the trench by Friday, March 5.
 pub fn Neighborhood.promise_friday(self) {
   _ = @lia.send(Server.promises.make(@trench, "We're on it.", "Close the trench", march(5)))
+}
+
+pub fn Neighborhood.saying(self, reopenings: Int = 0) -> ExportCall<()> {
+  saying(@trench, reopenings: reopenings)
+}
+
+pub fn Neighborhood.reopening(self, reopenings: Int = 0) -> ExportCall<()> {
+  reopening(@trench, reopenings: reopenings)
 }
 
 pub fn Neighborhood.remove_first_post(self, remover: TestClient) {

@@ -1,11 +1,9 @@
 // A lane's page as it's printed for a wall, by its button or by the browser.
-import calls { Seen }
 import test_tabs { BrowserTab, css, open_tab }
 import server/scenarios { wait }
-import ./helpers { march }
+import ./helpers { after_updates, march }
 import ./neighborhood { visit }
 import ./promises
-import ./records { Version }
 
 with scenarios, test_tabs
 
@@ -50,9 +48,7 @@ test "with any tab and in either language, a sheet has every promise or says how
     for i in 0..whole {
       id = here.lia.send(Server.promises.make(here.trench, "Soon.", "Mend it", march(5 + 2 * i)))
       if i % 2 == 1 {
-        here.lia.send(
-          Server.promises.move_date(Seen.of(Version { id, revision: 0 }), march(20), "It rained.")
-        )
+        here.lia.send(Server.promises.move_date(after_updates(id, 0), march(20), "It rained."))
       }
     }
 

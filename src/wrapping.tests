@@ -1,17 +1,16 @@
 // Long words have to wrap, since most people read this on a phone.
-import calls { Seen }
 import test_tabs { BrowserTab, css, open_tab }
 import server/scenarios { TestClient, anonymous, checkpoint, wait }
 import ./account { UserName }
-import ./closing { Round }
-import ./helpers { add_lane, changing, mailed_code, march, signed_in }
+import ./helpers {
+  add_lane, after_updates, changing, mailed_code, march, reopening, saying, signed_in,
+}
 import ./hiding
 import ./lanes { LaneName }
 import ./main { play }
 import ./people
 import ./progress { Stage }
 import ./promises { Commitment, Note, Reason }
-import ./records { Version }
 import ./reset
 import ./residents { Address }
 import ./roles { Role }
@@ -51,13 +50,13 @@ fn long_thread(
 ) -> Text {
   text = Message.of(word(200)) else never
   thread = resident.send(Server.threads.start(:trench, Title.of(word(120)) else never, text))
-  resident.send(Server.closing.no_date_needed(Seen.of(Round { id: thread, reopenings: 0 })))
-  neighbor.send(Server.closing.reopen(Seen.of(Round { id: thread, reopenings: 0 })))
+  resident.send(saying(thread))
+  neighbor.send(reopening(thread))
   _ = resident.send(Server.threads.start(:leak, Title.of(word(120)) else never, text))
   (what, reason) = (Commitment.of(word(160)) else never, Reason.of(word(200)) else never)
   for stage in [Stage.disputed, Stage.reported, Stage.kept] {
     id = liaison.send(Server.promises.make(thread, text, what, march(1)))
-    seen = List.filled_by(3, revision => Seen.of(Version { id, revision }))
+    seen = List.filled_by(3, revision => after_updates(id, revision))
     liaison.send(Server.promises.move_date(seen[0], march(12), reason))
     liaison.send(Server.promises.report_done(seen[1], Note.of(word(200)) else never))
     organizer.send(Server.hiding.hide(id, 1))
