@@ -1,9 +1,7 @@
-import calls { Edit }
 import test_tabs { BrowserTab, css }
 import server/scenarios { TestClient, becomes_true, wait }
-import ./helpers { after_updates, id_of, joined, march }
+import ./helpers { after_updates, joined, march }
 import ./neighborhood { Neighborhood, visit }
-import ./people
 import ./promises
 import ./threads
 
@@ -141,9 +139,7 @@ fn just_kept_for(resident: TestClient) -> List<Card> {
 test "a kept promise stays through its last day, for just those who may dispute it" {
   visit(here => {
     here.keep_on_march_10()
-    lia_id = id_of(here.olga, "Lia")
-    here.olga.send(Server.people.set_role(lia_id, :resident))
-    _ = here.olga.send(Server.residents.place(lia_id, Edit.of("", here.sol)))
+    here.step_down("Lia")
     people = [copy here.ana, copy here.bia, copy here.caio, copy here.davi, copy here.lia]
 
     wait(24h * 7 + 17h + 50m)  // It's ten to midnight on March 17.

@@ -2,7 +2,7 @@ import calls { Edit }
 import test_tabs { css, open_tab, role }
 import time { Date }
 import server/scenarios { TestClient, anonymous, kill, start, wait }
-import ./helpers { add_lane, after_updates, march }
+import ./helpers { add_lane, after_updates, copy_summary, march }
 import ./lanes { LaneName }
 import ./main { play }
 import ./neighborhood { Neighborhood, visit }
@@ -150,9 +150,7 @@ test "a lane's summary can be copied, with what's overdue and a link back" with 
       ])
     }
 
-    tab = open_tab("/lanes/{here.sol}")
-    tab.click("Copy a summary")
-    lines = (tab.copied() else "").lines().map(line => Text(line))
+    lines = copy_summary(open_tab("/lanes/{here.sol}"))
     expect lines[..3] == [
       "Sewer promises in Beco do Sol: 4 kept, 3 moved, 2 overdue.",
       "• Moved twice: 5 days overdue",
@@ -176,9 +174,7 @@ test "a promise with a line break and a direction control takes one plain line o
   visit(here => {
     _ = here.promise(here.trench, "Close the\ntrench\u{202e}", 5)
     wait(24h * 25)
-    tab = open_tab("/lanes/{here.sol}")
-    tab.click("Copy a summary")
-    lines = (tab.copied() else "").lines().map(line => Text(line))
+    lines = copy_summary(open_tab("/lanes/{here.sol}"))
     expect lines.size == 3 and lines[1] == "• Close the trench: 21 days overdue"
   })
 }
@@ -212,11 +208,9 @@ fn expect_a_plain_summary(pieces: [Piece]) {
     _ = here.olga.send(Server.lanes.rename(here.sol, Edit.of("Beco do Sol", name)))
     _ = here.promise(here.trench, Commitment.of(typed) else never, 1)
     wait(48h)
-    tab = open_tab("/lanes/{here.sol}")
-    tab.click("Copy a summary")
-    (summary, _link) = (tab.copied() else "").cut_last('\n')
-    expect summary
-      == "Sewer promises in {copied}: 0 kept, 0 moved, 1 overdue.\n• {copied}: 2 days overdue"
+    lines = copy_summary(open_tab("/lanes/{here.sol}"))
+    expect lines[..lines.size - 1]
+      == ["Sewer promises in {copied}: 0 kept, 0 moved, 1 overdue.", "• {copied}: 2 days overdue"]
   })
 }
 

@@ -1,10 +1,9 @@
 // What a promise shows in its thread, and what people can do to it there.
 import test_tabs { BrowserTab, css, open_tab }
-import server/scenarios { TestClient, becomes_true, wait }
+import server/scenarios { becomes_true, wait }
 import ./helpers { march }
-import ./neighborhood { Neighborhood, visit }
+import ./neighborhood { visit }
 import ./promises
-import ./threads
 
 with scenarios, test_tabs
 
@@ -54,10 +53,6 @@ test "a moved promise shows every date and reason, and is late from the first" {
       "No gravel.",
     ]
   })
-}
-
-fn Neighborhood.open_thread(self, client: TestClient, browser: Str) -> BrowserTab {
-  client.open_tab("/threads/{@trench}", browser: browser)
 }
 
 fn confirm_on(tab: BrowserTab) {
@@ -287,7 +282,7 @@ test "whatever the neighbors answer meanwhile, a dispute is sent at the first pr
     wait(10s)
 
     tab.click("Send the dispute")
-    last_post = here.ana.send(Server.threads.one(here.trench)).posts.last() else never
+    last_post = here.thread().posts.last() else never
     expect (last_post.author, last_post.body) == ("Ana", :written("My house has no pipe."))
     expect here.record().stage is :disputed and tab.count(css("dialog[open]")) == 0
   })

@@ -1,47 +1,27 @@
-import calls { CallErrorKind, Edit, ExportCall }
 import tasks
 import test_tabs { BrowserTab, css, open_tab, role }
-import server/scenarios { TestClient, anonymous, becomes_true, kill, start, wait }
+import server/scenarios { TestClient, becomes_true, kill, start, wait }
 import ./agenda
-import ./board
-import ./helpers { changing, id_of, joined, march }
+import ./helpers { changing, counts, id_of, joined, march, public_page }
 import ./neighborhood { Neighborhood, visit }
 import ./people
 import ./promises
-import ./residents
 import ./threads
 
 with scenarios
-
-// How many threads the public sees as waiting, closed and removed in Beco do Sol.
-fn Neighborhood.counts(self) -> (Int, Int, Int) {
-  shown = anonymous().send(Server.board.lane(@sol))
-  (shown.backlog.count, shown.problems.closed, shown.problems.removed)
-}
-
-fn Neighborhood.expect_refusal(
-  self,
-  sender: TestClient,
-  call: ExportCall<()>,
-  kind: CallErrorKind,
-) {
-  before = @ana.send(Server.threads.one(@trench))
-  expect sender.send(call) fails e and e.kind == kind
-  expect @ana.send(Server.threads.one(@trench)) == before
-}
 
 test "its author closes a thread alone, and after a reopening it takes two, and has kept waiting" {
   visit(here => {
     wait(48h)
     here.ana.send(here.saying())
-    expect here.counts() == (0, 1, 0) and here.lia.send(Server.agenda.count()) == 0
+    expect counts(here.sol) == (0, 1, 0) and here.lia.send(Server.agenda.count()) == 0
     wait(24h * 17)
     here.bia.send(here.reopening())
-    expect anonymous().send(Server.board.lane(here.sol)).backlog.longest == 19
+    expect public_page(here.sol).backlog.longest == 19
     here.ana.send(here.saying(reopenings: 1))
-    expect here.counts() == (1, 0, 0) and here.lia.send(Server.agenda.count()) == 1
+    expect counts(here.sol) == (1, 0, 0) and here.lia.send(Server.agenda.count()) == 1
     here.caio.send(here.saying(reopenings: 1))
-    expect here.counts() == (0, 1, 0)
+    expect counts(here.sol) == (0, 1, 0)
   })
 }
 
@@ -53,16 +33,16 @@ test "otherwise it takes two of the lane's residents, and a say outlasts a move"
       here.expect_refusal(outsider, here.saying(), :forbidden)
     }
 
-    expect here.counts() == (1, 0, 0)
-    _ = here.olga.send(Server.residents.place(id_of(here.olga, "Bia"), Edit.of(here.sol, here.paz)))
+    expect counts(here.sol) == (1, 0, 0)
+    here.move_house("Bia")
     here.caio.send(here.saying())
     for outsider in [copy here.bia, copy here.lia, copy here.olga] {
       here.expect_refusal(outsider, here.reopening(), :forbidden)
     }
 
-    expect here.counts() == (0, 1, 0)
+    expect counts(here.sol) == (0, 1, 0)
     here.ana.send(here.reopening())
-    expect here.counts() == (1, 0, 0)
+    expect counts(here.sol) == (1, 0, 0)
   })
 }
 
@@ -74,21 +54,19 @@ test "a say still counts once its resident is disabled or hired" {
       each(Server.people.set_disabled(bia_id, true), Server.people.set_role(bia_id, :liaison))
     )
     here.caio.send(here.saying())
-    expect here.counts() == (0, 1, 0)
+    expect counts(here.sol) == (0, 1, 0)
   })
 }
 
 test "an author who has been staff can't close or reopen their own thread" {
   visit(here => {
-    ana_id = id_of(here.olga, "Ana")
-    here.olga.send(Server.people.set_role(ana_id, :liaison))
-    here.olga.send(Server.people.set_role(ana_id, :resident))
-    _ = here.olga.send(Server.residents.place(ana_id, Edit.of("", here.sol)))
+    here.olga.send(Server.people.set_role(id_of(here.olga, "Ana"), :liaison))
+    here.step_down("Ana")
     here.expect_refusal(here.ana, here.saying(), :forbidden)
-    expect here.counts() == (1, 0, 0)
+    expect counts(here.sol) == (1, 0, 0)
     for resident in [copy here.bia, copy here.caio] { resident.send(here.saying()) }
     here.expect_refusal(here.ana, here.reopening(), :forbidden)
-    expect here.counts() == (0, 1, 0)
+    expect counts(here.sol) == (0, 1, 0)
   })
 }
 
@@ -98,11 +76,11 @@ test "a closed thread that's removed counts as removed, until it's promised anyw
     here.ana.send(here.saying())
     wait(48h)
     here.remove_first_post(here.olga)
-    expect here.counts() == (0, 0, 1)
+    expect counts(here.sol) == (0, 0, 1)
     here.expect_refusal(here.bia, here.reopening(), :invalid)
     wait(72h)
     _ = here.lia.send(Server.promises.make(here.trench, "Anyway.", "Close the trench", march(12)))
-    expect here.counts() == (0, 0, 0) and here.record().days_waited == 7
+    expect counts(here.sol) == (0, 0, 0) and here.record().days_waited == 7
   })
 }
 
@@ -111,7 +89,7 @@ test "a closed thread takes replies and promises, and a promised one can't be cl
     if each(true, false) { here.ana.send(here.saying()) }
     here.davi.send(Server.threads.reply(here.trench, "It's still there."))
     here.promise_friday()
-    expect here.counts() == (0, 0, 0)
+    expect counts(here.sol) == (0, 0, 0)
     for call in [here.saying(), here.reopening()] { here.expect_refusal(here.ana, call, :invalid) }
   })
 }
@@ -123,7 +101,7 @@ test "a say or a reopening from before the latest reopening is refused" {
     expect here.caio.send(here.saying()) fails e and e.message.contains("has changed since")
     for resident in [copy here.ana, copy here.bia] { resident.send(here.saying(reopenings: 1)) }
     expect here.caio.send(here.reopening()) fails e and e.message.contains("has changed since")
-    expect here.counts() == (0, 1, 0)
+    expect counts(here.sol) == (0, 1, 0)
   })
 }
 
@@ -131,9 +109,9 @@ test "neighbors who vote at once close it once, and reopen it once" {
   visit(here => {
     senders = [copy here.bia, copy here.bia, copy here.caio, copy here.caio]
     says = tasks.map(senders, sender => sender.post_call(here.saying()))
-    expect says.count(reply => reply.status() == 200) == 2 and here.counts() == (0, 1, 0)
+    expect says.count(reply => reply.status() == 200) == 2 and counts(here.sol) == (0, 1, 0)
     reopenings = tasks.map(senders, sender => sender.post_call(here.reopening()))
-    expect reopenings.count(reply => reply.status() == 200) == 1 and here.counts() == (1, 0, 0)
+    expect reopenings.count(reply => reply.status() == 200) == 1 and counts(here.sol) == (1, 0, 0)
   })
 }
 
@@ -151,10 +129,6 @@ test "a say and a reopening each take one of the day's 300, and a refusal takes 
 }
 
 // ## On the page
-
-fn Neighborhood.open_thread(self, client: TestClient, browser: Str) -> BrowserTab {
-  client.open_tab("/threads/{@trench}", browser: browser)
-}
 
 fn offered(tab: BrowserTab) -> List<Text> { tab.texts(css(".wait :is(.badge, button)")) }
 
@@ -221,7 +195,7 @@ test "a neighbor's say doesn't stop a page that was already open from closing it
     here.bia.send(here.saying())
     expect becomes_true(15s, () => tab.is_visible("No date needed: 1 of 2"))
     tab.click(role(:button, "No date needed"))
-    expect here.counts() == (0, 1, 0)
+    expect counts(here.sol) == (0, 1, 0)
   })
 }
 
@@ -235,7 +209,6 @@ table Obstacle | english: Str                       | portuguese: Str {
 test "an author closes a thread alone just when nothing that its page warns of is in the way"
     with test_tabs {
   visit(here => {
-    ana_id = id_of(here.olga, "Ana")
     (is_reopened, was_staff) = (each(false, true), each(false, true))
     (home, lane) = (copy [here.sol, here.paz][each(0, 1)], copy [here.sol, here.paz][each(0, 1)])
     if is_reopened {
@@ -243,10 +216,12 @@ test "an author closes a thread alone just when nothing that its page warns of i
       here.bia.send(here.reopening())
     }
 
-    if was_staff { here.olga.send(Server.people.set_role(ana_id, :liaison)) }
-    here.olga.send(Server.people.set_role(ana_id, :resident))
-    old_home = if was_staff { Text("") } else { copy here.sol }
-    _ = here.olga.send(Server.residents.place(ana_id, Edit.of(old_home, home)))
+    if was_staff {
+      here.olga.send(Server.people.set_role(id_of(here.olga, "Ana"), :liaison))
+      here.step_down("Ana")
+    }
+
+    if home != here.sol { here.move_house("Ana") }
     if lane != here.sol { here.olga.send(changing(here.trench, here.sol, lane)) }
 
     neighbor = if lane == here.sol { copy here.caio } else { copy here.davi }
@@ -268,7 +243,7 @@ test "an author closes a thread alone just when nothing that its page warns of i
 
     here.ana.send(here.saying(reopenings: Int(is_reopened))) catch e { expect e.kind is :forbidden }
 
-    is_closed = here.ana.send(Server.threads.one(here.trench)).wait.standing is :closed
+    is_closed = here.thread().wait.standing is :closed
     expect is_closed != is_warned
   })
 }

@@ -6,7 +6,6 @@ import ./neighborhood { visit }
 import ./people
 import ./photos
 import ./promises
-import ./threads
 
 with scenarios, test_tabs
 
@@ -34,8 +33,7 @@ test "a dispute is still there to send after a tap above its dialog" {
     expect tab.is_visible(css("dialog"))
     expect tab.value("What's still wrong?") == "Still open by the door"
     tab.click("Send the dispute")
-    expect here.ana.send(Server.threads.one(here.trench)).posts.last()?.body
-      == some(:written("Still open by the door"))
+    expect here.thread().posts.last()?.body == some(:written("Still open by the door"))
   })
 }
 
@@ -111,7 +109,7 @@ test "a tap beside a question doesn't answer it" {
 
 test "a tap beside the photo viewer closes it" {
   visit(here => {
-    post = copy here.ana.send(Server.threads.one(here.trench)).posts[0]
+    post = here.first_post()
     here.ana.send(Server.photos.add(here.trench, post.id, picture()))
     tab = on_phone(here.ana, "/threads/{here.trench}")
     tab.click("Photo 1 from Ana")

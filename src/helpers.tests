@@ -10,6 +10,7 @@ import server/scenarios {
   Checkpoint, Reply, TestClient, anonymous, as_user, becomes_true, checkpoint, last_as_reply,
 }
 import ./account
+import ./board { LaneBoard }
 import ./closing { Round }
 import ./lane_changes { Place }
 import ./lanes { LaneName }
@@ -117,4 +118,20 @@ pub fn reopening(id: Str, reopenings: Int = 0) -> ExportCall<()> {
 
 pub fn changing(id: Str, old_lane_id: Str, new_lane_id: Str) -> ExportCall<()> {
   Server.lane_changes.change(Seen.of(Place { id, lane_id: old_lane_id }), new_lane_id)
+}
+
+// ## What the public sees
+
+pub fn public_page(lane_id: Str) -> LaneBoard { anonymous().send(Server.board.lane(lane_id)) }
+
+// How many threads the public sees as waiting, closed and removed in a lane.
+pub fn counts(lane_id: Str) -> (Int, Int, Int) {
+  shown = public_page(lane_id)
+  (shown.backlog.count, shown.problems.closed, shown.problems.removed)
+}
+
+// Presses the button on a lane's page, and returns the lines that were copied. The last is a link.
+pub fn copy_summary(tab: BrowserTab) -> List<Text> {
+  tab.click("Copy a summary")
+  (tab.copied() else "").split('\n').list().map(line => Text(line))
 }

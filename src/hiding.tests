@@ -1,8 +1,7 @@
 import tasks
 import test_tabs { css, open_tab }
 import server/scenarios { anonymous, becomes_true, kill, start, wait }
-import ./board
-import ./helpers { invited, joined, march }
+import ./helpers { copy_summary, invited, joined, march, public_page }
 import ./neighborhood { Neighborhood, visit }
 import ./promises
 
@@ -97,8 +96,7 @@ test "a promise whose words are hidden is as overdue as ever, and a member's sum
     expect tab.texts(css(".promise :is(h3, .badge)"))
       == ["Hidden by an organizer", "21 days overdue"]
     tab.visit("/lanes/{here.sol}")
-    tab.click("Copy a summary")
-    expect (tab.copied() else "").lines()[..2] == [
+    expect copy_summary(tab)[..2] == [
       "Sewer promises in Beco do Sol: 0 kept, 0 moved, 1 overdue.",
       "• Hidden by an organizer: 21 days overdue",
     ]
@@ -131,7 +129,7 @@ test "at any stage, hiding changes only those words, and showing them undoes it"
     if answers >= 3 { here.confirm(here.bia) }
     wait(if answers == 4 { 24h * 9 } else { 24h * 4 })
 
-    (id, before) = (here.id(), anonymous().send(Server.board.lane(here.sol)))
+    (id, before) = (here.id(), public_page(here.sol))
     var expected = copy before
     for edit record in expected.promises {
       if record.version.id != id { continue }
@@ -143,9 +141,9 @@ test "at any stage, hiding changes only those words, and showing them undoes it"
     }
 
     here.olga.send(Server.hiding.hide(id, line))
-    expect anonymous().send(Server.board.lane(here.sol)) == expected
+    expect public_page(here.sol) == expected
     here.olga.send(Server.hiding.show(id, line))
-    expect anonymous().send(Server.board.lane(here.sol)) == before
+    expect public_page(here.sol) == before
   })
 }
 

@@ -1,17 +1,19 @@
-import calls { CallErrorKind, Edit, ExportCall }
+import calls { ExportCall }
 import tasks
-import test_tabs { BrowserTab, css, open_tab, role }
+import test_tabs { css, open_tab, role }
 import server/scenarios { TestClient, anonymous, becomes_true, kill, start, wait }
 import ./agenda
 import ./board
 import ./closing
 import ./forum
-import ./helpers { add_lane, changing, id_of, invited, joined, march, picture, resident_of, saying }
+import ./helpers {
+  add_lane, changing, copy_summary, counts, invited, joined, march, picture, public_page,
+  resident_of, saying,
+}
 import ./neighborhood { Neighborhood, visit }
 import ./photos
 import ./problems { Backlog }
 import ./promises
-import ./residents
 import ./threads
 
 with scenarios
@@ -19,29 +21,8 @@ with scenarios
 fn Neighborhood.to_paz(self) -> ExportCall<()> { changing(@trench, @sol, @paz) }
 fn Neighborhood.back_to_sol(self) -> ExportCall<()> { changing(@trench, @paz, @sol) }
 
-fn Neighborhood.thread(self) -> threads.Thread { @ana.send(Server.threads.one(@trench)) }
-
 fn Neighborhood.forum_titles(self, lane_id: Str) -> List<Text> {
   @ana.send(Server.forum.list(lane_id, "", none)).threads.filter_map(thread => thread.title)
-}
-
-fn public_page(lane_id: Str) -> board.LaneBoard { anonymous().send(Server.board.lane(lane_id)) }
-
-// How many threads the public sees as waiting, closed and removed in a lane.
-fn counts(lane_id: Str) -> (Int, Int, Int) {
-  shown = public_page(lane_id)
-  (shown.backlog.count, shown.problems.closed, shown.problems.removed)
-}
-
-fn Neighborhood.expect_refusal(
-  self,
-  sender: TestClient,
-  call: ExportCall<()>,
-  kind: CallErrorKind,
-) {
-  before = @thread()
-  expect sender.send(call) fails e and e.kind == kind
-  expect @thread() == before
 }
 
 test "a thread that changes lane waits in the new one, from the day that it started" {
@@ -73,7 +54,7 @@ test "a thread that changes lane waits in the new one, from the day that it star
 
 test "it keeps its title, topic, posts and photos, and its author keeps her home" {
   visit(here => {
-    here.ana.send(Server.photos.add(here.trench, here.thread().posts[0].id, picture()))
+    here.ana.send(Server.photos.add(here.trench, here.first_post().id, picture()))
     here.bia.send(Server.threads.reply(here.trench, "I nearly fell in."))
     before = here.thread()
     here.olga.send(here.to_paz())
@@ -191,7 +172,7 @@ test "a resident who moves to the thread's new lane has a say there, which count
   visit(here => {
     here.bia.send(here.saying())
     here.olga.send(here.to_paz())
-    _ = here.olga.send(Server.residents.place(id_of(here.olga, "Bia"), Edit.of(here.sol, here.paz)))
+    here.move_house("Bia")
     here.bia.send(here.saying())
     expect here.thread().wait.says == 1 and counts(here.paz) == (1, 0, 0)
   })
@@ -273,10 +254,6 @@ test "each change takes one of the day's 300, and a refusal takes none" {
 }
 
 // ## On the page
-
-fn Neighborhood.open_thread(self, client: TestClient, browser: Str) -> BrowserTab {
-  client.open_tab("/threads/{@trench}", browser: browser)
-}
 
 fn Neighborhood.choose(self, organizer: TestClient, lane: Str) {
   tab = @open_thread(organizer, "olga")
@@ -417,8 +394,7 @@ test "the new lane's page, sheet and summary have it, and outsiders aren't told 
       expect not tab.received_text().contains(secret)
     }
 
-    tab.click("Copy a summary")
-    expect tab.copied()?.contains("Waiting for a date: 1, the longest for 9 days") == true
+    expect copy_summary(tab).has("Waiting for a date: 1, the longest for 9 days")
     tab.set_printing(true)
     expect tab.texts(css("#waiting li :is(strong, .badge)"))
       == ["Open trench", "Waiting 9 days for a date"]

@@ -6,7 +6,9 @@ import server/scenarios { TestClient, anonymous, kill, start, wait }
 import ./agenda
 import ./board
 import ./board { Tally }
-import ./helpers { after_updates, changing, id_of, march, reopening, saying, signed_in }
+import ./helpers {
+  after_updates, changing, id_of, march, public_page, reopening, saying, signed_in,
+}
 import ./hiding
 import ./neighborhood { Neighborhood, visit }
 import ./people
@@ -219,7 +221,7 @@ fn Both.play(edit self, event: Event) {
       @model.pledges[Int(lane)].is_hidden = false
     }
     :change_lane(lane) => {
-      id = copy anonymous().send(Server.board.lane(@lane_id(lane))).promises[0].thread_id
+      id = copy public_page(@lane_id(lane)).promises[0].thread_id
       now_in = copy @here.olga.send(Server.threads.one(id)).lane.id
       @here.olga.send(changing(id, now_in, if now_in == @here.sol { @here.paz } else { @here.sol }))
     }
@@ -259,8 +261,7 @@ fn Both.compare_boards(self) {
   (overview, today) = (anonymous().send(Server.board.overview()), @model.today)
   expect overview.lanes.map(row => row.tally) == @model.pledges.map(pledge => pledge.tally(today))
   for lane in Lane.all {
-    (shown, pledge) =
-      (anonymous().send(Server.board.lane(@lane_id(lane))), @model.pledges[Int(lane)])
+    (shown, pledge) = (public_page(@lane_id(lane)), @model.pledges[Int(lane)])
     expect shown.tally == pledge.tally(today) and shown.promises.size == 1
     record = shown.promises[0]
     expect (record.stage, record.days_late) == (pledge.stage, pledge.days_late(today))
@@ -457,7 +458,7 @@ fn Both.backlog(self, is_waiting: Bool) -> Backlog {
 fn Both.compare_lane(self, id: Str, leak: Leak, lane: Lane) {
   standing: Standing? = if leak.lane == lane { leak.standing() } else { none }
   waits = leak.promises.filter(promise => promise.0 == lane).map(promise => promise.1)
-  shown = anonymous().send(Server.board.lane(@lane_id(lane)))
+  shown = public_page(@lane_id(lane))
   expect (shown.problems.closed, shown.problems.removed)
     == (Int(standing == :closed), Int(standing == :removed))
   expect shown.problems.waiting.map(it => (it.started_on, it.days, it.is_answered))

@@ -1,11 +1,14 @@
 // The people and places that most scenes begin with.
-import calls { ExportCall, Seen }
+import calls { CallErrorKind, Edit, ExportCall, Seen }
+import test_tabs { BrowserTab }
 import server/scenarios { TestClient }
-import ./helpers { add_lane, invited, march, reopening, resident_of, saying, signed_in }
+import ./helpers { add_lane, id_of, invited, march, reopening, resident_of, saying, signed_in }
 import ./main { play }
+import ./people
 import ./promises
 import ./records { Record, Version }
-import ./threads
+import ./residents
+import ./threads { Post, Thread }
 
 // Ana, Bia and Caio live in Beco do Sol, and Davi in Travessa da Paz. Lia is the project's liaison,
 // and Olga the first organizer. Ana has started the thread `trench`.
@@ -42,9 +45,41 @@ pub fn settle() -> Neighborhood {
   }
 }
 
-// Lia promises to close the trench by Friday, March 5.
-pub fn Neighborhood.promise_friday(self) {
-  _ = @lia.send(Server.promises.make(@trench, "We're on it.", "Close the trench", march(5)))
+// ## People
+
+// Olga takes away their staff role, and puts them in Beco do Sol.
+pub fn Neighborhood.step_down(self, name: Str) {
+  id = id_of(@olga, name)
+  @olga.send(Server.people.set_role(id, :resident))
+  _ = @olga.send(Server.residents.place(id, Edit.of("", @sol)))
+}
+
+// Olga moves someone who lives in Beco do Sol to Travessa da Paz.
+pub fn Neighborhood.move_house(self, name: Str) {
+  _ = @olga.send(Server.residents.place(id_of(@olga, name), Edit.of(@sol, @paz)))
+}
+
+// ## Ana's thread
+
+// It's as she sees it.
+pub fn Neighborhood.thread(self) -> Thread { @ana.send(Server.threads.one(@trench)) }
+
+pub fn Neighborhood.first_post(self) -> Post { copy @thread().posts[0] }
+
+pub fn Neighborhood.open_thread(self, client: TestClient, browser: Str) -> BrowserTab {
+  client.open_tab("/threads/{@trench}", browser: browser)
+}
+
+// The call has to be refused in that way, and leave the thread as it was.
+pub fn Neighborhood.expect_refusal(
+  self,
+  sender: TestClient,
+  call: ExportCall<()>,
+  kind: CallErrorKind,
+) {
+  before = @thread()
+  expect sender.send(call) fails e and e.kind == kind
+  expect @thread() == before
 }
 
 pub fn Neighborhood.saying(self, reopenings: Int = 0) -> ExportCall<()> {
@@ -60,9 +95,14 @@ pub fn Neighborhood.remove_first_post(self, remover: TestClient) {
   remover.send(Server.threads.remove_post(@trench, first.id))
 }
 
-pub fn Neighborhood.record(self) -> Record {
-  copy @ana.send(Server.threads.one(@trench)).promises[0].record
+// ## Its first promise
+
+// Lia promises to close the trench by Friday, March 5.
+pub fn Neighborhood.promise_friday(self) {
+  _ = @lia.send(Server.promises.make(@trench, "We're on it.", "Close the trench", march(5)))
 }
+
+pub fn Neighborhood.record(self) -> Record { copy @thread().promises[0].record }
 
 pub fn Neighborhood.seen(self) -> Seen<Version> { Seen.of(@record().version) }
 

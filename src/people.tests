@@ -1,10 +1,9 @@
 import test_tabs { BrowserTab, css, in_row }
-import server/scenarios { Checkpoint, anonymous, checkpoint }
+import server/scenarios { Checkpoint, checkpoint }
 import ./helpers { accept_invitation, add_lane, id_of, invited, mailed_code, signed_in }
 import ./main { play }
 import ./neighborhood { visit }
 import ./people
-import ./reset
 import ./threads
 
 test "an organizer invites another, demotes them, and disables them" with scenarios, test_tabs {
@@ -16,9 +15,8 @@ test "an organizer invites another, demotes them, and disables them" with scenar
     office.type("Their email", "ann@example.com")
     office.type("Their role", "Organizer")
     office.click("Invite")
-    anonymous().send(Server.reset.set_password(mailed_code("ann", since), "a-password"))
 
-    ann = signed_in("ann")
+    ann = accept_invitation("ann", since)
     expect ann.send(Server.people.list()).size == 2
     office.click("Manage ann@example.com")
     office.click(css(".segmented button", text: "Resident"))

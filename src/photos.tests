@@ -6,10 +6,6 @@ import ./threads
 
 with scenarios
 
-fn Neighborhood.first_post(self) -> threads.Post {
-  copy @ana.send(Server.threads.one(@trench)).posts[0]
-}
-
 fn Neighborhood.add_photo(self, sender: TestClient, file: Picture) {
   sender.send(Server.photos.add(@trench, @first_post().id, file))
 }

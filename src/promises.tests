@@ -2,13 +2,11 @@ import calls { Edit, ExportCall }
 import tasks
 import server/scenarios { TestClient, anonymous, checkpoint, start, wait }
 import ./agenda
-import ./board
 import ./cards { Week }
-import ./helpers { id_of, invited, joined, mailed_code, march, signed_in }
+import ./helpers { accept_invitation, id_of, invited, joined, march, public_page, signed_in }
 import ./neighborhood { visit }
 import ./people
 import ./progress { Stage }
-import ./reset
 import ./residents
 
 with scenarios
@@ -104,9 +102,7 @@ test "a liaison who steps down and moves into the lane still can't confirm" {
   visit(here => {
     here.promise_friday()
     here.report()
-    lia_id = id_of(here.olga, "Lia")
-    here.olga.send(Server.people.set_role(lia_id, :resident))
-    _ = here.olga.send(Server.residents.place(lia_id, Edit.of("", here.sol)))
+    here.step_down("Lia")
     expect refusal(here.lia, call_for(:confirm, here.seen()))
       == "Nobody who is or has been staff can confirm or dispute a promise."
   })
@@ -134,9 +130,7 @@ test "nor can someone who was staff and did nothing, however they came by the ro
     start(["ADMIN_EMAIL=otto@example.com"])
 
     for name in ["Rui", "Leo", "Otto"] {
-      id = id_of(here.olga, name)
-      here.olga.send(Server.people.set_role(id, :resident))
-      _ = here.olga.send(Server.residents.place(id, Edit.of("", here.sol)))
+      here.step_down(name)
       for action in [Action.confirm, Action.dispute] {
         expect refusal(signed_in(name), call_for(action, here.seen()))
           == "Nobody who is or has been staff can confirm or dispute a promise."
@@ -154,20 +148,20 @@ test "an overdue promise stays so when its posts are removed, or its people move
     here.lia.send(call_for(:move, here.seen()))
     here.report()
     here.confirm(here.bia)
-    shown = anonymous().send(Server.board.lane(here.sol))
+    shown = public_page(here.sol)
     expect shown.tally.overdue == 1 and shown.promises[0].days_late == 3
 
     for post in here.olga.send(Server.threads.one(here.trench)).posts {
       here.olga.send(Server.threads.remove_post(here.trench, post.id))
     }
 
-    _ = here.olga.send(Server.residents.place(id_of(here.olga, "Ana"), Edit.of(here.sol, here.paz)))
+    here.move_house("Ana")
     here.olga.send(Server.people.set_role(id_of(here.olga, "Bia"), :liaison))
     for name in ["Caio", "Lia"] {
       here.olga.send(Server.people.set_disabled(id_of(here.olga, name), true))
     }
 
-    expect anonymous().send(Server.board.lane(here.sol)) == shown
+    expect public_page(here.sol) == shown
   })
 }
 
@@ -184,7 +178,7 @@ test "an organizer who invents two residents can get a reported promise kept, in
       here.confirm(invented)
     }
 
-    card = copy here.ana.send(Server.threads.one(here.trench)).promises[0]
+    card = copy here.thread().promises[0]
     expect card.record.stage is :kept and not card.record.is_overdue and card.record.days_late == 3
     expect card.authors == ["Lia", "Fulano", "Sicrano"]
 
@@ -201,12 +195,10 @@ test "invented residents can have real ones' names, which the lane is shown duri
     for (mailbox, name) in [("fulano", "Bia"), ("sicrano", "Caio")] {
       since = checkpoint()
       here.olga.send(Server.people.invite(name, "{mailbox}@example.com", :resident, here.sol))
-      anonymous().send(Server.reset.set_password(mailed_code(mailbox, since), "a-password"))
-      here.confirm(signed_in(mailbox))
+      here.confirm(accept_invitation(mailbox, since))
     }
 
-    expect here.ana.send(Server.threads.one(here.trench)).promises[0].authors
-      == ["Lia", "Bia", "Caio"]
+    expect here.thread().promises[0].authors == ["Lia", "Bia", "Caio"]
     :resident([], [card], []) = here.bia.send(Server.agenda.mine()).agenda else panic("not shown")
     expect card.week == Week { last_day: march(8), kept_by: ("Bia", "Caio") }
   })

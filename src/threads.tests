@@ -1,10 +1,9 @@
-import calls { CallErrorKind, Edit }
+import calls { CallErrorKind }
 import test_tabs { css }
 import server/scenarios { anonymous, count_files_containing, kill, start, wait }
 import ./forum
-import ./helpers { id_of, joined }
+import ./helpers { joined }
 import ./neighborhood { visit }
-import ./people
 import ./promises
 import ./residents
 
@@ -113,9 +112,7 @@ test "an organizer removes a dispute's words, and the dispute stands" with test_
 test "a liaison who steps down still can't remove what they said for the project" {
   visit(here => {
     here.promise_friday()
-    lia_id = id_of(here.olga, "Lia")
-    here.olga.send(Server.people.set_role(lia_id, :resident))
-    _ = here.olga.send(Server.residents.place(lia_id, Edit.of("", here.sol)))
+    here.step_down("Lia")
     post = copy here.lia.send(Server.threads.one(here.trench)).posts[1]
     expect post.role is :liaison
     expect here.lia.send(Server.threads.remove_post(here.trench, post.id)) fails e
@@ -125,7 +122,7 @@ test "a liaison who steps down still can't remove what they said for the project
 
 test "a removed post's words, and a decided request's address, leave the disk within a day" {
   visit(here => {
-    post = copy here.ana.send(Server.threads.one(here.trench)).posts[0]
+    post = here.first_post()
     here.ana.send(Server.threads.remove_post(here.trench, post.id))
     wait(24h)
     expect count_files_containing("open for weeks") == 0 and count_files_containing("House 1") == 0

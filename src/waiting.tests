@@ -3,7 +3,7 @@ import test_tabs { BrowserTab, css, open_tab, role }
 import server/scenarios { anonymous, becomes_true, wait }
 import ./agenda
 import ./board
-import ./helpers { joined, march }
+import ./helpers { copy_summary, joined, march, public_page }
 import ./hiding
 import ./neighborhood { Neighborhood, visit }
 import ./problems { Backlog }
@@ -194,7 +194,7 @@ test "threads of one day are listed in the order that they were started" {
   visit(here => {
     ids = List.filled_by(5, _ => here.davi.send(Server.threads.start(:leak, "A leak", "Again.")))
     here.lia.send(Server.threads.reply(ids[1], "Noted."))
-    expect anonymous().send(Server.board.lane(here.paz)).problems.waiting.map(it => it.id) == ids
+    expect public_page(here.paz).problems.waiting.map(it => it.id) == ids
     expect here.davi.send(Server.agenda.mine()).waiting.map(it => it.id) == ids
   })
 }
@@ -213,10 +213,9 @@ test "a visitor or a newcomer isn't sent a waiting thread's title, words or auth
 
 fn summary_of(lane_id: Str) -> List<Text> {
   tab = open_tab("/lanes/{lane_id}", browser: "chat")
-  tab.click("Copy a summary")
-  copied = tab.copied() else ""
+  lines = copy_summary(tab)
   tab.close()  // An open page would ask for news all through the simulated days.
-  copied.lines().map(line => Text(line))
+  lines
 }
 
 test "a summary's second line says how many are waiting, before what's overdue" {

@@ -1,9 +1,9 @@
 // Long words have to wrap, since most people read this on a phone.
 import test_tabs { BrowserTab, css, open_tab }
-import server/scenarios { TestClient, anonymous, checkpoint, wait }
+import server/scenarios { TestClient, checkpoint, wait }
 import ./account { UserName }
 import ./helpers {
-  add_lane, after_updates, changing, mailed_code, march, reopening, saying, signed_in,
+  accept_invitation, add_lane, after_updates, changing, march, reopening, saying, signed_in,
 }
 import ./hiding
 import ./lanes { LaneName }
@@ -11,7 +11,6 @@ import ./main { play }
 import ./people
 import ./progress { Stage }
 import ./promises { Commitment, Note, Reason }
-import ./reset
 import ./residents { Address }
 import ./roles { Role }
 import ./threads { Message, Title }
@@ -36,8 +35,7 @@ fn word(size: Size) -> Text { "W".repeat(size) }
 fn long_named(letter: Str, role: Role, lane_id: Text? = none) -> TestClient {
   (mailbox, name, since) = (letter.repeat(60), UserName.of(word(100)) else never, checkpoint())
   signed_in("admin").send(Server.people.invite(name, "{mailbox}@example.com", role, lane_id))
-  anonymous().send(Server.reset.set_password(mailed_code(mailbox, since), "a-password"))
-  signed_in(mailbox)
+  accept_invitation(mailbox, since)
 }
 
 // Returns a thread with a promise at each stage after a report, whose reasons are hidden. It was
