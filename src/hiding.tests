@@ -21,9 +21,9 @@ fn Neighborhood.name_maria(self) {
 test "a hidden reason leaves an open page, stays for members, and comes back when it's shown" {
   visit(here => {
     here.name_maria()
-    (olga, visitor) = (invited("Olga", :organizer).0, open_tab("/lanes/{here.sol}"))
+    visitor = open_tab("/lanes/{here.sol}")
     expect visitor.is_visible(naming)
-    olga.send(Server.hiding.hide(here.id(), 1))
+    here.olga.send(Server.hiding.hide(here.id(), 1))
     expect becomes_true(15s, () => visitor.is_visible("Hidden by an organizer"))
     expect visitor.texts(css(".promise :is(h3, .dates, .warning)"))
       == ["Close the trench", "Said by Fri, Mar 5, 2027 → Fri, Mar 12, 2027", "Moved once"]
@@ -31,7 +31,7 @@ test "a hidden reason leaves an open page, stays for members, and comes back whe
 
     ana = here.ana.open_tab("/threads/{here.trench}", browser: "ana")
     expect ana.texts(css("q, .hidden-mark")) == [naming, "Hidden from the public by Olga"]
-    olga.send(Server.hiding.show(here.id(), 1))
+    here.olga.send(Server.hiding.show(here.id(), 1))
     expect becomes_true(
       15s,
       () => visitor.is_visible(naming) and ana.count(css(".hidden-mark")) == 0,
@@ -90,7 +90,7 @@ test "there's nothing to hide in an answer, an empty note or a step that's yet t
 test "a promise whose words are hidden is as overdue as ever, and a member's summary hides them" {
   visit(here => {
     here.promise_friday()
-    invited("Olga", :organizer).0.send(Server.hiding.hide(here.id(), 0))
+    here.olga.send(Server.hiding.hide(here.id(), 0))
     wait(24h * 25)
     tab = here.ana.open_tab("/")
     expect tab.texts(css(".promise :is(h3, .badge)"))

@@ -1,14 +1,14 @@
 import calls { ExportCall }
 import tasks
 import test_tabs { css, open_tab, role }
-import server/scenarios { TestClient, anonymous, becomes_true, kill, start, wait }
+import server/scenarios { anonymous, becomes_true, kill, start, wait }
 import ./agenda
 import ./board
 import ./closing
 import ./forum
 import ./helpers {
-  add_lane, changing, copy_summary, counts, invited, joined, march, picture, public_page,
-  resident_of, saying,
+  add_lane, changing, copy_summary, counts, joined, march, picture, public_page, resident_of,
+  saying,
 }
 import ./neighborhood { Neighborhood, visit }
 import ./photos
@@ -255,8 +255,8 @@ test "each change takes one of the day's 300, and a refusal takes none" {
 
 // ## On the page
 
-fn Neighborhood.choose(self, organizer: TestClient, lane: Str) {
-  tab = @open_thread(organizer, "olga")
+fn Neighborhood.choose(self, lane: Str) {
+  tab = @open_thread(@olga, "olga")
   tab.click("Change lane")
   tab.type("New lane", lane)
   tab.click("Change it")
@@ -267,11 +267,10 @@ fn Neighborhood.choose(self, organizer: TestClient, lane: Str) {
 test "an organizer changes the lane and changes it back, and members see both for good"
     with test_tabs {
   visit(here => {
-    olga = invited("Olga", :organizer).0
     wait(24h * 9)
-    here.choose(olga, "Travessa da Paz")
+    here.choose("Travessa da Paz")
     wait(48h)
-    here.choose(olga, "Beco do Sol")
+    here.choose("Beco do Sol")
     kill()
     start([])
     wait(24h * 14)
@@ -378,7 +377,7 @@ test "the new lane's page, sheet and summary have it, and outsiders aren't told 
     with test_tabs {
   visit(here => {
     wait(24h * 9)
-    invited("Olga", :organizer).0.send(here.to_paz())
+    here.olga.send(here.to_paz())
     tab = if each(true, false) { joined("Rui").open_tab("/for-you") } else { open_tab("/for-you") }
     for path in [
       "/",

@@ -81,10 +81,10 @@ test "no lane is added or renamed to look like another" (gaps: Gaps, insertions:
 
   play(() => {
     (_, other) = (add_lane("Travessa da Paz"), add_lane("Travessa Dapaz"))
-    (olga, name) = (signed_in("admin"), LaneName.of(typed) else never)
+    (admin, name) = (signed_in("admin"), LaneName.of(typed) else never)
     refusal = "There's already a lane with that name."
-    expect olga.send(Server.lanes.add(name)) fails e and e.message == refusal
-    expect olga.send(Server.lanes.rename(other, Edit.of("Travessa Dapaz", name))) fails e
+    expect admin.send(Server.lanes.add(name)) fails e and e.message == refusal
+    expect admin.send(Server.lanes.rename(other, Edit.of("Travessa Dapaz", name))) fails e
       and e.message == refusal
   })
 }

@@ -239,7 +239,7 @@ fn Both.play(edit self, event: Event) {
       @model.today += 4
 
       // A long story would outlast their sessions.
-      @here.olga = signed_in("admin")
+      @here.olga = signed_in("olga")
       @clients = Person.all.map(person => signed_in(person.name))
     }
     :crash => {

@@ -2,7 +2,7 @@
 import calls { CallErrorKind, Edit, ExportCall, Seen }
 import test_tabs { BrowserTab }
 import server/scenarios { TestClient }
-import ./helpers { add_lane, id_of, invited, march, reopening, resident_of, saying, signed_in }
+import ./helpers { add_lane, id_of, invited, march, reopening, resident_of, saying }
 import ./main { play }
 import ./people
 import ./promises
@@ -11,7 +11,7 @@ import ./residents
 import ./threads { Post, Thread }
 
 // Ana, Bia and Caio live in Beco do Sol, and Davi in Travessa da Paz. Lia is the project's liaison,
-// and Olga the first organizer. Ana has started the thread `trench`.
+// and Olga an organizer. Ana has started the thread `trench`.
 pub data Neighborhood {
   sol: Text,
   paz: Text,
@@ -39,7 +39,7 @@ pub fn settle() -> Neighborhood {
     caio: resident_of(sol, "Caio"),
     davi: resident_of(paz, "Davi"),
     lia: invited("Lia", :liaison).0,
-    olga: signed_in("admin"),
+    olga: invited("Olga", :organizer).0,
     sol,
     paz,
   }

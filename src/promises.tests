@@ -112,11 +112,9 @@ test "nor can the first organizer, once another has demoted them" {
   visit(here => {
     here.promise_friday()
     here.report()
-    (successor, _) = invited("Otto", :organizer)
-    olga_id = id_of(successor, "admin")
-    successor.send(Server.people.set_role(olga_id, :resident))
-    _ = successor.send(Server.residents.place(olga_id, Edit.of("", here.sol)))
-    expect refusal(here.olga, call_for(:confirm, here.seen()))
+    first = signed_in("admin")
+    here.step_down("admin")
+    expect refusal(first, call_for(:confirm, here.seen()))
       == "Nobody who is or has been staff can confirm or dispute a promise."
   })
 }

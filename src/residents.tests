@@ -12,15 +12,15 @@ fn lane_name(client: TestClient) -> Text? { Text(try client.send(Server.account.
 
 test "a newcomer has no lane until an organizer lets them in, which erases their address" {
   play(() => {
-    (sol, ana, olga) = (add_lane("Beco do Sol"), joined("ana"), signed_in("admin"))
+    (sol, ana, admin) = (add_lane("Beco do Sol"), joined("ana"), signed_in("admin"))
     ana.send(Server.residents.ask(sol, "House 12, blue door"))
     expect lane_name(ana) is none
-    expect request_from(olga, "ana").value.address == "House 12, blue door"
+    expect request_from(admin, "ana").value.address == "House 12, blue door"
 
-    olga.send(Server.residents.let_in(request_from(olga, "ana")))
+    admin.send(Server.residents.let_in(request_from(admin, "ana")))
     expect lane_name(ana) == "Beco do Sol"
     expect ana.send(Server.residents.my_request()) is :not_asked
-    expect olga.send(Server.residents.newcomers()).is_empty()
+    expect admin.send(Server.residents.newcomers()).is_empty()
   })
 }
 
@@ -43,15 +43,15 @@ test "nobody but an organizer can see or decide a request" {
 test "a request that has changed, or been decided, since the organizer saw it isn't approved" {
   play(() => {
     (sol, paz) = (add_lane("Beco do Sol"), add_lane("Travessa da Paz"))
-    (ana, olga) = (joined("ana"), signed_in("admin"))
+    (ana, admin) = (joined("ana"), signed_in("admin"))
     ana.send(Server.residents.ask(sol, "House 12"))
-    first = request_from(olga, "ana")
+    first = request_from(admin, "ana")
     ana.send(Server.residents.ask(paz, "House 12"))
-    expect olga.send(Server.residents.let_in(first)) fails e and e.code == "changed_elsewhere"
+    expect admin.send(Server.residents.let_in(first)) fails e and e.code == "changed_elsewhere"
 
-    second = request_from(olga, "ana")
-    olga.send(Server.residents.decline(second))
-    expect olga.send(Server.residents.let_in(second)) fails e
+    second = request_from(admin, "ana")
+    admin.send(Server.residents.decline(second))
+    expect admin.send(Server.residents.let_in(second)) fails e
       and e.message == "That request has already been decided."
     expect ana.send(Server.residents.my_request()) is :declined and lane_name(ana) is none
   })
@@ -60,12 +60,12 @@ test "a request that has changed, or been decided, since the organizer saw it is
 test "a resident who asks to move stays in their old lane until that's approved" {
   play(() => {
     (sol, paz) = (add_lane("Beco do Sol"), add_lane("Travessa da Paz"))
-    (ana, olga) = (resident_of(sol, "ana"), signed_in("admin"))
+    (ana, admin) = (resident_of(sol, "ana"), signed_in("admin"))
     ana.send(Server.residents.ask(paz, "House 3"))
     expect lane_name(ana) == "Beco do Sol"
-    olga.send(Server.residents.let_in(request_from(olga, "ana")))
+    admin.send(Server.residents.let_in(request_from(admin, "ana")))
     expect lane_name(ana) == "Travessa da Paz"
-    _ = olga.send(Server.residents.place(id_of(olga, "ana"), Edit.of(paz, "")))
+    _ = admin.send(Server.residents.place(id_of(admin, "ana"), Edit.of(paz, "")))
     expect lane_name(ana) is none
   })
 }
@@ -73,12 +73,12 @@ test "a resident who asks to move stays in their old lane until that's approved"
 test "a resident who becomes staff leaves their lane, and can't be put in one" {
   play(() => {
     sol = add_lane("Beco do Sol")
-    (ana, olga) = (resident_of(sol, "ana"), signed_in("admin"))
-    olga.send(Server.people.set_role(id_of(olga, "ana"), :liaison))
+    (ana, admin) = (resident_of(sol, "ana"), signed_in("admin"))
+    admin.send(Server.people.set_role(id_of(admin, "ana"), :liaison))
     expect lane_name(ana) is none
     refusal = "Staff can't be residents of a lane."
     expect ana.send(Server.residents.ask(sol, "House 1")) fails e and e.message == refusal
-    expect olga.send(Server.residents.place(id_of(olga, "ana"), Edit.of("", sol))) fails e
+    expect admin.send(Server.residents.place(id_of(admin, "ana"), Edit.of("", sol))) fails e
       and e.message == refusal
   })
 }
