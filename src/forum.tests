@@ -7,6 +7,8 @@ import ./threads
 
 with scenarios, test_tabs
 
+fn titles(tab: BrowserTab) -> List<Text> { tab.texts(css(".threads a")) }
+
 test "a resident reports a problem, and sees the liaison's reply arrive" {
   visit(here => {
     tab = here.davi.open_tab("/forum")
@@ -46,8 +48,7 @@ test "the forum lists the latest activity first, and narrows by lane and by word
     for _ in 0..2 { here.lia.send(Server.threads.reply(steps, "On my way.")) }
 
     tab = here.ana.open_tab("/forum")
-    expect tab.texts(css(".threads a"))
-      == ["Escadão is blocked", "Trench by the bakery", "Leak at number 4"]
+    expect titles(tab) == ["Escadão is blocked", "Trench by the bakery", "Leak at number 4"]
     expect tab.texts(css(".threads a + small")) == [
       "Travessa da Paz · Davi · 2 hours ago · 2 replies",
       "Beco do Sol · Ana · 3 hours ago · 1 reply",
@@ -58,9 +59,43 @@ test "the forum lists the latest activity first, and narrows by lane and by word
       == ["Trench by the bakery", "Leak at number 4"]
 
     tab.type("Search titles", "escadao")
-    expect becomes_true(5s, () => tab.texts(css(".threads a")) == ["Escadão is blocked"])
+    expect becomes_true(5s, () => titles(tab) == ["Escadão is blocked"])
     tab.type("Lane", "Beco do Sol")
     expect becomes_true(5s, () => tab.is_visible("There are no threads here."))
+  })
+}
+
+test "a reply moves a thread up the forum, and closing or reopening it doesn't" {
+  visit(here => {
+    wait(1h)
+    _ = here.bia.send(Server.threads.start(:leak, "A leak", "It smells."))
+    wait(1h)
+    here.ana.send(here.saying())
+    here.caio.send(here.reopening())
+    tab = here.ana.open_tab("/forum")
+    expect titles(tab) == ["A leak", "Trench by the bakery"]
+    here.caio.send(Server.threads.reply(here.trench, "It's still there."))
+    expect becomes_true(15s, () => titles(tab) == ["Trench by the bakery", "A leak"])
+  })
+}
+
+test "older threads keep the lane that was chosen, and another lane starts from its newest" {
+  visit(here => {
+    leaks = List.filled_by(31, i => Text("Leak {i + 1}"))
+    for title in leaks {
+      _ = here.davi.send(Server.threads.start(:leak, threads.Title.of(title) else never, "Again."))
+    }
+
+    tab = here.ana.open_tab("/forum")
+    tab.type("Lane", "Travessa da Paz")
+    expect becomes_true(5s, () => tab.address().contains(here.paz))
+    expect titles(tab) == leaks[1..].reversed()
+    tab.click("Older threads")
+    expect titles(tab) == ["Leak 1"]
+    expect tab.is_visible("Newest threads") and not tab.is_visible("Older threads")
+    tab.type("Lane", "Beco do Sol")
+    expect becomes_true(5s, () => titles(tab) == ["Trench by the bakery"])
+    expect not tab.is_visible("Newest threads")
   })
 }
 

@@ -229,3 +229,46 @@ test "an organizer hides and shows each part by itself from the thread, and is a
     }
   })
 }
+
+test "each line of a story has its own author, and its own mark from whoever hid it first" {
+  visit(here => {
+    leo = invited("Leo", :liaison).0
+    (otto, rita) = (invited("Otto", :organizer).0, invited("Rita", :organizer).0)
+    here.promise_friday()
+    leo.send(Server.promises.move_date(here.seen(), march(12), "It rained."))
+    here.report()
+    here.bia.send(Server.promises.dispute(here.seen(), "It's still open."))
+    leo.send(Server.promises.report_done(here.seen(), "Paved again."))
+    otto.send(Server.hiding.hide(here.id(), 1))
+    for line in [1, 4] { rita.send(Server.hiding.hide(here.id(), line)) }
+
+    story = css(".story li > :not(time)")
+    expect here.open_thread(here.davi, "davi").texts(story) == [
+      "Lia promised it by Friday, March 5, 2027.",
+      "Leo moved it to Friday, March 12, 2027.",
+      "It rained.",
+      "Hidden from the public by Otto",
+      "Lia reported it done.",
+      "Paved.",
+      "Bia disputed it.",
+      "Leo reported it done.",
+      "Paved again.",
+      "Hidden from the public by Rita",
+    ]
+
+    visitor = open_tab("/lanes/{here.sol}", browser: "visitor")
+    expect visitor.texts(story) == [
+      "The project promised it by Friday, March 5, 2027.",
+      "The project moved it to Friday, March 12, 2027.",
+      "Hidden by an organizer",
+      "The project reported it done.",
+      "Paved.",
+      "A resident disputed it.",
+      "The project reported it done.",
+      "Hidden by an organizer",
+    ]
+    for secret in ["Lia", "Leo", "Bia", "Otto", "Rita", "It rained", "Paved again"] {
+      expect not visitor.received_text().contains(secret)
+    }
+  })
+}

@@ -1,4 +1,4 @@
-import calls { ExportCall }
+import calls { Edit, ExportCall }
 import tasks
 import test_tabs { css, open_tab, role }
 import server/scenarios { anonymous, becomes_true, kill, start, wait }
@@ -7,8 +7,8 @@ import ./board
 import ./closing
 import ./forum
 import ./helpers {
-  add_lane, changing, copy_summary, counts, joined, march, picture, public_page, resident_of,
-  saying,
+  add_lane, changing, copy_summary, counts, invited, joined, march, picture, public_page,
+  resident_of, saying,
 }
 import ./neighborhood { Neighborhood, visit }
 import ./photos
@@ -349,6 +349,22 @@ test "likewise of a say, which stays in the thread" with test_tabs {
       "Ana said that it needs no date.",
       "That was in Beco do Sol, so it doesn't count in this lane.",
       "Davi said that it needs no date.",
+    ]
+  })
+}
+
+test "a promise, a say and a change all give a lane's present name" with test_tabs {
+  visit(here => {
+    here.bia.send(here.saying())
+    here.promise_friday()
+    otto = invited("Otto", :organizer).0
+    otto.send(here.to_paz())
+    _ = otto.send(Server.lanes.rename(here.sol, Edit.of("Beco do Sol", "Beco da Lua")))
+    tab = here.open_thread(here.davi, "davi")
+    expect tab.texts(css(".other-lane, .wait li small, .lane-changes p")) == [
+      "This was promised to Beco da Lua. It's counted there, and only that lane's residents can confirm it.",
+      "That was in Beco da Lua, so it doesn't count in this lane.",
+      "Otto changed the lane from Beco da Lua to Travessa da Paz.",
     ]
   })
 }

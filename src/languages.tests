@@ -1,5 +1,5 @@
-import test_tabs { css, open_blank_tab, role }
-import server/scenarios
+import test_tabs { BrowserTab, css, open_blank_tab, role }
+import server/scenarios { wait }
 import ./neighborhood { visit }
 
 with scenarios, test_tabs
@@ -19,6 +19,34 @@ test "a phone that's in Portuguese gets the page and its refusals in Portuguese"
     tab.type("Por que a data mudou?", "Choveu.")
     tab.click("Remarcar")
     expect tab.is_visible("Essa já é a data prometida.")
+  })
+}
+
+fn expect_the_warning(tab: BrowserTab) {
+  expect tab.has_text(
+    css("dialog"),
+    "Só confirme o que você viu com os próprios olhos. Seus vizinhos e o projeto vão ver o seu nome.",
+  )
+  expect tab.is_visible(role(:button, "Eu vi"))
+}
+
+test "confirming warns in the same Portuguese on the report's day and after it" {
+  visit(here => {
+    here.promise_friday()
+    here.report()
+    tab = here.ana.open_tab("/threads/{here.trench}?lang=pt-BR")
+    tab.click("Sim, está")
+    expect tab.is_visible("Confirmar “Close the trench”?")
+    expect_the_warning(tab)
+    tab.click("Voltar")
+    expect here.record().confirmations == 0
+
+    tab.close()
+    wait(24h)
+    next_day = here.ana.open_tab("/threads/{here.trench}?lang=pt-BR")
+    next_day.click("Sim, está")
+    expect next_day.is_visible("Quando ficou pronto?")
+    expect_the_warning(next_day)
   })
 }
 

@@ -1,6 +1,8 @@
-import test_tabs { BrowserTab, css, in_row }
+import test_tabs { BrowserTab, css, in_row, open_tab }
 import server/scenarios { Checkpoint, checkpoint }
-import ./helpers { accept_invitation, add_lane, id_of, invited, mailed_code, signed_in }
+import ./helpers {
+  accept_invitation, add_lane, id_of, invited, mailed_code, sign_in_by_form, signed_in,
+}
 import ./main { play }
 import ./neighborhood { visit }
 import ./people
@@ -47,6 +49,31 @@ test "an organizer can disable another, even the first, but not themselves" with
     ann.send(Server.people.set_disabled(id_of(ann, "admin"), true))
     expect first.send(Server.people.list()) fails e and e.kind is :signed_out
     expect ann.send(Server.people.set_disabled(ann_id, true)) fails e and e.kind is :forbidden
+  })
+}
+
+test "a disabled resident who is enabled again has their lane, and can confirm"
+    with scenarios, test_tabs {
+  visit(here => {
+    here.promise_friday()
+    here.report()
+    (office, phone) = (here.olga.open_tab("/people"), open_tab("/for-you", browser: "caio"))
+    (lanes, beco_do_sol) = (here.olga.open_tab("/organize/lanes"), css("main li:first-child small"))
+    office.click("Manage Caio@example.com")
+    office.click("Disable the account")
+    lanes.reload()
+    expect lanes.texts(beco_do_sol) == ["2 residents"]
+    sign_in_by_form(phone, "Caio", "a-password")
+    expect phone.is_visible("That account has been disabled.")
+
+    office.click("Enable the account")
+    lanes.reload()
+    expect lanes.texts(beco_do_sol) == ["3 residents"]
+    sign_in_by_form(phone, "Caio", "a-password")
+    expect phone.is_visible("Resident of Beco do Sol")
+    phone.click("Yes, it's done")
+    phone.click("I've seen it")
+    expect phone.is_visible("Reported done, 1 of 2 confirmed")
   })
 }
 

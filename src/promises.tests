@@ -98,6 +98,23 @@ test "a visitor, or a newcomer who only says that they live there, can't answer"
   })
 }
 
+test "someone who may not vote or answer is refused in the words for what they tried" {
+  visit(here => {
+    for outsider in [copy here.davi, copy here.lia] {
+      expect refusal(outsider, here.saying())
+        == "Only residents of that lane who have never been staff can close or reopen a thread."
+    }
+
+    here.promise_friday()
+    here.report()
+    expect refusal(here.ana, here.saying()) == "This thread already has a promise."
+    expect refusal(here.davi, call_for(:confirm, here.seen()))
+      == "Only residents of that lane can confirm or dispute this."
+    expect refusal(here.olga, call_for(:confirm, here.seen()))
+      == "Nobody who is or has been staff can confirm or dispute a promise."
+  })
+}
+
 test "a liaison who steps down and moves into the lane still can't confirm" {
   visit(here => {
     here.promise_friday()

@@ -65,6 +65,18 @@ test "a removed thread waits no longer, and one that's promised goes by its prom
   })
 }
 
+test "a liaison's reply still counts once it's removed, and the thread goes on waiting" {
+  visit(here => {
+    here.lia.send(Server.threads.reply(here.trench, "We'll look into it."))
+    here.olga.send(Server.threads.remove_post(here.trench, here.thread().posts[1].id))
+    wait(48h)
+    expect open_tab("/lanes/{here.sol}").texts(css("#waiting li :is(small, .badge)"))
+      == ["Since Mon, Mar 1, 2027", "The project has replied", "Waiting 2 days for a date"]
+    expect here.ana.open_tab("/forum", browser: "ana").texts(css(".threads small"))
+      == ["Beco do Sol · Ana · 2 days ago · 1 reply"]
+  })
+}
+
 // ## The public board
 
 test "the board has the number waiting and the longest wait, in total and for each lane" {
