@@ -106,13 +106,26 @@ pub State is saved_state.Stored {
   }
 }
 
+fn is_unchanged<K: store.SavedKey, V: Copy + Owned + Equal, By: store.Indexes<K, V>>(
+  before: store.Table<K, V, store.InMemory, By>,
+  after: store.Table<K, V, store.InMemory, By>,
+) -> Bool {
+  after.all_changes(before, (_, _, _) => false)
+}
+
+fn is_only_added_to<K: store.SavedKey, V: Copy + Owned + Equal, By: store.Indexes<K, V>>(
+  before: store.Table<K, V, store.InMemory, By>,
+  after: store.Table<K, V, store.InMemory, By>,
+) -> Bool {
+  after.all_old_rows(before, _ => false)
+}
+
 fn is_by(tx: Tx, role: Role) -> Bool { roles.with_rank(tx.role) == role }
 
 // ## Promises
 
 fn record_is_fixed(before: State, after: State) -> Bool {
-  after.promises.all_old_rows(before.promises, _ => false)
-    and after.steps.all_old_rows(before.steps, _ => false)
+  is_only_added_to(before.promises, after.promises) and is_only_added_to(before.steps, after.steps)
 }
 
 // A promise is made in the liaison's own name, at the real time, and to the lane of its thread.
@@ -222,13 +235,12 @@ fn organizer_hides(before: State, after: State, tx: Tx) -> Bool {
 }
 
 fn hiding_leaves_the_record(before: State, after: State) -> Bool {
-  after.hidden.all_changes(before.hidden, (_, _, _) => false) or record_is_untouched(before, after)
+  is_unchanged(before.hidden, after.hidden) or record_is_untouched(before, after)
 }
 
 // Every promise's dates, stage and lateness, and every count of them, come from these two tables.
 fn record_is_untouched(before: State, after: State) -> Bool {
-  after.promises.all_changes(before.promises, (_, _, _) => false)
-    and after.steps.all_changes(before.steps, (_, _, _) => false)
+  is_unchanged(before.promises, after.promises) and is_unchanged(before.steps, after.steps)
 }
 
 // ## People and lanes
@@ -238,7 +250,7 @@ fn organizer_places(before: State, after: State, tx: Tx) -> Bool {
 }
 
 fn staff_are_remembered(before: State, after: State, tx: Tx) -> Bool {
-  after.ever_staff.all_old_rows(before.ever_staff, _ => false)
+  is_only_added_to(before.ever_staff, after.ever_staff)
     and (tx.role <= 0 or after.ever_staff.has(tx.user_id))
     and tx.members.new_roles().all(given => given.role <= 0 or after.ever_staff.has(given.id))
 }
@@ -397,7 +409,7 @@ fn votes_go_last(before: State, after: State) -> Bool {
 }
 
 fn voting_leaves_the_record(before: State, after: State) -> Bool {
-  after.votes.all_changes(before.votes, (_, _, _) => false) or record_is_untouched(before, after)
+  is_unchanged(before.votes, after.votes) or record_is_untouched(before, after)
 }
 
 // ## Changing a thread's lane
@@ -428,12 +440,12 @@ fn lanes_are_tracked(before: State, after: State) -> Bool {
 }
 
 fn only_the_lane_changes(before: State, after: State) -> Bool {
-  if after.lane_changes.all_changes(before.lane_changes, (_, _, _) => false) { return true }
+  if is_unchanged(before.lane_changes, after.lane_changes) { return true }
   record_is_untouched(before, after)
-    and after.posts.all_changes(before.posts, (_, _, _) => false)
-    and after.photos.all_changes(before.photos, (_, _, _) => false)
-    and after.votes.all_changes(before.votes, (_, _, _) => false)
-    and after.residents.all_changes(before.residents, (_, _, _) => false)
+    and is_unchanged(before.posts, after.posts)
+    and is_unchanged(before.photos, after.photos)
+    and is_unchanged(before.votes, after.votes)
+    and is_unchanged(before.residents, after.residents)
     and after.threads.all_changes(before.threads, (_, old_thread, new_thread) => {
       (some(was), some(thread)) = (old_thread, new_thread) else return false
       thread == Thread { ..was, lane_id: thread.lane_id }
