@@ -422,7 +422,7 @@ test "a change that hides words touches no promise or step" {
   expect hiding_leaves_the_record(before, after) == (also == "nothing")
 }
 
-// Another rule would refuse these too, so this asks just the one.
+// Another rule would refuse the last of these too, so this asks just the one.
 test "a thread keeps its start and its author, and is never taken away" {
   (before, trench) = (sample_state(), thread_by("ana", "sol"))
   var after = copy before
@@ -432,7 +432,7 @@ test "a thread keeps its start and its author, and is never taken away" {
     else => after.threads.remove("trench")
   }
 
-  expect not waits_go_on(before, after)
+  expect not threads_keep_their_origin(before, after)
 }
 
 test "only a liaison marks a thread as answered, and nobody takes that back" {
