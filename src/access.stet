@@ -1,4 +1,4 @@
-// Who may see and do what. Queries and mutations ask these functions, and don't test the user
+// Who may see and do what. Queries and mutations ask these functions, and don't decide that
 // themselves.
 import calls
 import time { Date }
@@ -22,6 +22,9 @@ pub fn check_organizer(staff: Staff) {
     fail calls.forbidden("Only an organizer can do that.")
   }
 }
+
+// The store refuses anyone's change to their own account, so the page doesn't offer one.
+pub fn may_manage(staff: Staff, id: Str) -> Bool { id != staff.id }
 
 // A request says where someone lives, so it's none for all but them and the organizers.
 pub fn request(user: User, stored: Private<Request>) -> read Request? {
@@ -68,6 +71,11 @@ pub fn member(db: State, user: User) -> Member {
 pub fn is_member(db: State, user: User) -> Bool {
   _ = member(db, user) catch _ { return false }
   true
+}
+
+// Such a member never votes or answers, even once they live in a lane.
+fn is_or_was_staff(db: State, member: Member) -> Bool {
+  member.role is not :resident or db.ever_staff.has(member.id)
 }
 
 // Every member may read every thread, since a blocked stair stops more than its own lane.
@@ -152,7 +160,7 @@ pub fn check_vote(db: State, member: Member, id: Str, saved: Thread, choice: Cho
         standing is :waiting and not has_said
       })
 
-  check_resident_of(db, member, saved.lane_id) catch _ {
+  if is_or_was_staff(db, member) or member.lane_id != saved.lane_id {
     fail calls.forbidden(
       "Only residents of that lane who have never been staff can close or reopen a thread."
     )
@@ -178,8 +186,11 @@ pub type Action = move | report | confirm | dispute
 // A trench that has been filled badly may not sink until it rains.
 const days_to_dispute = 7
 
+pub fn may_promise(member: Member) -> Bool { member.role is :liaison }
+
+// Whoever may make a promise may also move or report any other.
 pub fn check_liaison(member: Member) {
-  if member.role is not :liaison { fail calls.forbidden("Only a project liaison can do that.") }
+  if not may_promise(member) { fail calls.forbidden("Only a project liaison can do that.") }
 }
 
 pub fn may_hide(member: Member) -> Bool { member.role is :organizer }
@@ -211,7 +222,7 @@ pub fn check_action(db: State, member: Member, history: History, action: Action,
     check_liaison(member)
     check_with_project(history)
   } else {
-    check_resident_of(db, member, history.promise.lane_id)
+    check_may_answer_for(db, member, history.promise.lane_id)
     check_open_to_answer(history, member.id, action, today)
   }
 }
@@ -224,8 +235,8 @@ fn check_with_project(history: History) {
   }
 }
 
-fn check_resident_of(db: State, member: Member, lane_id: Str) {
-  if member.role is not :resident or db.ever_staff.has(member.id) {
+fn check_may_answer_for(db: State, member: Member, lane_id: Str) {
+  if is_or_was_staff(db, member) {
     fail calls.forbidden("Nobody who is or has been staff can confirm or dispute a promise.")
   }
 

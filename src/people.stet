@@ -53,7 +53,7 @@ export query list(staff: Staff) -> List<Person> {
     lane: residents.lane_of(db, member.id),
     is_invited: member.invited,
     is_disabled: member.disabled,
-    may_change: member.id != staff.id,
+    may_change: access.may_manage(staff, member.id),
   })
 }
 

@@ -72,7 +72,7 @@ export query one(user: User, db: State, now: Now, id: Text) -> Thread {
     wait: closing.wait_of(db, member, id, saved, day_of(now)),
     lane_changes: lane_changes.of_thread(db, member, id),
     today: day_of(now),
-    may_promise: member.role is :liaison,
+    may_promise: access.may_promise(member),
     may_hide: access.may_hide(member),
     may_change_lane: access.may_change_lane(member),
   }
