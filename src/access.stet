@@ -94,6 +94,11 @@ pub fn threads(
   db.threads.all_by(it => it.activity)
 }
 
+// Whether a thread is on the member's "For you" while it's waiting for a date.
+pub fn is_theirs_to_follow(member: Member, saved: Thread) -> Bool {
+  member.role is :liaison or member.lane_id == saved.lane_id
+}
+
 pub fn post(_member: Member, stored: Private<Post>) -> read Post {
   from stored
 

@@ -10,7 +10,6 @@ import ./forum
 import ./forum { ListedThread }
 import ./residents
 import ./state { State }
-import ./waiting
 
 // `just_kept` has the kept promises that a resident may still dispute, with the one that closes
 // soonest first. The rest aren't kept yet, and have the earliest first date first.
@@ -20,27 +19,31 @@ pub type Agenda =
   | liaison(to_do: List<Card>, with_lanes: List<Card>)
   | organizer(newcomers: Int)
 
-// `waiting` has the threads that are waiting for a date.
+// `waiting` has the threads that are waiting for a date. It isn't a part of `agenda`, since finding
+// them reads every thread, and `count` only needs a liaison's.
 pub data Page { agenda: Agenda, waiting: List<ListedThread>, today: Date }
 
 export query mine(user: User, db: State, now: Now) -> Page {
   today = day_of(now)
-  Page { agenda: agenda_of(db, user, today), waiting: waiting_threads(db, user, today), today }
+  member = access.member(db, user) catch _ { return Page { agenda: :newcomer, waiting: [], today } }
+  agenda = agenda_of(db, user, member, today)
+  Page { agenda, waiting: forum.waiting_threads(db, member, today), today }
 }
 
 // The number beside the link to this page. Work that isn't due yet doesn't count.
 export query count(user: User, db: State, now: Now) -> Int {
-  match agenda_of(db, user, day_of(now)) {
+  today = day_of(now)
+  member = access.member(db, user) catch _ { return 0 }
+  match agenda_of(db, user, member, today) {
     :newcomer => 0
     :resident(to_check, _, _) => to_check.size
-    :liaison(to_do, _) => waiting_threads(db, user, day_of(now)).size
+    :liaison(to_do, _) => forum.waiting_threads(db, member, today).size
       + to_do.count(card => card.record.is_overdue or card.record.stage is :disputed)
     :organizer(newcomers) => newcomers
   }
 }
 
-fn agenda_of(db: State, user: User, today: Date) -> Agenda {
-  member = access.member(db, user) catch _ { return :newcomer }
+fn agenda_of(db: State, user: User, member: Member, today: Date) -> Agenda {
   match member.role {
     :resident => {
       ids = db.promises.all_with_key(it => it.lane, member.lane_id else "").keys()
@@ -74,19 +77,4 @@ fn unkept(all_cards: [Card]) -> List<Card> {
 fn still_disputable(all_cards: [Card]) -> List<Card> {
   kept = all_cards.filter(card => card.week is not none)
   kept.sorted_by(card => card.week?.last_day else panic("each has a week"))
-}
-
-// A liaison gets every lane's, and a resident their own. Whoever has waited longest comes first.
-fn waiting_threads(db: State, user: User, today: Date) -> List<ListedThread> {
-  member = access.member(db, user) catch _ { return [] }
-  var threads = List<ListedThread>()
-  for row in access.threads(db, member) {
-    (id, thread) = (row.key(), row.value())
-    is_theirs = member.role is :liaison or member.lane_id == thread.lane_id
-    if is_theirs and waiting.standing(db, id, thread) is :waiting {
-      threads.push(forum.listed(db, id, thread, today))
-    }
-  }
-
-  threads.sorted_by(thread => (thread.started_at, thread.id[..]))
 }

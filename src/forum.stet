@@ -62,7 +62,20 @@ export query list(
   ThreadPage { threads: page.items, next: page.next }
 }
 
-pub fn listed(db: State, id: Str, thread: Thread, today: Date) -> ListedThread {
+// Those on the member's "For you". Whichever has waited longest comes first.
+pub fn waiting_threads(db: State, member: Member, today: Date) -> List<ListedThread> {
+  var threads = List<ListedThread>()
+  for row in access.threads(db, member) {
+    (id, thread) = (row.key(), row.value())
+    if access.is_theirs_to_follow(member, thread) and waiting.standing(db, id, thread) is :waiting {
+      threads.push(listed(db, id, thread, today))
+    }
+  }
+
+  threads.sorted_by(thread => (thread.started_at, thread.id[..]))
+}
+
+fn listed(db: State, id: Str, thread: Thread, today: Date) -> ListedThread {
   ListedThread {
     id,
     lane: lanes.known(db, thread.lane_id),
