@@ -14,7 +14,7 @@ import ./waiting
 
 // ## People
 
-// The project's liaisons have no say over the residents who judge their work.
+// The project's liaisons have no power over the residents who judge their work.
 pub fn check_organizer(staff: Staff) {
   claim succeeds == (staff.role >= Role.organizer.rank())
 
@@ -208,7 +208,7 @@ pub fn may(db: State, member: Member, history: History, action: Action, today: D
 
 pub fn check_action(db: State, member: Member, history: History, action: Action, today: Date) {
   // The rules would all hold if every answer were refused, so this claims that a resident can
-  // always dispute work that's waiting for their lane, and confirm it unless they already have.
+  // always dispute work that their lane is checking, and confirm it unless they already have.
   claim if history.stage() is :reported
       and member.role is :resident
       and member.lane_id == history.promise.lane_id

@@ -247,7 +247,7 @@ fn close_and_reopen(name: Str, user: TestClient) {
   }
 }
 
-// This ends with a report that's waiting for an answer, so that others can try to give one.
+// This ends with a report that the lane is checking, so that others can try to answer it.
 fn go_through_a_promise(name: Str, user: TestClient, liaison: TestClient, admin: TestClient) {
   thread_id = user.send(Server.threads.start(:trench, "Trench of {name}", "Written by {name}"))
   post_id = copy user.send(Server.threads.one(thread_id)).posts[0].id

@@ -1,4 +1,4 @@
-// What's waiting for each person.
+// What each person has on "For you".
 import time { Date }
 import server/backend { Now, User }
 import ./access
@@ -62,7 +62,7 @@ fn agenda_of(db: State, user: User, member: Member, today: Date) -> Agenda {
         promises.filter(card => card.record.stage is :reported),
       )
     }
-    :organizer => :organizer(residents.waiting(db, user).size)
+    :organizer => :organizer(residents.pending(db, user).size)
   }
 }
 

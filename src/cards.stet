@@ -17,8 +17,8 @@ pub data Week { last_day: Date, kept_by: (Text, Text) }
 pub data HiddenWords { text: Text, organizer: Text }
 
 // `authors` has a name for each of the record's events. `needs_answer` says that the lane is
-// checking the work, and this member has yet to say. It has a `week` if it's kept and this member
-// may still dispute it. `hidden` has the words that the record leaves out, by their line.
+// checking the work, and this member has yet to answer. It has a `week` if it's kept and this
+// member may still dispute it. `hidden` has the words that the record leaves out, by their line.
 // `thread_lane` isn't the record's lane if an organizer has since put the thread in another.
 pub data Card {
   key id: Text,

@@ -13,7 +13,6 @@ import ./state { State, Thread, Topic }
 import ./waiting
 
 // Where a thread stands. If it has several promises, it goes by the one that most needs attention.
-// `is_answered` says that a liaison has replied.
 pub type Status =
   | waiting(days: Int, is_answered: Bool)
   | closed

@@ -97,8 +97,8 @@ pub fn resident_of(lane_id: Str, name: Str) -> TestClient {
 }
 
 pub fn request_from(organizer: TestClient, name: Str) -> Seen<Newcomer> {
-  waiting = organizer.send(Server.residents.newcomers())
-  Seen.of(waiting.first_where(it => it.name == name) else panic("they haven't asked"))
+  pending = organizer.send(Server.residents.newcomers())
+  Seen.of(pending.first_where(it => it.name == name) else panic("they haven't asked"))
 }
 
 // ## Calls that say what their sender has seen

@@ -1,4 +1,4 @@
-// Plays generated stories on the real server and on a plain model, and compares every answer and
+// Plays generated stories on the real server and on a plain model, and compares every outcome and
 // the public board. The model is written from SPEC.md and NOTES.md, and shares no code with the
 // server.
 import calls { Edit, ExportCall, Seen }
@@ -106,7 +106,7 @@ fn Model.report(edit self, person: Person, lane: Lane) -> Bool {
 }
 
 fn Model.confirm(edit self, person: Person, lane: Lane, given: Int?) -> Bool {
-  if not @has_a_say(person, lane) { return false }
+  if not @may_answer(person, lane) { return false }
   edit pledge = @pledges[Int(lane)]
   if pledge.stage is :disputed or pledge.confirmers.has(person) { return false }
   if given is none and @today != pledge.reported_on { return false }
@@ -119,7 +119,7 @@ fn Model.confirm(edit self, person: Person, lane: Lane, given: Int?) -> Bool {
 }
 
 fn Model.dispute(edit self, person: Person, lane: Lane) -> Bool {
-  if not @has_a_say(person, lane) { return false }
+  if not @may_answer(person, lane) { return false }
   edit pledge = @pledges[Int(lane)]
   if pledge.disputers.has(person) { return false }
   pledge.disputers.push(person)
@@ -127,7 +127,7 @@ fn Model.dispute(edit self, person: Person, lane: Lane) -> Bool {
   true
 }
 
-fn Model.has_a_say(self, person: Person, lane: Lane) -> Bool {
+fn Model.may_answer(self, person: Person, lane: Lane) -> Bool {
   (neighbor, pledge) = (@people[Int(person)], @pledges[Int(lane)])
   is_final = pledge.stage is :kept and @today > pledge.kept_on + 7
   neighbor.lane == lane
@@ -276,7 +276,7 @@ fn Both.compare_weeks(self) {
     :resident(_, just_kept, _) =
       @clients[Int(person)].send(Server.agenda.mine()).agenda else continue
     disputable = Lane.all.filter(
-      lane => @model.pledges[Int(lane)].stage is :kept and @model.has_a_say(person, lane)
+      lane => @model.pledges[Int(lane)].stage is :kept and @model.may_answer(person, lane)
     )
     expect just_kept.map(card => card.week?.last_day)
       == disputable.map(lane => march(7).plus_days(@model.pledges[Int(lane)].kept_on))
@@ -354,7 +354,7 @@ data Leak {
   promises: List<(Lane, Int?)> = [],
   is_removed: Bool = false,
   closed_by: List<Lane> = [],
-  is_answered: Bool = false,
+  has_liaison_reply: Bool = false,
   reopenings: Int = 0,
   sayers: List<(Lane, Person)> = [],
   votes: Int = 0,
@@ -406,7 +406,7 @@ fn Both.play_in(edit self, id: Str, edit leak: Leak, event: ThreadEvent) {
       == leak.reopen(@model.people[Int(person)])
     :reply(person) => {
       is_sent = @is_accepted(person, Server.threads.reply(id, "Well?"))
-      if is_sent and @model.people[Int(person)].is_liaison { leak.is_answered = true }
+      if is_sent and @model.people[Int(person)].is_liaison { leak.has_liaison_reply = true }
     }
     :remove_it => {
       first = copy @here.olga.send(Server.threads.one(id)).posts[0]
@@ -462,7 +462,7 @@ fn Both.compare_lane(self, id: Str, leak: Leak, lane: Lane) {
   expect (shown.problems.closed, shown.problems.removed)
     == (Int(standing == :closed), Int(standing == :removed))
   expect shown.problems.waiting.map(it => (it.started_on, it.days, it.is_answered))
-    == List.filled(Int(standing == :waiting), (march(1), @model.today - 1, leak.is_answered))
+    == List.filled(Int(standing == :waiting), (march(1), @model.today - 1, leak.has_liaison_reply))
   expect shown.promises.filter(it => it.thread_id == id).map(it => it.days_waited) == waits
   expect shown.promises[0].days_late == @model.pledges[Int(lane)].days_late(@model.today)
   expect shown.tally.promised == 1 + waits.size

@@ -7,7 +7,7 @@ import ./state { State, Thread, Topic }
 import ./waiting
 import ./waiting { Standing }
 
-// A thread that's waiting for a date. `is_answered` says that a liaison has replied.
+// A thread that's waiting for a date.
 pub data Problem { key id: Text, topic: Topic, started_on: Date, days: Int, is_answered: Bool }
 
 // Those that are waiting are listed, earliest started first, and the rest are only counted.

@@ -7,7 +7,7 @@ import ./state { Promise, Step }
 // A promise, and all that has happened to it since, oldest first.
 pub data History { promise: Promise, steps: List<Step> }
 
-// A promise that's `reported` is waiting for its lane to answer.
+// While a promise is `reported`, its lane is checking the work.
 pub type Stage = open | reported | disputed | kept
 
 pub fn History.stage(self) -> Stage {

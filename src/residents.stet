@@ -33,10 +33,10 @@ pub data Newcomer { key id: Text, name: Text, lane: Lane, address: Address }
 
 export query newcomers(staff: Staff, db: State) -> List<Newcomer> {
   access.check_organizer(staff)
-  waiting(db, User.of_staff(staff))
+  pending(db, User.of_staff(staff))
 }
 
-pub fn waiting(db: State, organizer: User) -> List<Newcomer> {
+pub fn pending(db: State, organizer: User) -> List<Newcomer> {
   db.requests.all().keys().filter_map(id => newcomer(db, organizer, id))
 }
 
@@ -48,16 +48,16 @@ fn newcomer(db: State, organizer: User, id: Str) -> Newcomer? {
 
 // The address was only needed to decide, so neither decision keeps it.
 export mutation let_in(staff: Staff, edit db: State, edit tx: Tx, seen: Seen<Newcomer>) {
-  asking = still_waiting(db, staff, seen)
+  asking = still_pending(db, staff, seen)
   settle(edit db, tx, asking.id, asking.lane.id)
 }
 
 export mutation decline(staff: Staff, edit db: State, seen: Seen<Newcomer>) {
-  asking = still_waiting(db, staff, seen)
+  asking = still_pending(db, staff, seen)
   db.requests.put(asking.id, Private(asking.id, Request.declined))
 }
 
-fn still_waiting(db: State, staff: Staff, seen: Seen<Newcomer>) -> Newcomer {
+fn still_pending(db: State, staff: Staff, seen: Seen<Newcomer>) -> Newcomer {
   access.check_organizer(staff)
   current = newcomer(db, User.of_staff(staff), seen.value.id)
     else fail calls.not_found("That request has already been decided.")

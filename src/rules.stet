@@ -182,8 +182,8 @@ fn threads_keep_their_origin(before: State, after: State) -> Bool {
 
 fn liaison_marks_replies(before: State, after: State, tx: Tx) -> Bool {
   after.threads.all_changes(before.threads, (_, was, thread) => {
-    is_answered = thread?.is_answered else false
-    is_answered == (was?.is_answered else false) or (is_answered and is_by(tx, :liaison))
+    is_marked = thread?.is_answered else false
+    is_marked == (was?.is_answered else false) or (is_marked and is_by(tx, :liaison))
   })
 }
 

@@ -39,7 +39,8 @@ pub LaneIndexes is store.Indexes<Text, Lane> {
 pub type Address = Text
   where not it.is_blank() and it.char_count() <= 200, "Say where you live, in up to 200 characters."
 
-// Someone's request to be let in to a lane.
+// Someone's request to be let in to a lane. `waiting` means that it's pending, and has nothing to
+// do with a thread's wait for a date. It keeps that name since it's saved and sent.
 pub type Request = waiting(lane_id: Text, address: Address) | declined
 
 pub data Resident { lane_id: Text }
@@ -52,8 +53,10 @@ pub type Title = Text
 pub type Message = Text
   where not it.is_blank() and it.char_count() <= 4_000, "Write a message of up to 4,000 characters."
 
-// `active_at` is the time of its latest post, and `is_answered` says that a liaison has replied. It
-// loses its title if its first post is removed.
+// `active_at` is the time of its latest post. It loses its title if its first post is removed.
+//
+// `is_answered` means that a liaison has replied, and has nothing to do with a resident's answer.
+// It keeps that name since it's saved and sent, as is the page's class `unanswered`.
 pub data Thread {
   lane_id: Text,
   author_id: Text,
@@ -76,8 +79,8 @@ pub ThreadIndexes is store.Indexes<Text, Thread> {
 // An organizer's putting a thread in another lane.
 pub data LaneChange { organizer_id: Text, at: Moment, old_lane_id: Text, new_lane_id: Text }
 
-// What a resident says of a thread that has no promise. The first may close it, and the second
-// reopens it.
+// A resident's vote on a thread that has no promise. The first is a *say*, which may close it, and
+// the second is a *reopening*.
 pub type Choice = no_date_needed | still_a_problem
 
 // `lane_id` is the lane that its thread was in. It's only none in votes from before that could
@@ -140,7 +143,7 @@ pub type Act =
   | confirmed(done_by: Date?)
   | disputed
 
-// Whether it's a resident's say, and not a liaison's.
+// An *answer* is a resident's confirmation or dispute of a report.
 pub fn Act.is_answer(self) -> Bool { self is :confirmed(_) | :disputed }
 
 pub data Step { author_id: Text, at: Moment, act: Act }

@@ -435,13 +435,13 @@ test "a thread keeps its start and its author, and is never taken away" {
   expect not threads_keep_their_origin(before, after)
 }
 
-test "only a liaison marks a thread as answered, and nobody takes that back" {
+test "only a liaison marks a thread as replied to, and nobody takes that back" {
   (user, trench) = (each("lia", "ana", "olga"), thread_by("ana", "sol"))
-  answered = Thread { ..trench, is_answered: true }
-  expect is_allowed(user, db => db.threads.put("trench", answered)) == (user == "lia")
+  marked = Thread { ..trench, is_answered: true }
+  expect is_allowed(user, db => db.threads.put("trench", marked)) == (user == "lia")
 
   var before = sample_state()
-  before.threads.put("trench", answered)
+  before.threads.put("trench", marked)
   expect not is_allowed_in(before, user, db => db.threads.put("trench", trench))
 }
 

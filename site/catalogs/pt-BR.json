@@ -117,9 +117,9 @@
   "site/src/lane_change_views.Say.promises_stay: Promises that have already been made stay with their lane, and only its residents can confirm them.": "As promessas já feitas ficam na viela delas, e só quem mora lá pode confirmar.",
   "site/src/lane_change_views.Say.says_stay: “No date needed” only counts in the lane where it was said, so this may change whether the thread is waiting for a date.": "“Não precisa de data” só vale na viela em que foi dito, então a conversa pode voltar a esperar data, ou deixar de esperar.",
   "site/src/lane_change_views.Say.story: Changes of lane": "Mudanças de viela",
-  "site/src/lane_problems.Say.answered: The project has replied": "O projeto já respondeu",
   "site/src/lane_problems.Say.none_waiting: No thread is waiting for a date.": "Nenhuma conversa está esperando data.",
   "site/src/lane_problems.Say.others: Threads closed by residents: {closed}. Threads removed: {removed}.": "Conversas encerradas pelos moradores: {closed}. Conversas apagadas: {removed}.",
+  "site/src/lane_problems.Say.replied: The project has replied": "O projeto já respondeu",
   "site/src/lane_problems.Say.since: Since {day}": "Desde {day}",
   "site/src/lane_problems.Say.waiting: Waiting for a date": "Esperando uma data",
   "site/src/lane_request.Say.ask: Ask to join": "Pedir para entrar",
@@ -128,7 +128,7 @@
   "site/src/lane_request.Say.declined: The organizers couldn't confirm that you live there. Talk to the residents' association, or ask again with more detail.": "A organização não conseguiu confirmar que você mora lá. Procure a associação de moradores ou peça de novo com mais detalhes.",
   "site/src/lane_request.Say.house_hint: A number or a landmark. Only the organizers see it, and it's erased once they decide.": "Um número ou ponto de referência. Só a organização vê, e é apagado depois da decisão.",
   "site/src/lane_request.Say.no_lanes: No lanes have been added yet. Come back soon.": "Nenhuma viela foi cadastrada ainda. Volte em breve.",
-  "site/src/lane_request.Say.waiting: You asked to join {lane}, at “{address}”. An organizer will check that you live there.": "Você pediu para entrar em {lane}, no endereço “{address}”. A organização vai conferir se você mora lá.",
+  "site/src/lane_request.Say.pending: You asked to join {lane}, at “{address}”. An organizer will check that you live there.": "Você pediu para entrar em {lane}, no endereço “{address}”. A organização vai conferir se você mora lá.",
   "site/src/lane_request.Say.your_house: Which house is yours?": "Qual é a sua casa?",
   "site/src/lane_request.Say.your_lane: Your lane": "Sua viela",
   "site/src/lane_screen.Say.all: All": "Todas",
@@ -178,7 +178,7 @@
   "site/src/people_screen.Say.manage: Manage": "Gerenciar",
   "site/src/people_screen.Say.manage_name: Manage {email}": "Gerenciar {email}",
   "site/src/people_screen.Say.name: Name": "Nome",
-  "site/src/people_screen.Say.standing: Role": "Papel",
+  "site/src/people_screen.Say.role: Role": "Papel",
   "site/src/people_screen.Say.state: Account": "Conta",
   "site/src/people_screen.Say.subtitle: Everyone who has an account, or has been invited to one.": "Todo mundo que tem conta ou recebeu convite.",
   "site/src/people_screen.Say.title: People": "Pessoas",
@@ -306,11 +306,11 @@
   "site/src/thread_list.Say.all_kept: Kept": "Cumprida",
   "site/src/thread_list.Say.being_checked: The lane is checking": "A viela está conferindo",
   "site/src/thread_list.Say.closed: No date needed": "Não precisa de data",
+  "site/src/thread_list.Say.no_reply: No reply from the project": "Sem resposta do projeto",
   "site/src/thread_list.Say.overdue: Overdue": "Atrasada",
   "site/src/thread_list.Say.promised: Promised": "Tem promessa",
   "site/src/thread_list.Say.removed: Removed": "Apagada",
   "site/src/thread_list.Say.replies: {count, plural, one {# reply} other {# replies}}": "{count, plural, one {# resposta} other {# respostas}}",
-  "site/src/thread_list.Say.unanswered: No reply from the project": "Sem resposta do projeto",
   "site/src/thread_screen.Say.no_promise: The project hasn't promised anything here yet.": "O projeto ainda não prometeu nada aqui.",
   "site/src/topics.Say.connection: Missing connection": "Falta de ligação",
   "site/src/topics.Say.leak: Leak or smell": "Vazamento ou mau cheiro",

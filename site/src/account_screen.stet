@@ -27,7 +27,7 @@ view AccountScreen() at "/account" in Layout {
 
   <title>{say(:title)}</title>
   <header>
-    <hgroup><h1>{me.name}</h1><p>{words.standing(me.role, me.lane?.name)}</p></hgroup>
+    <hgroup><h1>{me.name}</h1><p>{words.role_and_lane(me.role, me.lane?.name)}</p></hgroup>
     <button on.click={Server.sign_out("/")}>{say(:sign_out)}</button>
   </header>
   <div class="columns">

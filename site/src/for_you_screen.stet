@@ -1,4 +1,4 @@
-// Where people land when they sign in. It shows what's waiting for them.
+// Where people land when they sign in. It shows what they have to do.
 import messages
 import time { Date }
 import ../../src/account
@@ -52,7 +52,9 @@ view ForYouScreen() at "/for-you" in Layout {
 
   <title>{say(:title)}</title>
   <header>
-    <hgroup><h1>{say(:hello(me.name))}</h1><p>{words.standing(me.role, me.lane?.name)}</p></hgroup>
+    <hgroup>
+      <h1>{say(:hello(me.name))}</h1><p>{words.role_and_lane(me.role, me.lane?.name)}</p>
+    </hgroup>
     if me.lane is not none { <ReportLink/> }
   </header>
   match @page.agenda {

@@ -9,8 +9,8 @@ table Say                           | text: Literal? {
   waiting                           | `Waiting for a date`
   none_waiting                      | `No thread is waiting for a date.`
   since(day: Text)                  | `Since {day}`
-  answered                          | `The project has replied`
-  unanswered                        | `No reply from the project`
+  replied                           | `The project has replied`
+  no_reply                          | `No reply from the project`
   others(closed: Int, removed: Int) | `Threads closed by residents: {closed}. Threads removed: {removed}.`
 }
 
@@ -38,7 +38,7 @@ view ProblemRow(problem: Problem, is_member: Bool) {
       }
       <small>{say(:since(words.day(problem.started_on)))}</small>
       <small class.unanswered={not problem.is_answered}>
-        {say(if problem.is_answered { :answered } else { :unanswered })}
+        {say(if problem.is_answered { :replied } else { :no_reply })}
       </small>
     </div>
     <span class="badge waiting">{words.wait(problem.days)}</span>

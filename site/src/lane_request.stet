@@ -5,7 +5,7 @@ import ../../src/residents { MyRequest }
 import ./layout { Field }
 
 table Say                            | text: Literal? {
-  waiting(lane: Text, address: Text) | `You asked to join {lane}, at “{address}”. An organizer will check that you live there.`
+  pending(lane: Text, address: Text) | `You asked to join {lane}, at “{address}”. An organizer will check that you live there.`
   declined                           | `The organizers couldn't confirm that you live there. Talk to the residents' association, or ask again with more detail.`
   no_lanes                           | `No lanes have been added yet. Come back soon.`
   your_lane                          | `Your lane`
@@ -23,7 +23,7 @@ pub view LaneRequest(request: MyRequest) {
 
   match request {
     :waiting(lane, address) => <p class="alert" role="status">
-      {say(:waiting(lane.name, address))}
+      {say(:pending(lane.name, address))}
     </p>
     :declined => <p class="alert warning" role="status">{say(:declined)}</p>
     :not_asked => {}

@@ -83,7 +83,7 @@ fn this_address_in(language: Str) -> Href {
 }
 
 view Navigation(me: Me) {
-  live waiting = Server.agenda.count()
+  live to_do = Server.agenda.count()
 
   <nav>
     <a href="/" aria-current={current_if_in(["", "lanes"])}>
@@ -96,7 +96,7 @@ view Navigation(me: Me) {
     }
     <a href="/for-you" aria-current={current_if_in(["for-you"])}>
       <Icon name={icons.inbox}/>{say(:for_you)}
-      if @waiting is some(count) and count > 0 { <span class="badge danger">"{count}"</span> }
+      if @to_do is some(count) and count > 0 { <span class="badge danger">"{count}"</span> }
     </a>
     if me.role is :organizer {
       <a href="/organize/lanes" aria-current={current_if_in(["organize"])}>

@@ -1,4 +1,4 @@
-// The people who are waiting for an organizer to let them in to a lane.
+// The people who have asked an organizer to let them in to a lane.
 import avatar { Avatar }
 import calls
 import messages
@@ -19,9 +19,9 @@ table Say                            | text: Literal? {
 Say is translated
 
 pub view Newcomers() {
-  live waiting = Server.residents.newcomers()
+  live pending = Server.residents.newcomers()
 
-  newcomers = @waiting else return
+  newcomers = @pending else return
 
   <section>
     <hgroup><h2>{say(:title)}</h2><p>{say(:advice)}</p></hgroup>

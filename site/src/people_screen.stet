@@ -16,7 +16,7 @@ table Say                  | text: Literal? {
   invite                   | `Invite someone`
   name                     | `Name`
   email                    | `Email`
-  standing                 | `Role`
+  role                     | `Role`
   state                    | `Account`
   active                   | `Active`
   invited                  | `Invited`
@@ -28,7 +28,7 @@ table Say                  | text: Literal? {
 Say is translated
 
 // A person as the table sorts and searches them, in the reader's language.
-data Row { id: Text, name: Text, email: Text, standing: Text, state: Text, may_change: Bool }
+data Row { id: Text, name: Text, email: Text, role: Text, state: Text, may_change: Bool }
 
 Row is fields.Fields
 
@@ -37,7 +37,7 @@ fn row_of(person: Person) -> Row {
     id: person.id,
     name: person.name,
     email: person.email,
-    standing: words.standing(person.role, person.lane?.name),
+    role: words.role_and_lane(person.role, person.lane?.name),
     state: say(
       if person.is_disabled { :disabled } else if person.is_invited { :invited } else { :active }
     ),
@@ -71,7 +71,7 @@ view PeopleTable(rows: List<Row>, on.open: Text) {
   live columns = [
     data_table.column("name", say(:name), cell_class: "wrap"),
     data_table.column("email", say(:email), cell_class: "wrap"),
-    data_table.column("standing", say(:standing), filter: true, cell_class: "wrap"),
+    data_table.column("role", say(:role), filter: true, cell_class: "wrap"),
     data_table.column("state", say(:state)),
     data_table.actions_column(say(:manage), width: 110),
   ]

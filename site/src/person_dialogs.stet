@@ -80,7 +80,7 @@ pub view PersonDialog(person: Person, lanes: List<Lane>, on.close) {
   <EntryDialog aria-label={person.name} on.close={on.close()}>
     <hgroup>
       <h2>{person.name}</h2>
-      <p>"{person.email} · {words.standing(person.role, person.lane?.name)}"</p>
+      <p>"{person.email} · {words.role_and_lane(person.role, person.lane?.name)}"</p>
     </hgroup>
     <div class="segmented roles" role="group" aria-label={say(:their_role)}>
       for role in Role.all key role {

@@ -7,7 +7,7 @@ import ./words
 
 table Say             | text: Literal? {
   replies(count: Int) | `{count, plural, one {# reply} other {# replies}}`
-  unanswered          | `No reply from the project`
+  no_reply            | `No reply from the project`
   closed              | `No date needed`
   removed             | `Removed`
   overdue             | `Overdue`
@@ -36,7 +36,7 @@ view ThreadRow(thread: ListedThread) {
         if thread.replies > 0 { " · {say(:replies(thread.replies))}" }
       </small>
       if thread.status is :waiting(_, false) {
-        <small class="unanswered">{say(:unanswered)}</small>
+        <small class="unanswered">{say(:no_reply)}</small>
       }
     </div>
     <StatusBadge status={thread.status}/>

@@ -25,7 +25,7 @@ pub fn role(of_person: Role) -> Text {
 }
 
 // Like `role`, but it says which lane a resident lives in.
-pub fn standing(of_person: Role, lane: Str?) -> Text {
+pub fn role_and_lane(of_person: Role, lane: Str?) -> Text {
   if of_person is not :resident { return role(of_person) }
   if lane is some(name) { say(:resident_of(name)) } else { say(:newcomer) }
 }
