@@ -16,10 +16,12 @@ pub data Week { last_day: Date, kept_by: (Text, Text) }
 // Words that are hidden from the public, and the name of the organizer who hid them.
 pub data HiddenWords { text: Text, organizer: Text }
 
-// `authors` has a name for each of the record's events. `needs_answer` says that the lane is
-// checking the work, and this member has yet to answer. It has a `week` if it's kept and this
-// member may still dispute it. `hidden` has the words that the record leaves out, by their line.
-// `thread_lane` isn't the record's lane if an organizer has since put the thread in another.
+// - `record` is public, so its names and hidden words are beside it. `authors` has a name for each
+//   of its events, and `hidden` goes by the lines of `History.words`. The page's story.stet joins
+//   them.
+// - `thread_lane` isn't the record's lane if an organizer has since put the thread in another.
+// - `needs_answer` says that the lane is checking the work, and this member has yet to answer.
+// - `week` is none unless it's kept and this member may still dispute it.
 pub data Card {
   key id: Text,
   record: Record,

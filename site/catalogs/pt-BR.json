@@ -99,7 +99,6 @@
   "site/src/forum_screens.Say.title: Forum": "Fórum",
   "site/src/forum_screens.Say.topic: What kind of problem?": "Que tipo de problema?",
   "site/src/forum_screens.Say.who_reads: In {lane}. Your neighbors and the project will see it, with your name. The public board only shows what kind of problem it is, and how long it waits for a date.": "Em {lane}. Seus vizinhos e o projeto vão ver, com o seu nome. O painel público só mostra o tipo de problema e quanto tempo ele espera por uma data.",
-  "site/src/hidden_words.Say.hidden: Hidden by an organizer": "Ocultado pela organização",
   "site/src/hidden_words.Say.hidden_by: Hidden from the public by {name}": "Ocultado do público por {name}",
   "site/src/hidden_words.Say.hide: Hide from the public": "Ocultar do público",
   "site/src/hidden_words.Say.hide_these: Hide from the public: {words}": "Ocultar do público: {words}",
@@ -292,6 +291,7 @@
   "site/src/sign_in.Say.sign_in: Sign in": "Entrar",
   "site/src/sign_in.Say.welcome: Welcome": "Boas-vindas",
   "site/src/sign_in.Say.why: Sign in to report a problem in your lane, or to say whether a promise was kept.": "Entre para relatar um problema na sua viela ou dizer se uma promessa foi cumprida.",
+  "site/src/story.Say.hidden: Hidden by an organizer": "Ocultado pela organização",
   "site/src/tally_views.Say.about_kept: {late, plural, =0 {confirmed by residents} other {# of them late}}": "{late, plural, =0 {confirmadas por moradores} other {# com atraso}}",
   "site/src/tally_views.Say.about_moved: at least once": "pelo menos uma vez",
   "site/src/tally_views.Say.about_not_due: {total, plural, one {of # promise} other {of # promises}} in all": "{total, plural, one {de # promessa} other {de # promessas}} ao todo",

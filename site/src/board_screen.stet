@@ -5,6 +5,7 @@ import ../../src/board { LaneTally }
 import ../../src/problems { Backlog }
 import ./layout { Layout }
 import ./promise_view { PromiseView }
+import ./story
 import ./tally_views { Bar, Figures, Legend }
 
 table Say            | text: Literal? {
@@ -47,7 +48,7 @@ view BoardScreen() at "/" in Layout {
       <h2>{say(:longest_overdue)}</h2>
       <div class="promise-grid">
         for record in @overview.most_overdue key record.version.id {
-          <PromiseView record={record}>
+          <PromiseView record={record} what={story.public_what(record)}>
             <a href="/lanes/{record.lane.id}">{record.lane.name}</a>
           </PromiseView>
         }

@@ -14,6 +14,7 @@ import ./layout { Layout }
 import ./newcomers { Newcomers }
 import ./promise_actions { FormDialog, OpenForm, PromiseActions }
 import ./promise_view { PromiseView }
+import ./story
 import ./thread_list { ThreadList }
 import ./words
 
@@ -156,7 +157,7 @@ view Promises(
     <div class="promise-grid">
       if cards.is_empty() { <p class="empty">{empty}</p> }
       for card in cards {
-        <PromiseView record={card.record} hidden={card.hidden.get(0)}>
+        <PromiseView record={card.record} what={story.what(card)}>
           <OtherLaneMark card={card}/>
           if card.week is some(week) {
             <div class="week">

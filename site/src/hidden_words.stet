@@ -1,14 +1,11 @@
-// A liaison's words, which an organizer may have hidden from the public. Only a member's screens
-// have a `HiddenWords` to pass.
+// The mark on words that are hidden from the public, and the button that hides or shows them.
 import icons { Icon }
 import messages
 import widgets/dialog
-import ../../src/cards { Card, HiddenWords }
 import ../../src/hiding
-import ../../src/records { Words }
+import ./story { Passage }
 
 table Say                 | text: Literal? {
-  hidden                  | `Hidden by an organizer`
   hidden_by(name: Text)   | `Hidden from the public by {name}`
   hide                    | `Hide from the public`
   hide_these(words: Text) | `Hide from the public: {words}`
@@ -20,40 +17,30 @@ table Say                 | text: Literal? {
 
 Say is translated
 
-pub fn text(words: Words, hidden: HiddenWords? = none) -> Text {
-  match words {
-    :shown(written) => written
-    :hidden => hidden?.text else say(:hidden)
-  }
-}
-
-// A promise's own words, as members read them.
-pub fn what(card: Card) -> Text { text(card.record.what, hidden: card.hidden.get(0)) }
-
-pub view HiddenMark(hidden: HiddenWords?) {
-  organizer = hidden?.organizer else return
+pub view HiddenMark(passage: Passage) {
+  :hidden_by(organizer) = passage.visibility else return
 
   <small class="hidden-mark"><Icon name={icons.eye_off}/>{say(:hidden_by(organizer))}</small>
 }
 
 // Hiding may be urgent, and can be undone. Showing asks first, since a slip would expose someone.
-pub view HideButton(promise_id: Text, line: Int, words: Text, is_hidden: Bool) {
+pub view HideButton(passage: Passage) {
   fn show() {
-    if await dialog.confirm(say(:sure), detail: words, accept: say(:show_them)) {
-      await Server.hiding.show(promise_id, line)
+    if await dialog.confirm(say(:sure), detail: passage.text, accept: say(:show_them)) {
+      await Server.hiding.show(passage.promise_id, passage.line)
     }
   }
 
   <div class="hide-button">
-    if is_hidden {
-      <button class="small" aria-label={say(:show_these(words))} on.click={await show()}>
+    if passage.visibility is not :public {
+      <button class="small" aria-label={say(:show_these(passage.text))} on.click={await show()}>
         <Icon name={icons.eye}/>{say(:show)}
       </button>
     } else {
       <button
         class="small"
-        aria-label={say(:hide_these(words))}
-        on.click={await Server.hiding.hide(promise_id, line)}
+        aria-label={say(:hide_these(passage.text))}
+        on.click={await Server.hiding.hide(passage.promise_id, passage.line)}
       >
         <Icon name={icons.eye_off}/>{say(:hide)}
       </button>

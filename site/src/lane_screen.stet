@@ -9,8 +9,9 @@ import ../../src/board
 import ../../src/records { Record }
 import ./lane_problems { LaneProblems }
 import ./layout { Layout }
-import ./promise_view { PromiseView, Story }
+import ./promise_view { PromiseView, StoryView }
 import ./sharing { ShareButtons }
+import ./story
 import ./tally_views { Bar, Figures, Legend }
 
 table Say                              | text: Literal? {
@@ -70,8 +71,8 @@ view LaneScreen(id: Text, edit show: Filter = :everything) at "/lanes/{id}" in L
       <p class="empty" class.screen-only={@caveat is not none}>{say(:nothing)}</p>
     }
     for record in @shown key record.version.id {
-      <PromiseView record={record}>
-        <Story record={record}/>
+      <PromiseView record={record} what={story.public_what(record)}>
+        <StoryView story={story.for_public(record)}/>
         if @is_member {
           <a class="screen-only" href="/threads/{record.thread_id}">{say(:open_thread)}</a>
         }

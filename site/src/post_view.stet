@@ -6,9 +6,9 @@ import widgets/dialog
 import widgets/relative_time { RelativeTime }
 import ../../src/cards { Card }
 import ../../src/threads { Post, Thread }
-import ./hidden_words
 import ./hidden_words { HiddenMark }
 import ./photo_views { Photos }
+import ./story
 import ./words
 
 table Say                          | text: Literal? {
@@ -66,18 +66,18 @@ pub view PostView(post: Post, thread: Thread) {
 
 // This draws nothing unless the post made or disputed that promise.
 view Attachment(post: Post, card: Card) {
-  what = hidden_words.what(card)
+  what = story.what(card)
 
   if post.about == :promising(card.id) {
     <p class="attachment">
       <Icon name={icons.calendar_check}/>
-      {say(:promising(what, words.day(card.record.first_date)))}
+      {say(:promising(what.text, words.day(card.record.first_date)))}
     </p>
-    <HiddenMark hidden={card.hidden.get(0)}/>
+    <HiddenMark passage={what}/>
   } else if post.about == :disputing(card.id) {
     <p class="attachment danger">
-      <Icon name={icons.triangle_alert}/>{say(:disputing(what))}
+      <Icon name={icons.triangle_alert}/>{say(:disputing(what.text))}
     </p>
-    <HiddenMark hidden={card.hidden.get(0)}/>
+    <HiddenMark passage={what}/>
   }
 }

@@ -10,10 +10,10 @@ import ../../src/access { Action }
 import ../../src/cards { Card }
 import ../../src/promises
 import ../../src/records { Record }
-import ./hidden_words
 import ./hidden_words { HiddenMark }
 import ./layout { EntryDialog }
 import ./promise_forms { ConfirmForm, DisputeForm, MoveForm, ReportForm }
+import ./story
 
 table Say                  | text: Literal? {
   is_it_done(day: Text)    | `The project reported this done on {day}. Is it done now?`
@@ -45,7 +45,7 @@ pub view PromiseActions(card: Card, today: Date, on.open: OpenForm) {
   fn confirm() {
     if reported_on(card.record) != today { return open(:confirm) }
     is_sure = await dialog.confirm(
-      say(:sure(hidden_words.what(card))),
+      say(:sure(story.what(card).text)),
       detail: say(:seen_it),
       accept: say(:i_saw_it),
       decline: say(:go_back),
@@ -94,12 +94,12 @@ pub view FormDialog(edit open_form: OpenForm?, cards: List<Card>, today: Date) {
 view ActionDialog(action: Action, card: Card, today: Date, on.close) {
   live decision = calls.deciding_on(card.record.version)
 
-  record = card.record
+  (record, what) = (card.record, story.what(card))
 
   <EntryDialog aria-label={label(action)} on.close={on.close()}>
     <hgroup>
       <h2>{label(action)}</h2>
-      <p>{hidden_words.what(card)}<HiddenMark hidden={card.hidden.get(0)}/></p>
+      <p>{what.text}<HiddenMark passage={what}/></p>
     </hgroup>
     match action {
       :move => <MoveForm record={record} today={today} seen={@decision.seen} on.close={on.close()}/>

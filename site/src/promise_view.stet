@@ -3,10 +3,9 @@ import icons { Icon }
 import locale
 import messages
 import time { Date }
-import ../../src/cards { HiddenWords }
-import ../../src/records { Event, Record, Words }
-import ./hidden_words
+import ../../src/records { Record }
 import ./hidden_words { HiddenMark, HideButton }
+import ./story { Passage, Step, Story }
 import ./words
 
 table Say                             | text: Literal? {
@@ -32,7 +31,7 @@ table Say                             | text: Literal? {
 Say is translated
 
 // The first date is the one on the calendar leaf, since that's the one that counts.
-pub view PromiseView(record: Record, hidden: HiddenWords? = none, children: view(), ...article) {
+pub view PromiseView(record: Record, what: Passage, children: view(), ...article) {
   <article class="card promise {tone(record)}" ...>
     <header>
       <div class="leaf" aria-hidden="true">
@@ -41,10 +40,8 @@ pub view PromiseView(record: Record, hidden: HiddenWords? = none, children: view
         <span>{locale.date(record.first_date, :short_month)}</span>
       </div>
       <div>
-        <h3 class.withheld={record.what is :hidden and hidden is none}>
-          {hidden_words.text(record.what, hidden: hidden)}
-        </h3>
-        <HiddenMark hidden={hidden}/>
+        <h3 class.withheld={what.visibility is :withheld}>{what.text}</h3>
+        <HiddenMark passage={what}/>
         <Dates record={record}/>
         if record.days_waited is some(days) and days > 0 {
           <p class="waited">{say(:waited(days))}</p>
@@ -96,53 +93,38 @@ view Badges(record: Record) {
   }
 }
 
-// The public board has no names or hidden words to pass.
-pub view Story(
-  record: Record,
-  liaison: Text? = none,
-  authors: List<Text> = [],
-  hidden: Map<Int, HiddenWords> = Map(),
-  may_hide: Bool = false,
-) {
+pub view StoryView(story: Story, may_hide: Bool = false) {
+  liaison = story.liaison else say(:a_liaison)
+
   <ol class="story" aria-label={say(:story)}>
-    <StoryLine day={record.made_on} class="promised">
-      <p>
-        {say(:promised_it(liaison else say(:a_liaison), locale.date(record.first_date, :full)))}
-      </p>
+    <StoryLine day={story.made_on} class="promised">
+      <p>{say(:promised_it(liaison, locale.date(story.first_date, :full)))}</p>
     </StoryLine>
-    for i, event in record.events key i {
-      <EventLine event={event} author={authors.get(i)}>
-        if event.act is :moved(_, written) | :reported(written) {
-          <Quote
-            promise_id={record.version.id}
-            line={i + 1}
-            written={written}
-            hidden={hidden.get(i + 1)}
-            may_hide={may_hide}
-          />
-        }
-      </EventLine>
+    for i, step in story.steps key i {
+      <StepLine step={step}>
+        if step.passage is some(passage) { <Quote passage={passage} may_hide={may_hide}/> }
+      </StepLine>
     }
   </ol>
 }
 
-view EventLine(event: Event, author: Text?, children: view()) {
-  name =
-    author else say(if event.act is :confirmed(_) | :disputed { :a_resident } else { :a_liaison })
+view StepLine(step: Step, children: view()) {
+  name = step.author
+    else say(if step.act is :confirmed(_) | :disputed { :a_resident } else { :a_liaison })
 
-  match event.act {
-    :moved(date, _) => <StoryLine day={event.day} class="moved">
+  match step.act {
+    :moved(date, _) => <StoryLine day={step.day} class="moved">
       <p>{say(:moved_it(name, locale.date(date, :full)))}</p>
       children()
     </StoryLine>
-    :reported(_) => <StoryLine day={event.day} class="reported">
+    :reported(_) => <StoryLine day={step.day} class="reported">
       <p>{say(:reported_it(name))}</p>
       children()
     </StoryLine>
-    :confirmed(done_by) => <StoryLine day={event.day} class="confirmed">
+    :confirmed(done_by) => <StoryLine day={step.day} class="confirmed">
       <p>{say(:confirmed_it(name, locale.date(done_by, :full)))}</p>
     </StoryLine>
-    :disputed => <StoryLine day={event.day} class="disputed">
+    :disputed => <StoryLine day={step.day} class="disputed">
       <p>{say(:disputed_it(name))}</p>
     </StoryLine>
   }
@@ -155,16 +137,12 @@ pub view StoryLine(day: Date, children: view(), ...li) {
   </li>
 }
 
-view Quote(promise_id: Text, line: Int, written: Words, hidden: HiddenWords?, may_hide: Bool) {
-  text = hidden_words.text(written, hidden: hidden)
-
-  if written is :hidden and hidden is none {
-    <span class="withheld">{text}</span>
-  } else if not text.is_blank() {
-    <q class="written">{text}</q>
-    <HiddenMark hidden={hidden}/>
-    if may_hide {
-      <HideButton promise_id={promise_id} line={line} words={text} is_hidden={written is :hidden}/>
-    }
+view Quote(passage: Passage, may_hide: Bool) {
+  if passage.visibility is :withheld {
+    <span class="withheld">{passage.text}</span>
+  } else if not passage.text.is_blank() {
+    <q class="written">{passage.text}</q>
+    <HiddenMark passage={passage}/>
+    if may_hide { <HideButton passage={passage}/> }
   }
 }

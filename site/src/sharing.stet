@@ -5,7 +5,7 @@ import messages
 import page
 import widgets/toasts
 import ../../src/board { LaneBoard }
-import ./hidden_words
+import ./story
 
 table Say                        | text: Literal? {
   copy_summary                   | `Copy a summary`
@@ -41,7 +41,7 @@ fn summary(shown: LaneBoard) -> Text {
   if shown.backlog.longest is some(days) { lines.push(say(:backlog(shown.backlog.count, days))) }
   for record in shown.promises {
     if record.is_overdue {
-      lines.push(say(:late(hidden_words.text(record.what), record.days_late)))
+      lines.push(say(:late(story.public_what(record).text, record.days_late)))
     }
   }
 

@@ -1,14 +1,14 @@
 // One thread, with its replies and the promises that were made in it.
 import messages
 import ../../src/threads
-import ./hidden_words
 import ./hidden_words { HideButton }
 import ./lane_change_views { LaneChanges, OtherLaneMark }
 import ./layout { Layout }
 import ./post_view { PostView }
 import ./promise_actions { FormDialog, OpenForm, PromiseActions }
-import ./promise_view { PromiseView, Story }
+import ./promise_view { PromiseView, StoryView }
 import ./reply_form { ReplyForm }
+import ./story
 import ./topics
 import ./topics { TopicIcon }
 import ./wait_view { WaitView }
@@ -43,23 +43,10 @@ view ThreadScreen(id: Text) at "/threads/{id}" in Layout {
     <aside class="stack" aria-label={say(:promises)}>
       if @thread.promises.is_empty() { <p class="empty">{say(:no_promise)}</p> }
       for card in @thread.promises {
-        <PromiseView record={card.record} hidden={card.hidden.get(0)}>
+        <PromiseView record={card.record} what={story.what(card)}>
           <OtherLaneMark card={card}/>
-          if @thread.may_hide {
-            <HideButton
-              promise_id={card.id}
-              line={0}
-              words={hidden_words.what(card)}
-              is_hidden={card.record.what is :hidden}
-            />
-          }
-          <Story
-            record={card.record}
-            liaison={card.liaison}
-            authors={card.authors}
-            hidden={card.hidden}
-            may_hide={@thread.may_hide}
-          />
+          if @thread.may_hide { <HideButton passage={story.what(card)}/> }
+          <StoryView story={story.for_member(card)} may_hide={@thread.may_hide}/>
           <PromiseActions card={card} today={@thread.today} on.open={@open_form = value}/>
         </PromiseView>
       }
