@@ -110,7 +110,6 @@
   "site/src/lane_change_views.Say.change_lane: Change lane": "Mudar a viela",
   "site/src/lane_change_views.Say.changed_it: {name} changed the lane from {old_lane} to {new_lane}.": "{name} mudou a viela de {old_lane} para {new_lane}.",
   "site/src/lane_change_views.Say.choose: Choose…": "Escolha…",
-  "site/src/lane_change_views.Say.made_to: This was promised to {lane}. It's counted there, and only that lane's residents can confirm it.": "Isto foi prometido para {lane}. Conta lá, e só quem mora nessa viela pode confirmar.",
   "site/src/lane_change_views.Say.new_lane: New lane": "Nova viela",
   "site/src/lane_change_views.Say.now_in: This thread is in {lane}. The change will show in it, with your name.": "Esta conversa está em {lane}. A mudança vai aparecer nela, com o seu nome.",
   "site/src/lane_change_views.Say.promises_stay: Promises that have already been made stay with their lane, and only its residents can confirm them.": "As promessas já feitas ficam na viela delas, e só quem mora lá pode confirmar.",
@@ -222,6 +221,7 @@
   "site/src/promise_actions.Say.seen_it: Only confirm what you've seen for yourself. Your neighbors and the project will see your name.": "Só confirme o que você viu com os próprios olhos. Seus vizinhos e o projeto vão ver o seu nome.",
   "site/src/promise_actions.Say.sure: Confirm “{what}”?": "Confirmar “{what}”?",
   "site/src/promise_actions.Say.thanks: Thank you. Your word has been counted.": "Valeu! Sua palavra foi registrada.",
+  "site/src/promise_card.Say.made_to: This was promised to {lane}. It's counted there, and only that lane's residents can confirm it.": "Isto foi prometido para {lane}. Conta lá, e só quem mora nessa viela pode confirmar.",
   "site/src/promise_forms.Say.as_reported: By {day}": "Até {day}",
   "site/src/promise_forms.Say.day_finished: The day it was finished": "O dia em que ficou pronto",
   "site/src/promise_forms.Say.dispute: Send the dispute": "Enviar a contestação",

@@ -8,13 +8,11 @@ import ../../src/forum { ListedThread }
 import ../../src/lanes
 import ../../src/residents
 import ./forum_screens { ReportLink }
-import ./lane_change_views { OtherLaneMark }
 import ./lane_request { LaneRequest }
 import ./layout { Layout }
 import ./newcomers { Newcomers }
-import ./promise_actions { FormDialog, OpenForm, PromiseActions }
-import ./promise_view { PromiseView }
-import ./story
+import ./promise_actions { FormDialog, OpenForm }
+import ./promise_card { PromiseCard }
 import ./thread_list { ThreadList }
 import ./words
 
@@ -157,17 +155,17 @@ view Promises(
     <div class="promise-grid">
       if cards.is_empty() { <p class="empty">{empty}</p> }
       for card in cards {
-        <PromiseView record={card.record} what={story.what(card)}>
-          <OtherLaneMark card={card}/>
+        <PromiseCard card={card} today={today} on.open={on.open(value)}>
           if card.week is some(week) {
             <div class="week">
               <p>{say(:kept_by(week.kept_by.0, week.kept_by.1))}</p>
               <p><strong>{say(:last_day(words.day(week.last_day)))}</strong></p>
             </div>
           }
-          <PromiseActions card={card} today={today} on.open={on.open(value)}/>
-          <a href="/threads/{card.record.thread_id}">{say(:thread_in(card.thread_lane.name))}</a>
-        </PromiseView>
+          view footer() {
+            <a href="/threads/{card.record.thread_id}">{say(:thread_in(card.thread_lane.name))}</a>
+          }
+        </PromiseCard>
       }
     </div>
   </section>

@@ -1,8 +1,7 @@
-// A thread's changes of lane, the dialog in which an organizer makes one, and what stays behind.
+// A thread's changes of lane, and the dialog in which an organizer makes one.
 import calls
 import icons { Icon }
 import messages
-import ../../src/cards { Card }
 import ../../src/lane_changes { Place }
 import ../../src/lanes
 import ../../src/threads { Thread }
@@ -16,7 +15,6 @@ table Say             | text: Literal? {
   now_in(lane: Text)  | `This thread is in {lane}. The change will show in it, with your name.`
   promises_stay       | `Promises that have already been made stay with their lane, and only its residents can confirm them.`
   says_stay           | `“No date needed” only counts in the lane where it was said, so this may change whether the thread is waiting for a date.`
-  made_to(lane: Text) | `This was promised to {lane}. It's counted there, and only that lane's residents can confirm it.`
   new_lane            | `New lane`
   choose              | `Choose…`
   change_it           | `Change it`
@@ -81,11 +79,4 @@ view LaneDialog(thread: Thread, on.close) {
       </footer>
     </form>
   </EntryDialog>
-}
-
-// This draws nothing while the promise's thread is in the lane that it was made to.
-pub view OtherLaneMark(card: Card) {
-  if card.record.lane.id != card.thread_lane.id {
-    <p class="alert other-lane">{say(:made_to(card.record.lane.name))}</p>
-  }
 }

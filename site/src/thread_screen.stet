@@ -2,11 +2,12 @@
 import messages
 import ../../src/threads
 import ./hidden_words { HideButton }
-import ./lane_change_views { LaneChanges, OtherLaneMark }
+import ./lane_change_views { LaneChanges }
 import ./layout { Layout }
 import ./post_view { PostView }
-import ./promise_actions { FormDialog, OpenForm, PromiseActions }
-import ./promise_view { PromiseView, StoryView }
+import ./promise_actions { FormDialog, OpenForm }
+import ./promise_card { PromiseCard }
+import ./promise_view { StoryView }
 import ./reply_form { ReplyForm }
 import ./story
 import ./topics
@@ -43,12 +44,10 @@ view ThreadScreen(id: Text) at "/threads/{id}" in Layout {
     <aside class="stack" aria-label={say(:promises)}>
       if @thread.promises.is_empty() { <p class="empty">{say(:no_promise)}</p> }
       for card in @thread.promises {
-        <PromiseView record={card.record} what={story.what(card)}>
-          <OtherLaneMark card={card}/>
+        <PromiseCard card={card} today={@thread.today} on.open={@open_form = value}>
           if @thread.may_hide { <HideButton passage={story.what(card)}/> }
           <StoryView story={story.for_member(card)} may_hide={@thread.may_hide}/>
-          <PromiseActions card={card} today={@thread.today} on.open={@open_form = value}/>
-        </PromiseView>
+        </PromiseCard>
       }
       <WaitView wait={@thread.wait}/>
       <LaneChanges thread={@thread}/>
