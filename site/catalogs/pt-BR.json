@@ -82,7 +82,7 @@
   "site/src/for_you_screen.Say.where_do_you_live: Where do you live?": "Onde você mora?",
   "site/src/for_you_screen.Say.why_we_ask: The forum is for people who live here. Once an organizer lets you in, you can report problems in your lane and say whether promises were kept.": "O fórum é para quem mora aqui. Depois que a organização liberar sua entrada, você pode relatar problemas da sua viela e dizer se as promessas foram cumpridas.",
   "site/src/for_you_screen.Say.with_lanes: Being checked by residents": "Os moradores estão conferindo",
-  "site/src/forum_screens.Say.cancel: Cancel": "Cancelar",
+  "site/src/form_parts.Say.cancel: Cancel": "Cancelar",
   "site/src/forum_screens.Say.details: Where is it, and since when?": "Onde é, e desde quando?",
   "site/src/forum_screens.Say.every_lane: Every lane": "Todas as vielas",
   "site/src/forum_screens.Say.newest: Newest threads": "Conversas mais novas",

@@ -2,8 +2,9 @@
 import messages
 import ../../src/account
 import ../../src/residents
+import ./form_parts { Field }
 import ./lane_request { LaneRequest }
-import ./layout { Field, Layout }
+import ./layout { Layout }
 import ./words
 
 table Say          | text: Literal? {

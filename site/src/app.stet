@@ -17,7 +17,7 @@ import ./thread_screen
 import ./sign_in { SignInForm }
 
 // A tap beside either of these closes it, which would lose whatever had been entered there.
-// A dialog that has something to fill in or choose is a `layout.EntryDialog`.
+// A dialog that has something to fill in or choose is a `form_parts.EntryDialog`.
 claim never uses dialog.Dialog except [photo_views.Photos]
 claim never uses dialog.Sheet
 

@@ -2,7 +2,7 @@
 // Fridays.
 import locale
 import time { Date }
-import ./layout { Field }
+import ./form_parts { Field }
 
 pub view DateField(label: Str, today: Date, edit date: Date?) {
   // Picking a Friday draws the field afresh, which clears any complaint about the last date.

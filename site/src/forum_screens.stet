@@ -6,7 +6,8 @@ import ../../src/account
 import ../../src/forum
 import ../../src/lanes
 import ../../src/threads { Topic }
-import ./layout { Field, Layout, TextBox }
+import ./form_parts { Buttons, Field, LaneOptions, TextBox }
+import ./layout { Layout }
 import ./thread_list { ThreadList }
 import ./topics
 import ./topics { TopicIcon }
@@ -29,7 +30,6 @@ table Say               | text: Literal? {
   details               | `Where is it, and since when?`
   photos_later          | `You can add photos once it's posted.`
   post                  | `Post`
-  cancel                | `Cancel`
 }
 
 Say is translated
@@ -52,8 +52,7 @@ view ForumScreen(
   // A new filter starts again from the first page.
   <div class="row filters" on.input={@before = none}>
     <select aria-label={say(:lane)} value={edit @lane}>
-      <option value="">{say(:every_lane)}</option>
-      for choice in @all_lanes { <option value={choice.id}>{choice.name}</option> }
+      <LaneOptions blank={say(:every_lane)} lanes={@all_lanes}/>
     </select>
     <input type="search" aria-label={say(:search)} placeholder={say(:search)} value={edit @search}/>
   </div>
@@ -111,9 +110,6 @@ view NewThreadForm() {
       autocomplete="off"
     />
     <TextBox label={say(:details)} hint={say(:photos_later)} name="text" required/>
-    <footer>
-      <button type="button" on.click={router.return_to("/forum")}>{say(:cancel)}</button>
-      <button class="primary">{say(:post)}</button>
-    </footer>
+    <Buttons submit={say(:post)} on.cancel={router.return_to("/forum")}/>
   </form>
 }

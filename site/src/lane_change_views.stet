@@ -5,20 +5,19 @@ import messages
 import ../../src/lane_changes { Place }
 import ../../src/lanes
 import ../../src/threads { Thread }
-import ./layout { EntryDialog }
+import ./form_parts { Buttons, EntryDialog, LaneSelect }
 import ./promise_view { StoryLine }
 
-table Say             | text: Literal? {
-  story               | `Changes of lane`
+table Say            | text: Literal? {
+  story              | `Changes of lane`
   changed_it(name: Text, old_lane: Text, new_lane: Text) | `{name} changed the lane from {old_lane} to {new_lane}.`
-  change_lane         | `Change lane`
-  now_in(lane: Text)  | `This thread is in {lane}. The change will show in it, with your name.`
-  promises_stay       | `Promises that have already been made stay with their lane, and only its residents can confirm them.`
-  says_stay           | `“No date needed” only counts in the lane where it was said, so this may change whether the thread is waiting for a date.`
-  new_lane            | `New lane`
-  choose              | `Choose…`
-  change_it           | `Change it`
-  cancel              | `Cancel`
+  change_lane        | `Change lane`
+  now_in(lane: Text) | `This thread is in {lane}. The change will show in it, with your name.`
+  promises_stay      | `Promises that have already been made stay with their lane, and only its residents can confirm them.`
+  says_stay          | `“No date needed” only counts in the lane where it was said, so this may change whether the thread is waiting for a date.`
+  new_lane           | `New lane`
+  choose             | `Choose…`
+  change_it          | `Change it`
 }
 
 Say is translated
@@ -48,6 +47,7 @@ pub view LaneChanges(thread: Thread) {
 view LaneDialog(thread: Thread, on.close) {
   live decision = calls.deciding_on(Place { id: thread.id, lane_id: thread.lane.id })
   live all_lanes = Server.lanes.list()
+  live other_lanes = (@all_lanes else []).filter(lane => lane.id != thread.lane.id)
 
   <EntryDialog aria-label={say(:change_lane)} on.close={on.close()}>
     <hgroup><h2>{say(:change_lane)}</h2><p>{say(:now_in(thread.lane.name))}</p></hgroup>
@@ -57,26 +57,19 @@ view LaneDialog(thread: Thread, on.close) {
         on.close()
       }
     >
-      <label>
-        {say(:new_lane)}
-        <select name="lane_id" required>
-          <option value="">{say(:choose)}</option>
-          if @all_lanes is some(choices) {
-            for lane in choices if lane.id != thread.lane.id {
-              <option value={lane.id}>{lane.name}</option>
-            }
-          }
-        </select>
-      </label>
+      <LaneSelect
+        label={say(:new_lane)}
+        blank={say(:choose)}
+        lanes={@other_lanes}
+        name="lane_id"
+        required
+      />
       if not thread.promises.is_empty() {
         <p class="alert warning">{say(:promises_stay)}</p>
       } else if thread.wait.standing is :waiting | :closed and not thread.wait.votes.is_empty() {
         <p class="alert warning">{say(:says_stay)}</p>
       }
-      <footer>
-        <button type="button" on.click={on.close()}>{say(:cancel)}</button>
-        <button class="primary">{say(:change_it)}</button>
-      </footer>
+      <Buttons submit={say(:change_it)} on.cancel={on.close()}/>
     </form>
   </EntryDialog>
 }

@@ -2,7 +2,7 @@
 import messages
 import ../../src/lanes
 import ../../src/residents { MyRequest }
-import ./layout { Field }
+import ./form_parts { Field, LaneSelect }
 
 table Say                            | text: Literal? {
   pending(lane: Text, address: Text) | `You asked to join {lane}, at “{address}”. An organizer will check that you live there.`
@@ -40,13 +40,13 @@ pub view LaneRequest(request: MyRequest) {
         form.reset()
       }
     >
-      <label>
-        {say(:your_lane)}
-        <select name="lane_id" required>
-          <option value="">{say(:choose)}</option>
-          for lane in choices { <option value={lane.id}>{lane.name}</option> }
-        </select>
-      </label>
+      <LaneSelect
+        label={say(:your_lane)}
+        blank={say(:choose)}
+        lanes={choices}
+        name="lane_id"
+        required
+      />
       <Field
         label={say(:your_house)}
         hint={say(:house_hint)}

@@ -3,7 +3,8 @@ import editing { Draft }
 import messages
 import ../../src/lanes { Lane }
 import ../../src/residents { Headcount }
-import ./layout { Field, Layout }
+import ./form_parts { Field }
+import ./layout { Layout }
 
 table Say                 | text: Literal? {
   title                   | `Lanes`

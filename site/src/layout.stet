@@ -1,4 +1,4 @@
-// The frame around every screen, and the small parts that screens share.
+// The frame around every screen.
 import avatar { Avatar }
 import icons { Icon }
 import locale
@@ -113,28 +113,4 @@ view Navigation(me: Me) {
 fn current_if_in(sections: [Str]) -> Literal? {
   segments = router.segments()
   if sections.has(segments.first() else "") { "page" } else { none }
-}
-
-// An input and its label. If what's typed is refused, Stet puts the reason after the label, inside
-// the div.
-pub view Field(label: Str, hint: Str = "", ...input) {
-  <div>
-    <label>{label} <input .../></label>
-    if not hint.is_empty() { <small class="muted">{hint}</small> }
-  </div>
-}
-
-pub view TextBox(label: Str, hint: Str = "", ...textarea) {
-  <div>
-    <label>{label} <textarea rows="3" ...></textarea></label>
-    if not hint.is_empty() { <small class="muted">{hint}</small> }
-  </div>
-}
-
-// A dialog with something to fill in or choose. People tap beside one to put the keyboard away, so
-// that doesn't close it. It's no alert, so a screen reader is told that it's a plain dialog.
-pub view EntryDialog(on.close, children: view(), ...dialog) {
-  <dialog.AlertDialog class="stack" role="dialog" on.close={on.close()} ...>
-    children()
-  </dialog.AlertDialog>
 }

@@ -7,7 +7,7 @@ import ../../src/lanes { Lane }
 import ../../src/people { Person }
 import ../../src/residents
 import ../../src/roles { Role }
-import ./layout { EntryDialog, Field }
+import ./form_parts { Buttons, EntryDialog, Field, LaneSelect }
 import ./words
 
 table Say                      | text: Literal? {
@@ -19,7 +19,6 @@ table Say                      | text: Literal? {
   no_lane                      | `No lane yet`
   invite                       | `Invite`
   was_invited                  | `The invitation is on its way.`
-  cancel                       | `Cancel`
   close                        | `Close`
   staff_warning                | `Anyone who becomes a liaison or an organizer can never confirm a promise again. An organizer can demote or disable any other, including you.`
   sure(name: Text, role: Text) | `Change the role of {name} to “{role}”?`
@@ -56,15 +55,12 @@ pub view InviteDialog(lanes: List<Lane>, on.close) {
       </label>
       <fieldset name="lane_id" class="contents">
         if @role is :resident {
-          <LaneSelect lanes={lanes} name="lane_id"/>
+          <LaneSelect label={say(:their_lane)} blank={say(:no_lane)} lanes={lanes} name="lane_id"/>
         } else {
           <p class="alert warning">{say(:staff_warning)}</p>
         }
       </fieldset>
-      <footer>
-        <button type="button" on.click={on.close()}>{say(:cancel)}</button>
-        <button class="primary">{say(:invite)}</button>
-      </footer>
+      <Buttons submit={say(:invite)} on.cancel={on.close()}/>
     </form>
   </EntryDialog>
 }
@@ -120,17 +116,7 @@ view LaneEditor(person: Person, lanes: List<Lane>) {
     key={person.id}
     on.submit={await Server.residents.place(person.id, form)}
   >
-    <LaneSelect lanes={lanes} value={edit @draft}/>
+    <LaneSelect label={say(:their_lane)} blank={say(:no_lane)} lanes={lanes} value={edit @draft}/>
     <button>{say(:save_lane)}</button>
   </form>
-}
-
-view LaneSelect(lanes: List<Lane>, ...select) {
-  <label>
-    {say(:their_lane)}
-    <select ...>
-      <option value="">{say(:no_lane)}</option>
-      for lane in lanes { <option value={lane.id}>{lane.name}</option> }
-    </select>
-  </label>
 }

@@ -10,8 +10,8 @@ import ../../src/access { Action }
 import ../../src/cards { Card }
 import ../../src/promises
 import ../../src/records { Record }
+import ./form_parts { EntryDialog }
 import ./hidden_words { HiddenMark }
-import ./layout { EntryDialog }
 import ./promise_forms { ConfirmForm, DisputeForm, MoveForm, ReportForm }
 import ./story
 

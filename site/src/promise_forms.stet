@@ -6,7 +6,7 @@ import time { Date }
 import ../../src/promises
 import ../../src/records { Record, Version }
 import ./date_field { DateField }
-import ./layout { Field, TextBox }
+import ./form_parts { Buttons, Field, TextBox }
 
 table Say                 | text: Literal? {
   still_counts(day: Text) | `The old date stays on show, and lateness still counts from {day}.`
@@ -26,7 +26,6 @@ table Say                 | text: Literal? {
   what_is_wrong           | `What's still wrong?`
   dispute_hint            | `This is posted in the thread, with your name. The public board only says that a resident disputed it.`
   dispute                 | `Send the dispute`
-  cancel                  | `Cancel`
 }
 
 Say is translated
@@ -118,11 +117,4 @@ pub view DisputeForm(seen: Seen<Version>, on.close) {
     <TextBox label={say(:what_is_wrong)} hint={say(:dispute_hint)} name="text" required/>
     <Buttons submit={say(:dispute)} on.cancel={on.close()}/>
   </form>
-}
-
-view Buttons(submit: Str, on.cancel) {
-  <footer>
-    <button type="button" on.click={on.cancel()}>{say(:cancel)}</button>
-    <button class="primary">{submit}</button>
-  </footer>
 }

@@ -6,7 +6,7 @@ import widgets/dialog
 import ../../src/promises { Commitment }
 import ../../src/threads { Message, Thread }
 import ./date_field { DateField }
-import ./layout { Field, TextBox }
+import ./form_parts { Field, TextBox }
 
 table Say                     | text: Literal? {
   your_reply                  | `Your reply`

@@ -2,7 +2,8 @@
 import messages
 import router
 import ../../src/reset
-import ./layout { Field, Layout }
+import ./form_parts { Field }
+import ./layout { Layout }
 
 table Say  | text: Literal? {
   forgot   | `Forgot your password?`

@@ -2,7 +2,7 @@
 import calls
 import messages
 import ../../src/account
-import ./layout { Field }
+import ./form_parts { Field }
 
 table Say    | text: Literal? {
   welcome    | `Welcome`
