@@ -212,14 +212,10 @@
   "site/src/promise_actions.Say.confirm: Yes, it's done": "Sim, está",
   "site/src/promise_actions.Say.dispute: No, it isn't": "Não está",
   "site/src/promise_actions.Say.dispute_later: Dispute it": "Contestar",
-  "site/src/promise_actions.Say.go_back: Go back": "Voltar",
-  "site/src/promise_actions.Say.i_saw_it: I've seen it": "Eu vi",
   "site/src/promise_actions.Say.is_it_done: The project reported this done on {day}. Is it done now?": "Em {day}, o projeto avisou que terminou. Está pronto agora?",
   "site/src/promise_actions.Say.lane_decides: It counts as kept once two residents of {lane} confirm it.": "Só conta como cumprida quando dois moradores de {lane} confirmarem.",
   "site/src/promise_actions.Say.move: Move the date": "Mudar a data",
   "site/src/promise_actions.Say.report: Report it done": "Avisar que terminou",
-  "site/src/promise_actions.Say.seen_it: Only confirm what you've seen for yourself. Your neighbors and the project will see your name.": "Só confirme o que você viu com os próprios olhos. Seus vizinhos e o projeto vão ver o seu nome.",
-  "site/src/promise_actions.Say.sure: Confirm “{what}”?": "Confirmar “{what}”?",
   "site/src/promise_actions.Say.thanks: Thank you. Your word has been counted.": "Valeu! Sua palavra foi registrada.",
   "site/src/promise_card.Say.made_to: This was promised to {lane}. It's counted there, and only that lane's residents can confirm it.": "Isto foi prometido para {lane}. Conta lá, e só quem mora nessa viela pode confirmar.",
   "site/src/promise_forms.Say.as_reported: By {day}": "Até {day}",
@@ -227,6 +223,8 @@
   "site/src/promise_forms.Say.dispute: Send the dispute": "Enviar a contestação",
   "site/src/promise_forms.Say.dispute_hint: This is posted in the thread, with your name. The public board only says that a resident disputed it.": "Isto vai para a conversa, com o seu nome. O painel público só diz que alguém da viela contestou.",
   "site/src/promise_forms.Say.finished_when: When was it finished?": "Quando ficou pronto?",
+  "site/src/promise_forms.Say.go_back: Go back": "Voltar",
+  "site/src/promise_forms.Say.i_saw_it: I've seen it": "Eu vi",
   "site/src/promise_forms.Say.lane_checks: Residents of {lane} will be asked to check. It counts as kept once two of them confirm it, and the date can't be moved meanwhile.": "Vamos pedir aos moradores de {lane} para conferir. Só conta como cumprida quando dois deles confirmarem, e até lá a data não pode mudar.",
   "site/src/promise_forms.Say.later: Later, on…": "Depois, em…",
   "site/src/promise_forms.Say.move: Move it": "Remarcar",
@@ -234,7 +232,9 @@
   "site/src/promise_forms.Say.note: What was done? (optional)": "O que foi feito? (opcional)",
   "site/src/promise_forms.Say.public_hint: This goes on the public board.": "Isto aparece no painel público.",
   "site/src/promise_forms.Say.report: Ask the lane to check": "Pedir para a viela conferir",
+  "site/src/promise_forms.Say.seen_it: Only confirm what you've seen for yourself. Your neighbors and the project will see your name.": "Só confirme o que você viu com os próprios olhos. Seus vizinhos e o projeto vão ver o seu nome.",
   "site/src/promise_forms.Say.still_counts: The old date stays on show, and lateness still counts from {day}.": "A data antiga continua à vista, e o atraso segue contando desde {day}.",
+  "site/src/promise_forms.Say.sure: Confirm “{what}”?": "Confirmar “{what}”?",
   "site/src/promise_forms.Say.what_is_wrong: What's still wrong?": "O que ainda está errado?",
   "site/src/promise_forms.Say.why: Why is it moving?": "Por que a data mudou?",
   "site/src/promise_view.Say.a_liaison: The project": "O projeto",

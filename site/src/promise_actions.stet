@@ -4,7 +4,6 @@ import icons { Icon }
 import locale
 import messages
 import time { Date }
-import widgets/dialog
 import widgets/toasts
 import ../../src/access { Action }
 import ../../src/cards { Card }
@@ -12,7 +11,7 @@ import ../../src/promises
 import ../../src/records { Record }
 import ./form_parts { EntryDialog }
 import ./hidden_words { HiddenMark }
-import ./promise_forms { ConfirmForm, DisputeForm, MoveForm, ReportForm }
+import ./promise_forms { ConfirmForm, DisputeForm, MoveForm, ReportForm, ask_to_confirm }
 import ./story
 
 table Say                  | text: Literal? {
@@ -23,10 +22,6 @@ table Say                  | text: Literal? {
   dispute_later            | `Dispute it`
   move                     | `Move the date`
   report                   | `Report it done`
-  sure(what: Text)         | `Confirm “{what}”?`
-  seen_it                  | `Only confirm what you've seen for yourself. Your neighbors and the project will see your name.`
-  i_saw_it                 | `I've seen it`
-  go_back                  | `Go back`
   thanks                   | `Thank you. Your word has been counted.`
 }
 
@@ -44,13 +39,7 @@ pub view PromiseActions(card: Card, today: Date, on.open: OpenForm) {
   // On the report's own day, there's no other day to give.
   fn confirm() {
     if reported_on(card.record) != today { return open(:confirm) }
-    is_sure = await dialog.confirm(
-      say(:sure(story.what(card).text)),
-      detail: say(:seen_it),
-      accept: say(:i_saw_it),
-      decline: say(:go_back),
-    )
-    if not is_sure { return }
+    if not await ask_to_confirm(story.what(card).text) { return }
     await Server.promises.confirm(@decision.seen)
     toasts.show(say(:thanks), kind: :success)
   }
