@@ -22,8 +22,8 @@ table Say                 | text: Literal? {
   as_reported(day: Text)  | `By {day}`
   later                   | `Later, on…`
   day_finished            | `The day it was finished`
-  sure(what: Text) | `Confirm “{what}”?`
-  go_back | `Go back`
+  sure(what: Text)        | `Confirm “{what}”?`
+  go_back                 | `Go back`
   seen_it                 | `Only confirm what you've seen for yourself. Your neighbors and the project will see your name.`
   i_saw_it                | `I've seen it`
   what_is_wrong           | `What's still wrong?`
@@ -62,9 +62,15 @@ pub view ReportForm(record: Record, seen: Seen<Version>, on.close) {
   </form>
 }
 
-// This takes ConfirmForm's place when there's no day to ask for. It returns whether they went ahead.
+// This takes ConfirmForm's place when there's no day to ask for. It returns whether they went
+// ahead.
 pub fn ask_to_confirm(what: Text) -> Bool {
-  await dialog.confirm(say(:sure(what)), detail: say(:seen_it), accept: say(:i_saw_it), decline: say(:go_back))
+  await dialog.confirm(
+    say(:sure(what)),
+    detail: say(:seen_it),
+    accept: say(:i_saw_it),
+    decline: say(:go_back),
+  )
 }
 
 pub view ConfirmForm(reported_on: Date, today: Date, seen: Seen<Version>, on.confirm, on.close) {
