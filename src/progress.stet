@@ -191,10 +191,6 @@ pub fn History.is_overdue(self, today: Date) -> Bool {
 // Every date that has been promised, from the first to the one that stands now.
 pub fn History.dates(self) -> List<Date> {
   claim result == [@promise.first_date] + moved_to(@steps)
-  claim result.first() == @promise.first_date
-  claim every step in @steps {
-    if step.act is :moved(date, _) { result.has(date) }
-  }
 
   var promised: List<Date> = [@promise.first_date]
   for step in @steps {
