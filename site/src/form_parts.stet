@@ -27,12 +27,13 @@ pub view TextBox(label: Str, hint: Str = "", ...textarea) {
 
 // `blank` is the first choice, which stands for no lane.
 pub view LaneSelect(label: Str, blank: Str, lanes: List<Lane>, ...select) {
-  <label>{label}<select ...><LaneOptions blank={blank} lanes={lanes}/></select></label>
-}
-
-pub view LaneOptions(blank: Str, lanes: List<Lane>) {
-  <option value="">{blank}</option>
-  for lane in lanes { <option value={lane.id}>{lane.name}</option> }
+  <label>
+    {label}
+    <select ...>
+      <option value="">{blank}</option>
+      for lane in lanes { <option value={lane.id}>{lane.name}</option> }
+    </select>
+  </label>
 }
 
 pub view Buttons(submit: Str, on.cancel) {

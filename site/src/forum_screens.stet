@@ -6,7 +6,7 @@ import ../../src/account
 import ../../src/forum
 import ../../src/lanes
 import ../../src/threads { Topic }
-import ./form_parts { Buttons, Field, LaneOptions, TextBox }
+import ./form_parts { Buttons, Field, TextBox }
 import ./layout { Layout }
 import ./thread_list { ThreadList }
 import ./topics
@@ -52,7 +52,8 @@ view ForumScreen(
   // A new filter starts again from the first page.
   <div class="row filters" on.input={@before = none}>
     <select aria-label={say(:lane)} value={edit @lane}>
-      <LaneOptions blank={say(:every_lane)} lanes={@all_lanes}/>
+      <option value="">{say(:every_lane)}</option>
+      for choice in @all_lanes { <option value={choice.id}>{choice.name}</option> }
     </select>
     <input type="search" aria-label={say(:search)} placeholder={say(:search)} value={edit @search}/>
   </div>
