@@ -1,111 +1,127 @@
 # You Said by Friday
 
-A neighborhood forum for a sewer project. Residents report open trenches, blocked steps and missing connections in their lane. An organizer can put a report in another lane, if that's where the problem is. The project's liaison replies, and can attach a promise with a date. Only the lane's residents can say that it was kept, and a public board shows each lane's kept, moved and overdue promises, and the problems that are still waiting for a date. It's made for phones, in Brazilian Portuguese and English.
+This is a neighborhood forum for a sewer project. Residents report open trenches, blocked steps and missing connections in their lane. The project's liaison replies, and can attach a promise with a date. Only the lane's residents can say that the promise was kept. A public board shows each lane's kept, moved and overdue promises, and the problems that are still waiting for a date. Organizers from the residents' association add the lanes and let people in.
 
-NOTES.md has who may do what, and the rules.
+It's a web app with its own server, made for phones, in Brazilian Portuguese and English. NOTES.md has who may do what, and the rules.
 
-## Starting it
-    ADMIN_EMAIL=you@example.com ADMIN_PASSWORD=… stet run    # then open http://127.0.0.1:8081
+## From an empty server to a kept promise
+Run this in the project's folder. It adds the first organizer, and saves everything in a new folder, data/. To start again from nothing, stop it and delete that folder.
 
-Those two settings add the first organizer, who should be from the residents' association. Sign in, add the lanes, and invite a liaison from People. Residents join by themselves, say where they live, and wait for an organizer to let them in. Codes and invitations go by mail, which `stet run` prints. Any organizer can demote or disable any other.
+    ADMIN_EMAIL=olga@example.com ADMIN_PASSWORD=said-by-friday stet run
 
-    stet test --scripts    # needs Node 22.15 or later, and Chromium
+Once it prints `ready 8080`, open http://127.0.0.1:8080/?lang=en. You'll play four people in turn. No mail is sent, and the terminal prints it instead, on lines that are marked `mail:`.
+
+1. **Olga adds a lane.** Press "Sign in", and sign in as `olga@example.com` with the password `said-by-friday`. Press "Add the lanes", type `Beco do Sol`, and press "Add lane".
+2. **She invites two residents and a liaison.** On "People", press "Invite someone". Give the name `Ana`, the email `ana@example.com` and the lane Beco do Sol, and press "Invite". Do the same for `Bia` at `bia@example.com`. Then invite `Lia` at `lia@example.com`, with the role "Project liaison". The terminal now has a link for each of them.
+3. **Ana reports a problem.** Open her link, type the password `said-by-friday`, and press "Set password". Press "Sign in with it", and sign in as `ana@example.com`. Press "Report a problem", and choose "Open trench". Type `Trench by the bakery` and `It's been open for weeks.` in the two fields, and press "Post".
+4. **Lia promises to mend it.** Use her link and sign in, in the same way. Open "Trench by the bakery", type the reply `We're on it.`, and turn on "Attach a promise". Type `Close the trench`, and pick the first of the three Fridays. Press "Reply and promise", and then "Promise it".
+5. **She reports the work done.** Press "Report it done", and then "Ask the lane to check". The promise isn't kept yet, and she has no way to confirm it.
+6. **Bia confirms it.** Use her link and sign in. Press "Yes, it's done", and then "I've seen it". The promise now says "1 of 2 confirmed".
+7. **So does Ana.** Press the round picture at the top right, and then "Sign out". Sign in as Ana, and press the same two buttons.
+8. **Anyone can see that it was kept.** Sign out again. The public board counts 1 under "Kept". Press "Beco do Sol", and "Close the trench" is marked "Kept on time", with nobody's name.
+
+In real use, residents also join by themselves, say where they live, and wait for an organizer to let them in. Any organizer can demote or disable any other.
+
+## What's proved, in short
+Stet's prover shows that these hold of the server, for every request that it could get:
+- A promise is kept just when two different accounts have confirmed its latest report, and none has disputed that. Only the lane's residents can do either, and never an account that is or has been staff.
+- Lateness runs from the first date promised. Moving a date takes a reason, and no promise or step is ever changed or erased.
+- The public board's counts are right. What it sends has no words that an organizer has hidden, and doesn't depend on anyone's name, home or photos, or on what their posts say.
+- A thread waits from the day that it started until it's promised, removed, or closed by its own lane.
+
+The proofs are about accounts, and not people, so they don't stop an organizer who invents residents. That steps and votes are saved in order is checked on every save, and isn't proved. Everything on the page is only tested, and so are signing in, who may read the forum, and that what's saved is what the person entered. The details come after the next two sections.
+
     stet prove
+    stet test --scripts    # needs Node 22.15 or later, and Chromium
 
-## What's proved
-These hold of the server. Each is about accounts, and not people, and the next section has the other limits. A promise's *steps* are its moves, reports, confirmations and disputes. A *say* is a resident's "No date needed".
+## Words
+The code and these notes use each of these for one thing.
+- A *step* is what happens to a promise after it's made. That's a liaison's *move* of its date, their *report* that the work is done, or an answer.
+- An *answer* is a resident's *confirmation* or *dispute* of a report. A *reply* is a post in a thread.
+- A *vote* is a resident's *say* of "No date needed", which may close a thread, or their *reopening* with "Still a problem".
+- A thread's *standing* is promised, removed, closed or *waiting* for a date. A promise has a *stage* instead, and a newcomer's request is *pending*.
 
-**Changing a promise** (src/rules.stet)
-- No promise or step is ever changed or erased, so the first date stays. Each has its real author and time.
-- Only a liaison makes a promise, moves its date or reports it done. The date is from today to 730 days ahead.
-- A promise is made to the lane that its thread is in at the time, and stays with that lane.
-- Only a resident of the promise's lane confirms or disputes it, and never an account that is or has been staff, even the first organizer's.
-- A promise can't be moved or reported while the lane is checking it, or once it's kept.
-- Nobody confirms or disputes before a report, confirms a disputed report, or gives a report the same answer twice.
-- A kept promise takes no step after the seventh day from its second confirmation.
-- A confirmation gives a day, from that of the latest report through today.
-- Only an organizer hides words, in their own name, or shows them again. Neither changes a promise or a step.
+## Known bugs and gaps
+These four bugs haven't been fixed:
+- U+FFFC, which stands in for a picture in pasted text, passes as visible. So a reason, a promise or a lane's name can show nothing, and two lanes can look alike.
+- A drawing on a transparent background is saved as a black square.
+- A direction control in a name, such as U+202E, turns the rest of that line of a promise's story backward.
+- Two refusals are in English on the Portuguese page. A resident gets one at /people or /organize/lanes, and an organizer gets the other on withdrawing an invitation that has just been accepted.
 
-**Where a promise stands** (src/progress.stet)
-- It's kept just when two different accounts have confirmed its latest report, and nobody has disputed that report.
-- Its lateness runs from its first date to today. Once it's kept, it runs to the later of the days given by the two who got it kept, and a further confirmation changes nothing. Days are Brasília's.
-- An old confirmation that has no day counts as giving the day of its report.
-- A move or a report never gets it kept, or makes it less late if it's overdue.
-- Its list of dates is the first, and then each that it was moved to, in order.
+The rest follow from the rules as they stand, but each could hurt someone.
 
-**Changing a thread** (src/rules.stet)
-- A thread keeps its starting time and its author for good, even if it's removed.
-- A post has its real author, role and time, and can't be edited. If its words are removed, a mark says truly whether its author or an organizer did that.
-- Only a liaison can get a thread marked as replied to, and the mark stays.
-- Only a resident of a thread's lane gives a say or reopens it, and never an account that is or has been staff.
-- Only a waiting thread takes a say, and only a closed one is reopened. An account gets one say in each lane that the thread is in, until it's reopened.
-- A say or a reopening is saved for good, with its real author, time and lane. It changes no promise or step.
-- Only an organizer changes a thread's lane. The thread goes to the lane that they asked for, which has to be another that exists. The change is saved for good, with its real author, its time and both lanes.
-- Changing the lane alters nothing else that's saved of the thread, and no post, photo, say, reopening, promise, step or home. But it can close the thread or make it wait again, since a say counts only in the lane where it was given.
+**Organizers are trusted,** as is whoever runs the server or its mail.
+- One who invites two addresses of their own, even under real residents' names, can get a reported promise kept or a thread closed. They can also disable whoever would object. Once its week is over, the promise stays kept even if those accounts are found out. src/promises.tests plays out the false confirmations.
+- One can put a thread among friends, who could close it or confirm its later promises. Putting it back in a lane that had closed it takes it off the board, and the other lane can't reopen it. Any organizer can also remove a thread.
+- Swapping two lanes' names swaps their records on the board, and leaves no trace.
+- One who has been disabled can come back through an invitation that they sent earlier, and disable the others. People doesn't show who sent an invitation.
 
-**Whether a thread is waiting** (src/waiting.stet)
-- It's the first of these that fits: promised if it has a promise in any lane, removed if it has lost its title, closed, or waiting.
-- It's closed just when two different accounts have given a say in its present lane since it was last reopened. If it has never been reopened, its author's say in that lane is enough.
-- So no one account's say closes someone else's thread, and a reopening always reopens it.
-- An old say that has no lane counts in the lane where its thread started.
-- Its wait runs from the day that it started, whatever has been said in it and wherever it has been.
+**The board can mislead.**
+- Any promise ends a thread's wait for good, even one to "send someone to look". So does one for two years ahead, which isn't overdue until then, even if it's at once moved to Friday.
+- A thread's author can end its wait by removing its first post, even after a neighbor has reopened it.
+- A promised thread that changes lane is neither waiting nor counted in its new lane. If the lane changes just as a liaison is promising, the promise goes to the new one, for good.
+- One resident can stop a promise from ever being kept, by disputing each report. A mistaken dispute can't be taken back, and can make work late that was on time.
+- No promise can be kept in a lane with one resident, and only organizers are warned of that.
+- "Kept on time" goes by the days that two residents give, and nothing shows that they're true. A photo that's added later looks as old as its post.
+- On a phone, a long board's headings scroll away. With 110 lanes, the browser's Find misses those that are far down.
 
-**People, lanes and writing** (src/rules.stet and src/people.stet)
-- Only an organizer says who lives in which lane, or names a lane. No lane is removed.
-- An invitation puts the invited account in the lane that it names, or in none, whatever an earlier one said. That the form sends the lane that was chosen, and that an account in use can't be invited, is only tested.
-- Only the person themselves or an organizer changes their name, or their request to join a lane.
-- No lane is given another's name. A promise's words, a move's reason, a post, a title, an address and a name each have a visible character. What's proved is that these checks are always made. Which names count as the same, and which characters as visible, is only tested, and REVIEWS.md has an invisible one that gets through.
-- Adding a thread, a post, a promise, a move, a report, a say, a reopening or a change of lane takes one of its author's 300 for the day. A dispute's reason doesn't.
+**Looking after people has rough edges.**
+- Someone who is invited as staff by mistake can never confirm a promise, even if that's corrected before they sign in.
+- "Save the lane" erases a resident's request to move without showing it, and they aren't told.
+- "Waiting to be let in" has no email addresses, shows a resident who is moving as a newcomer, and still lists disabled accounts.
 
-**The public board** (src/records.stet, src/problems.stet, src/board.stet and src/privacy.stet)
-- A promise is sent with its own saved words, lane, dates and steps, and the stage and lateness that follow from them. That holds in a thread too.
-- Hidden words are left out of the board, whoever asks, and hiding changes nothing else there.
-- The board has one row for each lane, and a lane's page lists each of its promises once, and no others.
-- Each lane's counts of promises are right, and the totals count every promise once.
-- "Longest overdue" has only overdue promises, and has three if there are that many. That they're the three longest is only tested.
-- A lane's page lists each of its waiting threads once, longest wait first, with its topic, starting day, wait and whether it's marked as replied to. Its counts of closed and removed threads are right.
-- The number waiting and the longest wait are right, for each lane and in total.
-- A wait that's shown on a promise runs from its thread's starting day to the day that it was made. That just the first promise shows one is only tested.
-- Nothing that the board sends, even a refusal, depends on people's names, homes, requests or photos, or on what their posts say.
-- Of threads, the board tells only the lists, counts and waits above, and which thread each promise is in. It doesn't tell a title, or who started, closed or reopened a thread, or who changed its lane.
+**Privacy has limits.**
+- A waiting thread's topic, day and id are public, and an id shows when it was made. In a small lane that may be enough to guess whose it is. Someone who compares the board over time can also see a thread change lane.
+- A name that a liaison types is public until it's hidden. Hiding covers one passage from then on, and takes back nothing that was read, copied or printed. Members still read it.
 
-## Where the proofs stop
-- **They're about accounts, and not people.** Nothing can show that two accounts are two people, or that a resident's isn't a staff member's second one. An organizer who invites two addresses of their own and puts them in a lane can get a reported promise kept, which takes it off the overdue list. The lane is shown their names for a week, but those can be real residents' names, and the same organizer could disable whoever would dispute it. src/promises.tests plays it out. Whoever runs the server, or its mail, is trusted too.
-- **Closing is about accounts too.** The same organizer could close a thread from two such accounts, and any organizer can remove one. The public sees both counted, but not which threads they were. Any resident of the lane can reopen a closed one.
-- **A removal ends a wait too.** A thread's author can remove its first post even after a neighbor has reopened it, and nobody can undo that.
-- **An organizer chooses a thread's lane, and so who has a say in it.** They could put it among friends, who could close it or confirm its later promises for that lane. Members see the change, with the organizer's name. Outsiders aren't told, but one who compares the board over time can see a thread leave one lane and join another, and a thread's id is on its promises in both. A thread that already has a promise isn't waiting in its new lane, and that promise isn't counted there.
-- **A waiting thread's topic and day are public,** and in a small lane that may be enough to guess whose it is. Its id is sent too, as a promised thread's is, and an id shows the time at which it was made.
-- **"Kept on time" goes by the days that two residents give.** Nothing shows that the work was really done by then. Residents who confirmed before the day was asked for are taken to have agreed with the report.
-- **Hiding covers one promise's words, reason or note, from then on.** The same name in another has to be hidden too, and nothing takes back what was already read, copied or printed. Members, including liaisons, still read it.
-- **That what's saved is what the person entered is only tested.** The rules say who may save a date, a day or an answer, and when. They'd still hold if a promise were saved with another date in range, or a confirmation as a dispute.
-- The rules are about changes, so they say nothing of rows that an earlier release saved. Invisible text from then still loads.
+## The proofs in detail
+**src/rules.stet** says who may change what. These of its rules are proved of every change that the server can make.
+- No promise, step, vote or change of lane is ever changed or erased, and each has its real author and time. A post has its real author, role and time, and can only lose its words, to a mark that says truly whether its author or an organizer removed them.
+- Only a liaison promises, moves or reports. A date is from today to 730 days ahead, and a promise is made to the lane that its thread is in. Only a liaison gets a thread marked as replied to, and the mark stays.
+- Only a resident of the promise's or the thread's lane answers or votes, and never an account that is or has been staff.
+- Each step comes in its turn. There's no move or report while the lane is checking or once it's kept, no answer before a report or given twice, and no confirmation of a disputed report. A kept promise takes no step after the seventh day from its second confirmation. A confirmation gives a day from its report's through today.
+- Only a waiting thread takes a say, one from each account in each lane until it's reopened. Only a closed one is reopened.
+- A thread starts at the real time in its author's lane, and keeps its author, start and topic.
+- Only an organizer hides or shows words, changes a thread's lane, says who lives where, or names a lane. No lane is removed. Hiding, voting and changing a lane touch no promise or step, and a change of lane alters nothing else that's saved of its thread.
+- Only the person or an organizer changes their name or their request. Each thread, post, promise, move, report, vote and change of lane takes one of its author's 300 for the day, apart from a dispute's reason.
+- The checks that writing is visible, and that no lane is named like another, are always made. What counts as visible or as the same name is only tested.
+
+**src/progress.stet** works out where a promise stands. Its lateness runs from its first date to today, in Brasília's days. Once it's kept, that runs to the later of the days given by the two who got it kept, and a further confirmation changes nothing. A move or a report never gets it kept, or makes it less late if it's overdue. Its list of dates has the first and then each move's, in order.
+
+**src/waiting.stet** works out a thread's standing. One that isn't promised or removed is closed just when two different accounts have given a say in its present lane since it was last reopened. If it has never been reopened, its author's say in that lane is enough. So no one account closes someone else's thread, and a reopening always reopens it.
+
+**src/board.stet,** with records.stet and problems.stet, makes the public board, which has one row for each lane. A promise is sent with its saved lane, dates and steps, and its words unless they're hidden, both there and in its thread. A lane's page lists each of its promises once, and each of its waiting threads once, longest wait first. Every count and wait is right, for each lane and in total. "Longest overdue" has only overdue promises, and three if there are that many.
+
+**src/privacy.stet** shows that nothing that the board sends, even a refusal, depends on people's names, homes, requests or photos, or on what their posts say. Of threads it tells only those lists, counts and waits, and which thread each promise is in.
+
+**Two mutations** have claims of their own. An invitation puts its account in the lane that it names, or in none. A change of lane puts the thread in the lane that was asked for.
+
+### Where the proofs stop
 - They take Stet's store, sign-in and clock on trust, and say nothing of a call that panics. They end at what a query returns, before the page draws it.
-- The rules would hold of a server that refused everything. It's proved that the check of who may act lets a liaison move or report a promise that's with the project, and a resident answer a report that's waiting for their lane, or close or reopen one of its threads. That the whole request then succeeds is only tested, and so is that a kept promise can be disputed for all of its week.
+- The rules are about changes, so they say nothing of rows that an earlier release saved. Invisible text from then still loads.
+- The rules say who may save a date, a day or an answer, and when. They'd still hold if a promise were saved with another date in range, or a confirmation as a dispute.
+- They'd also hold of a server that refused everything. It's proved that src/access.stet lets a liaison move or report a promise that's with the project, and lets a resident answer a report that their lane is checking, or vote in their turn. That the whole request then succeeds is only tested.
 
-## What's checked, or only tested
-These are checked on every save, and a change that breaks one saves nothing:
-- A step goes at the end of its promise's history, and a say or a reopening at the end of its thread's, one at a time. Whatever is proved of "the latest report" or "since it was last reopened" rests on that order. So does the proof that staff can't shorten a delay, and that the right words stay hidden.
-- A thread starts in its author's lane, at the real time, and keeps its topic. Its title can only be erased, by its author or an organizer.
+### Checked on every save
+A change that breaks one of these saves nothing, but they aren't proved.
+- A step goes at the end of its promise's history, and a vote at the end of its thread's, one at a time. Whatever is proved of "the latest report" or "since it was last reopened" rests on that order. So does the proof that staff can't shorten a delay, and that the right words stay hidden.
+- A thread's title can only be erased, by its author or an organizer.
 - A photo is added in its sender's name, is never swapped, and is removed only by them or an organizer.
 
-The compiler checks that only the photo viewer uses the kind of dialog that closes at a tap beside it. That the others keep what was entered is only tested.
+### Only tested
+Whatever isn't named above is only tested. Most tests are scenes, which run the real page against the real server, with people acting at once, screens that are out of date, lost replies and restarts. These matter most:
+- That only members read threads and see photos, and that the board doesn't tell which resident answered. src/access.tests compares all that outsiders are sent with and without each secret.
+- That only an organizer invites, disables or gives a role, and that an account in use can't be invited.
+- That a dispute comes with a reason, and that a kept promise can be disputed for all of its week.
+- That an organizer's request hides the words that they chose, and that members still read them.
+- That a thread loses its title just when its first post is removed, that each reply by a liaison marks it, and that just its first promise shows a wait.
+- The order of the other lists, including that "Longest overdue" has the three longest, and what's in the forum and on "For you".
+- Everything on the page, though the compiler does check that only the photo viewer uses the kind of dialog that closes at a tap beside it.
 
-These are only tested:
-- That a thread loses its title just when its first post is removed, and that each reply by a liaison marks it as replied to.
-- The order of the other lists. Which promises a thread lists, its status in the forum, the "For you" lists, including the week to dispute, and everything on the page, such as the copied summary, what a printed sheet says that it leaves out, and the wrapping of long words.
-- That an organizer's request hides the words that they chose, at any stage, and that members still read them.
-- That an organizer can change the lane at any stage, that the thread shows each change, and that promises and says from another lane are marked.
-- That only an organizer invites, disables or gives a role to anyone, and that a dispute comes with a reason.
-- The rest of privacy, such as that only members read threads and see photos, and that the board doesn't tell which resident gave an answer. Tests compare all that outsiders are sent with and without a resident's name, words, home or email address, with different hidden words and organizers who hid them, and with different changes of lane. A name that a liaison types into a promise is public until it's hidden.
-- Whole stories, with moves, answers, hidden words, closing and reopening, changes of lane or role, and crashes, which src/model.tests generates and compares with a plain model.
-- That the photo viewer shows and removes only the photo that was chosen, while others come and go. src/photos.tests compares it with a plain model.
-- That switching language keeps a mailed link's code, and that its screen offers no switch until the script has come (test/mailed_link.mjs).
-- People acting at once, screens that are out of date, lost replies and restarts.
-
-No native speaker has read the Portuguese.
+src/model.tests also generates whole stories, and compares the server with a plain model. src/photos.tests does that for the photo viewer, and src/readme.tests plays the example above. Nobody has tried a real phone, a printer, a mail relay or a backup, and no native speaker has read the Portuguese.
 
 ## Finding your way
-- src/state.stet has the data, src/rules.stet its rules, and src/access.stet who may do what. src/progress.stet works out where a promise stands, and src/waiting.stet whether a thread is waiting for one. Most other files in src/ export what a screen calls.
+- src/state.stet has the data, src/rules.stet its rules, and src/access.stet who may do what. Most other files in src/ export what a screen calls. AGENTS.md has what to remember when you change them.
 - site/src/ is the page. Each file keeps its English in a table, and site/catalogs/pt-BR.json has the Portuguese. `stet build` lists anything that's untranslated.
 - Of Stet's page parts, it uses the look, data_table, zoomable, uploads, dialog, toasts, tabs and icons. It leaves out combobox, since a phone's own select suits a list of lanes, and menus, since nothing has more than three buttons. Waiting threads are a list like the forum's, and not a data_table, since they have one fixed order.
 
