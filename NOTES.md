@@ -3,15 +3,15 @@
 ## Rules that must always hold
 
 ### Who may see and do what
-Nobody sees or does more than their row allows. Liaisons and organizers are both *staff*.
+Each thing here is only for the rows that have it. Liaisons and organizers are both *staff*.
 
 | | Sees | Does |
 |-|-|-|
 | A visitor | The public board: each lane's promises, their dates and steps, and what liaisons wrote on them. Each waiting thread's topic, starting day and wait, and whether a liaison has replied. How many are closed or removed | Joins |
 | A newcomer, who has joined | The same, and their own request | Asks to be let in to a lane |
-| A resident | Also every lane's threads, with names, photos and hidden words | Starts threads in their own lane, and replies anywhere. Confirms or disputes their own lane's promises, and closes or reopens its threads |
+| A resident | Also every lane's threads, with names, photos and hidden words | Asks to move to another lane. Starts threads in their own, and replies anywhere. Confirms or disputes their own lane's promises, and closes or reopens its threads |
 | A liaison | The same as a resident | Replies, makes promises, moves their dates and reports them done |
-| An organizer | Also email addresses, and where newcomers say that they live | Adds lanes, says who lives in which, gives roles, replies, removes posts, changes a thread's lane, and hides or shows a liaison's words |
+| An organizer | Also email addresses, and where newcomers say that they live | Adds lanes, says who lives in which, gives roles, replies, removes other people's posts, changes a thread's lane, and hides or shows a liaison's words |
 
 - No visitor or newcomer is sent anything that a resident wrote, a photo, or words that are hidden. Nor are they told
   which resident did something, that a thread has one say of two, or that its lane was changed, or by whom.
@@ -54,25 +54,21 @@ Nobody sees or does more than their row allows. Liaisons and organizers are both
   one decides the lane, as it does the role. One to an account that's in use is refused.
 
 ## Other rules
+These add to SPEC.md and README.md, which also says what *step*, *answer*, *vote* and *say* mean.
 
 ### Promises
-- A day is a day in Brasília time (UTC−3). "By Friday" is on time until Friday's midnight.
-- A date that's promised, or moved to, is from today to 730 days ahead, which catches a mistyped year.
-- Any liaison may move or report on another's promise, but not while the lane is checking a report or once it's kept.
+- "By Friday" is on time until Friday's midnight in Brasília (UTC−3).
+- Any liaison may move or report on another's promise, since it's the project that made it.
 - A promise counts as moved for good, so it can be both moved and kept, or both moved and overdue.
 - Residents are given the report's day and asked "Is it done now?" A confirmation gives the day by which the work was
-  finished, from that day through today. One that was saved without a day counts as giving its report's.
+  finished. One that was saved without a day counts as giving its report's.
 - The page offers the report's day and "Later, on…", with neither chosen. On the report's own day it doesn't ask. After
   that day, a confirmation that gives none is refused, as from a page that's out of date.
-- A kept promise's lateness runs to the later of the two days given by the residents who got it kept. A further
-  confirmation changes nothing. Until it's kept, lateness runs to today, whatever was reported.
 - The story shows each day given. The public sees it too, without a name.
 - A confirmation or a say still counts if its author later moves away, is disabled or is hired.
-- A dispute takes a reason. One outweighs any number of confirmations, and the liaison has to report again.
-  Confirmations don't carry over to the next report.
-- A kept promise can be disputed through the seventh day after its second confirmation, even by someone who confirmed
-  it. Then it's final, and a problem that comes back takes a new thread.
-- Through that last day, it's on "For you" for each resident who may dispute it, under its own heading, with the one
+- Even someone who confirmed a kept promise can dispute it during its week. After that, a problem that comes back takes
+  a new thread.
+- Through its last day, it's on "For you" for each resident who may dispute it, under its own heading, with the one
   that closes soonest first. It shows that day and the two who got it kept, and doesn't add to the number beside the link.
 - A thread's first promise says how long it waited for a date, unless that was 0 days, even if its words are hidden or
   the thread is removed.
@@ -88,6 +84,7 @@ Nobody sees or does more than their row allows. Liaisons and organizers are both
 ### Threads
 - A closed thread still takes replies and promises. Votes show in the thread with name and day, and don't move it up
   the forum. One that's sent from a page that has missed a reopening is refused.
+- A say that was saved without a lane counts in the lane where its thread started.
 - An organizer can change a thread's lane at any stage, and as often as they like. It's then the new lane's in the
   forum, on "For you" and on the board, and for later promises and votes. It keeps its link and its place in the forum.
 - A change to the lane that it's in, or to one that doesn't exist, is refused. So is one that's sent from a page that
@@ -102,7 +99,7 @@ Nobody sees or does more than their row allows. Liaisons and organizers are both
   photos, and a thread's title goes with its first post. Any promise or dispute that came with it stays.
 - A post can have four photos, added by its author. The page redraws each one smaller before sending it, which drops
   where it was taken. The server keeps whatever picture it's sent.
-- A photo doesn't show when it was added, and leaves no mark when it's removed.
+- A photo leaves no mark when it's removed.
 - The viewer stays on the photo that was opened or swiped to, whatever happens to the others. If that one is removed,
   the viewer closes and stays closed.
 
@@ -111,17 +108,15 @@ Nobody sees or does more than their row allows. Liaisons and organizers are both
 - A resident who becomes staff leaves their lane. One who asks for another lane stays in the old one until an organizer
   decides, and either decision erases the address that they gave.
 - Words and addresses that are erased can stay in the server's files for a day, and stay in older backups.
-- An account can add 300 posts, moves, reports, votes and changes of lane a day, in all. A confirmation or a dispute
-  doesn't count, and is never refused for that. This only slows a flood, to about 5 MB a day, until an organizer
-  disables the account.
-- A lane can be renamed but never removed, and no two have the same name. Case, extra spaces and invisible characters
-  don't make a name different, but accents do.
+- A confirmation or a dispute is never refused for the limit of 300 a day. That limit only slows a flood, to about 5 MB
+  a day, until an organizer disables the account.
+- Case, extra spaces and invisible characters don't make a lane's name different, but accents do.
 
 ### The public board
 - It gives the number waiting and the longest wait, in total and for each lane. Its table opens with the most overdue
   first, and then the most waiting.
-- A lane's page lists its waiting threads, earliest started first, whichever tab of promises is chosen. Its "Waiting
-  for a date" figure jumps to that list.
+- A lane's page lists its waiting threads whichever tab of promises is chosen. Its "Waiting for a date" figure jumps
+  to that list.
 - A sheet follows the chosen tab, however it's printed. Unless that's "All", it says above the list "Only overdue
   promises are listed: 1 of 2." or the like. That's only on paper, where it also stands in place of "There are no
   promises to show".
