@@ -66,9 +66,9 @@ These add to SPEC.md and README.md, which also says what *step*, *answer*, *vote
   that day, a confirmation that gives none is refused, as from a page that's out of date.
 - The story shows each day given. The public sees it too, without a name.
 - A confirmation or a say still counts if its author later moves away, is disabled or is hired.
-- Even someone who confirmed a kept promise can dispute it during its week. After that, a problem that comes back takes
-  a new thread.
-- Through its last day, it's on "For you" for each resident who may dispute it, under its own heading, with the one
+- Even someone who confirmed a kept promise can dispute it for the seven days. After that, a problem that comes back
+  takes a new thread.
+- Through the last of them, it's on "For you" for each resident who may dispute it, under its own heading, with the one
   that closes soonest first. It shows that day and the two who got it kept, and doesn't add to the number beside the link.
 - A thread's first promise says how long it waited for a date, unless that was 0 days, even if its words are hidden or
   the thread is removed.

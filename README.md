@@ -51,7 +51,7 @@ These four bugs haven't been fixed:
 The rest follow from the rules as they stand, but each could hurt someone.
 
 **Organizers are trusted,** as is whoever runs the server or its mail.
-- One who invites two addresses of their own, even under real residents' names, can get a reported promise kept or a thread closed. They can also disable whoever would object. Once its week is over, the promise stays kept even if those accounts are found out. src/promises.tests plays out the false confirmations.
+- One who invites two addresses of their own, even under real residents' names, can get a reported promise kept or a thread closed. They can also disable whoever would object. Once the week for disputing it is over, the promise stays kept even if those accounts are found out. src/promises.tests plays out the false confirmations.
 - One can put a thread among friends, who could close it or confirm its later promises. Putting it back in a lane that had closed it takes it off the board, and the other lane can't reopen it. Any organizer can also remove a thread.
 - Swapping two lanes' names swaps their records on the board, and leaves no trace.
 - One who has been disabled can come back through an invitation that they sent earlier, and disable the others. People doesn't show who sent an invitation.
